@@ -1,0 +1,134 @@
+// Files whose names differ only in a date are one series, whose name has {date} in its place.
+//
+// Rejections are saved under these names, so a change to what counts as a date could bring a
+// rejected connection back under another name.
+import time
+
+const placeholder = `{date}`
+const separators = ascii_set("-_. ")
+const terms: [Str] = ["spring", "summer", "fall", "autumn", "winter"]
+
+// Each character of a layout stands for one field (see `field_size`). The first layout that fits
+// wins, so longer ones come first.
+const day_layouts: [Str] = [
+  "Y-m-d", "YMD", "m-d-Y", "d-m-Y", "MDY", "DMY", "d?N?Y", "N?d-Y", "Y?N?d",
+]
+
+const coarse_layouts: [Str] = ["E", "Y?M", "yMD", "Y?W", "Y?N", "N?Y", "Y?T", "T?Y", "Y"]
+const time_layouts: [Str] = ["@h:s:s", "@h:s"]
+
+// Inside a folder that's named for a date, these go on with it, as in 2027/01/08.
+const continuing_layouts: [Str] = ["M?D", "d", "N", "T"]
+
+// Returns the name of the series that a file belongs to. Each part of the path depends only on the
+// folders above it, so a folder's name is the start of its files' names.
+pub fn name_of(path: Str) -> Text {
+  var parts = List<Text>()
+  for part in path.split('/') {
+    stem = part.cut('.').0
+    continues_date =
+      parts.last() == placeholder and first_fit(continuing_layouts, stem) == stem.size
+    parts.push(if continues_date { placeholder + part[stem.size..] } else { without_dates(part) })
+  }
+
+  parts.join("/")
+}
+
+// Whether any member of the series could be at this path, or below it.
+pub fn may_be_in(name: Str, path: Str) -> Bool { is_in(name, name_of(path)) }
+
+pub fn is_in(path: Str, folder: Str) -> Bool {
+  path.strip_prefix(folder) is some(rest) and (rest.is_empty() or rest.starts_with("/"))
+}
+
+fn without_dates(name: Str) -> Text {
+  var pattern = List<u8>(), at = 0
+  while at < name.size {
+    if is_boundary(name, at) and date_size(name.bytes[at..]) is some(size) {
+      pattern.extend(placeholder)
+      at += size
+    } else {
+      pattern.push(name[at])
+      at += 1
+    }
+  }
+
+  pattern.into_text() else panic("only ASCII was replaced")
+}
+
+// A date can't begin or end in the middle of a number or a word.
+fn is_boundary(text: [u8], at: Int) -> Bool {
+  before = text.get(at - 1) else return true
+  after = text.get(at) else return true
+  not (before.is_digit() and after.is_digit()) and not (before.is_letter() and after.is_letter())
+}
+
+// The size of the date that `text` starts with, including any time of day.
+fn date_size(text: [u8]) -> Int? {
+  day = first_fit(day_layouts, text, may_have_time: true)
+  day else first_fit(coarse_layouts, text)
+}
+
+fn first_fit(layouts: [Str], text: [u8], may_have_time: Bool = false) -> Int? {
+  for layout in layouts {
+    size = layout_size(layout, text) else continue
+    if may_have_time and first_fit(time_layouts, text[size..]) is some(more) { return size + more }
+    if is_boundary(text, size) { return size }
+  }
+
+  none
+}
+
+fn layout_size(layout: Str, text: [u8]) -> Int? {
+  var size = 0
+  for field in layout.bytes { size += try field_size(field, text[size..]) }
+  size
+}
+
+fn field_size(field: u8, text: [u8]) -> Int? {
+  match field {
+    'Y' => number(text, 4, 1990, 2099)
+    'y' => number(text, 2, 20, 39)
+    'M' => number(text, 2, 1, 12)
+    'm' => number(text, 2, 1, 12) else number(text, 1, 1, 9)
+    'D' => number(text, 2, 1, 31)
+    'd' => number(text, 2, 1, 31) else number(text, 1, 1, 9)
+    'h' => number(text, 2, 0, 23)
+    's' => number(text, 2, 0, 59)                          // a minute or a second
+    'E' => number(text, 10, 1_500_000_000, 2_200_000_000)  // seconds since 1970
+    'N' => month_name(text)
+    'W' => lettered(text, "w", 2, 53)                        // a week
+    'T' => word(text, terms) else lettered(text, "q", 1, 4)  // a term or a quarter
+    '-' => separator(text)
+    '?' => separator(text) else 0
+    '@' => word(text, ["t"]) else separator(text) else 0
+    ':' => word(text, [":"]) else separator(text) else 0
+    else => panic("a layout has an unknown field")
+  }
+}
+
+fn number(text: [u8], digits: Int, low: Int, high: Int) -> Int? {
+  value = try (try text.slice(0, digits)).parse_digits(10)
+  if low <= value <= high { digits } else { none }
+}
+
+fn lettered(text: [u8], letter: Str, digits: Int, high: Int) -> Int? {
+  size = try word(text, [letter])
+  size + (try number(text[size..], digits, 1, high))
+}
+
+fn separator(text: [u8]) -> Int? {
+  if separators.has(try text.first()) { 1 } else { none }
+}
+
+fn month_name(text: [u8]) -> Int? {
+  for month in time.month_names {
+    if word(text, [month, month.first_bytes(3)]) is some(size) { return size }
+  }
+
+  none
+}
+
+fn word(text: [u8], words: [Str]) -> Int? {
+  words.first_where(each => text.first_items(each.size).equals_no_case_ascii(each))?.size
+}

@@ -1,0 +1,40 @@
+fn second(n: Int) -> Moment { Moment.epoch() + 1s * n }
+
+// Plays one event a second on one file, and returns the second of each update.
+fn update_seconds(events: [Event]) -> List<Int> {
+  var collapser = Collapser.new(30s)
+  for at, event in events { collapser.notice("report", event, second(at)) }
+  collapser.take_settled(second(events.size + 30)).map(update => update.at.seconds())
+}
+
+expect update_seconds([:writing, :writing, :closed]) == [2]
+expect update_seconds([:writing, :closed, :writing, :closed]) == [3]
+expect update_seconds([:writing, :closed, :closed]) == [1]
+expect update_seconds([:moved_away, :arrived]) == [1]
+expect update_seconds([:closed]) == []
+expect update_seconds([:writing, :closed, :removed]) == []
+
+test "a file that's still being written isn't an update" (earlier: List<Event>) {
+  expect update_seconds(earlier + [:writing]) == []
+}
+
+test "an update is given once, when it has settled, and in order" {
+  var collapser = Collapser.new(30s)
+  collapser.notice("slow", :writing, second(0))
+  collapser.notice("quick", :arrived, second(1))
+  collapser.notice("slow", :closed, second(2))
+  expect collapser.take_settled(second(30)) == []
+  expect collapser.take_settled(second(32)).map(update => update.file) == ["quick", "slow"]
+  expect collapser.take_settled(second(99)) == []
+}
+
+test "a folder takes its files with it" {
+  var collapser = Collapser.new(30s)
+  collapser.notice("out/a", :arrived, second(0))
+  collapser.notice("outer/a", :arrived, second(1))
+  collapser.notice_below("out", :moved_away, second(2))
+  expect collapser.take_settled(second(40)).map(update => update.was_moved_away) == [true, false]
+}
+
+expect is_scratch("in/.enroll.csv.Xa3b") and is_scratch("~$census.xlsx") and is_scratch("a.csv.TMP")
+expect not is_scratch("reports/part.csv")

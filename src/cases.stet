@@ -1,0 +1,78 @@
+// Each update of a source is one case for or against its feeding a target.
+import ./timeline { Timeline }
+
+pub data Pair { source: read Timeline, target: read Timeline }
+
+pub type Outcome = supporting | contradicting | blind | waiting
+
+pub data Counts { supporting: Int = 0, contradicting: Int = 0, blind: Int = 0, waiting: Int = 0 }
+
+pub spec fn Pair.was_watched(self, from: Moment, to: Moment) -> Bool {
+  (every period in @source.blind.periods { period.to < from or to < period.from })
+    and every period in @target.blind.periods { period.to < from or to < period.from }
+}
+
+pub fn Pair.was_blind(self, from: Moment, to: Moment) -> Bool {
+  claim result == not @was_watched(from, to)
+
+  @source.blind.overlaps(from, to) or @target.blind.overlaps(from, to)
+}
+
+// Judges the source's update `at` by whether the target followed within `allowed`.
+pub fn Pair.judge(self, at: Moment, allowed: Duration, now: Moment) -> Outcome {
+  // It supports the connection just if the watcher saw everything up to a follow-up that was on
+  // time.
+  claim (result == :supporting)
+    == any update in @target.updates { at < update <= at + allowed and @was_watched(at, update) }
+
+  // It contradicts it just if the watcher saw all of the allowed time go by without one.
+  claim (result == :contradicting)
+    == (at + allowed < now
+      and @was_watched(at, at + allowed)
+      and every update in @target.updates { update <= at or update > at + allowed })
+
+  due = at + allowed
+  if @target.first_after(at) is some(next) and next <= due {
+    return if @was_blind(at, next) { :blind } else { :supporting }
+  }
+
+  if now <= due { :waiting } else if @was_blind(at, due) { :blind } else { :contradicting }
+}
+
+// The source's updates that are cases. They begin with the last one before the target's first, so
+// that a new report isn't blamed for the time before it existed.
+pub fn Pair.cases(self) -> [Moment] {
+  first = @target.updates.first() else return []
+  earlier = @source.updates.partition_point(update => update < first)
+  @source.updates[max(earlier - 1, 0)..]
+}
+
+pub spec fn Pair.has_counts(
+  self,
+  cases: [Moment],
+  allowed: Duration,
+  now: Moment,
+  counts: Counts,
+) -> Bool {
+  counts.supporting == cases.count(at => @judge(at, allowed, now) == :supporting)
+    and counts.contradicting == cases.count(at => @judge(at, allowed, now) == :contradicting)
+    and counts.blind == cases.count(at => @judge(at, allowed, now) == :blind)
+    and counts.waiting == cases.count(at => @judge(at, allowed, now) == :waiting)
+}
+
+pub fn Pair.count(self, cases: [Moment], allowed: Duration, now: Moment) -> Counts {
+  claim @has_counts(cases, allowed, now, result)
+  claim result.supporting + result.contradicting + result.blind + result.waiting == cases.size
+
+  var counts = Counts {}
+  for at in cases {
+    match @judge(at, allowed, now) {
+      :supporting => counts.supporting += 1
+      :contradicting => counts.contradicting += 1
+      :blind => counts.blind += 1
+      :waiting => counts.waiting += 1
+    }
+  }
+
+  counts
+}

@@ -1,0 +1,121 @@
+// Tells a follow-up that the source explains from one that the clock would have predicted anyway.
+//
+// Two nightly jobs follow each other perfectly, whether or not one feeds the other. The evidence of
+// a flow is a day when the source came at an odd time, and the target moved with it.
+import zone { LocalTime, Zone }
+import ./cases { Pair }
+import ./delay { Delay }
+import ./timeline { Timeline }
+
+type Rhythm = daily | weekly | monthly
+
+// The days, weeks, months or updates around a case that it's compared with.
+const nearby: [Int] = [-3, -2, -1, 1, 2, 3]
+
+// Updates that are further apart on the clock than this aren't at the same time of day.
+const widest_slot = 30m
+
+// The supporting cases in which the target kept its usual delay, at a time that no schedule
+// explains.
+pub fn off_schedule_cases(pair: Pair, delay: Delay, local: Zone, now: Moment) -> List<Moment> {
+  // In particular, a case in which the watcher was blind is never one of them.
+  claim every at in result { pair.judge(at, delay.allowed(), now) == :supporting }
+
+  pair.cases().filter(
+    at => pair.judge(at, delay.allowed(), now) == :supporting
+      and moved_together(pair, at, delay, local)
+  )
+}
+
+fn moved_together(pair: Pair, at: Moment, delay: Delay, local: Zone) -> Bool {
+  next = pair.target.first_after(at) else return false
+  (next - at - delay.usual).abs() <= delay.spread()
+    and not is_routine(pair, at, next, delay, local)
+    // With no other day to compare it with, any time would look odd.
+    and compare(pair.target, next, :daily, tolerance(delay), local).tried > 0
+}
+
+// Whether a schedule would explain the source updating `at`, and the target at `next`.
+pub fn is_routine(pair: Pair, at: Moment, next: Moment, delay: Delay, local: Zone) -> Bool {
+  slack = tolerance(delay)
+  is_evenly_spaced(pair.target, next, slack)
+    or keeps_time_of_day(pair.source, at, min(slack, widest_slot), local)
+    or Rhythm.all.any(rhythm => compare(pair.target, next, rhythm, slack, local).is_usual())
+}
+
+// The clock gets twice the source's leeway, so a source has to be clearly the better guide.
+fn tolerance(delay: Delay) -> Duration { delay.spread() * 2 }
+
+type Matches { matched: Int = 0, tried: Int = 0 }
+
+fn Matches.add(edit self, is_match: Bool) {
+  @tried += 1
+  if is_match { @matched += 1 }
+}
+
+fn Matches.is_usual(self) -> Bool { @matched > 0 and @matched * 2 >= @tried }
+
+// Finds timers, such as one that fires every seven hours.
+fn is_evenly_spaced(series: Timeline, at: Moment, slack: Duration) -> Bool {
+  [-2, -1, 0].any(step => {
+    first = neighbor(series, at, step) else return false
+    middle = neighbor(series, at, step + 1) else return false
+    last = neighbor(series, at, step + 2) else return false
+    ((last - middle) - (middle - first)).abs() <= slack
+  })
+}
+
+// Finds a fixed time on any calendar, such as 02:00 on the first working day of each quarter.
+fn keeps_time_of_day(series: Timeline, at: Moment, slack: Duration, local: Zone) -> Bool {
+  var matches = Matches {}
+  for step in nearby {
+    other = neighbor(series, at, step) else continue
+    apart = (time_of_day(other, local) - time_of_day(at, local)).abs()
+    matches.add(min(apart, 24h - apart) <= slack)
+  }
+
+  matches.is_usual()
+}
+
+// How often the series also updated at about this time in the nearby days, weeks or months. That
+// finds jobs that take varying times to run, and files that are just busy in office hours.
+fn compare(series: Timeline, at: Moment, rhythm: Rhythm, slack: Duration, local: Zone) -> Matches {
+  var matches = Matches {}
+  for step in nearby {
+    other = rhythm.shift(at, step, local) else continue
+    var found = series.first_after(other - slack)
+    if found == at { found = series.first_after(at) }
+    is_match = found is some(update) and update <= other + slack
+    if is_match or not series.blind.overlaps(other - slack, other + slack) { matches.add(is_match) }
+  }
+
+  matches
+}
+
+// The update that's `step` places from `at`, or `at` itself for a step of 0.
+fn neighbor(series: Timeline, at: Moment, step: Int) -> Moment? {
+  if step == 0 { return at }
+  if step < 0 {
+    return series.updates.get(series.updates.partition_point(each => each < at) + step)
+  }
+
+  series.updates.get(series.updates.partition_point(each => each <= at) + step - 1)
+}
+
+// Cron keeps to local time when the clocks change.
+fn Rhythm.shift(self, at: Moment, steps: Int, local: Zone) -> Moment? {
+  wall = local.to_local(at)
+  date = try match self {
+    :daily => wall.date.plus_days(steps)
+    :weekly => wall.date.plus_days(steps * 7)
+    :monthly => wall.date.plus_months(steps)
+  }
+
+  match local.to_moment(LocalTime { date, time: wall.time }) {
+    :unique(moment) | :ambiguous(moment, _) | :skipped(_, moment) => moment
+  }
+}
+
+fn time_of_day(at: Moment, local: Zone) -> Duration {
+  Duration.from_ms(local.to_local(at).time.ms_since_midnight())
+}

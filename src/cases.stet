@@ -7,6 +7,8 @@ pub type Outcome = supporting | contradicting | blind | waiting
 
 pub data Counts { supporting: Int = 0, contradicting: Int = 0, blind: Int = 0, waiting: Int = 0 }
 
+pub fn Pair.names(self) -> (Text, Text) { (@source.name, @target.name) }
+
 pub spec fn Pair.was_watched(self, from: Moment, to: Moment) -> Bool {
   (every period in @source.blind.periods { period.to < from or to < period.from })
     and every period in @target.blind.periods { period.to < from or to < period.from }
@@ -45,6 +47,14 @@ pub fn Pair.cases(self) -> [Moment] {
   first = @target.updates.first() else return []
   earlier = @source.updates.partition_point(update => update < first)
   @source.updates[max(earlier - 1, 0)..]
+}
+
+// The cases that the target hasn't changed since, as far as anyone knows.
+pub fn Pair.unanswered(self) -> [Moment] {
+  claim every at in result { @source.updates.has(at) and @target.is_unchanged_since(at) }
+
+  cases = @cases()
+  cases[cases.partition_point(at => @target.has_changed_since(at))..]
 }
 
 pub spec fn Pair.has_counts(

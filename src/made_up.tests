@@ -1,5 +1,7 @@
 // Made-up histories, for other modules' tests.
 import random
+import zone { Zone }
+import ./connection { Context }
 import ./timeline { Period, Timeline }
 
 // Day 0 is Monday, 4 January 2027.
@@ -27,3 +29,5 @@ pub fn later(
 pub fn watched(name: Str, updates: [Moment], gaps: [Period] = []) -> Timeline {
   Timeline.new(name, updates, gaps + [Period { from: Moment.epoch(), to: day(0) }])
 }
+
+pub fn as_of(now: Moment) -> Context { Context { now, local: Zone.new_utc(), margin: 30s } }

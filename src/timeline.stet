@@ -80,3 +80,14 @@ pub fn Timeline.first_after(self, moment: Moment) -> Moment? {
 
   @updates.get(@updates.partition_point(update => update <= moment))
 }
+
+pub spec fn Timeline.is_unchanged_since(self, moment: Moment) -> Bool {
+  (every update in @updates { update <= moment })
+    and not (@changed_unseen is some(found) and found > moment)
+}
+
+pub fn Timeline.has_changed_since(self, moment: Moment) -> Bool {
+  claim result == not @is_unchanged_since(moment)
+
+  @first_after(moment) is not none or (@changed_unseen is some(found) and found > moment)
+}

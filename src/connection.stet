@@ -1,0 +1,71 @@
+// Weighs the evidence that one series feeds another.
+import zone { Zone }
+import ./cases { Counts, Pair }
+import ./delay { Delay }
+import ./schedule
+
+pub const min_supporting = 5
+const min_percent = 80
+const min_off_schedule_days = 3
+
+pub table Verdict | meaning: Str {
+  likely          | "a likely flow"
+  indirect        | "explained by another flow"
+  scheduled       | "may only share a schedule"
+  unreliable      | "doesn't follow reliably"
+  too_few         | "too few cases so far"
+}
+
+// When and where a history is judged. Times that differ by less than `margin` count as the same.
+pub data Context { now: Moment, local: Zone, margin: Duration }
+
+// `past_misses` is the contradicting cases from before the target last changed. The verdict goes by
+// those alone, or a report that stayed broken would soon disprove its own flow, and end its
+// warning.
+pub data Connection {
+  pair: Pair,
+  delay: Delay,
+  counts: Counts,
+  past_misses: Int,
+  off_schedule_days: Int,
+  verdict: Verdict,
+}
+
+pub spec fn Connection.is_exact(self, now: Moment) -> Bool {
+  @pair.has_counts(@pair.cases(), @delay.allowed(), now, @counts)
+}
+
+// Returns none if the watcher has never seen the target follow the source.
+pub fn assess(pair: Pair, context: Context) -> Connection? {
+  claim if result is some(found) { found.pair == pair and found.is_exact(context.now) }
+
+  delay = try Delay.learn(pair, context.margin)
+  counts = pair.count(pair.cases(), delay.allowed(), context.now)
+  unanswered = pair.count(pair.unanswered(), delay.allowed(), context.now)
+  past_misses = counts.contradicting - unanswered.contradicting
+  var found = Connection {
+    pair,
+    delay,
+    counts,
+    past_misses,
+    off_schedule_days: 0,
+    verdict: :too_few,
+  }
+
+  if counts.supporting < min_supporting { return found }
+  if not found.follows_at_least(min_percent) { return Connection { ..found, verdict: :unreliable } }
+
+  odd_cases = schedule.off_schedule_cases(pair, delay, context.local, context.now)
+  found.off_schedule_days = Set.of(odd_cases.map(at => context.local.to_local(at).date)).size
+  found.verdict = if found.off_schedule_days >= min_off_schedule_days {
+    :likely
+  } else {
+    :scheduled
+  }
+
+  found
+}
+
+pub fn Connection.follows_at_least(self, percent: Int) -> Bool {
+  @counts.supporting * 100 >= (@counts.supporting + @past_misses) * percent
+}

@@ -1,0 +1,71 @@
+import ./made_up { as_of, daily, day, irregular, later, watched }
+import ./timeline { Period }
+
+fn assessed(sources: [Moment], targets: [Moment], gaps: [Period] = []) -> (Verdict, Counts)? {
+  source = watched("extract", sources, gaps)
+  target = watched("report", targets, gaps)
+  found = try assess(Pair { source, target }, as_of(day(999)))
+  (found.verdict, found.counts)
+}
+
+fn is_likely(sources: [Moment], targets: [Moment]) -> Bool {
+  assessed(sources, targets) is some((:likely, _))
+}
+
+test "five follow-ups at varying times make a flow, and four don't" {
+  expect assessed(irregular(5), later(irregular(5), 10m)) == (:likely, Counts { supporting: 5 })
+  expect assessed(irregular(4), later(irregular(4), 10m)) == (:too_few, Counts { supporting: 4 })
+}
+
+test "a flow has to hold four times in five" {
+  extracts = irregular(10)
+  reports = later(extracts, 10m)
+  expect assessed(extracts, reports[..2] + reports[4..])
+    == (:likely, Counts { supporting: 8, contradicting: 2 })
+  expect assessed(extracts, reports[..2] + reports[5..])
+    == (:unreliable, Counts { supporting: 7, contradicting: 3 })
+}
+
+test "follow-ups that the watcher couldn't have seen aren't held against a flow" {
+  extracts = irregular(10)
+  reports = later(extracts, 10m)
+  gaps = extracts[2..5].map(at => Period { from: at + 5m, to: at + 1h })
+  expect assessed(extracts, reports[..2] + reports[5..], gaps)
+    == (:likely, Counts { supporting: 7, blind: 3 })
+}
+
+test "a report that stays broken doesn't disprove its flow" {
+  expect assessed(irregular(30), later(irregular(6), 10m))
+    == (:likely, Counts { supporting: 6, contradicting: 24 })
+}
+
+test "nightly jobs are discounted until they've moved together on three days" {
+  reruns = each(0..=3)
+  runs = daily(20, 2h) + [day(3, 11h), day(9, 15h), day(16, 9h)][..reruns]
+  verdict: Verdict = if reruns == 3 { :likely } else { :scheduled }
+  expect assessed(runs, later(runs, 10m)) == (verdict, Counts { supporting: 20 + reruns })
+}
+
+test "unrelated jobs aren't a flow, however much their times vary" {
+  days = each(7, 30, 120)
+  first_jitter = each(0s, 5m, 2h)
+  second_jitter = each(0s, 5m, 2h)
+  for seed in 0..10 {
+    first = later(daily(days, 2h), 0s, first_jitter, seed)
+    second = later(daily(days, 3h), 0s, second_jitter, seed + 100)
+    expect not is_likely(first, second) and not is_likely(second, first)
+  }
+}
+
+test "a file that's busy in office hours isn't fed by everything" {
+  for seed in 0..20 {
+    busy = List.filled_by(12, n => irregular(30, seed * 100 + n + 50)).flat_map(times => times)
+    expect not is_likely(irregular(30, seed), busy) and not is_likely(busy, irregular(30, seed))
+  }
+}
+
+test "a nightly job that only runs after an upload is a flow" {
+  days = [1, 3, 9, 10, 18, 22, 32, 35, 43, 45, 57, 60]
+  uploads = days.map(n => irregular(61)[n])
+  expect is_likely(uploads, days.map(n => day(n + 1, 2h)))
+}

@@ -1,0 +1,15 @@
+// The connections that staff have ruled out, by the names of their source and target series.
+
+pub type Rejections { pub readonly pairs: Set<(Text, Text)> }
+  // Nothing withdraws a rejection.
+  claim every method {
+    every pair in old @pairs { @pairs.has(pair) }
+  }
+
+pub fn Rejections.new() -> Rejections { Rejections { pairs: Set() } }
+
+pub fn Rejections.add(edit self, pair: (Text, Text)) {
+  claim @pairs.has(pair)
+
+  @pairs.add(pair)
+}

@@ -1,0 +1,53 @@
+import ./made_up { day }
+
+fn hour(n: Int) -> Moment { day(0, 1h * n) }
+fn span(from: Int, to: Int) -> Record { :watched(Watched { from: hour(from), to: hour(to) }) }
+fn update(at: Moment, file: Str = "out/a") -> Record { :updated(Updated { at, file }) }
+
+fn timelines_of(lines: Str) -> List<Timeline> {
+  var history = History.new()
+  for line in lines.lines() { history.add_line(line) }
+  history.timelines(30s, day(9))
+}
+
+// The hours of the first ten whose middles are blind.
+fn blind_hours(timeline: Timeline) -> List<Int> {
+  List.filled_by(10, n => n).filter(n => timeline.blind.overlaps(hour(n) + 30m, hour(n) + 30m))
+}
+
+type Hour = Int where 0 <= it <= 9
+
+test "time is blind unless it was watched exactly once" (spans: List<(Hour, Hour)>) {
+  records = spans.map(((from, length)) => span(from, from + length)) + [update(hour(1))]
+  expected = List.filled_by(10, n => n).filter(n => {
+    covering = spans.filter(((from, length)) => from <= n < from + length)
+    Set.of(covering.map(((from, _)) => from)).size != 1
+  })
+
+  expect blind_hours(timelines_of(lines_of(records))[0]) == expected
+}
+
+test "an unreadable folder or a missed change blinds only its own series" {
+  timelines = timelines_of(lines_of([
+    span(0, 10),
+    update(hour(1), "in/a_2027-01-04"),
+    update(hour(1), "other"),
+    update(hour(1), "out/a"),
+    :unwatched(Unwatched { path: "out", from: hour(2), to: hour(4) }),
+    :missed(Missed { at: hour(6), file: "in/a_2027-01-05", from: hour(6), to: hour(7) }),
+  ]))
+  expect timelines.map(blind_hours) == [[6], [], [2, 3]]
+  expect timelines.map(each => each.changed_unseen) == [hour(6), none, none]
+}
+
+test "the time around a damaged line is blind" {
+  before = lines_of([span(0, 10), update(hour(2))]) + "\{\"type\":\"upda\n"
+  expect blind_hours(timelines_of(before + lines_of([update(hour(5))]))[0]) == [2, 3, 4]
+  expect blind_hours(timelines_of(before)[0]) == [2, 3, 4, 5, 6, 7, 8, 9]
+}
+
+test "a backfill is one update, and one from the future is none" {
+  backfill = List.filled_by(9, n => update(hour(1) + 10s * n, "a_2027010{n + 1}"))
+  timelines = timelines_of(lines_of(backfill + [update(day(99), "a_20270401")]))
+  expect timelines.map(each => each.updates) == [[hour(1) + 80s]]
+}

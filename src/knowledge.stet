@@ -1,0 +1,48 @@
+// All that's known at one moment, which each command starts from.
+import error
+import system
+import zone
+import ./connection { Connection, Context }
+import ./flow_map
+import ./history { History, Started }
+import ./rejections { Rejections }
+import ./series
+import ./state { State }
+import ./timeline { Timeline }
+
+pub data Knowledge {
+  history: History,
+  last_start: Started,
+  timelines: List<Timeline>,
+  rejected: Rejections,
+  context: Context,
+}
+
+pub fn Knowledge.load(state: State) -> Knowledge {
+  history = state.load_history()
+  last_start = history.last_start else fail error.other(
+    "nothing has been recorded in {state.folder.display()}: run `upnext watch`, or check --state"
+  )
+  context = Context {
+    now: Clock.now(),
+    local: zone.local(system.time_zone()),
+    margin: last_start.settle,
+  }
+
+  timelines = history.timelines(last_start.settle, context.now)
+  Knowledge { history, last_start, timelines, rejected: state.load_rejections(), context }
+}
+
+pub fn Knowledge.connections(self) -> List<Connection> {
+  claim every found in result { not @rejected.pairs.has(found.pair.names()) }
+
+  flow_map.build(@timelines, @rejected, @context)
+}
+
+// Finds a series by its own name, or by that of any of its files.
+pub fn Knowledge.timeline(self, name: Str) -> read Timeline {
+  wanted = series.name_of(name)
+  @timelines.first_where(each => each.name == name or each.name == wanted) else fail error.other(
+    "{name} hasn't been seen to update (names are relative to the watched folder)"
+  )
+}

@@ -1,0 +1,52 @@
+// The folder where everything is saved.
+//
+//   journal.jsonl   what the watcher has observed, which only grows
+//   current.jsonl   the periods that haven't ended yet, which each survey replaces
+//   rejected.json   the connections that staff have rejected
+import error
+import io
+import json
+import ./history { History }
+import ./rejections { Rejections }
+
+pub data State { folder: Path }
+
+fn State.journal(self) -> Path { "{@folder}/journal.jsonl" }
+fn State.current(self) -> Path { "{@folder}/current.jsonl" }
+fn State.rejected(self) -> Path { "{@folder}/rejected.json" }
+
+pub fn State.load_history(self) -> History {
+  // This is read first, so that the journal has every update in the time that it vouches for.
+  current = read_if_present(@current()) else []
+  var loaded = History.new()
+  if io.exists(@journal()) {
+    io.reader(@journal()).each_line(line => loaded.add_line(line))
+  }
+
+  for line in current.split('\n') {
+    if not line.is_empty() { loaded.add_line(line) }
+  }
+
+  loaded
+}
+
+pub fn State.load_rejections(self) -> Rejections { decode_rejections(read_if_present(@rejected())) }
+
+pub fn State.reject(self, pair: (Text, Text)) {
+  io.update(@rejected(), saved => {
+    var rejected = decode_rejections(saved)
+    rejected.add(pair)
+    concat([json.encode(rejected), "\n"])
+  })
+}
+
+// Going on without a damaged list would bring its connections back.
+fn decode_rejections(saved: [u8]?) -> Rejections {
+  json.decode_saved<Rejections>(saved else return Rejections.new()) catch e {
+    fail error.other("rejected.json is damaged: {e}")
+  }
+}
+
+fn read_if_present(path: Path) -> List<u8>? {
+  io.read(path) catch io.Error { reason: :missing, .. } { return none }
+}

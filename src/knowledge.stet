@@ -5,6 +5,7 @@ import zone
 import ./connection { Connection, Context }
 import ./flow_map
 import ./history { History, Started }
+import ./overdue { Warning }
 import ./rejections { Rejections }
 import ./series
 import ./state { State }
@@ -35,8 +36,23 @@ pub fn Knowledge.load(state: State) -> Knowledge {
 
 pub fn Knowledge.connections(self) -> List<Connection> {
   claim every found in result { not @rejected.pairs.has(found.pair.names()) }
+  claim every found in result { found.is_exact(@context.now) }
 
   flow_map.build(@timelines, @rejected, @context)
+}
+
+pub fn Knowledge.warnings(self) -> List<Warning> {
+  claim every warning in result { not @rejected.pairs.has(warning.connection.pair.names()) }
+  claim every warning in result { warning.is_fair(@context.now) }
+  claim every warning in result { warning.connection.is_exact(@context.now) }
+
+  overdue.find(@connections(), @context)
+}
+
+// False if the watcher has missed several surveys in a row, so that no news isn't good news.
+pub fn Knowledge.is_current(self) -> Bool {
+  usual_lag = @last_start.survey_every + @last_start.settle
+  @history.watched_until(@context.now) is some(until) and @context.now - until <= usual_lag * 3
 }
 
 // Finds a series by its own name, or by that of any of its files.

@@ -14,7 +14,8 @@ data Options {
 }
 
 type Command =
-  | map(MapOptions)                     // list the likely flows, with their evidence
+  | map(MapOptions)  // list the likely flows, with their evidence
+  | check  // list what's overdue (exit code 1), or say that the watcher is blind (3)
   | reject(source: Text, target: Text)  // rule a connection out for good
 
 data MapOptions {
@@ -29,6 +30,7 @@ fn run(state: State, command: Command) -> u8 {
       known = Knowledge.load(state)
       print(show.map(known.connections(), options.all))
     }
+    :check => return check(Knowledge.load(state))
     :reject(source, target) => {
       known = Knowledge.load(state)
       pair = Pair { source: known.timeline(source), target: known.timeline(target) }
@@ -38,6 +40,14 @@ fn run(state: State, command: Command) -> u8 {
   }
 
   0
+}
+
+fn check(known: Knowledge) -> u8 {
+  warnings = known.warnings()
+  for warning in warnings { print(show.warning(warning, known.context)) }
+  if warnings.is_empty() { print("Nothing is known to be overdue.\n") }
+  print(show.watcher_state(known))
+  if not warnings.is_empty() { 1 } else if known.is_current() { 0 } else { 3 }
 }
 
 fn print(text: Str) { io.with_stdout(add => add(text)) }

@@ -56,6 +56,7 @@ test "a connection can be rejected by the name of any file in its series" with s
     source = each("enroll_2020-01-31.csv", `enroll_{date}.csv`)
     expect output("reject {source} census.pdf") == `Rejected: enroll_{date}.csv -> census.pdf`
     expect output("map").starts_with("No likely flows yet.")
+    expect output("check").starts_with("Nothing is known to be overdue.")
   })
 }
 
@@ -82,5 +83,27 @@ test "mistakes and damage are reported, and not passed over" with scenarios {
     write_file(".upnext/rejected.json", "")
     result = run_command("map")
     expect result.exit_code == 2 and result.stdout == "" and result.stderr.contains("is damaged")
+  })
+}
+
+test "check lists what's overdue" with scenarios {
+  with_history(() => {
+    result = run_command("check")
+    expect result.exit_code == 1
+    expect result.stdout.trim_end() == """
+      OVERDUE since 2027-03-01 07:15:00: census.pdf
+        It usually updates 10m after enroll_\{date}.csv, which updated at 2027-03-01 07:00:00.
+        Cases: 6 supporting, 1 contradicting, 1 blind, 0 waiting.
+      Watched until 2027-03-01 09:00:00.
+      """
+  })
+}
+
+test "check doesn't pass when nobody is watching" with scenarios {
+  with_history(() => {
+    _ = output("reject enroll_2027.csv census.pdf")
+    scenarios.move_clock(10m)
+    result = run_command("check")
+    expect result.exit_code == 3 and result.stdout.contains("blind since 2027-03-01 09:00:00")
   })
 }

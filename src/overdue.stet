@@ -21,9 +21,9 @@ pub spec fn Warning.is_fair(self, now: Moment) -> Bool {
 }
 
 // Returns one warning for each overdue target, longest overdue first.
-pub fn find(connections: [Connection], context: Context) -> List<Warning> {
+pub fn find(take connections: List<Connection>, context: Context) -> List<Warning> {
   claim every warning in result { warning.is_fair(context.now) }
-  claim every warning in result { connections.has(warning.connection) }
+  claim every warning in result { (old connections).has(warning.connection) }
 
   flows = connections.filter(found => found.verdict is :likely)
   fed = Set.of(flows.map(found => found.pair.target.name))

@@ -1,7 +1,10 @@
 // The text that the commands print.
 import printf
 import unicode
-import ./connection { Connection, Verdict }
+import ./cases { Counts }
+import ./connection { Connection, Context, Verdict }
+import ./knowledge { Knowledge }
+import ./overdue { Warning }
 
 // A file's name may have anything in it, including escapes for the terminal.
 pub fn name(text: Str) -> Text { printf.replace_control_chars(text) }
@@ -43,6 +46,28 @@ fn connection_table(connections: [Connection]) -> Text {
 
   unicode.format_table(rows, [:left, :left, :right, :right, :right, :right, :right, :right])
 }
+
+pub fn warning(late: Warning, context: Context) -> Text {
+  found = late.connection
+  doubt = if found.verdict is :likely { "" } else { "; the two {found.verdict.meaning}" }
+  "OVERDUE since {moment(late.due(), context)}: {name(found.pair.target.name)}\n"
+    + "  It usually updates {duration(found.delay.usual)} after {name(found.pair.source.name)}, "
+    + "which updated at {moment(late.since, context)}.\n"
+    + "  Cases: {counts(found.counts)}{doubt}.\n"
+}
+
+pub fn watcher_state(known: Knowledge) -> Text {
+  until =
+    known.history.watched_until(known.context.now) else return "Nothing has been watched yet.\n"
+  lead = if known.is_current() { "Watched until" } else { "The watcher has been blind since" }
+  "{lead} {moment(until, known.context)}.\n"
+}
+
+fn counts(of: Counts) -> Text {
+  "{of.supporting} supporting, {of.contradicting} contradicting, {of.blind} blind, {of.waiting} waiting"
+}
+
+fn moment(at: Moment, context: Context) -> Text { context.local.format("%Y-%m-%d %H:%M:%S", at) }
 
 // The two largest units, as in 2h 5m.
 fn duration(length: Duration) -> Text {

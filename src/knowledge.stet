@@ -2,6 +2,7 @@
 import error
 import system
 import zone
+import ./cases { Pair }
 import ./connection { Connection, Context }
 import ./flow_map
 import ./history { History, Started }
@@ -55,8 +56,12 @@ pub fn Knowledge.is_current(self) -> Bool {
   @history.watched_until(@context.now) is some(until) and @context.now - until <= usual_lag * 3
 }
 
+pub fn Knowledge.pair(self, source: Str, target: Str) -> Pair {
+  Pair { source: @timeline(source), target: @timeline(target) }
+}
+
 // Finds a series by its own name, or by that of any of its files.
-pub fn Knowledge.timeline(self, name: Str) -> read Timeline {
+fn Knowledge.timeline(self, name: Str) -> read Timeline {
   wanted = series.name_of(name)
   @timelines.first_where(each => each.name == name or each.name == wanted) else fail error.other(
     "{name} hasn't been seen to update (names are relative to the watched folder)"

@@ -2,7 +2,6 @@
 import cli
 import io
 import system
-import ./cases { Pair }
 import ./knowledge { Knowledge }
 import ./show
 import ./state { State }
@@ -16,10 +15,13 @@ data Options {
 type Command =
   | map(MapOptions)  // list the likely flows, with their evidence
   | check  // list what's overdue (exit code 1), or say that the watcher is blind (3)
+  | status  // list the series, and the times when the watcher was blind
+  | explain(source: Text, target: Text)  // list every case for and against a connection
   | reject(source: Text, target: Text)  // rule a connection out for good
 
 data MapOptions {
   all: Bool,  // list the discounted pairs too
+  dot: Bool,  // print it for Graphviz to draw
 }
 
 Options is cli.Cli { state as "--state DIR", command as "COMMAND" }
@@ -28,14 +30,20 @@ fn run(state: State, command: Command) -> u8 {
   match command {
     :map(options) => {
       known = Knowledge.load(state)
-      print(show.map(known.connections(), options.all))
+      found = known.connections()
+      print(if options.dot { show.dot(found, options.all) } else { show.map(found, options.all) })
     }
     :check => return check(Knowledge.load(state))
+    :status => print(show.status(Knowledge.load(state)))
+    :explain(source, target) => {
+      known = Knowledge.load(state)
+      print(show.explanation(known.pair(source, target), known))
+    }
     :reject(source, target) => {
       known = Knowledge.load(state)
-      pair = Pair { source: known.timeline(source), target: known.timeline(target) }
+      pair = known.pair(source, target)
       state.reject(pair.names())
-      print("Rejected: {show.name(pair.source.name)} -> {show.name(pair.target.name)}\n")
+      print("Rejected: {show.arrow(pair)}\n")
     }
   }
 

@@ -56,6 +56,8 @@ test "a connection can be rejected by the name of any file in its series" with s
     source = each("enroll_2020-01-31.csv", `enroll_{date}.csv`)
     expect output("reject {source} census.pdf") == `Rejected: enroll_{date}.csv -> census.pdf`
     expect output("map").starts_with("No likely flows yet.")
+    expect not output("map --all --dot").contains(`.csv" -> "census.pdf"`)
+    expect output("explain {source} census.pdf").ends_with("rejected by staff")
     expect output("check").starts_with("Nothing is known to be overdue.")
   })
 }
@@ -105,5 +107,56 @@ test "check doesn't pass when nobody is watching" with scenarios {
     scenarios.move_clock(10m)
     result = run_command("check")
     expect result.exit_code == 3 and result.stdout.contains("blind since 2027-03-01 09:00:00")
+  })
+}
+
+test "explain lists the cases behind the counts" with scenarios {
+  with_history(() => {
+    expect output("explain enroll_2027.csv census.pdf") == """
+      enroll_\{date}.csv -> census.pdf: a likely flow
+      Cases: 6 supporting, 1 contradicting, 1 blind, 0 waiting.
+      Usually takes 10m, and is late after 15m.
+      Moved together, off any schedule, on 6 days.
+
+      SOURCE UPDATED       CASE           FOLLOWED AFTER
+      2027-02-22 09:00:00  supporting     10m
+      2027-02-23 13:00:00  supporting     10m
+      2027-02-24 10:00:00  supporting     10m
+      2027-02-25 15:00:00  blind
+      2027-02-26 08:00:00  supporting     10m
+      2027-02-27 16:00:00  supporting     10m
+      2027-02-28 11:00:00  supporting     10m
+      2027-03-01 07:00:00  contradicting
+      """
+  })
+}
+
+test "status lists the series and the blind periods" with scenarios {
+  with_history(() => {
+    expect output("status") == """
+      Folder: /data
+      Watched until 2027-03-01 09:00:00.
+
+      SERIES             UPDATES  LAST SEEN
+      backup.tar               8  2027-03-01 01:00:00
+      census.pdf               6  2027-02-28 11:10:00
+      enroll_\{date}.csv        8  2027-03-01 07:00:00
+      usage.log                8  2027-03-01 02:00:00
+
+      BLIND FROM           UNTIL                TO
+      2027-02-25 15:05:00  2027-02-25 16:00:00  everything
+      """
+  })
+}
+
+test "the map can be drawn by Graphviz" with scenarios {
+  with_history(() => {
+    expect output("map --dot") == """
+      digraph flows \{
+        rankdir=LR;
+        node [shape=box];
+        "enroll_\{date}.csv" -> "census.pdf" [label="10m: 6 for, 1 against", style=solid];
+      }
+      """
   })
 }

@@ -1,13 +1,14 @@
 // The text that the commands print.
 import printf
 import unicode
-import ./cases { Counts }
+import ./cases { Counts, Pair }
 import ./connection { Connection, Context, Verdict }
 import ./knowledge { Knowledge }
 import ./overdue { Warning }
+import ./timeline { Period }
 
 // A file's name may have anything in it, including escapes for the terminal.
-pub fn name(text: Str) -> Text { printf.replace_control_chars(text) }
+fn name(text: Str) -> Text { printf.replace_control_chars(text) }
 
 pub fn map(connections: [Connection], with_discounted: Bool) -> Text {
   var text = ""
@@ -45,6 +46,92 @@ fn connection_table(connections: [Connection]) -> Text {
   }
 
   unicode.format_table(rows, [:left, :left, :right, :right, :right, :right, :right, :right])
+}
+
+// The map in Graphviz's language. Discounted pairs are dashed.
+pub fn dot(connections: [Connection], with_discounted: Bool) -> Text {
+  var text = "digraph flows \{\n  rankdir=LR;\n  node [shape=box];\n"
+  for found in connections {
+    if found.verdict is not :likely and not with_discounted { continue }
+    style = if found.verdict is :likely { "solid" } else { "dashed" }
+    evidence = "{found.counts.supporting} for, {found.counts.contradicting} against"
+    text += "  {dot_string(found.pair.source.name)} -> {dot_string(found.pair.target.name)}"
+    text += " [label=\"{duration(found.delay.usual)}: {evidence}\", style={style}];\n"
+  }
+
+  text + "}\n"
+}
+
+fn dot_string(text: Str) -> Text { `"` + name(text).replace(`\`, `\\`).replace(`"`, `\"`) + `"` }
+
+expect dot_string(`a"b\`) == `"a\"b\\"`
+
+// Lists every case of one pair, whether or not it's on the map.
+pub fn explanation(pair: Pair, known: Knowledge) -> Text {
+  if known.rejected.pairs.has(pair.names()) { return "{arrow(pair)}: rejected by staff\n" }
+  found = connection.assess(pair, known.context) else return "{arrow(pair)}: never seen to follow\n"
+
+  // Only the whole map can tell that a connection is indirect.
+  mapped = known.connections()
+  verdict =
+    mapped.first_where(each => each.pair.names() == pair.names())?.verdict else found.verdict
+  var text = "{arrow(pair)}: {verdict.meaning}\nCases: {counts(found.counts)}.\n"
+  text += "Usually takes {duration(found.delay.usual)}, "
+  text += "and is late after {duration(found.delay.allowed())}.\n"
+  if verdict is not :too_few | :unreliable {
+    days = found.off_schedule_days.with_noun("day", "days")
+    text += "Moved together, off any schedule, on {days}.\n"
+  }
+
+  "{text}\n{case_table(found, known.context)}"
+}
+
+fn case_table(found: Connection, context: Context) -> Text {
+  var rows: List<List<Text>> = [["SOURCE UPDATED", "CASE", "FOLLOWED AFTER"]]
+  for at in found.pair.cases() {
+    outcome = found.pair.judge(at, found.delay.allowed(), context.now)
+    var row: List<Text> = [moment(at, context), outcome.name]
+    if outcome is :supporting and found.pair.target.first_after(at) is some(next) {
+      row.push(duration(next - at))
+    }
+
+    rows.push(row)
+  }
+
+  unicode.format_table(rows, [])
+}
+
+pub fn arrow(pair: Pair) -> Text { "{name(pair.source.name)} -> {name(pair.target.name)}" }
+
+pub fn status(known: Knowledge) -> Text {
+  var rows: List<List<Text>> = [["SERIES", "UPDATES", "LAST SEEN"]]
+  for series in known.timelines {
+    last = series.updates.last().map(at => moment(at, known.context)) else "never"
+    rows.push([series.name, "{series.updates.size}", last])
+  }
+
+  "Folder: {name(known.last_start.folder)}\n{watcher_state(known)}\n"
+    + unicode.format_table(rows, [:left, :right])
+    + blind_table(known)
+}
+
+fn blind_table(known: Knowledge) -> Text {
+  var blind: List<(Period, Text)> = []
+  for gap in known.history.gaps() { blind.push((gap, "everything")) }
+  for gap in known.history.damaged { blind.push((gap, "everything (the journal is damaged)")) }
+  for span in known.history.unwatched {
+    blind.push((Period { from: span.from, to: span.to }, span.path))
+  }
+
+  if blind.is_empty() { return "" }
+
+  var rows: List<List<Text>> = [["BLIND FROM", "UNTIL", "TO"]]
+  for (period, what) in blind.sorted_by(each => each.0.from) {
+    until = if period.to > known.context.now { "now" } else { moment(period.to, known.context) }
+    rows.push([moment(period.from, known.context), until, what])
+  }
+
+  "\n" + unicode.format_table(rows, [])
 }
 
 pub fn warning(late: Warning, context: Context) -> Text {

@@ -1,10 +1,13 @@
 // upnext: learns what usually updates next in a folder, and says when it doesn't.
 import cli
 import io
+import sockets
 import system
 import ./knowledge { Knowledge }
 import ./show
 import ./state { State }
+import ./tree { Tree }
+import ./watcher
 
 // Learns which files usually update after which, and warns when one doesn't.
 data Options {
@@ -13,11 +16,19 @@ data Options {
 }
 
 type Command =
+  | watch(folder: cli.File, WatchOptions)  // record the updates below a folder until stopped
   | map(MapOptions)  // list the likely flows, with their evidence
   | check  // list what's overdue (exit code 1), or say that the watcher is blind (3)
   | status  // list the series, and the times when the watcher was blind
   | explain(source: Text, target: Text)  // list every case for and against a connection
   | reject(source: Text, target: Text)  // rule a connection out for good
+
+data WatchOptions {
+  settle: Interval = 30s,       // how long a file has to be left alone to be complete
+  survey_every: Interval = 1m,  // how often to make sure that nothing was missed
+}
+
+type Interval = Duration where it > 0s
 
 data MapOptions {
   all: Bool,  // list the discounted pairs too
@@ -28,6 +39,7 @@ Options is cli.Cli { state as "--state DIR", command as "COMMAND" }
 
 fn run(state: State, command: Command) -> u8 {
   match command {
+    :watch(folder, options) => watch(state, folder.path(), options)
     :map(options) => {
       known = Knowledge.load(state)
       found = known.connections()
@@ -48,6 +60,15 @@ fn run(state: State, command: Command) -> u8 {
   }
 
   0
+}
+
+fn watch(state: State, folder: Path, options: WatchOptions) {
+  timing = watcher.Timing { settle: options.settle, survey_every: options.survey_every }
+  _ = sockets.until_signal(
+    [:int, :term, :hup],
+    10s,
+    () => watcher.run(state, Tree.new(folder, state), timing),
+  )
 }
 
 fn check(known: Knowledge) -> u8 {

@@ -3,10 +3,11 @@
 //   journal.jsonl   what the watcher has observed, which only grows
 //   current.jsonl   the periods that haven't ended yet, which each survey replaces
 //   rejected.json   the connections that staff have rejected
+//   lock            held by the running watcher
 import error
 import io
 import json
-import ./history { History }
+import ./history { History, Record }
 import ./rejections { Rejections }
 
 pub data State { folder: Path }
@@ -28,6 +29,28 @@ pub fn State.load_history(self) -> History {
   }
 
   loaded
+}
+
+// Only the holder of this lock may write records.
+pub fn State.lock(self) -> io.Lock {
+  io.make_folders(@folder)
+  io.lock("{@folder}/lock", 0s) catch io.Error { reason: :busy, .. } {
+    fail error.other("another watcher is using {@folder.display()}")
+  }
+}
+
+pub fn State.append(self, records: [Record]) {
+  if not records.is_empty() { io.append_lines(@journal(), history.lines_of(records)) }
+}
+
+pub fn State.replace_current(self, records: [Record]) {
+  io.save(@current(), history.lines_of(records))
+}
+
+// Moves the current periods into the journal. A crash may leave them in both, which does no harm.
+pub fn State.end_current(self) {
+  io.append_lines(@journal(), read_if_present(@current()) else return)
+  io.remove(@current())
 }
 
 pub fn State.load_rejections(self) -> Rejections { decode_rejections(read_if_present(@rejected())) }

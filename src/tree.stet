@@ -1,0 +1,77 @@
+// The watched folder, and what Linux's reports about it mean.
+import error
+import file_watch { TreeWatch }
+import io
+import system
+import unix
+import ./collapse { Event }
+import ./series
+import ./state { State }
+
+// `excluded` has paths below the top, as every other name here is.
+pub type Tree { top: Path, pub readonly full_name: Text, excluded: List<Text> }
+
+pub fn Tree.new(top: Path, state: State) -> Tree {
+  full_name = io.real_path(top)
+  if io.stat(top)?.kind != :folder { fail io.error(top, :not_folder) }
+  io.make_folders(state.folder)
+  if io.is_same_file(top, state.folder) { fail error.other("--state can't be the watched folder") }
+
+  // Otherwise each record would be another update to record.
+  var excluded = List<Text>()
+  state_name = io.real_path(state.folder)
+  if state_name.strip_prefix(full_name.trim_suffix("/") + "/") is some(below) {
+    excluded.push(below)
+  }
+
+  Tree { top, full_name, excluded }
+}
+
+fn Tree.skips(self, name: Str) -> Bool {
+  collapse.is_scratch(name) or @excluded.any(path => series.is_in(name, path))
+}
+
+fn Tree.path_of(self, name: Str) -> Path {
+  @top.inside(name) else panic("the system gave this name")
+}
+
+pub fn Tree.watch(self) -> TreeWatch {
+  file_watch.watch_tree_filtered(
+    @top,
+    [],
+    (name, _) => @skips(system.decode_file_name(name)),
+  ) catch io.Error { reason: :too_many, .. } {
+    fail error.other("there are too many folders to watch: raise the limits in fs.inotify")
+  }
+}
+
+pub fn Tree.next_changes(self, edit watch: TreeWatch) -> List<unix.Change> {
+  watch.next_skipping((name, _) => @skips(system.decode_file_name(name))) else []
+}
+
+// Returns none for a change that leaves every file's contents as they were.
+pub fn Tree.event_of(self, change: unix.Change, name: Str) -> Event? {
+  match change.kind {
+    :moved_away => :moved_away
+    :removed => :removed
+    _ if change.is_folder => none
+    :created => if @is_complete(name) { :arrived } else { :writing }
+    // The watch makes up a write and a close for each file that it finds in a new folder.
+    _ if change.was_listed => none
+    :written => :writing
+    :closed_after_write => :closed
+    :moved_here => :arrived
+    :metadata_changed | :unreadable | :events_lost | :watch_ended => none
+  }
+}
+
+// A new name gets no close if it's a link, or if it was closed before its folder was watched.
+fn Tree.is_complete(self, name: Str) -> Bool {
+  stat = (io.stat_no_follow(@path_of(name)) catch _ { none }) else return false
+  not (@has_writer(name) else (stat.size == 0))
+}
+
+// Linux only says for files that this user owns and can read, unless it's root.
+pub fn Tree.has_writer(self, name: Str) -> Bool? {
+  io.is_open_for_writing(@path_of(name)) catch _ { none }
+}

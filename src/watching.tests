@@ -1,0 +1,129 @@
+// These tests run the watcher on a simulated machine, while they play the office's scripts.
+import io
+import server/scenarios { HostProcess, main_host, run_command, start_command, wait, write_file }
+import ./main
+
+with scenarios
+
+fn with_office(scene: fn()) {
+  scenarios.run(main.main, autostart: false, files: [("office/old.csv", "x")], scene)
+}
+
+fn start_watcher(options: Str = "") -> HostProcess {
+  watcher = start_command("watch office {options}")
+  wait(1s)
+  watcher
+}
+
+// A single long wait would make the clock jump.
+fn pass(minutes: Int) {
+  for _ in 0..minutes { wait(1m) }
+}
+
+// Each series, with its number of updates.
+fn updates(options: Str = "") -> Text {
+  status = run_command("status {options}").stdout
+  rows = (status.split_text("\n\n").get(1) else panic("status has a table of series")).lines()
+  rows[1..].map(row => row.words().list()[..2].join(" ")).join(", ")
+}
+
+fn blind_periods() -> Int { run_command("status").stdout.count("everything") }
+
+fn rename(from: Path, to: Path) {
+  main_host().run_function(() => io.rename(from, to) catch e { panic("{e}") })
+}
+
+test "each save is one update, however it's made" {
+  with_office(() => {
+    _ = start_watcher()
+    for date in ["2027-03-01", "2027-03-02"] {
+      for _ in 0..3 { write_file("office/enroll_{date}.csv", "x") }
+      write_file("office/census.new", "x")
+      wait(1s)
+      rename("office/census.new", "office/census.pdf")
+      write_file("office/.hidden", "x")
+      pass(1)
+    }
+
+    expect updates() == `census.pdf 2, enroll_{date}.csv 2`
+  })
+}
+
+test "a known report counts even if it's collected at once" {
+  with_office(() => {
+    _ = start_watcher()
+    write_file("office/report", "x")
+    pass(1)
+    write_file("office/report", "y")
+    wait(1s)
+    rename("office/report", "sent")
+    pass(1)
+    expect updates() == "report 2"
+  })
+}
+
+test "the watcher doesn't watch its own records" {
+  with_office(() => {
+    _ = start_watcher("--state office/state")
+    write_file("office/report", "x")
+    pass(3)
+    expect updates("--state office/state") == "report 1"
+  })
+}
+
+test "a signal stops the watcher, which saves what it has heard" {
+  with_office(() => {
+    watcher = start_watcher()
+    write_file("office/report", "x")
+    wait(1s)
+    watcher.signal(:term)
+    expect watcher.wait_for_exit(1s) == 0 and updates() == "report 1"
+  })
+}
+
+test "a state folder has one watcher, and one tree" {
+  with_office(() => {
+    watcher = start_watcher()
+    expect run_command("watch office").stderr.contains("another watcher is using")
+    watcher.signal(:kill)
+    write_file("other/a", "x")
+    expect run_command("watch other").stderr.contains("choose another --state")
+  })
+}
+
+type Mishap = kill | power_loss | pause | clock_forward | clock_back
+
+test "whatever interrupts the watcher leaves a blind period, and it carries on" {
+  with_office(() => {
+    watcher = start_watcher()
+    write_file("office/report", "x")
+    pass(10)
+    expect blind_periods() == 0
+
+    mishap = each(Mishap.all)
+    match mishap {
+      :kill => watcher.signal(:kill)
+      :power_loss => scenarios.power_loss()
+      :pause => main_host().pause(2m)
+      :clock_forward => scenarios.move_clock(1h)
+      :clock_back => scenarios.move_clock(-5m)
+    }
+
+    if mishap is :kill | :power_loss { _ = start_watcher() }
+    pass(3)
+    write_file("office/report", "y")
+    pass(3)
+    expect blind_periods() == 1 and updates() == "report 2"
+  })
+}
+
+test "a watcher that can't save an update stops, and doesn't vouch for that time" {
+  with_office(() => {
+    watcher = start_watcher()
+    pass(2)
+    write_file("office/report", "x")
+    scenarios.set_disk_fault(:full)
+    expect watcher.wait_for_exit(1m) == 2
+    expect run_command("status").stdout.contains("Watched until 2027-03-01 09:01:3")
+  })
+}

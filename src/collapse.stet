@@ -36,6 +36,10 @@ pub fn Collapser.notice_below(edit self, folder: Str, event: Event, now: Moment)
   }
 }
 
+pub fn Collapser.open_files(self) -> List<Text> {
+  @unsettled.filter_map((file, progress) => if progress is :open { file } else { none })
+}
+
 // Removes the updates that have settled, and returns them, oldest first.
 pub fn Collapser.take_settled(edit self, now: Moment) -> List<Update> {
   cutoff = now - @settle

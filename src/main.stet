@@ -26,9 +26,17 @@ type Command =
 data WatchOptions {
   settle: Interval = 30s,       // how long a file has to be left alone to be complete
   survey_every: Interval = 1m,  // how often to make sure that nothing was missed
+  ignore: List<Below>,          // a file or folder to leave out
 }
 
+WatchOptions is cli.Cli { ignore as "--ignore PATH" }
+
 type Interval = Duration where it > 0s
+type Below = Text where is_below(it), "must be relative to the watched folder, as in a/b"
+
+fn is_below(path: Str) -> Bool {
+  path.trim_suffix("/").split('/').all(name => name is not "" | "." | "..")
+}
 
 data MapOptions {
   all: Bool,  // list the discounted pairs too
@@ -67,7 +75,7 @@ fn watch(state: State, folder: Path, options: WatchOptions) {
   _ = sockets.until_signal(
     [:int, :term, :hup],
     10s,
-    () => watcher.run(state, Tree.new(folder, state), timing),
+    () => watcher.run(state, Tree.new(folder, options.ignore, state), timing),
   )
 }
 

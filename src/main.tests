@@ -137,7 +137,7 @@ test "status lists the series and the blind periods" with scenarios {
       Folder: /data
       Watched until 2027-03-01 09:00:00.
 
-      SERIES             UPDATES  LAST SEEN
+      SERIES             UPDATES  LAST SEEN            LAST CHANGED UNSEEN
       backup.tar               8  2027-03-01 01:00:00
       census.pdf               6  2027-02-28 11:10:00
       enroll_\{date}.csv        8  2027-03-01 07:00:00

@@ -104,10 +104,11 @@ fn case_table(found: Connection, context: Context) -> Text {
 pub fn arrow(pair: Pair) -> Text { "{name(pair.source.name)} -> {name(pair.target.name)}" }
 
 pub fn status(known: Knowledge) -> Text {
-  var rows: List<List<Text>> = [["SERIES", "UPDATES", "LAST SEEN"]]
+  var rows: List<List<Text>> = [["SERIES", "UPDATES", "LAST SEEN", "LAST CHANGED UNSEEN"]]
   for series in known.timelines {
     last = series.updates.last().map(at => moment(at, known.context)) else "never"
-    rows.push([series.name, "{series.updates.size}", last])
+    unseen = series.changed_unseen.map(at => moment(at, known.context)) else ""
+    rows.push([series.name, "{series.updates.size}", last, unseen])
   }
 
   "Folder: {name(known.last_start.folder)}\n{watcher_state(known)}\n"

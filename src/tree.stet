@@ -1,5 +1,6 @@
 // The watched folder, and what Linux's reports about it mean.
 import error
+import file_details
 import file_watch { TreeWatch }
 import io
 import system
@@ -7,28 +8,27 @@ import unix
 import ./collapse { Event }
 import ./series
 import ./state { State }
+import ./survey { Survey }
 
-// `excluded` has paths below the top, as every other name here is.
-pub type Tree { top: Path, pub readonly full_name: Text, excluded: List<Text> }
+// Apart from `full_name`, every name here is a path below the top.
+pub type Tree { top: Path, pub readonly full_name: Text, ignored: List<Text>, state_name: Text? }
 
-pub fn Tree.new(top: Path, state: State) -> Tree {
+pub fn Tree.new(top: Path, ignored: [Text], state: State) -> Tree {
   full_name = io.real_path(top)
   if io.stat(top)?.kind != :folder { fail io.error(top, :not_folder) }
   io.make_folders(state.folder)
   if io.is_same_file(top, state.folder) { fail error.other("--state can't be the watched folder") }
 
-  // Otherwise each record would be another update to record.
-  var excluded = List<Text>()
-  state_name = io.real_path(state.folder)
-  if state_name.strip_prefix(full_name.trim_suffix("/") + "/") is some(below) {
-    excluded.push(below)
-  }
-
-  Tree { top, full_name, excluded }
+  full_state_name = io.real_path(state.folder)
+  state_name = full_state_name.strip_prefix(full_name.trim_suffix("/") + "/")
+  Tree { top, full_name, ignored: ignored.map(path => path.trim_suffix("/")), state_name }
 }
 
 fn Tree.skips(self, name: Str) -> Bool {
-  collapse.is_scratch(name) or @excluded.any(path => series.is_in(name, path))
+  collapse.is_scratch(name)
+    or @ignored.any(path => series.is_in(name, path))
+    // Otherwise each record would be another update to record.
+    or (@state_name is some(path) and series.is_in(name, path))
 }
 
 fn Tree.path_of(self, name: Str) -> Path {
@@ -74,4 +74,28 @@ fn Tree.is_complete(self, name: Str) -> Bool {
 // Linux only says for files that this user owns and can read, unless it's root.
 pub fn Tree.has_writer(self, name: Str) -> Bool? {
   io.is_open_for_writing(@path_of(name)) catch _ { none }
+}
+
+pub fn Tree.survey(self) -> Survey {
+  top = io.stat(@top) else fail io.error(@top, :missing)
+  at = Clock.now()
+  var unwatched = Set.of(@ignored)
+  entries = io.walk(@top, below => not @skips(below), (below, _) => unwatched.add(below))
+  var found = Survey { at, top_identity: (top.device, top.inode), unwatched }
+  for entry in entries {
+    if @skips(entry.name) { continue }
+    if entry.stat.kind is :folder {
+      found.devices.add(entry.stat.device)
+    } else {
+      found.files[entry.name] = entry.stat
+    }
+  }
+
+  found
+}
+
+// The kernel's own time of a file's last change, which `cp -p` and rsync can't set back. Returns
+// none if the file has gone.
+pub fn Tree.changed_at(self, name: Str) -> Moment? {
+  file_details.metadata(@path_of(name), follow: false)?.changed.moment()
 }

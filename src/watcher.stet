@@ -1,19 +1,24 @@
 // Records the updates in a tree, and the periods in which it can't have missed any.
 import error
 import file_watch { TreeWatch }
+import io
 import system
 import tasks
 import unix
 import ./collapse { Collapser }
-import ./history { Record, Started, Updated, Watched }
+import ./history { Missed, Record, Started, Unwatched, Updated, Watched }
 import ./series
 import ./state { State }
+import ./survey { Survey }
 import ./tree { Tree }
 
 pub data Timing { settle: Duration, survey_every: Duration } where settle > 0s, survey_every > 0s
 
 // The longest wait between readings of the clock.
 const tick = 5s
+
+// Long enough to read the events that were queued during a survey.
+const catch_up = 250ms
 
 table LostSight | cause: LogLine {
   overflow      | "files changed too fast, and Linux dropped events"
@@ -30,6 +35,9 @@ type Stretch {
   watch: TreeWatch,
   collapser: Collapser,
   known_series: Set<Text>,
+  last_survey: Survey,
+  heard_of: Set<Text> = Set(),  // the names in any event since the last survey
+  unwatched_since: Map<Text, Moment>,
   began: Moment,
   now: Moment,  // It never goes back.
 }
@@ -63,6 +71,7 @@ fn Stretch.begin(state: State, tree: Tree, timing: Timing) -> Stretch {
   }
 
   watch = tree.watch()
+  first_survey = tree.survey()
   now = Clock.now()
   state.end_current()
   state.append([
@@ -73,28 +82,86 @@ fn Stretch.begin(state: State, tree: Tree, timing: Timing) -> Stretch {
       survey_every: timing.survey_every,
     }),
   ])
-  Stretch {
+  var stretch = Stretch {
     state,
     tree,
     timing,
     watch: take watch,
     collapser: Collapser.new(timing.settle),
     known_series: Set.of(past.series_names()),
+    unwatched_since: Map.of(first_survey.unwatched.keys(), path => (path, now)),
+    last_survey: first_survey,
     began: now,
     now,
   }
+
+  if past.watched_until(now) is some(since) and since <= now {
+    changed = stretch.last_survey.files.keys()
+      .filter(file => tree.changed_at(file) is some(at) and at > since)
+    stretch.record_missed(changed, since)
+  }
+
+  stretch
 }
 
 fn Stretch.keep_watch(edit self) {
   loop {
     @listen(@timing.survey_every)
-    if tasks.is_canceled() { return }
+    survey = @tree.survey() catch io.Error { reason: :canceled, .. } { return }
+    if not survey.is_of_same_tree(@last_survey) { fail LostSight.tree_changed }
 
     // Later updates may not have settled yet, and so aren't in the journal.
     until = @now - @timing.settle
-    if until > @began {
-      @state.replace_current([:watched(Watched { from: @began, to: until })])
-    }
+    heard_before = replace(edit @heard_of, Set())
+    @listen(catch_up)
+    if tasks.is_canceled() { return }
+
+    unheard = survey.changed_since(@last_survey)
+      .filter(file => not heard_before.has(file) and not @heard_of.has(file))
+    @record_missed(unheard, min(@last_survey.at, @now))
+    @close_abandoned_files()
+    @vouch(until, survey.unwatched)
+    @last_survey = survey
+  }
+}
+
+// Says that the journal has every update up to `until`, apart from those in `unwatched`.
+fn Stretch.vouch(edit self, until: Moment, unwatched: Set<Text>) {
+  for path in unwatched {
+    _ = @unwatched_since.get_or_insert(path, min(@last_survey.at, @now))
+  }
+
+  var ended = List<Record>(), current = List<Record>()
+  for path, from in @unwatched_since {
+    edit records = if unwatched.has(path) { current } else { ended }
+    records.push(:unwatched(Unwatched { path, from, to: @now }))
+  }
+
+  if until > @began { current.push(:watched(Watched { from: @began, to: until })) }
+  @state.append(ended)
+  @state.replace_current(current)
+  @unwatched_since.retain((path, _) => unwatched.has(path))
+}
+
+// One record for each series is enough, so it's for the file that changed last.
+fn Stretch.record_missed(self, files: [Text], since: Moment) {
+  var latest = Map<Text, Missed>()
+  for file in files {
+    at = @tree.changed_at(file) else continue
+
+    // A file server's clock may be ahead of this one.
+    change = Missed { at: min(at, @now), file, from: since, to: @now }
+    edit kept = latest.get_or_insert(series.name_of(file), change)
+    if change.at > kept.at { kept = change }
+  }
+
+  @state.append(latest.map((_, change) => :missed(change)))
+}
+
+// A file can be truncated or given a new time by its name, which is a write with no close.
+fn Stretch.close_abandoned_files(edit self) {
+  for file in @collapser.open_files() {
+    if @tree.has_writer(file) == false { @collapser.notice(file, :closed, @now) }
   }
 }
 
@@ -123,6 +190,13 @@ fn Stretch.notice(edit self, change: unix.Change) {
   if change.kind is :watch_ended { fail LostSight.tree_changed }
 
   name = system.decode_file_name(change.name)
+
+  // A folder that has just become readable is listed, though its files aren't new.
+  if change.was_listed and @unwatched_since.any((path, _) => series.is_in(name, path)) { return }
+
+  // A write through a mapping is reported only as a close, so that doesn't explain a change.
+  if change.kind is not :closed_after_write { @heard_of.add(name) }
+
   event = @tree.event_of(change, name) else return
   @now += 1us  // Events that are read together keep their order.
   if change.is_folder {

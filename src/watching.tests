@@ -1,7 +1,10 @@
 // These tests run the watcher on a simulated machine, while they play the office's scripts.
+import file_details
 import io
 import server/scenarios { HostProcess, main_host, run_command, start_command, wait, write_file }
+import ./knowledge { Knowledge }
 import ./main
+import ./state { State }
 
 with scenarios
 
@@ -125,5 +128,63 @@ test "a watcher that can't save an update stops, and doesn't vouch for that time
     scenarios.set_disk_fault(:full)
     expect watcher.wait_for_exit(1m) == 2
     expect run_command("status").stdout.contains("Watched until 2027-03-01 09:01:3")
+  })
+}
+
+// Whether the series was blind that long ago, and whether it has ever changed unseen.
+fn sight_of(name: Str, ago: Duration) -> (Bool, Bool) {
+  main_host().run_function(() => {
+    known = Knowledge.load(State { folder: ".upnext" }) catch e { panic("{e}") }
+    found = known.timelines.first_where(each => each.name == name) else panic("it's known")
+    at = known.context.now - ago
+    (found.blind.overlaps(at, at), found.changed_unseen is not none)
+  })
+}
+
+fn chmod(path: Path, mode: Int) {
+  main_host().run_function(() => file_details.chmod(path, mode) catch e { panic("{e}") })
+}
+
+test "a change while the watcher is stopped is noticed, but isn't an update" {
+  with_office(() => {
+    watcher = start_watcher()
+    write_file("office/report", "x")
+    pass(2)
+    watcher.signal(:kill)
+    write_file("office/report", "y")
+    _ = start_watcher()
+    expect updates() == "report 1" and sight_of("report", 2s) == (true, true)
+  })
+}
+
+test "a change with no event, as on a network share, blinds just that series" {
+  with_office(() => {
+    _ = start_watcher()
+    write_file("office/extract", "x")
+    pass(2)
+    main_host().edit_disk(disk => { disk.files["office/report"] = copy "y".bytes })
+    pass(4)
+    expect sight_of("report", 4m) == (true, true) and sight_of("report", 2m) == (false, true)
+    expect sight_of("extract", 4m) == (false, false)
+  })
+}
+
+test "a folder is blind while it's ignored or unreadable" {
+  with_office(() => {
+    watcher = start_watcher()
+    write_file("office/out/report", "x")
+    pass(2)
+    watcher.signal(:kill)
+
+    is_ignored = each(true, false)
+    if not is_ignored { chmod("office/out", 0) }
+    _ = start_watcher(if is_ignored { "--ignore out/" } else { "" })
+    pass(4)
+    expect sight_of("out/report", 3m).0
+
+    chmod("office/out", 0o755)
+    pass(5)
+    expect sight_of("out/report", 8m).0 and sight_of("out/report", 2m).0 == is_ignored
+    expect updates() == "out/report 1"
   })
 }

@@ -3,6 +3,8 @@ import cli
 import io
 import sockets
 import system
+import tasks
+import ./announcer
 import ./knowledge { Knowledge }
 import ./show
 import ./state { State }
@@ -16,7 +18,7 @@ data Options {
 }
 
 type Command =
-  | watch(folder: cli.File, WatchOptions)  // record the updates below a folder until stopped
+  | watch(folder: cli.File, WatchOptions)  // record updates and print warnings, until stopped
   | map(MapOptions)  // list the likely flows, with their evidence
   | check  // list what's overdue (exit code 1), or say that the watcher is blind (3)
   | status  // list the series, and the times when the watcher was blind
@@ -72,11 +74,13 @@ fn run(state: State, command: Command) -> u8 {
 
 fn watch(state: State, folder: Path, options: WatchOptions) {
   timing = watcher.Timing { settle: options.settle, survey_every: options.survey_every }
-  _ = sockets.until_signal(
-    [:int, :term, :hup],
-    10s,
-    () => watcher.run(state, Tree.new(folder, options.ignore, state), timing),
-  )
+  tree = Tree.new(folder, options.ignore, state)
+  _ = sockets.until_signal([:int, :term, :hup], 10s, () => {
+    tasks.all(
+      () => watcher.run(state, tree, timing),
+      () => announcer.run(state, timing.survey_every),
+    )
+  })
 }
 
 fn check(known: Knowledge) -> u8 {

@@ -2,7 +2,9 @@
 import file_details
 import io
 import server/scenarios { HostProcess, main_host, run_command, start_command, wait, write_file }
+import ./history { Record, Updated, Watched }
 import ./knowledge { Knowledge }
+import ./made_up { day, irregular }
 import ./main
 import ./state { State }
 
@@ -186,5 +188,50 @@ test "a folder is blind while it's ignored or unreadable" {
     pass(5)
     expect sight_of("out/report", 8m).0 and sight_of("out/report", 2m).0 == is_ignored
     expect updates() == "out/report 1"
+  })
+}
+
+// Ten earlier days, on which the report followed the extract by 4 minutes. So it's late after 6.
+fn write_history() {
+  var records: List<Record> = [:watched(Watched { from: day(0), to: day(10) })]
+  for at in irregular(10) {
+    records.push(:updated(Updated { at, file: "extract" }))
+    records.push(:updated(Updated { at: at + 4m, file: "report" }))
+  }
+
+  write_file(".upnext/journal.jsonl", history.lines_of(records))
+}
+
+test "the watcher warns once, when the learned delay has passed" {
+  with_office(() => {
+    write_history()
+    watcher = start_watcher()
+    write_file("office/extract", "x")
+    pass(6)
+    expect watcher.stdout() == ""
+    pass(6)
+    expect watcher.stdout().count("OVERDUE") == 1 and run_command("check").exit_code == 1
+
+    write_file("office/report", "x")
+    pass(1)
+    expect run_command("check").exit_code == 0
+  })
+}
+
+test "it doesn't warn after a rejection, or after a restart during the delay" {
+  with_office(() => {
+    write_history()
+    var watcher = start_watcher()
+    write_file("office/extract", "x")
+    pass(3)
+    if each(true, false) {
+      expect run_command("reject extract report").exit_code == 0
+    } else {
+      watcher.signal(:kill)
+      watcher = start_watcher()
+    }
+
+    pass(9)
+    expect watcher.stdout() == "" and run_command("check").exit_code == 0
   })
 }

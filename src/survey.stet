@@ -5,7 +5,7 @@ import io
 pub data Survey {
   at: Moment,  // when it began
   top_identity: (Int, Int),
-  devices: Set<Int> = Set(),
+  devices: Set<Int>,
   files: Map<Text, io.Stat> = Map(),
   unwatched: Set<Text> = Set(),  // paths that are ignored or unreadable
 }

@@ -81,7 +81,13 @@ pub fn Tree.survey(self) -> Survey {
   at = Clock.now()
   var unwatched = Set.of(@ignored)
   entries = io.walk(@top, below => not @skips(below), (below, _) => unwatched.add(below))
-  var found = Survey { at, top_identity: (top.device, top.inode), unwatched }
+  var found = Survey {
+    at,
+    top_identity: (top.device, top.inode),
+    devices: Set.of([top.device]),
+    unwatched,
+  }
+
   for entry in entries {
     if @skips(entry.name) { continue }
     if entry.stat.kind is :folder {

@@ -235,3 +235,13 @@ test "it doesn't warn after a rejection, or after a restart during the delay" {
     expect watcher.stdout() == "" and run_command("check").exit_code == 0
   })
 }
+
+test "a first subfolder isn't taken for a mounted disk" {
+  with_office(() => {
+    _ = start_watcher()
+    pass(2)
+    write_file("office/out/report", "x")
+    pass(3)
+    expect blind_periods() == 0
+  })
+}

@@ -55,15 +55,13 @@ pub fn assess(pair: Pair, context: Context) -> Connection? {
   if counts.supporting < min_supporting { return found }
   if not found.follows_at_least(min_percent) { return Connection { ..found, verdict: :unreliable } }
 
-  odd_cases = schedule.off_schedule_cases(pair, delay, context.local, context.now)
-  found.off_schedule_days = Set.of(odd_cases.map(at => context.local.to_local(at).date)).size
-  found.verdict = if found.off_schedule_days >= min_off_schedule_days {
-    :likely
-  } else {
-    :scheduled
-  }
+  odd = schedule.odd_cases(pair, delay, context.local, context.now)
+  found.off_schedule_days = Set.of(odd.moved.map(at => context.local.to_local(at).date)).size
 
-  found
+  // Given long enough, unrelated jobs are late together a few times, but far more often apart.
+  moves_together =
+    found.off_schedule_days >= min_off_schedule_days and odd.moved.size > odd.stayed.size
+  Connection { ..found, verdict: if moves_together { :likely } else { :scheduled } }
 }
 
 pub fn Connection.follows_at_least(self, percent: Int) -> Bool {

@@ -46,6 +46,13 @@ test "nightly jobs are discounted until they've moved together on three days" {
   expect assessed(runs, later(runs, 10m)) == (verdict, Counts { supporting: 20 + reruns })
 }
 
+test "a few coincidences don't outweigh the days when the target stayed put" {
+  var first = daily(100, 2h), second = daily(100, 20h)
+  for n in 1..10 { first[n * 10] += 20m * n }
+  for n in 1..4 { second[n * 10] += 20m * n }
+  expect assessed(first, second) == (:scheduled, Counts { supporting: 100 })
+}
+
 test "unrelated jobs aren't a flow, however much their times vary" {
   days = each(7, 30, 120)
   first_jitter = each(0s, 5m, 2h)

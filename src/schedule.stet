@@ -15,22 +15,41 @@ const nearby: [Int] = [-3, -2, -1, 1, 2, 3]
 // Updates that are further apart on the clock than this aren't at the same time of day.
 const widest_slot = 30m
 
-// The supporting cases in which the target kept its usual delay, at a time that no schedule
-// explains.
-pub fn off_schedule_cases(pair: Pair, delay: Delay, local: Zone, now: Moment) -> List<Moment> {
-  // In particular, a case in which the watcher was blind is never one of them.
-  claim every at in result { pair.judge(at, delay.allowed(), now) == :supporting }
+// The cases at times that no schedule explains. In those that `moved`, the target kept its usual
+// delay, and in those that `stayed`, it didn't.
+pub data OddCases { moved: List<Moment> = [], stayed: List<Moment> = [] }
 
-  pair.cases().filter(
-    at => pair.judge(at, delay.allowed(), now) == :supporting
-      and moved_together(pair, at, delay, local)
-  )
+pub fn odd_cases(pair: Pair, delay: Delay, local: Zone, now: Moment) -> OddCases {
+  // A case in which the watcher was blind is on neither side.
+  claim every at in result.moved { pair.judge(at, delay.allowed(), now) is :supporting }
+  claim every at in result.stayed {
+    pair.judge(at, delay.allowed(), now) is :supporting | :contradicting
+  }
+
+  var odd = OddCases {}
+  for at in pair.cases() {
+    outcome = pair.judge(at, delay.allowed(), now)
+    if outcome is :blind | :waiting { continue }
+
+    // As with `Connection.past_misses`, a breakdown that's still going on isn't held against a
+    // flow.
+    if outcome is :contradicting and not pair.target.has_changed_since(at) { break }
+
+    expected = at + delay.usual
+    if outcome is :supporting
+        and pair.target.first_after(at) is some(next)
+        and (next - expected).abs() <= delay.spread() {
+      if is_odd(pair, at, next, delay, local) { odd.moved.push(at) }
+    } else if is_odd(pair, at, expected, delay, local) {
+      odd.stayed.push(at)
+    }
+  }
+
+  odd
 }
 
-fn moved_together(pair: Pair, at: Moment, delay: Delay, local: Zone) -> Bool {
-  next = pair.target.first_after(at) else return false
-  (next - at - delay.usual).abs() <= delay.spread()
-    and not is_routine(pair, at, next, delay, local)
+fn is_odd(pair: Pair, at: Moment, next: Moment, delay: Delay, local: Zone) -> Bool {
+  not is_routine(pair, at, next, delay, local)
     // With no other day to compare it with, any time would look odd.
     and compare(pair.target, next, :daily, tolerance(delay), local).tried > 0
 }

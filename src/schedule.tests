@@ -1,11 +1,11 @@
 import ./made_up { daily, day, irregular, later, watched }
 
-fn odd_cases(sources: [Moment], targets: [Moment], local: Zone = Zone.new_utc()) -> List<Moment> {
+fn moved(sources: [Moment], targets: [Moment], local: Zone = Zone.new_utc()) -> List<Moment> {
   source = watched("extract", sources)
   target = watched("report", targets)
   pair = Pair { source, target }
   delay = Delay.learn(pair, 30s) else panic("the target follows")
-  off_schedule_cases(pair, delay, local, day(9999))
+  odd_cases(pair, delay, local, day(9999)).moved
 }
 
 test "jobs on any one crontab line are routine, even as the clocks change" {
@@ -25,26 +25,26 @@ test "jobs on any one crontab line are routine, even as the clocks change" {
     runs.push(at)
   }
 
-  expect odd_cases(runs, later(runs, 20m), local) == []
+  expect moved(runs, later(runs, 20m), local) == []
 }
 
 test "jobs on a timer that doesn't divide the day are routine" {
   runs = List.filled_by(30, n => day(1) + 7h * n)
-  expect odd_cases(runs, later(runs, 20m)) == []
+  expect moved(runs, later(runs, 20m)) == []
 }
 
 test "a rerun that the target follows is off schedule, and one that it ignores isn't" {
   runs = daily(10, 2h) + [day(4, 11h)]
-  expect odd_cases(runs, later(runs, 10m)) == [day(4, 11h)]
-  expect odd_cases(runs, daily(10, 2h + 10m)) == []
+  expect moved(runs, later(runs, 10m)) == [day(4, 11h)]
+  expect moved(runs, daily(10, 2h + 10m)) == []
 }
 
 test "a target that's late by itself hasn't moved with its source" {
   reports = daily(10, 3h) + [day(10, 3h + 25m)]
-  expect odd_cases(daily(11, 2h), reports) == []
+  expect moved(daily(11, 2h), reports) == []
 }
 
 test "a target that tracks its source's varying finish is mostly off schedule" {
   runs = later(daily(20, 2h), 0s, 40m)
-  expect odd_cases(runs, later(runs, 10m, 20s, 2)).size > 10
+  expect moved(runs, later(runs, 10m, 20s, 2)).size > 10
 }

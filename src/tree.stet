@@ -102,6 +102,11 @@ pub fn Tree.survey(self) -> Survey {
 
 // The kernel's own time of a file's last change, which `cp -p` and rsync can't set back. Returns
 // none if the file has gone.
-pub fn Tree.changed_at(self, name: Str) -> Moment? {
-  file_details.metadata(@path_of(name), follow: false)?.changed.moment()
+pub fn Tree.changed_at(self, survey: Survey, name: Str) -> Moment? {
+  details = file_details.metadata(@path_of(name), follow: false) catch _ {
+    // A file can be listed and yet be out of reach by its path, as when that's too long.
+    return survey.files[name].modified.moment()
+  }
+
+  details?.changed.moment()
 }

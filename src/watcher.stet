@@ -96,9 +96,10 @@ fn Stretch.begin(state: State, tree: Tree, timing: Timing) -> Stretch {
   }
 
   if past.watched_until(now) is some(since) and since <= now {
-    changed = stretch.last_survey.files.keys()
-      .filter(file => tree.changed_at(file) is some(at) and at > since)
-    stretch.record_missed(changed, since)
+    survey = stretch.last_survey
+    changed =
+      survey.files.keys().filter(file => tree.changed_at(survey, file) is some(at) and at > since)
+    stretch.record_missed(survey, changed, since)
   }
 
   stretch
@@ -118,7 +119,7 @@ fn Stretch.keep_watch(edit self) {
 
     unheard = survey.changed_since(@last_survey)
       .filter(file => not heard_before.has(file) and not @heard_of.has(file))
-    @record_missed(unheard, min(@last_survey.at, @now))
+    @record_missed(survey, unheard, min(@last_survey.at, @now))
     @close_abandoned_files()
     @vouch(until, survey.unwatched)
     @last_survey = survey
@@ -144,10 +145,10 @@ fn Stretch.vouch(edit self, until: Moment, unwatched: Set<Text>) {
 }
 
 // One record for each series is enough, so it's for the file that changed last.
-fn Stretch.record_missed(self, files: [Text], since: Moment) {
+fn Stretch.record_missed(self, survey: Survey, files: [Text], since: Moment) {
   var latest = Map<Text, Missed>()
   for file in files {
-    at = @tree.changed_at(file) else continue
+    at = @tree.changed_at(survey, file) else continue
 
     // A file server's clock may be ahead of this one.
     change = Missed { at: min(at, @now), file, from: since, to: @now }

@@ -69,6 +69,10 @@ grep -q '6 supporting, 1 contradicting, 0 blind' out
 "$PROGRAM" reject enroll_2027-01-08.csv census.pdf > /dev/null
 "$PROGRAM" check > /dev/null
 
+# A path that's longer than Linux allows doesn't keep the watcher from starting again, below.
+long=$(printf '%0200d' 0)
+(cd office; for _ in $(seq 20); do mkdir "$long"; cd -P "$long"; done; echo new > "$long")
+
 # The kernel's queue overflows while the watcher is suspended, so a refresh goes unseen.
 kill -STOP $watcher
 exec 3> office/a 4> office/b

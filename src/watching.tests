@@ -7,6 +7,7 @@ import ./knowledge { Knowledge }
 import ./made_up { day, irregular }
 import ./main
 import ./state { State }
+import ./timeline { Timeline }
 
 with scenarios
 
@@ -133,14 +134,18 @@ test "a watcher that can't save an update stops, and doesn't vouch for that time
   })
 }
 
-// Whether the series was blind that long ago, and whether it has ever changed unseen.
-fn sight_of(name: Str, ago: Duration) -> (Bool, Bool) {
+fn timeline_of(name: Str) -> Timeline {
   main_host().run_function(() => {
     known = Knowledge.load(State { folder: ".upnext" }) catch e { panic("{e}") }
-    found = known.timelines.first_where(each => each.name == name) else panic("it's known")
-    at = known.context.now - ago
-    (found.blind.overlaps(at, at), found.changed_unseen is not none)
+    copy (known.timelines.first_where(each => each.name == name) else panic("it's known"))
   })
+}
+
+// Whether the series was blind that long ago, and whether it has ever changed unseen.
+fn sight_of(name: Str, ago: Duration) -> (Bool, Bool) {
+  found = timeline_of(name)
+  at = main_host().run_function(() => Clock.now()) - ago
+  (found.blind.overlaps(at, at), found.changed_unseen is not none)
 }
 
 fn chmod(path: Path, mode: Int) {
@@ -243,5 +248,20 @@ test "a first subfolder isn't taken for a mounted disk" {
     write_file("office/out/report", "x")
     pass(3)
     expect blind_periods() == 0
+  })
+}
+
+test "whatever fails, an update is either recorded or in a blind period" {
+  with_office(() => {
+    _ = start_watcher("--settle 1s --survey-every 2s")
+    write_file("office/report", "x")
+    wait(5s)
+    written = main_host().run_function(() => Clock.now())
+    write_file("office/report", "y")
+    simulate(() => wait(6s))
+    scenarios.power_loss()
+
+    report = timeline_of("report")
+    expect report.updates.size == 2 or report.blind.overlaps(written, written + 1s)
   })
 }

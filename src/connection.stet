@@ -60,7 +60,7 @@ pub fn assess(pair: Pair, context: Context) -> Connection? {
 
   // Given long enough, unrelated jobs are late together a few times, but far more often apart.
   moves_together =
-    found.off_schedule_days >= min_off_schedule_days and odd.moved.size > odd.stayed.size
+    found.off_schedule_days >= min_off_schedule_days and odd.moved.size > odd.stayed.size * 2
   Connection { ..found, verdict: if moves_together { :likely } else { :scheduled } }
 }
 

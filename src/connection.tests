@@ -48,7 +48,7 @@ test "nightly jobs are discounted until they've moved together on three days" {
 
 test "a few coincidences don't outweigh the days when the target stayed put" {
   var first = daily(100, 2h), second = daily(100, 20h)
-  for n in 1..10 { first[n * 10] += 20m * n }
+  for n in 1..each(6, 10) { first[n * 10] += 20m * n }
   for n in 1..4 { second[n * 10] += 20m * n }
   expect assessed(first, second) == (:scheduled, Counts { supporting: 100 })
 }

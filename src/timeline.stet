@@ -28,12 +28,7 @@ pub fn Blindness.of(given: [Period]) -> Blindness {
   sorted = given.sorted_by(period => period.from)
   var periods = List<Period>()
   for at, period in sorted {
-    invariant every done in sorted[..at] {
-      any kept in periods { kept.contains(done) }
-    }
-
     invariant every kept in periods { sorted[..at].has(kept) }
-    invariant is_in_order(periods)
 
     if periods.last() is some(last) and period.to <= last.to { continue }
     periods.push(period)

@@ -55,7 +55,7 @@ take about a minute. Watching 200,000 files takes about 85 MB.
 
 ## What's proved, and what's tested
 Given each series' updates and blind periods, and the list of rejections, these are proved:
-- The counts of every connection on the map are exactly those of its cases.
+- Every connection on the map has the exact numbers of its supporting and contradicting cases.
 - A case neither supports nor contradicts if the watcher was blind to either series at any time from
   the source's update to the follow-up, or to the deadline if none came in time.
 - No rejected connection is on the map or behind a warning, and one rejection doesn't undo another.

@@ -39,6 +39,7 @@
   the time with a steady delay, and the source ran at its usual time. That warning lasts a week.
 - Each overdue target gets one warning. In a broken chain, that's just the first missing step.
 - A rejection is for one direction of one pair. Other connections may still flag its target.
+- Time counts as watched only once a survey has checked it, so the last minute or so of a run is blind.
 - A change that's found after a blind period ends a warning, but isn't evidence of a flow.
 - An ignored or unreadable dated folder blinds each series that could have a member in it.
 - A damaged line in the journal makes the time around it blind. If rejected.json is damaged, nothing

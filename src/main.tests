@@ -160,3 +160,50 @@ test "the map can be drawn by Graphviz" with scenarios {
       """
   })
 }
+
+// An extract, and the report that followed it by ten minutes, if one did.
+type Run = (Text, Text?)
+
+// The runs are a day apart from 2 March 2026, each at a different time.
+fn run_time(index: Int) -> Moment {
+  day(index - 308, [9h + 10m, 14h + 25m, 10h + 50m, 16h + 5m, 8h + 30m, 12h + 45m][index])
+}
+
+fn with_runs(runs: [Run], rejected: [(Text, Text)], scene: fn()) {
+  var records: List<Record> = [
+    :started(Started { at: day(-309), folder: "/office", settle: 30s, survey_every: 1m }),
+    :watched(Watched { from: day(-309), to: day(-300) }),
+  ]
+  for index, (extract, report) in runs {
+    at = run_time(index)
+    records.push(:updated(Updated { at, file: extract }))
+    if report is some(file) { records.push(:updated(Updated { at: at + 10m, file })) }
+  }
+
+  pairs = rejected.map(((source, target)) => "[\"{source}\",\"{target}\"]").join(",")
+  scenarios.run(
+    main,
+    autostart: false,
+    files: [
+      (".upnext/journal.jsonl", history.lines_of(records)),
+      (".upnext/rejected.json", "\{\"pairs\":[{pairs}]}\n"),
+    ],
+    scene,
+  )
+}
+
+fn aid_runs() -> List<Run> {
+  ["2025-26", "2025-26", "2025-26", "2026-27", "2026-27"].map(
+    year => ("aid_{year}.csv", some("census.pdf"))
+  )
+}
+
+test "a flow carries on into the next academic year" with scenarios {
+  with_runs(aid_runs(), [], () => {
+    expect output("map") == """
+      Likely flows:
+      SOURCE          TARGET      USUALLY  LATE AFTER  FOR  AGAINST  BLIND  WAITING
+      aid_\{date}.csv  census.pdf      10m         15m    5        0      0        0
+      """
+  })
+}

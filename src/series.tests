@@ -35,6 +35,20 @@ test "a script's files are one series whenever it runs" (seconds: Seconds) {
   expect name_of(zone.format("%Y/%b/%d.csv", at)) == `{date}/{date}/{date}.csv`
 }
 
+test "a year and two more digits are one date just if those are the next year's" {
+  separator = each("-", "_", ".", " ")
+  for year in 1990..=2099 {
+    for digits in 0..=99 {
+      ending = separator + digits.zero_pad(2)
+      is_next_year = "{year + 1}".ends_with(digits.zero_pad(2))
+      is_month = 1 <= digits <= 12
+      kept = if is_next_year or is_month { "" } else { ending }
+      expect name_of("{year}{ending}/aid_{year}{ending}.csv")
+        == "\{date}{kept}/aid_\{date}{kept}.csv"
+    }
+  }
+}
+
 test "a file's series may be in the file's folder" (folder: Text, file: Text) {
   expect may_be_in(name_of("{folder}/{file}"), folder)
 }

@@ -14,7 +14,7 @@ const day_layouts: [Str] = [
   "Y-m-d", "YMD", "m-d-Y", "d-m-Y", "MDY", "DMY", "d?N?Y", "N?d-Y", "Y?N?d",
 ]
 
-const coarse_layouts: [Str] = ["E", "Y?M", "yMD", "Y?W", "Y?N", "N?Y", "Y?T", "T?Y", "Y"]
+const coarse_layouts: [Str] = ["E", "Y?M", "yMD", "Y?W", "Y?N", "N?Y", "Y?T", "T?Y", "A", "Y"]
 const time_layouts: [Str] = ["@h:s:s", "@h:s"]
 
 // Inside a folder that's named for a date, these go on with it, as in 2027/01/08.
@@ -96,6 +96,7 @@ fn field_size(field: u8, text: [u8]) -> Int? {
     'h' => number(text, 2, 0, 23)
     's' => number(text, 2, 0, 59)                          // a minute or a second
     'E' => number(text, 10, 1_500_000_000, 2_200_000_000)  // seconds since 1970
+    'A' => academic_year(text)
     'N' => month_name(text)
     'W' => lettered(text, "w", 2, 53)                        // a week
     'T' => word(text, terms) else lettered(text, "q", 1, 4)  // a term or a quarter
@@ -110,6 +111,14 @@ fn field_size(field: u8, text: [u8]) -> Int? {
 fn number(text: [u8], digits: Int, low: Int, high: Int) -> Int? {
   value = try (try text.slice(0, digits)).parse_digits(10)
   if low <= value <= high { digits } else { none }
+}
+
+// As in 2026-27.
+fn academic_year(text: [u8]) -> Int? {
+  size = try layout_size("Y-", text)
+  year = try text[..4].parse_digits(10)
+  next = (year + 1) % 100
+  size + (try number(text[size..], 2, next, next))
 }
 
 fn lettered(text: [u8], letter: Str, digits: Int, high: Int) -> Int? {

@@ -207,3 +207,9 @@ test "a flow carries on into the next academic year" with scenarios {
       """
   })
 }
+
+test "a connection that was rejected under last year's name doesn't come back" with scenarios {
+  with_runs(aid_runs(), [(`aid_{date}-26.csv`, "census.pdf")], () => {
+    expect output("map --all") == "No likely flows yet."
+  })
+}

@@ -1,5 +1,6 @@
 // These tests run the commands on a simulated machine, with a history that's written for them.
 import time
+import zone
 import server/scenarios {
   CommandResult, check_all_or_nothing, check_concurrent, run_command, write_file,
 }
@@ -211,5 +212,36 @@ test "a flow carries on into the next academic year" with scenarios {
 test "a connection that was rejected under last year's name doesn't come back" with scenarios {
   with_runs(aid_runs(), [(`aid_{date}-26.csv`, "census.pdf")], () => {
     expect output("map --all") == "No likely flows yet."
+  })
+}
+
+// Files whose series have been renamed, each with the name that its rejections were saved under.
+const renamed_styles: [(Str, Str)] = [
+  ("aid_%Y-NEXT.csv", `aid_{date}-NEXT.csv`),
+  ("%Y_NEXT/Fall/aid_%Y%m%d.csv", `{date}_NEXT/Fall/aid_{date}.csv`),
+]
+
+// From 2023 to 2036.
+type Seconds = Int where 1_700_000_000 <= it <= 2_100_000_000
+
+fn styled(style: Str, at: Moment) -> Text {
+  zone.format(style.replace("NEXT", "{(time.date(at).year + 1) % 100}"), at)
+}
+
+test "a rejection covers the series that its files now belong to" (
+  seconds: Seconds,
+  is_source: Bool,
+  is_still_recorded: Bool,
+) with scenarios {
+  (style, saved_style) = each(renamed_styles)
+  at = Moment.from_seconds(seconds)
+  saved = styled(saved_style, at)
+  var files = List.filled_by(6, n => styled(style, at + 24h * (400 + n)))
+  if is_still_recorded { files[0] = styled(style, at) }
+
+  runs: List<Run> = files.map(file => if is_source { (file, some("b")) } else { ("a", some(file)) })
+  with_runs(runs, [if is_source { (saved, "b") } else { ("a", saved) }], () => {
+    expect output("map").starts_with("No likely flows yet.")
+    expect output("explain '{runs[1].0}' '{runs[1].1 else ""}'").ends_with("rejected by staff")
   })
 }

@@ -32,7 +32,8 @@ pub fn Knowledge.load(state: State) -> Knowledge {
   }
 
   timelines = history.timelines(last_start.settle, context.now)
-  Knowledge { history, last_start, timelines, rejected: state.load_rejections(), context }
+  rejected = state.load_rejections().renamed(history.files)
+  Knowledge { history, last_start, timelines, rejected, context }
 }
 
 pub fn Knowledge.connections(self) -> List<Connection> {

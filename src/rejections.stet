@@ -1,5 +1,7 @@
 // The connections that staff have ruled out, by the names of their source and target series.
 import json { Json }
+import ./former_series
+import ./series
 
 pub type Rejections { pub readonly pairs: Set<(Text, Text)> }
   // Nothing withdraws a rejection.
@@ -15,4 +17,70 @@ pub fn Rejections.add(edit self, pair: (Text, Text)) {
   claim @pairs.has(pair)
 
   @pairs.add(pair)
+}
+
+// Returns these rejections, along with each under the names that its files' series have today.
+pub fn Rejections.renamed(self, files: Set<Text>) -> Rejections {
+  claim every pair in @pairs { result.pairs.has(pair) }
+  claim every source in files {
+    every target in files {
+      if @pairs.has((former_series.name_of(source), former_series.name_of(target))) {
+        result.pairs.has((series.name_of(source), series.name_of(target)))
+      }
+    }
+  }
+
+  if @pairs.is_empty() { return self }  // This only saves time.
+
+  recorded = recorded_names(files)
+  var pairs = copy @pairs
+  for pair in @pairs {
+    invariant every done in @pairs {
+      if not _rest.has(done) and recorded.has(done.0) and recorded.has(done.1) {
+        every source in recorded[done.0] {
+          every target in recorded[done.1] { pairs.has((source, target)) }
+        }
+      }
+    }
+
+    add_every_pair(edit pairs, names_today(pair.0, recorded), names_today(pair.1, recorded))
+  }
+
+  Rejections { pairs }
+}
+
+fn add_every_pair(edit pairs: Set<(Text, Text)>, sources: Set<Text>, targets: Set<Text>) {
+  claim every pair in old pairs { pairs.has(pair) }
+  claim every source in sources {
+    every target in targets { pairs.has((source, target)) }
+  }
+
+  for source in sources {
+    for target in targets { pairs.add((source, target)) }
+  }
+}
+
+// Today's series of the files, by each name that a rejection may have for them.
+fn recorded_names(files: Set<Text>) -> Map<Text, Set<Text>> {
+  claim every file in files {
+    result.get(former_series.name_of(file)) is some(names) and names.has(series.name_of(file))
+  }
+
+  var recorded = Map<Text, Set<Text>>()
+  for file in files {
+    name = series.name_of(file)
+    recorded.get_or_insert(name, Set()).add(name)
+    recorded.get_or_insert(former_series.name_of(file), Set()).add(name)
+  }
+
+  recorded
+}
+
+// A name alone doesn't say whether plan_{date}-45 was for 2026 or for 2044-45, so that's guessed
+// only if the journal has lost its files.
+fn names_today(name: Str, recorded: Map<Text, Set<Text>>) -> Set<Text> {
+  claim if recorded.get(name) is some(names) { result == names }
+
+  recorded.get(name)
+    else Set.of(former_series.possible_files(name).map(file => series.name_of(file)))
 }

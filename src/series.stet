@@ -1,20 +1,21 @@
 // Files whose names differ only in a date are one series, whose name has {date} in its place.
 //
-// Rejections are saved under these names, so a change to what counts as a date could bring a
-// rejected connection back under another name.
+// Rejections are saved under these names, so a change to what counts as a date has to keep the
+// older names for `Rejections.renamed`, as former_series does. That module shares the fields of the
+// layouts, so add a field rather than change one.
 import time
 
-const placeholder = `{date}`
+pub const placeholder = `{date}`
 const separators = ascii_set("-_. ")
 const terms: [Str] = ["spring", "summer", "fall", "autumn", "winter"]
 
 // Each character of a layout stands for one field (see `field_size`). The first layout that fits
 // wins, so longer ones come first.
-const day_layouts: [Str] = [
-  "Y-m-d", "YMD", "m-d-Y", "d-m-Y", "MDY", "DMY", "d?N?Y", "N?d-Y", "Y?N?d",
+const date_layouts: [Str] = [
+  "Y-m-d+", "YMD+", "m-d-Y+", "d-m-Y+", "MDY+", "DMY+", "d?N?Y+", "N?d-Y+", "Y?N?d+",
+  "E", "Y?M", "yMD", "Y?W", "Y?N", "N?Y", "Y?T", "T?Y", "A", "Y",
 ]
 
-const coarse_layouts: [Str] = ["E", "Y?M", "yMD", "Y?W", "Y?N", "N?Y", "Y?T", "T?Y", "A", "Y"]
 const time_layouts: [Str] = ["@h:s:s", "@h:s"]
 
 // Inside a folder that's named for a date, these go on with it, as in 2027/01/08.
@@ -28,7 +29,13 @@ pub fn name_of(path: Str) -> Text {
     stem = part.cut('.').0
     continues_date =
       parts.last() == placeholder and first_fit(continuing_layouts, stem) == stem.size
-    parts.push(if continues_date { placeholder + part[stem.size..] } else { without_dates(part) })
+    parts.push(
+      if continues_date {
+        placeholder + part[stem.size..]
+      } else {
+        without_dates(part, date_layouts)
+      }
+    )
   }
 
   parts.join("/")
@@ -41,10 +48,10 @@ pub fn is_in(path: Str, folder: Str) -> Bool {
   path.strip_prefix(folder) is some(rest) and (rest.is_empty() or rest.starts_with("/"))
 }
 
-fn without_dates(name: Str) -> Text {
+pub fn without_dates(name: Str, layouts: [Str]) -> Text {
   var pattern = List<u8>(), at = 0
   while at < name.size {
-    if is_boundary(name, at) and date_size(name.bytes[at..]) is some(size) {
+    if is_boundary(name, at) and first_fit(layouts, name.bytes[at..]) is some(size) {
       pattern.extend(placeholder)
       at += size
     } else {
@@ -63,16 +70,10 @@ fn is_boundary(text: [u8], at: Int) -> Bool {
   not (before.is_digit() and after.is_digit()) and not (before.is_letter() and after.is_letter())
 }
 
-// The size of the date that `text` starts with, including any time of day.
-fn date_size(text: [u8]) -> Int? {
-  day = first_fit(day_layouts, text, may_have_time: true)
-  day else first_fit(coarse_layouts, text)
-}
-
-fn first_fit(layouts: [Str], text: [u8], may_have_time: Bool = false) -> Int? {
+// The size of the date that `text` starts with.
+pub fn first_fit(layouts: [Str], text: [u8]) -> Int? {
   for layout in layouts {
     size = layout_size(layout, text) else continue
-    if may_have_time and first_fit(time_layouts, text[size..]) is some(more) { return size + more }
     if is_boundary(text, size) { return size }
   }
 
@@ -102,6 +103,7 @@ fn field_size(field: u8, text: [u8]) -> Int? {
     'T' => word(text, terms) else lettered(text, "q", 1, 4)  // a term or a quarter
     '-' => separator(text)
     '?' => separator(text) else 0
+    '+' => first_fit(time_layouts, text) else 0
     '@' => word(text, ["t"]) else separator(text) else 0
     ':' => word(text, [":"]) else separator(text) else 0
     else => panic("a layout has an unknown field")

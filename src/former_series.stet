@@ -1,0 +1,31 @@
+// The names that the first release gave to series, which rejections may have been saved under.
+// What this module returns for a file must never change.
+import ./series { placeholder }
+
+const layouts: [Str] = [
+  "Y-m-d+", "YMD+", "m-d-Y+", "d-m-Y+", "MDY+", "DMY+", "d?N?Y+", "N?d-Y+", "Y?N?d+",
+  "E", "Y?M", "yMD", "Y?W", "Y?N", "N?Y", "Y?T", "T?Y", "Y",
+]
+
+const continuing_layouts: [Str] = ["M?D", "d", "N", "T"]
+
+pub fn name_of(path: Str) -> Text {
+  var parts = List<Text>()
+  for part in path.split('/') {
+    stem = part.cut('.').0
+    if parts.last() == placeholder and series.first_fit(continuing_layouts, stem) == stem.size {
+      parts.push(placeholder + part[stem.size..])
+    } else {
+      parts.push(series.without_dates(part, layouts))
+    }
+  }
+
+  parts.join("/")
+}
+
+// Makes up files that would have had this name, with each year and with a day of six digits. Those
+// are the dates that may now take in what's beside them.
+pub fn possible_files(name: Str) -> List<Text> {
+  dates = List.filled_by(100, n => "{2000 + n}") + ["270108"]
+  dates.map(date => name.replace(placeholder, date)).filter(file => name_of(file) == name)
+}

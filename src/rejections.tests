@@ -1,0 +1,17 @@
+// The sources that are rejected for census.pdf, once `saved` has been renamed.
+fn covered(saved: Str, files: [Text]) -> List<Text> {
+  var rejected = Rejections.new()
+  rejected.add((saved, "census.pdf"))
+  pairs = rejected.renamed(Set.of(files + ["census.pdf"])).pairs.keys()
+  expect pairs.all(pair => pair.1 == "census.pdf")
+  pairs.map(pair => pair.0).sorted()
+}
+
+test "a rejection doesn't spread to a series that has none of its files" {
+  expect covered(`plan_{date}-45`, ["plan_2026-45", "plan_2026"]) == [`plan_{date}-45`]
+}
+
+test "a rejection covers each series that its files have gone to" {
+  expect covered(`plan_{date}-27`, ["plan_2020-27", "plan_2026-27", "plan_2026-45"])
+    == [`plan_{date}`, `plan_{date}-27`]
+}

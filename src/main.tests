@@ -245,3 +245,77 @@ test "a rejection covers the series that its files now belong to" (
     expect output("explain '{runs[1].0}' '{runs[1].1 else ""}'").ends_with("rejected by staff")
   })
 }
+
+// The report follows each extract, except on 5 March.
+fn enroll_runs() -> List<Run> {
+  List.filled_by(
+    6,
+    n => ("enroll_03-0{n + 2}-26.csv", if n == 3 { none } else { some("census.pdf") }),
+  )
+}
+
+test "a flow is found between files with two-digit years" with scenarios {
+  with_runs(enroll_runs(), [], () => {
+    expect output("map") == """
+      Likely flows:
+      SOURCE             TARGET      USUALLY  LATE AFTER  FOR  AGAINST  BLIND  WAITING
+      enroll_\{date}.csv  census.pdf      10m         15m    5        1      0        0
+      """
+  })
+}
+
+fn styled_runs(extract: Str, report: Str) -> List<Run> {
+  List.filled_by(5, n => (styled(extract, run_time(n)), some(styled(report, run_time(n)))))
+}
+
+test "a flow is found between files with the month's name" with scenarios {
+  with_runs(styled_runs("enroll_%dMAR%y.csv", "census %B %-d, %Y.pdf"), [], () => {
+    expect output("map") == """
+      Likely flows:
+      SOURCE             TARGET             USUALLY  LATE AFTER  FOR  AGAINST  BLIND  WAITING
+      enroll_\{date}.csv  census \{date}.pdf      10m         15m    5        0      0        0
+      """
+  })
+}
+
+test "a flow is found with a time of day, and a dated folder" with scenarios {
+  with_runs(styled_runs("enroll_%m%d%y_%H%M.csv", "%y-%m-%d/census.pdf"), [], () => {
+    expect output("map") == """
+      Likely flows:
+      SOURCE             TARGET             USUALLY  LATE AFTER  FOR  AGAINST  BLIND  WAITING
+      enroll_\{date}.csv  \{date}/census.pdf      10m         15m    5        0      0        0
+      """
+  })
+}
+
+test "a missed report is flagged whatever the style of its extract's date" with scenarios {
+  style =
+    each("enroll_%Y-%m-%d.csv", "enroll_%m-%d-%y.csv", "enroll_%m%d%y.csv", "enroll_%d%b%y.csv")
+  with_runs(styled_runs(style, "census.pdf") + [(styled(style, run_time(5)), none)], [], () => {
+    result = run_command("check")
+    expect result.exit_code == 1 and result.stdout.starts_with("""
+      OVERDUE since 2026-03-07 13:00:00: census.pdf
+        It usually updates 10m after enroll_\{date}.csv,
+      """)
+  })
+}
+
+test "a rejection of one day's file covers its series" with scenarios {
+  with_runs(enroll_runs(), [("enroll_03-02-26.csv", "census.pdf")], () => {
+    expect output("map --all") == "No likely flows yet."
+  })
+}
+
+test "numbers beside a date stay in the name" with scenarios {
+  (source, target, names) = each(
+    ("dept_21_01_08_2026.csv", "dept_01_01-27-26.csv", `dept_21_{date}.csv -> dept_01_{date}.csv`),
+    (
+      "cip_520201_13-13-26.csv",
+      "plan_2026-45.csv",
+      `cip_520201_13-13-26.csv -> plan_{date}-45.csv`,
+    ),
+  )
+  with_runs([(source, target)], [], () => {
+    expect output("reject {source} {target}") == "Rejected: {names}"
+  })
+}

@@ -219,6 +219,9 @@ test "a connection that was rejected under last year's name doesn't come back" w
 const renamed_styles: [(Str, Str)] = [
   ("aid_%Y-NEXT.csv", `aid_{date}-NEXT.csv`),
   ("%Y_NEXT/Fall/aid_%Y%m%d.csv", `{date}_NEXT/Fall/aid_{date}.csv`),
+  ("enroll_%m-%d-%y.csv", "enroll_%m-%d-%y.csv"),
+  ("enroll_%y%m%d_02%M.csv", `enroll_{date}_02%M.csv`),
+  ("%d%b%y/census %B %-d, %Y.pdf", `%d%b%y/census %B %-d, {date}.pdf`),
 ]
 
 // From 2023 to 2036.

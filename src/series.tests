@@ -35,6 +35,73 @@ test "a script's files are one series whenever it runs" (seconds: Seconds) {
   expect name_of(zone.format("%Y/%b/%d.csv", at)) == `{date}/{date}/{date}.csv`
 }
 
+// Each way of writing a whole day, with YEAR for the year and ~ for a separator.
+const day_styles: [Str] = [
+  "YEAR~%m~%d", "%m~%d~YEAR", "%d~%m~YEAR", "YEAR~%-m~%-d", "%-m~%-d~YEAR", "%-d~%-m~YEAR",
+  "YEAR%m%d", "%m%dYEAR", "%d%mYEAR",
+  "%d%bYEAR", "%-d~%B~YEAR", "%b%d~YEAR", "%B~%-d~YEAR", "YEAR%b%d", "YEAR~%B~%-d",
+  "%B~%-d, YEAR", "%b%d, YEAR", "%-d~%B, YEAR",
+]
+
+fn written(style: Str, year: Str, separator: Str, at: Moment) -> Text {
+  zone.format(style.replace("YEAR", year).replace("~", separator), at)
+}
+
+test "a script's files are one series on every day from 2020 to 2039" {
+  (style, year) = (each(day_styles), each("%Y", "%y"))
+  for day in 0..7305 {
+    date = written(style, year, "-", Moment.from_seconds(1_577_836_800) + 24h * day)
+    expect name_of("r_{date}.csv") == `r_{date}.csv`
+  }
+}
+
+test "a whole day may have any separator and time, in a file or a folder" (seconds: Seconds) {
+  at = Moment.from_seconds(seconds)
+  (year, separator) = (each("%Y", "%y"), each("-", "_", ".", " "))
+  for clock in ["", "_%H%M", "%H%M", "%H%M%S", "-%H%M%S", "T%H:%M:%S", " %H.%M"] {
+    for style in day_styles {
+      // The ticket gives 01-08-27_2015 to the four-digit year. That's tested below.
+      if year == "%y" and clock == "_%H%M" and zone.format("%H", at) == "20" { continue }
+      date = written(style + clock, year, separator, at)
+      expect name_of("{date}/r_{date}.csv") == `{date}/r_{date}.csv`
+    }
+  }
+}
+
+test "a two-digit year is from 20 to 39" {
+  name = each("01-08-19", "01-08-40", "40-01-08", "010819", "400108", "08JAN19", "Jan 8, 40")
+  expect name_of(name) == name
+}
+
+test "three numbers with a two-digit year need the same separator twice" {
+  (first, second) = (each("-", "_", ".", " "), each("-", "_", ".", " "))
+  (a, b, c) = each(("27", "01", "08"), ("01", "18", "27"), ("18", "01", "27"))
+  name = "{a}{first}{b}{second}{c}"
+  expect name_of(name) == if first == second { `{date}` } else { name }
+}
+
+test "a whole day with a four-digit year wins an overlap, and otherwise the first reading does" {
+  (file, name) = each(
+    ("dept_21_01_08_2026", `dept_21_{date}`),
+    ("dept_21_January 8, 2026", `dept_21_{date}`),
+    ("dept_01_02_20270108", `dept_01_02_{date}`),
+    ("Fall_2026-01-08", `Fall_{date}`),
+    ("270108_2027-01-09", `{date}_{date}`),
+    ("01-08-27_2015", `01-{date}`),
+    ("010827_2015", `{date}`),
+    ("dept_21_01_08_26", `dept_{date}_26`),
+    ("aid_2025-26-01-08", `aid_{date}-01-08`),
+    ("Fall2026-27", `{date}-27`),
+  )
+  expect name_of(file) == name
+}
+
+// This could be 18 January 2027 at 02:15:30, but a script's other files wouldn't be.
+expect name_of("r_1801270215_30.csv") == `r_{date}_30.csv`
+
+expect name_of("enroll_270108_0215.csv") == `enroll_{date}.csv`
+expect name_of("Jan27_FA26_FY27.csv") == "Jan27_FA26_FY27.csv"
+
 test "a year and two more digits are one date just if those are the next year's" {
   separator = each("-", "_", ".", " ")
   for year in 1990..=2099 {

@@ -11,9 +11,17 @@ const terms: [Str] = ["spring", "summer", "fall", "autumn", "winter"]
 
 // Each character of a layout stands for one field (see `field_size`). The first layout that fits
 // wins, so longer ones come first.
-const date_layouts: [Str] = [
-  "Y-m-d+", "YMD+", "m-d-Y+", "d-m-Y+", "MDY+", "DMY+", "d?N?Y+", "N?d-Y+", "Y?N?d+",
-  "E", "Y?M", "yMD", "Y?W", "Y?N", "N?Y", "Y?T", "T?Y", "A", "Y",
+const full_day_layouts: [Str] = [
+  "Y-m-d+", "YMD+", "m-d-Y+", "d-m-Y+", "MDY+", "DMY+",
+  "d?N?Y+", "d?N,Y+", "N?d-Y+", "N?d,Y+", "Y?N?d+",
+]
+
+// Ten digits may also read as a day and a time, but then they could take in a number after them.
+const other_layouts: [Str] = [
+  "E",
+  "y-m=d+", "yMD+", "m-d=y+", "d-m=y+", "MDy+", "DMy+",
+  "d?N?y+", "d?N,y+", "N?d-y+", "N?d,y+", "y?N?d+",
+  "Y?M", "Y?W", "Y?N", "N?Y", "Y?T", "T?Y", "A", "Y",
 ]
 
 const time_layouts: [Str] = ["@h:s:s", "@h:s"]
@@ -29,16 +37,15 @@ pub fn name_of(path: Str) -> Text {
     stem = part.cut('.').0
     continues_date =
       parts.last() == placeholder and first_fit(continuing_layouts, stem) == stem.size
-    parts.push(
-      if continues_date {
-        placeholder + part[stem.size..]
-      } else {
-        without_dates(part, date_layouts)
-      }
-    )
+    parts.push(if continues_date { placeholder + part[stem.size..] } else { name_of_part(part) })
   }
 
   parts.join("/")
+}
+
+// Whole days with four-digit years are taken out first, so that they win any overlap.
+fn name_of_part(part: Str) -> Text {
+  without_dates(without_dates(part, full_day_layouts), other_layouts)
 }
 
 // Whether any member of the series could be at this path, or below it.
@@ -51,7 +58,7 @@ pub fn is_in(path: Str, folder: Str) -> Bool {
 pub fn without_dates(name: Str, layouts: [Str]) -> Text {
   var pattern = List<u8>(), at = 0
   while at < name.size {
-    if is_boundary(name, at) and first_fit(layouts, name.bytes[at..]) is some(size) {
+    if may_start_date(name, at) and first_fit(layouts, name.bytes[at..]) is some(size) {
       pattern.extend(placeholder)
       at += size
     } else {
@@ -61,6 +68,15 @@ pub fn without_dates(name: Str, layouts: [Str]) -> Text {
   }
 
   pattern.into_text() else panic("only ASCII was replaced")
+}
+
+fn may_start_date(name: [u8], at: Int) -> Bool {
+  is_boundary(name, at) and (name[at].is_digit() or starts_with_date_word(name[at..]))
+}
+
+// This only saves time, as most words can't fit any layout.
+fn starts_with_date_word(text: [u8]) -> Bool {
+  text[0].is_letter() and (month_name(text) else field_size('T', text)) is not none
 }
 
 // A date can't begin or end in the middle of a number or a word.
@@ -82,7 +98,11 @@ pub fn first_fit(layouts: [Str], text: [u8]) -> Int? {
 
 fn layout_size(layout: Str, text: [u8]) -> Int? {
   var size = 0
-  for field in layout.bytes { size += try field_size(field, text[size..]) }
+  for field in layout.bytes {
+    if field == '=' and text.get(size) != text[try text.find_in(separators)] { return none }
+    size += try field_size(field, text[size..])
+  }
+
   size
 }
 
@@ -102,6 +122,8 @@ fn field_size(field: u8, text: [u8]) -> Int? {
     'W' => lettered(text, "w", 2, 53)                        // a week
     'T' => word(text, terms) else lettered(text, "q", 1, 4)  // a term or a quarter
     '-' => separator(text)
+    '=' => separator(text)  // `layout_size` sees that it's the same as the first
+    ',' => word(text, [", "])
     '?' => separator(text) else 0
     '+' => first_fit(time_layouts, text) else 0
     '@' => word(text, ["t"]) else separator(text) else 0

@@ -62,6 +62,9 @@ test "a whole day may have any separator and time, in a file or a folder" (secon
     for style in day_styles {
       // The ticket gives 01-08-27_2015 to the four-digit year. That's tested below.
       if year == "%y" and clock == "_%H%M" and zone.format("%H", at) == "20" { continue }
+
+      // Nothing says where the day ends in 2025-4-10000.
+      if style.ends_with("%-d") and clock.starts_with("%H") { continue }
       date = written(style + clock, year, separator, at)
       expect name_of("{date}/r_{date}.csv") == `{date}/r_{date}.csv`
     }
@@ -84,7 +87,7 @@ test "a whole day with a four-digit year wins an overlap, and otherwise the firs
   (file, name) = each(
     ("dept_21_01_08_2026", `dept_21_{date}`),
     ("dept_21_January 8, 2026", `dept_21_{date}`),
-    ("dept_01_02_20270108", `dept_01_02_{date}`),
+    ("dept_21_01_08Jan2026", `dept_21_01_{date}`),
     ("Fall_2026-01-08", `Fall_{date}`),
     ("270108_2027-01-09", `{date}_{date}`),
     ("01-08-27_2015", `01-{date}`),

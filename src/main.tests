@@ -222,6 +222,7 @@ const renamed_styles: [(Str, Str)] = [
   ("enroll_%m-%d-%y.csv", "enroll_%m-%d-%y.csv"),
   ("enroll_%y%m%d_02%M.csv", `enroll_{date}_02%M.csv`),
   ("%d%b%y/census %B %-d, %Y.pdf", `%d%b%y/census %B %-d, {date}.pdf`),
+  ("%Y/%d.%m.%Y.csv", `{date}/{date}.%m.%Y.csv`),
 ]
 
 // From 2023 to 2036.

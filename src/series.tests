@@ -67,6 +67,8 @@ test "a whole day may have any separator and time, in a file or a folder" (secon
       if style.ends_with("%-d") and clock.starts_with("%H") { continue }
       date = written(style + clock, year, separator, at)
       expect name_of("{date}/r_{date}.csv") == `{date}/r_{date}.csv`
+      expect name_of("2027/{date}/{date}.csv") == `{date}/{date}/{date}.csv`
+      expect name_of("2027/01.r_{date}.csv") == `{date}/{date}.r_{date}.csv`
     }
   }
 }

@@ -23,9 +23,20 @@ pub fn name_of(path: Str) -> Text {
   parts.join("/")
 }
 
-// Makes up files that would have had this name, with each year and with a day of six digits. Those
-// are the dates that may now take in what's beside them.
+// The dates that may now take in what's beside them: a year, a day of six digits, and a folder's
+// day.
+const sample_dates: List<Text> = List.filled_by(100, n => "{2000 + n}") + ["270108", "01"]
+
+// Makes up files that would have had this name, one for each series that they'd be in today.
 pub fn possible_files(name: Str) -> List<Text> {
-  dates = List.filled_by(100, n => "{2000 + n}") + ["270108"]
-  dates.map(date => name.replace(placeholder, date)).filter(file => name_of(file) == name)
+  pieces = name.split_text(placeholder)
+  var starts: List<Text> = [pieces[0]]
+  for count in 1..pieces.size {
+    wanted = pieces[..count + 1].join(placeholder)
+    longer = starts.flat_map(start => sample_dates.map(date => start + date + pieces[count]))
+    fitting = longer.filter(start => name_of(start) == wanted)
+    starts = Map.of(fitting, start => (series.name_of(start), start)).values()
+  }
+
+  starts
 }

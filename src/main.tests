@@ -223,6 +223,7 @@ const renamed_styles: [(Str, Str)] = [
   ("enroll_%y%m%d_02%M.csv", `enroll_{date}_02%M.csv`),
   ("%d%b%y/census %B %-d, %Y.pdf", `%d%b%y/census %B %-d, {date}.pdf`),
   ("%Y/%d.%m.%Y.csv", `{date}/{date}.%m.%Y.csv`),
+  ("%Y-NEXT/enroll_%y%m%d_02%M.csv", `{date}-NEXT/enroll_{date}_02%M.csv`),
 ]
 
 // From 2023 to 2036.

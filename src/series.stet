@@ -34,10 +34,11 @@ const continuing_layouts: [Str] = ["M?D", "d", "N", "T"]
 pub fn name_of(path: Str) -> Text {
   var parts = List<Text>()
   for part in path.split('/') {
-    stem = part.cut('.').0
+    name = name_of_part(part)
+    stem = name.cut('.').0
     continues_date =
       parts.last() == placeholder and first_fit(continuing_layouts, stem) == stem.size
-    parts.push(if continues_date { placeholder + part[stem.size..] } else { name_of_part(part) })
+    parts.push(if continues_date { placeholder + name[stem.size..] } else { name })
   }
 
   parts.join("/")

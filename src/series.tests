@@ -128,3 +128,4 @@ test "a file's series may be in the file's folder" (folder: Text, file: Text) {
 expect not may_be_in("reports2/a.csv", "reports")
 
 expect name_of("2026-27/08.01.27.csv") == `{date}/{date}.csv`
+expect name_of("27/01/08/census.csv") == `{date}/{date}/{date}/census.csv`

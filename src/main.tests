@@ -224,6 +224,7 @@ const renamed_styles: [(Str, Str)] = [
   ("%d%b%y/census %B %-d, %Y.pdf", `%d%b%y/census %B %-d, {date}.pdf`),
   ("%Y/%d.%m.%Y.csv", `{date}/{date}.%m.%Y.csv`),
   ("%Y-NEXT/enroll_%y%m%d_02%M.csv", `{date}-NEXT/enroll_{date}_02%M.csv`),
+  ("%y/%m/%d.csv", "%y/%m/%d.csv"),
 ]
 
 // From 2023 to 2036.

@@ -73,6 +73,35 @@ test "a whole day may have any separator and time, in a file or a folder" (secon
   }
 }
 
+test "a day may be spread over folders, and each of those may hold its series" (seconds: Seconds) {
+  style = each(
+    "YEAR/%m/%d",
+    "YEAR/%-m/%-d",
+    "YEAR/%B/%d",
+    "YEAR/%m%d",
+    "YEAR%m/%d",
+    "YEAR~%b/%d",
+    "%bYEAR/%d",
+  )
+  (year, ending) = (each("%Y", "%y"), each("", ".csv", "/census.pdf"))
+  date = written(style, year, "-", Moment.from_seconds(seconds))
+  path = "in/{date}{ending}"
+  name = "in/" + date.split('/').map(_ => `{date}`).join("/") + ending
+  expect name_of(path) == name
+  for at, byte in path.bytes {
+    if byte == '/' { expect may_be_in(name, path[..at]) }
+  }
+}
+
+test "numbered folders that aren't a whole day are kept" {
+  name = each("27/a.csv", "27/01/a.csv", "27/13/08.csv", "40/01/08.csv", "27/01/08_a", "27/01-08")
+  expect name_of(name) == name
+}
+
+test "a numbered folder can't hold a series that has no whole day there" {
+  expect not may_be_in(each(`{date}/a.csv`, `{date}/{date}_a.csv`), "27")
+}
+
 test "a two-digit year is from 20 to 39" {
   name = each("01-08-19", "01-08-40", "40-01-08", "010819", "400108", "08JAN19", "Jan 8, 40")
   expect name_of(name) == name

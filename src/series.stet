@@ -29,20 +29,30 @@ const time_layouts: [Str] = ["@h:s:s", "@h:s"]
 // Inside a folder that's named for a date, these go on with it, as in 2027/01/08.
 const continuing_layouts: [Str] = ["M?D", "d", "N", "T"]
 
-// Returns the name of the series that a file belongs to. Each part of the path depends only on the
-// folders above it, so a folder's name is the start of its files' names.
+// With a two-digit year, a folder is only named for a date if those below it make a whole day.
+const folder_day_layouts: [Str] = ["y/m/d", "y/N/d", "y/MD", "yM/d", "y?N/d", "N?y/d"]
+
+// Returns the name of the series that a file belongs to.
 pub fn name_of(path: Str) -> Text {
-  var parts = List<Text>()
-  for part in path.split('/') {
-    name = name_of_part(part)
-    stem = name.cut('.').0
-    continues_date =
-      parts.last() == placeholder and first_fit(continuing_layouts, stem) == stem.size
-    parts.push(if continues_date { placeholder + name[stem.size..] } else { name })
+  var parts = path.split('/').map(part => name_of_part(part))
+  for index in 0..parts.size {
+    stem = parts[index].cut('.').0
+    if parts.get(index - 1) == placeholder and first_fit(continuing_layouts, stem) == stem.size {
+      parts[index] = placeholder + parts[index][stem.size..]
+    } else if starts_with_folder_day(parts[index..]) {
+      parts[index] = placeholder
+    }
   }
 
   parts.join("/")
 }
+
+fn starts_with_folder_day(parts: [Text]) -> Bool {
+  path = parts.first_items(3).join("/")
+  first_fit(folder_day_layouts, path) is some(size) and is_end_of_stem(path[size..])
+}
+
+fn is_end_of_stem(rest: Str) -> Bool { rest.get(0) is none | some('/' | '.') }
 
 // Whole days with four-digit years are taken out first, so that they win any overlap.
 fn name_of_part(part: Str) -> Text {
@@ -50,7 +60,12 @@ fn name_of_part(part: Str) -> Text {
 }
 
 // Whether any member of the series could be at this path, or below it.
-pub fn may_be_in(name: Str, path: Str) -> Bool { is_in(name, name_of(path)) }
+pub fn may_be_in(name: Str, path: Str) -> Bool {
+  // A folder such as 27 or 27/01 is only named for a date along with the rest of its day.
+  is_in(name, name_of(path)) or ["0101", "01"].any(day => {
+    name.strip_prefix(name_of("{path}/{day}")) is some(rest) and is_end_of_stem(rest)
+  })
+}
 
 pub fn is_in(path: Str, folder: Str) -> Bool {
   path.strip_prefix(folder) is some(rest) and (rest.is_empty() or rest.starts_with("/"))
@@ -124,6 +139,7 @@ fn field_size(field: u8, text: [u8]) -> Int? {
     'T' => word(text, terms) else lettered(text, "q", 1, 4)  // a term or a quarter
     '-' => separator(text)
     '=' => separator(text)  // `layout_size` sees that it's the same as the first
+    '/' => word(text, ["/"])
     ',' => word(text, [", "])
     '?' => separator(text) else 0
     '+' => first_fit(time_layouts, text) else 0

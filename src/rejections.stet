@@ -81,6 +81,7 @@ fn recorded_names(files: Set<Text>) -> Map<Text, Set<Text>> {
 fn names_today(name: Str, recorded: Map<Text, Set<Text>>) -> Set<Text> {
   claim if recorded.get(name) is some(names) { result == names }
 
-  recorded.get(name)
-    else Set.of(former_series.possible_files(name).map(file => series.name_of(file)))
+  if recorded.get(name) is some(names) { return names }
+  guesses = former_series.possible_files(name) + [name]
+  Set.of(guesses.map(file => series.name_of(file)))
 }

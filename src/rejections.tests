@@ -15,3 +15,8 @@ test "a rejection covers each series that its files have gone to" {
   expect covered(`plan_{date}-27`, ["plan_2020-27", "plan_2026-27", "plan_2026-45"])
     == [`plan_{date}`, `plan_{date}-27`]
 }
+
+test "a lost file's new dates are found beside a date that can't be guessed" {
+  // This was once 010827Fall2026.
+  expect covered(`010827{date}`, []).has(`{date}{date}`)
+}

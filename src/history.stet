@@ -37,8 +37,8 @@ pub type History {
   pub readonly unwatched: List<Unwatched> = [],
   // The time around each line that couldn't be read.
   pub readonly damaged: List<Period> = [],
-  // Every file that a record says has changed.
-  pub readonly files: Set<Text> = Set(),
+  // The series of every file that a record says has changed.
+  pub readonly series_by_file: Map<Text, Text> = Map(),
   by_series: Map<Text, Seen> = Map(),
   // The end of each watched period, by its start. A period is recorded again as it grows.
   watched: Map<Moment, Moment> = Map(),
@@ -71,16 +71,21 @@ fn History.add(edit self, record: Record) {
     }
     :updated(update) => {
       @advance_to(update.at)
-      @files.add(update.file)
-      @by_series.get_or_insert(series.name_of(update.file), Seen {}).updates.push(update.at)
+      name = @add_file(update.file)
+      @by_series.get_or_insert(name, Seen {}).updates.push(update.at)
     }
     :watched(span) => @watched[span.from] = max(span.to, @watched.get(span.from) else span.to)
     :unwatched(span) => @unwatched.push(span)
     :missed(change) => {
-      @files.add(change.file)
-      @by_series.get_or_insert(series.name_of(change.file), Seen {}).missed.push(change)
+      name = @add_file(change.file)
+      @by_series.get_or_insert(name, Seen {}).missed.push(change)
     }
   }
+}
+
+// Returns the name of the file's series.
+fn History.add_file(edit self, file: Str) -> Text {
+  @series_by_file.get_or_insert_by(file, () => series.name_of(file))
 }
 
 fn History.advance_to(edit self, at: Moment) {

@@ -32,7 +32,7 @@ pub fn Knowledge.load(state: State) -> Knowledge {
   }
 
   timelines = history.timelines(last_start.settle, context.now)
-  rejected = state.load_rejections().renamed(history.files)
+  rejected = state.load_rejections().renamed(history.series_by_file)
   Knowledge { history, last_start, timelines, rejected, context }
 }
 

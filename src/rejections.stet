@@ -20,19 +20,19 @@ pub fn Rejections.add(edit self, pair: (Text, Text)) {
 }
 
 // Returns these rejections, along with each under the names that its files' series have today.
-pub fn Rejections.renamed(self, files: Set<Text>) -> Rejections {
+pub fn Rejections.renamed(self, series_by_file: Map<Text, Text>) -> Rejections {
   claim every pair in @pairs { result.pairs.has(pair) }
-  claim every source in files {
-    every target in files {
+  claim every source, source_series in series_by_file {
+    every target, target_series in series_by_file {
       if @pairs.has((former_series.name_of(source), former_series.name_of(target))) {
-        result.pairs.has((series.name_of(source), series.name_of(target)))
+        result.pairs.has((source_series, target_series))
       }
     }
   }
 
   if @pairs.is_empty() { return self }  // This only saves time.
 
-  recorded = recorded_names(files)
+  recorded = recorded_names(series_by_file)
   var pairs = copy @pairs
   for pair in @pairs {
     invariant every done in @pairs {
@@ -61,14 +61,13 @@ fn add_every_pair(edit pairs: Set<(Text, Text)>, sources: Set<Text>, targets: Se
 }
 
 // Today's series of the files, by each name that a rejection may have for them.
-fn recorded_names(files: Set<Text>) -> Map<Text, Set<Text>> {
-  claim every file in files {
-    result.get(former_series.name_of(file)) is some(names) and names.has(series.name_of(file))
+fn recorded_names(series_by_file: Map<Text, Text>) -> Map<Text, Set<Text>> {
+  claim every file, name in series_by_file {
+    result.get(former_series.name_of(file)) is some(names) and names.has(name)
   }
 
   var recorded = Map<Text, Set<Text>>()
-  for file in files {
-    name = series.name_of(file)
+  for file, name in series_by_file {
     recorded.get_or_insert(name, Set()).add(name)
     recorded.get_or_insert(former_series.name_of(file), Set()).add(name)
   }

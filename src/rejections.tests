@@ -2,7 +2,8 @@
 fn covered(saved: Str, files: [Text]) -> List<Text> {
   var rejected = Rejections.new()
   rejected.add((saved, "census.pdf"))
-  pairs = rejected.renamed(Set.of(files + ["census.pdf"])).pairs.keys()
+  series_by_file = Map.of(files + ["census.pdf"], file => (file, series.name_of(file)))
+  pairs = rejected.renamed(series_by_file).pairs.keys()
   expect pairs.all(pair => pair.1 == "census.pdf")
   pairs.map(pair => pair.0).sorted()
 }

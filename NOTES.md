@@ -1,26 +1,36 @@
 # Notes
 
 ## Open questions
-- **Is a pair that has only ever run like clockwork a flow?** Times alone can't tell it from two
-  unrelated jobs, so it's discounted until the two have moved together. A real flow between two fixed
-  cron jobs stays discounted, and staff have no way to confirm one.
-- **May a discounted pair warn?** It may, or a report that runs from cron would never be flagged. The
-  warning says that the two may only share a schedule.
-- **Is a lone year a date?** It is, so that `census_2026` carries on as `census_2027`. But then
-  `cohort_2019` and `cohort_2020` are one series too.
-- **Can a mistaken rejection be withdrawn?** The spec says never, so no command does it.
-- **Is one folder tree enough?** Each state folder has one, and flows between trees aren't found.
+- **Should the rule for overlaps give way when it splits a script's files?** It's followed as written,
+  so these aren't one series on every day:
+  - A time from 20:00 to 20:59, as four digits after a separated date with a two-digit year, reads as
+    a year. `r_01-08-27_2015` is `r_01-{date}`, just as `dept_21_01_08_2026` is `dept_21_{date}`.
+  - A number just before a month's name may start a date. `dept_01_Jan_08_27` is `dept_01_{date}`, but
+    `dept_01_Jan_28_27` is `dept_{date}_27`.
+  - A second date straight after the first may read as its time of day. `2026-12-01_2026-12-31` is
+    `{date}-31`.
+- **Does "folders too" include a day that's spread over folders?** It's taken to, since `2027/01/08` is
+  a date. So `27/01/08` is one, but `27/01` alone isn't.
+- **May the day come first when there's a comma?** It may, so `8 January, 2027` is a date.
 
 ## What must always hold
 1. Every connection shows exactly how many cases support it and how many contradict it.
 2. Time when the watcher was blind never counts for a connection or against it.
-3. A connection that we've rejected never comes back, on the map or in a warning.
+3. A connection that we've rejected never comes back, on the map or in a warning, even if its series
+   has a new name.
 4. Nobody is warned before the learned delay has passed, or about a report that has been refreshed.
 5. Two jobs aren't called a flow just because they run on the same schedule.
 6. A file that's still being written isn't an update, and one save is never several.
 7. The watcher never changes the files that it watches.
+8. A script's files are one series on every day of the year, in any of the forms in README.md. The
+   first open question has the exceptions.
 
 ## Other rules
+- Settled by the owner: a pair that only ever runs like clockwork is discounted, and staff can't confirm
+  it. It may still warn, and the warning says that the two may only share a schedule.
+- Settled by the owner: a lone year is a date, so `cohort_2019` and `cohort_2020` are one series.
+- Settled by the owner: a rejection can't be withdrawn.
+- Settled by the owner: each state folder has one tree, and flows between trees aren't found.
 - Hidden names are ignored, and so are those like `a~`, `~$a`, `a.tmp`, `a.part` and `a.lock`.
 - `touch` or `chmod` on an existing file isn't an update. Rewriting it is, even with nothing.
 - If two programs have a file open for writing, a close by either one completes it.
@@ -29,8 +39,6 @@
 - Updates of one series that are less than `--settle` apart count as one, at the time of the last.
 - A refresh is known once it has settled. A warning comes about two minutes after its deadline, or
   later if the map is slow to work out.
-- Dates include times of day, months, weeks, quarters, terms such as `Fall2026`, and folders such as
-  `2027/01/08`.
 - Cases begin with the source's last update before the target was first seen, and never expire.
 - Misses since the target last changed are counted, but don't cost a flow its place until the target
   changes again. So its warning lasts until then, or until staff reject it.
@@ -39,6 +47,11 @@
   the time with a steady delay, and the source ran at its usual time. That warning lasts a week.
 - Each overdue target gets one warning. In a broken chain, that's just the first missing step.
 - A rejection is for one direction of one pair. Other connections may still flag its target.
+- Rejections don't say which release saved them. So one of `plan_{date}-27`, even a new one, also covers
+  `plan_{date}` if `plan_2026-27` has been recorded, since that's the name that the file used to have.
+- If the journal has lost all of a rejected series' files, its new name is guessed from the saved one.
+  That can't work where the saved name hides the start of a day, as `{date}-01-08` does for
+  `Fall_2026-01-08`.
 - Time counts as watched only once a survey has checked it, so the last minute or so of a run is blind.
 - A change that's found after a blind period ends a warning, but isn't evidence of a flow.
 - An ignored or unreadable dated folder blinds each series that could have a member in it.

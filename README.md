@@ -53,12 +53,44 @@ command exits with 2 for an error.
 A year of 200 daily series takes 2 seconds to map. That grows with the square of the series, so 1,000
 take about a minute. Watching 200,000 files takes about 85 MB.
 
+## What counts as a date
+These count, in the names of both files and folders. A separator is `-`, `_`, `.` or a space, and a
+month's name is in English, in full or as three letters, in any case.
+
+| Kind | Examples |
+|-|-|
+| A day, in separated numbers | `2027-01-08`, `1-8-2027`, `28.01.2027`, `27-01-08`, `01-08-27`, `28.01.27` |
+| A day, in digits alone | `20270108`, `01082027`, `28012027`, `270108`, `010827`, `280127` |
+| A day, with the month's name | `08JAN2027`, `Jan 8 2027`, `2027-Jan-08`, `08JAN27`, `Jan 8 27`, `27-Jan-08` |
+| The same, with a comma | `January 8, 2027`, `Jan 8, 27`, `8 January, 2027` |
+| Any of those, with a time | `270108_0215`, `20270108021530`, `2027-01-08T02:15:30` |
+| A day, spread over folders | `2027/01/08`, `2027/Jan/08`, `27/01/08`, `27/Jan/08` |
+| A month or a week | `2027-01`, `202701`, `Jan2027`, `2027_January`, `2027/01`, `2027-W05` |
+| A term or a quarter | `Fall2026`, `2027_spring`, `2027Q1`, `2026/Fall` |
+| A year or an academic year | `2027`, `2026-27` (but `plan_2026-45` is `plan_{date}-45`) |
+| Seconds since 1970 | `1799373600` |
+
+A four-digit year is from 1990 to 2099. A two-digit year is from 20 to 39, and three separated numbers
+with one need the same separator both times. Where two readings overlap, a whole day with a four-digit
+year wins, and otherwise the one that starts first. That can split a script's files: the time in
+`r_01-08-27_2015.csv` is taken for a year. NOTES.md lists such cases.
+
+There are two limits:
+- Nothing else is a date. `Jan27`, `FA26` and `FY27` stay as they are.
+- A name can't always settle it, so a code such as `110121` is taken for a date.
+
+Recorded updates count toward the series that their files belong to today. A rejection that was saved
+under an older name, such as `aid_{date}-26.csv`, covers the series that its files belong to today.
+
 ## What's proved, and what's tested
 Given each series' updates and blind periods, and the list of rejections, these are proved:
 - Every connection on the map has the exact numbers of its supporting and contradicting cases.
 - A case neither supports nor contradicts if the watcher was blind to either series at any time from
   the source's update to the follow-up, or to the deadline if none came in time.
 - No rejected connection is on the map or behind a warning, and one rejection doesn't undo another.
+- Carrying rejections over to today's names drops none, and covers each pair of recorded files whose
+  older names were rejected. Working out a file's names, old and new, is only tested, and so is
+  guessing them when the journal has lost the file.
 - A warning is given only if the source updated, the learned delay then went by in full view, and the
   target isn't known to have changed since.
 

@@ -5,6 +5,8 @@
   so these aren't one series on every day:
   - A time from 20:00 to 20:59, as four digits after a separated date with a two-digit year, reads as
     a year. `r_01-08-27_2015` is `r_01-{date}`, just as `dept_21_01_08_2026` is `dept_21_{date}`.
+  - A time of six digits that runs straight on from such a date can make a day with its last number.
+    `34-06-17052000` is `34-06-{date}`.
   - A number just before a month's name may start a date. `dept_01_Jan_08_27` is `dept_01_{date}`, but
     `dept_01_Jan_28_27` is `dept_{date}_27`.
   - A second date straight after the first may read as its time of day. `2026-12-01_2026-12-31` is

@@ -55,6 +55,18 @@ test "a script's files are one series on every day from 2020 to 2039" {
   }
 }
 
+// Whether the last number is of eight digits that are a day with a four-digit year, which wins.
+fn ends_in_full_day(text: Str) -> Bool {
+  if text[text.size - 9].is_digit() { return false }
+  digits = text.last_bytes(8).to_int() else return false
+  (first, last) = (digits / 10000, digits % 10000)
+  if first / 100 == 20 and is_month_and_day(last / 100, last % 100) { return true }
+  (a, b) = (first / 100, first % 100)
+  last / 100 == 20 and (is_month_and_day(a, b) or is_month_and_day(b, a))
+}
+
+fn is_month_and_day(month: Int, day: Int) -> Bool { 1 <= month <= 12 and 1 <= day <= 31 }
+
 test "a whole day may have any separator and time, in a file or a folder" (seconds: Seconds) {
   at = Moment.from_seconds(seconds)
   (year, separator) = (each("%Y", "%y"), each("-", "_", ".", " "))
@@ -66,6 +78,7 @@ test "a whole day may have any separator and time, in a file or a folder" (secon
       // Nothing says where the day ends in 2025-4-10000.
       if style.ends_with("%-d") and clock.starts_with("%H") { continue }
       date = written(style + clock, year, separator, at)
+      if year == "%y" and clock == "%H%M%S" and ends_in_full_day(date) { continue }
       expect name_of("{date}/r_{date}.csv") == `{date}/r_{date}.csv`
       expect name_of("2027/{date}/{date}.csv") == `{date}/{date}/{date}.csv`
       expect name_of("2027/01.r_{date}.csv") == `{date}/{date}.r_{date}.csv`
@@ -122,6 +135,7 @@ test "a whole day with a four-digit year wins an overlap, and otherwise the firs
     ("Fall_2026-01-08", `Fall_{date}`),
     ("270108_2027-01-09", `{date}_{date}`),
     ("01-08-27_2015", `01-{date}`),
+    ("34-06-17052000", `34-06-{date}`),
     ("010827_2015", `{date}`),
     ("dept_21_01_08_26", `dept_{date}_26`),
     ("aid_2025-26-01-08", `aid_{date}-01-08`),

@@ -35,7 +35,10 @@
 - Settled by the owner: each state folder has one tree, and flows between trees aren't found.
 - Hidden names are ignored, and so are those like `a~`, `~$a`, `a.tmp`, `a.part` and `a.lock`.
 - `touch` or `chmod` on an existing file isn't an update. Rewriting it is, even with nothing.
-- If two programs have a file open for writing, a close by either one completes it.
+- A file isn't complete while any program has it open for writing. If it was closed or renamed into
+  place meanwhile, its series is blind until it's written again or the last program closes it. The
+  update then dates from the first close after the last write, or from the rename.
+- Where Linux won't say who has a file open, a close by any one program completes it.
 - A file that's removed before it settles isn't an update. One that's moved away is, if its series is
   already known.
 - Updates of one series that are less than `--settle` apart count as one, at the time of the last.

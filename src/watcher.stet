@@ -5,7 +5,7 @@ import io
 import system
 import tasks
 import unix
-import ./collapse { Collapser }
+import ./collapse { Collapser, catch_up }
 import ./history { Missed, Record, Started, Unwatched, Updated, Watched }
 import ./series
 import ./state { State }
@@ -16,9 +16,6 @@ pub data Timing { settle: Duration, survey_every: Duration } where settle > 0s, 
 
 // The longest wait between readings of the clock.
 const tick = 5s
-
-// Long enough to read the events that were queued during a survey.
-const catch_up = 250ms
 
 table LostSight | cause: LogLine {
   overflow      | "files changed too fast, and Linux dropped events"
@@ -38,6 +35,7 @@ type Stretch {
   last_survey: Survey,
   heard_of: Set<Text> = Set(),  // the names in any event since the last survey
   unwatched_since: Map<Text, Moment>,
+  caught_up_at: Moment,  // when the files that were last found closed can be recorded
   began: Moment,
   now: Moment,  // It never goes back.
 }
@@ -59,7 +57,8 @@ fn watch_one_stretch(state: State, tree: Tree, timing: Timing) {
   stretch.keep_watch() catch LostSight(lost) { Log.line("blind for a time: {lost.cause}") }
 
   // Nothing more will be heard of the files that haven't settled.
-  stretch.record_settled(stretch.now + timing.settle)
+  stretch.look_for_writers(stretch.now + timing.settle)
+  stretch.record_settled(stretch.now + timing.settle + catch_up)
 }
 
 fn Stretch.begin(state: State, tree: Tree, timing: Timing) -> Stretch {
@@ -91,6 +90,7 @@ fn Stretch.begin(state: State, tree: Tree, timing: Timing) -> Stretch {
     known_series: Set.of(past.series_names()),
     unwatched_since: Map.of(first_survey.unwatched.keys(), path => (path, now)),
     last_survey: first_survey,
+    caught_up_at: now,
     began: now,
     now,
   }
@@ -138,6 +138,11 @@ fn Stretch.vouch(edit self, until: Moment, unwatched: Set<Text>) {
     records.push(:unwatched(Unwatched { path, from, to: @now }))
   }
 
+  // A file that's held open may turn out to have been complete, so it's blind until that's known.
+  for update in @collapser.undecided(until) {
+    current.push(:unwatched(Unwatched { path: update.file, from: update.at, to: @now }))
+  }
+
   if until > @began { current.push(:watched(Watched { from: @began, to: until })) }
   @state.append(ended)
   @state.replace_current(current)
@@ -166,13 +171,23 @@ fn Stretch.close_abandoned_files(edit self) {
   }
 }
 
+fn Stretch.look_for_writers(edit self, now: Moment) {
+  for file in @collapser.quiet_files(now) {
+    has_writer = tasks.uncanceled(forever, () => @tree.has_writer(file))
+    @collapser.notice(file, if has_writer == true { :found_open } else { :found_closed }, now)
+    @caught_up_at = now + catch_up
+  }
+}
+
 fn Stretch.listen(edit self, time: Duration) {
   end = @now + time
   while @now < end and not tasks.is_canceled() {
-    changes = tasks.limit_waits(min(end - @now, tick), () => @tree.next_changes(edit @watch))
+    longest = if @now < @caught_up_at { catch_up } else { tick }
+    changes = tasks.limit_waits(min(end - @now, longest), () => @tree.next_changes(edit @watch))
     @read_clock()
     for change in changes { @notice(change) }
     @record_settled(@now)
+    @look_for_writers(@now)
   }
 }
 

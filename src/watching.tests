@@ -55,6 +55,70 @@ test "each save is one update, however it's made" {
   })
 }
 
+fn open(path: Path) -> io.File {
+  main_host().run_function(() => io.open_to_write(path) catch e { panic("{e}") })
+}
+
+fn write(file: io.File) {
+  main_host().run_function(() => file.add("x") catch e { panic("{e}") })
+}
+
+fn close(take file: io.File) {
+  var held = some(file)
+  main_host().run_function(() => {
+    if held.take() is some(last) {
+      last.close() catch e { panic("{e}") }
+    }
+  })
+}
+
+// What can make a file look finished while its writer still has it open.
+type FalseEnd = renamed_from_scratch | renamed | closed_by_another | written_by_another
+
+// Starts to write office/report, and leaves it open.
+fn begin_save(false_end: FalseEnd) -> io.File {
+  first_name: Path = match false_end {
+    :renamed_from_scratch => "office/report.tmp"
+    :renamed => "office/report.new"
+    else => "office/report"
+  }
+
+  file = open(first_name)
+  write(file)
+  match false_end {
+    :renamed_from_scratch | :renamed => rename(first_name, "office/report")
+    :closed_by_another => close(open(first_name))
+    :written_by_another => write_file("office/report", "y")
+  }
+
+  file
+}
+
+test "a file isn't an update while its writer pauses, whatever else happens to it" {
+  with_office(() => {
+    _ = start_watcher("--settle 1s --survey-every {each("2s", "1m")}")
+    file = begin_save(each(FalseEnd.all))
+    wait(10s)
+    expect updates() == ""
+
+    if each(true, false) { write(file) }
+    close(file)
+    wait(6s)
+    expect updates() == "report 1"
+  })
+}
+
+test "stopping the watcher doesn't complete a file that's open" {
+  with_office(() => {
+    watcher = start_watcher()
+    file = begin_save(each(FalseEnd.all))
+    wait(1s)
+    watcher.signal(:term)
+    expect watcher.wait_for_exit(1s) == 0 and updates() == ""
+    close(file)
+  })
+}
+
 test "a known report counts even if it's collected at once" {
   with_office(() => {
     _ = start_watcher()
@@ -220,6 +284,25 @@ test "the watcher warns once, when the learned delay has passed" {
     write_file("office/report", "x")
     pass(1)
     expect run_command("check").exit_code == 0
+  })
+}
+
+test "a refreshed report isn't overdue because another program keeps it open" {
+  with_office(() => {
+    write_history()
+    write_file("office/report", "x")
+    viewer = open("office/report")
+    watcher = start_watcher()
+    write_file("office/extract", "x")
+    pass(4)
+    write_file("office/report", "y")
+    pass(8)
+    expect run_command("explain extract report").stdout.contains("0 contradicting, 1 blind")
+
+    close(viewer)
+    pass(3)
+    expect run_command("explain extract report").stdout.contains("11 supporting, 0 contradicting")
+    expect watcher.stdout() == ""
   })
 }
 

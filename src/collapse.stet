@@ -80,6 +80,10 @@ pub fn Collapser.open_files(self) -> List<Text> {
   @unsettled.filter_map((file, progress) => if progress.is_open() { file } else { none })
 }
 
+pub fn Collapser.is_open(self, file: Str) -> Bool {
+  @unsettled.get(file) is some(progress) and progress.is_open()
+}
+
 fn Progress.is_open(self) -> Bool { self is :open | :finished(Finished { stage: :held, .. }) }
 
 // The files that have been left alone for long enough, and are waiting to be found open or closed.

@@ -24,9 +24,16 @@ pub fn Tree.new(top: Path, ignored: [Text], state: State) -> Tree {
   Tree { top, full_name, ignored: ignored.map(path => path.trim_suffix("/")), state_name }
 }
 
-fn Tree.skips(self, name: Str) -> Bool {
-  collapse.is_scratch(name)
-    or @ignored.any(path => series.is_in(name, path))
+fn Tree.skips(self, name: Str) -> Bool { collapse.is_scratch(name) or @excludes(name) }
+
+// Scratch files are followed, since one may be renamed into place while it's still open.
+fn Tree.skips_events(self, name: [u8], is_folder: Bool) -> Bool {
+  decoded = system.decode_file_name(name)
+  if is_folder { @skips(decoded) } else { @excludes(decoded) }
+}
+
+fn Tree.excludes(self, name: Str) -> Bool {
+  @ignored.any(path => series.is_in(name, path))
     // Otherwise each record would be another update to record.
     or (@state_name is some(path) and series.is_in(name, path))
 }
@@ -39,14 +46,14 @@ pub fn Tree.watch(self) -> TreeWatch {
   file_watch.watch_tree_filtered(
     @top,
     [],
-    (name, _) => @skips(system.decode_file_name(name)),
+    (name, is_folder) => @skips_events(name, is_folder),
   ) catch io.Error { reason: :too_many, .. } {
     fail error.other("there are too many folders to watch: raise the limits in fs.inotify")
   }
 }
 
 pub fn Tree.next_changes(self, edit watch: TreeWatch) -> List<unix.Change> {
-  watch.next_skipping((name, _) => @skips(system.decode_file_name(name))) else []
+  watch.next_skipping((name, is_folder) => @skips_events(name, is_folder)) else []
 }
 
 // Returns none for a change that leaves every file's contents as they were.
@@ -55,6 +62,7 @@ pub fn Tree.event_of(self, change: unix.Change, name: Str) -> Event? {
     :moved_away => :moved_away
     :removed => :removed
     _ if change.is_folder => none
+    :created if collapse.is_scratch(name) => none
     :created => if @is_complete(name) { :arrived } else { :writing }
     // The watch makes up a write and a close for each file that it finds in a new folder.
     _ if change.was_listed => none

@@ -35,7 +35,8 @@ type Stretch {
   last_survey: Survey,
   heard_of: Set<Text> = Set(),  // the names in any event since the last survey
   unwatched_since: Map<Text, Moment>,
-  caught_up_at: Moment,  // when the files that were last found closed can be recorded
+  open_move_id: Int? = none,  // the last rename of a file that was open
+  caught_up_at: Moment,       // when the files that were last found closed can be recorded
   began: Moment,
   now: Moment,  // It never goes back.
 }
@@ -140,6 +141,7 @@ fn Stretch.vouch(edit self, until: Moment, unwatched: Set<Text>) {
 
   // A file that's held open may turn out to have been complete, so it's blind until that's known.
   for update in @collapser.undecided(until) {
+    if collapse.is_scratch(update.file) { continue }
     current.push(:unwatched(Unwatched { path: update.file, from: update.at, to: @now }))
   }
 
@@ -215,16 +217,20 @@ fn Stretch.notice(edit self, change: unix.Change) {
 
   event = @tree.event_of(change, name) else return
   @now += 1us  // Events that are read together keep their order.
-  if change.is_folder {
-    @collapser.notice_below(name, event, @now)
-  } else {
-    @collapser.notice(name, event, @now)
+  if change.is_folder { return @collapser.notice_below(name, event, @now) }
+
+  // A file that's renamed stays open, and Linux may not say so when it's asked.
+  if event is :moved_away and @collapser.is_open(name) { @open_move_id = change.move_id }
+  @collapser.notice(name, event, @now)
+  if change.kind is :moved_here and @open_move_id == change.move_id {
+    @collapser.notice(name, :found_open, @now)
   }
 }
 
 fn Stretch.record_settled(edit self, now: Moment) {
   var records = List<Record>()
   for update in @collapser.take_settled(now) {
+    if collapse.is_scratch(update.file) { continue }
     name = series.name_of(update.file)
 
     // A name that has never lasted is some script's temporary file.

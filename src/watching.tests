@@ -35,8 +35,9 @@ fn updates(options: Str = "") -> Text {
 
 fn blind_periods() -> Int { run_command("status").stdout.count("everything") }
 
+// A durable rename would open and close the file, to sync it.
 fn rename(from: Path, to: Path) {
-  main_host().run_function(() => io.rename(from, to) catch e { panic("{e}") })
+  main_host().run_function(() => io.rename(from, to, durable: false) catch e { panic("{e}") })
 }
 
 test "each save is one update, however it's made" {
@@ -98,6 +99,27 @@ test "a file isn't an update while its writer pauses, whatever else happens to i
   with_office(() => {
     _ = start_watcher("--settle 1s --survey-every {each("2s", "1m")}")
     file = begin_save(each(FalseEnd.all))
+    wait(10s)
+    expect updates() == ""
+
+    if each(true, false) { write(file) }
+    close(file)
+    wait(6s)
+    expect updates() == "report 1"
+  })
+}
+
+test "an open file that's renamed isn't complete, even if Linux won't say that it's open" {
+  with_office(() => {
+    _ = start_watcher("--settle 1s --survey-every 2s")
+    first_name: Path = "office/{each("report.tmp", ".report.Xa3b", "report.new")}"
+    file = open(first_name)
+    chmod(first_name, 0o200)
+    expect main_host().run_function(() => io.is_open_for_writing(first_name) catch _ { true })
+      is none
+
+    write(file)
+    rename(first_name, "office/report")
     wait(10s)
     expect updates() == ""
 

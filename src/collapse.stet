@@ -46,7 +46,8 @@ fn advance(progress: Progress?, event: Event, now: Moment, settle: Duration) -> 
     :open if event is :closed => just_finished
     :open if event is :moved_away | :removed => none
     :open => Progress.open
-    :finished(_) if event is :removed => none
+    // A file that has been moved away isn't removed along with its old folder.
+    :finished(save) if event is :removed and not save.was_moved_away => none
     :finished(save) => Progress.finished(Finished {
       at: save.at,
       stage: save.stage.after(event, now, settle),

@@ -19,6 +19,7 @@ expect update_seconds([:writing, :closed, :closed]) == [1]
 expect update_seconds([:moved_away, :arrived]) == [1]
 expect update_seconds([:closed]) == []
 expect update_seconds([:writing, :closed, :removed]) == []
+expect update_seconds([:writing, :closed, :moved_away, :removed]) == [1]
 expect update_seconds([:arrived, :found_open]) == []
 expect update_seconds([:arrived, :found_open, :closed]) == [0]
 expect update_seconds([:arrived, :found_open, :writing, :closed]) == [3]

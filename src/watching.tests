@@ -154,6 +154,20 @@ test "a known report counts even if it's collected at once" {
   })
 }
 
+test "a collected report counts even if its folder is then removed" {
+  with_office(() => {
+    _ = start_watcher()
+    write_file("office/out/report", "x")
+    pass(1)
+    write_file("office/out/report", "y")
+    wait(1s)
+    rename("office/out/report", "sent")
+    main_host().run_function(() => io.remove("office/out") catch e { panic("{e}") })
+    pass(1)
+    expect updates() == "out/report 2"
+  })
+}
+
 test "the watcher doesn't watch its own records" {
   with_office(() => {
     _ = start_watcher("--state office/state")

@@ -90,7 +90,11 @@ fn History.add_file(edit self, file: Str) -> Text {
 
 fn History.advance_to(edit self, at: Moment) {
   @latest = at
-  if edit @damaged.last() is some(period) and period.to == end_of_time { period.to = at }
+
+  // A file that was held open is recorded out of order.
+  if edit @damaged.last() is some(period) and period.to == end_of_time and period.from <= at {
+    period.to = at
+  }
 }
 
 pub fn History.series_names(self) -> List<Text> { @by_series.keys() }

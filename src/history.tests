@@ -46,6 +46,12 @@ test "the time around a damaged line is blind" {
   expect blind_hours(timelines_of(before)[0]) == [2, 3, 4, 5, 6, 7, 8, 9]
 }
 
+test "an update that was recorded late doesn't end the blind time around a damaged line" {
+  before = lines_of([span(0, 10), update(hour(2))])
+  after = lines_of([update(hour(1)), update(hour(5))])
+  expect blind_hours(timelines_of(before + "damaged\n" + after)[0]) == [2, 3, 4]
+}
+
 test "a backfill is one update, and one from the future is none" {
   backfill = List.filled_by(9, n => update(hour(1) + 10s * n, "a_2027010{n + 1}"))
   timelines = timelines_of(lines_of(backfill + [update(day(99), "a_20270401")]))

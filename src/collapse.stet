@@ -26,11 +26,68 @@ type Stage =
   | held              // It turned out to be open still, so it waits for another close.
   | cleared(Moment)   // No writer was found, but the last one's events may not have been read yet.
 
-pub type Collapser { settle: Duration, unsettled: Map<Text, Progress> = Map() }
+pub data Notice { file: Text, event: Event, at: Moment }
+
+// The file's first close since it was last written, or else its arrival.
+pub spec fn finished_at(heard: [Notice], file: Str) -> Moment? {
+  last = try heard.last()
+  earlier = finished_at(heard[..heard.size - 1], file)
+  if last.file != file { return earlier }
+  match last.event {
+    :writing => none
+    :arrived => last.at
+    :closed => earlier else last.at
+    else => earlier
+  }
+}
+
+// Whether the file has been found closed since it was last written, arrived or was found open.
+pub spec fn was_found_closed(heard: [Notice], file: Str) -> Bool {
+  last = heard.last() else return false
+  if last.file == file and last.event is :writing | :arrived | :found_open { return false }
+  (last.file == file and last.event is :found_closed)
+    or was_found_closed(heard[..heard.size - 1], file)
+}
+
+pub type Collapser {
+  pub readonly settle: Duration,
+  pub readonly heard: ProofOnly<List<Notice>> = proof_only([]),
+  unsettled: Map<Text, Progress> = Map(),
+}
+  claim every file, progress in @unsettled { progress.agrees_with(@heard, file, @settle) }
+
+spec fn Progress.agrees_with(self, heard: [Notice], file: Str, settle: Duration) -> Bool {
+  :finished(save) = self else return finished_at(heard, file) is none
+  finished_at(heard, file) == save.at and match save.stage {
+    :settling(since) => save.at <= since
+    :held => true
+    :cleared(since) => save.at + settle <= since and was_found_closed(heard, file)
+  }
+}
+
+// Whether a save of the file has begun, and hasn't been given as an update.
+pub spec fn Collapser.is_pending(self, file: Str) -> Bool { @unsettled.has(file) }
 
 pub fn Collapser.new(settle: Duration) -> Collapser { Collapser { settle } }
 
 pub fn Collapser.notice(edit self, file: Str, event: Event, now: Moment) {
+  claim @heard == old @heard + [Notice { file, event, at: now }]
+
+  // Only a write or an arrival begins a save, so no close can repeat an update.
+  claim every name: Text {
+    if @is_pending(name) and not (old self).is_pending(name) {
+      name == file and event is :writing | :arrived
+    }
+  }
+
+  // A save is only dropped if its file has gone.
+  claim every name: Text {
+    if (old self).is_pending(name) and not @is_pending(name) {
+      name == file and event is :moved_away | :removed
+    }
+  }
+
+  @heard = proof_only(@heard + [Notice { file, event, at: now }])
   if advance(copy @unsettled.get(file), event, now, @settle) is some(progress) {
     @unsettled[file] = progress
   } else {
@@ -50,18 +107,18 @@ fn advance(progress: Progress?, event: Event, now: Moment, settle: Duration) -> 
     :finished(save) if event is :removed and not save.was_moved_away => none
     :finished(save) => Progress.finished(Finished {
       at: save.at,
-      stage: save.stage.after(event, now, settle),
+      stage: save.next_stage(event, now, settle),
       was_moved_away: save.was_moved_away or event is :moved_away,
     })
   }
 }
 
-fn Stage.after(self, event: Event, now: Moment, settle: Duration) -> Stage {
+fn Finished.next_stage(self, event: Event, now: Moment, settle: Duration) -> Stage {
   match event {
     :found_open => :held
-    :found_closed if @has_settled(now, settle) => :cleared(now)
-    :closed | :moved_away if self is :held => :settling(now)
-    else => self
+    :found_closed if @stage.has_settled(now, settle) => :cleared(now)
+    :closed | :moved_away if @stage is :held => :settling(max(now, @at))
+    else => @stage
   }
 }
 
@@ -103,13 +160,34 @@ pub fn Collapser.undecided(self, until: Moment) -> List<Update> {
 
 // Removes the updates that are complete, and returns them, oldest first.
 pub fn Collapser.take_settled(edit self, now: Moment) -> List<Update> {
+  // A file that's still being written isn't an update. Since its last write, it has been closed or
+  // renamed into place, left alone for `settle`, and found to have no writer.
+  claim every update in result {
+    finished_at(@heard, update.file) == update.at
+      and update.at + @settle <= now
+      and was_found_closed(@heard, update.file)
+  }
+
+  // One save is never several updates, and isn't forgotten without being one.
+  claim result.all_distinct(update => update.file)
+  claim every update in result {
+    (old self).is_pending(update.file) and not @is_pending(update.file)
+  }
+
+  claim every name: Text {
+    (old self).is_pending(name)
+      == (@is_pending(name) or any update in result { update.file == name })
+  }
+
   var updates = List<Update>()
   for file, progress in @unsettled {
+    invariant every update in updates { @unsettled.has(update.file) and not _rest.has(update.file) }
+    invariant updates.all_distinct(update => update.file)
+
     if progress is :finished(save) and save.is_complete(now) { updates.push(save.update(file)) }
   }
 
-  if updates.is_empty() { return updates }  // This only saves time.
-  @unsettled.retain((_, progress) => not (progress is :finished(save) and save.is_complete(now)))
+  for update in updates { _ = @unsettled.swap_remove(update.file) }
   updates.sorted_by(update => update.at)
 }
 

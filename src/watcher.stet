@@ -43,6 +43,13 @@ type Stretch {
 
 // Watches until the task is canceled.
 pub fn run(state: State, tree: Tree, timing: Timing) {
+  // A file is only found closed if Linux has just been asked, and didn't say that it's open.
+  claim before Collapser.notice(_, file, event, _) {
+    if event is :found_closed {
+      last Tree.has_writer(_, asked) returned answer and asked == file and answer != true
+    }
+  }
+
   _lock = state.lock()
   while not tasks.is_canceled() {
     watch_one_stretch(state, tree, timing) catch e {

@@ -130,6 +130,50 @@ test "an open file that's renamed isn't complete, even if Linux won't say that i
   })
 }
 
+type Writer = Int where 0 <= it <= 2
+type Step = write(Writer) | open_or_close(Writer) | close_all | touch | move_and_return | pause
+type Steps = List<Step> where it.size <= 16
+
+test "programs that share a file make one update each time that they've all left it alone" (
+  steps: Steps,
+) {
+  with_office(() => {
+    _ = start_watcher("--settle 1s --survey-every 2s")
+    var files: [io.File?; 3] = [none, none, none], is_saving = false, saves = 0
+    for step in steps + [:close_all, :pause] {
+      match step {
+        :write(writer) => {
+          file = files[writer].take() else open("office/old.csv")
+          write(file)
+          files[writer] = file
+          is_saving = true
+        }
+        :open_or_close(writer) => match files[writer].take() {
+          some(file) => close(file)
+          none => files[writer] = open("office/old.csv")
+        }
+        :close_all => for edit slot in files {
+          if slot.take() is some(file) { close(file) }
+        }
+        :touch => close(open("office/old.csv"))
+        :move_and_return => {
+          rename("office/old.csv", "office/old.tmp")
+          rename("office/old.tmp", "office/old.csv")
+          is_saving = true
+        }
+        :pause => {
+          wait(4s)
+          if is_saving and files.all(file => file is none) {
+            (is_saving, saves) = (false, saves + 1)
+          }
+
+          expect updates() == if saves == 0 { "" } else { "old.csv {saves}" }
+        }
+      }
+    }
+  })
+}
+
 test "stopping the watcher doesn't complete a file that's open" {
   with_office(() => {
     watcher = start_watcher()

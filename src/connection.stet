@@ -31,13 +31,15 @@ pub data Connection {
   verdict: Verdict,
 }
 
-pub spec fn Connection.is_exact(self, now: Moment) -> Bool {
-  @pair.has_counts(@pair.cases(), @delay.allowed(), now, @counts)
+// Its delay is the one that the history teaches, and its counts are those of its cases.
+pub spec fn Connection.is_exact(self, context: Context) -> Bool {
+  @delay.is_learned_from(@pair, context.margin)
+    and @pair.has_counts(@pair.cases(), @delay.allowed(), context.now, @counts)
 }
 
 // Returns none if the watcher has never seen the target follow the source.
 pub fn assess(pair: Pair, context: Context) -> Connection? {
-  claim if result is some(found) { found.pair == pair and found.is_exact(context.now) }
+  claim if result is some(found) { found.pair == pair and found.is_exact(context) }
 
   delay = try Delay.learn(pair, context.margin)
   counts = pair.count(pair.cases(), delay.allowed(), context.now)

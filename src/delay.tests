@@ -24,3 +24,9 @@ test "no delay is learned across a blind period" {
   gap = Period { from: day(0, 3h), to: day(0, 4h) }
   expect learned([day(0, 2h)], [day(0, 5h)], [gap]) is none
 }
+
+test "the percentiles of eleven delays" {
+  reports = List.filled_by(11, n => day(n, 2h + 10m * (n * 7 % 11 + 1)))
+  expect learned(daily(11, 2h), reports)
+    == Delay { quick: 20m, usual: 60m, slow: 100m, margin: 30s }
+}

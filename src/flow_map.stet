@@ -7,7 +7,7 @@ import ./timeline { Timeline }
 // Returns each pair whose target reliably follows its source, including the discounted ones.
 pub fn build(timelines: [Timeline], rejected: Rejections, context: Context) -> List<Connection> {
   claim every found in result { not rejected.pairs.has(found.pair.names()) }
-  claim every found in result { found.is_exact(context.now) }
+  claim every found in result { found.is_exact(context) }
 
   var connections = List<Connection>()
   for source in timelines {

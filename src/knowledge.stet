@@ -38,7 +38,7 @@ pub fn Knowledge.load(state: State) -> Knowledge {
 
 pub fn Knowledge.connections(self) -> List<Connection> {
   claim every found in result { not @rejected.pairs.has(found.pair.names()) }
-  claim every found in result { found.is_exact(@context.now) }
+  claim every found in result { found.is_exact(@context) }
 
   flow_map.build(@timelines, @rejected, @context)
 }
@@ -46,7 +46,7 @@ pub fn Knowledge.connections(self) -> List<Connection> {
 pub fn Knowledge.warnings(self) -> List<Warning> {
   claim every warning in result { not @rejected.pairs.has(warning.connection.pair.names()) }
   claim every warning in result { warning.is_fair(@context.now) }
-  claim every warning in result { warning.connection.is_exact(@context.now) }
+  claim every warning in result { warning.connection.is_exact(@context) }
 
   overdue.find(@connections(), @context)
 }

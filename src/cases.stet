@@ -44,6 +44,16 @@ pub fn Pair.judge(self, at: Moment, allowed: Duration, now: Moment) -> Outcome {
 // The source's updates that are cases. They begin with the last one before the target's first, so
 // that a new report isn't blamed for the time before it existed.
 pub fn Pair.cases(self) -> [Moment] {
+  claim result.size <= @source.updates.size
+    and result == @source.updates[@source.updates.size - result.size..]
+  claim if @target.updates.first() is some(first) {
+    (every at in @source.updates {
+      result.has(at) or (result.size > 0 and at < result[0] < first)
+    }) and every index in 1..result.size { result[index] >= first }
+  } else {
+    result.is_empty()
+  }
+
   first = @target.updates.first() else return []
   earlier = @source.updates.partition_point(update => update < first)
   @source.updates[max(earlier - 1, 0)..]
@@ -52,9 +62,20 @@ pub fn Pair.cases(self) -> [Moment] {
 // The cases that the target hasn't changed since, as far as anyone knows.
 pub fn Pair.unanswered(self) -> [Moment] {
   claim every at in result { @source.updates.has(at) and @target.is_unchanged_since(at) }
+  claim result == @cases().filter(at => @target.is_unchanged_since(at))
 
   cases = @cases()
-  cases[cases.partition_point(at => @target.has_changed_since(at))..]
+  answered = cases.partition_point(at => @target.has_changed_since(at))
+  prove cases[..answered].filter(at => @target.is_unchanged_since(at)) == []
+  prove cases[answered..].filter(at => @target.is_unchanged_since(at)) == cases[answered..]
+  prove cases == cases[..answered] + cases[answered..]
+  cases[answered..]
+}
+
+// The contradicting cases from before the target last changed.
+pub spec fn Pair.past_misses(self, allowed: Duration, now: Moment) -> Int {
+  @cases()
+    .count(at => @judge(at, allowed, now) == :contradicting and not @target.is_unchanged_since(at))
 }
 
 pub spec fn Pair.has_counts(

@@ -1,4 +1,5 @@
 // Weighs the evidence that one series feeds another.
+import time
 import zone { Zone }
 import ./cases { Counts, Pair }
 import ./delay { Delay }
@@ -37,9 +38,50 @@ pub spec fn Connection.is_exact(self, context: Context) -> Bool {
     and @pair.has_counts(@pair.cases(), @delay.allowed(), context.now, @counts)
 }
 
+// The specs' numbers are the ones in README.md, and not the constants that the code uses.
+
+// Five supporting cases, and four for each past miss.
+pub spec fn follows_reliably(pair: Pair, delay: Delay, now: Moment) -> Bool {
+  opaque
+  supporting = pair.cases().count(at => pair.judge(at, delay.allowed(), now) == :supporting)
+  supporting >= 5 and supporting >= 4 * pair.past_misses(delay.allowed(), now)
+}
+
+// Off any schedule, the target moved with its source on three days, and more than twice as often as
+// it didn't.
+pub spec fn moves_with_source(pair: Pair, delay: Delay, context: Context) -> Bool {
+  opaque
+  moved = pair.cases().filter(at => schedule.has_moved(pair, at, delay, context.local, context.now))
+  stayed =
+    pair.cases().filter(at => schedule.has_stayed(pair, at, delay, context.local, context.now))
+  has_three(moved.map(at => context.local.to_local(at).date)) and moved.size > 2 * stayed.size
+}
+
+spec fn has_three(days: [time.Date]) -> Bool {
+  any a in days {
+    any b in days {
+      any c in days { a != b and a != c and b != c }
+    }
+  }
+}
+
 // Returns none if the watcher has never seen the target follow the source.
 pub fn assess(pair: Pair, context: Context) -> Connection? {
   claim if result is some(found) { found.pair == pair and found.is_exact(context) }
+  claim result?.delay == Delay.learn(pair, context.margin)
+  claim if result is some(found) {
+    found.past_misses == pair.past_misses(found.delay.allowed(), context.now)
+  }
+
+  claim if result is some(found) {
+    if not follows_reliably(pair, found.delay, context.now) {
+      found.verdict is :too_few | :unreliable
+    } else if moves_with_source(pair, found.delay, context) {
+      found.verdict is :likely
+    } else {
+      found.verdict is :scheduled
+    }
+  }
 
   delay = try Delay.learn(pair, context.margin)
   counts = pair.count(pair.cases(), delay.allowed(), context.now)
@@ -58,12 +100,29 @@ pub fn assess(pair: Pair, context: Context) -> Connection? {
   if not found.follows_at_least(min_percent) { return Connection { ..found, verdict: :unreliable } }
 
   odd = schedule.odd_cases(pair, delay, context.local, context.now)
-  found.off_schedule_days = Set.of(odd.moved.map(at => context.local.to_local(at).date)).size
+  found.off_schedule_days = count_different(odd.moved.map(at => context.local.to_local(at).date))
 
   // Given long enough, unrelated jobs are late together a few times, but far more often apart.
   moves_together =
     found.off_schedule_days >= min_off_schedule_days and odd.moved.size > odd.stayed.size * 2
+  prove moves_together == moves_with_source(pair, delay, context) by {
+    unfold moves_with_source(pair, delay, context)
+  }
+
   Connection { ..found, verdict: if moves_together { :likely } else { :scheduled } }
+}
+
+fn count_different(days: [time.Date]) -> Int {
+  claim (result >= 3) == has_three(days)
+
+  different = Set.of(days)
+  spec items = different.keys()
+  prove every day in days { items.has(day) }
+  prove if items.size >= 3 {
+    days.has(items[0]) and days.has(items[1]) and days.has(items[2])
+  }
+
+  different.size
 }
 
 pub fn Connection.follows_at_least(self, percent: Int) -> Bool {

@@ -19,7 +19,32 @@ const widest_slot = 30m
 // delay, and in those that `stayed`, it didn't.
 pub data OddCases { moved: List<Moment> = [], stayed: List<Moment> = [] }
 
+// The target followed the source's update `at` in time, and about as quickly as it usually does.
+spec fn kept_delay(pair: Pair, at: Moment, delay: Delay, now: Moment) -> Bool {
+  pair.judge(at, delay.allowed(), now) is :supporting
+    and pair.target.first_after(at) is some(next)
+    and (next - (at + delay.usual)).abs() <= delay.spread()
+}
+
+pub spec fn has_moved(pair: Pair, at: Moment, delay: Delay, local: Zone, now: Moment) -> Bool {
+  opaque
+  kept_delay(pair, at, delay, now)
+    and pair.target.first_after(at) is some(next)
+    and is_odd(pair, at, next, delay, local)
+}
+
+pub spec fn has_stayed(pair: Pair, at: Moment, delay: Delay, local: Zone, now: Moment) -> Bool {
+  opaque
+  pair.judge(at, delay.allowed(), now) is :supporting | :contradicting
+    and not pair.target.is_unchanged_since(at)
+    and not kept_delay(pair, at, delay, now)
+    and is_odd(pair, at, at + delay.usual, delay, local)
+}
+
 pub fn odd_cases(pair: Pair, delay: Delay, local: Zone, now: Moment) -> OddCases {
+  claim result.moved == pair.cases().filter(at => has_moved(pair, at, delay, local, now))
+  claim result.stayed == pair.cases().filter(at => has_stayed(pair, at, delay, local, now))
+
   // A case in which the watcher was blind is on neither side.
   claim every at in result.moved { pair.judge(at, delay.allowed(), now) is :supporting }
   claim every at in result.stayed {
@@ -27,13 +52,18 @@ pub fn odd_cases(pair: Pair, delay: Delay, local: Zone, now: Moment) -> OddCases
   }
 
   var odd = OddCases {}
-  for at in pair.cases() {
+  for index, at in pair.cases() {
+    invariant odd.moved
+      == pair.cases()[..index].filter(each => has_moved(pair, each, delay, local, now))
+    invariant odd.stayed
+      == pair.cases()[..index].filter(each => has_stayed(pair, each, delay, local, now))
+
     outcome = pair.judge(at, delay.allowed(), now)
     if outcome is :blind | :waiting { continue }
 
     // As with `Connection.past_misses`, a breakdown that's still going on isn't held against a
     // flow.
-    if outcome is :contradicting and not pair.target.has_changed_since(at) { break }
+    if outcome is :contradicting and not pair.target.has_changed_since(at) { continue }
 
     expected = at + delay.usual
     if outcome is :supporting

@@ -83,6 +83,12 @@ pub fn assess(pair: Pair, context: Context) -> Connection? {
     }
   }
 
+  // A job that always runs at one time of day is never said to feed another, whichever its days
+  // are.
+  claim if result?.verdict == :likely and context.margin >= 0s {
+    not schedule.is_on_the_clock(pair.source, min(context.margin * 2, 30m), context.local)
+  }
+
   delay = try Delay.learn(pair, context.margin)
   counts = pair.count(pair.cases(), delay.allowed(), context.now)
   unanswered = pair.count(pair.unanswered(), delay.allowed(), context.now)
@@ -107,6 +113,15 @@ pub fn assess(pair: Pair, context: Context) -> Connection? {
     found.off_schedule_days >= min_off_schedule_days and odd.moved.size > odd.stayed.size * 2
   prove moves_together == moves_with_source(pair, delay, context) by {
     unfold moves_with_source(pair, delay, context)
+  }
+
+  prove if context.margin >= 0s
+      and schedule.is_on_the_clock(pair.source, min(context.margin * 2, 30m), context.local) {
+    every at in odd.moved { at == odd.moved[0] }
+  } by {
+    if odd.moved.size > 0 {
+      schedule.the_clock_never_moves(pair, odd.moved[0], delay, context.local, context.now)
+    }
   }
 
   Connection { ..found, verdict: if moves_together { :likely } else { :scheduled } }

@@ -38,7 +38,9 @@ pub fn Delay.learn(pair: Pair, margin: Duration) -> Delay? {
   claim if result is some(delay) { delay.is_learned_from(pair, margin) }
 
   // A report that takes no longer than it usually does is never late.
-  claim if result is some(delay) { 0s < delay.usual <= delay.slow <= delay.allowed() }
+  claim if result is some(delay) {
+    0s < delay.quick <= delay.usual <= delay.slow <= delay.allowed()
+  }
 
   delays = measure(pair).sorted()
   if delays.is_empty() { return none }

@@ -78,6 +78,23 @@ pub fn odd_cases(pair: Pair, delay: Delay, local: Zone, now: Moment) -> OddCases
   odd
 }
 
+// Every update is within `slack` of the same time of day as every other.
+pub spec fn is_on_the_clock(series: Timeline, slack: Duration, local: Zone) -> Bool {
+  every one in series.updates {
+    every other in series.updates { apart_on_clock(one, other, local) <= slack }
+  }
+}
+
+// A source that's on the clock has no odd cases, unless there's nothing to compare them with.
+pub proof fn the_clock_never_moves(pair: Pair, at: Moment, delay: Delay, local: Zone, now: Moment) {
+  require is_on_the_clock(pair.source, min(delay.margin * 2, 30m), local)
+  require delay.quick <= delay.slow, delay.margin >= 0s, pair.source.updates.has(at)
+
+  claim if has_moved(pair, at, delay, local, now) {
+    every other in pair.source.updates { other == at }
+  }
+}
+
 fn is_odd(pair: Pair, at: Moment, next: Moment, delay: Delay, local: Zone) -> Bool {
   not is_routine(pair, at, next, delay, local)
     // With no other day to compare it with, any time would look odd.
@@ -116,11 +133,14 @@ fn is_evenly_spaced(series: Timeline, at: Moment, slack: Duration) -> Bool {
 
 // Finds a fixed time on any calendar, such as 02:00 on the first working day of each quarter.
 fn keeps_time_of_day(series: Timeline, at: Moment, slack: Duration, local: Zone) -> Bool {
+  claim if any other in series.updates { other != at } {
+    result or any other in series.updates { apart_on_clock(other, at, local) > slack }
+  }
+
   var matches = Matches {}
   for step in nearby {
     other = neighbor(series, at, step) else continue
-    apart = (time_of_day(other, local) - time_of_day(at, local)).abs()
-    matches.add(min(apart, 24h - apart) <= slack)
+    matches.add(apart_on_clock(other, at, local) <= slack)
   }
 
   matches.is_usual()
@@ -143,6 +163,15 @@ fn compare(series: Timeline, at: Moment, rhythm: Rhythm, slack: Duration, local:
 
 // The update that's `step` places from `at`, or `at` itself for a step of 0.
 fn neighbor(series: Timeline, at: Moment, step: Int) -> Moment? {
+  claim if step != 0 and result is some(other) { series.updates.has(other) }
+  claim if step == -1 and result is none {
+    every other in series.updates { other >= at }
+  }
+
+  claim if step == 1 and result is none {
+    every other in series.updates { other <= at }
+  }
+
   if step == 0 { return at }
   if step < 0 {
     return series.updates.get(series.updates.partition_point(each => each < at) + step)
@@ -163,6 +192,11 @@ fn Rhythm.shift(self, at: Moment, steps: Int, local: Zone) -> Moment? {
   match local.to_moment(LocalTime { date, time: wall.time }) {
     :unique(moment) | :ambiguous(moment, _) | :skipped(_, moment) => moment
   }
+}
+
+fn apart_on_clock(one: Moment, other: Moment, local: Zone) -> Duration {
+  apart = (time_of_day(one, local) - time_of_day(other, local)).abs()
+  min(apart, 24h - apart)
 }
 
 fn time_of_day(at: Moment, local: Zone) -> Duration {

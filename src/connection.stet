@@ -65,22 +65,34 @@ spec fn has_three(days: [time.Date]) -> Bool {
   }
 }
 
+// The verdict is the one that the evidence calls for. Whether a flow is indirect is left to the
+// map.
+pub spec fn Connection.is_justified(self, context: Context) -> Bool {
+  @past_misses == @pair.past_misses(@delay.allowed(), context.now)
+    and if not follows_reliably(@pair, @delay, context.now) {
+      @verdict is :too_few | :unreliable
+    } else if moves_with_source(@pair, @delay, context) {
+      @verdict is :likely | :indirect
+    } else {
+      @verdict is :scheduled
+    }
+}
+
+pub spec fn qualifies(pair: Pair, context: Context) -> Bool {
+  opaque
+
+  claim if result { pair.source.updates.size >= 5 }
+
+  Delay.learn(pair, context.margin) is some(delay) and follows_reliably(pair, delay, context.now)
+}
+
 // Returns none if the watcher has never seen the target follow the source.
 pub fn assess(pair: Pair, context: Context) -> Connection? {
   claim if result is some(found) { found.pair == pair and found.is_exact(context) }
+  claim qualifies(pair, context) == (result?.verdict is some(:likely | :scheduled))
   claim result?.delay == Delay.learn(pair, context.margin)
   claim if result is some(found) {
-    found.past_misses == pair.past_misses(found.delay.allowed(), context.now)
-  }
-
-  claim if result is some(found) {
-    if not follows_reliably(pair, found.delay, context.now) {
-      found.verdict is :too_few | :unreliable
-    } else if moves_with_source(pair, found.delay, context) {
-      found.verdict is :likely
-    } else {
-      found.verdict is :scheduled
-    }
+    found.is_justified(context) and found.verdict is not :indirect
   }
 
   // A job that always runs at one time of day is never said to feed another, whichever its days
@@ -93,6 +105,9 @@ pub fn assess(pair: Pair, context: Context) -> Connection? {
   counts = pair.count(pair.cases(), delay.allowed(), context.now)
   unanswered = pair.count(pair.unanswered(), delay.allowed(), context.now)
   past_misses = counts.contradicting - unanswered.contradicting
+  prove past_misses == pair.past_misses(delay.allowed(), context.now)
+  prove qualifies(pair, context)
+    == (counts.supporting >= 5 and counts.supporting >= 4 * past_misses)
   var found = Connection {
     pair,
     delay,

@@ -4,15 +4,113 @@ import ./connection { Connection, Context }
 import ./rejections { Rejections }
 import ./timeline { Timeline }
 
+// Each pair that qualifies is on the map, unless it was rejected.
+pub spec fn is_complete(
+  map: [Connection],
+  timelines: [Timeline],
+  rejected: Rejections,
+  context: Context,
+) -> Bool {
+  every source in timelines { has_pairs_from(map, source, timelines, rejected, context) }
+}
+
+spec fn has_pairs_from(
+  map: [Connection],
+  source: Timeline,
+  targets: [Timeline],
+  rejected: Rejections,
+  context: Context,
+) -> Bool {
+  every target in targets {
+    if belongs(Pair { source, target }, rejected, context) {
+      any found in map { found.pair == Pair { source, target } }
+    }
+  }
+}
+
+spec fn belongs(pair: Pair, rejected: Rejections, context: Context) -> Bool {
+  pair.source.name != pair.target.name
+    and not rejected.pairs.has(pair.names())
+    and connection.qualifies(pair, context)
+}
+
+// A flow is only discounted as indirect if it has a rival, and its target keeps a likely source.
+pub spec fn hides_only_shortcuts(map: [Connection]) -> Bool {
+  every found in map {
+    if found.verdict is :indirect {
+      has_rival(map, found.pair) and any kept in map {
+        kept.verdict is :likely and kept.pair.target.name == found.pair.target.name
+      }
+    }
+  }
+}
+
+// There's another flow into the pair's target, and a flow between the two sources.
+spec fn has_rival(map: [Connection], pair: Pair) -> Bool {
+  opaque
+  any rival in map {
+    rival.verdict is :likely | :indirect
+      and rival.pair.target.name == pair.target.name
+      and (has_flow(map, pair.source.name, rival.pair.source.name)
+        or has_flow(map, rival.pair.source.name, pair.source.name))
+  }
+}
+
+spec fn has_flow(map: [Connection], source: Str, target: Str) -> Bool {
+  opaque
+  any found in map {
+    found.verdict is :likely | :indirect
+      and found.pair.source.name == source
+      and found.pair.target.name == target
+  }
+}
+
 // Returns each pair whose target reliably follows its source, including the discounted ones.
 pub fn build(timelines: [Timeline], rejected: Rejections, context: Context) -> List<Connection> {
   claim every found in result { not rejected.pairs.has(found.pair.names()) }
-  claim every found in result { found.is_exact(context) }
+  claim every found in result { found.is_exact(context) and found.is_justified(context) }
+  claim every found in result {
+    timelines.has(found.pair.source) and timelines.has(found.pair.target)
+  }
+
+  claim is_complete(result, timelines, rejected, context)
+  claim hides_only_shortcuts(result)
+
+  var connections = find_reliable(timelines, rejected, context)
+  mark_indirect(edit connections, context.now)
+  connections
+}
+
+fn find_reliable(
+  timelines: [Timeline],
+  rejected: Rejections,
+  context: Context,
+) -> List<Connection> {
+  claim every found in result {
+    not rejected.pairs.has(found.pair.names())
+      and found.is_exact(context)
+      and found.is_justified(context)
+      and found.verdict is :likely | :scheduled
+      and timelines.has(found.pair.source)
+      and timelines.has(found.pair.target)
+  }
+
+  claim is_complete(result, timelines, rejected, context)
 
   var connections = List<Connection>()
-  for source in timelines {
+  for sources_done, source in timelines {
+    invariant every each in timelines[..sources_done] {
+      has_pairs_from(connections, each, timelines, rejected, context)
+    }
+
     if source.updates.size < connection.min_supporting { continue }  // This only saves time.
-    for target in timelines {
+    for targets_done, target in timelines {
+      invariant every each in timelines[..sources_done] {
+        has_pairs_from(connections, each, timelines, rejected, context)
+      }
+
+      invariant has_pairs_from(connections, source, timelines[..targets_done], rejected, context)
+
       pair = Pair { source, target }
       if source.name == target.name or rejected.pairs.has(pair.names()) { continue }
       found = connection.assess(pair, context) else continue
@@ -20,37 +118,128 @@ pub fn build(timelines: [Timeline], rejected: Rejections, context: Context) -> L
     }
   }
 
-  for index in find_indirect(connections, context.now) { connections[index].verdict = :indirect }
   connections
+}
+
+fn mark_indirect(edit connections: List<Connection>, now: Moment) {
+  claim connections.size == old connections.size
+  claim every index, was in old connections {
+    connections[index] == was
+      or (was.verdict is :likely and connections[index] == Connection { ..was, verdict: :indirect })
+  }
+
+  claim if every was in old connections { was.verdict is not :indirect } {
+    hides_only_shortcuts(connections)
+  }
+
+  indirect = find_indirect(connections, now)
+  for done, index in indirect {
+    invariant connections.size == old connections.size
+    invariant every at, was in old connections {
+      connections[at]
+        == if indirect[..done].has(at) { Connection { ..was, verdict: :indirect } } else { was }
+    }
+
+    connections[index].verdict = :indirect
+  }
 }
 
 // If A feeds B and B feeds C, then C follows A too. And if A feeds both, then C may follow B.
 // Either way, C has two connections for one flow. This returns the positions of the weaker ones.
 fn find_indirect(connections: [Connection], now: Moment) -> List<Int> {
+  claim every index in result {
+    0 <= index < connections.size
+      and connections[index].verdict is :likely
+      and has_rival(connections, connections[index].pair)
+  }
+
+  claim every index in result {
+    any kept, found in connections {
+      found.verdict is :likely
+        and found.pair.target.name == connections[index].pair.target.name
+        and not result.has(kept)
+    }
+  }
+
   var likely = List<Int>()
   for index, found in connections {
     if found.verdict is :likely { likely.push(index) }
   }
 
   links = Set.of(likely.map(index => connections[index].pair.names()))
+  prove every link in links { has_flow(connections, link.0, link.1) }
+  by_target = likely.group_by(index => connections[index].pair.target.name)
   var indirect = List<Int>()
-  for _, into_target in likely.group_by(index => connections[index].pair.target.name) {
-    var standing = copy into_target
-    for index in into_target.sorted_by(each => weakness(connections[each])).reversed() {
-      is_explained = standing.any(rival => {
-        (one, other) = (connections[index].pair.source.name, connections[rival].pair.source.name)
-        (links.has((one, other)) or links.has((other, one)))
-          and accounts_for(connections[rival], connections[index], now)
-      })
+  for target, into_target in by_target {
+    invariant every index in indirect {
+      likely.has(index) and not _rest.has(connections[index].pair.target.name)
+    }
 
-      if is_explained {
-        standing.retain(each => each != index)
-        indirect.push(index)
+    invariant every index in indirect { has_rival(connections, connections[index].pair) }
+    invariant every index in indirect {
+      any kept in likely {
+        connections[kept].pair.target.name == connections[index].pair.target.name
+          and not indirect.has(kept)
       }
     }
+
+    prove every index in into_target {
+      likely.has(index) and connections[index].pair.target.name == target
+    }
+
+    explained = find_explained(connections, into_target, links, now)
+    spec kept = into_target.first_where(index => not explained.has(index))
+    prove kept is some(index)
+      and likely.has(index)
+      and connections[index].pair.target.name == target
+      and not (indirect + explained).has(index)
+    indirect.append(explained)
   }
 
   indirect
+}
+
+// Of the flows into one target, returns those that another explains.
+fn find_explained(
+  connections: [Connection],
+  into_target: [Int],
+  links: Set<(Text, Text)>,
+  now: Moment,
+) -> List<Int> {
+  proved require every index in into_target {
+    connections.get(index) is some(found)
+      and found.verdict is :likely
+      and found.pair.target.name == connections.get(into_target[0])?.pair.target.name
+  }
+
+  proved require every link in links { has_flow(connections, link.0, link.1) }
+  claim into_target.is_empty() or any kept in into_target { not result.has(kept) }
+  claim every index in result {
+    into_target.has(index) and has_rival(connections, connections[index].pair)
+  }
+
+  var standing = copy into_target, explained = List<Int>()
+  for index in into_target.sorted_by(each => weakness(connections[each])).reversed() {
+    invariant every kept in standing { into_target.has(kept) and not explained.has(kept) }
+    invariant into_target.is_empty() or not standing.is_empty()
+
+    is_explained = standing.any(rival => {
+      rival != index
+        and are_linked(connections[index].pair, connections[rival].pair, links)
+        and accounts_for(connections[rival], connections[index], now)
+    })
+
+    if is_explained {
+      standing.retain(each => each != index)
+      explained.push(index)
+    }
+  }
+
+  explained
+}
+
+fn are_linked(one: Pair, other: Pair, links: Set<(Text, Text)>) -> Bool {
+  links.has((one.source.name, other.source.name)) or links.has((other.source.name, one.source.name))
 }
 
 // A detour has more ways to fail than a direct flow, and its steps' variations add up.

@@ -27,6 +27,16 @@ test "two reports of one extract don't feed each other" {
   ]) == [("extract", "quick"), ("extract", "slow")]
 }
 
+test "a direct flow stays beside a detour that doesn't account for all of it" {
+  extracts = irregular(30)
+  cleaned = later(extracts[..10] + extracts[12..], 10m, 3m, 2)
+  expect flows([
+    watched("extract", extracts),
+    watched("clean", cleaned),
+    watched("report", later(extracts[10..12], 31m) + later(cleaned, 20m)),
+  ]).has(("extract", "report"))
+}
+
 test "a report can have two sources" {
   grades = later(daily(20, 1h), 0s, 5h, 2)
   extracts = irregular(20)

@@ -38,7 +38,13 @@ pub fn Knowledge.load(state: State) -> Knowledge {
 
 pub fn Knowledge.connections(self) -> List<Connection> {
   claim every found in result { not @rejected.pairs.has(found.pair.names()) }
-  claim every found in result { found.is_exact(@context) }
+  claim every found in result { found.is_exact(@context) and found.is_justified(@context) }
+  claim every found in result {
+    @timelines.has(found.pair.source) and @timelines.has(found.pair.target)
+  }
+
+  claim flow_map.is_complete(result, @timelines, @rejected, @context)
+  claim flow_map.hides_only_shortcuts(result)
 
   flow_map.build(@timelines, @rejected, @context)
 }
@@ -47,6 +53,13 @@ pub fn Knowledge.warnings(self) -> List<Warning> {
   claim every warning in result { not @rejected.pairs.has(warning.connection.pair.names()) }
   claim every warning in result { warning.is_fair(@context.now) }
   claim every warning in result { warning.connection.is_exact(@context) }
+  claim every warning in result {
+    @connections().has(warning.connection)
+      and overdue.is_owed(warning.connection, warning.since, @connections(), @context)
+  }
+
+  claim overdue.is_complete(result, @connections(), @context)
+  claim result.all_distinct(warning => warning.connection.pair.target.name)
 
   overdue.find(@connections(), @context)
 }

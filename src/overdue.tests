@@ -52,3 +52,14 @@ test "a job that rests on Sundays isn't overdue then" {
   expect due_times([watched("backup", daily(28, 1h)), watched("report", reports)], day(27, 9h))
     == []
 }
+
+test "each overdue target has one warning, for its earliest miss, longest overdue first" {
+  grades = later(daily(10, 1h), 0s, 5h, 2)
+  timelines = [
+    extract(),
+    watched("grades", grades + [day(10, 3h)]),
+    watched("report", reports()),
+    watched("summary", later(irregular(10) + grades, 10m)),
+  ]
+  expect due_times(timelines, day(10, 13h)) == [day(10, 3h + 15m), day(10, 12h + 15m)]
+}

@@ -60,7 +60,11 @@ pub fn History.add_line(edit self, line: [u8]) {
     return @add(record)
   }
 
-  if @damaged.last()?.to != end_of_time { @damaged.push(Period { from: @latest, to: end_of_time }) }
+  if edit @damaged.last() is some(period) and period.to == end_of_time {
+    period.from = min(period.from, @latest)
+  } else {
+    @damaged.push(Period { from: @latest, to: end_of_time })
+  }
 }
 
 fn History.add(edit self, record: Record) {

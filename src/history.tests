@@ -52,6 +52,12 @@ test "an update that was recorded late doesn't end the blind time around a damag
   expect blind_hours(timelines_of(before + "damaged\n" + after)[0]) == [2, 3, 4]
 }
 
+test "a damaged line is blind even if the clock was years ahead at an earlier one" {
+  ahead = lines_of([span(0, 10), update(day(999))]) + "damaged\n"
+  later = lines_of([update(hour(2))]) + "damaged\n" + lines_of([update(hour(5))])
+  expect blind_hours(timelines_of(ahead + later)[0]) == [2, 3, 4]
+}
+
 test "a backfill is one update, and one from the future is none" {
   backfill = List.filled_by(9, n => update(hour(1) + 10s * n, "a_2027010{n + 1}"))
   timelines = timelines_of(lines_of(backfill + [update(day(99), "a_20270401")]))

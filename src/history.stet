@@ -2,6 +2,7 @@
 // is saved, so every count is worked out afresh from it.
 import json { Json }
 import time
+import ./coverage { dawn, end_of_time }
 import ./series
 import ./timeline { Period, Timeline }
 
@@ -46,6 +47,7 @@ pub type History {
   watched: Map<Moment, Moment> = Map(),
   latest: Moment = dawn,
 }
+  claim every from, to in @watched { from <= to }
   claim every file, name in @series_by_file { series_of(file) == name }
   claim every record in @records {
     if changed_file(record) is some(file) {
@@ -113,9 +115,6 @@ spec fn ends_batch(at: Moment, updates: [Moment], settle: Duration) -> Bool {
   every other in updates { other <= at or other - at >= settle }
 }
 
-const dawn = Moment.from_ms(time.min_millis)
-const end_of_time = Moment.from_ms(time.max_millis)
-
 pub fn History.new() -> History {
   claim result.records == []
 
@@ -182,21 +181,7 @@ pub fn History.watched_until(self, now: Moment) -> Moment? {
   @watched.filter_map((from, to) => if from <= now { to } else { none }).max()
 }
 
-// The times between watched periods. If the clock was set back, some times were watched twice.
-// Nobody can tell the order of the updates in those, so they're gaps too.
-pub fn History.gaps(self) -> List<Period> {
-  var gaps = List<Period>(), covered: Moment? = none
-  for from in @watched.keys().sorted() {
-    to = @watched[from]
-    if covered is some(end) {
-      gaps.push(Period { from: min(end, from), to: max(from, min(end, to)) })
-    }
-
-    covered = max(to, covered else to)
-  }
-
-  gaps
-}
+pub fn History.gaps(self) -> List<Period> { coverage.gaps(@watched) }
 
 // Returns a timeline for each series, in order of name. Changes that are dated after `now` are left
 // out, or a clock that was briefly years ahead would keep a report fresh for years.
@@ -205,9 +190,7 @@ pub fn History.timelines(self, settle: Duration, now: Moment) -> List<Timeline> 
   claim every timeline in result { has_recorded_changes(timeline, @records, settle, now) }
   claim has_each_series(result, @records)
 
-  var blind_to_all = @gaps() + @damaged
-  blind_to_all.push(Period { from: dawn, to: @watched.keys().min() else end_of_time })
-  blind_to_all.push(Period { from: @watched.values().max() else dawn, to: end_of_time })
+  blind_to_all = coverage.blind_periods(@watched) + @damaged
   @series_names().sorted().map(name => @timeline(name, blind_to_all, settle, now))
 }
 

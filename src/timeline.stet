@@ -3,6 +3,10 @@
 // Both ends are included.
 pub data Period { from: Moment, to: Moment }
 
+pub spec fn covers(periods: [Period], at: Moment) -> Bool {
+  any period in periods { period.from <= at <= period.to }
+}
+
 // Periods that lie inside others are left out, so that the rest are in order at both ends.
 pub type Blindness { pub readonly periods: List<Period> }
   claim is_in_order(@periods)

@@ -3,8 +3,9 @@
 import json { Json }
 import time
 import ./coverage { dawn, end_of_time }
+import ./recorded
 import ./series
-import ./timeline { Period, Timeline }
+import ./timeline { Period, Timeline, covers }
 
 // Time is blind unless a `watched` record covers it, so a crash needs no record of its own.
 pub type Record =
@@ -48,72 +49,25 @@ pub type History {
   latest: Moment = dawn,
 }
   claim every from, to in @watched { from <= to }
+  claim recorded.has_watched_periods(@watched, @records)
+  claim @unwatched == recorded.unwatched(@records)
   claim every file, name in @series_by_file { series_of(file) == name }
   claim every record in @records {
-    if changed_file(record) is some(file) {
+    if recorded.changed_file(record) is some(file) {
       @series_by_file.get(file) is some(name) and @by_series.has(name)
     }
   }
   claim every name: Text {
     if @by_series.get(name) is some(seen) {
-      seen.updates == recorded_updates(@records, name)
-        and seen.missed == recorded_misses(@records, name)
+      seen.updates == recorded.update_times(@records, name)
+        and seen.missed == recorded.misses(@records, name)
     } else {
-      recorded_updates(@records, name) == [] and recorded_misses(@records, name) == []
+      recorded.update_times(@records, name) == [] and recorded.misses(@records, name) == []
     }
   }
 
 // This is never none. It's optional so that proofs needn't show that naming a file always ends.
 pub fn series_of(file: Str) -> Text? { series.name_of(file) }
-
-pub spec fn changed_file(record: Record) -> Text? {
-  match record {
-    :updated(update) => update.file
-    :missed(change) => change.file
-    else => none
-  }
-}
-
-spec fn recorded_updates(records: [Record], name: Str) -> [Moment] {
-  records.filter_map(record => {
-    if record is :updated(update) and series_of(update.file) == name { update.at } else { none }
-  })
-}
-
-spec fn recorded_misses(records: [Record], name: Str) -> [Missed] {
-  records.filter_map(record => {
-    if record is :missed(change) and series_of(change.file) == name { change } else { none }
-  })
-}
-
-// The timeline has each recorded update of its series once, and no others, apart from those that
-// are after `now` or that another followed within `settle`. It has the last unseen change too.
-pub spec fn has_recorded_changes(
-  timeline: Timeline,
-  records: [Record],
-  settle: Duration,
-  now: Moment,
-) -> Bool {
-  opaque
-  past = recorded_updates(records, timeline.name).filter(at => at <= now)
-  unseen = recorded_misses(records, timeline.name).map(change => change.at).filter(at => at <= now)
-  are_batch_ends(timeline.updates, past, settle)
-    and (if timeline.changed_unseen is some(last) {
-      unseen.has(last) and every at in unseen { at <= last }
-    } else {
-      unseen.size == 0
-    })
-}
-
-spec fn are_batch_ends(kept: [Moment], updates: [Moment], settle: Duration) -> Bool {
-  kept.all_distinct(at => at)
-    and (every at in kept { updates.has(at) and ends_batch(at, updates, settle) })
-    and every at in updates { kept.has(at) or not ends_batch(at, updates, settle) }
-}
-
-spec fn ends_batch(at: Moment, updates: [Moment], settle: Duration) -> Bool {
-  every other in updates { other <= at or other - at >= settle }
-}
 
 pub fn History.new() -> History {
   claim result.records == []
@@ -131,6 +85,11 @@ pub fn record_of(line: [u8]) -> Record? { json.try_decode<Record>(try line.utf8(
 pub fn History.add_line(edit self, line: [u8]) {
   claim @records
     == if record_of(line) is some(record) { old @records + [record] } else { old @records }
+  claim if record_of(line) is none {
+    @damaged.last() is some(period) and period.from <= @latest and period.to == end_of_time
+  } else {
+    @damaged.size == old @damaged.size
+  }
 
   if record_of(line) is some(record) { return @add(record) }
 
@@ -187,20 +146,52 @@ pub fn History.gaps(self) -> List<Period> { coverage.gaps(@watched) }
 // out, or a clock that was briefly years ahead would keep a report fresh for years.
 pub fn History.timelines(self, settle: Duration, now: Moment) -> List<Timeline> {
   require settle > 0s
-  claim every timeline in result { has_recorded_changes(timeline, @records, settle, now) }
-  claim has_each_series(result, @records)
+  claim every timeline in result { recorded.has_changes(timeline, @records, settle, now) }
+  claim every timeline in result { recorded.has_blindness(timeline, @records, @damaged) }
+  claim recorded.has_each_series(result, @records)
 
-  blind_to_all = coverage.blind_periods(@watched) + @damaged
-  @series_names().sorted().map(name => @timeline(name, blind_to_all, settle, now))
-}
-
-// There's just one timeline for the series of each file that has changed.
-pub spec fn has_each_series(timelines: [Timeline], records: [Record]) -> Bool {
-  timelines.all_distinct(timeline => timeline.name) and every record in records {
-    if changed_file(record) is some(file) {
-      any timeline in timelines { series_of(file) == timeline.name }
+  blind_to_all = @blind_to_all()
+  names = @series_names().sorted()
+  prove every record in @records {
+    if recorded.changed_file(record) is some(file) {
+      series_of(file) is some(name) and names.has(name)
     }
   }
+
+  timelines = names.map(name => @timeline(name, blind_to_all, settle, now))
+  prove every index, name in names { timelines[index].name == name }
+  timelines
+}
+
+spec fn History.is_blind_to_all(self, periods: [Period]) -> Bool {
+  every at: Moment {
+    if dawn <= at <= end_of_time {
+      covers(periods, at) == (not recorded.was_vouched_for(@records, at) or covers(@damaged, at))
+    }
+  }
+}
+
+fn History.blind_to_all(self) -> List<Period> {
+  claim @is_blind_to_all(result)
+
+  prove every at: Moment {
+    coverage.is_watched_once(@watched, at) == recorded.was_vouched_for(@records, at)
+  }
+
+  coverage.blind_periods(@watched) + @damaged
+}
+
+fn History.blind_to(self, name: Str) -> List<Period> {
+  claim every at: Moment {
+    covers(result, at) == recorded.was_hidden(@records, name, at)
+  }
+
+  var blind = @by_series[name].missed.map(change => Period { from: change.from, to: change.to })
+  for span in @unwatched {
+    if series.may_be_in(name, span.path) { blind.push(Period { from: span.from, to: span.to }) }
+  }
+
+  blind
 }
 
 fn History.timeline(
@@ -211,32 +202,45 @@ fn History.timeline(
   now: Moment,
 ) -> Timeline {
   require settle > 0s
-  claim result.name == name and has_recorded_changes(result, @records, settle, now)
+  proved require @is_blind_to_all(blind_to_all)
+  claim result.name == name and recorded.has_changes(result, @records, settle, now)
+  claim recorded.has_blindness(result, @records, @damaged)
 
   seen = @by_series[name]
-  var blind = blind_to_all + seen.missed.map(change => Period { from: change.from, to: change.to })
-  for span in @unwatched {
-    if series.may_be_in(name, span.path) { blind.push(Period { from: span.from, to: span.to }) }
+  prove seen.updates == recorded.update_times(@records, name)
+  prove seen.missed == recorded.misses(@records, name)
+  updates = last_of_each_batch(seen.updates.filter(at => at <= now), settle)
+  changed_unseen = last_change(seen.missed, now)
+  hidden = @blind_to(name)
+  prove every at: Moment {
+    covers(blind_to_all + hidden, at) == (covers(blind_to_all, at) or covers(hidden, at))
   }
 
-  updates = last_of_each_batch(seen.updates.filter(at => at <= now), settle)
-  changed_unseen = seen.missed.map(change => change.at).filter(at => at <= now).max()
-  Timeline.new(name, updates, blind, changed_unseen)
+  Timeline.new(name, updates, blind_to_all + hidden, changed_unseen)
+}
+
+fn last_change(changes: [Missed], now: Moment) -> Moment? {
+  claim recorded.is_last_change(result, changes, now)
+
+  changes.map(change => change.at).filter(at => at <= now).max()
 }
 
 // Members of a series that are written together, as in a backfill, are one update of the series.
 fn last_of_each_batch(updates: [Moment], settle: Duration) -> List<Moment> {
   require settle > 0s
-  claim are_batch_ends(result, updates, settle)
+  claim recorded.are_batch_ends(result, updates, settle)
 
   sorted = updates.sorted()
   var kept = List<Moment>()
   for index, at in sorted {
     invariant kept.all_distinct(each => each)
-    invariant every each in kept { updates.has(each) and ends_batch(each, updates, settle) }
+    invariant every each in kept {
+      updates.has(each) and recorded.ends_batch(each, updates, settle)
+    }
+
     invariant every each in kept { index == sorted.size or each < sorted[index] }
     invariant every each in sorted[..index] {
-      kept.has(each) or not ends_batch(each, updates, settle) or sorted.get(index) == each
+      kept.has(each) or not recorded.ends_batch(each, updates, settle) or sorted.get(index) == each
     }
 
     if not (sorted.get(index + 1) is some(next) and next - at < settle) { kept.push(at) }

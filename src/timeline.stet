@@ -67,6 +67,7 @@ pub fn Timeline.new(
   changed_unseen: Moment? = none,
 ) -> Timeline {
   claim is_permutation(result.updates, updates)
+  claim every at: Moment { covers(result.blind.periods, at) == covers(blind, at) }
 
   Timeline { name, updates: updates.sorted(), blind: Blindness.of(blind), changed_unseen }
 }

@@ -1,0 +1,111 @@
+// What a list of records means. These are slow, plain definitions that only claims use, and history
+// is proved to agree with them.
+import ./coverage { dawn, end_of_time }
+import ./history { Missed, Record, Unwatched, Watched, series_of }
+import ./series
+import ./timeline { Period, Timeline, covers }
+
+pub spec fn changed_file(record: Record) -> Text? {
+  match record {
+    :updated(update) => update.file
+    :missed(change) => change.file
+    else => none
+  }
+}
+
+pub spec fn update_times(records: [Record], name: Str) -> [Moment] {
+  records.filter_map(record => {
+    if record is :updated(update) and series_of(update.file) == name { update.at } else { none }
+  })
+}
+
+pub spec fn misses(records: [Record], name: Str) -> [Missed] {
+  records.filter_map(record => {
+    if record is :missed(change) and series_of(change.file) == name { change } else { none }
+  })
+}
+
+pub spec fn unwatched(records: [Record]) -> [Unwatched] {
+  records.filter_map(record => if record is :unwatched(span) { span } else { none })
+}
+
+spec fn watched_spans(records: [Record]) -> [Watched] {
+  records.filter_map(record => if record is :watched(span) { span } else { none })
+}
+
+pub spec fn has_watched_periods(watched: Map<Moment, Moment>, records: [Record]) -> Bool {
+  spans = watched_spans(records)
+  (every span in spans { watched.get(span.from) is some(to) and span.to <= to })
+    and every from, to in watched {
+      any span in spans { span.from == from and span.to == to }
+    }
+}
+
+// The watcher vouched for this moment, and only in one stretch of watching.
+pub spec fn was_vouched_for(records: [Record], at: Moment) -> Bool {
+  opaque
+  spans = watched_spans(records)
+  any span in spans {
+    span.from < at < span.to
+      and every other in spans { other.from == span.from or other.to < at or at < other.from }
+  }
+}
+
+// The series was in an unwatched path, or changed with no event.
+pub spec fn was_hidden(records: [Record], name: Str, at: Moment) -> Bool {
+  opaque
+  (any span in unwatched(records) {
+    span.from <= at <= span.to and series.may_be_in(name, span.path)
+  }) or any change in misses(records, name) { change.from <= at <= change.to }
+}
+
+// The timeline is blind at just the times that the records and the damaged lines call for.
+pub spec fn has_blindness(timeline: Timeline, records: [Record], damaged: [Period]) -> Bool {
+  opaque
+  every at: Moment {
+    if dawn <= at <= end_of_time {
+      covers(timeline.blind.periods, at)
+        == (not was_vouched_for(records, at)
+          or covers(damaged, at)
+          or was_hidden(records, timeline.name, at))
+    }
+  }
+}
+
+// The timeline has each recorded update of its series once, and no others, apart from those that
+// are after `now` or that another followed within `settle`. It has the last unseen change too.
+pub spec fn has_changes(
+  timeline: Timeline,
+  records: [Record],
+  settle: Duration,
+  now: Moment,
+) -> Bool {
+  opaque
+  past = update_times(records, timeline.name).filter(at => at <= now)
+  are_batch_ends(timeline.updates, past, settle)
+    and is_last_change(timeline.changed_unseen, misses(records, timeline.name), now)
+}
+
+pub spec fn is_last_change(last: Moment?, changes: [Missed], now: Moment) -> Bool {
+  (last is none or any change in changes { last == change.at and change.at <= now })
+    and every change in changes { change.at > now or (last is some(at) and change.at <= at) }
+}
+
+pub spec fn are_batch_ends(kept: [Moment], updates: [Moment], settle: Duration) -> Bool {
+  kept.all_distinct(at => at)
+    and (every at in kept { updates.has(at) and ends_batch(at, updates, settle) })
+    and every at in updates { kept.has(at) or not ends_batch(at, updates, settle) }
+}
+
+pub spec fn ends_batch(at: Moment, updates: [Moment], settle: Duration) -> Bool {
+  every other in updates { other <= at or other - at >= settle }
+}
+
+// There's just one timeline for the series of each file that has changed.
+pub spec fn has_each_series(timelines: [Timeline], records: [Record]) -> Bool {
+  timelines.all_distinct(timeline => timeline.name) and every record in records {
+    if changed_file(record) is some(file) {
+      any timeline in timelines { series_of(file) == timeline.name }
+    }
+  }
+}

@@ -7,20 +7,44 @@ import ./connection { Connection, Context }
 import ./flow_map
 import ./history { History, Started }
 import ./overdue { Warning }
+import ./recorded
 import ./rejections { Rejections }
 import ./series
 import ./state { State }
 import ./timeline { Timeline }
 
-pub data Knowledge {
-  history: History,
-  last_start: Started,
-  timelines: List<Timeline>,
-  rejected: Rejections,
-  context: Context,
+pub type Knowledge {
+  pub readonly history: History,
+  pub readonly last_start: Started,
+  pub readonly timelines: List<Timeline>,
+  pub readonly rejected: Rejections,
+  pub readonly context: Context,
 }
+  // The timelines say what the journal's records do.
+  claim recorded.has_each_series(@timelines, @history.records)
+  claim every timeline in @timelines {
+    recorded.has_changes(timeline, @history.records, @last_start.settle, @context.now)
+      and recorded.has_blindness(timeline, @history.records, @history.damaged)
+  }
+  claim @context.margin == @last_start.settle
 
 pub fn Knowledge.load(state: State) -> Knowledge {
+  claim if succeeds {
+    last State.load_history returned history
+      and result.history.records == history.records
+      and history.last_start == result.last_start
+  }
+
+  claim if succeeds {
+    any Clock.now() returned now { result.context.now == now }
+  }
+
+  // Each saved rejection is in force, under its own names and under its files' names today.
+  claim if succeeds {
+    last State.load_rejections returned saved
+      and result.rejected.carries_over(saved, result.history.series_by_file)
+  }
+
   history = state.load_history()
   last_start = history.last_start else fail error.other(
     "nothing has been recorded in {state.folder.display()}: run `upnext watch`, or check --state"

@@ -15,20 +15,30 @@ pub fn Rejections.new() -> Rejections { Rejections { pairs: Set() } }
 
 pub fn Rejections.add(edit self, pair: (Text, Text)) {
   claim @pairs.has(pair)
+  claim every each in @pairs { each == pair or (old @pairs).has(each) }
 
   @pairs.add(pair)
 }
 
-// Returns these rejections, along with each under the names that its files' series have today.
-pub fn Rejections.renamed(self, series_by_file: Map<Text, Text>) -> Rejections {
-  claim every pair in @pairs { result.pairs.has(pair) }
-  claim every source, source_series in series_by_file {
-    every target, target_series in series_by_file {
-      if @pairs.has((former_series.name_of(source), former_series.name_of(target))) {
-        result.pairs.has((source_series, target_series))
+// It has each saved pair, and today's series of any two files whose former names are a saved pair.
+pub spec fn Rejections.carries_over(
+  self,
+  saved: Rejections,
+  series_by_file: Map<Text, Text>,
+) -> Bool {
+  (every pair in saved.pairs { @pairs.has(pair) })
+    and every source, source_series in series_by_file {
+      every target, target_series in series_by_file {
+        if saved.pairs.has((former_series.name_of(source), former_series.name_of(target))) {
+          @pairs.has((source_series, target_series))
+        }
       }
     }
-  }
+}
+
+// Returns these rejections, along with each under the names that its files' series have today.
+pub fn Rejections.renamed(self, series_by_file: Map<Text, Text>) -> Rejections {
+  claim result.carries_over(self, series_by_file)
 
   if @pairs.is_empty() { return self }  // This only saves time.
 

@@ -53,23 +53,58 @@ pub fn State.end_current(self) {
   io.remove(@current())
 }
 
-pub fn State.load_rejections(self) -> Rejections { decode_rejections(read_if_present(@rejected())) }
+pub fn State.load_rejections(self) -> Rejections {
+  // There are no rejections only if the file says so, or is missing.
+  claim if succeeds {
+    last read_if_present(path) returned saved
+      and path == @rejected()
+      and result == decode_rejections(saved)
+  }
+
+  decode_rejections(read_if_present(@rejected()))
+}
 
 pub fn State.reject(self, pair: (Text, Text)) {
-  io.update(@rejected(), saved => {
-    var rejected = decode_rejections(saved)
-    rejected.add(pair)
-    concat([json.encode(rejected), "\n"])
-  })
+  io.update(@rejected(), saved => with_rejection(saved, pair))
+}
+
+fn with_rejection(saved: [u8]?, pair: (Text, Text)) -> List<u8> {
+  // What's saved is a line of JSON that has just the earlier rejections and this one.
+  claim if succeeds {
+    any kept: Rejections {
+      result == json.encode(kept).bytes + ['\n'] and every each: (Text, Text) {
+        kept.pairs.has(each) == (each == pair or decode_rejections(saved).pairs.has(each))
+      }
+    }
+  }
+
+  var rejected = decode_rejections(saved)
+  rejected.add(pair)
+  concat([json.encode(rejected), "\n"])
 }
 
 // Going on without a damaged list would bring its connections back.
 fn decode_rejections(saved: [u8]?) -> Rejections {
+  claim if succeeds {
+    if saved is some(bytes) {
+      result == json.decode_saved<Rejections>(bytes)
+    } else {
+      result.pairs.is_empty()
+    }
+  }
+
   json.decode_saved<Rejections>(saved else return Rejections.new()) catch e {
     fail error.other("rejected.json is damaged: {e}")
   }
 }
 
 fn read_if_present(path: Path) -> List<u8>? {
+  claim if succeeds {
+    match result {
+      some(bytes) => last io.read(from, _) returned contents and from == path and contents == bytes
+      none => io.read failed io.Error { reason: :missing, .. }
+    }
+  }
+
   io.read(path) catch io.Error { reason: :missing, .. } { return none }
 }

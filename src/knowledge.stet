@@ -82,10 +82,34 @@ pub fn Knowledge.warnings(self) -> List<Warning> {
       and overdue.is_owed(warning.connection, warning.since, @connections(), @context)
   }
 
+  claim every warning in result { @bears_out(warning) }
   claim overdue.is_complete(result, @connections(), @context)
   claim result.all_distinct(warning => warning.connection.pair.target.name)
 
-  overdue.find(@connections(), @context)
+  warnings = overdue.find(@connections(), @context)
+  prove every warning in warnings { @bears_out(warning) } by {
+    fair_warnings_are_borne_out(self, warning)
+  }
+
+  warnings
+}
+
+// By the journal's own records, the report hasn't been refreshed, and nothing could have hidden a
+// refresh that came in time.
+pub spec fn Knowledge.bears_out(self, warning: Warning) -> Bool {
+  opaque
+  (source, target) = (warning.connection.pair.source.name, warning.connection.pair.target.name)
+  recorded.is_stale(@history.records, source, target, warning.since, @context.now)
+    and recorded.was_in_view(@history.records, source, warning.since, warning.due())
+    and recorded.was_in_view(@history.records, target, warning.since, warning.due())
+}
+
+proof fn fair_warnings_are_borne_out(known: Knowledge, warning: Warning) {
+  require warning.is_fair(known.context.now)
+  require known.timelines.has(warning.connection.pair.source),
+    known.timelines.has(warning.connection.pair.target)
+
+  claim known.bears_out(warning)
 }
 
 // False if the watcher has missed several surveys in a row, so that no news isn't good news.

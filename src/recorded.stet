@@ -93,6 +93,9 @@ pub spec fn is_last_change(last: Moment?, changes: [Missed], now: Moment) -> Boo
 
 pub spec fn are_batch_ends(kept: [Moment], updates: [Moment], settle: Duration) -> Bool {
   kept.all_distinct(at => at)
+    and (every at in updates {
+      any end in kept { at <= end }
+    })
     and (every at in kept { updates.has(at) and ends_batch(at, updates, settle) })
     and every at in updates { kept.has(at) or not ends_batch(at, updates, settle) }
 }
@@ -106,6 +109,28 @@ pub spec fn has_each_series(timelines: [Timeline], records: [Record]) -> Bool {
   timelines.all_distinct(timeline => timeline.name) and every record in records {
     if changed_file(record) is some(file) {
       any timeline in timelines { series_of(file) == timeline.name }
+    }
+  }
+}
+
+// The records say that the source updated at `since`, and have no change to the target after that.
+pub spec fn is_stale(
+  records: [Record],
+  source: Str,
+  target: Str,
+  since: Moment,
+  now: Moment,
+) -> Bool {
+  update_times(records, source).has(since)
+    and (every at in update_times(records, target) { not (since < at <= now) })
+    and every change in misses(records, target) { not (since < change.at <= now) }
+}
+
+// The records say that the series was in view for all of this time.
+pub spec fn was_in_view(records: [Record], name: Str, from: Moment, to: Moment) -> Bool {
+  every at: Moment {
+    if from <= at <= to and dawn <= at <= end_of_time {
+      was_vouched_for(records, at) and not was_hidden(records, name, at)
     }
   }
 }

@@ -1,0 +1,40 @@
+import server/scenarios { main_host, run_command, write_file }
+import ./history { Record, Started, Updated, Watched }
+import ./made_up { day, irregular }
+import ./main
+
+// The report followed ten extracts, and not the eleventh.
+fn records() -> List<Record> {
+  var made: List<Record> = [
+    :started(Started { at: day(0), folder: "/office", settle: 30s, survey_every: 1m }),
+    :watched(Watched { from: day(0), to: day(12) }),
+  ]
+  for index, at in irregular(11) {
+    made.push(:updated(Updated { at, file: "extract" }))
+    if index < 10 { made.push(:updated(Updated { at: at + 4m, file: "report" })) }
+  }
+
+  made
+}
+
+type Meanwhile = nothing | rejected | refreshed
+
+test "a warning is dropped if it's overtaken while the map is worked out" with scenarios {
+  scenarios.run(main.main, autostart: false, () => {
+    state = State { folder: ".upnext" }
+    write_file(".upnext/journal.jsonl", history.lines_of(records()))
+    messages = main_host().run_function(() => work_out_messages(state)) else panic("it loads")
+    expect messages.map(message => message.target) == ["report"]
+
+    meanwhile = each(Meanwhile.all)
+    refresh = Record.updated(Updated { at: day(11), file: "report" })
+    match meanwhile {
+      :nothing => {}
+      :rejected => expect run_command("reject extract report").exit_code == 0
+      :refreshed => write_file(".upnext/journal.jsonl", history.lines_of(records() + [refresh]))
+    }
+
+    standing = main_host().run_function(() => still_standing(messages, state))
+    expect standing?.size == if meanwhile is :nothing { 1 } else { 0 }
+  })
+}

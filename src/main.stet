@@ -11,6 +11,17 @@ import ./state { State }
 import ./tree { Tree }
 import ./watcher
 
+// Only these change any file, and the limits in package.stet keep them to the state folder.
+claim never uses files except [
+  files.read,
+  State.make_folder,
+  State.lock,
+  State.append,
+  State.replace_current,
+  State.end_current,
+  State.reject,
+]
+
 // Learns which files usually update after which, and warns when one doesn't.
 data Options {
   state: cli.File?,  // where to keep what's learned (default: .upnext)

@@ -31,9 +31,11 @@ pub fn State.load_history(self) -> History {
   loaded
 }
 
+pub fn State.make_folder(self) { io.make_folders(@folder) }
+
 // Only the holder of this lock may write records.
 pub fn State.lock(self) -> io.Lock {
-  io.make_folders(@folder)
+  @make_folder()
   io.lock("{@folder}/lock", 0s) catch io.Error { reason: :busy, .. } {
     fail error.other("another watcher is using {@folder.display()}")
   }

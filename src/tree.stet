@@ -16,7 +16,7 @@ pub type Tree { top: Path, pub readonly full_name: Text, ignored: List<Text>, st
 pub fn Tree.new(top: Path, ignored: [Text], state: State) -> Tree {
   full_name = io.real_path(top)
   if io.stat(top)?.kind != :folder { fail io.error(top, :not_folder) }
-  io.make_folders(state.folder)
+  state.make_folder()
   if io.is_same_file(top, state.folder) { fail error.other("--state can't be the watched folder") }
 
   full_state_name = io.real_path(state.folder)

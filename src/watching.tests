@@ -221,6 +221,27 @@ test "the watcher doesn't watch its own records" {
   })
 }
 
+fn office_listing() -> List<(Text, io.Stat)> {
+  main_host().run_function(() => {
+    entries = io.walk("office", _ => true) catch e { panic("{e}") }
+    entries.map(entry => (entry.name, entry.stat))
+  })
+}
+
+test "the watcher leaves its folder as it found it" {
+  with_office(() => {
+    watcher = start_watcher()
+    write_file("office/out/report", "x")
+    before = office_listing()
+    pass(3)
+    watcher.signal(:term)
+    expect watcher.wait_for_exit(1s) == 0
+    expect run_command("watch office --state office").stderr.contains("can't be the watched folder")
+    expect office_listing() == before
+    expect before.map(entry => entry.0).sorted() == ["old.csv", "out", "out/report"]
+  })
+}
+
 test "a signal stops the watcher, which saves what it has heard" {
   with_office(() => {
     watcher = start_watcher()

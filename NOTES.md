@@ -35,10 +35,13 @@
 - Settled by the owner: each state folder has one tree, and flows between trees aren't found.
 - Hidden names are ignored, and so are those like `a~`, `~$a`, `a.tmp`, `a.part` and `a.lock`.
 - `touch` or `chmod` on an existing file isn't an update. Rewriting it is, even with nothing.
-- A file isn't complete while any program has it open for writing. If it was closed or renamed into
-  place meanwhile, its series is blind until it's written again or the last program closes it. The
-  update then dates from the first close after the last write, or from the rename.
+- A file isn't complete while any program has it open for writing. Its update dates from the first
+  close after its last write, or from its rename into place if that came later.
+- If a file was closed or renamed into place and a survey finds it still open, its series is blind
+  from then until it's written again or closed. That's taken back if it's closed with no more writes.
 - Where Linux won't say who has a file open, a close by any one program completes it.
+- When the watcher stops or loses sight, it records the closed files that haven't yet settled. That
+  time is blind.
 - A file that's removed before it settles isn't an update. One that's moved away is, if its series is
   already known.
 - Updates of one series that are less than `--settle` apart count as one, at the time of the last.

@@ -135,21 +135,22 @@ fn Stretch.keep_watch(edit self) {
 }
 
 // Says that the journal has every update up to `until`, apart from those in `unwatched`.
-fn Stretch.vouch(edit self, until: Moment, unwatched: Set<Text>) {
+fn Stretch.vouch(edit self, until: Moment, take unwatched: Set<Text>) {
   for path in unwatched {
     _ = @unwatched_since.get_or_insert(path, min(@last_survey.at, @now))
+  }
+
+  // A file that's held open may have been complete all along, so nobody can vouch for it.
+  for update in @collapser.undecided(until) {
+    if collapse.is_scratch(update.file) { continue }
+    unwatched.add(update.file)
+    _ = @unwatched_since.get_or_insert(update.file, update.at)
   }
 
   var ended = List<Record>(), current = List<Record>()
   for path, from in @unwatched_since {
     edit records = if unwatched.has(path) { current } else { ended }
     records.push(:unwatched(Unwatched { path, from, to: @now }))
-  }
-
-  // A file that's held open may turn out to have been complete, so it's blind until that's known.
-  for update in @collapser.undecided(until) {
-    if collapse.is_scratch(update.file) { continue }
-    current.push(:unwatched(Unwatched { path: update.file, from: update.at, to: @now }))
   }
 
   if until > @began { current.push(:watched(Watched { from: @began, to: until })) }
@@ -244,6 +245,11 @@ fn Stretch.record_settled(edit self, now: Moment) {
     if update.was_moved_away and not @known_series.has(name) { continue }
     @known_series.add(name)
     records.push(:updated(Updated { at: update.at, file: update.file }))
+
+    // It wasn't written while it was held open, so nothing was missed.
+    if @unwatched_since.get(update.file) == update.at {
+      _ = @unwatched_since.swap_remove(update.file)
+    }
   }
 
   tasks.uncanceled(forever, () => @state.append(records))

@@ -407,6 +407,26 @@ test "a refreshed report isn't overdue because another program keeps it open" {
   })
 }
 
+test "nor is a report overdue if it's kept open through several refreshes" {
+  with_office(() => {
+    write_history()
+    write_file("office/report", "x")
+    viewer = open("office/report")
+    watcher = start_watcher()
+    for _ in 0..2 {
+      write_file("office/extract", "x")
+      pass(4)
+      write_file("office/report", "y")
+      pass(8)
+    }
+
+    close(viewer)
+    pass(3)
+    expect watcher.stdout() == ""
+    expect run_command("explain extract report").stdout.contains(" 0 contradicting")
+  })
+}
+
 test "it doesn't warn after a rejection, or after a restart during the delay" {
   with_office(() => {
     write_history()

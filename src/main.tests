@@ -102,6 +102,28 @@ test "check lists what's overdue" with scenarios {
   })
 }
 
+test "a warning says if the two may only share a schedule" with scenarios {
+  with_history(() => {
+    last_log = history.lines_of([:updated(Updated { at: day(56, 2h), file: "usage.log" })])
+    write_file(".upnext/journal.jsonl", journal().replace(last_log, ""))
+    expect run_command("check").stdout.starts_with("""
+      OVERDUE since 2027-03-01 02:30:00: usage.log
+        It usually updates 1h after backup.tar, which updated at 2027-03-01 01:00:00.
+        Cases: 7 supporting, 1 contradicting, 0 blind, 0 waiting; the two may only share a schedule.
+      """)
+  })
+}
+
+test "a refresh whose line in the journal is damaged isn't taken for a miss" with scenarios {
+  with_history(() => {
+    write_file(".upnext/journal.jsonl", journal() + "\{\"type\":\"upda")
+    expect output("check").starts_with("Nothing is known to be overdue.")
+    expect output("explain enroll_2027.csv census.pdf")
+      .contains("6 supporting, 0 contradicting, 2 blind")
+    expect output("status").ends_with("everything (the journal is damaged)")
+  })
+}
+
 test "check doesn't pass when nobody is watching" with scenarios {
   with_history(() => {
     _ = output("reject enroll_2027.csv census.pdf")

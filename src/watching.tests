@@ -174,6 +174,24 @@ test "programs that share a file make one update each time that they've all left
   })
 }
 
+test "a link to an open file is one update, though its close is never reported" {
+  with_office(() => {
+    _ = start_watcher()
+    file = open("elsewhere")
+    write(file)
+    main_host()
+      .run_function(() => file_details.make_hard_link("elsewhere", "office/report") catch e {
+        panic("{e}")
+      })
+
+    pass(3)
+    expect updates() == ""
+    close(file)
+    pass(2)
+    expect updates() == "report 1"
+  })
+}
+
 test "stopping the watcher doesn't complete a file that's open" {
   with_office(() => {
     watcher = start_watcher()
@@ -338,6 +356,21 @@ test "a change with no event, as on a network share, blinds just that series" {
     pass(4)
     expect sight_of("report", 4m) == (true, true) and sight_of("report", 2m) == (false, true)
     expect sight_of("extract", 4m) == (false, false)
+  })
+}
+
+test "a tree that's swapped from above is blind for a time, and then watched" {
+  with_office(() => {
+    write_file("share/office/old.csv", "x")
+    watcher = start_command("watch share/office")
+    pass(2)
+    rename("share", "retired")
+    write_file("share/office/old.csv", "x")
+    pass(2)
+    write_file("share/office/report", "x")
+    pass(3)
+    expect watcher.stderr().contains("the folder was replaced")
+    expect blind_periods() == 1 and updates() == "old.csv 0, report 1"
   })
 }
 

@@ -66,6 +66,8 @@ pub fn Pair.unanswered(self) -> [Moment] {
 
   cases = @cases()
   answered = cases.partition_point(at => @target.has_changed_since(at))
+
+  // The cases are in order, so the target has changed since each of the earlier ones.
   prove cases[..answered].filter(at => @target.is_unchanged_since(at)) == []
   prove cases[answered..].filter(at => @target.is_unchanged_since(at)) == cases[answered..]
   prove cases == cases[..answered] + cases[answered..]

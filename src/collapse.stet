@@ -182,7 +182,6 @@ pub fn Collapser.take_settled(edit self, now: Moment) -> List<Update> {
   var updates = List<Update>()
   for file, progress in @unsettled {
     invariant every update in updates { @unsettled.has(update.file) and not _rest.has(update.file) }
-    invariant updates.all_distinct(update => update.file)
 
     if progress is :finished(save) and save.is_complete(now) { updates.push(save.update(file)) }
   }

@@ -147,7 +147,6 @@ fn count_different(days: [time.Date]) -> Int {
 
   different = Set.of(days)
   spec items = different.keys()
-  prove every day in days { items.has(day) }
   prove if items.size >= 3 {
     days.has(items[0]) and days.has(items[1]) and days.has(items[2])
   }

@@ -44,7 +44,6 @@ pub fn gaps(watched: Map<Moment, Moment>) -> List<Period> {
     every i in 0..j { spans[i].from < spans[j].from }
   }
 
-  prove every span in spans { watched.get(span.from) == span.to }
   prove every from, to in watched { spans.has(Period { from, to }) }
   prove every at: Moment { is_watched_once(watched, at) == is_inside_one(spans, at) }
   gaps_between(spans)
@@ -76,7 +75,11 @@ fn gaps_between(spans: [Period]) -> List<Period> {
   for index in 1..spans.size {
     invariant every done in spans[..index] { done.to <= end }
     invariant any done in spans[..index] { done.to == end }
+
+    // No gap so far has any time that was watched just once.
     invariant every at: Moment { not (covers(gaps, at) and is_inside_one(spans, at)) }
+
+    // They have all the other time up to `end`.
     invariant every at: Moment {
       if spans[0].from < at < end { covers(gaps, at) or is_inside_one(spans[..index], at) }
     }

@@ -78,6 +78,8 @@ fn percentile(sorted: [Duration], percent: Int) -> Duration {
 
   rank = (sorted.size - 1) * percent / 100
   prove sorted[rank..].count(delay => delay < sorted[rank]) == 0
+
+  // Every delay up to the rank is at most the one that's there.
   prove sorted[..rank + 1].count(delay => delay <= sorted[rank]) == rank + 1
   sorted[rank]
 }

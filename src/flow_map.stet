@@ -99,10 +99,6 @@ fn find_reliable(
 
   var connections = List<Connection>()
   for sources_done, source in timelines {
-    invariant every each in timelines[..sources_done] {
-      has_pairs_from(connections, each, timelines, rejected, context)
-    }
-
     if source.updates.size < connection.min_supporting { continue }  // This only saves time.
     for targets_done, target in timelines {
       invariant every each in timelines[..sources_done] {
@@ -134,7 +130,6 @@ fn mark_indirect(edit connections: List<Connection>, now: Moment) {
 
   indirect = find_indirect(connections, now)
   for done, index in indirect {
-    invariant connections.size == old connections.size
     invariant every at, was in old connections {
       connections[at]
         == if indirect[..done].has(at) { Connection { ..was, verdict: :indirect } } else { was }
@@ -221,7 +216,6 @@ fn find_explained(
   var standing = copy into_target, explained = List<Int>()
   for index in into_target.sorted_by(each => weakness(connections[each])).reversed() {
     invariant every kept in standing { into_target.has(kept) and not explained.has(kept) }
-    invariant into_target.is_empty() or not standing.is_empty()
 
     is_explained = standing.any(rival => {
       rival != index

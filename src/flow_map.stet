@@ -73,6 +73,7 @@ pub fn build(timelines: [Timeline], rejected: Rejections, context: Context) -> L
     timelines.has(found.pair.source) and timelines.has(found.pair.target)
   }
 
+  claim every found in result { found.pair.source.name != found.pair.target.name }
   claim is_complete(result, timelines, rejected, context)
   claim hides_only_shortcuts(result)
 
@@ -88,6 +89,7 @@ fn find_reliable(
 ) -> List<Connection> {
   claim every found in result {
     not rejected.pairs.has(found.pair.names())
+      and found.pair.source.name != found.pair.target.name
       and found.is_exact(context)
       and found.is_justified(context)
       and found.verdict is :likely | :scheduled

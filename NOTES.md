@@ -1,6 +1,12 @@
 # Notes
 
 ## Open questions
+- **Can the watcher run as root, or as the files' owner?** Only then does Linux say whether a file is
+  still open. Otherwise rule 6 has an exception: a `touch` or a second program's close, in a pause longer
+  than `--settle`, splits a save in two. For any user, a file that's closed by a second program or
+  renamed into place, and then moved away while it's still open, counts under the name that it left.
+- **Is a rewritten report complete while another program keeps it open for writing?** It's taken not
+  to be, since that program may be the writer. Its series is blind meanwhile, so no miss is found.
 - **Should the rule for overlaps give way when it splits a script's files?** It's followed as written,
   so these aren't one series on every day:
   - A time from 20:00 to 20:59, as four digits after a separated date with a two-digit year, reads as
@@ -22,10 +28,11 @@
    has a new name.
 4. Nobody is warned before the learned delay has passed, or about a report that has been refreshed.
 5. Two jobs aren't called a flow just because they run on the same schedule.
-6. A file that's still being written isn't an update, and one save is never several.
+6. A file that's still being written isn't an update, and one save is never several. The first open
+   question has the exceptions.
 7. The watcher never changes the files that it watches.
 8. A script's files are one series on every day of the year, in any of the forms in README.md. The
-   first open question has the exceptions.
+   open question on overlaps has the exceptions.
 
 ## Other rules
 - Settled by the owner: a pair that only ever runs like clockwork is discounted, and staff can't confirm
@@ -39,14 +46,13 @@
   close after its last write, or from its rename into place if that came later.
 - If a file was closed or renamed into place and a survey finds it still open, its series is blind
   from then until it's written again or closed. That's taken back if it's closed with no more writes.
-- Where Linux won't say who has a file open, a close by any one program completes it.
 - When the watcher stops or loses sight, it records the closed files that haven't yet settled. That
   time is blind.
 - A file that's removed before it settles isn't an update. One that's moved away is, if its series is
   already known.
 - Updates of one series that are less than `--settle` apart count as one, at the time of the last.
 - A refresh is known once it has settled. A warning comes about two minutes after its deadline, or
-  later if the map is slow to work out.
+  later if the map is slow to work out. It's dropped if it's rejected or refreshed meanwhile.
 - Cases begin with the source's last update before the target was first seen, and never expire.
 - Misses since the target last changed are counted, but don't cost a flow its place until the target
   changes again. So its warning lasts until then, or until staff reject it.

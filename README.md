@@ -37,7 +37,9 @@ command exits with 2 for an error.
 
 ## How it decides
 - **An update** is a file that was written and closed, or renamed into place, and then left alone for
-  30 seconds (`--settle`). Files whose names differ only in a date are one **series**.
+  30 seconds (`--settle`), and that no program still has open for writing. Linux only says that to
+  root or the file's owner, on a local disk. For other files, a `touch` or a second program's close
+  can split a slow save in two. Files whose names differ only in a date are one **series**.
 - **Each update of a source is one case.** It supports a connection if the target followed in time,
   and contradicts it if that time went by. It's neither if the watcher was blind meanwhile, or is
   still waiting.
@@ -83,20 +85,42 @@ Recorded updates count toward the series that their files belong to today. A rej
 under an older name, such as `aid_{date}-26.csv`, covers the series that its files belong to today.
 
 ## What's proved, and what's tested
-Given each series' updates and blind periods, and the list of rejections, these are proved:
-- Every connection on the map has the exact numbers of its supporting and contradicting cases.
-- A case neither supports nor contradicts if the watcher was blind to either series at any time from
-  the source's update to the follow-up, or to the deadline if none came in time.
-- No rejected connection is on the map or behind a warning, and one rejection doesn't undo another.
-- Carrying rejections over to today's names drops none, and covers each pair of recorded files whose
-  older names were rejected. Working out a file's names, old and new, is only tested, and so is
-  guessing them when the journal has lost the file.
-- A warning is given only if the source updated, the learned delay then went by in full view, and the
-  target isn't known to have changed since.
+These are proved for any journal. The numbers are those of the rules in NOTES.md.
+- **Exact counts (1).** A series' updates are just those in the journal's records, with one for each
+  batch and none from the future. Each source update is a case, from the last one before the target's
+  first. Every connection has the exact numbers of its supporting and contradicting cases.
+- **Blind time (2).** A series is blind just when the records don't vouch for the time exactly once,
+  or say that it was unwatched or changed unseen, or around a damaged line. A case is neither for nor
+  against if either series was blind between the source's update and the follow-up, or the deadline
+  if none came in time. How far the blindness around a damaged line reaches is only tested.
+- **Rejections (3).** No pair in rejected.json is on the map or behind a warning, and nor are today's
+  series of recorded files whose older names are there. Rejecting a pair adds it, and drops no other.
+  Guessing a new name when the journal has lost the files is only tested.
+- **The delay (4)** is the 90th percentile of the delays seen in full view, taking the shorter where it
+  falls between two, plus half as much again, or plus `--settle` if that's more.
+- **No unfair warning (4).** A warning is given only if the records show that the source updated, that
+  this delay then went by in full view, and no change to the target since.
+- **Likely flows (5)** have five supporting cases, and four for each miss from before the target last
+  changed. At unusual times, their target moved with the source on three days, and more than twice as
+  often as it didn't. A source whose updates all fall within a minute of each other on the clock (twice
+  `--settle`, up to 30 minutes) never has one. Which other times count as unusual is only tested.
+- **No flow is left out.** Each pair that meets those tests and isn't rejected is on the map, and so,
+  as discounted, is each that fails only the one on unusual times. A flow is called a shortcut only if
+  its source has a flow to or from another of its target's sources, and the target always keeps a
+  likely source. Which of those flows is the shortcut is only tested.
+- **No miss is left out.** If a likely flow has a miss that a warning could fairly be about, its target
+  has exactly one warning, due no later than that miss. The same goes for a discounted pair on the
+  terms in NOTES.md, where judging a steady delay and a usual time is only tested.
 
-The rest is only tested: collapsing events, recognizing dates, noticing blindness, saving and loading
-(through kills, power cuts and failing disks), choosing the first case, learning the delay,
-discounting schedules, printing, and that real flows and real misses are found at all. test/run.sh
-runs the program against the real kernel, and test/large.py on a made-up year whose flows are known.
+These are proved of the watcher.
+- **One update for a save (6).** For any events in any order, a file becomes an update only if, since
+  its last write, it was closed or renamed into place, `--settle` went by, and Linux was asked and
+  didn't say that it's open. It can't be another update until it's written or arrives again. Turning
+  Linux's reports into events, and that each finished save does reach the journal, are only tested.
+- **It doesn't change what it watches (7).** Only the code that keeps the state folder can change a
+  file. At run time, the program is refused any write outside that folder.
 
-At run time, the program is refused any write outside its state folder.
+The rest is only tested: recognizing dates (8), and so which series a file is in and which folders may
+hold it; noticing blindness; reading the journal's files into lines; saving, through kills, power cuts
+and failing disks; and printing the map and each warning. test/run.sh and test/saves.py run the
+program against the real kernel, and test/large.py on a made-up year whose flows are known.

@@ -80,6 +80,12 @@ pub spec fn Pair.past_misses(self, allowed: Duration, now: Moment) -> Int {
     .count(at => @judge(at, allowed, now) == :contradicting and not @target.is_unchanged_since(at))
 }
 
+pub proof fn misses_are_past_or_unanswered(pair: Pair, allowed: Duration, now: Moment) {
+  claim pair.cases().count(at => pair.judge(at, allowed, now) == :contradicting)
+    == pair.past_misses(allowed, now)
+      + pair.unanswered().count(at => pair.judge(at, allowed, now) == :contradicting)
+}
+
 pub spec fn Pair.has_counts(
   self,
   cases: [Moment],

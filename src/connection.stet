@@ -105,6 +105,7 @@ pub fn assess(pair: Pair, context: Context) -> Connection? {
   counts = pair.count(pair.cases(), delay.allowed(), context.now)
   unanswered = pair.count(pair.unanswered(), delay.allowed(), context.now)
   past_misses = counts.contradicting - unanswered.contradicting
+  proof cases.misses_are_past_or_unanswered(pair, delay.allowed(), context.now)
   prove past_misses == pair.past_misses(delay.allowed(), context.now)
   prove qualifies(pair, context)
     == (counts.supporting >= 5 and counts.supporting >= 4 * past_misses)

@@ -103,7 +103,7 @@ These are proved for any journal. The numbers are those of the rules in NOTES.md
 - **Likely flows (5)** have five supporting cases, and four for each miss from before the target last
   changed. At unusual times, their target moved with the source on three days, and more than twice as
   often as it didn't. A source whose updates all fall within a minute of each other on the clock (twice
-  `--settle`, up to 30 minutes) never has one. Which other times count as unusual is only tested.
+  `--settle`, up to 30 minutes) starts no likely flow. Which other times are unusual is only tested.
 - **No flow is left out.** Each pair that meets those tests and isn't rejected is on the map, and so,
   as discounted, is each that fails only the one on unusual times. A flow is called a shortcut only if
   its source has a flow to or from another of its target's sources, and the target always keeps a
@@ -115,8 +115,9 @@ These are proved for any journal. The numbers are those of the rules in NOTES.md
 These are proved of the watcher.
 - **One update for a save (6).** For any events in any order, a file becomes an update only if, since
   its last write, it was closed or renamed into place, `--settle` went by, and Linux was asked and
-  didn't say that it's open. It can't be another update until it's written or arrives again. Turning
-  Linux's reports into events, and that each finished save does reach the journal, are only tested.
+  didn't say that it's open. It can't be another update until it's written or arrives again. A watcher
+  that stops or loses sight cuts the wait short. Turning Linux's reports and answers into events, and
+  that each finished save does reach the journal, are only tested.
 - **It doesn't change what it watches (7).** Only the code that keeps the state folder can change a
   file. At run time, the program is refused any write outside that folder.
 

@@ -46,6 +46,11 @@ test "nightly jobs are discounted until they've moved together on three days" {
   expect assessed(runs, later(runs, 10m)) == (verdict, Counts { supporting: 20 + reruns })
 }
 
+test "jobs that both run twice on every other Monday aren't a flow" {
+  runs = List.filled_by(6, n => n * 14).flat_map(n => [day(n, 8h), day(n, 14h)][..])
+  expect assessed(runs, later(runs, 20m)) == (:scheduled, Counts { supporting: 12 })
+}
+
 test "a few coincidences don't outweigh the days when the target stayed put" {
   var first = daily(100, 2h), second = daily(100, 20h)
   for n in 1..each(6, 10) { first[n * 10] += 20m * n }

@@ -4,7 +4,7 @@ import ./timeline { Period }
 fn assessed(sources: [Moment], targets: [Moment], gaps: [Period] = []) -> (Verdict, Counts)? {
   source = watched("extract", sources, gaps)
   target = watched("report", targets, gaps)
-  found = try assess(Pair { source, target }, as_of(day(999)))
+  found = try assess(Pair { source, target }, as_of(day(9999)))
   (found.verdict, found.counts)
 }
 
@@ -49,6 +49,30 @@ test "nightly jobs are discounted until they've moved together on three days" {
 test "jobs that both run twice on every other Monday aren't a flow" {
   runs = List.filled_by(6, n => n * 14).flat_map(n => [day(n, 8h), day(n, 14h)][..])
   expect assessed(runs, later(runs, 20m)) == (:scheduled, Counts { supporting: 12 })
+}
+
+type QuarterHour = Int where 0 <= it <= 95
+type Times = List<QuarterHour> where 1 <= it.size <= 4
+type Gap = Int where 1 <= it <= 100
+
+// A day on which the jobs run. Some also have an extra run, as at the end of a quarter.
+data RunDay { gap: Gap, has_extra: Bool }
+type Calendar = List<RunDay> where it.size <= 20
+
+test "jobs that keep to one timetable aren't a flow, whatever its days and times" (
+  calendar: Calendar,
+  times: Times,
+  extra: QuarterHour,
+) {
+  var runs = List<Moment>(), today = 0
+  for each_day in calendar {
+    today += each_day.gap
+    for time in Set.of(if each_day.has_extra { times + [extra] } else { copy times }) {
+      runs.push(day(today, 15m * time))
+    }
+  }
+
+  expect not is_likely(runs, later(runs, 10m)) and not is_likely(later(runs, 10m), runs)
 }
 
 test "a few coincidences don't outweigh the days when the target stayed put" {

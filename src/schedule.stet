@@ -107,6 +107,7 @@ pub fn is_routine(pair: Pair, at: Moment, next: Moment, delay: Delay, local: Zon
   is_evenly_spaced(pair.target, next, slack)
     or keeps_time_of_day(pair.source, at, min(slack, widest_slot), local)
     or Rhythm.all.any(rhythm => compare(pair.target, next, rhythm, slack, local).is_usual())
+    or keeps_timetable(pair.source, at, min(slack, widest_slot), local)
 }
 
 // The clock gets twice the source's leeway, so a source has to be clearly the better guide.
@@ -144,6 +145,34 @@ fn keeps_time_of_day(series: Timeline, at: Moment, slack: Duration, local: Zone)
   }
 
   matches.is_usual()
+}
+
+// Finds several fixed times on any calendar, or an extra one on some of its days. It compares `at`
+// with the nearest three days each way on which the series updated at least as often.
+fn keeps_timetable(series: Timeline, at: Moment, slack: Duration, local: Zone) -> Bool {
+  today = updates_on_day_of(series, at, local)
+  var matches = Matches {}
+  for step in [-1, 1] {
+    var day = today
+    enough = matches.tried + 3
+    for _ in series.updates {  // There are no more days than updates.
+      edge = (if step < 0 { day.first() } else { day.last() }) else break
+      day = updates_on_day_of(series, neighbor(series, edge, step) else break, local)
+      if day.size < today.size { continue }
+      matches.add(day.any(other => apart_on_clock(other, at, local) <= slack))
+      if matches.tried == enough { break }
+    }
+  }
+
+  matches.is_usual()
+}
+
+fn updates_on_day_of(series: Timeline, at: Moment, local: Zone) -> [Moment] {
+  date = local.to_local(at).date
+  index = series.updates.partition_point(each => each < at)
+  before = series.updates[..index].find_last_where(each => local.to_local(each).date != date)
+  after = series.updates[index..].find_where(each => local.to_local(each).date != date)
+  series.updates[(before else -1) + 1..index + (after else series.updates.size - index)]
 }
 
 // How often the series also updated at about this time in the nearby days, weeks or months. That

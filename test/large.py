@@ -50,22 +50,56 @@ records += [
     if not any(a <= at <= b for a, b in outages)
 ]
 os.mkdir(".upnext")
-with open(".upnext/journal.jsonl", "w") as journal:
-    journal.writelines(json.dumps(record) + "\n" for record in records)
+
+
+def save_journal():
+    with open(".upnext/journal.jsonl", "w") as journal:
+        journal.writelines(json.dumps(record) + "\n" for record in records)
 
 
 def run(command):
-    began = time.monotonic()
+    """Returns the output, and the processor time, which other work on the machine barely changes."""
+    began = os.times().children_user
     result = subprocess.run(
         [os.environ["PROGRAM"], command], stdout=subprocess.PIPE, text=True, env={**os.environ, "TZ": "UTC"}
     )
-    print(f"{command}: {len(records)} records in {time.monotonic() - began:.1f} s")
-    return result.stdout
+    seconds = os.times().children_user - began
+    print(f"{command}: {len(records)} records in {seconds:.1f} s")
+    return result.stdout, seconds
 
 
-table = run("map").split("\n\n")[0].splitlines()[2:]
+save_journal()
+plain_map, plain_seconds = run("map")
+table = plain_map.split("\n\n")[0].splitlines()[2:]
 found = {tuple(row.split()[:2]) for row in table}
 assert found == flows, f"missing: {flows - found}, made up: {found - flows}"
 
-overdue = [line.split()[-1] for line in run("check").splitlines() if line.startswith("OVERDUE")]
+overdue = [line.split()[-1] for line in run("check")[0].splitlines() if line.startswith("OVERDUE")]
 assert overdue == ["out/d7.pdf"], overdue
+
+# Each kind of record that piles up over a year, and has nothing to do with any flow.
+times = [rng.uniform(start, end - 4 * DAY) for _ in range(20_000)]
+clutter = {
+    "files that were saved once": [
+        {"type": "updated", "at": stamp(at), "file": f"docs/once{n:05}"} for n, at in enumerate(times)
+    ],
+    "files that were edited for a day or two": [
+        {"type": "updated", "at": stamp(at + edit * 9 * HOUR), "file": f"docs/draft{n:05}"}
+        for n, at in enumerate(times[:5000])
+        for edit in range(3)
+    ],
+    "files that were held open": [
+        {"type": "unwatched", "path": f"docs/once{n:05}", "from": stamp(at), "to": stamp(at + HOUR)}
+        for n, at in enumerate(times[:1000])
+    ],
+    "files that changed unseen": [
+        {"type": "missed", "at": stamp(at), "file": f"share/f{n:05}", "from": stamp(at), "to": stamp(at + MINUTE)}
+        for n, at in enumerate(times)
+    ],
+}
+for kind, more in clutter.items():
+    records += more
+    save_journal()
+    cluttered_map, seconds = run("map")
+    assert cluttered_map == plain_map, f"{kind} changed the map"
+    assert seconds < 4 * plain_seconds, f"{kind} slowed the map from {plain_seconds:.1f} s to {seconds:.1f} s"

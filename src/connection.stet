@@ -86,6 +86,13 @@ pub spec fn qualifies(pair: Pair, context: Context) -> Bool {
   Delay.learn(pair, context.margin) is some(delay) and follows_reliably(pair, delay, context.now)
 }
 
+// A quick test that rules out most targets, such as a file that was only ever saved once.
+pub fn may_qualify(pair: Pair) -> Bool {
+  claim result or every context: Context { not qualifies(pair, context) }
+
+  pair.target.updates.size > 1 and pair.cases().size - pair.unanswered().size >= min_supporting
+}
+
 // Returns none if the watcher has never seen the target follow the source.
 pub fn assess(pair: Pair, context: Context) -> Connection? {
   claim if result is some(found) { found.pair == pair and found.is_exact(context) }

@@ -111,6 +111,7 @@ fn find_reliable(
 
       pair = Pair { source, target }
       if source.name == target.name or rejected.pairs.has(pair.names()) { continue }
+      if not connection.may_qualify(pair) { continue }  // This only saves time.
       found = connection.assess(pair, context) else continue
       if found.verdict is :likely | :scheduled { connections.push(found) }
     }

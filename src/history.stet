@@ -4,7 +4,7 @@ import json { Json }
 import time
 import ./coverage { dawn, end_of_time }
 import ./recorded
-import ./series
+import ./series { Place }
 import ./timeline { Period, Timeline, covers }
 
 // Time is blind unless a `watched` record covers it, so a crash needs no record of its own.
@@ -44,6 +44,7 @@ pub type History {
   // The series of every file that a record says has changed.
   pub readonly series_by_file: Map<Text, Text> = Map(),
   by_series: Map<Text, Seen> = Map(),
+  places: List<Place> = [],  // one for each of `unwatched`
   // The end of each watched period, by its start. A period is recorded again as it grows.
   watched: Map<Moment, Moment> = Map(),
   latest: Moment = dawn,
@@ -51,6 +52,8 @@ pub type History {
   claim every from, to in @watched { from <= to }
   claim recorded.has_watched_periods(@watched, @records)
   claim @unwatched == recorded.unwatched(@records)
+  claim @places.size == @unwatched.size
+  claim every index, span in @unwatched { place_of(span.path) == @places.get(index) }
   claim every file, name in @series_by_file { series_of(file) == name }
   claim every record in @records {
     if recorded.changed_file(record) is some(file) {
@@ -66,8 +69,10 @@ pub type History {
     }
   }
 
-// This is never none. It's optional so that proofs needn't show that naming a file always ends.
+// These are never none. They're optional so that proofs needn't show that naming a file always
+// ends.
 pub fn series_of(file: Str) -> Text? { series.name_of(file) }
+pub fn place_of(path: Str) -> Place? { Place.of(path) }
 
 pub fn History.new() -> History {
   claim result.records == []
@@ -112,7 +117,10 @@ fn History.add(edit self, record: Record) {
       @by_series.get_or_insert(name, Seen {}).updates.push(update.at)
     }
     :watched(span) => @watched[span.from] = max(span.to, @watched.get(span.from) else span.to)
-    :unwatched(span) => @unwatched.push(span)
+    :unwatched(span) => {
+      @places.push(place_of(span.path) else panic("every path has a place"))
+      @unwatched.push(span)
+    }
     :missed(change) => {
       name = add_file(edit @series_by_file, change.file)
       @by_series.get_or_insert(name, Seen {}).missed.push(change)
@@ -187,8 +195,8 @@ fn History.blind_to(self, name: Str) -> List<Period> {
   }
 
   var blind = @by_series[name].missed.map(change => Period { from: change.from, to: change.to })
-  for span in @unwatched {
-    if series.may_be_in(name, span.path) { blind.push(Period { from: span.from, to: span.to }) }
+  for index, span in @unwatched {
+    if @places[index].may_hold(name) { blind.push(Period { from: span.from, to: span.to }) }
   }
 
   blind

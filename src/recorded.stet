@@ -1,8 +1,7 @@
 // What a list of records means. These are slow, plain definitions that only claims use, and history
 // is proved to agree with them.
 import ./coverage { dawn, end_of_time }
-import ./history { Missed, Record, Unwatched, Watched, series_of }
-import ./series
+import ./history { Missed, Record, Unwatched, Watched, place_of, series_of }
 import ./timeline { Period, Timeline, covers }
 
 pub spec fn changed_file(record: Record) -> Text? {
@@ -55,7 +54,7 @@ pub spec fn was_vouched_for(records: [Record], at: Moment) -> Bool {
 pub spec fn was_hidden(records: [Record], name: Str, at: Moment) -> Bool {
   opaque
   (any span in unwatched(records) {
-    span.from <= at <= span.to and series.may_be_in(name, span.path)
+    span.from <= at <= span.to and place_of(span.path)?.may_hold(name) == true
   }) or any change in misses(records, name) { change.from <= at <= change.to }
 }
 

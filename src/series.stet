@@ -59,12 +59,18 @@ fn name_of_part(part: Str) -> Text {
   without_dates(without_dates(part, full_day_layouts), other_layouts)
 }
 
-// Whether any member of the series could be at this path, or below it.
-pub fn may_be_in(name: Str, path: Str) -> Bool {
-  // A folder such as 27 or 27/01 is only named for a date along with the rest of its day.
-  is_in(name, name_of(path)) or ["0101", "01"].any(day => {
-    name.strip_prefix(name_of("{path}/{day}")) is some(rest) and is_end_of_stem(rest)
-  })
+// A path as it would begin a series' name. That's slow to work out, and quick to compare. A folder
+// such as 27 or 27/01 is only named for a date along with the rest of its day.
+pub type Place { name: Text, with_days: List<Text> }
+
+pub fn Place.of(path: Str) -> Place {
+  Place { name: name_of(path), with_days: [name_of("{path}/0101"), name_of("{path}/01")] }
+}
+
+// Whether any member of the series could be at this place, or below it.
+pub fn Place.may_hold(self, name: Str) -> Bool {
+  is_in(name, @name)
+    or @with_days.any(start => name.strip_prefix(start) is some(rest) and is_end_of_stem(rest))
 }
 
 pub fn is_in(path: Str, folder: Str) -> Bool {

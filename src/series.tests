@@ -102,7 +102,7 @@ test "a day may be spread over folders, and each of those may hold its series" (
   name = "in/" + date.split('/').map(_ => `{date}`).join("/") + ending
   expect name_of(path) == name
   for at, byte in path.bytes {
-    if byte == '/' { expect may_be_in(name, path[..at]) }
+    if byte == '/' { expect Place.of(path[..at]).may_hold(name) }
   }
 }
 
@@ -112,7 +112,7 @@ test "numbered folders that aren't a whole day are kept" {
 }
 
 test "a numbered folder can't hold a series that has no whole day there" {
-  expect not may_be_in(each(`{date}/a.csv`, `{date}/{date}_a.csv`), "27")
+  expect not Place.of("27").may_hold(each(`{date}/a.csv`, `{date}/{date}_a.csv`))
 }
 
 test "a two-digit year is from 20 to 39" {
@@ -165,10 +165,10 @@ test "a year and two more digits are one date just if those are the next year's"
 }
 
 test "a file's series may be in the file's folder" (folder: Text, file: Text) {
-  expect may_be_in(name_of("{folder}/{file}"), folder)
+  expect Place.of(folder).may_hold(name_of("{folder}/{file}"))
 }
 
-expect not may_be_in("reports2/a.csv", "reports")
+expect not Place.of("reports").may_hold("reports2/a.csv")
 
 expect name_of("2026-27/08.01.27.csv") == `{date}/{date}.csv`
 expect name_of("27/01/08/census.csv") == `{date}/{date}/{date}/census.csv`

@@ -203,6 +203,21 @@ test "stopping the watcher doesn't complete a file that's open" {
   })
 }
 
+fn remove(path: Path) {
+  main_host().run_function(() => io.remove(path) catch e { panic("{e}") })
+}
+
+test "a report counts if it's removed soon after it has settled" {
+  with_office(() => {
+    _ = start_watcher("--settle 1s")
+    write_file("office/report", "x")
+    wait(3s)
+    remove("office/report")
+    pass(1)
+    expect updates() == "report 1"
+  })
+}
+
 test "a known report counts even if it's collected at once" {
   with_office(() => {
     _ = start_watcher()
@@ -224,7 +239,7 @@ test "a collected report counts even if its folder is then removed" {
     write_file("office/out/report", "y")
     wait(1s)
     rename("office/out/report", "sent")
-    main_host().run_function(() => io.remove("office/out") catch e { panic("{e}") })
+    remove("office/out")
     pass(1)
     expect updates() == "out/report 2"
   })

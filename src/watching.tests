@@ -218,6 +218,34 @@ test "a report counts if it's removed soon after it has settled" {
   })
 }
 
+type Settle = Int where 1 <= it <= 30
+type Tenths = Int where 0 <= it <= 60
+type Next = rewritten | removed | collected | left
+
+test "a save that's left alone for a second more than --settle is an update, whatever comes next" (
+  settle: Settle,
+  other_file_after: Tenths,
+  next: Next,
+) {
+  with_office(() => {
+    _ = start_watcher("--settle {settle}s")
+    write_file("office/report", "x")
+    pause = min(100ms * other_file_after, 1s * settle)
+    wait(pause)
+    write_file("office/.other", "x")
+    wait(1s * (settle + 1) - pause)
+    match next {
+      :rewritten => write_file("office/report", "y")
+      :removed => remove("office/report")
+      :collected => rename("office/report", "sent")
+      :left => {}
+    }
+
+    wait(40s)
+    expect updates() == if next is :rewritten { "report 2" } else { "report 1" }
+  })
+}
+
 test "a known report counts even if it's collected at once" {
   with_office(() => {
     _ = start_watcher()

@@ -142,6 +142,9 @@ pub fn Collapser.is_open(self, file: Str) -> Bool {
   @unsettled.get(file) is some(progress) and progress.is_open()
 }
 
+// Whether no file can become an update without another event.
+pub fn Collapser.is_idle(self) -> Bool { @unsettled.all((_, progress) => progress.is_open()) }
+
 fn Progress.is_open(self) -> Bool { self is :open | :finished(Finished { stage: :held, .. }) }
 
 // The files that have been left alone for long enough, and are waiting to be found open or closed.

@@ -36,7 +36,6 @@ type Stretch {
   heard_of: Set<Text> = Set(),  // the names in any event since the last survey
   unwatched_since: Map<Text, Moment>,
   open_move_id: Int? = none,  // the last rename of a file that was open
-  caught_up_at: Moment,       // when the files that were last found closed can be recorded
   began: Moment,
   now: Moment,  // It never goes back.
 }
@@ -98,7 +97,6 @@ fn Stretch.begin(state: State, tree: Tree, timing: Timing) -> Stretch {
     known_series: Set.of(past.series_names()),
     unwatched_since: Map.of(first_survey.unwatched.keys(), path => (path, now)),
     last_survey: first_survey,
-    caught_up_at: now,
     began: now,
     now,
   }
@@ -185,14 +183,14 @@ fn Stretch.look_for_writers(edit self, now: Moment) {
   for file in @collapser.quiet_files(now) {
     has_writer = tasks.uncanceled(forever, () => @tree.has_writer(file))
     @collapser.notice(file, if has_writer == true { :found_open } else { :found_closed }, now)
-    @caught_up_at = now + catch_up
   }
 }
 
 fn Stretch.listen(edit self, time: Duration) {
   end = @now + time
   while @now < end and not tasks.is_canceled() {
-    longest = if @now < @caught_up_at { catch_up } else { tick }
+    // A file has to be recorded as soon as it has settled, since it may then be removed.
+    longest = if @collapser.is_idle() { tick } else { catch_up }
     changes = tasks.limit_waits(min(end - @now, longest), () => @tree.next_changes(edit @watch))
     @read_clock()
     for change in changes { @notice(change) }

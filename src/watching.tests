@@ -438,11 +438,11 @@ test "a folder is blind while it's ignored or unreadable" {
 }
 
 // Ten earlier days, on which the report followed the extract by 4 minutes. So it's late after 6.
-fn write_history() {
+fn write_history(report: Str = "report") {
   var records: List<Record> = [:watched(Watched { from: day(0), to: day(10) })]
   for at in irregular(10) {
     records.push(:updated(Updated { at, file: "extract" }))
-    records.push(:updated(Updated { at: at + 4m, file: "report" }))
+    records.push(:updated(Updated { at: at + 4m, file: report }))
   }
 
   write_file(".upnext/journal.jsonl", history.lines_of(records))
@@ -518,6 +518,25 @@ test "it doesn't warn after a rejection, or after a restart during the delay" {
 
     pass(9)
     expect watcher.stdout() == "" and run_command("check").exit_code == 0
+  })
+}
+
+fn link(target: Path, at: Path) {
+  main_host().run_function(() => file_details.make_symlink(target, at) catch e { panic("{e}") })
+}
+
+test "a report isn't overdue because its folder is now a link to another disk" {
+  with_office(() => {
+    write_history("out/report")
+    write_file("big/report", "x")
+    link("../big", "office/out")
+    watcher = start_watcher()
+    write_file("office/extract", "x")
+    pass(4)
+    write_file("big/report", "y")
+    pass(8)
+    expect watcher.stdout() == ""
+    expect run_command("explain extract out/report").stdout.contains("0 contradicting, 1 blind")
   })
 }
 

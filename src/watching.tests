@@ -540,6 +540,38 @@ test "a report isn't overdue because its folder is now a link to another disk" {
   })
 }
 
+test "a report that's refreshed on time is never a miss, wherever its folders have gone" {
+  with_office(() => {
+    write_history("out/pdf/report")
+    write_file("office/out/pdf/report", "x")
+    var watcher = start_watcher()
+    pass(2)
+
+    is_stopped = each(true, false)
+    if is_stopped { watcher.signal(:kill) }
+    folder: Path = if each(true, false) { "office/out" } else { "office/out/pdf" }
+    new_home: Path = match each(0..3) {
+      0 => "/here/big"
+      1 => "/here/office/moved"
+      else => "/here/office/.hidden"
+    }
+
+    rename(folder, new_home)
+    link(new_home, folder)
+    if is_stopped { watcher = start_watcher() }
+    pass(2)
+
+    write_file("office/extract", "x")
+    pass(4)
+    file = open("office/out/pdf/report")
+    write(file)
+    close(file)
+    pass(8)
+    expect watcher.stdout() == ""
+    expect run_command("explain extract out/pdf/report").stdout.contains(" 0 contradicting")
+  })
+}
+
 test "a first subfolder isn't taken for a mounted disk" {
   with_office(() => {
     _ = start_watcher()

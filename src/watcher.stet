@@ -127,7 +127,7 @@ fn Stretch.keep_watch(edit self) {
       .filter(file => not heard_before.has(file) and not @heard_of.has(file))
     @record_missed(survey, unheard, min(@last_survey.at, @now))
     @close_abandoned_files()
-    @vouch(until, survey.unwatched)
+    @vouch(until, survey.unwatched.union(survey.links_above(@known_series)))
     @last_survey = survey
   }
 }

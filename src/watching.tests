@@ -572,6 +572,18 @@ test "a report that's refreshed on time is never a miss, wherever its folders ha
   })
 }
 
+test "a link blinds nothing if it's to an old year, or is itself what's updated" {
+  with_office(() => {
+    _ = start_watcher()
+    write_file("office/2027/report", "x")
+    link("../archive/2019", "office/2019")
+    link("2027", "office/latest")
+    pass(5)
+    expect updates() == `latest 1, {date} 1, {date}/report 1`
+    expect not run_command("status").stdout.contains("BLIND")
+  })
+}
+
 test "a first subfolder isn't taken for a mounted disk" {
   with_office(() => {
     _ = start_watcher()

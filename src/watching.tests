@@ -503,6 +503,34 @@ test "nor is a report overdue if it's kept open through several refreshes" {
   })
 }
 
+// Starts a watcher, and lets out/report miss its refresh.
+fn start_with_warning() -> HostProcess {
+  write_history("out/report")
+  write_file("office/out/report", "x")
+  wait(1s)
+  watcher = start_watcher()
+  write_file("office/extract", "x")
+  pass(10)
+  expect run_command("check").exit_code == 1
+  watcher
+}
+
+fn restart(watcher: HostProcess, options: Str = "") -> HostProcess {
+  watcher.signal(:kill)
+  start_watcher(options)
+}
+
+test "a report that was refreshed while it was ignored isn't overdue once it's watched again" {
+  with_office(() => {
+    ignoring = restart(start_with_warning(), "--ignore out")
+    write_file("office/out/report", "y")
+    pass(5)
+    _ = restart(ignoring)
+    pass(2)
+    expect run_command("check").exit_code == 0
+  })
+}
+
 test "it doesn't warn after a rejection, or after a restart during the delay" {
   with_office(() => {
     write_history()

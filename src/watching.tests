@@ -531,6 +531,51 @@ test "a report that was refreshed while it was ignored isn't overdue once it's w
   })
 }
 
+type Hiding = stopped | ignored | unreadable | linked | held_open
+
+test "once a report is back in sight, it's overdue just if it wasn't refreshed meanwhile" {
+  with_office(() => {
+    var watcher = start_with_warning(), viewer: io.File? = none
+    (hiding, is_refreshed, restarts) = (each(Hiding.all), each(true, false), each(0..=2))
+    options = if hiding is :ignored { "--ignore out" } else { "" }
+    watcher.signal(:kill)
+    match hiding {
+      :stopped | :ignored => {}
+      :unreadable => chmod("office/out", 0o300)
+      :linked => {
+        rename("office/out", "big")
+        link("../big", "office/out")
+      }
+      :held_open => viewer = open("office/out/report")
+    }
+
+    if hiding is not :stopped { watcher = start_watcher(options) }
+    if is_refreshed {
+      file = open("office/out/report")
+      write(file)
+      close(file)
+    }
+
+    pass(5)
+    for _ in 0..restarts {
+      watcher = restart(watcher, options)
+      pass(3)
+    }
+
+    watcher.signal(:kill)
+    if viewer.take() is some(file) { close(file) }
+    if hiding is :unreadable { chmod("office/out", 0o755) }
+    if hiding is :linked {
+      remove("office/out")
+      rename("big", "office/out")
+    }
+
+    _ = start_watcher()
+    pass(2)
+    expect run_command("check").exit_code == if is_refreshed { 0 } else { 1 }
+  })
+}
+
 test "it doesn't warn after a rejection, or after a restart during the delay" {
   with_office(() => {
     write_history()

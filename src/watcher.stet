@@ -103,8 +103,14 @@ fn Stretch.begin(state: State, tree: Tree, timing: Timing) -> Stretch {
 
   if past.watched_until(now) is some(since) and since <= now {
     survey = stretch.last_survey
-    changed =
-      survey.files.keys().filter(file => tree.changed_at(survey, file) is some(at) and at > since)
+
+    // What was already out of sight by then may have changed at any time.
+    hidden = Set.of(past.unwatched.filter(span => span.to >= since).map(span => span.path))
+    changed = survey.files.keys().filter(file => {
+      hidden.any(path => series.is_in(file, path))
+        or (tree.changed_at(survey, file) is some(at) and at > since)
+    })
+
     stretch.record_missed(survey, changed, since)
   }
 

@@ -1,6 +1,6 @@
-import server/scenarios { main_host, run_command, write_file }
+import server/scenarios { main_host, run_command, start_command, wait, write_file }
 import ./history { Record, Started, Updated, Watched }
-import ./made_up { day, irregular }
+import ./made_up { daily, day, irregular }
 import ./main
 
 // The report followed ten extracts, and not the eleventh.
@@ -36,5 +36,34 @@ test "a warning is dropped if it's overtaken while the map is worked out" with s
 
     standing = main_host().run_function(() => still_standing(messages, state))
     expect standing?.size == if meanwhile is :nothing { 1 } else { 0 }
+  })
+}
+
+// A scene starts on day 56 at 09:00. The report last came at 08:55 on day 48, and each job still
+// runs the given number of minutes before that. So its week of warnings is about to end.
+fn with_stale_report(leads: [Int], scene: fn()) {
+  due = 8h + 55m
+  var made: List<Record> = [:watched(Watched { from: day(0), to: day(56, 9h) })]
+  for at in daily(49, due) { made.push(:updated(Updated { at, file: "report" })) }
+  for job, lead in leads {
+    for at in daily(57, due - 1m * lead) { made.push(:updated(Updated { at, file: "job{job}" })) }
+  }
+
+  scenarios.run(main.main, autostart: false, files: [("office/old.csv", "x")], () => {
+    write_file(".upnext/journal.jsonl", history.lines_of(made))
+    scene()
+  })
+}
+
+// A single long wait would make the clock jump.
+fn pass(minutes: Int) {
+  for _ in 0..minutes { wait(1m) }
+}
+
+test "a report that follows two nightly jobs isn't announced again a week later" with scenarios {
+  with_stale_report([16, 24], () => {
+    watcher = start_command("watch office")
+    pass(10)
+    expect watcher.stdout().count("OVERDUE") == 1
   })
 }

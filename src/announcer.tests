@@ -67,3 +67,25 @@ test "a report that follows two nightly jobs isn't announced again a week later"
     expect watcher.stdout().count("OVERDUE") == 1
   })
 }
+
+type Lead = Int where 16 <= it <= 28
+type Leads = List<Lead> where 1 <= it.size <= 4
+
+test "a stale report is announced once, however many jobs it follows" (leads: Leads)
+    with scenarios {
+  with_stale_report(leads, () => {
+    watcher = start_command("watch office")
+    pass(11)
+    expect watcher.stdout().count("OVERDUE") == 1
+  })
+}
+
+test "it's announced again if its connection is rejected, and another flags it" with scenarios {
+  with_stale_report([30, 40], () => {
+    watcher = start_command("watch office")
+    pass(2)
+    expect run_command("reject job0 report").exit_code == 0
+    pass(2)
+    expect watcher.stdout().count("after job0") == 1 and watcher.stdout().count("after job1") == 1
+  })
+}

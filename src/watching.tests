@@ -464,6 +464,16 @@ test "the watcher warns once, when the learned delay has passed" {
   })
 }
 
+test "a report that's refreshed and then misses again is announced again" {
+  with_office(() => {
+    watcher = start_with_warning()
+    write_file("office/out/report", "y")
+    write_file("office/extract", "y")
+    pass(11)
+    expect watcher.stdout().count("OVERDUE") == 2
+  })
+}
+
 test "a refreshed report isn't overdue because another program keeps it open" {
   with_office(() => {
     write_history()

@@ -7,33 +7,37 @@ import ./knowledge { Knowledge }
 import ./show
 import ./state { State }
 
-// An overdue target, and the time of the update that it should have followed.
-type Miss = (Text, Moment)
-
+// `since` is the time of the source's update that the target should have followed.
 data Message { source: Text, target: Text, since: Moment, text: Text }
 
-fn Message.miss(self) -> Miss { (@target, @since) }
+// Whether its report is still stale, and its connection hasn't been rejected.
+fn Message.stands(self, known: Knowledge) -> Bool {
+  target = known.timelines.first_where(each => each.name == @target) else return false
+  not target.has_changed_since(@since) and not known.rejected.pairs.has((@source, @target))
+}
 
 // Runs until the task is canceled, or the output can't be written.
 pub fn run(state: State, interval: Duration) {
-  var announced = Set<Miss>(), pause = interval
+  var announced = List<Message>(), pause = interval
   while tasks.sleep(pause) is :woke {
     began = Clock.monotonic()
-    messages = work_out_messages(state) else continue
-    news = messages.filter(message => not announced.has(message.miss()))
+    known = load(state) else continue
+    messages = work_out_messages(known) else continue
+
+    // While a warning stands, another source's warning about the same target isn't news.
+    announced.retain(message => message.stands(known))
+    news = messages.filter(message => not announced.any(each => each.target == message.target))
     standing = still_standing(news, state) else continue
     for message in standing { io.write_stdout(message.text) }
-    announced = Set.of(messages.map(message => message.miss()))
+    announced.append(standing)
 
     // However long the history grows, this uses about a tenth of a processor at most.
     pause = max(interval, (Clock.monotonic() - began) * 9)
   }
 }
 
-fn work_out_messages(state: State) -> List<Message>? {
-  known = try load(state)
-
-  // On another thread, so that events are still dated promptly meanwhile.
+// This is done on another thread, so that events are still dated promptly meanwhile.
+fn work_out_messages(known: Knowledge) -> List<Message>? {
   cores.compute(() => known.warnings().map(late => Message {
     source: late.connection.pair.source.name,
     target: late.connection.pair.target.name,
@@ -47,11 +51,7 @@ fn work_out_messages(state: State) -> List<Message>? {
 fn still_standing(messages: [Message], state: State) -> List<Message>? {
   if messages.is_empty() { return [] }  // This only saves time.
   latest = try load(state)
-  messages.filter(message => {
-    target = latest.timelines.first_where(each => each.name == message.target) else return false
-    not target.has_changed_since(message.since)
-      and not latest.rejected.pairs.has((message.source, message.target))
-  })
+  messages.filter(message => message.stands(latest))
 }
 
 fn load(state: State) -> Knowledge? {

@@ -23,7 +23,8 @@ test "a warning is dropped if it's overtaken while the map is worked out" with s
   scenarios.run(main.main, autostart: false, () => {
     state = State { folder: ".upnext" }
     write_file(".upnext/journal.jsonl", history.lines_of(records()))
-    messages = main_host().run_function(() => work_out_messages(state)) else panic("it loads")
+    messages =
+      main_host().run_function(() => work_out_messages(try load(state))) else panic("it loads")
     expect messages.map(message => message.target) == ["report"]
 
     meanwhile = each(Meanwhile.all)

@@ -174,6 +174,22 @@ test "programs that share a file make one update each time that they've all left
   })
 }
 
+fn swap_files(one: Path, other: Path) {
+  expect main_host()
+    .run_function(() => io.swap(one, other, durable: false) catch e { panic("{e}") })
+}
+
+test "a report that's swapped into place is an update" {
+  with_office(() => {
+    _ = start_watcher()
+    write_file("office/new.tmp", "y")
+    swap_files("office/new.tmp", "office/old.csv")
+    remove("office/new.tmp")
+    pass(3)
+    expect updates() == "old.csv 1"
+  })
+}
+
 test "a link to an open file is one update, though its close is never reported" {
   with_office(() => {
     _ = start_watcher()

@@ -190,16 +190,76 @@ test "a report that's swapped into place is an update" {
   })
 }
 
+type Way =
+  | in_place
+  | renamed
+  | swapped
+  | linked
+  | linked_while_open
+  | in_new_folder
+  | in_renamed_folder
+
+fn hard_link(target: Path, at: Path) {
+  main_host().run_function(() => file_details.make_hard_link(target, at) catch e { panic("{e}") })
+}
+
+// Saves office/FOLDER/data, with ./FOLDER as a place to work outside the tree.
+fn save(folder: Str, way: Way, spare_name: Str = "spare.tmp") {
+  path: Path = "office/{folder}/data"
+  spare: Path = "office/{folder}/{spare_name}"
+  match way {
+    :in_place | :in_new_folder => write_file("office/{folder}/data", "y")
+    :renamed => {
+      write_file("office/{folder}/{spare_name}", "y")
+      rename(spare, path)
+    }
+    :swapped => {
+      write_file("office/{folder}/{spare_name}", "y")
+      swap_files(spare, path)
+      remove(spare)
+    }
+    :linked => {
+      write_file(folder, "y")
+      remove(path)
+      hard_link("./{folder}", path)
+    }
+    :linked_while_open => {
+      file = open("./{folder}")
+      write(file)
+      remove(path)
+      hard_link("./{folder}", path)
+      wait(100ms)
+      close(file)
+    }
+    :in_renamed_folder => {
+      write_file("{folder}/data", "y")
+      rename("./{folder}", "office/{folder}")
+    }
+  }
+}
+
+// Makes the folder that `save` expects, before the watcher starts.
+fn prepare(folder: Str, way: Way) {
+  if way is not :in_new_folder | :in_renamed_folder { write_file("office/{folder}/data", "x") }
+}
+
+test "each way of saving a file is one update, of that file alone" {
+  with_office(() => {
+    way = each(Way.all)
+    prepare("out", way)
+    _ = start_watcher()
+    save("out", way, each("spare.tmp", "spare"))
+    pass(3)
+    expect updates() == "out/data 1"
+  })
+}
+
 test "a link to an open file is one update, though its close is never reported" {
   with_office(() => {
     _ = start_watcher()
     file = open("elsewhere")
     write(file)
-    main_host()
-      .run_function(() => file_details.make_hard_link("elsewhere", "office/report") catch e {
-        panic("{e}")
-      })
-
+    hard_link("elsewhere", "office/report")
     pass(3)
     expect updates() == ""
     close(file)

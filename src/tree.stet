@@ -79,6 +79,10 @@ fn Tree.is_complete(self, name: Str) -> Bool {
   not (@has_writer(name) else (stat.size == 0))
 }
 
+pub fn Tree.has(self, name: Str) -> Bool {
+  (io.stat_no_follow(@path_of(name)) catch _ { none }) is not none
+}
+
 // Linux only says for files that this user owns and can read, unless it's root.
 pub fn Tree.has_writer(self, name: Str) -> Bool? {
   io.is_open_for_writing(@path_of(name)) catch _ { none }

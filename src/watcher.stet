@@ -245,8 +245,12 @@ fn Stretch.record_settled(edit self, now: Moment) {
     if collapse.is_scratch(update.file) { continue }
     name = series.name_of(update.file)
 
-    // A name that has never lasted is some script's temporary file.
-    if update.was_moved_away and not @known_series.has(name) { continue }
+    // A name that has never lasted is some script's temporary file. Linux also says that a name has
+    // moved away when it's swapped into place.
+    if update.was_moved_away and not @known_series.has(name) and not @tree.has(update.file) {
+      continue
+    }
+
     @known_series.add(name)
     records.push(:updated(Updated { at: update.at, file: update.file }))
 

@@ -254,6 +254,37 @@ test "each way of saving a file is one update, of that file alone" {
   })
 }
 
+fn is_recorded_in_order(first: Str, second: Str) -> Bool {
+  [earlier] = timeline_of(first).updates else return false
+  [later] = timeline_of(second).updates else return false
+  earlier < later
+}
+
+test "a report in a new folder isn't dated before its extract, when the watcher is busy" {
+  with_office(() => {
+    _ = start_watcher()
+    main_host().pause(3s)
+    write_file("office/out/log", "x")
+    write_file("office/extract", "x")
+    wait(1s)
+    write_file("office/out/report", "x")
+    pass(2)
+    expect is_recorded_in_order("extract", "out/report")
+  })
+}
+
+test "an extract that's linked in while it's open isn't dated after its report" {
+  with_office(() => {
+    prepare("in", :linked_while_open)
+    _ = start_watcher()
+    save("in", :linked_while_open)
+    wait(10s)
+    write_file("office/report", "x")
+    pass(3)
+    expect is_recorded_in_order("in/data", "report")
+  })
+}
+
 test "a link to an open file is one update, though its close is never reported" {
   with_office(() => {
     _ = start_watcher()

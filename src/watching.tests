@@ -203,23 +203,38 @@ fn hard_link(target: Path, at: Path) {
   main_host().run_function(() => file_details.make_hard_link(target, at) catch e { panic("{e}") })
 }
 
+// Unlike with `write_file`, its events keep their order while the machine is paused.
+fn write_whole(path: Path) {
+  file = open(path)
+  write(file)
+  close(file)
+}
+
+fn make_folder(path: Path) {
+  main_host().run_function(() => io.make_folders(path, durable: false) catch e { panic("{e}") })
+}
+
 // Saves office/FOLDER/data, with ./FOLDER as a place to work outside the tree.
 fn save(folder: Str, way: Way, spare_name: Str = "spare.tmp") {
   path: Path = "office/{folder}/data"
   spare: Path = "office/{folder}/{spare_name}"
   match way {
-    :in_place | :in_new_folder => write_file("office/{folder}/data", "y")
+    :in_place => write_whole(path)
+    :in_new_folder => {
+      make_folder("office/{folder}")
+      write_whole(path)
+    }
     :renamed => {
-      write_file("office/{folder}/{spare_name}", "y")
+      write_whole(spare)
       rename(spare, path)
     }
     :swapped => {
-      write_file("office/{folder}/{spare_name}", "y")
+      write_whole(spare)
       swap_files(spare, path)
       remove(spare)
     }
     :linked => {
-      write_file(folder, "y")
+      write_whole("./{folder}")
       remove(path)
       hard_link("./{folder}", path)
     }
@@ -232,7 +247,8 @@ fn save(folder: Str, way: Way, spare_name: Str = "spare.tmp") {
       close(file)
     }
     :in_renamed_folder => {
-      write_file("{folder}/data", "y")
+      make_folder("./{folder}")
+      write_whole("./{folder}/data")
       rename("./{folder}", "office/{folder}")
     }
   }
@@ -282,6 +298,23 @@ test "an extract that's linked in while it's open isn't dated after its report" 
     write_file("office/report", "x")
     pass(3)
     expect is_recorded_in_order("in/data", "report")
+  })
+}
+
+test "two saves are recorded in the order that they were made, however they were made" {
+  with_office(() => {
+    (first, second) = each(("in", "out"), ("out", "in"))
+    (first_way, second_way) = (each(Way.all), each(Way.all))
+    prepare(first, first_way)
+    prepare(second, second_way)
+    _ = start_watcher("--settle 3s --survey-every 5s")
+    if each(true, false) { main_host().pause(2s) }
+    if second_way is :in_new_folder { make_folder("office/{second}") }
+    save(first, first_way)
+    wait(1s)
+    save(second, second_way)
+    wait(20s)
+    expect is_recorded_in_order("{first}/data", "{second}/data")
   })
 }
 
@@ -667,11 +700,7 @@ test "once a report is back in sight, it's overdue just if it wasn't refreshed m
     }
 
     if hiding is not :stopped { watcher = start_watcher(options) }
-    if is_refreshed {
-      file = open("office/out/report")
-      write(file)
-      close(file)
-    }
+    if is_refreshed { write_whole("office/out/report") }
 
     pass(5)
     for _ in 0..restarts {
@@ -753,9 +782,7 @@ test "a report that's refreshed on time is never a miss, wherever its folders ha
 
     write_file("office/extract", "x")
     pass(4)
-    file = open("office/out/pdf/report")
-    write(file)
-    close(file)
+    write_whole("office/out/pdf/report")
     pass(8)
     expect watcher.stdout() == ""
     expect run_command("explain extract out/pdf/report").stdout.contains(" 0 contradicting")

@@ -56,6 +56,20 @@ pub fn Tree.next_changes(self, edit watch: TreeWatch) -> List<unix.Change> {
   watch.next_skipping((name, is_folder) => @skips_events(name, is_folder)) else []
 }
 
+// Each change's place in the order that they happened. That's the order that they came in, unless a
+// new folder was listed, which also finds files that are newer than the changes after it.
+pub fn Tree.ranks(self, changes: [unix.Change]) -> List<Int> {
+  var ranks = List.filled_by(changes.size, index => index)
+  if not changes.any(change => change.was_listed) { return ranks }
+
+  times = changes.map(change => {
+    (@changed_at(system.decode_file_name(change.name)) catch _ { none }) else Moment.epoch()
+  })
+
+  for rank, index in ranks.sorted_by(each => times[each]) { ranks[index] = rank }
+  ranks
+}
+
 // Returns none for a change that leaves every file's contents as they were.
 pub fn Tree.event_of(self, change: unix.Change, name: Str) -> Event? {
   match change.kind {
@@ -114,11 +128,11 @@ pub fn Tree.survey(self) -> Survey {
 
 // The kernel's own time of a file's last change, which `cp -p` and rsync can't set back. Returns
 // none if the file has gone.
-pub fn Tree.changed_at(self, survey: Survey, name: Str) -> Moment? {
-  details = file_details.metadata(@path_of(name), follow: false) catch _ {
-    // A file can be listed and yet be out of reach by its path, as when that's too long.
-    return survey.files[name].modified.moment()
-  }
+pub fn Tree.changed_at(self, name: Str) -> Moment? {
+  file_details.metadata(@path_of(name), follow: false)?.changed.moment()
+}
 
-  details?.changed.moment()
+// A file can be listed and yet be out of reach by its path, as when that's too long.
+pub fn Tree.surveyed_change(self, survey: Survey, name: Str) -> Moment? {
+  @changed_at(name) catch _ { survey.files[name].modified.moment() }
 }

@@ -108,7 +108,7 @@ fn Stretch.begin(state: State, tree: Tree, timing: Timing) -> Stretch {
     hidden = Set.of(past.unwatched.filter(span => span.to >= since).map(span => span.path))
     changed = survey.files.keys().filter(file => {
       hidden.any(path => series.is_in(file, path))
-        or (tree.changed_at(survey, file) is some(at) and at > since)
+        or (tree.surveyed_change(survey, file) is some(at) and at > since)
     })
 
     stretch.record_missed(survey, changed, since)
@@ -167,7 +167,7 @@ fn Stretch.vouch(edit self, until: Moment, take unwatched: Set<Text>) {
 fn Stretch.record_missed(self, survey: Survey, files: [Text], since: Moment) {
   var latest = Map<Text, Missed>()
   for file in files {
-    at = @tree.changed_at(survey, file) else continue
+    at = @tree.surveyed_change(survey, file) else continue
 
     // A file server's clock may be ahead of this one.
     change = Missed { at: min(at, @now), file, from: since, to: @now }
@@ -181,7 +181,11 @@ fn Stretch.record_missed(self, survey: Survey, files: [Text], since: Moment) {
 // A file can be truncated or given a new time by its name, which is a write with no close.
 fn Stretch.close_abandoned_files(edit self) {
   for file in @collapser.open_files() {
-    if @tree.has_writer(file) == false { @collapser.notice(file, :closed, @now) }
+    if @tree.has_writer(file) != false { continue }
+
+    // It may have been closed long before this survey, and its follow-up may have come since.
+    at = @tree.changed_at(file) catch _ { none }
+    @collapser.notice(file, :closed, min(at else @now, @now))
   }
 }
 
@@ -199,7 +203,11 @@ fn Stretch.listen(edit self, time: Duration) {
     longest = if @collapser.is_idle() { tick } else { catch_up }
     changes = tasks.limit_waits(min(end - @now, longest), () => @tree.next_changes(edit @watch))
     @read_clock()
-    for change in changes { @notice(change) }
+
+    // Changes that are read together are dated a microsecond apart, to keep their order.
+    first = @now + 1us
+    @now += 1us * changes.size
+    for index, rank in @tree.ranks(changes) { @notice(changes[index], first + 1us * rank) }
     @record_settled(@now)
     @look_for_writers(@now)
   }
@@ -215,7 +223,7 @@ fn Stretch.read_clock(edit self) {
   @now = max(@now, now)
 }
 
-fn Stretch.notice(edit self, change: unix.Change) {
+fn Stretch.notice(edit self, change: unix.Change, at: Moment) {
   if change.kind is :events_lost { fail LostSight.overflow }
   if change.kind is :watch_ended { fail LostSight.tree_changed }
 
@@ -228,14 +236,13 @@ fn Stretch.notice(edit self, change: unix.Change) {
   if change.kind is not :closed_after_write { @heard_of.add(name) }
 
   event = @tree.event_of(change, name) else return
-  @now += 1us  // Events that are read together keep their order.
-  if change.is_folder { return @collapser.notice_below(name, event, @now) }
+  if change.is_folder { return @collapser.notice_below(name, event, at) }
 
   // A file that's renamed stays open, and Linux may not say so when it's asked.
   if event is :moved_away and @collapser.is_open(name) { @open_move_id = change.move_id }
-  @collapser.notice(name, event, @now)
+  @collapser.notice(name, event, at)
   if change.kind is :moved_here and @open_move_id == change.move_id {
-    @collapser.notice(name, :found_open, @now)
+    @collapser.notice(name, :found_open, at)
   }
 }
 

@@ -542,6 +542,18 @@ test "a change with no event, as on a network share, blinds just that series" {
   })
 }
 
+test "a chmod doesn't hide a change that had no event" {
+  with_office(() => {
+    _ = start_watcher()
+    write_file("office/report", "x")
+    pass(3)
+    main_host().edit_disk(disk => { disk.files["office/report"] = copy "longer".bytes })
+    chmod("office/report", 0o664)
+    pass(4)
+    expect sight_of("report", 4m) == (true, true)
+  })
+}
+
 test "a tree that's swapped from above is blind for a time, and then watched" {
   with_office(() => {
     write_file("share/office/old.csv", "x")

@@ -1,6 +1,7 @@
 // These tests run the watcher on a simulated machine, while they play the office's scripts.
 import file_details
 import io
+import system
 import server/scenarios { HostProcess, main_host, run_command, start_command, wait, write_file }
 import ./history { Record, Updated, Watched }
 import ./knowledge { Knowledge }
@@ -551,6 +552,40 @@ test "a chmod doesn't hide a change that had no event" {
     chmod("office/report", 0o664)
     pass(4)
     expect sight_of("report", 4m) == (true, true)
+  })
+}
+
+type Handling = chmod | touch | reopen
+type Handlings = List<Handling> where it.size <= 2
+
+fn handle(path: Path, how: Handling) {
+  match how {
+    :chmod => chmod(path, 0o664)
+    :touch => main_host().run_function(() => {
+      now = system.FileTime.of(Clock.now())
+      file_details.set_times(path, now, now) catch e { panic("{e}") }
+    })
+    :reopen => close(open(path))
+  }
+}
+
+test "a file has changed unseen just if it was written, whatever else is done to it" (
+  before: Handlings,
+  is_written: Bool,
+  after: Handlings,
+) {
+  with_office(() => {
+    _ = start_watcher("--settle 1s --survey-every 2s")
+    write_file("office/report", "x")
+    wait(7s)
+    for how in before { handle("office/report", how) }
+    if is_written {
+      main_host().edit_disk(disk => { disk.files["office/report"] = copy "longer".bytes })
+    }
+
+    for how in after { handle("office/report", how) }
+    wait(5s)
+    expect updates() == "report 1" and sight_of("report", 5s) == (is_written, is_written)
   })
 }
 

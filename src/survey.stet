@@ -1,6 +1,7 @@
 // Compares two looks at the tree, to find what inotify doesn't report: a write from another machine
 // or through a mapping, a folder that can't be read, and a disk that's mounted in the tree.
 import io
+import unix
 
 pub data Survey {
   at: Moment,  // when it began
@@ -14,8 +15,32 @@ pub fn Survey.is_of_same_tree(self, earlier: Survey) -> Bool {
   @top_identity == earlier.top_identity and @devices == earlier.devices
 }
 
-pub fn Survey.changed_since(self, earlier: Survey) -> List<Text> {
-  @files.filter_map((name, stat) => if earlier.files.get(name) == stat { none } else { name })
+// The names in the events that could explain a difference between two surveys.
+pub data Heard { changed: Set<Text> = Set(), touched: Set<Text> = Set() }
+
+pub fn Heard.add(edit self, name: Str, kind: unix.ChangeKind) {
+  match kind {
+    :closed_after_write => {}  // A write through a mapping is reported only as this.
+    :metadata_changed => @touched.add(name)
+    else => @changed.add(name)
+  }
+}
+
+// A `touch` or a `chmod` explains a new time, and nothing else.
+fn Heard.explains(self, name: Str, was: io.Stat?, now: io.Stat) -> Bool {
+  @changed.has(name) or (@touched.has(name) and was?.size == now.size and was?.inode == now.inode)
+}
+
+// The files that have changed in a way that no event explains, from before this survey or after it.
+pub fn Survey.unexplained_since(self, earlier: Survey, before: Heard, after: Heard) -> List<Text> {
+  @files.filter_map((name, now) => {
+    was = copy earlier.files.get(name)
+    if was == now or before.explains(name, was, now) or after.explains(name, was, now) {
+      return none
+    }
+
+    name
+  })
 }
 
 // The links that stand where these series had a folder. Nothing behind a link is watched. One with

@@ -9,7 +9,7 @@ import ./collapse { Collapser, catch_up }
 import ./history { Missed, Record, Started, Unwatched, Updated, Watched }
 import ./series
 import ./state { State }
-import ./survey { Survey }
+import ./survey { Heard, Survey }
 import ./tree { Tree }
 
 pub data Timing { settle: Duration, survey_every: Duration } where settle > 0s, survey_every > 0s
@@ -33,7 +33,7 @@ type Stretch {
   collapser: Collapser,
   known_series: Set<Text>,
   last_survey: Survey,
-  heard_of: Set<Text> = Set(),  // the names in any event since the last survey
+  heard: Heard = Heard {},  // since the last survey
   unwatched_since: Map<Text, Moment>,
   open_move_id: Int? = none,  // the last rename of a file that was open
   began: Moment,
@@ -125,12 +125,11 @@ fn Stretch.keep_watch(edit self) {
 
     // Later updates may not have settled yet, and so aren't in the journal.
     until = @now - @timing.settle
-    heard_before = replace(edit @heard_of, Set())
+    heard_before = replace(edit @heard, Heard {})
     @listen(catch_up)
     if tasks.is_canceled() { return }
 
-    unheard = survey.changed_since(@last_survey)
-      .filter(file => not heard_before.has(file) and not @heard_of.has(file))
+    unheard = survey.unexplained_since(@last_survey, heard_before, @heard)
     @record_missed(survey, unheard, min(@last_survey.at, @now))
     @close_abandoned_files()
     @vouch(until, survey.unwatched.union(survey.links_above(@known_series)))
@@ -232,9 +231,7 @@ fn Stretch.notice(edit self, change: unix.Change, at: Moment) {
   // A folder that has just become readable is listed, though its files aren't new.
   if change.was_listed and @unwatched_since.any((path, _) => series.is_in(name, path)) { return }
 
-  // A write through a mapping is reported only as a close, so that doesn't explain a change.
-  if change.kind is not :closed_after_write { @heard_of.add(name) }
-
+  @heard.add(name, change.kind)
   event = @tree.event_of(change, name) else return
   if change.is_folder { return @collapser.notice_below(name, event, at) }
 

@@ -319,6 +319,17 @@ test "two saves are recorded in the order that they were made, however they were
   })
 }
 
+test "a change to the top folder may be read along with a new folder's files" {
+  with_office(() => {
+    watcher = start_watcher()
+    main_host().pause(2s)
+    save("out", :in_new_folder)
+    chmod("office", 0o775)
+    pass(2)
+    expect watcher.exit_code() is none and updates() == "out/data 1"
+  })
+}
+
 test "a link to an open file is one update, though its close is never reported" {
   with_office(() => {
     _ = start_watcher()
@@ -657,6 +668,21 @@ test "a report that's refreshed and then misses again is announced again" {
     write_file("office/out/report", "y")
     write_file("office/extract", "y")
     pass(11)
+    expect watcher.stdout().count("OVERDUE") == 2
+  })
+}
+
+test "a warning from when the clock was ahead doesn't silence a later one" {
+  with_office(() => {
+    write_history()
+    watcher = start_watcher()
+    for jump in [24h, -24h] {
+      scenarios.move_clock(jump)
+      pass(1)
+      write_file("office/extract", "x")
+      pass(10)
+    }
+
     expect watcher.stdout().count("OVERDUE") == 2
   })
 }

@@ -13,7 +13,9 @@ data Message { source: Text, target: Text, since: Moment, text: Text }
 // Whether its report is still stale, and its connection hasn't been rejected.
 fn Message.stands(self, known: Knowledge) -> Bool {
   target = known.timelines.first_where(each => each.name == @target) else return false
-  not target.has_changed_since(@since) and not known.rejected.pairs.has((@source, @target))
+  @since <= known.context.now  // The clock may have been ahead.
+    and not target.has_changed_since(@since)
+    and not known.rejected.pairs.has((@source, @target))
 }
 
 // Runs until the task is canceled, or the output can't be written.

@@ -63,10 +63,14 @@ pub fn Tree.ranks(self, changes: [unix.Change]) -> List<Int> {
   if not changes.any(change => change.was_listed) { return ranks }
 
   times = changes.map(change => {
-    (@changed_at(system.decode_file_name(change.name)) catch _ { none }) else Moment.epoch()
+    if change.name.is_empty() { return none }  // It's about the top folder, or the watch itself.
+    @changed_at(system.decode_file_name(change.name)) catch _ { none }
   })
 
-  for rank, index in ranks.sorted_by(each => times[each]) { ranks[index] = rank }
+  for rank, index in ranks.sorted_by(each => times[each] else Moment.epoch()) {
+    ranks[index] = rank
+  }
+
   ranks
 }
 

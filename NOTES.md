@@ -7,6 +7,25 @@
   renamed into place, and then moved away while it's still open, counts under the name that it left.
 - **Is a rewritten report complete while another program keeps it open for writing?** It's taken not
   to be, since that program may be the writer. Its series is blind meanwhile, so no miss is found.
+- **Should a long outage cost a flow its place?** It does, once the report is mended, since cases never
+  expire. After 29 good days and 9 missed ones, the flow is off the map and warns of nothing until
+  it's back to four in five. The alternative is to count an outage as one miss.
+- **Should `--ignore 2019` blind 2027?** It does, since the ignored folder could hold a member of any
+  series under `{date}/`. Those series then have no flows or warnings, and `check` still exits with 0.
+  An unreadable old folder does the same. The alternative is to blind only for the newest folder.
+- **May a source be saved twice for each follow-up?** If it always is, minutes apart, the first save
+  counts as a time when the target didn't keep its delay. So the pair is discounted, however irregular
+  its times. The alternative is to judge only the last save before each follow-up.
+- **Is a calendar with different times on different days a schedule?** Not unless it repeats each week
+  or month. So two jobs that both run at 08:00 every 30 days, and at 14:00 three days later, are called
+  a flow, which is an exception to rule 5. The alternative is to ask for three different unusual times.
+- **What should a link mean?** Nothing behind one is watched. A link in place of a known series' folder
+  makes it blind, unless there's a date in the link's path. A link that's the report itself updates
+  only when it's replaced. In those two cases, a write through the link is missed, and the report can
+  be called overdue. Blinding them would silence a `latest` link, and every year after an archived one.
+- **How far should damage to the journal reach?** A damaged line blinds only the time between its
+  neighbors. If it recorded a long blind period, that time counts as watched, which is an exception to
+  rule 2, and can bring a false warning. The alternative is to discard the whole of that run.
 - **Should the rule for overlaps give way when it splits a script's files?** It's followed as written,
   so these aren't one series on every day:
   - A time from 20:00 to 20:59, as four digits after a separated date with a two-digit year, reads as
@@ -23,11 +42,13 @@
 
 ## What must always hold
 1. Every connection shows exactly how many cases support it and how many contradict it.
-2. Time when the watcher was blind never counts for a connection or against it.
+2. Time when the watcher was blind never counts for a connection or against it. The open questions on
+   links and damage have the exceptions.
 3. A connection that we've rejected never comes back, on the map or in a warning, even if its series
    has a new name.
 4. Nobody is warned before the learned delay has passed, or about a report that has been refreshed.
-5. Two jobs aren't called a flow just because they run on the same schedule.
+5. Two jobs aren't called a flow just because they run on the same schedule. The open question on
+   calendars has the exception.
 6. A file that's still being written isn't an update, and one save is never several. The first open
    question has the exceptions.
 7. The watcher never changes the files that it watches.
@@ -41,15 +62,19 @@
 - Settled by the owner: a rejection can't be withdrawn.
 - Settled by the owner: each state folder has one tree, and flows between trees aren't found.
 - Hidden names are ignored, and so are those like `a~`, `~$a`, `a.tmp`, `a.part` and `a.lock`.
-- `touch` or `chmod` on an existing file isn't an update. Rewriting it is, even with nothing.
+- `touch` or `chmod` on an existing file isn't an update. Rewriting it is, even with nothing, and so
+  is `touch -m`, which Linux reports as a write.
+- A write that Linux doesn't report is missed if it keeps the file's size, and a `touch` or a `chmod`
+  comes at about the same time.
 - A file isn't complete while any program has it open for writing. Its update dates from the first
-  close after its last write, or from its rename into place if that came later.
+  close after its last write, or from its rename into place if that came later. If Linux never reports
+  the close, it dates from the file's last change.
 - If a file was closed or renamed into place and a survey finds it still open, its series is blind
   from then until it's written again or closed. That's taken back if it's closed with no more writes.
 - When the watcher stops or loses sight, it records the closed files that haven't yet settled. That
-  time is blind.
-- A file that's removed before it settles isn't an update. One that's moved away is, if its series is
-  already known.
+  time is blind. A save that's still open is lost, unless the file is written again.
+- A file that's removed before it settles, or within half a second after, isn't an update. One that's
+  moved away is, if its series is already known.
 - Updates of one series that are less than `--settle` apart count as one, at the time of the last.
 - A refresh is known once it has settled. A warning comes about two minutes after its deadline, or
   later if the map is slow to work out. It's dropped if it's rejected or refreshed meanwhile.
@@ -59,7 +84,9 @@
 - At unusual times, a flow's target has to keep its delay more than twice as often as it doesn't.
 - A pair that may only share a schedule warns if its target has no likely source, it has held 95% of
   the time with a steady delay, and the source ran at its usual time. That warning lasts a week.
-- Each overdue target gets one warning. In a broken chain, that's just the first missing step.
+- Each overdue target gets one warning. In a broken chain, that's just the first missing step. The
+  watcher prints another for it only after a refresh, a rejection of that connection, or a restart.
+- If two reports follow one extract with equally steady delays, the later is taken to follow the earlier.
 - A rejection is for one direction of one pair. Other connections may still flag its target.
 - Rejections don't say which release saved them. So one of `plan_{date}-27`, even a new one, also covers
   `plan_{date}` if `plan_2026-27` has been recorded, since that's the name that the file used to have.
@@ -67,9 +94,11 @@
   That can't work where the saved name hides the start of a day, as `{date}-01-08` does for
   `Fall_2026-01-08`.
 - Time counts as watched only once a survey has checked it, so the last minute or so of a run is blind.
-- A change that's found after a blind period ends a warning, but isn't evidence of a flow.
+- A change that's found after a blind period ends a warning, but isn't evidence of a flow. A `touch`
+  or a `chmod` while the watcher was stopped counts as one.
 - An ignored or unreadable dated folder blinds each series that could have a member in it.
 - A damaged line in the journal makes the time around it blind. If rejected.json is damaged, nothing
   is shown or warned of until it's mended, though the watcher goes on recording.
+- If the journal is removed while the watcher runs, the commands fail until the watcher is restarted.
 - The watcher exits with 2 if its folder is gone, or it can't save or print.
 - Schedules are judged, and times are shown, in the machine's time zone.

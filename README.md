@@ -11,7 +11,7 @@ in a terminal:
     upnext watch office
 
 It records the updates below `office`, and prints each warning once. A flow takes at least five
-follow-ups over three days to learn. The other commands work while it runs:
+cases over three days to learn. The other commands work while it runs:
 
     upnext map                                       # the likely flows; --all adds discounted pairs
     upnext map --dot                                 # the same, for Graphviz to draw
@@ -49,11 +49,13 @@ command exits with 2 for an error.
   schedule: on three days, the source came at an unusual time and the target moved with it. Pairs
   that only ever run like clockwork are discounted. So are shortcuts past a step in a chain.
 - **The watcher is blind** while it's stopped or suspended, when Linux drops events or the clock
-  jumps, and to folders that it can't read. Each minute it also lists the tree, to find changes that
-  inotify didn't report. Those include all writes from other machines, so run it on the file server.
+  jumps, and to folders that it can't read or that have become links. Each minute it also lists the
+  tree, to find changes that inotify didn't report. Those include all writes from other machines, so
+  run it on the file server.
 
 A year of 200 daily series takes 2 seconds to map. That grows with the square of the series, so 1,000
-take about a minute. Watching 200,000 files takes about 85 MB.
+take about a minute. Files that were only saved a few times add little. Watching 200,000 files takes
+about 85 MB, and several times that if the journal has a series for each.
 
 ## What counts as a date
 These count, in the names of both files and folders. A separator is `-`, `_`, `.` or a space, and a
@@ -119,9 +121,10 @@ These are proved of the watcher.
   that stops or loses sight cuts the wait short. Turning Linux's reports and answers into events, and
   that each finished save does reach the journal, are only tested.
 - **It doesn't change what it watches (7).** Only the code that keeps the state folder can change a
-  file. At run time, the program is refused any write outside that folder.
+  file. At run time, the program is refused any write outside that folder and `.upnext`.
 
 The rest is only tested: recognizing dates (8), and so which series a file is in and which folders may
 hold it; noticing blindness; reading the journal's files into lines; saving, through kills, power cuts
-and failing disks; and printing the map and each warning. test/run.sh and test/saves.py run the
-program against the real kernel, and test/large.py on a made-up year whose flows are known.
+and failing disks; the time and order of each update; finding the series that you name; printing the
+map; and printing each warning once. test/run.sh, test/saves.py and test/cluttered.py run the program
+against the real kernel, and test/large.py on a made-up year whose flows are known.

@@ -72,7 +72,7 @@
 - If a file was closed or renamed into place and a survey finds it still open, its series is blind
   from then until it's written again or closed. That's taken back if it's closed with no more writes.
 - When the watcher stops or loses sight, it records the closed files that haven't yet settled. That
-  time is blind. A save that's still open is lost, unless the file is written again.
+  time is blind. A file that's still open isn't an update unless it's written again.
 - A file that's removed before it settles, or within half a second after, isn't an update. One that's
   moved away is, if its series is already known.
 - Updates of one series that are less than `--settle` apart count as one, at the time of the last.

@@ -203,6 +203,10 @@ fn with_runs(runs: [Run], rejected: [(Text, Text)], scene: fn()) {
     if report is some(file) { records.push(:updated(Updated { at: at + 10m, file })) }
   }
 
+  with_records(records, rejected, scene)
+}
+
+fn with_records(records: [Record], rejected: [(Text, Text)], scene: fn()) {
   pairs = rejected.map(((source, target)) => "[\"{source}\",\"{target}\"]").join(",")
   scenarios.run(
     main,
@@ -345,5 +349,74 @@ test "numbers beside a date stay in the name" with scenarios {
   )
   with_runs([(source, target)], [], () => {
     expect output("reject {source} {target}") == "Rejected: {names}"
+  })
+}
+
+// The spring of 2026 was watched in full, with the report's flow back to its extract rejected.
+fn with_spring(records: [Record], folder: Str, scene: fn()) {
+  start: List<Record> = [
+    :started(Started { at: day(-309), folder: "/office", settle: 30s, survey_every: 1m }),
+    :watched(Watched { from: day(-309), to: day(-219) }),
+  ]
+  with_records(start + records, [("{folder}census.pdf", "{folder}enroll.csv")], scene)
+}
+
+const arrivals: [Int] = [
+  910, 1425, 1147, 1603, 831, 1302, 1019, 1541, 1213, 1707, 752,
+  1456, 938, 1634, 1104, 806, 1329, 1051, 1512, 1244, 723,
+]
+
+// When the extract came, on each day from 2 March 2026.
+fn arrival(index: Int) -> Moment {
+  clock = arrivals[index % arrivals.size]
+  day(index - 308, 1h * (clock / 100) + 1m * (clock % 100))
+}
+
+fn update(at: Moment, file: Str) -> Record { :updated(Updated { at, file }) }
+
+// An extract for each character. The report follows each + by ten minutes.
+fn spring_days(outcomes: Str, folder: Str = "") -> List<Record> {
+  var records = List<Record>()
+  for index, outcome in outcomes.bytes {
+    records.push(update(arrival(index), "{folder}enroll.csv"))
+    if outcome == '+' {
+      records.push(update(arrival(index) + 10m, "{folder}census.pdf"))
+    }
+  }
+
+  records
+}
+
+test "a flow keeps its place after a long outage, and shows each miss" with scenarios {
+  with_spring(spring_days("++++++++++---------++"), "", () => {
+    expect output("map --all") == """
+      Likely flows:
+      SOURCE      TARGET      USUALLY  LATE AFTER  FOR  AGAINST  BLIND  WAITING
+      enroll.csv  census.pdf      10m         15m   12        9      0        0
+      """
+    expect output("explain enroll.csv census.pdf").count("  contradicting") == 9
+  })
+}
+
+test "the first miss after a long outage brings a warning" with scenarios {
+  with_spring(spring_days("+".repeat(29) + "-".repeat(9) + "+-"), "", () => {
+    result = run_command("check")
+    expect result.exit_code == 1 and result.stdout.contains("30 supporting, 10 contradicting")
+  })
+}
+
+test "an earlier outage is one miss when the next one begins" with scenarios {
+  with_spring(spring_days("+++++--+---++"), "", () => {
+    expect output("map --all") == """
+      Likely flows:
+      SOURCE      TARGET      USUALLY  LATE AFTER  FOR  AGAINST  BLIND  WAITING
+      enroll.csv  census.pdf      10m         15m    8        5      0        0
+      """
+  })
+}
+
+test "outages still count, and in full if the pair wasn't holding yet" with scenarios {
+  with_spring(spring_days(each("+++++--+---+", "++++---+++++")), "", () => {
+    expect output("map --all") == "No likely flows yet."
   })
 }

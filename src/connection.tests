@@ -105,3 +105,42 @@ test "a nightly job that only runs after an upload is a flow" {
   uploads = days.map(n => irregular(61)[n])
   expect is_likely(uploads, days.map(n => day(n + 1, 2h)))
 }
+
+type Followed = Int where 1 <= it <= 12
+type Missed = Int where 0 <= it <= 12
+type Stretches = List<(Followed, Missed)> where it.size <= 6
+
+test "an outage weighs as one miss just if its pair was holding, and each miss is counted" (
+  stretches: Stretches,
+) {
+  extracts = irregular(stretches.sum(((followed, missed)) => followed + missed) + 1)
+  var reports = List<Moment>(), days = 0, weight = 0
+  for (followed, missed) in stretches {
+    reports += later(extracts[days..days + followed], 10m)
+    days += followed + missed
+    was_holding = reports.size >= 5 and reports.size >= 4 * weight
+    weight += if was_holding { min(missed, 1) } else { missed }
+  }
+
+  reports.push(extracts[days] + 10m)
+  source = watched("extract", extracts)
+  target = watched("report", reports)
+  found = assess(Pair { source, target }, as_of(day(9999))) else panic("the target follows")
+  expect found.counts
+    == Counts { supporting: reports.size, contradicting: extracts.size - reports.size }
+  expect found.past_misses == weight
+  expect (found.verdict is :likely | :scheduled) == (reports.size >= max(5, 4 * weight))
+}
+
+// Nightly jobs that have moved together on just three days can afford one miss at an unusual time.
+test "the reruns in one outage are one miss at an unusual time, even across a blind day" {
+  mended = daily(20, 2h) + [day(3, 11h), day(9, 15h), day(16, 9h)] + daily(40, 2h)[30..]
+  reruns = [day(21, 13h), day(25, 17h), day(28, 7h)][..each(0..=3)]
+  gaps = [Period { from: day(23), to: day(24) }][..each(0, 1)]
+  extracts = mended + daily(30, 2h)[20..] + reruns
+  expect assessed(extracts, later(mended, 10m), gaps) is some((:likely, _))
+
+  // A refresh in the middle makes it two outages.
+  split = assessed(extracts, later(mended + [day(22, 2h)], 10m), gaps)
+  expect (split is some((:likely, _))) == (reruns.size < 2)
+}

@@ -63,3 +63,14 @@ test "each overdue target has one warning, for its earliest miss, longest overdu
   ]
   expect due_times(timelines, day(10, 13h)) == [day(10, 3h + 15m), day(10, 12h + 15m)]
 }
+
+type Outage = Int where 1 <= it <= 100
+
+test "however long an outage was, the next miss brings a warning" (days: Outage) {
+  // A pair that only shares a schedule has to hold 95% of the time.
+  extracts = if each(true, false) { irregular(days + 20) } else { daily(days + 20, 2h) }
+  followed = extracts[..15] + extracts[15 + days..19 + days]
+  timelines = [watched("extract", extracts), watched("report", later(followed, 10m))]
+  missed = extracts[19 + days]
+  expect due_times(timelines, missed + 1h) == [missed + 15m]
+}

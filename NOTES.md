@@ -7,9 +7,6 @@
   renamed into place, and then moved away while it's still open, counts under the name that it left.
 - **Is a rewritten report complete while another program keeps it open for writing?** It's taken not
   to be, since that program may be the writer. Its series is blind meanwhile, so no miss is found.
-- **Should a long outage cost a flow its place?** It does, once the report is mended, since cases never
-  expire. After 29 good days and 9 missed ones, the flow is off the map and warns of nothing until
-  it's back to four in five. The alternative is to count an outage as one miss.
 - **Should `--ignore 2019` blind 2027?** It does, since the ignored folder could hold a member of any
   series under `{date}/`. Those series then have no flows or warnings, and `check` still exits with 0.
   An unreadable old folder does the same. The alternative is to blind only for the newest folder.
@@ -54,6 +51,7 @@
 7. The watcher never changes the files that it watches.
 8. A script's files are one series on every day of the year, in any of the forms in README.md. The
    open question on overlaps has the exceptions.
+9. However long an outage lasts, it weighs as one miss against a flow that was holding.
 
 ## Other rules
 - Settled by the owner: a pair that only ever runs like clockwork is discounted, and staff can't confirm
@@ -81,7 +79,10 @@
 - Cases begin with the source's last update before the target was first seen, and never expire.
 - Misses since the target last changed are counted, but don't cost a flow its place until the target
   changes again. So its warning lasts until then, or until staff reject it.
-- At unusual times, a flow's target has to keep its delay more than twice as often as it doesn't.
+- Only a recorded update of the target ends an outage. Blind time doesn't, and nor does a change that
+  was found after it.
+- At unusual times, a flow's target has to keep its delay more than twice as often as it doesn't. An
+  outage that weighs as one miss counts there if any of its misses was at an unusual time.
 - A pair that may only share a schedule warns if its target has no likely source, it has held 95% of
   the time with a steady delay, and the source ran at its usual time. That warning lasts a week.
 - Each overdue target gets one warning. In a broken chain, that's just the first missing step. The

@@ -48,6 +48,10 @@ command exits with 2 for an error.
 - **A likely flow** has five supporting cases, holds four times in five, and isn't explained by a
   schedule: on three days, the source came at an unusual time and the target moved with it. Pairs
   that only ever run like clockwork are discounted. So are shortcuts past a step in a chain.
+- **An outage** is all of a pair's misses with no update of the target between them. It weighs as one
+  miss in every test if the pair was holding when it began, with five supporting cases so far and four
+  for each earlier miss, weighed in the same way. Any other outage counts in full. AGAINST and
+  `explain` show every miss.
 - **The watcher is blind** while it's stopped or suspended, when Linux drops events or the clock
   jumps, and to folders that it can't read or that have become links. Each minute it also lists the
   tree, to find changes that inotify didn't report. Those include all writes from other machines, so

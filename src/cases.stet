@@ -7,6 +7,23 @@ pub type Outcome = supporting | contradicting | blind | waiting
 
 pub data Counts { supporting: Int = 0, contradicting: Int = 0, blind: Int = 0, waiting: Int = 0 }
 
+// The cases that are for or against, by their times, and the numbers of the others.
+pub data Judged {
+  supporting: List<Moment> = [],
+  contradicting: List<Moment> = [],
+  blind: Int = 0,
+  waiting: Int = 0,
+}
+
+pub fn Judged.counts(self) -> Counts {
+  Counts {
+    supporting: @supporting.size,
+    contradicting: @contradicting.size,
+    blind: @blind,
+    waiting: @waiting,
+  }
+}
+
 pub fn Pair.names(self) -> (Text, Text) { (@source.name, @target.name) }
 
 pub spec fn Pair.was_watched(self, from: Moment, to: Moment) -> Bool {
@@ -74,18 +91,6 @@ pub fn Pair.unanswered(self) -> [Moment] {
   cases[answered..]
 }
 
-// The contradicting cases from before the target last changed.
-pub spec fn Pair.past_misses(self, allowed: Duration, now: Moment) -> Int {
-  @cases()
-    .count(at => @judge(at, allowed, now) == :contradicting and not @target.is_unchanged_since(at))
-}
-
-pub proof fn misses_are_past_or_unanswered(pair: Pair, allowed: Duration, now: Moment) {
-  claim pair.cases().count(at => pair.judge(at, allowed, now) == :contradicting)
-    == pair.past_misses(allowed, now)
-      + pair.unanswered().count(at => pair.judge(at, allowed, now) == :contradicting)
-}
-
 pub spec fn Pair.has_counts(
   self,
   cases: [Moment],
@@ -99,19 +104,22 @@ pub spec fn Pair.has_counts(
     and counts.waiting == cases.count(at => @judge(at, allowed, now) == :waiting)
 }
 
-pub fn Pair.count(self, cases: [Moment], allowed: Duration, now: Moment) -> Counts {
-  claim @has_counts(cases, allowed, now, result)
-  claim result.supporting + result.contradicting + result.blind + result.waiting == cases.size
+pub fn Pair.judge_all(self, cases: [Moment], allowed: Duration, now: Moment) -> Judged {
+  claim result.supporting == cases.filter(at => @judge(at, allowed, now) == :supporting)
+  claim result.contradicting == cases.filter(at => @judge(at, allowed, now) == :contradicting)
+  claim @has_counts(cases, allowed, now, result.counts())
+  claim result.supporting.size + result.contradicting.size + result.blind + result.waiting
+    == cases.size
 
-  var counts = Counts {}
+  var judged = Judged {}
   for at in cases {
     match @judge(at, allowed, now) {
-      :supporting => counts.supporting += 1
-      :contradicting => counts.contradicting += 1
-      :blind => counts.blind += 1
-      :waiting => counts.waiting += 1
+      :supporting => judged.supporting.push(at)
+      :contradicting => judged.contradicting.push(at)
+      :blind => judged.blind += 1
+      :waiting => judged.waiting += 1
     }
   }
 
-  counts
+  judged
 }

@@ -58,5 +58,6 @@ test "the counts match a model that steps through each minute" (
 
   source = timeline(sources, source_gaps)
   target = timeline(targets, target_gaps)
-  expect Pair { source, target }.count(source.updates, 1m * allowed, minute(now)) == expected
+  expect Pair { source, target }.judge_all(source.updates, 1m * allowed, minute(now)).counts()
+    == expected
 }

@@ -3,10 +3,9 @@ import time
 import zone { Zone }
 import ./cases { Counts, Pair }
 import ./delay { Delay }
+import ./outage { min_supporting }
 import ./schedule
 
-pub const min_supporting = 5
-const min_percent = 80
 const min_off_schedule_days = 3
 
 pub table Verdict | meaning: Str {
@@ -20,9 +19,8 @@ pub table Verdict | meaning: Str {
 // When and where a history is judged. Times that differ by less than `margin` count as the same.
 pub data Context { now: Moment, local: Zone, margin: Duration }
 
-// `past_misses` is the contradicting cases from before the target last changed. The verdict goes by
-// those alone, or a report that stayed broken would soon disprove its own flow, and end its
-// warning.
+// `past_misses` is the weight of the outages from before the target last changed. The verdict goes
+// by those alone, or a report that stayed broken would disprove its own flow, and end its warning.
 pub data Connection {
   pair: Pair,
   delay: Delay,
@@ -40,21 +38,25 @@ pub spec fn Connection.is_exact(self, context: Context) -> Bool {
 
 // The specs' numbers are the ones in README.md, and not the constants that the code uses.
 
+spec fn weighed_misses(pair: Pair, delay: Delay, now: Moment) -> Int {
+  outage.weight(outage.find(pair, pair.judge_all(pair.cases(), delay.allowed(), now)))
+}
+
 // Five supporting cases, and four for each past miss.
 pub spec fn follows_reliably(pair: Pair, delay: Delay, now: Moment) -> Bool {
   opaque
   supporting = pair.cases().count(at => pair.judge(at, delay.allowed(), now) == :supporting)
-  supporting >= 5 and supporting >= 4 * pair.past_misses(delay.allowed(), now)
+  supporting >= 5 and supporting >= 4 * weighed_misses(pair, delay, now)
 }
 
 // Off any schedule, the target moved with its source on three days, and more than twice as often as
 // it didn't.
 pub spec fn moves_with_source(pair: Pair, delay: Delay, context: Context) -> Bool {
   opaque
-  moved = pair.cases().filter(at => schedule.has_moved(pair, at, delay, context.local, context.now))
-  stayed =
-    pair.cases().filter(at => schedule.has_stayed(pair, at, delay, context.local, context.now))
-  has_three(moved.map(at => context.local.to_local(at).date)) and moved.size > 2 * stayed.size
+  judged = pair.judge_all(pair.cases(), delay.allowed(), context.now)
+  moved = judged.supporting.filter(at => schedule.has_moved(pair, at, delay, context.local))
+  has_three(moved.map(at => context.local.to_local(at).date))
+    and moved.size > 2 * schedule.times_stayed(pair, judged, delay, context.local)
 }
 
 spec fn has_three(days: [time.Date]) -> Bool {
@@ -68,7 +70,7 @@ spec fn has_three(days: [time.Date]) -> Bool {
 // The verdict is the one that the evidence calls for. Whether a flow is indirect is left to the
 // map.
 pub spec fn Connection.is_justified(self, context: Context) -> Bool {
-  @past_misses == @pair.past_misses(@delay.allowed(), context.now)
+  @past_misses == weighed_misses(@pair, @delay, context.now)
     and if not follows_reliably(@pair, @delay, context.now) {
       @verdict is :too_few | :unreliable
     } else if moves_with_source(@pair, @delay, context) {
@@ -109,11 +111,9 @@ pub fn assess(pair: Pair, context: Context) -> Connection? {
   }
 
   delay = try Delay.learn(pair, context.margin)
-  counts = pair.count(pair.cases(), delay.allowed(), context.now)
-  unanswered = pair.count(pair.unanswered(), delay.allowed(), context.now)
-  past_misses = counts.contradicting - unanswered.contradicting
-  proof cases.misses_are_past_or_unanswered(pair, delay.allowed(), context.now)
-  prove past_misses == pair.past_misses(delay.allowed(), context.now)
+  judged = pair.judge_all(pair.cases(), delay.allowed(), context.now)
+  counts = judged.counts()
+  past_misses = outage.weight(outage.find(pair, judged))
   prove qualifies(pair, context)
     == (counts.supporting >= 5 and counts.supporting >= 4 * past_misses)
   var found = Connection {
@@ -126,14 +126,16 @@ pub fn assess(pair: Pair, context: Context) -> Connection? {
   }
 
   if counts.supporting < min_supporting { return found }
-  if not found.follows_at_least(min_percent) { return Connection { ..found, verdict: :unreliable } }
+  if not outage.is_holding(counts.supporting, past_misses) {
+    return Connection { ..found, verdict: :unreliable }
+  }
 
-  odd = schedule.odd_cases(pair, delay, context.local, context.now)
+  odd = schedule.odd_cases(pair, judged, delay, context.local)
   found.off_schedule_days = count_different(odd.moved.map(at => context.local.to_local(at).date))
 
   // Given long enough, unrelated jobs are late together a few times, but far more often apart.
   moves_together =
-    found.off_schedule_days >= min_off_schedule_days and odd.moved.size > odd.stayed.size * 2
+    found.off_schedule_days >= min_off_schedule_days and odd.moved.size > odd.stayed * 2
   prove moves_together == moves_with_source(pair, delay, context) by {
     unfold moves_with_source(pair, delay, context)
   }
@@ -143,7 +145,7 @@ pub fn assess(pair: Pair, context: Context) -> Connection? {
     every at in odd.moved { at == odd.moved[0] }
   } by {
     if odd.moved.size > 0 {
-      schedule.the_clock_never_moves(pair, odd.moved[0], delay, context.local, context.now)
+      schedule.the_clock_never_moves(pair, odd.moved[0], delay, context.local)
     }
   }
 

@@ -1,6 +1,7 @@
 // The connections that are proposed to staff. Everything that's shown or warned of comes from here.
 import ./cases { Pair }
 import ./connection { Connection, Context }
+import ./outage
 import ./rejections { Rejections }
 import ./timeline { Timeline }
 
@@ -101,7 +102,7 @@ fn find_reliable(
 
   var connections = List<Connection>()
   for sources_done, source in timelines {
-    if source.updates.size < connection.min_supporting { continue }  // This only saves time.
+    if source.updates.size < outage.min_supporting { continue }  // This only saves time.
     for targets_done, target in timelines {
       invariant every each in timelines[..sources_done] {
         has_pairs_from(connections, each, timelines, rejected, context)

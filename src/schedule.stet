@@ -3,8 +3,9 @@
 // Two nightly jobs follow each other perfectly, whether or not one feeds the other. The evidence of
 // a flow is a day when the source came at an odd time, and the target moved with it.
 import zone { LocalTime, Zone }
-import ./cases { Pair }
+import ./cases { Judged, Pair }
 import ./delay { Delay }
+import ./outage
 import ./timeline { Timeline }
 
 type Rhythm = daily | weekly | monthly
@@ -16,66 +17,59 @@ const nearby: [Int] = [-3, -2, -1, 1, 2, 3]
 const widest_slot = 30m
 
 // The cases at times that no schedule explains. In those that `moved`, the target kept its usual
-// delay, and in those that `stayed`, it didn't.
-pub data OddCases { moved: List<Moment> = [], stayed: List<Moment> = [] }
+// delay. `stayed` is the number in which it didn't, with each outage at its weight.
+pub data OddCases { moved: List<Moment>, stayed: Int }
 
-// The target followed the source's update `at` in time, and about as quickly as it usually does.
-spec fn kept_delay(pair: Pair, at: Moment, delay: Delay, now: Moment) -> Bool {
-  pair.judge(at, delay.allowed(), now) is :supporting
-    and pair.target.first_after(at) is some(next)
-    and (next - (at + delay.usual)).abs() <= delay.spread()
+// The target followed the source's update `at` about as quickly as it usually does.
+spec fn kept_delay(pair: Pair, at: Moment, delay: Delay) -> Bool {
+  pair.target.first_after(at) is some(next) and (next - (at + delay.usual)).abs() <= delay.spread()
 }
 
-pub spec fn has_moved(pair: Pair, at: Moment, delay: Delay, local: Zone, now: Moment) -> Bool {
+pub spec fn has_moved(pair: Pair, at: Moment, delay: Delay, local: Zone) -> Bool {
   opaque
-  kept_delay(pair, at, delay, now)
+  kept_delay(pair, at, delay)
     and pair.target.first_after(at) is some(next)
     and is_odd(pair, at, next, delay, local)
 }
 
-pub spec fn has_stayed(pair: Pair, at: Moment, delay: Delay, local: Zone, now: Moment) -> Bool {
+spec fn has_strayed(pair: Pair, at: Moment, delay: Delay, local: Zone) -> Bool {
   opaque
-  pair.judge(at, delay.allowed(), now) is :supporting | :contradicting
-    and not pair.target.is_unchanged_since(at)
-    and not kept_delay(pair, at, delay, now)
-    and is_odd(pair, at, at + delay.usual, delay, local)
+  not kept_delay(pair, at, delay) and is_odd(pair, at, at + delay.usual, delay, local)
 }
 
-pub fn odd_cases(pair: Pair, delay: Delay, local: Zone, now: Moment) -> OddCases {
-  claim result.moved == pair.cases().filter(at => has_moved(pair, at, delay, local, now))
-  claim result.stayed == pair.cases().filter(at => has_stayed(pair, at, delay, local, now))
+// At an odd time, the target followed after an unusual delay, or missed.
+pub spec fn times_stayed(pair: Pair, judged: Judged, delay: Delay, local: Zone) -> Int {
+  judged.supporting.count(at => has_strayed(pair, at, delay, local))
+    + outage.find(pair, judged).sum(each => {
+      each.weigh(each.misses.count(at => is_odd(pair, at, at + delay.usual, delay, local)))
+    })
+}
 
-  // A case in which the watcher was blind is on neither side.
-  claim every at in result.moved { pair.judge(at, delay.allowed(), now) is :supporting }
-  claim every at in result.stayed {
-    pair.judge(at, delay.allowed(), now) is :supporting | :contradicting
-  }
+pub fn odd_cases(pair: Pair, judged: Judged, delay: Delay, local: Zone) -> OddCases {
+  // A case in which the watcher was blind isn't in `judged`'s lists, and so is on neither side.
+  claim result.moved == judged.supporting.filter(at => has_moved(pair, at, delay, local))
+  claim result.stayed == times_stayed(pair, judged, delay, local)
 
-  var odd = OddCases {}
-  for index, at in pair.cases() {
-    invariant odd.moved
-      == pair.cases()[..index].filter(each => has_moved(pair, each, delay, local, now))
-    invariant odd.stayed
-      == pair.cases()[..index].filter(each => has_stayed(pair, each, delay, local, now))
-
-    outcome = pair.judge(at, delay.allowed(), now)
-    if outcome is :blind | :waiting { continue }
-
-    // As with `Connection.past_misses`, a breakdown that's still going on isn't held against a
-    // flow.
-    if outcome is :contradicting and not pair.target.has_changed_since(at) { continue }
+  var moved = List<Moment>(), strayed = 0
+  for index, at in judged.supporting {
+    invariant moved
+      == judged.supporting[..index].filter(each => has_moved(pair, each, delay, local))
+    invariant strayed
+      == judged.supporting[..index].count(each => has_strayed(pair, each, delay, local))
 
     expected = at + delay.usual
-    if outcome is :supporting
-        and pair.target.first_after(at) is some(next)
-        and (next - expected).abs() <= delay.spread() {
-      if is_odd(pair, at, next, delay, local) { odd.moved.push(at) }
+    if pair.target.first_after(at) is some(next) and (next - expected).abs() <= delay.spread() {
+      if is_odd(pair, at, next, delay, local) { moved.push(at) }
     } else if is_odd(pair, at, expected, delay, local) {
-      odd.stayed.push(at)
+      strayed += 1
     }
   }
 
-  odd
+  missed = outage.find(pair, judged).sum(each => {
+    each.weigh(each.misses.count(at => is_odd(pair, at, at + delay.usual, delay, local)))
+  })
+
+  OddCases { moved, stayed: strayed + missed }
 }
 
 // Every update is within `slack` of the same time of day as every other.
@@ -86,11 +80,11 @@ pub spec fn is_on_the_clock(series: Timeline, slack: Duration, local: Zone) -> B
 }
 
 // A source that's on the clock has no odd cases, unless there's nothing to compare them with.
-pub proof fn the_clock_never_moves(pair: Pair, at: Moment, delay: Delay, local: Zone, now: Moment) {
+pub proof fn the_clock_never_moves(pair: Pair, at: Moment, delay: Delay, local: Zone) {
   require is_on_the_clock(pair.source, min(delay.margin * 2, 30m), local)
   require delay.quick <= delay.slow, delay.margin >= 0s, pair.source.updates.has(at)
 
-  claim if has_moved(pair, at, delay, local, now) {
+  claim if has_moved(pair, at, delay, local) {
     every other in pair.source.updates { other == at }
   }
 }

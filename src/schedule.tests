@@ -5,7 +5,7 @@ fn moved(sources: [Moment], targets: [Moment], local: Zone = Zone.new_utc()) -> 
   target = watched("report", targets)
   pair = Pair { source, target }
   delay = Delay.learn(pair, 30s) else panic("the target follows")
-  odd_cases(pair, delay, local, day(9999)).moved
+  odd_cases(pair, pair.judge_all(pair.cases(), delay.allowed(), day(9999)), delay, local).moved
 }
 
 test "jobs on any one crontab line are routine, even as the clocks change" {

@@ -4,7 +4,7 @@ import zone
 import server/scenarios {
   CommandResult, check_all_or_nothing, check_concurrent, run_command, write_file,
 }
-import ./history { Record, Started, Updated, Watched }
+import ./history { Record, Started, Unwatched, Updated, Watched }
 import ./made_up { day }
 
 // A scene starts on day 56 at 09:00. The report has followed each extract by 10 minutes, except on
@@ -418,5 +418,29 @@ test "an earlier outage is one miss when the next one begins" with scenarios {
 test "outages still count, and in full if the pair wasn't holding yet" with scenarios {
   with_spring(spring_days(each("+++++--+---+", "++++---+++++")), "", () => {
     expect output("map --all") == "No likely flows yet."
+  })
+}
+
+fn ignored(path: Str, to: Moment = day(-219)) -> Record {
+  :unwatched(Unwatched { path, from: day(-309), to })
+}
+
+test "ignoring an old year doesn't hide this year's flow" with scenarios {
+  with_spring(spring_days("+++++++", "2026/") + [ignored("2019")], `{date}/`, () => {
+    expect output("map --all") == """
+      Likely flows:
+      SOURCE             TARGET             USUALLY  LATE AFTER  FOR  AGAINST  BLIND  WAITING
+      \{date}/enroll.csv  \{date}/census.pdf      10m         15m    6        0      1        0
+      """
+    expect not run_command("check").stdout.contains("Blind to")
+  })
+}
+
+test "ignoring this year or a later one does, and check says so" with scenarios {
+  year = each("2026", "2027")
+  with_spring(spring_days("+++++++", "2026/") + [ignored(year)], `{date}/`, () => {
+    expect output("map --all") == "No likely flows yet."
+    result = run_command("check")
+    expect result.exit_code == 3 and result.stdout.ends_with("00:00:00.\nBlind to {year}.\n")
   })
 }

@@ -1,3 +1,4 @@
+import zone
 import ./made_up { day }
 
 fn hour(n: Int) -> Moment { day(0, 1h * n) }
@@ -62,4 +63,63 @@ test "a backfill is one update, and one from the future is none" {
   backfill = List.filled_by(9, n => update(hour(1) + 10s * n, "a_2027010{n + 1}"))
   timelines = timelines_of(lines_of(backfill + [update(day(99), "a_20270401")]))
   expect timelines.map(each => each.updates) == [[hour(1) + 80s]]
+}
+
+type Year = Int where 2025 <= it <= 2028
+
+// A style for the path that's out of sight, one for the series' files, and whether the first date
+// in both has a four-digit year.
+const dated_styles: [(Str, Str, Bool)] = [
+  ("%Y", "%Y/a", true),
+  ("%Y/a", "%Y/a", true),
+  ("in/%Y/03", "in/%Y/%m/%d.csv", true),
+  ("a_%d%b%Y.csv", "a_%m%d%Y.csv", true),
+  ("Fall%Y_2099-01-08", "Fall%Y_1999-01-08/a", true),
+  ("%Y", "%y%m%d/a_%Y", false),
+  ("%y%m%d", "%Y/a", false),
+  ("%y", "%Y/%m/%d", false),
+  ("%y/%m/%d/%Y", "%y/%m/%d/%Y/a", false),
+  ("a_%s", "a_%s", false),
+  ("in", "in/%Y/a", false),
+]
+
+fn in_year(style: Str, year: Int) -> Text {
+  zone.format(style, day(60) + 24h * 365 * (year - 2027))
+}
+
+test "a path blinds a series up to its first update from a later year, and no longer" (
+  hidden_year: Year,
+  from: Hour,
+  length: Hour,
+  updates: List<(Hour, Year)>,
+) {
+  (path_style, file_style, has_years) = each(dated_styles)
+  var records: List<Record> = [
+    span(-1, 20),
+    update(hour(0), in_year(file_style, 2024)),
+    :unwatched(Unwatched {
+      path: in_year(path_style, hidden_year),
+      from: hour(from),
+      to: hour(from + length),
+    }),
+  ]
+  for (at, year) in updates { records.push(update(hour(at), in_year(file_style, year))) }
+
+  [timeline] = timelines_of(lines_of(records)) else panic("the files are one series")
+  for at in List.filled_by(19, hour).flat_map(each => [each, each + 1us][..]) {
+    has_moved_on = has_years and updates.any(((n, year)) => year > hidden_year and hour(n) < at)
+    expect timeline.blind.overlaps(at, at)
+      == (hour(from) <= at <= hour(from + length) and not has_moved_on)
+  }
+}
+
+test "a change that went unseen is blind whatever its year, and doesn't end an old year" {
+  missed = Missed { at: hour(1), file: "{each(2019, 2028)}/a", from: hour(1), to: hour(2) }
+  timelines = timelines_of(lines_of([
+    span(0, 10),
+    update(hour(0), "2027/a"),
+    :missed(missed),
+    :unwatched(Unwatched { path: "2027", from: hour(4), to: hour(5) }),
+  ]))
+  expect timelines.map(blind_hours) == [[1, 4]]
 }

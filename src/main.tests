@@ -444,3 +444,29 @@ test "ignoring this year or a later one does, and check says so" with scenarios 
     expect result.exit_code == 3 and result.stdout.ends_with("00:00:00.\nBlind to {year}.\n")
   })
 }
+
+test "check ends with each path that still blinded a series when last watched" with scenarios {
+  more = [
+    update(day(-300), "out/a\u{1b}"),
+    update(day(-300), "in/a"),
+    update(day(-300), "2019/old"),
+    update(day(-300), "mended/a"),
+    ignored("out/a\u{1b}"),
+    ignored("in"),
+    ignored("in", day(-218)),
+    ignored("2019"),
+    ignored("mended", day(-220)),
+    ignored("unknown"),
+  ]
+  is_overdue = each(true, false)
+  with_spring(
+    spring_days(if is_overdue { "+++++++-" } else { "+" }, "2026/") + more,
+    `{date}/`,
+    () => {
+      result = run_command("check")
+      expect result.exit_code == if is_overdue { 1 } else { 3 }
+      expect result.stdout.cut_text("2026-05-30 00:00:00.\n").1
+        == "Blind to 2019.\nBlind to in.\nBlind to out/a\u{fffd}.\n"
+    },
+  )
+}

@@ -635,6 +635,28 @@ test "a folder is blind while it's ignored or unreadable" {
   })
 }
 
+test "an old year blinds this year only until it updates, however it's out of sight" {
+  with_office(() => {
+    write_file("office/2019/report", "x")
+    hiding = each(Hiding.ignored, Hiding.unreadable, Hiding.held_open)
+    if hiding is :unreadable { chmod("office/2019", 0) }
+    var viewer: io.File? = if hiding is :held_open { open("office/2019/report") } else { none }
+    _ = start_watcher(if hiding is :ignored { "--ignore 2019" } else { "" })
+    if hiding is :held_open { write_file("office/2019/report", "y") }
+    write_file("office/2018/report", "x")
+    pass(4)
+    path = if hiding is :held_open { "2019/report" } else { "2019" }
+    result = run_command("check")
+    expect result.exit_code == 0 and result.stdout.ends_with("Blind to {path}.\n")
+
+    write_file("office/2027/report", "x")
+    pass(4)
+    expect sight_of(`{date}/report`, 5m).0 and not sight_of(`{date}/report`, 3m).0
+    expect not run_command("check").stdout.contains("Blind to")
+    if viewer.take() is some(file) { close(file) }
+  })
+}
+
 // Ten earlier days, on which the report followed the extract by 4 minutes. So it's late after 6.
 fn write_history(report: Str = "report") {
   var records: List<Record> = [:watched(Watched { from: day(0), to: day(10) })]

@@ -7,9 +7,10 @@
   renamed into place, and then moved away while it's still open, counts under the name that it left.
 - **Is a rewritten report complete while another program keeps it open for writing?** It's taken not
   to be, since that program may be the writer. Its series is blind meanwhile, so no miss is found.
-- **Should `--ignore 2019` blind 2027?** It does, since the ignored folder could hold a member of any
-  series under `{date}/`. Those series then have no flows or warnings, and `check` still exits with 0.
-  An unreadable old folder does the same. The alternative is to blind only for the newest folder.
+- **Should a later year end the blindness of a path that's still in use?** It does. Once
+  `2027/census.pdf` has updated, a refresh of an ignored, unreadable or open `2026/census.pdf` goes
+  unseen and can count as a miss, which is an exception to rules 2 and 4. One stray file for a future
+  year does the same to this year's folder.
 - **May a source be saved twice for each follow-up?** If it always is, minutes apart, the first save
   counts as a time when the target didn't keep its delay. So the pair is discounted, however irregular
   its times. The alternative is to judge only the last save before each follow-up.
@@ -97,7 +98,11 @@
 - Time counts as watched only once a survey has checked it, so the last minute or so of a run is blind.
 - A change that's found after a blind period ends a warning, but isn't evidence of a flow. A `touch`
   or a `chmod` while the watcher was stopped counts as one.
-- An ignored or unreadable dated folder blinds each series that could have a member in it.
+- A change with no event blinds its series whatever its file's year, since the series is known to have
+  changed. It doesn't end an old year's blindness, which takes a recorded update.
+- An academic year such as `2026-27` is compared by its first year. Seconds since 1970 have no year.
+- `Blind to PATH.` is about the moment that `check` gives as the last one watched. It covers each series
+  that `status` lists.
 - A damaged line in the journal makes the time around it blind. If rejected.json is damaged, nothing
   is shown or warned of until it's mended, though the watcher goes on recording.
 - If the journal is removed while the watcher runs, the commands fail until the watcher is restarted.

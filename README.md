@@ -33,7 +33,8 @@ kept as JSON in `.upnext`, or in the folder that you give each command by `--sta
       Cases: 6 supporting, 1 contradicting, 1 blind, 0 waiting.
 
 `check` exits with 1 if something is overdue, or else with 3 if the watcher has stopped. Every
-command exits with 2 for an error.
+command exits with 2 for an error. If a path still blinded a recorded series when last watched,
+`check` ends with `Blind to PATH.`, one line for each. That doesn't change its exit code.
 
 ## How it decides
 - **An update** is a file that was written and closed, or renamed into place, and then left alone for
@@ -56,6 +57,10 @@ command exits with 2 for an error.
   jumps, and to folders that it can't read or that have become links. Each minute it also lists the
   tree, to find changes that inotify didn't report. Those include all writes from other machines, so
   run it on the file server.
+- **A path that's out of sight** blinds each series that could have a file there. It stops just after
+  the series' first recorded update with a later year in its path, so `--ignore 2019` doesn't hide
+  `2027/census.pdf`. That compares the first date in each path, and only if both have four-digit years.
+  Otherwise it goes on blinding, as `--ignore 26-12-31` does, or `--ignore 2027/01` for the rest of 2027.
 
 A year of 200 daily series takes 2 seconds to map. That grows with the square of the series, so 1,000
 take about a minute. Files that were only saved a few times add little. Watching 200,000 files takes

@@ -32,7 +32,10 @@ pub data Unwatched { path: Text, from: Moment, to: Moment } where from <= to
 // A file that changed between `from` and `to` with no event. `at` is when the disk says it did.
 pub data Missed { at: Moment, file: Text, from: Moment, to: Moment } where from <= to
 
-type Seen { updates: List<Moment> = [], missed: List<Missed> = [] }
+// An update of a file whose first date has a four-digit year.
+pub data Dated { at: Moment, year: Int }
+
+type Seen { updates: List<Moment> = [], dated: List<Dated> = [], missed: List<Missed> = [] }
 
 pub type History {
   // Every line that could be read. The claims tie the other fields to these.
@@ -63,9 +66,12 @@ pub type History {
   claim every name: Text {
     if @by_series.get(name) is some(seen) {
       seen.updates == recorded.update_times(@records, name)
+        and seen.dated == recorded.dated_updates(@records, name)
         and seen.missed == recorded.misses(@records, name)
     } else {
-      recorded.update_times(@records, name) == [] and recorded.misses(@records, name) == []
+      recorded.update_times(@records, name) == []
+        and recorded.dated_updates(@records, name) == []
+        and recorded.misses(@records, name) == []
     }
   }
 
@@ -114,7 +120,11 @@ fn History.add(edit self, record: Record) {
     :started(start) => @last_start = start
     :updated(update) => {
       name = add_file(edit @series_by_file, update.file)
-      @by_series.get_or_insert(name, Seen {}).updates.push(update.at)
+      edit seen = @by_series.get_or_insert(name, Seen {})
+      seen.updates.push(update.at)
+      if series.year_of(update.file, name) is some(year) {
+        seen.dated.push(Dated { at: update.at, year })
+      }
     }
     :watched(span) => @watched[span.from] = max(span.to, @watched.get(span.from) else span.to)
     :unwatched(span) => {
@@ -195,11 +205,45 @@ fn History.blind_to(self, name: Str) -> List<Period> {
   }
 
   var blind = @by_series[name].missed.map(change => Period { from: change.from, to: change.to })
-  for index, span in @unwatched {
-    if @places[index].may_hold(name) { blind.push(Period { from: span.from, to: span.to }) }
+  for index in 0..@unwatched.size {
+    if @blinded_by(index, name) is some(period) { blind.push(period) }
   }
 
   blind
+}
+
+// The time for which one of `unwatched` blinds a series. An old year's path does so only until the
+// series has moved on to a later year.
+fn History.blinded_by(self, index: Int, name: Str) -> Period? {
+  claim every at: Moment {
+    (result is some(period) and period.from <= at <= period.to)
+      == recorded.hides(@records, @unwatched[index], name, at)
+  }
+
+  (span, place) = (@unwatched[index], @places[index])
+  if not place.may_hold(name) { return none }
+
+  var to = span.to
+  if place.year is some(year) {
+    for update in @by_series[name].dated {
+      if update.year > year { to = min(to, update.at) }
+    }
+  }
+
+  if span.from <= to { Period { from: span.from, to } } else { none }
+}
+
+// The paths that blinded a recorded series at this moment, in order of name.
+pub fn History.blinding_paths(self, at: Moment) -> List<Text> {
+  var paths = Set<Text>()
+  for index, span in @unwatched {
+    if not (span.from <= at <= span.to) { continue }
+    if @by_series.any((name, _) => @blinded_by(index, name) is some(period) and at <= period.to) {
+      paths.add(span.path)
+    }
+  }
+
+  paths.keys().sorted()
 }
 
 fn History.timeline(

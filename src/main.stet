@@ -98,7 +98,7 @@ fn check(known: Knowledge) -> u8 {
   warnings = known.warnings()
   for warning in warnings { print(show.warning(warning, known.context)) }
   if warnings.is_empty() { print("Nothing is known to be overdue.\n") }
-  print(show.watcher_state(known))
+  print(show.watcher_state(known) + show.blinding_paths(known))
   if not warnings.is_empty() { 1 } else if known.is_current() { 0 } else { 3 }
 }
 

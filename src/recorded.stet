@@ -1,7 +1,8 @@
 // What a list of records means. These are slow, plain definitions that only claims use, and history
 // is proved to agree with them.
 import ./coverage { dawn, end_of_time }
-import ./history { Missed, Record, Unwatched, Watched, place_of, series_of }
+import ./history { Dated, Missed, Record, Unwatched, Watched, place_of, series_of }
+import ./series
 import ./timeline { Period, Timeline, covers }
 
 pub spec fn changed_file(record: Record) -> Text? {
@@ -15,6 +16,18 @@ pub spec fn changed_file(record: Record) -> Text? {
 pub spec fn update_times(records: [Record], name: Str) -> [Moment] {
   records.filter_map(record => {
     if record is :updated(update) and series_of(update.file) == name { update.at } else { none }
+  })
+}
+
+pub spec fn dated_updates(records: [Record], name: Str) -> [Dated] {
+  records.filter_map(record => {
+    if record is :updated(update)
+        and series_of(update.file) == name
+        and series.year_of(update.file, name) is some(year) {
+      Dated { at: update.at, year }
+    } else {
+      none
+    }
   })
 }
 
@@ -50,12 +63,21 @@ pub spec fn was_vouched_for(records: [Record], at: Moment) -> Bool {
   }
 }
 
+// The unwatched path could hold the series, which hadn't yet had an update from a later year.
+pub spec fn hides(records: [Record], span: Unwatched, name: Str, at: Moment) -> Bool {
+  span.from <= at <= span.to
+    and place_of(span.path) is some(place)
+    and place.may_hold(name)
+    and every update in dated_updates(records, name) {
+      not (update.at < at and place.year is some(year) and year < update.year)
+    }
+}
+
 // The series was in an unwatched path, or changed with no event.
 pub spec fn was_hidden(records: [Record], name: Str, at: Moment) -> Bool {
   opaque
-  (any span in unwatched(records) {
-    span.from <= at <= span.to and place_of(span.path)?.may_hold(name) == true
-  }) or any change in misses(records, name) { change.from <= at <= change.to }
+  (any span in unwatched(records) { hides(records, span, name, at) })
+    or any change in misses(records, name) { change.from <= at <= change.to }
 }
 
 // The timeline is blind at just the times that the records and the damaged lines call for.

@@ -59,12 +59,45 @@ fn name_of_part(part: Str) -> Text {
   without_dates(without_dates(part, full_day_layouts), other_layouts)
 }
 
+// The year of the first date in a path, if it has four digits. `name` is the path's `name_of`.
+pub fn year_of(path: Str, name: Str) -> Int? {
+  named_parts = name.split('/').list()
+  for index, part in path.split('/').list() {
+    if part != named_parts[index] { return year_of_part(part) }
+  }
+
+  none
+}
+
+fn year_of_part(part: [u8]) -> Int? {
+  // As in `name_of_part`, another date can only come first if it doesn't overlap a whole day.
+  full_day = first_date(part, full_day_layouts)
+  (at, layout) = try (first_date(part[..full_day?.0 else part.size], other_layouts) else full_day)
+  year_field = try (layout.find('Y') else layout.find('A'))
+  start = at + (try layout_size(layout[..year_field], part[at..]))
+  part[start..start + 4].parse_digits(10)
+}
+
+// Where the first date starts, and its layout.
+fn first_date(name: [u8], layouts: [Str]) -> (Int, Str)? {
+  for at in 0..name.size {
+    if not may_start_date(name, at) { continue }
+    for layout in layouts {
+      if first_fit([layout], name[at..]) is not none { return (at, layout) }
+    }
+  }
+
+  none
+}
+
 // A path as it would begin a series' name. That's slow to work out, and quick to compare. A folder
 // such as 27 or 27/01 is only named for a date along with the rest of its day.
-pub type Place { name: Text, with_days: List<Text> }
+pub type Place { name: Text, with_days: List<Text>, pub readonly year: Int? }
 
 pub fn Place.of(path: Str) -> Place {
-  Place { name: name_of(path), with_days: [name_of("{path}/0101"), name_of("{path}/01")] }
+  name = name_of(path)
+  with_days: List<Text> = [name_of("{path}/0101"), name_of("{path}/01")]
+  Place { name, with_days, year: year_of(path, name) }
 }
 
 // Whether any member of the series could be at this place, or below it.

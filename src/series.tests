@@ -172,3 +172,30 @@ expect not Place.of("reports").may_hold("reports2/a.csv")
 
 expect name_of("2026-27/08.01.27.csv") == `{date}/{date}.csv`
 expect name_of("27/01/08/census.csv") == `{date}/{date}/{date}/census.csv`
+
+fn year(path: Str) -> Int? { year_of(path, name_of(path)) }
+
+test "a date has a year just if that has four digits" (seconds: Seconds) {
+  at = Moment.from_seconds(seconds)
+  for style in day_styles {
+    expect year("in/r_{written(style, "%Y", "-", at)}.csv") == time.date(at).year
+    expect year("in/r_{written(style, "%y", "-", at)}/2027.csv") is none
+  }
+}
+
+test "a path's year is that of its first date" {
+  (path, expected) = each(
+    ("2019/2027-01-08.csv", some(2019)),
+    ("é/Fall2025_2026-01-08", some(2025)),
+    ("Fall_2026-01-08", some(2026)),
+    ("dept_21_01_08_2026", some(2026)),
+    ("aid_2026-27.csv", some(2026)),
+    ("2001/05/06", some(2001)),
+    ("room_101/Jan2027", some(2027)),
+    ("270108_2027-01-09", none),
+    ("27/01/08/2027", none),
+    ("1799373600/2027", none),
+    ("census.pdf", none),
+  )
+  expect year(path) == expected
+}

@@ -151,6 +151,11 @@ pub fn watcher_state(known: Knowledge) -> Text {
   "{lead} {moment(until, known.context)}.\n"
 }
 
+pub fn blinding_paths(known: Knowledge) -> Text {
+  until = known.history.watched_until(known.context.now) else return ""
+  known.history.blinding_paths(until).map(path => "Blind to {name(path)}.\n").join("")
+}
+
 fn counts(of: Counts) -> Text {
   "{of.supporting} supporting, {of.contradicting} contradicting, {of.blind} blind, {of.waiting} waiting"
 }

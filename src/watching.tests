@@ -2,7 +2,9 @@
 import file_details
 import io
 import system
-import server/scenarios { HostProcess, main_host, run_command, start_command, wait, write_file }
+import server/scenarios {
+  HostProcess, main_host, read_file, run_command, start_command, wait, write_file,
+}
 import ./history { Record, Updated, Watched }
 import ./knowledge { Knowledge }
 import ./made_up { day, irregular }
@@ -706,6 +708,29 @@ test "a warning from when the clock was ahead doesn't silence a later one" {
     }
 
     expect watcher.stdout().count("OVERDUE") == 2
+  })
+}
+
+test "the time that a folder was ignored stays blind, whichever line is cut short" {
+  with_office(() => {
+    write_history("out/report")
+    ignoring = start_watcher("--ignore out")
+    for _ in 0..3 {
+      write_file("office/extract", "x")
+      pass(8)
+    }
+
+    _ = restart(ignoring)
+    lines = (read_file(".upnext/journal.jsonl") else panic("it was written")).lines()
+    for index, line in lines {
+      if not line.contains("unwatched") { continue }
+      damaged = lines[..index] + [line[..30]] + lines[index + 1..]
+      write_file(".upnext/journal.jsonl", damaged.join("\n") + "\n")
+      expect run_command("explain extract out/report").stdout.contains("0 contradicting, 3 blind")
+      expect run_command("status").stdout.count("  out\n") == 1
+    }
+
+    expect lines.any(line => line.contains("unwatched"))
   })
 }
 

@@ -123,3 +123,64 @@ test "a change that went unseen is blind whatever its year, and doesn't end an o
   ]))
   expect timelines.map(blind_hours) == [[1, 4]]
 }
+
+type Entry = started | updated | watched(Hour, Hour) | unwatched(Hour, Hour) | missed(Hour, Hour)
+type Entries = List<Entry> where 1 <= it.size <= 6
+type Damage = cut_short | cut_with_its_end | removed | new_digit(Hour)
+
+// The entries are written an hour apart. Watched periods may overlap, as when the clock is set
+// back.
+fn Entry.record(self, at: Moment) -> Record {
+  match self {
+    :started => :started(Started { at, folder: "/office", settle: 30s, survey_every: 1m })
+    :updated => update(at)
+    :watched(from, length) => span(from, from + length)
+    :unwatched(from, length) =>
+      :unwatched(Unwatched { path: "out", from: hour(from), to: hour(from + length) })
+    :missed(from, length) =>
+      :missed(Missed { at, file: "out/a", from: hour(from), to: hour(from + length) })
+  }
+}
+
+// A new digit is in the hour of the first or the last time on the line, which can still be read.
+fn Damage.done_to(self, line: Str, is_last_time: Bool) -> Text {
+  match self {
+    :cut_short => line[..20] + "\n"
+    :cut_with_its_end => line[..20]
+    :removed => ""
+    :new_digit(digit) => {
+      time = (if is_last_time { line.find_last('T') } else { line.find('T') })
+        else panic("it has a time")
+      "{line[..time + 2]}{digit}{line[time + 3..]}\n"
+    }
+  }
+}
+
+fn old_line(record: Record) -> Text { json.encode(record) + "\n" }
+
+test "damage to any one line leaves blind time blind, and costs no more than in an older journal" (
+  entries: Entries,
+  damage: Damage,
+  is_last_time: Bool,
+) {
+  start = old_line(update(hour(-1)))
+  records = List.filled_by(entries.size, n => entries[n].record(hour(n)))
+  intact = blind_hours(timelines_of(start + lines_of(records))[0])
+  expect intact == blind_hours(timelines_of(start + records.map(old_line).join(""))[0])
+
+  for index, record in records {
+    var older = records.map(old_line)
+    older[index] = damage.done_to(json.encode(record), is_last_time)
+    may_be_blind = Set.of(intact + blind_hours(timelines_of(start + older.join(""))[0]))
+
+    lines = lines_of([record]).lines()
+    for hit, line in lines {
+      var written = lines.map(each => each + "\n")
+      written[hit] = damage.done_to(line, is_last_time)
+      journal =
+        start + lines_of(records[..index]) + written.join("") + lines_of(records[index + 1..])
+      blind = Set.of(blind_hours(timelines_of(journal)[0]))
+      expect blind.has_all(Set.of(intact)) and may_be_blind.has_all(blind)
+    }
+  }
+}

@@ -21,9 +21,6 @@
   makes it blind, unless there's a date in the link's path. A link that's the report itself updates
   only when it's replaced. In those two cases, a write through the link is missed, and the report can
   be called overdue. Blinding them would silence a `latest` link, and every year after an archived one.
-- **How far should damage to the journal reach?** A damaged line blinds only the time between its
-  neighbors. If it recorded a long blind period, that time counts as watched, which is an exception to
-  rule 2, and can bring a false warning. The alternative is to discard the whole of that run.
 - **Should the rule for overlaps give way when it splits a script's files?** It's followed as written,
   so these aren't one series on every day:
   - A time from 20:00 to 20:59, as four digits after a separated date with a two-digit year, reads as
@@ -40,8 +37,8 @@
 
 ## What must always hold
 1. Every connection shows exactly how many cases support it and how many contradict it.
-2. Time when the watcher was blind never counts for a connection or against it. The open questions on
-   links and damage have the exceptions.
+2. Time when the watcher was blind never counts for a connection or against it. That holds even with one
+   damaged line, outside older journals. The open questions on links and years have the exceptions.
 3. A connection that we've rejected never comes back, on the map or in a warning, even if its series
    has a new name.
 4. Nobody is warned before the learned delay has passed, or about a report that has been refreshed.
@@ -103,8 +100,8 @@
 - An academic year such as `2026-27` is compared by its first year. Seconds since 1970 have no year.
 - `Blind to PATH.` is about the moment that `check` gives as the last one watched. It covers each series
   that `status` lists.
-- A damaged line in the journal makes the time around it blind. If rejected.json is damaged, nothing
-  is shown or warned of until it's mended, though the watcher goes on recording.
+- If rejected.json is damaged, nothing is shown or warned of until it's mended, though the watcher goes
+  on recording.
 - If the journal is removed while the watcher runs, the commands fail until the watcher is restarted.
 - The watcher exits with 2 if its folder is gone, or it can't save or print.
 - Schedules are judged, and times are shown, in the machine's time zone.

@@ -24,7 +24,12 @@ pub data Started { at: Moment, folder: Text, settle: time.Seconds, survey_every:
   where settle > 0s, survey_every > 0s
 
 pub data Updated { at: Moment, file: Text }
-pub data Watched { from: Moment, to: Moment } where from <= to
+
+// `micros` is its length, which older journals don't have.
+pub data Watched { from: Moment, to: Moment, micros: Int? = none } where from <= to
+
+// A wrong digit can leave a line readable, and it would then vouch for the wrong time.
+pub fn Watched.is_intact(self) -> Bool { @micros is none or @micros == (@to - @from).micros() }
 
 // A part of the tree that was ignored or unreadable.
 pub data Unwatched { path: Text, from: Moment, to: Moment } where from <= to
@@ -86,9 +91,21 @@ pub fn History.new() -> History {
   History {}
 }
 
+// The time around a damaged line is blind, which makes up for a lost update, but not for a lost
+// period. So other records are written three times, as a line that loses its end spoils the next
+// too.
 pub fn lines_of(records: [Record]) -> Text {
-  records.map(record => json.encode(record) + "\n").join("")
+  lines = records.map(record => match record {
+    :updated(_) => line_of(record)
+    :watched(span) =>
+      line_of(:watched(Watched { ..span, micros: (span.to - span.from).micros() })).repeat(3)
+    :started(_) | :unwatched(_) | :missed(_) => line_of(record).repeat(3)
+  })
+
+  lines.join("")
 }
+
+fn line_of(record: Record) -> Text { json.encode(record) + "\n" }
 
 pub fn record_of(line: [u8]) -> Record? { json.try_decode<Record>(try line.utf8()) }
 
@@ -126,7 +143,9 @@ fn History.add(edit self, record: Record) {
         seen.dated.push(Dated { at: update.at, year })
       }
     }
-    :watched(span) => @watched[span.from] = max(span.to, @watched.get(span.from) else span.to)
+    :watched(span) => if span.is_intact() {
+      @watched[span.from] = max(span.to, @watched.get(span.from) else span.to)
+    }
     :unwatched(span) => {
       @places.push(place_of(span.path) else panic("every path has a place"))
       @unwatched.push(span)

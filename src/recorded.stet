@@ -42,7 +42,11 @@ pub spec fn unwatched(records: [Record]) -> [Unwatched] {
 }
 
 spec fn watched_spans(records: [Record]) -> [Watched] {
-  records.filter_map(record => if record is :watched(span) { span } else { none })
+  records.filter_map(record => if record is :watched(span) and span.is_intact() {
+    span
+  } else {
+    none
+  })
 }
 
 pub spec fn has_watched_periods(watched: Map<Moment, Moment>, records: [Record]) -> Bool {

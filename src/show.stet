@@ -126,8 +126,10 @@ fn blind_table(known: Knowledge) -> Text {
 
   if blind.is_empty() { return "" }
 
+  blind.sort_by(each => each.0.from)
+  blind.dedup()  // The journal has spare copies.
   var rows: List<List<Text>> = [["BLIND FROM", "UNTIL", "TO"]]
-  for (period, what) in blind.sorted_by(each => each.0.from) {
+  for (period, what) in blind {
     until = if period.to > known.context.now { "now" } else { moment(period.to, known.context) }
     rows.push([moment(period.from, known.context), until, what])
   }

@@ -19,16 +19,23 @@ fn State.rejected(self) -> Path { "{@folder}/rejected.json" }
 pub fn State.load_history(self) -> History {
   // This is read first, so that the journal has every update in the time that it vouches for.
   current = read_if_present(@current()) else []
-  var loaded = History.new()
+  var loaded = History.new(), previous: List<u8>? = none
   if io.exists(@journal()) {
-    io.reader(@journal()).each_line(line => loaded.add_line(line))
+    io.reader(@journal()).each_line(line => add_unless_copy(edit loaded, line, edit previous))
   }
 
   for line in current.split('\n') {
-    if not line.is_empty() { loaded.add_line(line) }
+    if not line.is_empty() { add_unless_copy(edit loaded, line, edit previous) }
   }
 
   loaded
+}
+
+// A record's spare copies would change nothing, but would take time and memory.
+fn add_unless_copy(edit loaded: History, line: [u8], edit previous: List<u8>?) {
+  if previous is some(last) and last == line { return }
+  loaded.add_line(line)
+  previous = copy line
 }
 
 pub fn State.make_folder(self) { io.make_folders(@folder) }

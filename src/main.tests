@@ -470,3 +470,14 @@ test "check ends with each path that still blinded a series when last watched" w
     },
   )
 }
+
+test "a source that's saved twice for each report is a flow" with scenarios {
+  first_saves = List.filled_by(6, n => update(arrival(n) - 4m, "enroll.csv"))
+  with_spring(first_saves + spring_days("++++++"), "", () => {
+    expect output("map --all") == """
+      Likely flows:
+      SOURCE      TARGET      USUALLY  LATE AFTER  FOR  AGAINST  BLIND  WAITING
+      enroll.csv  census.pdf      10m         15m   11        0      0        0
+      """
+  })
+}

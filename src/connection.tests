@@ -144,3 +144,28 @@ test "the reruns in one outage are one miss at an unusual time, even across a bl
   split = assessed(extracts, later(mended + [day(22, 2h)], 10m), gaps)
   expect (split is some((:likely, _))) == (reruns.size < 2)
 }
+
+// Seconds before the last save. With the usual ten minutes, the report is still on time. Saves
+// within the leeway of a minute can pass for a fixed time of day, which NOTES.md asks about.
+type Lead = Int where 61 <= it <= 300
+type Leads = List<Lead> where it.size <= 6
+type Drafts = List<Leads> where it.size == 8
+
+test "a source's earlier saves count for its flow, and don't change how it moved" (
+  drafts: Drafts,
+  seed: u8,
+) {
+  last_saves = if each(true, false) { irregular(9, seed) } else { daily(9, 2h) }
+  var saves = copy last_saves
+  for index, leads in drafts {
+    for lead in Set.of(leads) { saves.push(last_saves[index + 1] - 1s * lead) }
+  }
+
+  target = watched("report", later(last_saves, 10m))
+  once = watched("extract", last_saves)
+  often = watched("extract", saves)
+  plain = assess(Pair { source: once, target }, as_of(day(99))) else panic("the target follows")
+  found = assess(Pair { source: often, target }, as_of(day(99))) else panic("the target follows")
+  expect found.counts == Counts { supporting: saves.size }
+  expect found.verdict == plain.verdict
+}

@@ -11,9 +11,10 @@
   `2027/census.pdf` has updated, a refresh of an ignored, unreadable or open `2026/census.pdf` goes
   unseen and can count as a miss, which is an exception to rules 2 and 4. One stray file for a future
   year does the same to this year's folder.
-- **May a source be saved twice for each follow-up?** If it always is, minutes apart, the first save
-  counts as a time when the target didn't keep its delay. So the pair is discounted, however irregular
-  its times. The alternative is to judge only the last save before each follow-up.
+- **Should a source's earlier saves be passed over in the other tests too?** They aren't. One that's
+  more than the learned delay before the follow-up is still a miss, so a source that's always saved 6
+  minutes early, with a report 10 minutes after its last save, has no flow. And a source that's always
+  saved four times within the leeway for a time of day seems to keep to one, so it's discounted.
 - **Is a calendar with different times on different days a schedule?** Not unless it repeats each week
   or month. So two jobs that both run at 08:00 every 30 days, and at 14:00 three days later, are called
   a flow, which is an exception to rule 5. The alternative is to ask for three different unusual times.

@@ -48,7 +48,9 @@ command exits with 2 for an error. If a path still blinded a recorded series whe
   again, or plus `--settle` if that's more.
 - **A likely flow** has five supporting cases, holds four times in five, and isn't explained by a
   schedule: on three days, the source came at an unusual time and the target moved with it. Pairs
-  that only ever run like clockwork are discounted. So are shortcuts past a step in a chain.
+  that only ever run like clockwork are discounted. So are shortcuts past a step in a chain. Where
+  several supporting cases share one follow-up, all count under FOR, but only the last is judged for
+  whether the target moved.
 - **An outage** is all of a pair's misses with no update of the target between them. It weighs as one
   miss in every test if the pair was holding when it began, with five supporting cases so far and four
   for each earlier miss, weighed in the same way. Any other outage counts in full. AGAINST and

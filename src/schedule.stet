@@ -25,16 +25,26 @@ spec fn kept_delay(pair: Pair, at: Moment, delay: Delay) -> Bool {
   pair.target.first_after(at) is some(next) and (next - (at + delay.usual)).abs() <= delay.spread()
 }
 
+// No later update of the source shares its follow-up.
+spec fn is_last_save(pair: Pair, at: Moment) -> Bool {
+  opaque
+  pair.target.first_after(at) is some(next)
+    and every later in pair.source.updates { not (at < later < next) }
+}
+
 pub spec fn has_moved(pair: Pair, at: Moment, delay: Delay, local: Zone) -> Bool {
   opaque
-  kept_delay(pair, at, delay)
+  is_last_save(pair, at)
+    and kept_delay(pair, at, delay)
     and pair.target.first_after(at) is some(next)
     and is_odd(pair, at, next, delay, local)
 }
 
 spec fn has_strayed(pair: Pair, at: Moment, delay: Delay, local: Zone) -> Bool {
   opaque
-  not kept_delay(pair, at, delay) and is_odd(pair, at, at + delay.usual, delay, local)
+  is_last_save(pair, at)
+    and not kept_delay(pair, at, delay)
+    and is_odd(pair, at, at + delay.usual, delay, local)
 }
 
 // At an odd time, the target followed after an unusual delay, or missed.
@@ -57,8 +67,12 @@ pub fn odd_cases(pair: Pair, judged: Judged, delay: Delay, local: Zone) -> OddCa
     invariant strayed
       == judged.supporting[..index].count(each => has_strayed(pair, each, delay, local))
 
+    // A follow-up keeps its delay from the source's last save before it.
+    next = pair.target.first_after(at) else panic("a supporting case has a follow-up")
+    if pair.source.first_after(at) is some(later) and later < next { continue }
+
     expected = at + delay.usual
-    if pair.target.first_after(at) is some(next) and (next - expected).abs() <= delay.spread() {
+    if (next - expected).abs() <= delay.spread() {
       if is_odd(pair, at, next, delay, local) { moved.push(at) }
     } else if is_odd(pair, at, expected, delay, local) {
       strayed += 1

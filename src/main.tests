@@ -481,3 +481,18 @@ test "a source that's saved twice for each report is a flow" with scenarios {
       """
   })
 }
+
+test "jobs that run at two times on a fortnightly calendar aren't a flow" with scenarios {
+  mondays = List.filled_by(6, n => day(14 * n - 308))
+  runs = mondays.flat_map(monday => [monday + 8h, monday + 24h * 3 + 14h][..])
+  records = runs.flat_map(at => [update(at, "enroll.csv"), update(at + 10m, "census.pdf")][..])
+  with_spring(records, "", () => {
+    expect output("map --all") == """
+      No likely flows yet.
+
+      Discounted (may only share a schedule):
+      SOURCE      TARGET      USUALLY  LATE AFTER  FOR  AGAINST  BLIND  WAITING
+      enroll.csv  census.pdf      10m         15m   12        0      0        0
+      """
+  })
+}

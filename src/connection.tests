@@ -169,3 +169,30 @@ test "a source's earlier saves count for its flow, and don't change how it moved
   expect found.counts == Counts { supporting: saves.size }
   expect found.verdict == plain.verdict
 }
+
+// A run at one of the calendar's two times, which may start up to a minute late.
+type Lag = Int where 0 <= it <= 60
+data Run { gap: Gap, is_first_time: Bool, lag: Lag }
+type Runs = List<Run> where it.size <= 30
+
+test "jobs that only ever run at two times of day aren't a flow, whatever their days" (
+  calendar: Runs,
+  first: QuarterHour,
+  second: QuarterHour,
+) {
+  var runs = List<Moment>(), today = 0
+  for run in calendar {
+    today += run.gap
+    time = 15m * if run.is_first_time { first } else { second }
+    runs.push(day(today, time - 30s + 1s * run.lag))  // So a run at midnight can be on either side.
+  }
+
+  expect not is_likely(runs, later(runs, 10m))
+}
+
+test "a third time of day makes a flow, if it's more than the leeway from the others" {
+  shift = each(-61s, -60s, 0s, 60s, 61s, 3h)
+  var runs = List.filled_by(12, n => day(n * 7 + n % 2 * 3, if n % 2 == 0 { 0h } else { 14h }))
+  runs[6] += shift
+  expect is_likely(runs, later(runs, 10m)) == (shift.abs() > 1m)
+}

@@ -15,9 +15,6 @@
   more than the learned delay before the follow-up is still a miss, so a source that's always saved 6
   minutes early, with a report 10 minutes after its last save, has no flow. And a source that's always
   saved four times within the leeway for a time of day seems to keep to one, so it's discounted.
-- **Is a calendar with different times on different days a schedule?** Not unless it repeats each week
-  or month. So two jobs that both run at 08:00 every 30 days, and at 14:00 three days later, are called
-  a flow, which is an exception to rule 5. The alternative is to ask for three different unusual times.
 - **What should a link mean?** Nothing behind one is watched. A link in place of a known series' folder
   makes it blind, unless there's a date in the link's path. A link that's the report itself updates
   only when it's replaced. In those two cases, a write through the link is missed, and the report can
@@ -43,8 +40,8 @@
 3. A connection that we've rejected never comes back, on the map or in a warning, even if its series
    has a new name.
 4. Nobody is warned before the learned delay has passed, or about a report that has been refreshed.
-5. Two jobs aren't called a flow just because they run on the same schedule. The open question on
-   calendars has the exception.
+5. Two jobs aren't called a flow just because they run on the same schedule. README.md has the limit, for
+   a calendar with three or more times of day.
 6. A file that's still being written isn't an update, and one save is never several. The first open
    question has the exceptions.
 7. The watcher never changes the files that it watches.

@@ -47,10 +47,12 @@ command exits with 2 for an error. If a path still blinded a recorded series whe
 - **The learned delay** (LATE AFTER) is the 90th percentile of the delays seen, plus half as much
   again, or plus `--settle` if that's more.
 - **A likely flow** has five supporting cases, holds four times in five, and isn't explained by a
-  schedule: on three days, the source came at an unusual time and the target moved with it. Pairs
-  that only ever run like clockwork are discounted. So are shortcuts past a step in a chain. Where
-  several supporting cases share one follow-up, all count under FOR, but only the last is judged for
-  whether the target moved.
+  schedule: on three days, at three different times of day, the source came at an unusual time and the
+  target moved with it. Where several supporting cases share one follow-up, all count under FOR, but
+  only the last is judged for that. Pairs that only ever run like clockwork are discounted, and so are
+  shortcuts past a step in a chain. A calendar with three or more times can still look like a flow.
+- **Times of day count as the same** within a leeway of twice the delay's spread, up to 30 minutes. The
+  spread is from its 10th percentile to its 90th, plus `--settle`.
 - **An outage** is all of a pair's misses with no update of the target between them. It weighs as one
   miss in every test if the pair was holding when it began, with five supporting cases so far and four
   for each earlier miss, weighed in the same way. Any other outage counts in full. AGAINST and

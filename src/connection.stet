@@ -1,12 +1,9 @@
 // Weighs the evidence that one series feeds another.
-import time
 import zone { Zone }
 import ./cases { Counts, Pair }
 import ./delay { Delay }
 import ./outage { min_supporting }
 import ./schedule
-
-const min_off_schedule_days = 3
 
 pub table Verdict | meaning: Str {
   likely          | "a likely flow"
@@ -49,22 +46,16 @@ pub spec fn follows_reliably(pair: Pair, delay: Delay, now: Moment) -> Bool {
   supporting >= 5 and supporting >= 4 * weighed_misses(pair, delay, now)
 }
 
-// Off any schedule, the target moved with its source on three days, and more than twice as often as
-// it didn't.
+// Off any schedule, the target moved with its source on three days at three times of day, and more
+// than twice as often as it didn't.
 pub spec fn moves_with_source(pair: Pair, delay: Delay, context: Context) -> Bool {
   opaque
   judged = pair.judge_all(pair.cases(), delay.allowed(), context.now)
   moved = judged.supporting.filter(at => schedule.has_moved(pair, at, delay, context.local))
-  has_three(moved.map(at => context.local.to_local(at).date))
-    and moved.size > 2 * schedule.times_stayed(pair, judged, delay, context.local)
-}
-
-spec fn has_three(days: [time.Date]) -> Bool {
-  any a in days {
-    any b in days {
-      any c in days { a != b and a != c and b != c }
-    }
-  }
+  schedule.has_three_apart(
+    moved.map(at => context.local.to_local(at)),
+    min(delay.spread() * 2, 30m),
+  ) and moved.size > 2 * schedule.times_stayed(pair, judged, delay, context.local)
 }
 
 // The verdict is the one that the evidence calls for. Whether a flow is indirect is left to the
@@ -104,10 +95,10 @@ pub fn assess(pair: Pair, context: Context) -> Connection? {
     found.is_justified(context) and found.verdict is not :indirect
   }
 
-  // A job that always runs at one time of day is never said to feed another, whichever its days
-  // are.
+  // A job that only runs at one or two times of day is never said to feed another, whichever its
+  // days are.
   claim if result?.verdict == :likely and context.margin >= 0s {
-    not schedule.is_on_the_clock(pair.source, min(context.margin * 2, 30m), context.local)
+    not schedule.keeps_to_two_times(pair.source, min(context.margin * 2, 30m), context.local)
   }
 
   delay = try Delay.learn(pair, context.margin)
@@ -131,37 +122,17 @@ pub fn assess(pair: Pair, context: Context) -> Connection? {
   }
 
   odd = schedule.odd_cases(pair, judged, delay, context.local)
-  found.off_schedule_days = count_different(odd.moved.map(at => context.local.to_local(at).date))
+  moved = odd.moved.map(at => context.local.to_local(at))
+  found.off_schedule_days = Set.of(moved.map(each => each.date)).size
 
   // Given long enough, unrelated jobs are late together a few times, but far more often apart.
   moves_together =
-    found.off_schedule_days >= min_off_schedule_days and odd.moved.size > odd.stayed * 2
+    moved.size > odd.stayed * 2 and schedule.has_three_times(moved, schedule.leeway(delay))
   prove moves_together == moves_with_source(pair, delay, context) by {
     unfold moves_with_source(pair, delay, context)
   }
 
-  prove if context.margin >= 0s
-      and schedule.is_on_the_clock(pair.source, min(context.margin * 2, 30m), context.local) {
-    every at in odd.moved { at == odd.moved[0] }
-  } by {
-    if odd.moved.size > 0 {
-      schedule.the_clock_never_moves(pair, odd.moved[0], delay, context.local)
-    }
-  }
-
   Connection { ..found, verdict: if moves_together { :likely } else { :scheduled } }
-}
-
-fn count_different(days: [time.Date]) -> Int {
-  claim (result >= 3) == has_three(days)
-
-  different = Set.of(days)
-  spec items = different.keys()
-  prove if items.size >= 3 {
-    days.has(items[0]) and days.has(items[1]) and days.has(items[2])
-  }
-
-  different.size
 }
 
 pub fn Connection.follows_at_least(self, percent: Int) -> Bool {

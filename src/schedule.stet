@@ -86,20 +86,49 @@ pub fn odd_cases(pair: Pair, judged: Judged, delay: Delay, local: Zone) -> OddCa
   OddCases { moved, stayed: strayed + missed }
 }
 
-// Every update is within `slack` of the same time of day as every other.
-pub spec fn is_on_the_clock(series: Timeline, slack: Duration, local: Zone) -> Bool {
-  every one in series.updates {
-    every other in series.updates { apart_on_clock(one, other, local) <= slack }
+// Three of these are on different days, and at different times of day.
+pub spec fn has_three_apart(updates: [LocalTime], slack: Duration) -> Bool {
+  any a in updates {
+    any b in updates {
+      any c in updates {
+        differ(a, b, slack) and differ(a, c, slack) and differ(b, c, slack)
+      }
+    }
   }
 }
 
-// A source that's on the clock has no odd cases, unless there's nothing to compare them with.
-pub proof fn the_clock_never_moves(pair: Pair, at: Moment, delay: Delay, local: Zone) {
-  require is_on_the_clock(pair.source, min(delay.margin * 2, 30m), local)
-  require delay.quick <= delay.slow, delay.margin >= 0s, pair.source.updates.has(at)
+// Trying every three would take too long on years of a calendar that has two times.
+pub fn has_three_times(updates: [LocalTime], slack: Duration) -> Bool {
+  claim result == has_three_apart(updates, slack)
 
-  claim if has_moved(pair, at, delay, local) {
-    every other in pair.source.updates { other == at }
+  for first in updates {
+    // If any two of the others differ, then so do two that include the first or the last of them
+    // round the clock.
+    others = updates.filter(each => differ(first, each, slack))
+    soonest = others.min_by(each => wait_on_clock(first, each)) else continue
+    latest = others.max_by(each => wait_on_clock(first, each)) else continue
+    if others.any(each => differ(each, soonest, slack) or differ(each, latest, slack)) {
+      return true
+    }
+  }
+
+  false
+}
+
+fn differ(one: LocalTime, other: LocalTime, slack: Duration) -> Bool {
+  one.date != other.date and apart_on_clock(one, other) > slack
+}
+
+// Of any three updates, two are within `slack` of the same time of day.
+pub spec fn keeps_to_two_times(series: Timeline, slack: Duration, local: Zone) -> Bool {
+  every a in series.updates {
+    every b in series.updates {
+      every c in series.updates {
+        is_same_time(a, b, slack, local)
+          or is_same_time(a, c, slack, local)
+          or is_same_time(b, c, slack, local)
+      }
+    }
   }
 }
 
@@ -113,13 +142,16 @@ fn is_odd(pair: Pair, at: Moment, next: Moment, delay: Delay, local: Zone) -> Bo
 pub fn is_routine(pair: Pair, at: Moment, next: Moment, delay: Delay, local: Zone) -> Bool {
   slack = tolerance(delay)
   is_evenly_spaced(pair.target, next, slack)
-    or keeps_time_of_day(pair.source, at, min(slack, widest_slot), local)
+    or keeps_time_of_day(pair.source, at, leeway(delay), local)
     or Rhythm.all.any(rhythm => compare(pair.target, next, rhythm, slack, local).is_usual())
-    or keeps_timetable(pair.source, at, min(slack, widest_slot), local)
+    or keeps_timetable(pair.source, at, leeway(delay), local)
 }
 
 // The clock gets twice the source's leeway, so a source has to be clearly the better guide.
 fn tolerance(delay: Delay) -> Duration { delay.spread() * 2 }
+
+// How far apart a source's times of day may be, and still count as the same.
+pub fn leeway(delay: Delay) -> Duration { min(tolerance(delay), widest_slot) }
 
 type Matches { matched: Int = 0, tried: Int = 0 }
 
@@ -143,13 +175,13 @@ fn is_evenly_spaced(series: Timeline, at: Moment, slack: Duration) -> Bool {
 // Finds a fixed time on any calendar, such as 02:00 on the first working day of each quarter.
 fn keeps_time_of_day(series: Timeline, at: Moment, slack: Duration, local: Zone) -> Bool {
   claim if any other in series.updates { other != at } {
-    result or any other in series.updates { apart_on_clock(other, at, local) > slack }
+    result or any other in series.updates { not is_same_time(other, at, slack, local) }
   }
 
   var matches = Matches {}
   for step in nearby {
     other = neighbor(series, at, step) else continue
-    matches.add(apart_on_clock(other, at, local) <= slack)
+    matches.add(is_same_time(other, at, slack, local))
   }
 
   matches.is_usual()
@@ -167,7 +199,7 @@ fn keeps_timetable(series: Timeline, at: Moment, slack: Duration, local: Zone) -
       edge = (if step < 0 { day.first() } else { day.last() }) else break
       day = updates_on_day_of(series, neighbor(series, edge, step) else break, local)
       if day.size < today.size { continue }
-      matches.add(day.any(other => apart_on_clock(other, at, local) <= slack))
+      matches.add(day.any(other => is_same_time(other, at, slack, local)))
       if matches.tried == enough { break }
     }
   }
@@ -231,11 +263,17 @@ fn Rhythm.shift(self, at: Moment, steps: Int, local: Zone) -> Moment? {
   }
 }
 
-fn apart_on_clock(one: Moment, other: Moment, local: Zone) -> Duration {
-  apart = (time_of_day(one, local) - time_of_day(other, local)).abs()
-  min(apart, 24h - apart)
+fn is_same_time(one: Moment, other: Moment, slack: Duration, local: Zone) -> Bool {
+  apart_on_clock(local.to_local(one), local.to_local(other)) <= slack
 }
 
-fn time_of_day(at: Moment, local: Zone) -> Duration {
-  Duration.from_ms(local.to_local(at).time.ms_since_midnight())
+fn apart_on_clock(one: LocalTime, other: LocalTime) -> Duration {
+  wait = wait_on_clock(one, other)
+  min(wait, 24h - wait)
+}
+
+// How long the clock takes to get from one time of day to another.
+fn wait_on_clock(from: LocalTime, to: LocalTime) -> Duration {
+  wait = Duration.from_ms(to.time.ms_since_midnight() - from.time.ms_since_midnight())
+  if wait < 0s { wait + 24h } else { wait }
 }

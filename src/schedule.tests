@@ -48,3 +48,25 @@ test "a target that tracks its source's varying finish is mostly off schedule" {
   runs = later(daily(20, 2h), 0s, 40m)
   expect moved(runs, later(runs, 10m, 20s, 2)).size > 10
 }
+
+// With so few days and times, which lie on both sides of midnight, near misses are common.
+type Day = Int where 0 <= it <= 3
+type Minute = Int where -4 <= it <= 4
+type Updates = List<(Day, Minute)> where it.size <= 8
+
+test "three times on three days are found just if trying every three finds them" (
+  updates: Updates,
+) {
+  (step, steps_of_slack) = (each(1m, 160m), each(0..=2))
+  times = updates.map(
+    ((n, minute)) => Zone.new_utc().to_local(day(n, step * minute.floor_mod(24h / step)))
+  )
+  expected = updates.any(a => updates.any(b => updates.any(c => {
+    [(a, b), (a, c), (b, c)].all(((one, other)) => {
+      apart = (one.1 - other.1).abs()
+      one.0 != other.0 and min(apart, 24h / step - apart) > steps_of_slack
+    })
+  })))
+
+  expect has_three_times(times, step * steps_of_slack) == expected
+}

@@ -109,9 +109,12 @@ These are proved for any journal. The numbers are those of the rules in NOTES.md
   batch and none from the future. Each source update is a case, from the last one before the target's
   first. Every connection has the exact numbers of its supporting and contradicting cases.
 - **Blind time (2).** A series is blind just when the records don't vouch for the time exactly once,
-  or say that it was unwatched or changed unseen, or around a damaged line. A case is neither for nor
-  against if either series was blind between the source's update and the follow-up, or the deadline
-  if none came in time. How far the blindness around a damaged line reaches is only tested.
+  or say that it was unwatched or changed unseen, or around a damaged line. An unwatched path counts
+  just up to the series' first update from a later year, and the paths that blind some series at a given
+  moment are found exactly. A case is neither for nor against if either series was blind between the
+  source's update and the follow-up, or the deadline if none came in time. Reading a path's year, how
+  far the blindness around a damaged line reaches, and that the copies keep blind time blind, are only
+  tested.
 - **Rejections (3).** No pair in rejected.json is on the map or behind a warning, and nor are today's
   series of recorded files whose older names are there. Rejecting a pair adds it, and drops no other.
   Guessing a new name when the journal has lost the files is only tested.
@@ -119,10 +122,14 @@ These are proved for any journal. The numbers are those of the rules in NOTES.md
   falls between two, plus half as much again, or plus `--settle` if that's more.
 - **No unfair warning (4).** A warning is given only if the records show that the source updated, that
   this delay then went by in full view, and no change to the target since.
+- **Outages (9).** The misses from before the target last changed are weighed just as above. An outage
+  that began while the pair was holding is one miss, and at most one at unusual times. Any other counts
+  in full. "Misses" in the next rule are weighed that way.
 - **Likely flows (5)** have five supporting cases, and four for each miss from before the target last
-  changed. At unusual times, their target moved with the source on three days, and more than twice as
-  often as it didn't. A source whose updates all fall within a minute of each other on the clock (twice
-  `--settle`, up to 30 minutes) starts no likely flow. Which other times are unusual is only tested.
+  changed. At unusual times, their target moved with the source on three days at three different times
+  of day, and more than twice as often as it didn't, going by the last save before each follow-up. A
+  source that keeps to one or two times of day, each within a minute (twice `--settle`, up to 30
+  minutes), starts no likely flow. Which other times are unusual is only tested.
 - **No flow is left out.** Each pair that meets those tests and isn't rejected is on the map, and so,
   as discounted, is each that fails only the one on unusual times. A flow is called a shortcut only if
   its source has a flow to or from another of its target's sources, and the target always keeps a
@@ -143,5 +150,5 @@ These are proved of the watcher.
 The rest is only tested: recognizing dates (8), and so which series a file is in and which folders may
 hold it; noticing blindness; reading the journal's files into lines; saving, through kills, power cuts
 and failing disks; the time and order of each update; finding the series that you name; printing the
-map; and printing each warning once. test/run.sh, test/saves.py and test/cluttered.py run the program
+map and the blind paths; and printing each warning once. test/run.sh, test/saves.py and test/cluttered.py run the program
 against the real kernel, and test/large.py on a made-up year whose flows are known.

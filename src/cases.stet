@@ -8,12 +8,13 @@ pub type Outcome = supporting | contradicting | blind | waiting
 pub data Counts { supporting: Int = 0, contradicting: Int = 0, blind: Int = 0, waiting: Int = 0 }
 
 // The cases that are for or against, by their times, and the numbers of the others.
-pub data Judged {
-  supporting: List<Moment> = [],
-  contradicting: List<Moment> = [],
-  blind: Int = 0,
-  waiting: Int = 0,
+pub type Judged {
+  pub readonly supporting: List<Moment> = [],
+  pub readonly contradicting: List<Moment> = [],
+  pub readonly blind: Int = 0,
+  pub readonly waiting: Int = 0,
 }
+  claim @supporting.is_sorted()
 
 pub fn Judged.counts(self) -> Counts {
   Counts {
@@ -105,6 +106,7 @@ pub spec fn Pair.has_counts(
 }
 
 pub fn Pair.judge_all(self, cases: [Moment], allowed: Duration, now: Moment) -> Judged {
+  proved require cases.is_sorted()
   claim result.supporting == cases.filter(at => @judge(at, allowed, now) == :supporting)
   claim result.contradicting == cases.filter(at => @judge(at, allowed, now) == :contradicting)
   claim @has_counts(cases, allowed, now, result.counts())

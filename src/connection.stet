@@ -36,7 +36,8 @@ pub spec fn Connection.is_exact(self, context: Context) -> Bool {
 // The specs' numbers are the ones in README.md, and not the constants that the code uses.
 
 spec fn weighed_misses(pair: Pair, delay: Delay, now: Moment) -> Int {
-  outage.weight(outage.find(pair, pair.judge_all(pair.cases(), delay.allowed(), now)))
+  judged = pair.judge_all(pair.cases(), delay.allowed(), now)
+  outage.weight_of(outage.misses_by_outage(pair, judged), judged.supporting)
 }
 
 // Five supporting cases, and four for each past miss.
@@ -130,6 +131,19 @@ pub fn assess(pair: Pair, context: Context) -> Connection? {
     moved.size > odd.stayed * 2 and schedule.has_three_times(moved, schedule.leeway(delay))
   prove moves_together == moves_with_source(pair, delay, context) by {
     unfold moves_with_source(pair, delay, context)
+  }
+
+  spec narrowest = min(context.margin * 2, 30m)
+  prove if schedule.keeps_to_two_times(pair.source, narrowest, context.local) {
+    not moves_together
+  } by {
+    schedule.two_times_are_not_three(
+      pair.source,
+      odd.moved,
+      narrowest,
+      schedule.leeway(delay),
+      context.local,
+    )
   }
 
   Connection { ..found, verdict: if moves_together { :likely } else { :scheduled } }

@@ -71,12 +71,16 @@ pub type History {
   claim every name: Text {
     if @by_series.get(name) is some(seen) {
       seen.updates == recorded.update_times(@records, name)
-        and seen.dated == recorded.dated_updates(@records, name)
         and seen.missed == recorded.misses(@records, name)
     } else {
-      recorded.update_times(@records, name) == []
-        and recorded.dated_updates(@records, name) == []
-        and recorded.misses(@records, name) == []
+      recorded.update_times(@records, name) == [] and recorded.misses(@records, name) == []
+    }
+  }
+  claim every name: Text {
+    if @by_series.get(name) is some(seen) {
+      seen.dated == recorded.dated_updates(@records, name)
+    } else {
+      recorded.dated_updates(@records, name) == []
     }
   }
 
@@ -244,7 +248,13 @@ fn History.blinded_by(self, index: Int, name: Str) -> Period? {
 
   var to = span.to
   if place.year is some(year) {
-    for update in @by_series[name].dated {
+    dated = @by_series[name].dated
+    for done, update in dated {
+      invariant every at: Moment {
+        (at <= to)
+          == (at <= span.to and every each in dated[..done] { each.year <= year or at <= each.at })
+      }
+
       if update.year > year { to = min(to, update.at) }
     }
   }
@@ -252,17 +262,50 @@ fn History.blinded_by(self, index: Int, name: Str) -> Period? {
   if span.from <= to { Period { from: span.from, to } } else { none }
 }
 
+spec fn History.is_blinding(self, span: Unwatched, at: Moment) -> Bool {
+  any name, _ in @by_series { recorded.hides(@records, span, name, at) }
+}
+
 // The paths that blinded a recorded series at this moment, in order of name.
 pub fn History.blinding_paths(self, at: Moment) -> List<Text> {
+  claim result.is_sorted() and result.all_distinct(path => path)
+  claim every path in result {
+    any span in @unwatched { span.path == path and @is_blinding(span, at) }
+  }
+
+  claim every span in @unwatched {
+    if @is_blinding(span, at) { result.has(span.path) }
+  }
+
   var paths = Set<Text>()
   for index, span in @unwatched {
-    if not (span.from <= at <= span.to) { continue }
-    if @by_series.any((name, _) => @blinded_by(index, name) is some(period) and at <= period.to) {
-      paths.add(span.path)
+    invariant every path in paths {
+      any done in @unwatched { done.path == path and @is_blinding(done, at) }
     }
+
+    invariant every done in @unwatched[..index] {
+      if @is_blinding(done, at) { paths.has(done.path) }
+    }
+
+    if @blinds_any(index, at) { paths.add(span.path) }
   }
 
   paths.keys().sorted()
+}
+
+fn History.blinds_any(self, index: Int, at: Moment) -> Bool {
+  claim result == @is_blinding(@unwatched[index], at)
+
+  span = @unwatched[index]
+  if not (span.from <= at <= span.to) { return false }  // This only saves time.
+  for name, _ in @by_series {
+    if @blinded_by(index, name) is some(period) and period.from <= at <= period.to {
+      prove recorded.hides(@records, span, name, at)
+      return true
+    }
+  }
+
+  false
 }
 
 fn History.timeline(

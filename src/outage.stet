@@ -23,28 +23,80 @@ pub fn Outage.weigh(self, misses: Int) -> Int {
 
 pub fn weight(outages: [Outage]) -> Int { outages.sum(each => each.weigh(each.misses.size)) }
 
+// The misses from before the target last changed. They're in one outage just if the target's next
+// update after them is the same.
+pub spec fn misses_by_outage(pair: Pair, judged: Judged) -> [[Moment]] {
+  judged.contradicting
+    .filter(at => not pair.target.is_unchanged_since(at))
+    .chunks_by(at => pair.target.first_after(at))
+}
+
+// The pair had five supporting cases before the outage, and four for each earlier miss.
+spec fn began_holding(misses: [Moment], supporting: [Moment], earlier: Int) -> Bool {
+  first = misses.first() else return false
+  so_far = supporting.count(at => at < first)
+  so_far >= 5 and so_far >= 4 * earlier
+}
+
+pub spec fn weight_of(outages: [[Moment]], supporting: [Moment]) -> Int {
+  claim result >= 0
+
+  last = outages.last() else return 0
+  earlier = weight_of(outages[..outages.size - 1], supporting)
+  earlier + if began_holding(last, supporting, earlier) { 1 } else { last.size }
+}
+
 // The outages from before the target last changed.
 pub fn find(pair: Pair, judged: Judged) -> List<Outage> {
-  // Misses are in one outage just if the target's next update after them is the same.
-  claim result.map(each => each.misses[..])
-    == judged.contradicting
-      .filter(at => not pair.target.is_unchanged_since(at))
-      .chunks_by(at => pair.target.first_after(at))
-
-  // The pair was holding just if it had five supporting cases by then, and four for each miss.
+  spec expected = misses_by_outage(pair, judged)
+  claim result.size == expected.size
   claim every index, each in result {
-    so_far = judged.supporting.count(at => at < each.misses[0])
-    each.was_holding == (so_far >= 5 and so_far >= 4 * weight(result[..index]))
+    each.misses == expected[index]
+      and each.was_holding == began_holding(
+        each.misses,
+        judged.supporting,
+        weight_of(expected[..index], judged.supporting),
+      )
   }
 
+  claim result.sum(each => each.weigh(each.misses.size)) == weight_of(expected, judged.supporting)
+
   past = judged.contradicting.filter(at => pair.target.has_changed_since(at))
+  prove past == judged.contradicting.filter(at => not pair.target.is_unchanged_since(at))
+  runs = past.chunks_by(at => pair.target.first_after(at))
+  prove runs == expected
   var outages = List<Outage>(), earlier = 0
-  for misses in past.chunks_by(at => pair.target.first_after(at)) {
-    so_far = judged.supporting.partition_point(at => at < misses[0])
-    outage = Outage { misses, was_holding: is_holding(so_far, earlier) }
+  for done, misses in runs {
+    invariant outages.size == done
+    invariant earlier == weight_of(expected[..done], judged.supporting)
+    invariant earlier == outages.sum(each => each.weigh(each.misses.size))
+    invariant every index, each in outages {
+      each.misses == expected[index]
+        and each.was_holding == began_holding(
+          each.misses,
+          judged.supporting,
+          weight_of(expected[..index], judged.supporting),
+        )
+    }
+
+    outage = Outage {
+      misses,
+      was_holding: is_holding(count_before(judged.supporting, misses[0]), earlier),
+    }
+
     earlier += outage.weigh(misses.size)
     outages.push(outage)
   }
 
   outages
+}
+
+fn count_before(sorted: [Moment], end: Moment) -> Int {
+  proved require sorted.is_sorted()
+  claim result == sorted.count(at => at < end)
+
+  count = sorted.partition_point(at => at < end)
+  prove sorted[..count].count(at => at < end) == count
+  prove sorted[count..].count(at => at < end) == 0
+  count
 }

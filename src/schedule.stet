@@ -5,7 +5,7 @@
 import zone { LocalTime, Zone }
 import ./cases { Judged, Pair }
 import ./delay { Delay }
-import ./outage
+import ./outage { Outage }
 import ./timeline { Timeline }
 
 type Rhythm = daily | weekly | monthly
@@ -50,9 +50,13 @@ spec fn has_strayed(pair: Pair, at: Moment, delay: Delay, local: Zone) -> Bool {
 // At an odd time, the target followed after an unusual delay, or missed.
 pub spec fn times_stayed(pair: Pair, judged: Judged, delay: Delay, local: Zone) -> Int {
   judged.supporting.count(at => has_strayed(pair, at, delay, local))
-    + outage.find(pair, judged).sum(each => {
-      each.weigh(each.misses.count(at => is_odd(pair, at, at + delay.usual, delay, local)))
-    })
+    + outage.find(pair, judged).sum(each => odd_weight(pair, each, delay, local))
+}
+
+spec fn odd_weight(pair: Pair, outage: Outage, delay: Delay, local: Zone) -> Int {
+  opaque
+  odd = outage.misses.count(at => is_odd(pair, at, at + delay.usual, delay, local))
+  if outage.was_holding { min(odd, 1) } else { odd }
 }
 
 pub fn odd_cases(pair: Pair, judged: Judged, delay: Delay, local: Zone) -> OddCases {
@@ -79,20 +83,26 @@ pub fn odd_cases(pair: Pair, judged: Judged, delay: Delay, local: Zone) -> OddCa
     }
   }
 
-  missed = outage.find(pair, judged).sum(each => {
-    each.weigh(each.misses.count(at => is_odd(pair, at, at + delay.usual, delay, local)))
-  })
+  outages = outage.find(pair, judged)
+  var missed = 0
+  for done, each in outages {
+    invariant missed == outages[..done].sum(one => odd_weight(pair, one, delay, local))
+
+    missed += each.weigh(each.misses.count(at => is_odd(pair, at, at + delay.usual, delay, local)))
+  }
 
   OddCases { moved, stayed: strayed + missed }
 }
 
 // Three of these are on different days, and at different times of day.
 pub spec fn has_three_apart(updates: [LocalTime], slack: Duration) -> Bool {
-  any a in updates {
-    any b in updates {
-      any c in updates {
-        differ(a, b, slack) and differ(a, c, slack) and differ(b, c, slack)
-      }
+  any a in updates { is_one_of_three(a, updates, slack) }
+}
+
+spec fn is_one_of_three(a: LocalTime, updates: [LocalTime], slack: Duration) -> Bool {
+  any b in updates {
+    any c in updates {
+      differ(a, b, slack) and differ(a, c, slack) and differ(b, c, slack)
     }
   }
 }
@@ -101,18 +111,35 @@ pub spec fn has_three_apart(updates: [LocalTime], slack: Duration) -> Bool {
 pub fn has_three_times(updates: [LocalTime], slack: Duration) -> Bool {
   claim result == has_three_apart(updates, slack)
 
-  for first in updates {
-    // If any two of the others differ, then so do two that include the first or the last of them
-    // round the clock.
-    others = updates.filter(each => differ(first, each, slack))
-    soonest = others.min_by(each => wait_on_clock(first, each)) else continue
-    latest = others.max_by(each => wait_on_clock(first, each)) else continue
-    if others.any(each => differ(each, soonest, slack) or differ(each, latest, slack)) {
-      return true
-    }
+  for done, first in updates {
+    invariant every a in updates[..done] { not is_one_of_three(a, updates, slack) }
+
+    if starts_three(first, updates, slack) { return true }
   }
 
   false
+}
+
+fn starts_three(first: LocalTime, updates: [LocalTime], slack: Duration) -> Bool {
+  claim result == is_one_of_three(first, updates, slack)
+
+  // If any two of the others differ, then so do two that include the soonest or the latest of them.
+  others = updates.filter(each => differ(first, each, slack))
+  soonest = others.min_by(each => wait_on_clock(first, each)) else return false
+  latest = others.max_by(each => wait_on_clock(first, each)) else return false
+  prove every b in others {
+    every c in others {
+      if differ(b, c, slack) {
+        differ(b, soonest, slack)
+          or differ(c, soonest, slack)
+          or differ(b, latest, slack)
+          or differ(c, latest, slack)
+          or differ(soonest, latest, slack)
+      }
+    }
+  }
+
+  others.any(each => differ(each, soonest, slack) or differ(each, latest, slack))
 }
 
 fn differ(one: LocalTime, other: LocalTime, slack: Duration) -> Bool {
@@ -130,6 +157,19 @@ pub spec fn keeps_to_two_times(series: Timeline, slack: Duration, local: Zone) -
       }
     }
   }
+}
+
+pub proof fn two_times_are_not_three(
+  series: Timeline,
+  moved: [Moment],
+  slack: Duration,
+  wider: Duration,
+  local: Zone,
+) {
+  require keeps_to_two_times(series, slack, local), slack <= wider
+  require every at in moved { series.updates.has(at) }
+
+  claim not has_three_apart(moved.map(at => local.to_local(at)), wider)
 }
 
 fn is_odd(pair: Pair, at: Moment, next: Moment, delay: Delay, local: Zone) -> Bool {
@@ -268,6 +308,9 @@ fn is_same_time(one: Moment, other: Moment, slack: Duration, local: Zone) -> Boo
 }
 
 fn apart_on_clock(one: LocalTime, other: LocalTime) -> Duration {
+  spec apart = (one.time.ms_since_midnight() - other.time.ms_since_midnight()).abs()
+  claim result.ms() == min(apart, 86_400_000 - apart)
+
   wait = wait_on_clock(one, other)
   min(wait, 24h - wait)
 }

@@ -229,6 +229,13 @@ fn History.blind_to(self, name: Str) -> List<Period> {
 
   var blind = @by_series[name].missed.map(change => Period { from: change.from, to: change.to })
   for index in 0..@unwatched.size {
+    // This keeps the proof quick.
+    invariant every at: Moment {
+      covers(blind, at)
+        == ((any change in recorded.misses(@records, name) { change.from <= at <= change.to })
+          or any span in @unwatched[..index] { recorded.hides(@records, span, name, at) })
+    }
+
     if @blinded_by(index, name) is some(period) { blind.push(period) }
   }
 
@@ -299,10 +306,7 @@ fn History.blinds_any(self, index: Int, at: Moment) -> Bool {
   span = @unwatched[index]
   if not (span.from <= at <= span.to) { return false }  // This only saves time.
   for name, _ in @by_series {
-    if @blinded_by(index, name) is some(period) and period.from <= at <= period.to {
-      prove recorded.hides(@records, span, name, at)
-      return true
-    }
+    if @blinded_by(index, name) is some(period) and period.from <= at <= period.to { return true }
   }
 
   false

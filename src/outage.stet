@@ -62,22 +62,12 @@ pub fn find(pair: Pair, judged: Judged) -> List<Outage> {
   claim result.sum(each => each.weigh(each.misses.size)) == weight_of(expected, judged.supporting)
 
   past = judged.contradicting.filter(at => pair.target.has_changed_since(at))
-  prove past == judged.contradicting.filter(at => not pair.target.is_unchanged_since(at))
   runs = past.chunks_by(at => pair.target.first_after(at))
   prove runs == expected
   var outages = List<Outage>(), earlier = 0
   for done, misses in runs {
-    invariant outages.size == done
     invariant earlier == weight_of(expected[..done], judged.supporting)
     invariant earlier == outages.sum(each => each.weigh(each.misses.size))
-    invariant every index, each in outages {
-      each.misses == expected[index]
-        and each.was_holding == began_holding(
-          each.misses,
-          judged.supporting,
-          weight_of(expected[..index], judged.supporting),
-        )
-    }
 
     outage = Outage {
       misses,
@@ -95,8 +85,5 @@ fn count_before(sorted: [Moment], end: Moment) -> Int {
   proved require sorted.is_sorted()
   claim result == sorted.count(at => at < end)
 
-  count = sorted.partition_point(at => at < end)
-  prove sorted[..count].count(at => at < end) == count
-  prove sorted[count..].count(at => at < end) == 0
-  count
+  sorted.partition_point(at => at < end)
 }

@@ -111,13 +111,7 @@ spec fn is_one_of_three(a: LocalTime, updates: [LocalTime], slack: Duration) -> 
 pub fn has_three_times(updates: [LocalTime], slack: Duration) -> Bool {
   claim result == has_three_apart(updates, slack)
 
-  for done, first in updates {
-    invariant every a in updates[..done] { not is_one_of_three(a, updates, slack) }
-
-    if starts_three(first, updates, slack) { return true }
-  }
-
-  false
+  updates.any(first => starts_three(first, updates, slack))
 }
 
 fn starts_three(first: LocalTime, updates: [LocalTime], slack: Duration) -> Bool {

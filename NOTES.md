@@ -1,12 +1,6 @@
 # Notes
 
 ## Open questions
-- **Can the watcher run as root, or as the files' owner?** Only then does Linux say whether a file is
-  still open. Otherwise rule 6 has an exception: a `touch` or a second program's close, in a pause longer
-  than `--settle`, splits a save in two. For any user, a file that's closed by a second program or
-  renamed into place, and then moved away while it's still open, counts under the name that it left.
-- **Is a rewritten report complete while another program keeps it open for writing?** It's taken not
-  to be, since that program may be the writer. Its series is blind meanwhile, so no miss is found.
 - **Should a later year end the blindness of a path that's still in use?** It does. Once
   `2027/census.pdf` has updated, a refresh of an ignored, unreadable or open `2026/census.pdf` goes
   unseen and can count as a miss, which is an exception to rules 2 and 4. One stray file for a future
@@ -15,38 +9,26 @@
   more than the learned delay before the follow-up is still a miss, so a source that's always saved 6
   minutes early, with a report 10 minutes after its last save, has no flow. And a source that's always
   saved four times within the leeway for a time of day seems to keep to one, so it's discounted.
-- **What should a link mean?** Nothing behind one is watched. A link in place of a known series' folder
-  makes it blind, unless there's a date in the link's path. A link that's the report itself updates
-  only when it's replaced. In those two cases, a write through the link is missed, and the report can
-  be called overdue. Blinding them would silence a `latest` link, and every year after an archived one.
-- **Should the rule for overlaps give way when it splits a script's files?** It's followed as written,
-  so these aren't one series on every day:
-  - A time from 20:00 to 20:59, as four digits after a separated date with a two-digit year, reads as
-    a year. `r_01-08-27_2015` is `r_01-{date}`, just as `dept_21_01_08_2026` is `dept_21_{date}`.
-  - A time of six digits that runs straight on from such a date can make a day with its last number.
-    `34-06-17052000` is `34-06-{date}`.
-  - A number just before a month's name may start a date. `dept_01_Jan_08_27` is `dept_01_{date}`, but
-    `dept_01_Jan_28_27` is `dept_{date}_27`.
-  - A second date straight after the first may read as its time of day. `2026-12-01_2026-12-31` is
-    `{date}-31`.
-- **Does "folders too" include a day that's spread over folders?** It's taken to, since `2027/01/08` is
-  a date. So `27/01/08` is one, but `27/01` alone isn't.
-- **May the day come first when there's a comma?** It may, so `8 January, 2027` is a date.
 
 ## What must always hold
 1. Every connection shows exactly how many cases support it and how many contradict it.
-2. Time when the watcher was blind never counts for a connection or against it. That holds even with one
-   damaged line, outside older journals. The open questions on links and years have the exceptions.
+2. Time when the watcher was blind never counts for a connection or against it. That holds even with
+   one damaged line, unless an older release wrote it. The rule on links below and the open question on
+   years have the exceptions.
 3. A connection that we've rejected never comes back, on the map or in a warning, even if its series
    has a new name.
 4. Nobody is warned before the learned delay has passed, or about a report that has been refreshed.
-5. Two jobs aren't called a flow just because they run on the same schedule. README.md has the limit, for
-   a calendar with three or more times of day.
-6. A file that's still being written isn't an update, and one save is never several. The first open
-   question has the exceptions.
+5. Two jobs aren't called a flow just because they run on the same schedule. README.md has the limit,
+   for a calendar with three or more times of day.
+6. A file that's still being written isn't an update, and one save is never several. There are two
+   exceptions:
+   - Linux only tells root or a file's owner whether it's still open. For another user, a `touch` or a
+     second program's close, in a pause longer than `--settle`, splits a save in two.
+   - A file that's closed by a second program or renamed into place, and then moved away while it's
+     still open, counts under the name that it left.
 7. The watcher never changes the files that it watches.
 8. A script's files are one series on every day of the year, in any of the forms in README.md. The
-   open question on overlaps has the exceptions.
+   rule on overlaps below has the exceptions.
 9. However long an outage lasts, it weighs as one miss against a flow that was holding.
 
 ## Other rules
@@ -55,14 +37,32 @@
 - Settled by the owner: a lone year is a date, so `cohort_2019` and `cohort_2020` are one series.
 - Settled by the owner: a rejection can't be withdrawn.
 - Settled by the owner: each state folder has one tree, and flows between trees aren't found.
+- Settled by the owner: a report is incomplete while any program holds it open for writing. Its series
+  is blind meanwhile, so no miss is found.
+- Settled by the owner: nothing behind a link is watched. A link in place of a known series' folder
+  makes it blind, unless there's a date in the link's path. A link that's the report itself updates
+  only when it's replaced. In those two cases, a write through the link is missed, and the report can
+  be called overdue.
+- Settled by the owner: `27/01/08` over folders and `8 January, 2027` are dates. `27/01` alone isn't.
+- Settled by the owner: the rule for overlaps holds even where it splits a script's files, so these
+  aren't one series on every day:
+  - A time from 20:00 to 20:59, as four digits after a separated date with a two-digit year, reads as
+    a year. `r_01-08-27_2015` is `r_01-{date}`, just as `dept_21_01_08_2026` is `dept_21_{date}`.
+  - A time of six digits that runs straight on from such a date can make a day with its last number.
+    `34-06-17052000` is `34-06-{date}`.
+  - A number just before a month's name may start a date. `dept_01_Jan_08_27` is `dept_01_{date}`, but
+    `dept_01_Jan_28_27` is `dept_{date}_27`.
+  - A second date straight after the first may read as its time of day. `2026-12-01_2026-12-31` is
+    `{date}-31`.
+- Settled by the owner: a percentile rounds down, so delays of 10, 10, 10, 10 and 40 minutes make a
+  report late after 15.
 - Hidden names are ignored, and so are those like `a~`, `~$a`, `a.tmp`, `a.part` and `a.lock`.
 - `touch` or `chmod` on an existing file isn't an update. Rewriting it is, even with nothing, and so
   is `touch -m`, which Linux reports as a write.
 - A write that Linux doesn't report is missed if it keeps the file's size, and a `touch` or a `chmod`
   comes at about the same time.
-- A file isn't complete while any program has it open for writing. Its update dates from the first
-  close after its last write, or from its rename into place if that came later. If Linux never reports
-  the close, it dates from the file's last change.
+- An update dates from the file's first close after its last write, or from its rename into place if
+  that came later. If Linux never reports the close, it dates from the file's last change.
 - If a file was closed or renamed into place and a survey finds it still open, its series is blind
   from then until it's written again or closed. That's taken back if it's closed with no more writes.
 - When the watcher stops or loses sight, it records the closed files that haven't yet settled. That
@@ -98,6 +98,8 @@
 - An academic year such as `2026-27` is compared by its first year. Seconds since 1970 have no year.
 - `Blind to PATH.` is about the moment that `check` gives as the last one watched. It covers each series
   that `status` lists.
+- If the damaged line is a series' first update from a later year, an old year's path blinds it until
+  the next one.
 - If rejected.json is damaged, nothing is shown or warned of until it's mended, though the watcher goes
   on recording.
 - If the journal is removed while the watcher runs, the commands fail until the watcher is restarted.

@@ -181,7 +181,7 @@ pub fn is_routine(pair: Pair, at: Moment, next: Moment, delay: Delay, local: Zon
     or keeps_timetable(pair.source, at, leeway(delay), local)
 }
 
-// The clock gets twice the source's leeway, so a source has to be clearly the better guide.
+// The clock gets twice the delay's spread, so a source has to be clearly the better guide.
 fn tolerance(delay: Delay) -> Duration { delay.spread() * 2 }
 
 // How far apart a source's times of day may be, and still count as the same.

@@ -13,7 +13,7 @@
 ## What must always hold
 1. Every connection shows exactly how many cases support it and how many contradict it.
 2. Time when the watcher was blind never counts for a connection or against it. That holds even with
-   one damaged line, unless an older release wrote it. The rule on links below and the open question on
+   one damaged line, within the limits in README.md. The rule on links below and the open question on
    years have the exceptions.
 3. A connection that we've rejected never comes back, on the map or in a warning, even if its series
    has a new name.

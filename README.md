@@ -64,11 +64,13 @@ command exits with 2 for an error. If a path still blinded a recorded series whe
 - **A path that's out of sight** blinds each series that could have a file there. It stops just after
   the series' first recorded update with a later year in its path, so `--ignore 2019` doesn't hide
   `2027/census.pdf`. That compares the first date in each path, and only if both have four-digit years.
-  Otherwise it goes on blinding, as `--ignore 26-12-31` does, or `--ignore 2027/01` for the rest of 2027.
+  Otherwise it goes on blinding, as `--ignore 26-12-31` does for good, and `--ignore 2027/01` for all of
+  2027.
 - **A damaged line** that can't be read makes the time between the updates on each side of it blind.
   Every record but an update is written three times, so blind time stays blind if any one line is cut,
-  lost or changed. What an older release recorded has just one line, even in a journal that has grown
-  since. If that line is damaged, a blind period can count as watched, and bring a false warning.
+  lost or changed. There are two limits. What an older release recorded has just one line, even in a
+  journal that has grown since, so damage there can turn a blind period into misses. And an update
+  with a wrong digit is believed, even if that ends an old year's blindness early.
 
 A year of 200 daily series takes 2 seconds to map. That grows with the square of the series, so 1,000
 take about a minute. Files that were only saved a few times add little. Watching 200,000 files takes

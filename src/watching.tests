@@ -945,3 +945,19 @@ test "whatever fails, an update is either recorded or in a blind period" {
     expect report.updates.size == 2 or report.blind.overlaps(written, written + 1s)
   })
 }
+
+test "a refresh isn't lost if the watcher reads it late, and is killed before it settles" {
+  with_office(() => {
+    watcher = start_watcher("--settle 1s --survey-every 2s")
+    write_file("office/report", "x")
+    wait(5s)
+    main_host().pause(2200ms)
+    written = main_host().run_function(() => Clock.now())
+    write_whole("office/report")
+    wait(2900ms)
+    watcher.signal(:kill)
+
+    report = timeline_of("report")
+    expect report.updates.size == 1 and report.blind.overlaps(written, written)
+  })
+}

@@ -961,3 +961,22 @@ test "a refresh isn't lost if the watcher reads it late, and is killed before it
     expect report.updates.size == 1 and report.blind.overlaps(written, written)
   })
 }
+
+test "a save is recorded or blind, whenever the watcher is held up and then killed" (
+  before_pause: Tenths,
+  pause: Tenths,
+) {
+  with_office(() => {
+    watcher = start_watcher("--settle 1s --survey-every 2s")
+    write_file("office/report", "x")
+    wait(3s + 100ms * before_pause)
+    main_host().pause(100ms * pause)
+    written = main_host().run_function(() => Clock.now())
+    write_whole("office/report")
+    wait(100ms * pause + each(300ms, 900ms, 3s))
+    watcher.signal(:kill)
+
+    report = timeline_of("report")
+    expect report.updates.size == 2 or report.blind.overlaps(written, written + 1ms)
+  })
+}

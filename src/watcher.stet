@@ -38,6 +38,8 @@ type Stretch {
   open_move_id: Int? = none,  // the last rename of a file that was open
   began: Moment,
   now: Moment,  // It never goes back.
+  // When changes were read, from the last time that's at least `settle` ago.
+  read_times: Deque<Moment> = Deque(),
 }
 
 // Watches until the task is canceled.
@@ -101,6 +103,8 @@ fn Stretch.begin(state: State, tree: Tree, timing: Timing) -> Stretch {
     now,
   }
 
+  stretch.note_read()
+
   if past.watched_until(now) is some(since) and since <= now {
     survey = stretch.last_survey
 
@@ -124,7 +128,8 @@ fn Stretch.keep_watch(edit self) {
     if not survey.is_of_same_tree(@last_survey) { fail LostSight.tree_changed }
 
     // Later updates may not have settled yet, and so aren't in the journal.
-    until = @now - @timing.settle
+    var until = @now - @timing.settle
+    read_before = @read_times.first() else panic("a stretch begins with one")
     heard_before = replace(edit @heard, Heard {})
     @listen(catch_up)
     if tasks.is_canceled() { return }
@@ -132,8 +137,18 @@ fn Stretch.keep_watch(edit self) {
     unheard = survey.unexplained_since(@last_survey, heard_before, @heard)
     @record_missed(survey, unheard, min(@last_survey.at, @now))
     @close_abandoned_files()
+
+    // A save is dated when it's read, so one that's settling may be as old as the read before.
+    if not @collapser.is_idle() { until = min(until, read_before) }
     @vouch(until, survey.unwatched.union(survey.links_above(@known_series)))
     @last_survey = survey
+  }
+}
+
+fn Stretch.note_read(edit self) {
+  @read_times.push_back(@now)
+  while @read_times.get(1) is some(next) and next <= @now - @timing.settle {
+    _ = @read_times.pop_front()
   }
 }
 
@@ -206,6 +221,7 @@ fn Stretch.listen(edit self, time: Duration) {
     // Changes that are read together are dated a microsecond apart, to keep their order.
     first = @now + 1us
     @now += 1us * changes.size
+    @note_read()
     for index, rank in @tree.ranks(changes) { @notice(changes[index], first + 1us * rank) }
     @record_settled(@now)
     @look_for_writers(@now)

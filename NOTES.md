@@ -1,25 +1,23 @@
 # Notes
 
 ## Open questions
-- **Should a later year end the blindness of a path that's still in use?** It does. Once
-  `2027/census.pdf` has updated, a refresh of an ignored, unreadable or open `2026/census.pdf` goes
-  unseen and can count as a miss, which is an exception to rules 2 and 4. One stray file for a future
-  year does the same to this year's folder.
-- **Should a source's earlier saves be passed over in the other tests too?** They aren't. One that's
-  more than the learned delay before the follow-up is still a miss, so a source that's always saved 6
-  minutes early, with a report 10 minutes after its last save, has no flow. And a source that's always
-  saved four times within the leeway for a time of day seems to keep to one, so it's discounted.
+- **Should a damaged line cancel a confirmed flow's warning?** It doesn't. It's blind time, so it only
+  postpones the warning. If that line was the report's last refresh, the report is then called overdue
+  until its next one, which is an exception to rule 4. So is any other refresh in blind time that no
+  survey finds afterward, such as a report that's collected while the watcher is stopped. Canceling
+  would break rule 10 instead.
 
 ## What must always hold
 1. Every connection shows exactly how many cases support it and how many contradict it.
 2. Time when the watcher was blind never counts for a connection or against it. That holds even with
-   one damaged line, within the limits in README.md. The rule on links below and the open question on
-   years have the exceptions.
+   one damaged line, within the limits in README.md. The rules on links and years below have the
+   exceptions.
 3. A connection that we've rejected never comes back, on the map or in a warning, even if its series
-   has a new name.
-4. Nobody is warned before the learned delay has passed, or about a report that has been refreshed.
-5. Two jobs aren't called a flow just because they run on the same schedule. README.md has the limit,
-   for a calendar with three or more times of day.
+   has a new name, or it was confirmed.
+4. Nobody is warned before the learned delay has been watched, or a longer `--within`, or about a report
+   that has been refreshed. The open question and the rules on links and years have the exceptions.
+5. Two jobs aren't called a flow just because they run on the same schedule, unless we confirm it.
+   README.md has the limit, for a calendar with three or more times of day.
 6. A file that's still being written isn't an update, and one save is never several. There are two
    exceptions:
    - Linux only tells root or a file's owner whether it's still open. For another user, a `touch` or a
@@ -30,10 +28,22 @@
 8. A script's files are one series on every day of the year, in any of the forms in README.md. The
    rule on overlaps below has the exceptions.
 9. However long an outage lasts, it weighs as one miss against a flow that was holding.
+10. A confirmed flow stays on the map, and its stale report is warned of, until we unconfirm or reject
+    it. Blind time only postpones that warning. It can't warn while the journal doesn't show the target
+    following.
+11. Confirming one pair changes no other pair's counts or verdict.
 
 ## Other rules
-- Settled by the owner: a pair that only ever runs like clockwork is discounted, and staff can't confirm
+- Settled by the owner: a pair that only ever runs like clockwork is discounted, unless staff confirm
   it. It may still warn, and the warning says that the two may only share a schedule.
+- Settled by the owner: a later year ends the blindness of a path even if it's still in use. Once
+  `2027/census.pdf` has updated, a refresh of an ignored, unreadable or open `2026/census.pdf` goes
+  unseen and can count as a miss. One stray file for a future year does the same to this year's folder.
+- Settled by the owner: a source's earlier saves are passed over only in the test of unusual times. One
+  that's more than the learned delay before the follow-up is still a miss, so a source that's always
+  saved 6 minutes early, with a report 10 minutes after its last save, has no likely flow. And a source
+  that's always saved four times within the leeway for a time of day seems to keep to one, so it's
+  discounted. The remedy is to confirm the flow, with `--within`.
 - Settled by the owner: a lone year is a date, so `cohort_2019` and `cohort_2020` are one series.
 - Settled by the owner: a rejection can't be withdrawn.
 - Settled by the owner: each state folder has one tree, and flows between trees aren't found.
@@ -79,10 +89,16 @@
   was found after it.
 - At unusual times, a flow's target has to keep its delay more than twice as often as it doesn't. An
   outage that weighs as one miss counts there if any of its misses was at an unusual time.
-- A pair that may only share a schedule warns if its target has no likely source, it has held 95% of
-  the time with a steady delay, and the source ran at its usual time. That warning lasts a week.
-- Each overdue target gets one warning. In a broken chain, that's just the first missing step. The
-  watcher prints another for it only after a refresh, a rejection of that connection, or a restart.
+- A pair that may only share a schedule warns if its target has no likely or confirmed source, it has
+  held 95% of the time with a steady delay, and the source ran at its usual time. That warning lasts a
+  week. A confirmed source counts even if the journal no longer shows the target following it.
+- Each overdue target gets one warning, the earliest due, and a confirmed flow's if they tie. In a
+  broken chain, that's just the first missing step.
+- The watcher prints another warning for a target only after a refresh, a restart, a rejection of that
+  connection, or a `confirm` or `unconfirm` that ended that connection's warning.
+- A confirmed flow's warning is due even if its wait is completed just as a blind period begins.
+- A confirmed pair that the journal no longer shows can be named to `explain`, `reject` and `unconfirm`,
+  but can't be confirmed again. `explain` gives only its verdict. `unconfirm` needs no journal at all.
 - If two reports follow one extract with equally steady delays, the later is taken to follow the earlier.
 - A rejection is for one direction of one pair. Other connections may still flag its target.
 - Rejections don't say which release saved them. So one of `plan_{date}-27`, even a new one, also covers
@@ -100,8 +116,8 @@
   that `status` lists.
 - If the damaged line is a series' first update from a later year, an old year's path blinds it until
   the next one.
-- If rejected.json is damaged, nothing is shown or warned of until it's mended, though the watcher goes
-  on recording.
-- If the journal is removed while the watcher runs, the commands fail until the watcher is restarted.
+- If rejected.json or confirmed.json is damaged, nothing is shown or warned of until it's mended, though
+  the watcher goes on recording.
+- If the journal is removed while the watcher runs, the commands that need it fail until it's restarted.
 - The watcher exits with 2 if its folder is gone, or it can't save or print.
 - Schedules are judged, and times are shown, in the machine's time zone.

@@ -3,6 +3,7 @@ import error
 import system
 import zone
 import ./cases { Pair }
+import ./confirmations { Confirmations }
 import ./connection { Connection, Context }
 import ./flow_map
 import ./history { History, Started }
@@ -18,6 +19,7 @@ pub type Knowledge {
   pub readonly last_start: Started,
   pub readonly timelines: List<Timeline>,
   pub readonly rejected: Rejections,
+  pub readonly confirmed: Confirmations,
   pub readonly context: Context,
 }
   // The timelines say what the journal's records do.
@@ -27,6 +29,7 @@ pub type Knowledge {
       and recorded.has_blindness(timeline, @history.records, @history.damaged)
   }
   claim @context.margin == @last_start.settle
+  claim every pair, _ in @confirmed.pairs { not @rejected.pairs.has(pair) }
 
 pub fn Knowledge.load(state: State) -> Knowledge {
   claim if succeeds {
@@ -45,6 +48,11 @@ pub fn Knowledge.load(state: State) -> Knowledge {
       and result.rejected.carries_over(saved, result.history.series_by_file)
   }
 
+  claim if succeeds {
+    last State.load_confirmations returned saved
+      and result.confirmed.are_in_force(saved, result.rejected)
+  }
+
   history = state.load_history()
   last_start = history.last_start else fail error.other(
     "nothing has been recorded in {state.folder.display()}: run `upnext watch`, or check --state"
@@ -57,7 +65,8 @@ pub fn Knowledge.load(state: State) -> Knowledge {
 
   timelines = history.timelines(last_start.settle, context.now)
   rejected = state.load_rejections().renamed(history.series_by_file)
-  Knowledge { history, last_start, timelines, rejected, context }
+  confirmed = state.load_confirmations().without(rejected)
+  Knowledge { history, last_start, timelines, rejected, confirmed, context }
 }
 
 pub fn Knowledge.connections(self) -> List<Connection> {

@@ -1,10 +1,13 @@
 // upnext: learns what usually updates next in a folder, and says when it doesn't.
 import cli
+import error
 import io
 import sockets
 import system
 import tasks
 import ./announcer
+import ./confirmations { Confirmation }
+import ./delay { Delay }
 import ./knowledge { Knowledge }
 import ./show
 import ./state { State }
@@ -20,6 +23,8 @@ claim never uses files except [
   State.replace_current,
   State.end_current,
   State.reject,
+  State.confirm,
+  State.unconfirm,
 ]
 
 // Learns which files usually update after which, and warns when one doesn't.
@@ -35,6 +40,8 @@ type Command =
   | status  // list the series, and the times when the watcher was blind
   | explain(source: Text, target: Text)  // list every case for and against a connection
   | reject(source: Text, target: Text)  // rule a connection out for good
+  | confirm(source: Text, target: Text, ConfirmOptions)  // say that a flow is real
+  | unconfirm(source: Text, target: Text)  // withdraw a confirmation
 
 data WatchOptions {
   settle: Interval = 30s,       // how long a file has to be left alone to be complete
@@ -56,6 +63,12 @@ data MapOptions {
   dot: Bool,  // print it for Graphviz to draw
 }
 
+data ConfirmOptions {
+  within: Interval?,  // how long the target may take, if that's more than the learned delay
+}
+
+ConfirmOptions is cli.Cli { within as "--within TIME" }
+
 Options is cli.Cli { state as "--state DIR", command as "COMMAND" }
 
 fn run(state: State, command: Command) -> u8 {
@@ -76,8 +89,10 @@ fn run(state: State, command: Command) -> u8 {
       known = Knowledge.load(state)
       pair = known.pair(source, target)
       state.reject(pair.names())
-      print("Rejected: {show.arrow(pair)}\n")
+      print("Rejected: {show.arrow(pair.names())}\n")
     }
+    :confirm(source, target, options) => confirm(state, source, target, options)
+    :unconfirm(source, target) => unconfirm(state, source, target)
   }
 
   0
@@ -100,6 +115,33 @@ fn check(known: Knowledge) -> u8 {
   if warnings.is_empty() { print("Nothing is known to be overdue.\n") }
   print(show.watcher_state(known) + show.blinding_paths(known))
   if not warnings.is_empty() { 1 } else if known.is_current() { 0 } else { 3 }
+}
+
+fn confirm(state: State, source: Str, target: Str, options: ConfirmOptions) {
+  known = Knowledge.load(state)
+  pair = known.pair(source, target)
+  title = show.arrow(pair.names())
+  if known.rejected.pairs.has(pair.names()) { refuse(title, "it has been rejected") }
+  if pair.source.name == pair.target.name { refuse(title, "both ends are the same series") }
+  if Delay.learn(pair, known.context.margin) is none {
+    refuse(title, "the target has never been seen to follow that source")
+  }
+
+  state.confirm(pair.names(), Confirmation { within: options.within })
+  print("Confirmed: {title}\n")
+}
+
+fn refuse(title: Str, reason: Str) {
+  fail error.other("can't confirm {system.unquoted_line(title)}: {system.unquoted_line(reason)}")
+}
+
+// This doesn't load the Knowledge, since it has to work even if the whole journal has gone.
+fn unconfirm(state: State, source: Str, target: Str) {
+  rejected = state.load_rejections().renamed(state.load_history().series_by_file)
+  names = state.load_confirmations().without(rejected).find(source, target)
+    else fail error.other("{source} -> {target} isn't confirmed")
+  state.unconfirm(names)
+  print("Unconfirmed: {show.arrow(names)}\n")
 }
 
 fn print(text: Str) { io.with_stdout(add => add(text)) }

@@ -2,7 +2,7 @@
 import time
 import zone
 import server/scenarios {
-  CommandResult, check_all_or_nothing, check_concurrent, run_command, write_file,
+  CommandResult, check_all_or_nothing, check_concurrent, read_file, run_command, write_file,
 }
 import ./history { Record, Started, Unwatched, Updated, Watched }
 import ./made_up { day }
@@ -494,5 +494,69 @@ test "jobs that run at two times on a fortnightly calendar aren't a flow" with s
       SOURCE      TARGET      USUALLY  LATE AFTER  FOR  AGAINST  BLIND  WAITING
       enroll.csv  census.pdf      10m         15m   12        0      0        0
       """
+  })
+}
+
+fn refusal(arguments: Str) -> Text {
+  result = run_command(arguments)
+  expect result.exit_code == 2 and result.stdout == ""
+  result.stderr.trim_prefix("upnext: ").trim_end()
+}
+
+test "a flow is confirmed and withdrawn by the name of any file in its series" with scenarios {
+  with_history(() => {
+    names = ["enroll_2020-01-31.csv", `enroll_{date}.csv`]
+    expect output("confirm {each(names)} census.pdf --within 7d")
+      == `Confirmed: enroll_{date}.csv -> census.pdf`
+    expect read_file(".upnext/confirmed.json")
+      == `{"pairs":[[["enroll_{date}.csv","census.pdf"],{"within":604800}]]}` + "\n"
+    expect refusal("unconfirm census.pdf enroll_2027.csv").ends_with("isn't confirmed")
+    expect output("unconfirm {each(names)} census.pdf")
+      == `Unconfirmed: enroll_{date}.csv -> census.pdf`
+    expect refusal("unconfirm enroll_2027.csv census.pdf").ends_with("isn't confirmed")
+  })
+}
+
+test "confirm says why it refuses a pair, and saves nothing" with scenarios {
+  with_runs([("a_2026", "b"), ("late", none), ("c", "d")], [("c", "d"), ("d", "b")], () => {
+    (arguments, reason) = each(
+      ("a_2026 e", `"e" hasn't been seen to update`),
+      ("e b", `"e" hasn't been seen to update`),
+      ("a_2026 a_2027", `can't confirm a_{date} -> a_{date}: both ends are the same series`),
+      ("late b", "can't confirm late -> b: the target has never been seen to follow that source"),
+      ("c d", "can't confirm c -> d: it has been rejected"),
+      ("d b", "can't confirm d -> b: it has been rejected"),
+      ("a_2026 b --within 0s", "--within"),
+      ("a_2026 b --within soon", "--within has to be a length of time"),
+    )
+    expect refusal("confirm {arguments}").starts_with(reason)
+    expect read_file(".upnext/confirmed.json") is none
+  })
+}
+
+test "a flow can be unconfirmed when the journal has lost everything" with scenarios {
+  with_history(() => {
+    _ = output("confirm enroll_2027.csv census.pdf")
+    write_file(".upnext/journal.jsonl", "")
+    expect output("unconfirm enroll_2027.csv census.pdf").starts_with("Unconfirmed")
+  })
+}
+
+test "damage to the confirmations is an error, and isn't saved over" with scenarios {
+  with_history(() => {
+    damaged = each(
+      "",
+      `{}`,
+      `{"pairs":[[["a","b"],{"within":60}]`,
+      `{"pairs":[[["a","b"],{"withim":60}]]}`,
+      `{"pairs":[[["a","b"],{"within":-60}]]}`,
+      `{"pairs":[[["a","a"],{}]]}`,
+    )
+    write_file(".upnext/confirmed.json", damaged)
+    for command in ["map", "check", "confirm backup.tar usage.log", "unconfirm a b"] {
+      expect refusal(command).starts_with("confirmed.json is damaged")
+    }
+
+    expect read_file(".upnext/confirmed.json") == damaged
   })
 }

@@ -68,14 +68,15 @@ expect dot_string(`a"b\`) == `"a\"b\\"`
 
 // Lists every case of one pair, whether or not it's on the map.
 pub fn explanation(pair: Pair, known: Knowledge) -> Text {
-  if known.rejected.pairs.has(pair.names()) { return "{arrow(pair)}: rejected by staff\n" }
-  found = connection.assess(pair, known.context) else return "{arrow(pair)}: never seen to follow\n"
+  title = arrow(pair.names())
+  if known.rejected.pairs.has(pair.names()) { return "{title}: rejected by staff\n" }
+  found = connection.assess(pair, known.context) else return "{title}: never seen to follow\n"
 
   // Only the whole map can tell that a connection is indirect.
   mapped = known.connections()
   verdict =
     mapped.first_where(each => each.pair.names() == pair.names())?.verdict else found.verdict
-  var text = "{arrow(pair)}: {verdict.meaning}\nCases: {counts(found.counts)}.\n"
+  var text = "{title}: {verdict.meaning}\nCases: {counts(found.counts)}.\n"
   text += "Usually takes {duration(found.delay.usual)}, "
   text += "and is late after {duration(found.delay.allowed())}.\n"
   if verdict is not :too_few | :unreliable {
@@ -101,7 +102,7 @@ fn case_table(found: Connection, context: Context) -> Text {
   unicode.format_table(rows, [])
 }
 
-pub fn arrow(pair: Pair) -> Text { "{name(pair.source.name)} -> {name(pair.target.name)}" }
+pub fn arrow(names: (Text, Text)) -> Text { "{name(names.0)} -> {name(names.1)}" }
 
 pub fn status(known: Knowledge) -> Text {
   var rows: List<List<Text>> = [["SERIES", "UPDATES", "LAST SEEN", "LAST CHANGED UNSEEN"]]

@@ -3,10 +3,12 @@
 //   journal.jsonl   what the watcher has observed, which only grows
 //   current.jsonl   the periods that haven't ended yet, which each survey replaces
 //   rejected.json   the connections that staff have rejected
+//   confirmed.json  the flows that staff have confirmed, which a rejection overrides
 //   lock            held by the running watcher
 import error
 import io
 import json
+import ./confirmations { Confirmation, Confirmations }
 import ./history { History, Record }
 import ./rejections { Rejections }
 
@@ -15,6 +17,7 @@ pub data State { folder: Path }
 fn State.journal(self) -> Path { "{@folder}/journal.jsonl" }
 fn State.current(self) -> Path { "{@folder}/current.jsonl" }
 fn State.rejected(self) -> Path { "{@folder}/rejected.json" }
+fn State.confirmed(self) -> Path { "{@folder}/confirmed.json" }
 
 pub fn State.load_history(self) -> History {
   // This is read first, so that the journal has every update in the time that it vouches for.
@@ -104,6 +107,62 @@ fn decode_rejections(saved: [u8]?) -> Rejections {
 
   json.decode_saved<Rejections>(saved else return Rejections.new()) catch e {
     fail error.other("rejected.json is damaged: {e}")
+  }
+}
+
+pub fn State.load_confirmations(self) -> Confirmations {
+  // There are no confirmations only if the file says so, or is missing.
+  claim if succeeds {
+    last read_if_present(path) returned saved
+      and path == @confirmed()
+      and result == decode_confirmations(saved)
+  }
+
+  decode_confirmations(read_if_present(@confirmed()))
+}
+
+pub fn State.confirm(self, pair: (Text, Text), confirmation: Confirmation) {
+  io.update(@confirmed(), saved => with_confirmation(saved, pair, confirmation))
+}
+
+pub fn State.unconfirm(self, pair: (Text, Text)) {
+  io.update(@confirmed(), saved => with_confirmation(saved, pair, none))
+}
+
+// With none, it withdraws the pair's confirmation.
+fn with_confirmation(saved: [u8]?, pair: (Text, Text), wanted: Confirmation?) -> List<u8> {
+  // What's saved is a line of JSON in which only this pair has changed.
+  claim if succeeds {
+    any kept: Confirmations {
+      result == json.encode(kept).bytes + ['\n'] and every each: (Text, Text) {
+        kept.pairs.get(each)
+          == if each == pair { wanted } else { decode_confirmations(saved).pairs.get(each) }
+      }
+    }
+  }
+
+  var confirmed = decode_confirmations(saved)
+  if wanted is some(confirmation) {
+    confirmed.pairs[pair] = confirmation
+  } else if confirmed.pairs.swap_remove(pair) is none {
+    fail error.other("that pair isn't confirmed any more")
+  }
+
+  concat([json.encode(confirmed), "\n"])
+}
+
+// Going on without a damaged list would silence its flows' warnings.
+fn decode_confirmations(saved: [u8]?) -> Confirmations {
+  claim if succeeds {
+    if saved is some(bytes) {
+      result == json.decode_saved<Confirmations>(bytes)
+    } else {
+      result.pairs.is_empty()
+    }
+  }
+
+  json.decode_saved<Confirmations>(saved else return Confirmations.new()) catch e {
+    fail error.other("confirmed.json is damaged: {e}")
   }
 }
 

@@ -3,3 +3,25 @@ test "saved rejections read back, whatever their names" (pairs: List<(Text, Text
   for pair in pairs { saved = with_rejection(saved, pair) }
   expect decode_rejections(saved).pairs == Set.of(pairs)
 }
+
+type Name = Int where 0 <= it <= 2
+
+test "saved confirmations read back, with the last word on each pair" (
+  prefix: Text,
+  changes: List<(Name, Name, Confirmation?)>,
+) {
+  var saved: List<u8>? = none, expected = Map<(Text, Text), Confirmation>()
+  for (source, target, wanted) in changes {
+    pair = ("{prefix} source {source}", "{prefix} target {target}")
+    if wanted is some(confirmation) {
+      expected[pair] = confirmation
+    } else if expected.swap_remove(pair) is none {
+      expect with_confirmation(saved, pair, none) fails _
+      continue
+    }
+
+    saved = with_confirmation(saved, pair, wanted)
+  }
+
+  expect decode_confirmations(saved).pairs == expected
+}

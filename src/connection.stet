@@ -6,6 +6,7 @@ import ./outage { min_supporting }
 import ./schedule
 
 pub table Verdict | meaning: Str {
+  confirmed       | "confirmed by staff"
   likely          | "a likely flow"
   indirect        | "explained by another flow"
   scheduled       | "may only share a schedule"
@@ -25,12 +26,22 @@ pub data Connection {
   past_misses: Int,
   off_schedule_days: Int,
   verdict: Verdict,
+  within: Duration? = none,  // from a confirmation
+}
+
+// How long a follow-up may take before it counts as missing.
+pub fn Connection.late_after(self) -> Duration {
+  claim result >= @delay.allowed()
+  claim if @within is some(within) { result >= within }
+  claim result == @delay.allowed() or result == @within
+
+  if @within is some(within) { max(@delay.allowed(), within) } else { @delay.allowed() }
 }
 
 // Its delay is the one that the history teaches, and its counts are those of its cases.
 pub spec fn Connection.is_exact(self, context: Context) -> Bool {
   @delay.is_learned_from(@pair, context.margin)
-    and @pair.has_counts(@pair.cases(), @delay.allowed(), context.now, @counts)
+    and @pair.has_counts(@pair.cases(), @late_after(), context.now, @counts)
 }
 
 // The specs' numbers are the ones in README.md, and not the constants that the code uses.
@@ -62,7 +73,8 @@ pub spec fn moves_with_source(pair: Pair, delay: Delay, context: Context) -> Boo
 // The verdict is the one that the evidence calls for. Whether a flow is indirect is left to the
 // map.
 pub spec fn Connection.is_justified(self, context: Context) -> Bool {
-  @past_misses == weighed_misses(@pair, @delay, context.now)
+  @within is none
+    and @past_misses == weighed_misses(@pair, @delay, context.now)
     and if not follows_reliably(@pair, @delay, context.now) {
       @verdict is :too_few | :unreliable
     } else if moves_with_source(@pair, @delay, context) {
@@ -147,6 +159,31 @@ pub fn assess(pair: Pair, context: Context) -> Connection? {
   }
 
   Connection { ..found, verdict: if moves_together { :likely } else { :scheduled } }
+}
+
+// Staff have given the verdict, so the cases are counted but not weighed. Returns none if the
+// watcher has never seen the target follow the source.
+pub fn assess_confirmed(pair: Pair, within: Duration?, context: Context) -> Connection? {
+  claim result?.delay == Delay.learn(pair, context.margin)
+  claim if result is some(found) {
+    found.pair == pair
+      and found.verdict is :confirmed
+      and found.within == within
+      and found.is_exact(context)
+  }
+
+  var found = Connection {
+    pair,
+    delay: try Delay.learn(pair, context.margin),
+    counts: Counts {},
+    past_misses: 0,
+    off_schedule_days: 0,
+    verdict: :confirmed,
+    within,
+  }
+
+  found.counts = pair.judge_all(pair.cases(), found.late_after(), context.now).counts()
+  found
 }
 
 pub fn Connection.follows_at_least(self, percent: Int) -> Bool {

@@ -1,6 +1,8 @@
 // The connections that are proposed to staff. Everything that's shown or warned of comes from here.
 import ./cases { Pair }
+import ./confirmations { Confirmations }
 import ./connection { Connection, Context }
+import ./delay { Delay }
 import ./outage
 import ./rejections { Rejections }
 import ./timeline { Timeline }
@@ -80,6 +82,57 @@ pub fn build(timelines: [Timeline], rejected: Rejections, context: Context) -> L
 
   var connections = find_reliable(timelines, rejected, context)
   mark_indirect(edit connections, context.now)
+  connections
+}
+
+// Each confirmed pair is on the map as that, if the timelines show its target following.
+pub spec fn has_each_confirmed(
+  map: [Connection],
+  timelines: [Timeline],
+  confirmed: Confirmations,
+  context: Context,
+) -> Bool {
+  every source in timelines {
+    every target in timelines {
+      pair = Pair { source, target }
+      if confirmed.pairs.has(pair.names()) and Delay.learn(pair, context.margin) is not none {
+        any found in map { found.pair == pair and found.verdict is :confirmed }
+      }
+    }
+  }
+}
+
+// The connection is one that staff confirmed, on the terms that they gave.
+pub spec fn is_as_confirmed(found: Connection, confirmed: Confirmations) -> Bool {
+  found.verdict is :confirmed
+    and confirmed.pairs.get(found.pair.names()) is some(confirmation)
+    and found.within == confirmation.within
+}
+
+// Returns the confirmed flows whose targets have been seen to follow, whatever their counts.
+pub fn find_confirmed(
+  timelines: [Timeline],
+  confirmed: Confirmations,
+  context: Context,
+) -> List<Connection> {
+  proved require timelines.all_distinct(timeline => timeline.name)
+  claim every found in result {
+    is_as_confirmed(found, confirmed)
+      and found.is_exact(context)
+      and timelines.has(found.pair.source)
+      and timelines.has(found.pair.target)
+  }
+
+  claim has_each_confirmed(result, timelines, confirmed, context)
+
+  var connections = List<Connection>()
+  for names, confirmation in confirmed.pairs {
+    source = timelines.first_where(each => each.name == names.0) else continue
+    target = timelines.first_where(each => each.name == names.1) else continue
+    found = connection.assess_confirmed(Pair { source, target }, confirmation.within, context)
+    connections.push(found else continue)
+  }
+
   connections
 }
 

@@ -69,7 +69,8 @@ pub fn Knowledge.load(state: State) -> Knowledge {
   Knowledge { history, last_start, timelines, rejected, confirmed, context }
 }
 
-pub fn Knowledge.connections(self) -> List<Connection> {
+// The map as it would be with nothing confirmed.
+fn Knowledge.learned(self) -> List<Connection> {
   claim every found in result { not @rejected.pairs.has(found.pair.names()) }
   claim every found in result { found.is_exact(@context) and found.is_justified(@context) }
   claim every found in result {
@@ -82,20 +83,47 @@ pub fn Knowledge.connections(self) -> List<Connection> {
   flow_map.build(@timelines, @rejected, @context)
 }
 
+// The confirmed flows, and then the other pairs just as they were learned.
+pub fn Knowledge.connections(self) -> List<Connection> {
+  claim every found in result { not @rejected.pairs.has(found.pair.names()) }
+  claim every found in result { found.is_exact(@context) }
+  claim every found in result {
+    @timelines.has(found.pair.source) and @timelines.has(found.pair.target)
+  }
+
+  claim every found in result {
+    if @confirmed.pairs.has(found.pair.names()) {
+      flow_map.is_as_confirmed(found, @confirmed)
+    } else {
+      @learned().has(found) and found.is_justified(@context)
+    }
+  }
+
+  claim every found in @learned() {
+    @confirmed.pairs.has(found.pair.names()) or result.has(found)
+  }
+
+  claim flow_map.has_each_confirmed(result, @timelines, @confirmed, @context)
+  claim flow_map.is_complete(result, @timelines, @rejected, @context)
+
+  others = @learned().filter(found => not @confirmed.pairs.has(found.pair.names()))
+  flow_map.find_confirmed(@timelines, @confirmed, @context) + others
+}
+
 pub fn Knowledge.warnings(self) -> List<Warning> {
   claim every warning in result { not @rejected.pairs.has(warning.connection.pair.names()) }
   claim every warning in result { warning.is_fair(@context.now) }
   claim every warning in result { warning.connection.is_exact(@context) }
   claim every warning in result {
-    @connections().has(warning.connection)
-      and overdue.is_owed(warning.connection, warning.since, @connections(), @context)
+    @learned().has(warning.connection)
+      and overdue.is_owed(warning.connection, warning.since, @learned(), @context)
   }
 
   claim every warning in result { @bears_out(warning) }
-  claim overdue.is_complete(result, @connections(), @context)
+  claim overdue.is_complete(result, @learned(), @context)
   claim result.all_distinct(warning => warning.connection.pair.target.name)
 
-  warnings = overdue.find(@connections(), @context)
+  warnings = overdue.find(@learned(), @context)
   prove every warning in warnings { @bears_out(warning) } by {
     fair_warnings_are_borne_out(self, warning)
   }
@@ -125,6 +153,11 @@ proof fn fair_warnings_are_borne_out(known: Knowledge, warning: Warning) {
 pub fn Knowledge.is_current(self) -> Bool {
   usual_lag = @last_start.survey_every + @last_start.settle
   @history.watched_until(@context.now) is some(until) and @context.now - until <= usual_lag * 3
+}
+
+// The names of two series. The journal may have lost them, if they're a confirmed pair.
+pub fn Knowledge.names(self, source: Str, target: Str) -> (Text, Text) {
+  @confirmed.find(source, target) else @pair(source, target).names()
 }
 
 pub fn Knowledge.pair(self, source: Str, target: Str) -> Pair {

@@ -76,20 +76,15 @@ fn run(state: State, command: Command) -> u8 {
     :watch(folder, options) => watch(state, folder.path(), options)
     :map(options) => {
       known = Knowledge.load(state)
-      found = known.connections()
-      print(if options.dot { show.dot(found, options.all) } else { show.map(found, options.all) })
+      print(if options.dot { show.dot(known, options.all) } else { show.map(known, options.all) })
     }
     :check => return check(Knowledge.load(state))
     :status => print(show.status(Knowledge.load(state)))
-    :explain(source, target) => {
-      known = Knowledge.load(state)
-      print(show.explanation(known.pair(source, target), known))
-    }
+    :explain(source, target) => print(show.explanation(source, target, Knowledge.load(state)))
     :reject(source, target) => {
-      known = Knowledge.load(state)
-      pair = known.pair(source, target)
-      state.reject(pair.names())
-      print("Rejected: {show.arrow(pair.names())}\n")
+      names = Knowledge.load(state).names(source, target)
+      state.reject(names)
+      print("Rejected: {show.arrow(names)}\n")
     }
     :confirm(source, target, options) => confirm(state, source, target, options)
     :unconfirm(source, target) => unconfirm(state, source, target)

@@ -560,3 +560,150 @@ test "damage to the confirmations is an error, and isn't saved over" with scenar
     expect read_file(".upnext/confirmed.json") == damaged
   })
 }
+
+test "a confirmed flow comes first on the map, and is drawn in bold" with scenarios {
+  with_history(() => {
+    _ = output("confirm usage.log backup.tar")
+    _ = output("confirm backup.tar usage.log")
+    expect output("map") == """
+      Confirmed flows:
+      SOURCE      TARGET      USUALLY  LATE AFTER  FOR  AGAINST  BLIND  WAITING
+      backup.tar  usage.log        1h      1h 30m    8        0      0        0
+      usage.log   backup.tar      23h      1d 10h    6        0      1        1
+
+      Likely flows:
+      SOURCE             TARGET      USUALLY  LATE AFTER  FOR  AGAINST  BLIND  WAITING
+      enroll_\{date}.csv  census.pdf      10m         15m    6        1      1        0
+
+      Discounted (may only share a schedule): 9, listed by --all
+      """
+    expect output("map --dot") == """
+      digraph flows \{
+        rankdir=LR;
+        node [shape=box];
+        "backup.tar" -> "usage.log" [label="1h: 8 for, 0 against", style=bold];
+        "usage.log" -> "backup.tar" [label="23h: 6 for, 0 against", style=bold];
+        "enroll_\{date}.csv" -> "census.pdf" [label="10m: 6 for, 1 against", style=solid];
+      }
+      """
+    expect output("map --dot --all").count(`"backup.tar" -> "usage.log"`) == 1
+  })
+}
+
+test "--within is the remedy for a source that's saved well before its last save" with scenarios {
+  first_saves = List.filled_by(6, n => update(arrival(n) - 6m, "enroll.csv"))
+  with_spring(first_saves + spring_days("++++++"), "", () => {
+    expect output("map --all") == "No likely flows yet."
+
+    // Each confirmation replaces the one before.
+    for (within, numbers) in [
+      ("--within 20m", "10m 20m 11 0 0 0"),
+      ("", "10m 15m 6 5 0 0"),
+      ("--within 1h", "10m 1h 11 0 0 0"),
+      ("--within 1m", "10m 15m 6 5 0 0"),
+    ] {
+      _ = output("confirm enroll.csv census.pdf {within}")
+      expect output("map").lines()[2].words().list()[2..].join(" ") == numbers
+    }
+  })
+}
+
+test "explain judges a confirmed flow's cases by its own deadline" with scenarios {
+  with_spring(spring_days("+-+-"), "", () => {
+    _ = output("confirm enroll.csv census.pdf --within 1d")
+    expect output("explain enroll.csv census.pdf") == """
+      enroll.csv -> census.pdf: confirmed by staff
+      Cases: 3 supporting, 1 contradicting, 0 blind, 0 waiting.
+      Usually takes 10m, and is late after 1d.
+
+      SOURCE UPDATED       CASE           FOLLOWED AFTER
+      2026-03-02 09:10:00  supporting     10m
+      2026-03-03 14:25:00  supporting     21h 32m
+      2026-03-04 11:47:00  supporting     10m
+      2026-03-05 16:03:00  contradicting
+      """
+  })
+}
+
+test "confirming a step in a chain, or its shortcut, changes no other pair" with scenarios {
+  summaries = List.filled_by(8, n => update(arrival(n) + 30m + 20s * n, "summary.pdf"))
+  with_spring(spring_days("++++++++") + summaries, "", () => {
+    before = output("map --all --dot").lines()
+    expect output("map").contains("explained by another flow")
+
+    (source, target) = each(
+      ("enroll.csv", "census.pdf"),
+      ("census.pdf", "summary.pdf"),
+      ("enroll.csv", "summary.pdf"),
+    )
+    _ = output("confirm {source} {target} --within 2d")
+    expect output("map --all --dot").lines().filter(line => not line.contains("bold"))
+      == before.filter(line => not line.contains("\"{source}\" -> \"{target}\""))
+
+    _ = output("unconfirm {source} {target}")
+    expect output("map --all --dot").lines() == before
+  })
+}
+
+test "a confirmed flow is still listed when the journal no longer shows it" with scenarios {
+  with_history(() => {
+    _ = output("confirm enroll_2027.csv census.pdf --within 1h")
+    start = Record.started(Started { at: day(49), folder: "/data", settle: 30s, survey_every: 1m })
+    left = [update(day(50), "census.pdf"), update(day(51), "enroll_2027.csv")]
+    watched = Record.watched(Watched { from: day(49), to: day(56, 9h) })
+    write_file(".upnext/journal.jsonl", history.lines_of([start, watched] + left[..each(0..=2)]))
+    expect output("map") == """
+      Confirmed flows:
+      SOURCE             TARGET      USUALLY  LATE AFTER  FOR  AGAINST  BLIND  WAITING
+      enroll_\{date}.csv  census.pdf        -           -    -        -      -        -
+
+      No likely flows yet.
+      """
+    expect output("map --dot").contains(`"census.pdf" [label="-: - for, - against", style=bold];`)
+    expect output("explain enroll_2027.csv census.pdf")
+      == `enroll_{date}.csv -> census.pdf: confirmed by staff`
+    expect output("check").starts_with("Nothing is known to be overdue.")
+
+    _ = output("{each("unconfirm", "reject")} enroll_2027.csv census.pdf")
+    expect output("map") == "No likely flows yet."
+  })
+}
+
+test "a rejection ends a confirmation for good" with scenarios {
+  with_runs(aid_runs(), [], () => {
+    _ = output("confirm aid_2027.csv census.pdf")
+    if each(true, false) {
+      _ = output("reject aid_2027.csv census.pdf")
+    } else {
+      write_file(".upnext/rejected.json", `{"pairs":[["aid_{date}-26.csv","census.pdf"]]}`)
+    }
+
+    expect refusal("unconfirm aid_2027.csv census.pdf").ends_with("isn't confirmed")
+    expect refusal("confirm aid_2027.csv census.pdf").contains("rejected")
+    expect output("map --all") == "No likely flows yet."
+    expect output("explain aid_2027.csv census.pdf").ends_with("rejected by staff")
+  })
+}
+
+const rulings: [Str] = [
+  "confirm enroll.csv census.pdf --within 2h",
+  "confirm census.pdf enroll.csv",
+  "unconfirm enroll.csv census.pdf",
+  "reject enroll.csv census.pdf",
+]
+
+fn with_confirmed_flow(scene: fn()) {
+  with_runs(styled_runs("enroll.csv", "census.pdf"), [], () => {
+    _ = output("confirm enroll.csv census.pdf")
+    scene()
+  })
+}
+
+test "a change to a confirmation survives a crash" with scenarios {
+  with_confirmed_flow(() => check_all_or_nothing(each(rulings), reads: ["map"]))
+}
+
+test "rulings that are made at the same time all count" with scenarios {
+  set_time_limit(120s)
+  with_confirmed_flow(() => check_concurrent(each(rulings), each(rulings), reads: ["map"]))
+}

@@ -1,8 +1,9 @@
 // The text that the commands print.
 import printf
 import unicode
-import ./cases { Counts, Pair }
+import ./cases { Counts }
 import ./connection { Connection, Context, Verdict }
+import ./flow_map
 import ./knowledge { Knowledge }
 import ./overdue { Warning }
 import ./timeline { Period }
@@ -10,12 +11,28 @@ import ./timeline { Period }
 // A file's name may have anything in it, including escapes for the terminal.
 fn name(text: Str) -> Text { printf.replace_control_chars(text) }
 
-pub fn map(connections: [Connection], with_discounted: Bool) -> Text {
+// A line of the map. A confirmed flow has no evidence if the journal no longer shows it.
+data Row { names: (Text, Text), evidence: Connection? }
+
+fn rows_of(verdict: Verdict, connections: [Connection], known: Knowledge) -> List<Row> {
+  group = connections.filter(found => found.verdict == verdict)
+  if verdict is not :confirmed {
+    return group.map(found => Row { names: found.pair.names(), evidence: found })
+  }
+
+  by_names = Map.of(group, found => (found.pair.names(), found))
+  known.confirmed.names().map(names => Row { names, evidence: copy by_names.get(names) })
+}
+
+pub fn map(known: Knowledge, with_discounted: Bool) -> Text {
+  connections = known.connections()
   var text = ""
   for verdict in Verdict.all {
-    group = connections.filter(found => found.verdict == verdict)
+    group = rows_of(verdict, connections, known)
     if group.is_empty() {
       if verdict is :likely { text += "No likely flows yet.\n" }
+    } else if verdict is :confirmed {
+      text += "Confirmed flows:\n{connection_table(group)}\n"
     } else if verdict is :likely {
       text += "Likely flows:\n{connection_table(group)}"
     } else if with_discounted {
@@ -28,38 +45,50 @@ pub fn map(connections: [Connection], with_discounted: Bool) -> Text {
   text
 }
 
-fn connection_table(connections: [Connection]) -> Text {
+fn connection_table(group: [Row]) -> Text {
   var rows: List<List<Text>> = [
     ["SOURCE", "TARGET", "USUALLY", "LATE AFTER", "FOR", "AGAINST", "BLIND", "WAITING"],
   ]
-  for found in connections {
-    rows.push([
-      found.pair.source.name,
-      found.pair.target.name,
-      duration(found.delay.usual),
-      duration(found.delay.allowed()),
-      "{found.counts.supporting}",
-      "{found.counts.contradicting}",
-      "{found.counts.blind}",
-      "{found.counts.waiting}",
-    ])
+  for row in group {
+    rows.push([row.names.0, row.names.1] + numbers(row.evidence))
   }
 
   unicode.format_table(rows, [:left, :left, :right, :right, :right, :right, :right, :right])
 }
 
-// The map in Graphviz's language. Discounted pairs are dashed.
-pub fn dot(connections: [Connection], with_discounted: Bool) -> Text {
+fn numbers(evidence: Connection?) -> List<Text> {
+  found = evidence else return ["-", "-", "-", "-", "-", "-"]
+  [
+    duration(found.delay.usual),
+    duration(found.late_after()),
+    "{found.counts.supporting}",
+    "{found.counts.contradicting}",
+    "{found.counts.blind}",
+    "{found.counts.waiting}",
+  ]
+}
+
+// The map in Graphviz's language. Confirmed flows are bold, and discounted pairs are dashed.
+pub fn dot(known: Knowledge, with_discounted: Bool) -> Text {
+  connections = known.connections()
   var text = "digraph flows \{\n  rankdir=LR;\n  node [shape=box];\n"
+  for row in rows_of(:confirmed, connections, known) { text += edge(row, "bold") }
   for found in connections {
-    if found.verdict is not :likely and not with_discounted { continue }
-    style = if found.verdict is :likely { "solid" } else { "dashed" }
-    evidence = "{found.counts.supporting} for, {found.counts.contradicting} against"
-    text += "  {dot_string(found.pair.source.name)} -> {dot_string(found.pair.target.name)}"
-    text += " [label=\"{duration(found.delay.usual)}: {evidence}\", style={style}];\n"
+    row = Row { names: found.pair.names(), evidence: found }
+    if found.verdict is :likely {
+      text += edge(row, "solid")
+    } else if with_discounted and found.verdict is not :confirmed {
+      text += edge(row, "dashed")
+    }
   }
 
   text + "}\n"
+}
+
+fn edge(row: Row, style: Str) -> Text {
+  [usual, _, supporting, contradicting, ..] = numbers(row.evidence) else panic("there are six")
+  "  {dot_string(row.names.0)} -> {dot_string(row.names.1)}"
+    + " [label=\"{usual}: {supporting} for, {contradicting} against\", style={style}];\n"
 }
 
 fn dot_string(text: Str) -> Text { `"` + name(text).replace(`\`, `\\`).replace(`"`, `\"`) + `"` }
@@ -67,30 +96,42 @@ fn dot_string(text: Str) -> Text { `"` + name(text).replace(`\`, `\\`).replace(`
 expect dot_string(`a"b\`) == `"a\"b\\"`
 
 // Lists every case of one pair, whether or not it's on the map.
-pub fn explanation(pair: Pair, known: Knowledge) -> Text {
-  title = arrow(pair.names())
-  if known.rejected.pairs.has(pair.names()) { return "{title}: rejected by staff\n" }
+pub fn explanation(source: Str, target: Str, known: Knowledge) -> Text {
+  names = known.names(source, target)
+  title = arrow(names)
+  if known.rejected.pairs.has(names) { return "{title}: rejected by staff\n" }
+
+  if known.confirmed.pairs.has(names) {
+    flows = flow_map.find_confirmed(known.timelines, known.confirmed, known.context)
+    flow = flows.first_where(each => each.pair.names() == names)
+    return case_report(flow else return "{title}: confirmed by staff\n", known.context)
+  }
+
+  pair = known.pair(source, target)
   found = connection.assess(pair, known.context) else return "{title}: never seen to follow\n"
 
   // Only the whole map can tell that a connection is indirect.
   mapped = known.connections()
-  verdict =
-    mapped.first_where(each => each.pair.names() == pair.names())?.verdict else found.verdict
-  var text = "{title}: {verdict.meaning}\nCases: {counts(found.counts)}.\n"
+  case_report(mapped.first_where(each => each.pair.names() == names) else found, known.context)
+}
+
+fn case_report(found: Connection, context: Context) -> Text {
+  var text =
+    "{arrow(found.pair.names())}: {found.verdict.meaning}\nCases: {counts(found.counts)}.\n"
   text += "Usually takes {duration(found.delay.usual)}, "
-  text += "and is late after {duration(found.delay.allowed())}.\n"
-  if verdict is not :too_few | :unreliable {
+  text += "and is late after {duration(found.late_after())}.\n"
+  if found.verdict is :likely | :indirect | :scheduled {
     days = found.off_schedule_days.with_noun("day", "days")
     text += "Moved together, off any schedule, on {days}.\n"
   }
 
-  "{text}\n{case_table(found, known.context)}"
+  "{text}\n{case_table(found, context)}"
 }
 
 fn case_table(found: Connection, context: Context) -> Text {
   var rows: List<List<Text>> = [["SOURCE UPDATED", "CASE", "FOLLOWED AFTER"]]
   for at in found.pair.cases() {
-    outcome = found.pair.judge(at, found.delay.allowed(), context.now)
+    outcome = found.pair.judge(at, found.late_after(), context.now)
     var row: List<Text> = [moment(at, context), outcome.name]
     if outcome is :supporting and found.pair.target.first_after(at) is some(next) {
       row.push(duration(next - at))

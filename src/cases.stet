@@ -1,5 +1,5 @@
 // Each update of a source is one case for or against its feeding a target.
-import ./timeline { Timeline }
+import ./timeline { Blindness, Timeline, covers }
 
 pub data Pair { source: read Timeline, target: read Timeline }
 
@@ -36,6 +36,44 @@ pub fn Pair.was_blind(self, from: Moment, to: Moment) -> Bool {
   claim result == not @was_watched(from, to)
 
   @source.blind.overlaps(from, to) or @target.blind.overlaps(from, to)
+}
+
+pub spec fn Pair.is_blind_at(self, at: Moment) -> Bool {
+  covers(@source.blind.periods, at) or covers(@target.blind.periods, at)
+}
+
+// The microseconds in which both series were in view. A blind period includes its ends, so one is
+// lost only if it both begins and ends blind.
+pub spec fn Pair.time_in_view(self, from: Moment, to: Moment) -> Int {
+  if to <= from { return 0 }
+  is_lost = @is_blind_at(to - 1us) and @is_blind_at(to)
+  @time_in_view(from, to - 1us) + if is_lost { 0 } else { 1 }
+}
+
+// The first moment by which both series have been in view together for `length` in total. Returns
+// none unless that's before `now`.
+pub fn Pair.end_of_wait(self, since: Moment, length: Duration, now: Moment) -> Moment? {
+  claim if result is some(end) { end < now and @time_in_view(since, end) >= length.micros() }
+  claim every other: Moment {
+    if since <= other < now and @time_in_view(since, other) >= length.micros() {
+      result is some(end) and end <= other
+    }
+  }
+
+  blind = Blindness.of(@source.blind.periods + @target.blind.periods)
+  var at = since, left = length
+  for period in blind.periods {
+    if period.to < max(period.from, at) { continue }
+
+    // It may overlap the period before, or follow it with no moment between them.
+    is_joined = period.from <= at + 1us and blind.overlaps(at, at)
+    in_view = if is_joined { 0s } else { period.from - at }
+    if left <= in_view { break }
+    left -= in_view
+    at = period.to
+  }
+
+  if at + left < now { at + left } else { none }
 }
 
 // Judges the source's update `at` by whether the target followed within `allowed`.

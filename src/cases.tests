@@ -61,3 +61,34 @@ test "the counts match a model that steps through each minute" (
   expect Pair { source, target }.judge_all(source.updates, 1m * allowed, minute(now)).counts()
     == expected
 }
+
+type Wait = Int where 1 <= it <= 25
+
+test "a wait ends when a model that steps through each minute has seen enough" (
+  source_gaps: List<(Minute, Length)>,
+  target_gaps: List<(Minute, Length)>,
+  since: Minute,
+  wait: Wait,
+  later: Wait,
+) {
+  var end = Int(since), seen = 0
+  while seen < wait {
+    if not (source_gaps + target_gaps).any(((from, length)) => from <= end < from + length) {
+      seen += 1
+    }
+
+    end += 1
+  }
+
+  source = timeline([], source_gaps)
+  target = timeline([], target_gaps)
+  now = since + later
+  expect Pair { source, target }.end_of_wait(minute(since), 1m * wait, minute(now))
+    == if end < now { minute(end) } else { none }
+}
+
+test "a wait that's longer than all of time never ends" {
+  series = timeline([], [(3, 2)])
+  expect Pair { source: series, target: series }.end_of_wait(minute(0), 24h * 99_999_999, minute(9))
+    is none
+}

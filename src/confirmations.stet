@@ -33,6 +33,14 @@ pub spec fn Confirmations.are_in_force(self, saved: Confirmations, rejected: Rej
 // In the map's order.
 pub fn Confirmations.names(self) -> List<(Text, Text)> { @pairs.keys().sorted() }
 
+pub fn Confirmations.targets(self) -> Set<Text> {
+  claim every name: Text {
+    result.has(name) == any pair, _ in @pairs { pair.1 == name }
+  }
+
+  Set.of(@pairs.keys().map(pair => pair.1))
+}
+
 // Finds a pair by the names of its series or of any of their files, which the journal needn't have.
 pub fn Confirmations.find(self, source: Str, target: Str) -> (Text, Text)? {
   (sources, targets) = ([source, series.name_of(source)], [target, series.name_of(target)])

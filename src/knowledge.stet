@@ -115,15 +115,14 @@ pub fn Knowledge.warnings(self) -> List<Warning> {
   claim every warning in result { warning.is_fair(@context.now) }
   claim every warning in result { warning.connection.is_exact(@context) }
   claim every warning in result {
-    @learned().has(warning.connection)
-      and overdue.is_owed(warning.connection, warning.since, @learned(), @context)
+    @connections().has(warning.connection) and warning.is_owed(@connections(), @confirmed, @context)
   }
 
   claim every warning in result { @bears_out(warning) }
-  claim overdue.is_complete(result, @learned(), @context)
+  claim overdue.is_complete(result, @connections(), @confirmed, @context)
   claim result.all_distinct(warning => warning.connection.pair.target.name)
 
-  warnings = overdue.find(@learned(), @context)
+  warnings = overdue.find(@connections(), @confirmed, @context)
   prove every warning in warnings { @bears_out(warning) } by {
     fair_warnings_are_borne_out(self, warning)
   }
@@ -132,13 +131,18 @@ pub fn Knowledge.warnings(self) -> List<Warning> {
 }
 
 // By the journal's own records, the report hasn't been refreshed, and nothing could have hidden a
-// refresh that came in time.
+// refresh that came in time. A confirmed flow's delay need only have been watched in total.
 pub spec fn Knowledge.bears_out(self, warning: Warning) -> Bool {
   opaque
   (source, target) = (warning.connection.pair.source.name, warning.connection.pair.target.name)
   recorded.is_stale(@history.records, source, target, warning.since, @context.now)
-    and recorded.was_in_view(@history.records, source, warning.since, warning.due())
-    and recorded.was_in_view(@history.records, target, warning.since, warning.due())
+    and if warning.connection.verdict is :confirmed {
+      recorded.time_in_view(@history.records, source, target, warning.since, warning.due)
+        >= warning.connection.late_after().micros()
+    } else {
+      recorded.was_in_view(@history.records, source, warning.since, warning.due)
+        and recorded.was_in_view(@history.records, target, warning.since, warning.due)
+    }
 }
 
 proof fn fair_warnings_are_borne_out(known: Knowledge, warning: Warning) {

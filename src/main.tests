@@ -4,7 +4,7 @@ import zone
 import server/scenarios {
   CommandResult, check_all_or_nothing, check_concurrent, read_file, run_command, write_file,
 }
-import ./history { Record, Started, Unwatched, Updated, Watched }
+import ./history { Missed, Record, Started, Unwatched, Updated, Watched }
 import ./made_up { day }
 
 // A scene starts on day 56 at 09:00. The report has followed each extract by 10 minutes, except on
@@ -706,4 +706,138 @@ test "a change to a confirmation survives a crash" with scenarios {
 test "rulings that are made at the same time all count" with scenarios {
   set_time_limit(120s)
   with_confirmed_flow(() => check_concurrent(each(rulings), each(rulings), reads: ["map"]))
+}
+
+// The extract is nightly, and the weekly report follows Monday's. The census stopped on 22 March,
+// and the watcher was restarted on the 27th.
+fn cron_office() -> List<Record> {
+  var records: List<Record> = [
+    :started(Started { at: day(-309), folder: "/office", settle: 30s, survey_every: 1m }),
+    :watched(Watched { from: day(-309), to: day(-283, 12h) }),
+    :watched(Watched { from: day(-283, 14h), to: day(-273) }),
+  ]
+  for n in 0..35 {
+    midnight = day(n - 308)
+    records.push(update(midnight + 2h, "enroll_{time.date(midnight)}.csv"))
+    if n % 7 == 0 and n < 28 { records.push(update(midnight + 3h, "weekly.pdf")) }
+    if n < 20 { records.push(update(midnight + 6h, "census.pdf")) }
+  }
+
+  records
+}
+
+test "flows that run by cron are mapped and flagged while they're confirmed" with scenarios {
+  with_records(cron_office(), [], () => {
+    expect output("confirm enroll_2026-03-02.csv census.pdf --within 1h")
+      == `Confirmed: enroll_{date}.csv -> census.pdf`
+    expect output(`confirm enroll_{date}.csv weekly.pdf --within 7d`)
+      == `Confirmed: enroll_{date}.csv -> weekly.pdf`
+    expect output("map") == """
+      Confirmed flows:
+      SOURCE             TARGET      USUALLY  LATE AFTER  FOR  AGAINST  BLIND  WAITING
+      enroll_\{date}.csv  census.pdf       4h          6h   20       15      0        0
+      enroll_\{date}.csv  weekly.pdf       1h          7d   22        2     11        0
+
+      No likely flows yet.
+
+      Discounted (may only share a schedule): 1, listed by --all
+      """
+
+    result = run_command("check")
+    expect result.exit_code == 1 and result.stdout.trim_end() == """
+      OVERDUE since 2026-03-22 08:00:00: census.pdf
+        It usually updates 4h after enroll_\{date}.csv, which updated at 2026-03-22 02:00:00.
+        Cases: 20 supporting, 15 contradicting, 0 blind, 0 waiting; confirmed by staff.
+      OVERDUE since 2026-03-31 04:00:00: weekly.pdf
+        It usually updates 1h after enroll_\{date}.csv, which updated at 2026-03-24 02:00:00.
+        Cases: 22 supporting, 2 contradicting, 11 blind, 0 waiting; confirmed by staff.
+      The watcher has been blind since 2026-04-06 00:00:00.
+      """
+
+    expect output(`reject enroll_{date}.csv census.pdf`)
+      == `Rejected: enroll_{date}.csv -> census.pdf`
+    expect refusal("confirm enroll_2026-03-09.csv census.pdf").contains("rejected")
+    expect output(`unconfirm enroll_{date}.csv weekly.pdf`)
+      == `Unconfirmed: enroll_{date}.csv -> weekly.pdf`
+    expect output("map") == """
+      No likely flows yet.
+
+      Discounted (may only share a schedule): 1, listed by --all
+      """
+    expect run_command("check").exit_code == 3
+  })
+}
+
+// The first line of each warning, without its first words.
+fn overdue() -> List<Text> {
+  run_command("check").stdout.lines().filter_map(line => line.strip_prefix("OVERDUE since "))
+}
+
+test "each kind of blind time postpones a confirmed flow's warning, and only once" with scenarios {
+  // These overlap each other, and the restart from 12:00 to 14:00.
+  hidden: List<Record> = [
+    :unwatched(Unwatched { path: "weekly.pdf", from: day(-283, 11h), to: day(-283, 13h) }),
+    :unwatched(Unwatched { path: "enroll_2026.csv", from: day(-283, 10h), to: day(-283, 15h) }),
+  ]
+  with_records(cron_office() + hidden, [], () => {
+    _ = output("confirm enroll_2026.csv weekly.pdf --within 7d")
+    expect overdue() == ["2026-03-31 07:00:00: weekly.pdf"]
+
+    // A damaged line blinds the day between two extracts.
+    line = history.lines_of([update(day(-280, 2h), "enroll_2026-03-30.csv")])
+    write_file(".upnext/journal.jsonl", history.lines_of(cron_office()).replace(line, "?\n" + line))
+    expect overdue() == ["2026-04-01 04:00:00: weekly.pdf"]
+  })
+}
+
+test "a confirmed flow doesn't warn until its wait has been watched" with scenarios {
+  with_records(cron_office(), [], () => {
+    // Months have gone by, but only 12 days and 20 hours of them were in view.
+    _ = output("confirm enroll_2026.csv weekly.pdf --within 12d20h1s")
+    expect overdue() == []
+    _ = output("confirm enroll_2026.csv weekly.pdf --within 12d20h")
+    expect overdue() == ["2026-04-06 00:00:00: weekly.pdf"]
+  })
+}
+
+test "a change that's found after a blind period starts the wait again" with scenarios {
+  (from, to) = (day(-283, 12h), day(-283, 14h))
+  found = Record.missed(Missed { at: from + 1h, file: "weekly.pdf", from, to })
+  with_records(cron_office() + [found], [], () => {
+    _ = output("confirm enroll_2026.csv weekly.pdf --within 10d")
+    expect overdue() == []
+    _ = output("confirm enroll_2026.csv weekly.pdf --within 7d")
+    expect overdue() == ["2026-04-04 02:00:00: weekly.pdf"]
+  })
+}
+
+test "a likely flow that's confirmed waits for --within too" with scenarios {
+  with_history(() => {
+    _ = output("confirm enroll_2027.csv census.pdf --within 3h")
+    expect overdue() == []
+    _ = output("confirm enroll_2027.csv census.pdf --within 1h")
+    expect overdue() == ["2027-03-01 08:00:00: census.pdf"]
+    _ = output("unconfirm enroll_2027.csv census.pdf")
+    expect overdue() == ["2027-03-01 07:15:00: census.pdf"]
+  })
+}
+
+test "a target with a likely and a confirmed source gets the earlier warning" with scenarios {
+  more = [update(arrival(0) + 5m, "grades.csv"), update(arrival(7) - 1h, "grades.csv")]
+  with_spring(spring_days("+++++++-") + more, "", () => {
+    _ = output("confirm grades.csv census.pdf --within 2h")
+    expect overdue() == ["2026-03-09 15:56:00: census.pdf"]
+    _ = output("confirm grades.csv census.pdf --within 1h")
+    expect overdue() == ["2026-03-09 15:41:00: census.pdf"]
+  })
+}
+
+test "a shared schedule doesn't warn of a target that has a confirmed source" with scenarios {
+  with_history(() => {
+    last_log = history.lines_of([update(day(56, 2h), "usage.log")])
+    write_file(".upnext/journal.jsonl", journal().replace(last_log, ""))
+    expect overdue().size == 2
+    _ = output("confirm census.pdf usage.log --within 7d")
+    expect overdue() == ["2027-03-01 07:15:00: census.pdf"]
+  })
 }

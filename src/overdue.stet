@@ -1,4 +1,5 @@
 // Finds the follow-ups that were expected and haven't come.
+import ./confirmations { Confirmations }
 import ./connection { Connection, Context }
 import ./schedule
 
@@ -7,48 +8,75 @@ import ./schedule
 const scheduled_min_percent = 95
 const scheduled_warning_lasts = 24h * 7
 
-// The connection's source updated at `since`, and its target hasn't followed.
-pub data Warning { connection: Connection, since: Moment }
+// The connection's source updated at `since`, and its target hasn't followed. The wait ended at
+// `due`.
+pub data Warning { connection: Connection, since: Moment, due: Moment }
 
-pub fn Warning.due(self) -> Moment { @since + @connection.delay.allowed() }
-
-// The source did update, the learned delay has gone by in full view, and the target is still stale.
+// The source did update, the delay has been watched, and the target is still stale. Only a
+// confirmed flow's wait may have blind time in it.
 pub spec fn Warning.is_fair(self, now: Moment) -> Bool {
   @connection.pair.source.updates.has(@since)
-    and @since + @connection.delay.allowed() < now
-    and @connection.pair.was_watched(@since, @since + @connection.delay.allowed())
+    and @due < now
     and @connection.pair.target.is_unchanged_since(@since)
+    and if @connection.verdict is :confirmed {
+      @since <= @due
+        and @connection.pair.time_in_view(@since, @due) >= @connection.late_after().micros()
+    } else {
+      @due == @since + @connection.delay.allowed() and @connection.pair.was_watched(@since, @due)
+    }
 }
 
-// The connection calls for a warning that its target didn't follow the case `at`. One that may only
-// share a schedule does so for a week after its first miss, unless the target has a likely source.
-pub spec fn is_owed(found: Connection, at: Moment, map: [Connection], context: Context) -> Bool {
-  is_miss(found, at, context)
-    and (found.verdict is :likely
-      or (not is_fed(found.pair.target.name, map)
-        and context.now - (at + found.delay.allowed()) <= 24h * 7
-        and every other in found.pair.cases() {
-          other >= at or not is_miss(found, other, context)
+// The map calls for this warning. A pair that may only share a schedule does so for a week after
+// its first miss, unless the target has a likely or a confirmed source.
+pub spec fn Warning.is_owed(
+  self,
+  map: [Connection],
+  confirmed: Confirmations,
+  context: Context,
+) -> Bool {
+  is_miss(@connection, @since, @due, context)
+    and (@connection.verdict is :confirmed | :likely
+      or (not is_fed(@connection.pair.target.name, map, confirmed)
+        and context.now - @due <= 24h * 7
+        and every other in @connection.pair.cases() {
+          other >= @since
+            or not is_miss(@connection, other, other + @connection.delay.allowed(), context)
         }))
 }
 
-spec fn is_miss(found: Connection, at: Moment, context: Context) -> Bool {
+spec fn is_miss(found: Connection, at: Moment, due: Moment, context: Context) -> Bool {
   opaque
   found.pair.cases().has(at)
-    and Warning { connection: found, since: at }.is_fair(context.now)
-    and (found.verdict is :likely or was_due_by_the_clock(found, at, context))
+    and Warning { connection: found, since: at, due }.is_fair(context.now)
+    and (found.verdict is :confirmed | :likely or was_due_by_the_clock(found, at, context))
 }
 
-spec fn is_fed(target: Str, map: [Connection]) -> Bool {
-  any flow in map { flow.verdict is :likely and flow.pair.target.name == target }
+spec fn is_fed(target: Str, map: [Connection], confirmed: Confirmations) -> Bool {
+  (any flow in map { flow.verdict is :likely and flow.pair.target.name == target })
+    or any names, _ in confirmed.pairs { names.1 == target }
 }
 
-// Each miss that calls for a warning has one for its target, from no later than its own deadline.
-pub spec fn is_complete(warnings: [Warning], map: [Connection], context: Context) -> Bool {
-  every found in map {
-    every at in found.pair.cases() {
-      if is_owed(found, at, map, context) {
-        has_warning(warnings, found.pair.target.name, at + found.delay.allowed())
+// For each warning that's called for, its target has one that's due no later.
+pub spec fn is_complete(
+  warnings: [Warning],
+  map: [Connection],
+  confirmed: Confirmations,
+  context: Context,
+) -> Bool {
+  every found in map { has_warnings_of(warnings, found, map, confirmed, context) }
+}
+
+spec fn has_warnings_of(
+  warnings: [Warning],
+  found: Connection,
+  map: [Connection],
+  confirmed: Confirmations,
+  context: Context,
+) -> Bool {
+  every since in found.pair.cases() {
+    every due: Moment {
+      if Warning { connection: found, since, due }.is_owed(map, confirmed, context) {
+        has_warning(warnings, found.pair.target.name, due)
       }
     }
   }
@@ -56,45 +84,41 @@ pub spec fn is_complete(warnings: [Warning], map: [Connection], context: Context
 
 spec fn has_warning(warnings: [Warning], target: Str, due: Moment) -> Bool {
   any warning in warnings {
-    warning.connection.pair.target.name == target and warning.due() <= due
+    warning.connection.pair.target.name == target and warning.due <= due
   }
 }
 
 // Returns one warning for each overdue target, longest overdue first.
-pub fn find(take connections: List<Connection>, context: Context) -> List<Warning> {
+pub fn find(
+  take connections: List<Connection>,
+  confirmed: Confirmations,
+  context: Context,
+) -> List<Warning> {
   claim every warning in result { warning.is_fair(context.now) }
   claim every warning in result { (old connections).has(warning.connection) }
-  claim every warning in result {
-    is_owed(warning.connection, warning.since, old connections, context)
-  }
-
-  claim is_complete(result, old connections, context)
+  claim every warning in result { warning.is_owed(old connections, confirmed, context) }
+  claim is_complete(result, old connections, confirmed, context)
   claim result.all_distinct(warning => warning.connection.pair.target.name)
 
   flows = connections.filter(found => found.verdict is :likely)
-  fed = Set.of(flows.map(found => found.pair.target.name))
+  fed = Set.of(flows.map(found => found.pair.target.name)).union(confirmed.targets())
   var warnings = List<Warning>()
   for index, found in connections {
     invariant every warning in warnings {
       warning.is_fair(context.now)
         and connections.has(warning.connection)
-        and is_owed(warning.connection, warning.since, connections, context)
+        and warning.is_owed(connections, confirmed, context)
     }
 
     invariant every done in connections[..index] {
-      every at in done.pair.cases() {
-        if is_owed(done, at, connections, context) {
-          has_warning(warnings, done.pair.target.name, at + done.delay.allowed())
-        }
-      }
+      has_warnings_of(warnings, done, connections, confirmed, context)
     }
 
-    prove fed.has(found.pair.target.name) == is_fed(found.pair.target.name, connections)
-    if found.verdict is not :likely and fed.has(found.pair.target.name) { continue }
+    prove fed.has(found.pair.target.name) == is_fed(found.pair.target.name, connections, confirmed)
+    is_flow = found.verdict is :confirmed | :likely
+    if not is_flow and fed.has(found.pair.target.name) { continue }
     warning = first_miss(found, context) else continue
-    if found.verdict is :likely or context.now - warning.due() <= scheduled_warning_lasts {
-      warnings.push(warning)
-    }
+    if is_flow or context.now - warning.due <= scheduled_warning_lasts { warnings.push(warning) }
   }
 
   earliest_for_each_target(warnings)
@@ -103,12 +127,12 @@ pub fn find(take connections: List<Connection>, context: Context) -> List<Warnin
 fn earliest_for_each_target(take warnings: List<Warning>) -> List<Warning> {
   claim every warning in result { (old warnings).has(warning) }
   claim every warning in old warnings {
-    has_warning(result, warning.connection.pair.target.name, warning.due())
+    has_warning(result, warning.connection.pair.target.name, warning.due)
   }
 
   claim result.all_distinct(warning => warning.connection.pair.target.name)
 
-  warnings.sort_by(warning => (warning.due(), warning.connection.pair.target.name[..]))
+  warnings.sort_by(warning => (warning.due, warning.connection.pair.target.name[..]))
   var earliest = List<Warning>(), warned = Set<Text>()
   for index, warning in warnings {
     invariant every kept in earliest {
@@ -120,7 +144,7 @@ fn earliest_for_each_target(take warnings: List<Warning>) -> List<Warning> {
     }
 
     invariant every done in warnings[..index] {
-      has_warning(earliest, done.connection.pair.target.name, done.due())
+      has_warning(earliest, done.connection.pair.target.name, done.due)
     }
 
     invariant earliest.all_distinct(kept => kept.connection.pair.target.name)
@@ -135,15 +159,25 @@ fn earliest_for_each_target(take warnings: List<Warning>) -> List<Warning> {
 
 fn first_miss(found: Connection, context: Context) -> Warning? {
   claim if result is some(warning) { warning.connection == found and warning.is_fair(context.now) }
-  claim if result is some(warning) { is_miss(found, warning.since, context) }
+  claim if result is some(warning) { is_miss(found, warning.since, warning.due, context) }
   claim every at in found.pair.cases() {
-    if is_miss(found, at, context) { result is some(warning) and warning.since <= at }
+    every due: Moment {
+      if is_miss(found, at, due, context) {
+        result is some(warning) and warning.since <= at and warning.due <= due
+      }
+    }
+  }
+
+  if found.verdict is :confirmed {
+    since = try found.pair.unanswered().first()
+    due = try found.pair.end_of_wait(since, found.late_after(), context.now)
+    return Warning { connection: found, since, due }
   }
 
   for at in found.pair.unanswered() {
     if found.pair.judge(at, found.delay.allowed(), context.now) is not :contradicting { continue }
     if found.verdict is :likely or was_due_by_the_clock(found, at, context) {
-      return Warning { connection: found, since: at }
+      return Warning { connection: found, since: at, due: at + found.delay.allowed() }
     }
   }
 

@@ -6,7 +6,7 @@ import ./timeline { Period, Timeline }
 
 fn due_times(timelines: [Timeline], now: Moment) -> List<Moment> {
   connections = flow_map.build(timelines, Rejections.new(), as_of(now))
-  find(connections, as_of(now)).map(warning => warning.due())
+  find(connections, Confirmations.new(), as_of(now)).map(warning => warning.due)
 }
 
 // The report followed ten extracts by 10 minutes, and then there was one more.

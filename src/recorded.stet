@@ -151,6 +151,24 @@ pub spec fn is_stale(
     and every change in misses(records, target) { not (since < change.at <= now) }
 }
 
+// The microseconds in which the records say that both series were in view.
+pub spec fn time_in_view(
+  records: [Record],
+  source: Str,
+  target: Str,
+  from: Moment,
+  to: Moment,
+) -> Int {
+  if to <= from { return 0 }
+  is_seen =
+    were_in_view(records, source, target, to - 1us) or were_in_view(records, source, target, to)
+  time_in_view(records, source, target, from, to - 1us) + if is_seen { 1 } else { 0 }
+}
+
+spec fn were_in_view(records: [Record], source: Str, target: Str, at: Moment) -> Bool {
+  was_in_view(records, source, at, at) and was_in_view(records, target, at, at)
+}
+
 // The records say that the series was in view for all of this time.
 pub spec fn was_in_view(records: [Record], name: Str, from: Moment, to: Moment) -> Bool {
   every at: Moment {

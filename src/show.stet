@@ -181,11 +181,16 @@ fn blind_table(known: Knowledge) -> Text {
 
 pub fn warning(late: Warning, context: Context) -> Text {
   found = late.connection
-  doubt = if found.verdict is :likely { "" } else { "; the two {found.verdict.meaning}" }
-  "OVERDUE since {moment(late.due(), context)}: {name(found.pair.target.name)}\n"
+  remark = match found.verdict {
+    :likely => ""
+    :confirmed => "; {found.verdict.meaning}"
+    else => "; the two {found.verdict.meaning}"
+  }
+
+  "OVERDUE since {moment(late.due, context)}: {name(found.pair.target.name)}\n"
     + "  It usually updates {duration(found.delay.usual)} after {name(found.pair.source.name)}, "
     + "which updated at {moment(late.since, context)}.\n"
-    + "  Cases: {counts(found.counts)}{doubt}.\n"
+    + "  Cases: {counts(found.counts)}{remark}.\n"
 }
 
 pub fn watcher_state(known: Knowledge) -> Text {

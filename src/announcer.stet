@@ -1,14 +1,22 @@
 // Prints each warning once, while the watcher runs. It works from the saved state, as `check` does,
-// so it sees rejections as soon as staff make them.
+// so it sees rejections and confirmations as soon as staff make them.
 import cores
 import io
 import tasks
+import ./confirmations { Confirmation }
 import ./knowledge { Knowledge }
 import ./show
 import ./state { State }
 
 // `since` is the time of the source's update that the target should have followed.
-data Message { source: Text, target: Text, since: Moment, text: Text }
+data Message {
+  source: Text,
+  target: Text,
+  since: Moment,
+  confirmation: Confirmation?,
+  is_scheduled: Bool,
+  text: Text,
+}
 
 // Whether its report is still stale, and its connection hasn't been rejected.
 fn Message.stands(self, known: Knowledge) -> Bool {
@@ -16,6 +24,19 @@ fn Message.stands(self, known: Knowledge) -> Bool {
   @since <= known.context.now  // The clock may have been ahead.
     and not target.has_changed_since(@since)
     and not known.rejected.pairs.has((@source, @target))
+}
+
+// Whether staff have since confirmed or unconfirmed something that bears on it.
+fn Message.is_outdated(self, known: Knowledge) -> Bool {
+  known.confirmed.pairs.get((@source, @target)) != @confirmation
+    or (@is_scheduled and known.confirmed.targets().has(@target))
+}
+
+// An outdated message is still in force if its connection warns on the new terms too.
+fn Message.renewed(self, known: Knowledge, current: [Message]) -> Message? {
+  if not @stands(known) { return none }
+  if not @is_outdated(known) { return self }
+  current.first_where(each => each.source == @source and each.target == @target)
 }
 
 // Runs until the task is canceled, or the output can't be written.
@@ -27,7 +48,7 @@ pub fn run(state: State, interval: Duration) {
     messages = work_out_messages(known) else continue
 
     // While a warning stands, another source's warning about the same target isn't news.
-    announced.retain(message => message.stands(known))
+    announced = announced.filter_map(message => message.renewed(known, messages))
     news = messages.filter(message => not announced.any(each => each.target == message.target))
     standing = still_standing(news, state) else continue
     for message in standing { io.write_stdout(message.text) }
@@ -44,16 +65,18 @@ fn work_out_messages(known: Knowledge) -> List<Message>? {
     source: late.connection.pair.source.name,
     target: late.connection.pair.target.name,
     since: late.since,
+    confirmation: known.confirmed.pairs.get(late.connection.pair.names()),
+    is_scheduled: late.connection.verdict is :scheduled,
     text: show.warning(late, known.context),
   }))
 }
 
-// A large map takes a minute to work out, in which a connection may be rejected or a report
-// refreshed. So this looks at the saved state again.
+// A large map takes a minute to work out, in which a connection may be rejected, confirmed or
+// unconfirmed, or a report refreshed. So this looks at the saved state again.
 fn still_standing(messages: [Message], state: State) -> List<Message>? {
   if messages.is_empty() { return [] }  // This only saves time.
   latest = try load(state)
-  messages.filter(message => message.stands(latest))
+  messages.filter(message => message.stands(latest) and not message.is_outdated(latest))
 }
 
 fn load(state: State) -> Knowledge? {

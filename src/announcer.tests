@@ -17,7 +17,7 @@ fn records() -> List<Record> {
   made
 }
 
-type Meanwhile = nothing | rejected | refreshed
+type Meanwhile = nothing | rejected | refreshed | confirmed
 
 test "a warning is dropped if it's overtaken while the map is worked out" with scenarios {
   scenarios.run(main.main, autostart: false, () => {
@@ -32,6 +32,7 @@ test "a warning is dropped if it's overtaken while the map is worked out" with s
     match meanwhile {
       :nothing => {}
       :rejected => expect run_command("reject extract report").exit_code == 0
+      :confirmed => expect run_command("confirm extract report --within 7d").exit_code == 0
       :refreshed => write_file(".upnext/journal.jsonl", history.lines_of(records() + [refresh]))
     }
 
@@ -88,5 +89,76 @@ test "it's announced again if its connection is rejected, and another flags it" 
     expect run_command("reject job0 report").exit_code == 0
     pass(2)
     expect watcher.stdout().count("after job0") == 1 and watcher.stdout().count("after job1") == 1
+  })
+}
+
+// Runs a command, and gives the watcher time to heed it.
+fn rule(command: Str) {
+  expect run_command(command).exit_code == 0
+  pass(2)
+}
+
+test "a warning is dropped if a confirmation that bears on it changes meanwhile" with scenarios {
+  with_stale_report([30, 40], () => {
+    state = State { folder: ".upnext" }
+    start = Record.started(Started { at: day(0), folder: "/office", settle: 30s, survey_every: 1m })
+    main_host().run_function(() => state.append([start]) catch e { panic("{e}") })
+    (before, meanwhile, left) = each(
+      ("confirm job0 report", "unconfirm job0 report", 0),
+      ("confirm job0 report", "confirm job0 report --within 30d", 0),
+      ("confirm job0 report", "confirm job1 report", 1),
+      ("confirm job1 job0", "confirm job1 report --within 30d", 0),
+    )
+    expect run_command(before).exit_code == 0
+    messages =
+      main_host().run_function(() => work_out_messages(try load(state))) else panic("it loads")
+    expect messages.map(message => (message.source, message.target)) == [("job0", "report")]
+
+    expect run_command(meanwhile).exit_code == 0
+    expect main_host().run_function(() => still_standing(messages, state))?.size == left
+  })
+}
+
+test "a running watcher heeds confirm, unconfirm and reject" with scenarios {
+  with_stale_report([30, 40], () => {
+    watcher = start_command("watch office")
+    pass(2)
+    expect watcher.stdout().count("may only share a schedule") == 1
+
+    rule("confirm job1 report --within 30d")
+    expect watcher.stdout().count("OVERDUE") == 1
+    rule("confirm job1 report")
+    rule("confirm job0 report")
+    expect watcher.stdout().count("OVERDUE") == 2 and watcher.stdout().count("after job1") == 1
+
+    rule("{each("unconfirm", "reject")} job1 report")
+    expect watcher.stdout().count("OVERDUE") == 3 and watcher.stdout().count("after job0") == 2
+    expect watcher.stdout().count("confirmed by staff") == 2
+  })
+}
+
+test "a warning isn't repeated because its own connection is confirmed or unconfirmed"
+    with scenarios {
+  with_stale_report([30], () => {
+    watcher = start_command("watch office")
+    pass(2)
+    rule("confirm job0 report")
+    rule("confirm job0 report --within 2h")
+    rule("unconfirm job0 report")
+    expect watcher.stdout().count("OVERDUE") == 1
+  })
+}
+
+test "a warning that --within has put off is printed again when it's due" with scenarios {
+  with_stale_report([30], () => {
+    watcher = start_command("watch office")
+    pass(2)
+
+    // The first miss was 7 days and 35 minutes before the scene began.
+    rule("confirm job0 report --within 7d45m")
+    pass(5)
+    expect watcher.stdout().count("OVERDUE") == 1
+    pass(5)
+    expect watcher.stdout().count("OVERDUE") == 2
   })
 }

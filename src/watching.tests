@@ -803,41 +803,70 @@ test "a report that was refreshed while it was ignored isn't overdue once it's w
 
 type Hiding = stopped | ignored | unreadable | linked | held_open
 
+// Keeps out/report out of sight for five minutes or more, and then starts a watcher that can see
+// it.
+fn hide_for_a_time(
+  take first: HostProcess,
+  hiding: Hiding,
+  is_refreshed: Bool,
+  restarts: Int,
+) -> HostProcess {
+  var watcher = first, viewer: io.File? = none
+  options = if hiding is :ignored { "--ignore out" } else { "" }
+  watcher.signal(:kill)
+  match hiding {
+    :stopped | :ignored => {}
+    :unreadable => chmod("office/out", 0o300)
+    :linked => {
+      rename("office/out", "big")
+      link("../big", "office/out")
+    }
+    :held_open => viewer = open("office/out/report")
+  }
+
+  if hiding is not :stopped { watcher = start_watcher(options) }
+  if is_refreshed { write_whole("office/out/report") }
+
+  pass(5)
+  for _ in 0..restarts {
+    watcher = restart(watcher, options)
+    pass(3)
+  }
+
+  watcher.signal(:kill)
+  if viewer.take() is some(file) { close(file) }
+  if hiding is :unreadable { chmod("office/out", 0o755) }
+  if hiding is :linked {
+    remove("office/out")
+    rename("big", "office/out")
+  }
+
+  start_watcher()
+}
+
 test "once a report is back in sight, it's overdue just if it wasn't refreshed meanwhile" {
   with_office(() => {
-    var watcher = start_with_warning(), viewer: io.File? = none
-    (hiding, is_refreshed, restarts) = (each(Hiding.all), each(true, false), each(0..=2))
-    options = if hiding is :ignored { "--ignore out" } else { "" }
-    watcher.signal(:kill)
-    match hiding {
-      :stopped | :ignored => {}
-      :unreadable => chmod("office/out", 0o300)
-      :linked => {
-        rename("office/out", "big")
-        link("../big", "office/out")
-      }
-      :held_open => viewer = open("office/out/report")
-    }
-
-    if hiding is not :stopped { watcher = start_watcher(options) }
-    if is_refreshed { write_whole("office/out/report") }
-
-    pass(5)
-    for _ in 0..restarts {
-      watcher = restart(watcher, options)
-      pass(3)
-    }
-
-    watcher.signal(:kill)
-    if viewer.take() is some(file) { close(file) }
-    if hiding is :unreadable { chmod("office/out", 0o755) }
-    if hiding is :linked {
-      remove("office/out")
-      rename("big", "office/out")
-    }
-
-    _ = start_watcher()
+    is_refreshed = each(true, false)
+    _ = hide_for_a_time(start_with_warning(), each(Hiding.all), is_refreshed, each(0..=2))
     pass(2)
+    expect run_command("check").exit_code == if is_refreshed { 0 } else { 1 }
+  })
+}
+
+test "a confirmed flow's wait goes on after a blind period, unless the report was refreshed" {
+  with_office(() => {
+    first = start_with_warning()
+    expect run_command("confirm extract out/report --within 20m").exit_code == 0
+
+    // Up to ten minutes of the wait have been watched.
+    (hiding, is_refreshed) = (each(Hiding.all), each(true, false))
+    watcher = hide_for_a_time(first, hiding, is_refreshed, each(0..=1))
+
+    // A file that's only opened stays in view, so five more minutes have been watched.
+    pass(if hiding is :held_open and not is_refreshed { 2 } else { 7 })
+    expect watcher.stdout() == "" and run_command("check").exit_code == 0
+    pass(9)
+    expect watcher.stdout().count("confirmed by staff") == if is_refreshed { 0 } else { 1 }
     expect run_command("check").exit_code == if is_refreshed { 0 } else { 1 }
   })
 }

@@ -45,15 +45,58 @@ pub spec fn Pair.is_blind_at(self, at: Moment) -> Bool {
 // The microseconds in which both series were in view. A blind period includes its ends, so one is
 // lost only if it both begins and ends blind.
 pub spec fn Pair.time_in_view(self, from: Moment, to: Moment) -> Int {
+  decreases max(to.micros() - from.micros(), 0)
+  claim 0 <= result <= max(to.micros() - from.micros(), 0)
+
   if to <= from { return 0 }
   is_lost = @is_blind_at(to - 1us) and @is_blind_at(to)
   @time_in_view(from, to - 1us) + if is_lost { 0 } else { 1 }
 }
 
+// Time in view adds up.
+pub proof fn splits_at(pair: Pair, from: Moment, middle: Moment, to: Moment) {
+  require from <= middle <= to
+  decreases to.micros() - middle.micros()
+  claim pair.time_in_view(from, to)
+    == pair.time_in_view(from, middle) + pair.time_in_view(middle, to)
+
+  if middle < to { splits_at(pair, from, middle, to - 1us) }
+}
+
+proof fn blind_time_is_lost(pair: Pair, from: Moment, to: Moment) {
+  require every at: Moment {
+    if from <= at <= to { pair.is_blind_at(at) }
+  }
+
+  decreases max(to.micros() - from.micros(), 0)
+  claim pair.time_in_view(from, to) == 0
+
+  if from < to { blind_time_is_lost(pair, from, to - 1us) }
+}
+
+// Some moment was in view, and so were all but the first and the last.
+spec fn Pair.is_clear(self, from: Moment, to: Moment) -> Bool {
+  (every at: Moment {
+    if from < at < to { not @is_blind_at(at) }
+  }) and not (@is_blind_at(from) and @is_blind_at(from + 1us))
+}
+
+proof fn clear_time_counts(pair: Pair, from: Moment, to: Moment) {
+  require from <= to, pair.is_clear(from, to)
+  decreases to.micros() - from.micros()
+  claim pair.time_in_view(from, to) == to.micros() - from.micros()
+
+  if from < to { clear_time_counts(pair, from, to - 1us) }
+}
+
 // The first moment by which both series have been in view together for `length` in total. Returns
 // none unless that's before `now`.
 pub fn Pair.end_of_wait(self, since: Moment, length: Duration, now: Moment) -> Moment? {
-  claim if result is some(end) { end < now and @time_in_view(since, end) >= length.micros() }
+  require length > 0s
+  claim if result is some(end) {
+    since <= end < now and @time_in_view(since, end) >= length.micros()
+  }
+
   claim every other: Moment {
     if since <= other < now and @time_in_view(since, other) >= length.micros() {
       result is some(end) and end <= other
@@ -61,16 +104,54 @@ pub fn Pair.end_of_wait(self, since: Moment, length: Duration, now: Moment) -> M
   }
 
   blind = Blindness.of(@source.blind.periods + @target.blind.periods)
+  prove every moment: Moment { covers(blind.periods, moment) == @is_blind_at(moment) }
   var at = since, left = length
-  for period in blind.periods {
+  for index, period in blind.periods {
+    invariant since <= at and left > 0s
+    invariant @time_in_view(since, at) + left.micros() == length.micros()
+    invariant every done in blind.periods[..index] { done.to <= at or done.to < done.from }
+
     if period.to < max(period.from, at) { continue }
 
     // It may overlap the period before, or follow it with no moment between them.
     is_joined = period.from <= at + 1us and blind.overlaps(at, at)
     in_view = if is_joined { 0s } else { period.from - at }
+    prove is_joined or @is_clear(at, period.from)
     if left <= in_view { break }
+
+    spec begins = max(period.from, at)
+    prove @time_in_view(at, period.to) == in_view.micros() by {
+      if is_joined {
+        blind_time_is_lost(self, at, period.to)
+      } else {
+        clear_time_counts(self, at, begins)
+        blind_time_is_lost(self, begins, period.to)
+        splits_at(self, at, begins, period.to)
+      }
+    }
+
+    proof splits_at(self, since, at, period.to)
     left -= in_view
     at = period.to
+  }
+
+  // The rest of the wait is clear.
+  prove at + left == at or @is_clear(at, at + left)
+  prove every other: Moment {
+    if at <= other <= at + left {
+      @time_in_view(since, other) == @time_in_view(since, at) + other.micros() - at.micros()
+    }
+  } by {
+    if at < other <= at + left {
+      clear_time_counts(self, at, other)
+      splits_at(self, since, at, other)
+    }
+  }
+
+  prove every other: Moment {
+    if since <= other <= at { @time_in_view(since, other) <= @time_in_view(since, at) }
+  } by {
+    if since <= other <= at { splits_at(self, since, other, at) }
   }
 
   if at + left < now { at + left } else { none }

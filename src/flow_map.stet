@@ -127,6 +127,17 @@ pub fn find_confirmed(
 
   var connections = List<Connection>()
   for names, confirmation in confirmed.pairs {
+    invariant every source in timelines {
+      every target in timelines {
+        pair = Pair { source, target }
+        if confirmed.pairs.has(pair.names())
+            and not _rest.has(pair.names())
+            and Delay.learn(pair, context.margin) is not none {
+          any found in connections { found.pair == pair and found.verdict is :confirmed }
+        }
+      }
+    }
+
     source = timelines.first_where(each => each.name == names.0) else continue
     target = timelines.first_where(each => each.name == names.1) else continue
     found = connection.assess_confirmed(Pair { source, target }, confirmation.within, context)

@@ -118,6 +118,11 @@ pub fn Knowledge.warnings(self) -> List<Warning> {
     @connections().has(warning.connection) and warning.is_owed(@connections(), @confirmed, @context)
   }
 
+  // No confirmation, however short its --within, brings a warning forward.
+  claim every warning in result {
+    warning.since + warning.connection.delay.allowed() < @context.now
+  }
+
   claim every warning in result { @bears_out(warning) }
   claim overdue.is_complete(result, @connections(), @confirmed, @context)
   claim result.all_distinct(warning => warning.connection.pair.target.name)
@@ -151,6 +156,18 @@ proof fn fair_warnings_are_borne_out(known: Knowledge, warning: Warning) {
     known.timelines.has(warning.connection.pair.target)
 
   claim known.bears_out(warning)
+
+  time_in_view_is_recorded(known, warning.connection.pair, warning.since, warning.due)
+}
+
+// The records alone don't show the time around a damaged line as blind, so they may give more.
+proof fn time_in_view_is_recorded(known: Knowledge, pair: Pair, from: Moment, to: Moment) {
+  require known.timelines.has(pair.source), known.timelines.has(pair.target)
+  decreases max(to.micros() - from.micros(), 0)
+  claim pair.time_in_view(from, to)
+    <= recorded.time_in_view(known.history.records, pair.source.name, pair.target.name, from, to)
+
+  if from < to { time_in_view_is_recorded(known, pair, from, to - 1us) }
 }
 
 // False if the watcher has missed several surveys in a row, so that no news isn't good news.

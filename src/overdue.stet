@@ -1,4 +1,5 @@
 // Finds the follow-ups that were expected and haven't come.
+import ./cases
 import ./confirmations { Confirmations }
 import ./connection { Connection, Context }
 import ./schedule
@@ -170,6 +171,18 @@ fn first_miss(found: Connection, context: Context) -> Warning? {
 
   if found.verdict is :confirmed {
     since = try found.pair.unanswered().first()
+
+    // A later case has had no more time in view.
+    prove every at in found.pair.cases() {
+      every end: Moment {
+        if since <= at <= end {
+          found.pair.time_in_view(at, end) <= found.pair.time_in_view(since, end)
+        }
+      }
+    } by {
+      if since <= at <= end { cases.splits_at(found.pair, since, at, end) }
+    }
+
     due = try found.pair.end_of_wait(since, found.late_after(), context.now)
     return Warning { connection: found, since, due }
   }

@@ -159,6 +159,8 @@ pub spec fn time_in_view(
   from: Moment,
   to: Moment,
 ) -> Int {
+  decreases max(to.micros() - from.micros(), 0)
+
   if to <= from { return 0 }
   is_seen =
     were_in_view(records, source, target, to - 1us) or were_in_view(records, source, target, to)

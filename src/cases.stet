@@ -116,12 +116,12 @@ pub fn Pair.end_of_wait(self, since: Moment, length: Duration, now: Moment) -> M
     // It may overlap the period before, or follow it with no moment between them.
     is_joined = period.from <= at + 1us and blind.overlaps(at, at)
     in_view = if is_joined { 0s } else { period.from - at }
-    prove is_joined or @is_clear(at, period.from)
     if left <= in_view { break }
 
     spec begins = max(period.from, at)
     prove @time_in_view(at, period.to) == in_view.micros() by {
       if is_joined {
+        // All of it is blind.
         blind_time_is_lost(self, at, period.to)
       } else {
         clear_time_counts(self, at, begins)

@@ -120,6 +120,9 @@ pub fn find(
     if not is_flow and fed.has(found.pair.target.name) { continue }
     warning = first_miss(found, context) else continue
     if is_flow or context.now - warning.due <= scheduled_warning_lasts { warnings.push(warning) }
+
+    // This keeps the proof quick.
+    prove has_warnings_of(warnings, found, connections, confirmed, context)
   }
 
   earliest_for_each_target(warnings)

@@ -134,7 +134,7 @@ fn refuse(title: Str, reason: Str) {
 fn unconfirm(state: State, source: Str, target: Str) {
   rejected = state.load_rejections().renamed(state.load_history().series_by_file)
   names = state.load_confirmations().without(rejected).find(source, target)
-    else fail error.other("{source} -> {target} isn't confirmed")
+    else fail error.other("{system.unquoted_line(show.arrow((source, target)))} isn't confirmed")
   state.unconfirm(names)
   print("Unconfirmed: {show.arrow(names)}\n")
 }

@@ -510,7 +510,8 @@ test "a flow is confirmed and withdrawn by the name of any file in its series" w
       == `Confirmed: enroll_{date}.csv -> census.pdf`
     expect read_file(".upnext/confirmed.json")
       == `{"pairs":[[["enroll_{date}.csv","census.pdf"],{"within":604800}]]}` + "\n"
-    expect refusal("unconfirm census.pdf enroll_2027.csv").ends_with("isn't confirmed")
+    expect refusal("unconfirm census.pdf enroll_2027.csv")
+      == "census.pdf -> enroll_2027.csv isn't confirmed"
     expect output("unconfirm {each(names)} census.pdf")
       == `Unconfirmed: enroll_{date}.csv -> census.pdf`
     expect refusal("unconfirm enroll_2027.csv census.pdf").ends_with("isn't confirmed")

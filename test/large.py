@@ -57,14 +57,14 @@ def save_journal():
         journal.writelines(json.dumps(record) + "\n" for record in records)
 
 
-def run(command):
+def run(*command):
     """Returns the output, and the processor time, which other work on the machine barely changes."""
     began = os.times().children_user
     result = subprocess.run(
-        [os.environ["PROGRAM"], command], stdout=subprocess.PIPE, text=True, env={**os.environ, "TZ": "UTC"}
+        [os.environ["PROGRAM"], *command], stdout=subprocess.PIPE, text=True, env={**os.environ, "TZ": "UTC"}
     )
     seconds = os.times().children_user - began
-    print(f"{command}: {len(records)} records in {seconds:.1f} s")
+    print(f"{command[0]}: {len(records)} records in {seconds:.1f} s")
     return result.stdout, seconds
 
 

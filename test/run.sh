@@ -66,6 +66,12 @@ code=0
 "$PROGRAM" check > out || code=$?
 test $code = 1
 grep -q '6 supporting, 1 contradicting, 0 blind' out
+
+# Confirming it with --within puts the warning off, and the watcher prints it anew on shorter terms.
+"$PROGRAM" confirm enroll_2027-01-08.csv census.pdf --within 7d > /dev/null
+"$PROGRAM" check > /dev/null
+"$PROGRAM" confirm enroll_2027-01-08.csv census.pdf --within 15s > /dev/null
+wait_for grep -q 'confirmed by staff' warnings
 "$PROGRAM" reject enroll_2027-01-08.csv census.pdf > /dev/null
 "$PROGRAM" check > /dev/null
 

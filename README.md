@@ -19,6 +19,7 @@ cases over three days to learn. The other commands work while it runs:
     upnext status                                    # the series, and when the watcher was blind
     upnext explain enroll_2027-01-08.csv census.pdf  # every case behind the counts
     upnext reject enroll_2027-01-08.csv census.pdf   # rule a connection out for good
+    upnext confirm enroll_2027-01-08.csv weekly.pdf  # say that a flow is real; unconfirm withdraws it
 
 Name a series as the map does, or by any of its files, relative to the watched folder. Everything is
 kept as JSON in `.upnext`, or in the folder that you give each command by `--state`.
@@ -36,6 +37,29 @@ kept as JSON in `.upnext`, or in the folder that you give each command by `--sta
 command exits with 2 for an error. If a path still blinded a recorded series when last watched,
 `check` ends with `Blind to PATH.`, one line for each. That doesn't change its exit code.
 
+## Confirming a flow
+Scripts that run by cron look like any two jobs on one schedule, so their flows don't reach the map. If
+you've read a script and know what it feeds, confirm it. The target has to have been seen to follow the
+source once, and the pair can't have been rejected.
+
+`--within` gives the target longer than its learned delay. It's the remedy for a source that's saved
+several times before one run, whose earlier saves would otherwise be misses. Give it the time from the
+first save to the report, with some to spare. For a weekly report that's made from a daily extract:
+
+    upnext confirm enroll_2027-01-08.csv weekly.pdf --within 7d
+
+Confirming again replaces `--within`, or drops it. `unconfirm` withdraws a confirmation, and `reject`
+ends it for good. A running watcher heeds all three.
+- **It's first on the map,** under `Confirmed flows:`, whatever its counts, and `--dot` draws it in bold.
+  Its cases are judged by the longer of the two times. Other pairs keep their counts and verdicts.
+- **Its warning never lapses, and blind time only postpones it.** It's due once both series have been
+  in view for LATE AFTER in total, since the first case that the target hasn't changed after. Pairs that
+  may only share a schedule no longer warn of that target.
+- **There are two limits.** If the journal no longer shows the target following, the flow is listed with
+  `-` for each number, and doesn't warn. And a refresh in blind time has to be found afterward to end
+  the wait, so a report can be called overdue if its last refresh was on a damaged line, or was
+  collected while the watcher was stopped.
+
 ## How it decides
 - **An update** is a file that was written and closed, or renamed into place, and then left alone for
   30 seconds (`--settle`), and that no program still has open for writing. Linux only says that to
@@ -44,8 +68,8 @@ command exits with 2 for an error. If a path still blinded a recorded series whe
 - **Each update of a source is one case.** It supports a connection if the target followed in time,
   and contradicts it if that time went by. It's neither if the watcher was blind meanwhile, or is
   still waiting.
-- **The learned delay** (LATE AFTER) is the 90th percentile of the delays seen, plus half as much
-  again, or plus `--settle` if that's more.
+- **The learned delay** (LATE AFTER, unless `--within` is longer) is the 90th percentile of the delays
+  seen, plus half as much again, or plus `--settle` if that's more.
 - **A likely flow** has five supporting cases, holds four times in five, and isn't explained by a
   schedule: on three days, at three different times of day, the source came at an unusual time and the
   target moved with it. Where several supporting cases share one follow-up, all count under FOR, but
@@ -118,12 +142,19 @@ These are proved for any journal. The numbers are those of the rules in NOTES.md
   far the blindness around a damaged line reaches, and that the copies keep blind time blind, are only
   tested.
 - **Rejections (3).** No pair in rejected.json is on the map or behind a warning, and nor are today's
-  series of recorded files whose older names are there. Rejecting a pair adds it, and drops no other.
-  Guessing a new name when the journal has lost the files is only tested.
+  series of recorded files whose older names are there. That holds even if they were confirmed.
+  Rejecting a pair adds it, and drops no other. Guessing a new name when the journal has lost the files
+  is only tested.
 - **The delay (4)** is the 90th percentile of the delays seen in full view, taking the shorter where it
   falls between two, plus half as much again, or plus `--settle` if that's more.
 - **No unfair warning (4).** A warning is given only if the records show that the source updated, that
-  this delay then went by in full view, and no change to the target since.
+  this delay then went by in full view, and no change to the target since. For a confirmed flow, they
+  show that both series were then in view for that long in total, or for `--within` if it's longer.
+- **Confirmed flows (10, 11).** Confirming or unconfirming a pair changes no other in confirmed.json.
+  Each pair that's there and isn't rejected is on the map as confirmed, if its target has been seen to
+  follow, with exact counts for the longer of its learned delay and `--within`. Every other pair has
+  just the counts and verdict that it would with nothing confirmed. Listing a flow that the journal no
+  longer shows, and what `confirm` refuses, are only tested.
 - **Outages (9).** The misses from before the target last changed are weighed just as above. An outage
   that began while the pair was holding is one miss, and at most one at unusual times. Any other counts
   in full. "Misses" in the next rule are weighed that way.
@@ -132,13 +163,15 @@ These are proved for any journal. The numbers are those of the rules in NOTES.md
   of day, and more than twice as often as it didn't, going by the last save before each follow-up. A
   source that keeps to one or two times of day, each within a minute (twice `--settle`, up to 30
   minutes), starts no likely flow. Which other times are unusual is only tested.
-- **No flow is left out.** Each pair that meets those tests and isn't rejected is on the map, and so,
-  as discounted, is each that fails only the one on unusual times. A flow is called a shortcut only if
-  its source has a flow to or from another of its target's sources, and the target always keeps a
-  likely source. Which of those flows is the shortcut is only tested.
-- **No miss is left out.** If a likely flow has a miss that a warning could fairly be about, its target
-  has exactly one warning, due no later than that miss. The same goes for a discounted pair on the
-  terms in NOTES.md, where judging a steady delay and a usual time is only tested.
+- **No flow is left out.** Each pair that meets those tests and isn't rejected is on the map, and so, as
+  discounted unless it's confirmed, is each that fails only the one on unusual times. A flow is called a
+  shortcut only if its source has a flow to or from another of its target's sources, and the target
+  always keeps a likely source, or one that was until it was confirmed. Which of those flows is the
+  shortcut is only tested.
+- **No miss is left out.** If a likely or confirmed flow has a miss that a warning could fairly be
+  about, however old, its target has exactly one warning, due no later than the first moment that's
+  fair. The same goes for a discounted pair on the terms in NOTES.md, where judging a steady delay and a
+  usual time is only tested.
 
 These are proved of the watcher.
 - **One update for a save (6).** For any events in any order, a file becomes an update only if, since
@@ -151,6 +184,7 @@ These are proved of the watcher.
 
 The rest is only tested: recognizing dates (8), and so which series a file is in and which folders may
 hold it; noticing blindness; reading the journal's files into lines; saving, through kills, power cuts
-and failing disks; the time and order of each update; finding the series that you name; printing the
-map and the blind paths; and printing each warning once. test/run.sh, test/saves.py and test/cluttered.py run the program
-against the real kernel, and test/large.py on a made-up year whose flows are known.
+and failing disks; the time and order of each update; finding the series that you name; printing the map
+and the blind paths; and printing each warning once, as staff's rulings change. test/run.sh,
+test/saves.py and test/cluttered.py run the program against the real kernel, and test/large.py on a
+made-up year whose flows are known. slow/large_confirmed.py, which is run by hand, confirms those flows.

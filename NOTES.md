@@ -1,11 +1,12 @@
 # Notes
 
 ## Open questions
-- **Should a damaged line cancel a confirmed flow's warning?** It doesn't. It's blind time, so it only
-  postpones the warning. If that line was the report's last refresh, the report is then called overdue
-  until its next one, which is an exception to rule 4. So is any other refresh in blind time that no
-  survey finds afterward, such as a report that's collected while the watcher is stopped. Canceling
-  would break rule 10 instead.
+- **Should `rename` join the two ends of a confirmed flow?** It refuses, though the ticket doesn't list
+  that. A series can't feed itself, so the flow would leave the map for good, against rule 10. It works
+  once the flow is unconfirmed or rejected.
+- **Should a rejection under one name end a confirmation under the other?** It does, by rule 3. So if we
+  rejected a flow just to silence the old name's warning, the rename rules it out for the new name too,
+  and neither can be withdrawn.
 
 ## What must always hold
 1. Every connection shows exactly how many cases support it and how many contradict it.
@@ -15,7 +16,7 @@
 3. A connection that we've rejected never comes back, on the map or in a warning, even if its series
    has a new name, or it was confirmed.
 4. Nobody is warned before the learned delay has been watched, or a longer `--within`, or about a report
-   that has been refreshed. The open question and the rules on links and years have the exceptions.
+   that has been refreshed. The rules on lost refreshes, links and years have the exceptions.
 5. Two jobs aren't called a flow just because they run on the same schedule, unless we confirm it.
    README.md has the limit, for a calendar with three or more times of day.
 6. A file that's still being written isn't an update, and one save is never several. There are two
@@ -32,6 +33,8 @@
     it. Blind time only postpones that warning. It can't warn while the journal doesn't show the target
     following.
 11. Confirming one pair changes no other pair's counts or verdict.
+12. A renamed series has every recorded update from each of its names, and none twice.
+13. With nothing renamed, every answer is the one that the files' own names give.
 
 ## Other rules
 - Settled by the owner: a pair that only ever runs like clockwork is discounted, unless staff confirm
@@ -44,8 +47,11 @@
   saved 6 minutes early, with a report 10 minutes after its last save, has no likely flow. And a source
   that's always saved four times within the leeway for a time of day seems to keep to one, so it's
   discounted. The remedy is to confirm the flow, with `--within`.
+- Settled by the owner: a refresh that's lost in blind time, and never found, can't end a confirmed
+  flow's warning. If it was on a damaged line, or the report was collected while the watcher was stopped,
+  the report can be called overdue until its next refresh.
 - Settled by the owner: a lone year is a date, so `cohort_2019` and `cohort_2020` are one series.
-- Settled by the owner: a rejection can't be withdrawn.
+- Settled by the owner: a rejection can't be withdrawn, and nor can a rename.
 - Settled by the owner: each state folder has one tree, and flows between trees aren't found.
 - Settled by the owner: a report is incomplete while any program holds it open for writing. Its series
   is blind meanwhile, so no miss is found.
@@ -80,6 +86,7 @@
 - A file that's removed before it settles, or within half a second after, isn't an update. One that's
   moved away is, if its series is already known.
 - Updates of one series that are less than `--settle` apart count as one, at the time of the last.
+  That goes for updates under two of its names too.
 - A refresh is known once it has settled. A warning comes about two minutes after its deadline, or
   later if the map is slow to work out. It's dropped if it's rejected or refreshed meanwhile.
 - Cases begin with the source's last update before the target was first seen, and never expire.
@@ -95,11 +102,16 @@
 - Each overdue target gets one warning, the earliest due, and a confirmed flow's if they tie. In a
   broken chain, that's just the first missing step.
 - The watcher prints another warning for a target only after a refresh, a restart, a rejection of that
-  connection, or a `confirm` or `unconfirm` that ended that connection's warning.
+  connection, or a `confirm`, `unconfirm` or `rename` that ended that connection's warning.
 - A confirmed flow's warning is due even if its wait is completed just as a blind period begins.
 - A confirmed pair that the journal no longer shows can be named to `explain`, `reject` and `unconfirm`,
   but can't be confirmed again. `explain` gives only its verdict. `unconfirm` needs no journal at all.
 - If two reports follow one extract with equally steady delays, the later is taken to follow the earlier.
+- `rename` refuses a series that has only changed unseen, since it hasn't been seen to update.
+- A renamed series is blind whenever a file under any of its names could be out of sight. An update
+  from a later year, under any of them, ends an old year's blindness.
+- Rejections and confirmations go with a renamed series. If two confirmations become one, it has the
+  longer `--within`, and `confirm` and `unconfirm` replace both.
 - A rejection is for one direction of one pair. Other connections may still flag its target.
 - Rejections don't say which release saved them. So one of `plan_{date}-27`, even a new one, also covers
   `plan_{date}` if `plan_2026-27` has been recorded, since that's the name that the file used to have.
@@ -116,8 +128,8 @@
   that `status` lists.
 - If the damaged line is a series' first update from a later year, an old year's path blinds it until
   the next one.
-- If rejected.json or confirmed.json is damaged, nothing is shown or warned of until it's mended, though
-  the watcher goes on recording.
+- If rejected.json, confirmed.json or renamed.json is damaged, nothing is shown or warned of until it's
+  mended, though the watcher goes on recording.
 - If the journal is removed while the watcher runs, the commands that need it fail until it's restarted.
 - The watcher exits with 2 if its folder is gone, or it can't save or print.
 - Schedules are judged, and times are shown, in the machine's time zone.

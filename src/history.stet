@@ -4,6 +4,7 @@ import json { Json }
 import time
 import ./coverage { dawn, end_of_time }
 import ./recorded
+import ./renames { Renames }
 import ./series { Place }
 import ./timeline { Period, Timeline, covers }
 
@@ -45,13 +46,15 @@ type Seen { updates: List<Moment> = [], dated: List<Dated> = [], missed: List<Mi
 pub type History {
   // Every line that could be read. The claims tie the other fields to these.
   pub readonly records: ProofOnly<List<Record>> = proof_only([]),
+  pub readonly renames: Renames,
   pub readonly last_start: Started? = none,
   pub readonly unwatched: List<Unwatched> = [],
   // The time around each line that couldn't be read.
   pub readonly damaged: List<Period> = [],
-  // The series of every file that a record says has changed.
+  // The series of every file that a record says has changed, before any rename.
   pub readonly series_by_file: Map<Text, Text> = Map(),
-  by_series: Map<Text, Seen> = Map(),
+  by_series: Map<Text, Seen> = Map(),  // by their current names
+  earlier_names: Map<Text, List<Text>>,
   places: List<Place> = [],  // one for each of `unwatched`
   // The end of each watched period, by its start. A period is recorded again as it grows.
   watched: Map<Moment, Moment> = Map(),
@@ -60,27 +63,29 @@ pub type History {
   claim every from, to in @watched { from <= to }
   claim recorded.has_watched_periods(@watched, @records)
   claim @unwatched == recorded.unwatched(@records)
+  claim @renames.are_earlier_names(@earlier_names)
   claim @places.size == @unwatched.size
   claim every index, span in @unwatched { place_of(span.path) == @places.get(index) }
   claim every file, name in @series_by_file { series_of(file) == name }
   claim every record in @records {
     if recorded.changed_file(record) is some(file) {
-      @series_by_file.get(file) is some(name) and @by_series.has(name)
+      @series_by_file.get(file) is some(own) and @by_series.has(@renames.current(own))
     }
   }
   claim every name: Text {
     if @by_series.get(name) is some(seen) {
-      seen.updates == recorded.update_times(@records, name)
-        and seen.missed == recorded.misses(@records, name)
+      seen.updates == recorded.update_times(@records, @renames, name)
+        and seen.missed == recorded.misses(@records, @renames, name)
     } else {
-      recorded.update_times(@records, name) == [] and recorded.misses(@records, name) == []
+      recorded.update_times(@records, @renames, name) == []
+        and recorded.misses(@records, @renames, name) == []
     }
   }
   claim every name: Text {
     if @by_series.get(name) is some(seen) {
-      seen.dated == recorded.dated_updates(@records, name)
+      seen.dated == recorded.dated_updates(@records, @renames, name)
     } else {
-      recorded.dated_updates(@records, name) == []
+      recorded.dated_updates(@records, @renames, name) == []
     }
   }
 
@@ -89,10 +94,10 @@ pub type History {
 pub fn series_of(file: Str) -> Text? { series.name_of(file) }
 pub fn place_of(path: Str) -> Place? { Place.of(path) }
 
-pub fn History.new() -> History {
-  claim result.records == []
+pub fn History.new(renames: Renames) -> History {
+  claim result.records == [] and result.renames == renames
 
-  History {}
+  History { renames, earlier_names: renames.earlier_names() }
 }
 
 // The time around a damaged line is blind, which makes up for a lost update, but not for a lost
@@ -140,10 +145,10 @@ fn History.add(edit self, record: Record) {
   match record {
     :started(start) => @last_start = start
     :updated(update) => {
-      name = add_file(edit @series_by_file, update.file)
-      edit seen = @by_series.get_or_insert(name, Seen {})
+      own = add_file(edit @series_by_file, update.file)
+      edit seen = @by_series.get_or_insert(@renames.current(own), Seen {})
       seen.updates.push(update.at)
-      if series.year_of(update.file, name) is some(year) {
+      if series.year_of(update.file, own) is some(year) {
         seen.dated.push(Dated { at: update.at, year })
       }
     }
@@ -155,13 +160,13 @@ fn History.add(edit self, record: Record) {
       @unwatched.push(span)
     }
     :missed(change) => {
-      name = add_file(edit @series_by_file, change.file)
-      @by_series.get_or_insert(name, Seen {}).missed.push(change)
+      own = add_file(edit @series_by_file, change.file)
+      @by_series.get_or_insert(@renames.current(own), Seen {}).missed.push(change)
     }
   }
 }
 
-// Returns the name of the file's series.
+// Returns the name of the file's own series, before any rename.
 fn add_file(edit series_by_file: Map<Text, Text>, file: Str) -> Text {
   series_by_file.get_or_insert_by(file, () => series_of(file) else panic("every file has a series"))
 }
@@ -187,15 +192,21 @@ pub fn History.gaps(self) -> List<Period> { coverage.gaps(@watched) }
 // out, or a clock that was briefly years ahead would keep a report fresh for years.
 pub fn History.timelines(self, settle: Duration, now: Moment) -> List<Timeline> {
   require settle > 0s
-  claim every timeline in result { recorded.has_changes(timeline, @records, settle, now) }
-  claim every timeline in result { recorded.has_blindness(timeline, @records, @damaged) }
-  claim recorded.has_each_series(result, @records)
+  claim every timeline in result {
+    recorded.has_changes(timeline, @records, @renames, settle, now)
+  }
+
+  claim every timeline in result {
+    recorded.has_blindness(timeline, @records, @renames, @damaged)
+  }
+
+  claim recorded.has_each_series(result, @records, @renames)
 
   blind_to_all = @blind_to_all()
   names = @series_names().sorted()
   prove every record in @records {
     if recorded.changed_file(record) is some(file) {
-      series_of(file) is some(name) and names.has(name)
+      series_of(file) is some(own) and names.has(@renames.current(own))
     }
   }
 
@@ -224,34 +235,42 @@ fn History.blind_to_all(self) -> List<Period> {
 
 fn History.blind_to(self, name: Str) -> List<Period> {
   claim every at: Moment {
-    covers(result, at) == recorded.was_hidden(@records, name, at)
+    covers(result, at) == recorded.was_hidden(@records, @renames, name, at)
   }
 
+  earlier = @earlier_names_of(name)
   var blind = @by_series[name].missed.map(change => Period { from: change.from, to: change.to })
   for index in 0..@unwatched.size {
     // This keeps the proof quick.
     invariant every at: Moment {
       covers(blind, at)
-        == ((any change in recorded.misses(@records, name) { change.from <= at <= change.to })
-          or any span in @unwatched[..index] { recorded.hides(@records, span, name, at) })
+        == ((any change in recorded.misses(@records, @renames, name) {
+          change.from <= at <= change.to
+        })
+          or any span in @unwatched[..index] { recorded.hides(@records, @renames, span, name, at) })
     }
 
-    if @blinded_by(index, name) is some(period) { blind.push(period) }
+    if @blinded_by(index, name, earlier) is some(period) { blind.push(period) }
   }
 
   blind
 }
 
+fn History.earlier_names_of(self, name: Str) -> [Text] {
+  if @earlier_names.get(name) is some(names) { names } else { [] }
+}
+
 // The time for which one of `unwatched` blinds a series. An old year's path does so only until the
 // series has moved on to a later year.
-fn History.blinded_by(self, index: Int, name: Str) -> Period? {
+fn History.blinded_by(self, index: Int, name: Str, earlier: [Text]) -> Period? {
+  proved require earlier == @earlier_names_of(name)
   claim every at: Moment {
     (result is some(period) and period.from <= at <= period.to)
-      == recorded.hides(@records, @unwatched[index], name, at)
+      == recorded.hides(@records, @renames, @unwatched[index], name, at)
   }
 
   (span, place) = (@unwatched[index], @places[index])
-  if not place.may_hold(name) { return none }
+  if not (place.may_hold(name) or earlier.any(each => place.may_hold(each))) { return none }
 
   var to = span.to
   if place.year is some(year) {
@@ -270,7 +289,7 @@ fn History.blinded_by(self, index: Int, name: Str) -> Period? {
 }
 
 spec fn History.is_blinding(self, span: Unwatched, at: Moment) -> Bool {
-  any name, _ in @by_series { recorded.hides(@records, span, name, at) }
+  any name, _ in @by_series { recorded.hides(@records, @renames, span, name, at) }
 }
 
 // The paths that blinded a recorded series at this moment, in order of name.
@@ -306,7 +325,8 @@ fn History.blinds_any(self, index: Int, at: Moment) -> Bool {
   span = @unwatched[index]
   if not (span.from <= at <= span.to) { return false }  // This only saves time.
   for name, _ in @by_series {
-    if @blinded_by(index, name) is some(period) and period.from <= at <= period.to { return true }
+    period = @blinded_by(index, name, @earlier_names_of(name)) else continue
+    if period.from <= at <= period.to { return true }
   }
 
   false
@@ -321,12 +341,12 @@ fn History.timeline(
 ) -> Timeline {
   require settle > 0s
   proved require @is_blind_to_all(blind_to_all)
-  claim result.name == name and recorded.has_changes(result, @records, settle, now)
-  claim recorded.has_blindness(result, @records, @damaged)
+  claim result.name == name and recorded.has_changes(result, @records, @renames, settle, now)
+  claim recorded.has_blindness(result, @records, @renames, @damaged)
 
   seen = @by_series[name]
-  prove seen.updates == recorded.update_times(@records, name)
-  prove seen.missed == recorded.misses(@records, name)
+  prove seen.updates == recorded.update_times(@records, @renames, name)
+  prove seen.missed == recorded.misses(@records, @renames, name)
   updates = last_of_each_batch(seen.updates.filter(at => at <= now), settle)
   changed_unseen = last_change(seen.missed, now)
   hidden = @blind_to(name)

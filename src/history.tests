@@ -5,8 +5,8 @@ fn hour(n: Int) -> Moment { day(0, 1h * n) }
 fn span(from: Int, to: Int) -> Record { :watched(Watched { from: hour(from), to: hour(to) }) }
 fn update(at: Moment, file: Str = "out/a") -> Record { :updated(Updated { at, file }) }
 
-fn timelines_of(lines: Str) -> List<Timeline> {
-  var history = History.new()
+fn timelines_of(lines: Str, renames: Renames = Renames.new()) -> List<Timeline> {
+  var history = History.new(renames)
   for line in lines.lines() { history.add_line(line) }
   history.timelines(30s, day(9))
 }
@@ -122,6 +122,54 @@ test "a change that went unseen is blind whatever its year, and doesn't end an o
     :unwatched(Unwatched { path: "2027", from: hour(4), to: hour(5) }),
   ]))
   expect timelines.map(blind_hours) == [[1, 4]]
+}
+
+fn saved_renames(names: Str) -> Renames {
+  json.decode_saved<Renames>("\{\"current_names\":{names}}") catch e { panic("{e}") }
+}
+
+test "a renamed series is blind wherever any of its names is, and has their unseen changes" {
+  records: List<Record> = [
+    span(0, 10),
+    update(hour(0), "old/a"),
+    update(hour(1), "new/a"),
+    update(hour(1), "other"),
+    :unwatched(Unwatched { path: "old", from: hour(2), to: hour(3) }),
+    :unwatched(Unwatched { path: "new/a", from: hour(4), to: hour(5) }),
+    :missed(Missed { at: hour(6), file: "older", from: hour(6), to: hour(7) }),
+  ]
+  timelines = timelines_of(lines_of(records), saved_renames(`{"old/a":"new/a","older":"new/a"}`))
+  expect timelines.map(blind_hours) == [[2, 4, 6], []]
+  expect timelines.map(each => each.changed_unseen) == [hour(6), none]
+}
+
+test "a later year under any of a series' names ends an old year's blindness" {
+  records: List<Record> = [
+    span(0, 10),
+    update(hour(0), "2026/a"),
+    update(hour(1), "in/b_2026"),
+    update(hour(3), each("2027/a", "in/b_2027")),
+    :unwatched(Unwatched { path: each("2026", "in/b_2026"), from: hour(1), to: hour(9) }),
+  ]
+  renames = saved_renames(`{"{date}/a":"in/b_{date}"}`)
+  expect timelines_of(lines_of(records), renames).map(blind_hours) == [[1, 2]]
+}
+
+type File = Int where 0 <= it <= 3
+type Tick = Int where 0 <= it <= 20
+
+test "a renamed series has the updates that it would if its files had always had one name" (
+  updates: List<(Tick, File)>,
+) {
+  (files, as_one) = (["a", "b_2027", "c", "d"], ["c", "c", "c", "d"])
+  renames = saved_renames(`{"a":"c","b_{date}":"c"}`)
+  expect timelines_of(
+    lines_of(updates.map(((tick, file)) => update(hour(1) + 10s * tick, files[file]))),
+    renames,
+  )
+    == timelines_of(
+      lines_of(updates.map(((tick, file)) => update(hour(1) + 10s * tick, as_one[file])))
+    )
 }
 
 type Entry = started | updated | watched(Hour, Hour) | unwatched(Hour, Hour) | missed(Hour, Hour)

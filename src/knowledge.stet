@@ -10,7 +10,6 @@ import ./history { History, Started }
 import ./overdue { Warning }
 import ./recorded
 import ./rejections { Rejections }
-import ./series
 import ./state { State }
 import ./timeline { Timeline }
 
@@ -23,10 +22,11 @@ pub type Knowledge {
   pub readonly context: Context,
 }
   // The timelines say what the journal's records do.
-  claim recorded.has_each_series(@timelines, @history.records)
+  claim recorded.has_each_series(@timelines, @history.records, @history.renames)
   claim every timeline in @timelines {
-    recorded.has_changes(timeline, @history.records, @last_start.settle, @context.now)
-      and recorded.has_blindness(timeline, @history.records, @history.damaged)
+    recorded.has_changes(
+      timeline, @history.records, @history.renames, @last_start.settle, @context.now,
+    ) and recorded.has_blindness(timeline, @history.records, @history.renames, @history.damaged)
   }
   claim @context.margin == @last_start.settle
   claim every pair, _ in @confirmed.pairs { not @rejected.pairs.has(pair) }
@@ -36,6 +36,10 @@ pub fn Knowledge.load(state: State) -> Knowledge {
     last State.load_history returned history
       and result.history.records == history.records
       and history.last_start == result.last_start
+  }
+
+  claim if succeeds {
+    last State.load_renames returned saved and result.history.renames == saved
   }
 
   claim if succeeds {
@@ -53,7 +57,7 @@ pub fn Knowledge.load(state: State) -> Knowledge {
       and result.confirmed.are_in_force(saved, result.rejected)
   }
 
-  history = state.load_history()
+  history = state.load_history(state.load_renames())
   last_start = history.last_start else fail error.other(
     "nothing has been recorded in {state.folder.display()}: run `upnext watch`, or check --state"
   )
@@ -140,13 +144,16 @@ pub fn Knowledge.warnings(self) -> List<Warning> {
 pub spec fn Knowledge.bears_out(self, warning: Warning) -> Bool {
   opaque
   (source, target) = (warning.connection.pair.source.name, warning.connection.pair.target.name)
-  recorded.is_stale(@history.records, source, target, warning.since, @context.now)
+  recorded.is_stale(@history.records, @history.renames, source, target, warning.since, @context.now)
     and if warning.connection.verdict is :confirmed {
-      recorded.time_in_view(@history.records, source, target, warning.since, warning.due)
-        >= warning.connection.late_after().micros()
+      recorded.time_in_view(
+        @history.records, @history.renames, source, target, warning.since, warning.due,
+      ) >= warning.connection.late_after().micros()
     } else {
-      recorded.was_in_view(@history.records, source, warning.since, warning.due)
-        and recorded.was_in_view(@history.records, target, warning.since, warning.due)
+      recorded.was_in_view(@history.records, @history.renames, source, warning.since, warning.due)
+        and recorded.was_in_view(
+          @history.records, @history.renames, target, warning.since, warning.due,
+        )
     }
 }
 
@@ -164,8 +171,9 @@ proof fn fair_warnings_are_borne_out(known: Knowledge, warning: Warning) {
 proof fn time_in_view_is_recorded(known: Knowledge, pair: Pair, from: Moment, to: Moment) {
   require known.timelines.has(pair.source), known.timelines.has(pair.target)
   decreases max(to.micros() - from.micros(), 0)
-  claim pair.time_in_view(from, to)
-    <= recorded.time_in_view(known.history.records, pair.source.name, pair.target.name, from, to)
+  claim pair.time_in_view(from, to) <= recorded.time_in_view(
+    known.history.records, known.history.renames, pair.source.name, pair.target.name, from, to,
+  )
 
   if from < to { time_in_view_is_recorded(known, pair, from, to - 1us) }
 }
@@ -185,10 +193,10 @@ pub fn Knowledge.pair(self, source: Str, target: Str) -> Pair {
   Pair { source: @timeline(source), target: @timeline(target) }
 }
 
-// Finds a series by its own name, or by that of any of its files.
+// Finds a series by any name that it has had, or by that of any of its files.
 fn Knowledge.timeline(self, name: Str) -> read Timeline {
-  wanted = series.name_of(name)
-  @timelines.first_where(each => each.name == name or each.name == wanted) else fail error.other(
+  wanted = @history.renames.meanings(name)
+  @timelines.first_where(each => wanted.has(each.name)) else fail error.other(
     "{name} hasn't been seen to update (names are relative to the watched folder)"
   )
 }

@@ -132,7 +132,8 @@ fn refuse(title: Str, reason: Str) {
 
 // This doesn't load the Knowledge, since it has to work even if the whole journal has gone.
 fn unconfirm(state: State, source: Str, target: Str) {
-  rejected = state.load_rejections().renamed(state.load_history().series_by_file)
+  history = state.load_history(state.load_renames())
+  rejected = state.load_rejections().renamed(history.series_by_file)
   names = state.load_confirmations().without(rejected).find(source, target)
     else fail error.other("{system.unquoted_line(show.arrow((source, target)))} isn't confirmed")
   state.unconfirm(names)

@@ -842,3 +842,32 @@ test "a shared schedule doesn't warn of a target that has a confirmed source" wi
     expect overdue() == ["2027-03-01 07:15:00: census.pdf"]
   })
 }
+
+test "a renamed series is shown under its current name, and found by any" with scenarios {
+  with_history(() => {
+    (map, cases) = (output("map --all"), output("explain enroll_2027.csv census.pdf"))
+    write_file(".upnext/journal.jsonl", journal().replace("enroll_2027-02", "early_2027-02"))
+    write_file(".upnext/renamed.json", `{"current_names":{"early_{date}.csv":"enroll_{date}.csv"}}`)
+    source = each(`early_{date}.csv`, "early_2020.csv", `enroll_{date}.csv`, "enroll_2020.csv")
+    expect output("map --all") == map and output("explain {source} census.pdf") == cases
+  })
+}
+
+test "damage to the renames is an error, and isn't saved over" with scenarios {
+  with_history(() => {
+    damaged = each(
+      "",
+      `{}`,
+      `{"current_names":{"a":"b"`,
+      `{"current_names":{"a":"a"}}`,
+      `{"current_names":{"a":"b","b":"a"}}`,
+      `{"current_names":{"a":"b","a":"c"}}`,
+    )
+    write_file(".upnext/renamed.json", damaged)
+    for command in ["map", "check", "status", "reject backup.tar usage.log", "unconfirm a b"] {
+      expect refusal(command).starts_with("renamed.json is damaged")
+    }
+
+    expect read_file(".upnext/renamed.json") == damaged
+  })
+}

@@ -2,6 +2,7 @@
 // is proved to agree with them.
 import ./coverage { dawn, end_of_time }
 import ./history { Dated, Missed, Record, Unwatched, Watched, place_of, series_of }
+import ./renames { Renames }
 import ./series
 import ./timeline { Period, Timeline, covers }
 
@@ -13,17 +14,27 @@ pub spec fn changed_file(record: Record) -> Text? {
   }
 }
 
-pub spec fn update_times(records: [Record], name: Str) -> [Moment] {
+// The file is in the series that's now called `name`, under that name or an earlier one.
+pub spec fn is_member(file: Str, renames: Renames, name: Str) -> Bool {
+  series_of(file) is some(own) and renames.current(own) == name
+}
+
+pub spec fn update_times(records: [Record], renames: Renames, name: Str) -> [Moment] {
   records.filter_map(record => {
-    if record is :updated(update) and series_of(update.file) == name { update.at } else { none }
+    if record is :updated(update) and is_member(update.file, renames, name) {
+      update.at
+    } else {
+      none
+    }
   })
 }
 
-pub spec fn dated_updates(records: [Record], name: Str) -> [Dated] {
+pub spec fn dated_updates(records: [Record], renames: Renames, name: Str) -> [Dated] {
   records.filter_map(record => {
     if record is :updated(update)
-        and series_of(update.file) == name
-        and series.year_of(update.file, name) is some(year) {
+        and is_member(update.file, renames, name)
+        and series_of(update.file) is some(own)
+        and series.year_of(update.file, own) is some(year) {
       Dated { at: update.at, year }
     } else {
       none
@@ -31,9 +42,9 @@ pub spec fn dated_updates(records: [Record], name: Str) -> [Dated] {
   })
 }
 
-pub spec fn misses(records: [Record], name: Str) -> [Missed] {
+pub spec fn misses(records: [Record], renames: Renames, name: Str) -> [Missed] {
   records.filter_map(record => {
-    if record is :missed(change) and series_of(change.file) == name { change } else { none }
+    if record is :missed(change) and is_member(change.file, renames, name) { change } else { none }
   })
 }
 
@@ -67,32 +78,46 @@ pub spec fn was_vouched_for(records: [Record], at: Moment) -> Bool {
   }
 }
 
-// The unwatched path could hold the series, which hadn't yet had an update from a later year.
-pub spec fn hides(records: [Record], span: Unwatched, name: Str, at: Moment) -> Bool {
+// The unwatched path could hold the series under any of its names, and the series hadn't yet had an
+// update from a later year.
+pub spec fn hides(
+  records: [Record],
+  renames: Renames,
+  span: Unwatched,
+  name: Str,
+  at: Moment,
+) -> Bool {
   span.from <= at <= span.to
     and place_of(span.path) is some(place)
-    and place.may_hold(name)
-    and every update in dated_updates(records, name) {
+    and (place.may_hold(name) or any earlier, current in renames.current_names {
+      current == name and place.may_hold(earlier)
+    })
+    and every update in dated_updates(records, renames, name) {
       not (update.at < at and place.year is some(year) and year < update.year)
     }
 }
 
 // The series was in an unwatched path, or changed with no event.
-pub spec fn was_hidden(records: [Record], name: Str, at: Moment) -> Bool {
+pub spec fn was_hidden(records: [Record], renames: Renames, name: Str, at: Moment) -> Bool {
   opaque
-  (any span in unwatched(records) { hides(records, span, name, at) })
-    or any change in misses(records, name) { change.from <= at <= change.to }
+  (any span in unwatched(records) { hides(records, renames, span, name, at) })
+    or any change in misses(records, renames, name) { change.from <= at <= change.to }
 }
 
 // The timeline is blind at just the times that the records and the damaged lines call for.
-pub spec fn has_blindness(timeline: Timeline, records: [Record], damaged: [Period]) -> Bool {
+pub spec fn has_blindness(
+  timeline: Timeline,
+  records: [Record],
+  renames: Renames,
+  damaged: [Period],
+) -> Bool {
   opaque
   every at: Moment {
     if dawn <= at <= end_of_time {
       covers(timeline.blind.periods, at)
         == (not was_vouched_for(records, at)
           or covers(damaged, at)
-          or was_hidden(records, timeline.name, at))
+          or was_hidden(records, renames, timeline.name, at))
     }
   }
 }
@@ -102,13 +127,14 @@ pub spec fn has_blindness(timeline: Timeline, records: [Record], damaged: [Perio
 pub spec fn has_changes(
   timeline: Timeline,
   records: [Record],
+  renames: Renames,
   settle: Duration,
   now: Moment,
 ) -> Bool {
   opaque
-  past = update_times(records, timeline.name).filter(at => at <= now)
+  past = update_times(records, renames, timeline.name).filter(at => at <= now)
   are_batch_ends(timeline.updates, past, settle)
-    and is_last_change(timeline.changed_unseen, misses(records, timeline.name), now)
+    and is_last_change(timeline.changed_unseen, misses(records, renames, timeline.name), now)
 }
 
 pub spec fn is_last_change(last: Moment?, changes: [Missed], now: Moment) -> Bool {
@@ -130,10 +156,10 @@ pub spec fn ends_batch(at: Moment, updates: [Moment], settle: Duration) -> Bool 
 }
 
 // There's just one timeline for the series of each file that has changed.
-pub spec fn has_each_series(timelines: [Timeline], records: [Record]) -> Bool {
+pub spec fn has_each_series(timelines: [Timeline], records: [Record], renames: Renames) -> Bool {
   timelines.all_distinct(timeline => timeline.name) and every record in records {
     if changed_file(record) is some(file) {
-      any timeline in timelines { series_of(file) == timeline.name }
+      any timeline in timelines { is_member(file, renames, timeline.name) }
     }
   }
 }
@@ -141,19 +167,21 @@ pub spec fn has_each_series(timelines: [Timeline], records: [Record]) -> Bool {
 // The records say that the source updated at `since`, and have no change to the target after that.
 pub spec fn is_stale(
   records: [Record],
+  renames: Renames,
   source: Str,
   target: Str,
   since: Moment,
   now: Moment,
 ) -> Bool {
-  update_times(records, source).has(since)
-    and (every at in update_times(records, target) { not (since < at <= now) })
-    and every change in misses(records, target) { not (since < change.at <= now) }
+  update_times(records, renames, source).has(since)
+    and (every at in update_times(records, renames, target) { not (since < at <= now) })
+    and every change in misses(records, renames, target) { not (since < change.at <= now) }
 }
 
 // The microseconds in which the records say that both series were in view.
 pub spec fn time_in_view(
   records: [Record],
+  renames: Renames,
   source: Str,
   target: Str,
   from: Moment,
@@ -162,20 +190,32 @@ pub spec fn time_in_view(
   decreases max(to.micros() - from.micros(), 0)
 
   if to <= from { return 0 }
-  is_seen =
-    were_in_view(records, source, target, to - 1us) or were_in_view(records, source, target, to)
-  time_in_view(records, source, target, from, to - 1us) + if is_seen { 1 } else { 0 }
+  is_seen = were_in_view(records, renames, source, target, to - 1us)
+    or were_in_view(records, renames, source, target, to)
+  time_in_view(records, renames, source, target, from, to - 1us) + if is_seen { 1 } else { 0 }
 }
 
-spec fn were_in_view(records: [Record], source: Str, target: Str, at: Moment) -> Bool {
-  was_in_view(records, source, at, at) and was_in_view(records, target, at, at)
+spec fn were_in_view(
+  records: [Record],
+  renames: Renames,
+  source: Str,
+  target: Str,
+  at: Moment,
+) -> Bool {
+  was_in_view(records, renames, source, at, at) and was_in_view(records, renames, target, at, at)
 }
 
 // The records say that the series was in view for all of this time.
-pub spec fn was_in_view(records: [Record], name: Str, from: Moment, to: Moment) -> Bool {
+pub spec fn was_in_view(
+  records: [Record],
+  renames: Renames,
+  name: Str,
+  from: Moment,
+  to: Moment,
+) -> Bool {
   every at: Moment {
     if from <= at <= to and dawn <= at <= end_of_time {
-      was_vouched_for(records, at) and not was_hidden(records, name, at)
+      was_vouched_for(records, at) and not was_hidden(records, renames, name, at)
     }
   }
 }

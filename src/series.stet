@@ -2,7 +2,8 @@
 //
 // Rejections are saved under these names, so a change to what counts as a date has to keep the
 // older names for `Rejections.renamed`, as former_series does. That module shares the fields of the
-// layouts, so add a field rather than change one.
+// layouts, so add a field rather than change one. Confirmations and renames are saved under these
+// names too.
 import time
 
 pub const placeholder = `{date}`

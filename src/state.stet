@@ -4,6 +4,7 @@
 //   current.jsonl   the periods that haven't ended yet, which each survey replaces
 //   rejected.json   the connections that staff have rejected
 //   confirmed.json  the flows that staff have confirmed, which a rejection overrides
+//   renamed.json    the series that staff have renamed
 //   lock            held by the running watcher
 import error
 import io
@@ -11,6 +12,7 @@ import json
 import ./confirmations { Confirmation, Confirmations }
 import ./history { History, Record }
 import ./rejections { Rejections }
+import ./renames { Renames }
 
 pub data State { folder: Path }
 
@@ -18,11 +20,14 @@ fn State.journal(self) -> Path { "{@folder}/journal.jsonl" }
 fn State.current(self) -> Path { "{@folder}/current.jsonl" }
 fn State.rejected(self) -> Path { "{@folder}/rejected.json" }
 fn State.confirmed(self) -> Path { "{@folder}/confirmed.json" }
+fn State.renamed(self) -> Path { "{@folder}/renamed.json" }
 
-pub fn State.load_history(self) -> History {
+pub fn State.load_history(self, renames: Renames) -> History {
+  claim if succeeds { result.renames == renames }
+
   // This is read first, so that the journal has every update in the time that it vouches for.
   current = read_if_present(@current()) else []
-  var loaded = History.new(), previous: List<u8>? = none
+  var loaded = History.new(renames), previous: List<u8>? = none
   if io.exists(@journal()) {
     io.reader(@journal()).each_line(line => add_unless_copy(edit loaded, line, edit previous))
   }
@@ -163,6 +168,32 @@ fn decode_confirmations(saved: [u8]?) -> Confirmations {
 
   json.decode_saved<Confirmations>(saved else return Confirmations.new()) catch e {
     fail error.other("confirmed.json is damaged: {e}")
+  }
+}
+
+pub fn State.load_renames(self) -> Renames {
+  // There are no renames only if the file says so, or is missing.
+  claim if succeeds {
+    last read_if_present(path) returned saved
+      and path == @renamed()
+      and result == decode_renames(saved)
+  }
+
+  decode_renames(read_if_present(@renamed()))
+}
+
+// Going on without a damaged list would split its series, and bring back rejected connections.
+fn decode_renames(saved: [u8]?) -> Renames {
+  claim if succeeds {
+    if saved is some(bytes) {
+      result == json.decode_saved<Renames>(bytes)
+    } else {
+      result.current_names.is_empty()
+    }
+  }
+
+  json.decode_saved<Renames>(saved else return Renames.new()) catch e {
+    fail error.other("renamed.json is damaged: {e}")
   }
 }
 

@@ -7,6 +7,7 @@ import tasks
 import unix
 import ./collapse { Collapser, catch_up }
 import ./history { Missed, Record, Started, Unwatched, Updated, Watched }
+import ./renames { Renames }
 import ./series
 import ./state { State }
 import ./survey { Heard, Survey }
@@ -71,7 +72,8 @@ fn watch_one_stretch(state: State, tree: Tree, timing: Timing) {
 }
 
 fn Stretch.begin(state: State, tree: Tree, timing: Timing) -> Stretch {
-  past = state.load_history()
+  // What's recorded goes by the files' own names, so it never depends on a rename.
+  past = state.load_history(Renames.new())
   if past.last_start is some(start) and start.folder != tree.full_name {
     fail error.other(
       "{state.folder.display()} has the history of {start.folder}: choose another --state"

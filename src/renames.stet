@@ -1,0 +1,42 @@
+// The series that staff have said are one, though their files have different names.
+import json { Json }
+import ./series
+
+// Each earlier name leads straight to the current one, so there can't be a chain or a loop.
+pub type Renames { pub readonly current_names: Map<Text, Text> }
+  claim every _, name in @current_names { not @current_names.has(name) }
+
+pub Renames is Json { is_saved = true }
+
+pub fn Renames.new() -> Renames {
+  claim every name: Text { result.current(name) == name }
+
+  Renames { current_names: Map() }
+}
+
+// The name that a series is shown under.
+pub fn Renames.current(self, name: Str) -> Text {
+  claim not @current_names.has(result)
+  claim @current_names.has(name) or result == name
+
+  @current_names.get(name) else name
+}
+
+// The current names of the series that staff may mean, by a series' name or a file's.
+pub fn Renames.meanings(self, name: Str) -> List<Text> {
+  [@current(name), @current(series.name_of(name))]
+}
+
+// The earlier names of each series that has any, by its current name.
+pub fn Renames.earlier_names(self) -> Map<Text, List<Text>> {
+  claim @are_earlier_names(result)
+
+  @current_names.keys().group_by(earlier => @current(earlier))
+}
+
+pub spec fn Renames.are_earlier_names(self, lists: Map<Text, List<Text>>) -> Bool {
+  (every earlier, name in @current_names { lists.get(name) is some(list) and list.has(earlier) })
+    and every name, list in lists {
+      every earlier in list { @current_names.get(earlier) == name }
+    }
+}

@@ -49,12 +49,13 @@ pub fn Knowledge.load(state: State) -> Knowledge {
   // Each saved rejection is in force, under its own names and under its files' names today.
   claim if succeeds {
     last State.load_rejections returned saved
-      and result.rejected.carries_over(saved, result.history.series_by_file)
+      and result.rejected.carries_over(saved, result.history.series_by_file, result.history.renames)
   }
 
   claim if succeeds {
     last State.load_confirmations returned saved
-      and result.confirmed.are_in_force(saved, result.rejected)
+      and saved.renamed(result.history.renames).carries_over(saved, result.history.renames)
+      and result.confirmed.are_in_force(saved.renamed(result.history.renames), result.rejected)
   }
 
   history = state.load_history(state.load_renames())
@@ -68,8 +69,8 @@ pub fn Knowledge.load(state: State) -> Knowledge {
   }
 
   timelines = history.timelines(last_start.settle, context.now)
-  rejected = state.load_rejections().renamed(history.series_by_file)
-  confirmed = state.load_confirmations().without(rejected)
+  rejected = state.load_rejections().renamed(history.series_by_file, history.renames)
+  confirmed = state.load_confirmations().renamed(history.renames).without(rejected)
   Knowledge { history, last_start, timelines, rejected, confirmed, context }
 }
 
@@ -186,7 +187,7 @@ pub fn Knowledge.is_current(self) -> Bool {
 
 // The names of two series. The journal may have lost them, if they're a confirmed pair.
 pub fn Knowledge.names(self, source: Str, target: Str) -> (Text, Text) {
-  @confirmed.find(source, target) else @pair(source, target).names()
+  @confirmed.find(source, target, @history.renames) else @pair(source, target).names()
 }
 
 pub fn Knowledge.pair(self, source: Str, target: Str) -> Pair {

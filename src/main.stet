@@ -122,7 +122,7 @@ fn confirm(state: State, source: Str, target: Str, options: ConfirmOptions) {
     refuse(title, "the target has never been seen to follow that source")
   }
 
-  state.confirm(pair.names(), Confirmation { within: options.within })
+  state.confirm(pair.names(), Confirmation { within: options.within }, known.history.renames)
   print("Confirmed: {title}\n")
 }
 
@@ -132,11 +132,12 @@ fn refuse(title: Str, reason: Str) {
 
 // This doesn't load the Knowledge, since it has to work even if the whole journal has gone.
 fn unconfirm(state: State, source: Str, target: Str) {
-  history = state.load_history(state.load_renames())
-  rejected = state.load_rejections().renamed(history.series_by_file)
-  names = state.load_confirmations().without(rejected).find(source, target)
+  renames = state.load_renames()
+  rejected = state.load_rejections().renamed(state.load_history(renames).series_by_file, renames)
+  confirmed = state.load_confirmations().renamed(renames).without(rejected)
+  names = confirmed.find(source, target, renames)
     else fail error.other("{system.unquoted_line(show.arrow((source, target)))} isn't confirmed")
-  state.unconfirm(names)
+  state.unconfirm(names, renames)
   print("Unconfirmed: {show.arrow(names)}\n")
 }
 

@@ -871,3 +871,69 @@ test "damage to the renames is an error, and isn't saved over" with scenarios {
     expect read_file(".upnext/renamed.json") == damaged
   })
 }
+
+// The extract and the report each had one name for three days, and then another.
+fn renamed_runs() -> List<Run> {
+  List.filled_by(6, n => if n < 3 { ("aid_2025-26", some("old")) } else { ("in", some("new")) })
+}
+
+fn rename_both() {
+  write_file(".upnext/renamed.json", `{"current_names":{"aid_{date}":"in","old":"new"}}`)
+}
+
+test "a rejection goes with a renamed series, and ends its other names' confirmation"
+    with scenarios {
+  saved = (each(`aid_{date}`, `aid_{date}-26`, "in"), each("old", "new"))
+  with_runs(renamed_runs(), [saved, ("old", "in")], () => {
+    if each(true, false) {
+      _ = output(if saved.1 == "old" { "confirm in new" } else { "confirm aid_2027 old" })
+    }
+
+    rename_both()
+    expect output("map --all") == "No likely flows yet."
+    expect output("explain aid_2027 old") == "in -> new: rejected by staff"
+    expect refusal("confirm in new").ends_with("it has been rejected")
+    expect refusal("unconfirm in new").ends_with("isn't confirmed")
+  })
+}
+
+fn first_row() -> Text { output("map").lines()[2].words().list().join(" ") }
+
+test "a confirmation goes with a renamed series, and keeps the longest --within" with scenarios {
+  with_runs(renamed_runs(), [], () => {
+    _ = output("confirm aid_2027 old {each("", "--within 1h", "--within 2h")}")
+    _ = output("confirm aid_2027 new --within 2h")
+    if each(true, false) { _ = output("confirm in new {each("", "--within 1h")}") }
+    rename_both()
+    expect first_row() == "in new 10m 2h 6 0 0 0"
+    expect output("map --dot").count("bold") == 1
+  })
+}
+
+test "confirm and unconfirm replace what was saved under any of a flow's names" with scenarios {
+  with_runs(renamed_runs(), [], () => {
+    _ = output("confirm aid_2027 old --within 2h")
+    if each(true, false) { _ = output("confirm in new --within 3h") }
+    rename_both()
+    if each(true, false) {
+      expect output("confirm aid_2027 old") == "Confirmed: in -> new"
+      expect first_row() == "in new 10m 15m 6 0 0 0"
+    }
+
+    expect output("unconfirm {each("aid_2027", "in")} old") == "Unconfirmed: in -> new"
+    expect output("map").starts_with("Likely flows:")
+  })
+}
+
+test "a renamed flow that the journal has lost still goes by its earlier names" with scenarios {
+  with_runs(renamed_runs(), [], () => {
+    _ = output("confirm aid_2027 old")
+    rename_both()
+    start = Record.started(Started { at: day(49), folder: "/data", settle: 30s, survey_every: 1m })
+    write_file(".upnext/journal.jsonl", history.lines_of([start]))
+    expect first_row() == "in new - - - - - -"
+    expect output("explain aid_2027 old") == "in -> new: confirmed by staff"
+    expect output("{each("unconfirm", "reject")} aid_2027 old").ends_with("in -> new")
+    expect output("map") == "No likely flows yet."
+  })
+}

@@ -1,6 +1,7 @@
 // The connections that staff have ruled out, by the names of their source and target series.
 import json { Json }
 import ./former_series
+import ./renames { Renames }
 import ./series
 
 pub type Rejections { pub readonly pairs: Set<(Text, Text)> }
@@ -20,25 +21,31 @@ pub fn Rejections.add(edit self, pair: (Text, Text)) {
   @pairs.add(pair)
 }
 
-// It has each saved pair, and today's series of any two files whose former names are a saved pair.
+// It has each saved pair, and today's series of any two files whose former names are a saved pair,
+// under the names that staff have since given them too.
 pub spec fn Rejections.carries_over(
   self,
   saved: Rejections,
   series_by_file: Map<Text, Text>,
+  renames: Renames,
 ) -> Bool {
-  (every pair in saved.pairs { @pairs.has(pair) })
+  (every pair in saved.pairs { @covers(pair, renames) })
     and every source, source_series in series_by_file {
       every target, target_series in series_by_file {
         if saved.pairs.has((former_series.name_of(source), former_series.name_of(target))) {
-          @pairs.has((source_series, target_series))
+          @covers((source_series, target_series), renames)
         }
       }
     }
 }
 
+spec fn Rejections.covers(self, pair: (Text, Text), renames: Renames) -> Bool {
+  @pairs.has(pair) and @pairs.has(renames.current_pair(pair))
+}
+
 // Returns these rejections, along with each under the names that its files' series have today.
-pub fn Rejections.renamed(self, series_by_file: Map<Text, Text>) -> Rejections {
-  claim result.carries_over(self, series_by_file)
+pub fn Rejections.renamed(self, series_by_file: Map<Text, Text>, renames: Renames) -> Rejections {
+  claim result.carries_over(self, series_by_file, renames)
 
   if @pairs.is_empty() { return self }  // This only saves time.
 
@@ -56,7 +63,7 @@ pub fn Rejections.renamed(self, series_by_file: Map<Text, Text>) -> Rejections {
     add_every_pair(edit pairs, names_today(pair.0, recorded), names_today(pair.1, recorded))
   }
 
-  Rejections { pairs }
+  Rejections { pairs: pairs.union(Set.of(pairs.keys().map(pair => renames.current_pair(pair)))) }
 }
 
 fn add_every_pair(edit pairs: Set<(Text, Text)>, sources: Set<Text>, targets: Set<Text>) {

@@ -3,7 +3,7 @@ fn covered(saved: Str, files: [Text]) -> List<Text> {
   var rejected = Rejections.new()
   rejected.add((saved, "census.pdf"))
   series_by_file = Map.of(files + ["census.pdf"], file => (file, series.name_of(file)))
-  pairs = rejected.renamed(series_by_file).pairs.keys()
+  pairs = rejected.renamed(series_by_file, Renames.new()).pairs.keys()
   expect pairs.all(pair => pair.1 == "census.pdf")
   pairs.map(pair => pair.0).sorted()
 }

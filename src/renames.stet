@@ -22,6 +22,10 @@ pub fn Renames.current(self, name: Str) -> Text {
   @current_names.get(name) else name
 }
 
+pub fn Renames.current_pair(self, pair: (Text, Text)) -> (Text, Text) {
+  (@current(pair.0), @current(pair.1))
+}
+
 // The current names of the series that staff may mean, by a series' name or a file's.
 pub fn Renames.meanings(self, name: Str) -> List<Text> {
   [@current(name), @current(series.name_of(name))]

@@ -126,31 +126,46 @@ pub fn State.load_confirmations(self) -> Confirmations {
   decode_confirmations(read_if_present(@confirmed()))
 }
 
-pub fn State.confirm(self, pair: (Text, Text), confirmation: Confirmation) {
-  io.update(@confirmed(), saved => with_confirmation(saved, pair, confirmation))
+pub fn State.confirm(self, pair: (Text, Text), confirmation: Confirmation, renames: Renames) {
+  io.update(@confirmed(), saved => with_confirmation(saved, pair, confirmation, renames))
 }
 
-pub fn State.unconfirm(self, pair: (Text, Text)) {
-  io.update(@confirmed(), saved => with_confirmation(saved, pair, none))
+pub fn State.unconfirm(self, pair: (Text, Text), renames: Renames) {
+  io.update(@confirmed(), saved => with_confirmation(saved, pair, none, renames))
 }
 
 // With none, it withdraws the pair's confirmation.
-fn with_confirmation(saved: [u8]?, pair: (Text, Text), wanted: Confirmation?) -> List<u8> {
-  // What's saved is a line of JSON in which only this pair has changed.
+fn with_confirmation(
+  saved: [u8]?,
+  pair: (Text, Text),
+  wanted: Confirmation?,
+  renames: Renames,
+) -> List<u8> {
+  // What's saved is a line of JSON in which only this pair has changed, and its earlier names have
+  // gone.
   claim if succeeds {
     any kept: Confirmations {
       result == json.encode(kept).bytes + ['\n'] and every each: (Text, Text) {
         kept.pairs.get(each)
-          == if each == pair { wanted } else { decode_confirmations(saved).pairs.get(each) }
+          == if each == pair {
+            wanted
+          } else if renames.current_pair(each) == pair {
+            none
+          } else {
+            decode_confirmations(saved).pairs.get(each)
+          }
       }
     }
   }
 
   var confirmed = decode_confirmations(saved)
+  count = confirmed.pairs.size
+  confirmed.pairs.retain((each, _) => each == pair or renames.current_pair(each) != pair)
   if wanted is some(confirmation) {
     confirmed.pairs[pair] = confirmation
-  } else if confirmed.pairs.swap_remove(pair) is none {
-    fail error.other("that pair isn't confirmed any more")
+  } else {
+    _ = confirmed.pairs.swap_remove(pair)
+    if confirmed.pairs.size == count { fail error.other("that pair isn't confirmed any more") }
   }
 
   concat([json.encode(confirmed), "\n"])

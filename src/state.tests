@@ -16,11 +16,11 @@ test "saved confirmations read back, with the last word on each pair" (
     if wanted is some(confirmation) {
       expected[pair] = confirmation
     } else if expected.swap_remove(pair) is none {
-      expect with_confirmation(saved, pair, none) fails _
+      expect with_confirmation(saved, pair, none, Renames.new()) fails _
       continue
     }
 
-    saved = with_confirmation(saved, pair, wanted)
+    saved = with_confirmation(saved, pair, wanted, Renames.new())
   }
 
   expect decode_confirmations(saved).pairs == expected

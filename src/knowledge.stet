@@ -194,10 +194,19 @@ pub fn Knowledge.pair(self, source: Str, target: Str) -> Pair {
   Pair { source: @timeline(source), target: @timeline(target) }
 }
 
+// The current name of a series that has had an update, and hasn't only changed unseen.
+pub fn Knowledge.name_of_updated(self, name: Str) -> Text {
+  found = @timeline(name)
+  if found.updates.is_empty() { fail never_updated(name) }
+  found.name
+}
+
 // Finds a series by any name that it has had, or by that of any of its files.
 fn Knowledge.timeline(self, name: Str) -> read Timeline {
   wanted = @history.renames.meanings(name)
-  @timelines.first_where(each => wanted.has(each.name)) else fail error.other(
-    "{name} hasn't been seen to update (names are relative to the watched folder)"
-  )
+  @timelines.first_where(each => wanted.has(each.name)) else fail never_updated(name)
+}
+
+fn never_updated(name: Str) -> error.Error {
+  error.other("{name} hasn't been seen to update (names are relative to the watched folder)")
 }

@@ -19,12 +19,14 @@ claim never uses files except [
   files.read,
   State.make_folder,
   State.lock,
+  State.wait_for_turn,
   State.append,
   State.replace_current,
   State.end_current,
   State.reject,
   State.confirm,
   State.unconfirm,
+  State.rename,
 ]
 
 // Learns which files usually update after which, and warns when one doesn't.
@@ -42,6 +44,7 @@ type Command =
   | reject(source: Text, target: Text)  // rule a connection out for good
   | confirm(source: Text, target: Text, ConfirmOptions)  // say that a flow is real
   | unconfirm(source: Text, target: Text)  // withdraw a confirmation
+  | rename(old: Text, new: Text)  // say for good that two names are one series
 
 data WatchOptions {
   settle: Interval = 30s,       // how long a file has to be left alone to be complete
@@ -88,6 +91,7 @@ fn run(state: State, command: Command) -> u8 {
     }
     :confirm(source, target, options) => confirm(state, source, target, options)
     :unconfirm(source, target) => unconfirm(state, source, target)
+    :rename(from, to) => rename(state, from, to)
   }
 
   0
@@ -113,21 +117,23 @@ fn check(known: Knowledge) -> u8 {
 }
 
 fn confirm(state: State, source: Str, target: Str, options: ConfirmOptions) {
+  _turn = state.wait_for_turn()
   known = Knowledge.load(state)
   pair = known.pair(source, target)
   title = show.arrow(pair.names())
-  if known.rejected.pairs.has(pair.names()) { refuse(title, "it has been rejected") }
-  if pair.source.name == pair.target.name { refuse(title, "both ends are the same series") }
+  action = "confirm {title}"
+  if known.rejected.pairs.has(pair.names()) { refuse(action, "it has been rejected") }
+  if pair.source.name == pair.target.name { refuse(action, "both ends are the same series") }
   if Delay.learn(pair, known.context.margin) is none {
-    refuse(title, "the target has never been seen to follow that source")
+    refuse(action, "the target has never been seen to follow that source")
   }
 
   state.confirm(pair.names(), Confirmation { within: options.within }, known.history.renames)
   print("Confirmed: {title}\n")
 }
 
-fn refuse(title: Str, reason: Str) {
-  fail error.other("can't confirm {system.unquoted_line(title)}: {system.unquoted_line(reason)}")
+fn refuse(action: Str, reason: Str) {
+  fail error.other("can't {system.unquoted_line(action)}: {system.unquoted_line(reason)}")
 }
 
 // This doesn't load the Knowledge, since it has to work even if the whole journal has gone.
@@ -139,6 +145,26 @@ fn unconfirm(state: State, source: Str, target: Str) {
     else fail error.other("{system.unquoted_line(show.arrow((source, target)))} isn't confirmed")
   state.unconfirm(names, renames)
   print("Unconfirmed: {show.arrow(names)}\n")
+}
+
+fn rename(state: State, from: Str, to: Str) {
+  _turn = state.wait_for_turn()
+  known = Knowledge.load(state)
+  (earlier, later) = (known.name_of_updated(from), known.name_of_updated(to))
+  action = "rename {show.name(from)} to {show.name(to)}"
+  if earlier == later {
+    refuse(action, "they're already the same series, {show.name(later)}")
+  }
+
+  // A series can't feed itself, and only staff may take a confirmed flow off the map.
+  for pair in [(earlier, later), (later, earlier)] {
+    if known.confirmed.pairs.has(pair) {
+      refuse(action, "{show.arrow(pair)} is a confirmed flow, so unconfirm it first")
+    }
+  }
+
+  state.rename(earlier, later)
+  print("Renamed: {show.name(earlier)} is now {show.name(later)}\n")
 }
 
 fn print(text: Str) { io.with_stdout(add => add(text)) }

@@ -864,7 +864,7 @@ test "damage to the renames is an error, and isn't saved over" with scenarios {
       `{"current_names":{"a":"b","a":"c"}}`,
     )
     write_file(".upnext/renamed.json", damaged)
-    for command in ["map", "check", "status", "reject backup.tar usage.log", "unconfirm a b"] {
+    for command in ["map", "check", "status", "reject a b", "unconfirm a b", "rename a b"] {
       expect refusal(command).starts_with("renamed.json is damaged")
     }
 
@@ -878,7 +878,8 @@ fn renamed_runs() -> List<Run> {
 }
 
 fn rename_both() {
-  write_file(".upnext/renamed.json", `{"current_names":{"aid_{date}":"in","old":"new"}}`)
+  _ = output("rename aid_2027 in")
+  _ = output("rename old new")
 }
 
 test "a rejection goes with a renamed series, and ends its other names' confirmation"
@@ -935,5 +936,107 @@ test "a renamed flow that the journal has lost still goes by its earlier names" 
     expect output("explain aid_2027 old") == "in -> new: confirmed by staff"
     expect output("{each("unconfirm", "reject")} aid_2027 old").ends_with("in -> new")
     expect output("map") == "No likely flows yet."
+  })
+}
+
+// The report had three names in March 2026, and its extract had two.
+fn changing_office() -> List<Record> {
+  var records: List<Record> = [
+    :started(Started { at: day(-308), folder: "/office", settle: 30s, survey_every: 1m }),
+    :watched(Watched { from: day(-308), to: day(-295) }),
+  ]
+  for n, clock in [900, 1335, 1102, 1558, 811, 1217, 1653, 1004, 1439, 730, 1526, 1140, 929] {
+    at = day(n - 308, 1h * (clock / 100) + 1m * (clock % 100))
+    extract = if n < 9 { "enroll" } else { "students" }
+    report = if n < 7 { "census" } else if n < 11 { "census_report" } else { "final/census" }
+    records.push(update(at, "{extract}_{time.date(at)}.csv"))
+    records.push(update(at + 10m, "{report}.pdf"))
+  }
+
+  records
+}
+
+test "a renamed report and its renamed extract keep their history" with scenarios {
+  with_records(changing_office(), [], () => {
+    blind = "The watcher has been blind since 2026-03-15 00:00:00.\n"
+    expect run_command("check") == CommandResult {
+      exit_code: 1,
+      stdout: """
+        OVERDUE since 2026-03-09 10:19:00: census.pdf
+          It usually updates 10m after enroll_\{date}.csv, which updated at 2026-03-09 10:04:00.
+          Cases: 7 supporting, 2 contradicting, 0 blind, 0 waiting.
+        {blind}
+        """,
+    }
+
+    expect output("rename census.pdf census_report.pdf")
+      == "Renamed: census.pdf is now census_report.pdf"
+    expect run_command("check")
+      == CommandResult { exit_code: 3, stdout: "Nothing is known to be overdue.\n{blind}" }
+    expect output("rename enroll_2026-03-02.csv students_2026-03-12.csv")
+      == `Renamed: enroll_{date}.csv is now students_{date}.csv`
+    expect output("rename census.pdf final/census.pdf")
+      == "Renamed: census_report.pdf is now final/census.pdf"
+    expect refusal("rename final/census.pdf census.pdf").contains("same series")
+    expect output("map") == """
+      Likely flows:
+      SOURCE               TARGET            USUALLY  LATE AFTER  FOR  AGAINST  BLIND  WAITING
+      students_\{date}.csv  final/census.pdf      10m         15m   13        0      0        0
+
+      Discounted (may only share a schedule): 1, listed by --all
+      """
+    expect output("status") == """
+      Folder: /office
+      {blind}
+      SERIES               UPDATES  LAST SEEN            LAST CHANGED UNSEEN
+      final/census.pdf          13  2026-03-14 09:39:00
+      students_\{date}.csv       13  2026-03-14 09:29:00
+      """
+  })
+}
+
+test "rename says why it refuses, and saves nothing" with scenarios {
+  found = Record.missed(Missed { at: day(-299), file: "found", from: day(-299), to: day(-298) })
+  with_records(changing_office() + [found], [], () => {
+    _ = output("confirm enroll_2026.csv census.pdf")
+    (arguments, reason) = each(
+      ("census.pdf other", `"other" hasn't been seen to update`),
+      ("other census.pdf", `"other" hasn't been seen to update`),
+      ("census.pdf found", `"found" hasn't been seen to update`),
+      ("enroll_2026.csv enroll_2027.csv", `they're already the same series, enroll_{date}.csv`),
+      ("enroll_2026.csv census.pdf", `enroll_{date}.csv -> census.pdf is a confirmed flow`),
+      ("census.pdf enroll_2026.csv", `enroll_{date}.csv -> census.pdf is a confirmed flow`),
+      ("a b --state elsewhere", "nothing has been recorded"),
+    )
+    expect refusal("rename {arguments}").contains(reason)
+    expect read_file(".upnext/renamed.json") is none
+  })
+}
+
+test "a confirmed flow's ends can be joined once it's unconfirmed or rejected" with scenarios {
+  with_runs(renamed_runs(), [], () => {
+    _ = output("confirm old new")
+    _ = output("rename new in")
+    expect refusal("rename old new")
+      .ends_with("old -> in is a confirmed flow, so unconfirm it first")
+    _ = output("{each("unconfirm", "reject")} old new")
+    expect output("rename old new") == "Renamed: old is now in"
+    expect not output("map").contains("Confirmed")
+  })
+}
+
+test "a rename survives a crash" with scenarios {
+  with_runs(renamed_runs(), [], () => {
+    if each(true, false) { _ = output("rename aid_2027 old") }
+    check_all_or_nothing("rename old new", reads: ["status"])
+  })
+}
+
+test "a rename and a ruling that are made at the same time both count" with scenarios {
+  set_time_limit(120s)
+  with_runs(renamed_runs(), [], () => {
+    other = each("rename new old", "rename new in", "confirm old new", "confirm aid_2027 old")
+    (first, second) = each(("rename old new", other), (other, "rename old new"))
+    check_concurrent(first, second, reads: ["status", "map"])
   })
 }

@@ -22,6 +22,26 @@ pub fn Renames.current(self, name: Str) -> Text {
   @current_names.get(name) else name
 }
 
+// Makes two series one, under the second's current name.
+pub fn Renames.add(edit self, from: Str, to: Str) {
+  // Each of the first one's names goes with it, and no other name changes.
+  claim every name: Text {
+    was = (old self).current(name)
+    @current(name) == if was == (old self).current(from) { (old self).current(to) } else { was }
+  }
+
+  (earlier, later) = (@current(from), @current(to))
+  if earlier == later { return }
+
+  var current_names = copy @current_names
+  for each, name in @current_names {
+    if name == earlier { current_names[each] = later }
+  }
+
+  current_names[earlier] = later
+  @current_names = current_names
+}
+
 pub fn Renames.current_pair(self, pair: (Text, Text)) -> (Text, Text) {
   (@current(pair.0), @current(pair.1))
 }

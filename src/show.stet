@@ -9,7 +9,7 @@ import ./overdue { Warning }
 import ./timeline { Period }
 
 // A file's name may have anything in it, including escapes for the terminal.
-fn name(text: Str) -> Text { printf.replace_control_chars(text) }
+pub fn name(text: Str) -> Text { printf.replace_control_chars(text) }
 
 // A line of the map. A confirmed flow has no evidence if the journal no longer shows it.
 data Row { names: (Text, Text), evidence: Connection? }

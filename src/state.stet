@@ -56,6 +56,12 @@ pub fn State.lock(self) -> io.Lock {
   }
 }
 
+// `confirm` and `rename` each check what the other has saved, so they hold this until they've saved
+// too. It's none if there's no folder yet.
+pub fn State.wait_for_turn(self) -> io.Lock? {
+  io.lock("{@folder}/") catch io.Error { reason: :missing, .. } { return none }
+}
+
 pub fn State.append(self, records: [Record]) {
   if not records.is_empty() { io.append_lines(@journal(), history.lines_of(records)) }
 }
@@ -195,6 +201,27 @@ pub fn State.load_renames(self) -> Renames {
   }
 
   decode_renames(read_if_present(@renamed()))
+}
+
+pub fn State.rename(self, from: Str, to: Str) {
+  io.update(@renamed(), saved => with_rename(saved, from, to))
+}
+
+fn with_rename(saved: [u8]?, from: Str, to: Str) -> List<u8> {
+  // What's saved is a line of JSON in which only the first series' names have changed.
+  claim if succeeds {
+    before = decode_renames(saved)
+    any kept: Renames {
+      result == json.encode(kept).bytes + ['\n'] and every name: Text {
+        was = before.current(name)
+        kept.current(name) == if was == before.current(from) { before.current(to) } else { was }
+      }
+    }
+  }
+
+  var renames = decode_renames(saved)
+  renames.add(from, to)
+  concat([json.encode(renames), "\n"])
 }
 
 // Going on without a damaged list would split its series, and bring back rejected connections.

@@ -25,3 +25,20 @@ test "saved confirmations read back, with the last word on each pair" (
 
   expect decode_confirmations(saved).pairs == expected
 }
+
+type Series = Int where 0 <= it <= 4
+
+test "saved renames read back, and each series takes all its names along" (
+  prefix: Text,
+  changes: List<(Series, Series)>,
+) {
+  names = List.filled_by(5, n => "{prefix} {n}")
+  var saved: List<u8>? = none, expected = copy names
+  for (from, to) in changes {
+    saved = with_rename(saved, names[from], names[to])
+    expected = expected.map(name => if name == expected[from] { expected[to] } else { name })
+  }
+
+  renames = decode_renames(saved)
+  expect names.map(name => renames.current(name)) == expected
+}

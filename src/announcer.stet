@@ -1,5 +1,5 @@
 // Prints each warning once, while the watcher runs. It works from the saved state, as `check` does,
-// so it sees rejections and confirmations as soon as staff make them.
+// so it sees rejections, confirmations and renames as soon as staff make them.
 import cores
 import io
 import tasks
@@ -13,30 +13,42 @@ data Message {
   source: Text,
   target: Text,
   since: Moment,
+  earlier_names: (List<Text>, List<Text>),
   confirmation: Confirmation?,
   is_scheduled: Bool,
   text: Text,
 }
 
-// Whether its report is still stale, and its connection hasn't been rejected.
-fn Message.stands(self, known: Knowledge) -> Bool {
-  target = known.timelines.first_where(each => each.name == @target) else return false
-  @since <= known.context.now  // The clock may have been ahead.
-    and not target.has_changed_since(@since)
-    and not known.rejected.pairs.has((@source, @target))
+fn Message.current_names(self, known: Knowledge) -> (Text, Text) {
+  known.history.renames.current_pair((@source, @target))
 }
 
-// Whether staff have since confirmed or unconfirmed something that bears on it.
+// These change with any rename of either series, even one that leaves it its name.
+fn earlier_names(pair: (Text, Text), known: Knowledge) -> (List<Text>, List<Text>) {
+  (known.history.earlier_names_of(pair.0), known.history.earlier_names_of(pair.1))
+}
+
+// Whether its report is still stale, and its connection hasn't been rejected.
+fn Message.stands(self, known: Knowledge) -> Bool {
+  names = @current_names(known)
+  target = known.timelines.first_where(each => each.name == names.1) else return false
+  @since <= known.context.now  // The clock may have been ahead.
+    and not target.has_changed_since(@since)
+    and not known.rejected.pairs.has(names)
+}
+
+// Whether staff have since confirmed, unconfirmed or renamed something that bears on it.
 fn Message.is_outdated(self, known: Knowledge) -> Bool {
   known.confirmed.pairs.get((@source, @target)) != @confirmation
     or (@is_scheduled and known.confirmed.targets().has(@target))
+    or earlier_names(@current_names(known), known) != @earlier_names
 }
 
 // An outdated message is still in force if its connection warns on the new terms too.
 fn Message.renewed(self, known: Knowledge, current: [Message]) -> Message? {
   if not @stands(known) { return none }
   if not @is_outdated(known) { return self }
-  current.first_where(each => each.source == @source and each.target == @target)
+  current.first_where(each => (each.source, each.target) == @current_names(known))
 }
 
 // Runs until the task is canceled, or the output can't be written.
@@ -65,6 +77,7 @@ fn work_out_messages(known: Knowledge) -> List<Message>? {
     source: late.connection.pair.source.name,
     target: late.connection.pair.target.name,
     since: late.since,
+    earlier_names: earlier_names(late.connection.pair.names(), known),
     confirmation: known.confirmed.pairs.get(late.connection.pair.names()),
     is_scheduled: late.connection.verdict is :scheduled,
     text: show.warning(late, known.context),
@@ -72,7 +85,7 @@ fn work_out_messages(known: Knowledge) -> List<Message>? {
 }
 
 // A large map takes a minute to work out, in which a connection may be rejected, confirmed or
-// unconfirmed, or a report refreshed. So this looks at the saved state again.
+// unconfirmed, or a report refreshed or renamed. So this looks at the saved state again.
 fn still_standing(messages: [Message], state: State) -> List<Message>? {
   if messages.is_empty() { return [] }  // This only saves time.
   latest = try load(state)

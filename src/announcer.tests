@@ -41,6 +41,22 @@ test "a warning is dropped if it's overtaken while the map is worked out" with s
   })
 }
 
+test "a warning is dropped if either of its series is renamed meanwhile" with scenarios {
+  scenarios.run(main.main, autostart: false, () => {
+    state = State { folder: ".upnext" }
+    others = ["a", "b"].map(file => Record.updated(Updated { at: day(0), file }))
+    write_file(".upnext/journal.jsonl", history.lines_of(records() + others))
+    messages =
+      main_host().run_function(() => work_out_messages(try load(state))) else panic("it loads")
+    expect messages.map(message => message.target) == ["report"]
+
+    names = each("report a", "a report", "extract a", "a extract", "extract report", "a b")
+    expect run_command("rename {names}").exit_code == 0
+    standing = main_host().run_function(() => still_standing(messages, state))
+    expect standing?.size == if names == "a b" { 1 } else { 0 }
+  })
+}
+
 // A scene starts on day 56 at 09:00. The report last came at 08:55 on day 48, and each job still
 // runs the given number of minutes before that. So its week of warnings is about to end.
 fn with_stale_report(leads: [Int], scene: fn()) {
@@ -160,5 +176,23 @@ test "a warning that --within has put off is printed again when it's due" with s
     expect watcher.stdout().count("OVERDUE") == 1
     pass(5)
     expect watcher.stdout().count("OVERDUE") == 2
+  })
+}
+
+test "a warning isn't repeated because its series is renamed, and can still be rejected"
+    with scenarios {
+  with_stale_report([30, 40], () => {
+    journal = scenarios.read_file(".upnext/journal.jsonl") else panic("it was just written")
+    other = history.lines_of([:updated(Updated { at: day(0), file: "other" })])
+    write_file(".upnext/journal.jsonl", other + journal)
+    watcher = start_command("watch office")
+    pass(2)
+    rule("confirm job0 report")
+    rule("confirm job1 report --within 2h")
+    rule("rename {each("report other", "other report", "job0 other", "other job0")}")
+    expect watcher.stdout().count("OVERDUE") == 1
+
+    rule("reject job0 report")
+    expect watcher.stdout().count("OVERDUE") == 2 and watcher.stdout().count("after job1") == 1
   })
 }

@@ -256,7 +256,7 @@ fn History.blind_to(self, name: Str) -> List<Period> {
   blind
 }
 
-fn History.earlier_names_of(self, name: Str) -> [Text] {
+pub fn History.earlier_names_of(self, name: Str) -> [Text] {
   if @earlier_names.get(name) is some(names) { names } else { [] }
 }
 

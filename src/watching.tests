@@ -686,6 +686,43 @@ test "the watcher warns once, when the learned delay has passed" {
   })
 }
 
+test "a running watcher heeds a rename, and warns under the new name" {
+  with_office(() => {
+    write_history()
+    watcher = start_watcher()
+    write_file("office/extract", "x")
+    pass(4)
+    write_file("office/summary", "x")
+    pass(8)
+    expect watcher.stdout().count(": report\n") == 1
+
+    expect run_command("rename report summary").exit_code == 0
+    write_file("office/extract", "y")
+    pass(4)
+    write_file("office/{each("report", "summary")}", "y")
+    pass(8)
+    expect watcher.stdout().count("OVERDUE") == 1 and run_command("check").exit_code == 0
+
+    write_file("office/extract", "z")
+    pass(12)
+    expect watcher.stdout().count("OVERDUE") == 2 and watcher.stdout().count(": summary\n") == 1
+    expect updates() == "extract 13, old.csv 0, summary 12"
+  })
+}
+
+test "the watcher goes on recording while the renames are damaged" {
+  with_office(() => {
+    write_file(".upnext/renamed.json", "")
+    watcher = start_watcher()
+    write_file("office/report", "x")
+    pass(3)
+    expect watcher.stderr().contains("renamed.json is damaged")
+
+    write_file(".upnext/renamed.json", `{"current_names":{"report":"summary"}}`)
+    expect updates() == "summary 1"
+  })
+}
+
 test "a report that's refreshed and then misses again is announced again" {
   with_office(() => {
     watcher = start_with_warning()

@@ -6,7 +6,7 @@ import ./cases { Pair }
 import ./confirmations { Confirmations }
 import ./connection { Connection, Context }
 import ./flow_map
-import ./history { History, Started }
+import ./history { History, Started, Updated }
 import ./overdue { Warning }
 import ./recorded
 import ./rejections { Rejections }
@@ -72,6 +72,40 @@ pub fn Knowledge.load(state: State) -> Knowledge {
   rejected = state.load_rejections().renamed(history.series_by_file, history.renames)
   confirmed = state.load_confirmations().renamed(history.renames).without(rejected)
   Knowledge { history, last_start, timelines, rejected, confirmed, context }
+}
+
+// No recorded update is lost to a rename. It's in the series that its file's name now leads to,
+// unless that series has another within `settle`, which counts for both.
+pub proof fn no_update_is_lost(known: Knowledge, update: Updated) {
+  spec (records, renames) = (known.history.records, known.history.renames)
+
+  require records.has(:updated(update)), update.at <= known.context.now
+
+  claim any timeline in known.timelines { recorded.is_member(update.file, renames, timeline.name) }
+  claim every timeline in known.timelines {
+    if recorded.is_member(update.file, renames, timeline.name) {
+      past =
+        recorded.update_times(records, renames, timeline.name).filter(at => at <= known.context.now)
+      timeline.updates.has(update.at)
+        or not recorded.ends_batch(update.at, past, known.last_start.settle)
+    }
+  }
+
+  prove recorded.changed_file(:updated(update)) == update.file
+}
+
+// Nor is one counted twice, in one series or under both an earlier name and the current one.
+pub proof fn no_update_is_doubled(known: Knowledge) {
+  claim known.timelines.all_distinct(timeline => timeline.name)
+  claim every timeline in known.timelines {
+    timeline.updates.all_distinct(at => at) and every at in timeline.updates {
+      any record in known.history.records {
+        record is :updated(update)
+          and update.at == at
+          and recorded.is_member(update.file, known.history.renames, timeline.name)
+      }
+    }
+  }
 }
 
 // The map as it would be with nothing confirmed.

@@ -63,7 +63,29 @@ pub fn Rejections.renamed(self, series_by_file: Map<Text, Text>, renames: Rename
     add_every_pair(edit pairs, names_today(pair.0, recorded), names_today(pair.1, recorded))
   }
 
-  Rejections { pairs: pairs.union(Set.of(pairs.keys().map(pair => renames.current_pair(pair)))) }
+  prove every pair in @pairs { pairs.has(pair) }
+  prove every source, source_series in series_by_file {
+    every target, target_series in series_by_file {
+      if @pairs.has((former_series.name_of(source), former_series.name_of(target))) {
+        pairs.has((source_series, target_series))
+      }
+    }
+  }
+
+  Rejections { pairs: with_current_names(pairs, renames) }
+}
+
+fn with_current_names(pairs: Set<(Text, Text)>, renames: Renames) -> Set<(Text, Text)> {
+  claim every pair in pairs { result.has(pair) and result.has(renames.current_pair(pair)) }
+
+  // A rename rules out no connection but those that were rejected under another name.
+  claim every found in result {
+    any pair in pairs { found == pair or found == renames.current_pair(pair) }
+  }
+
+  var all = copy pairs
+  for pair in pairs { all.add(renames.current_pair(pair)) }
+  all
 }
 
 fn add_every_pair(edit pairs: Set<(Text, Text)>, sources: Set<Text>, targets: Set<Text>) {

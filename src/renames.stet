@@ -35,6 +35,12 @@ pub fn Renames.add(edit self, from: Str, to: Str) {
 
   var current_names = copy @current_names
   for each, name in @current_names {
+    invariant every key: Text {
+      was = @current_names.get(key)
+      current_names.get(key)
+        == if was == earlier and not _rest.has(key) { some(later) } else { was }
+    }
+
     if name == earlier { current_names[each] = later }
   }
 

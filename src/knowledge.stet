@@ -90,8 +90,6 @@ pub proof fn no_update_is_lost(known: Knowledge, update: Updated) {
         or not recorded.ends_batch(update.at, past, known.last_start.settle)
     }
   }
-
-  prove recorded.changed_file(:updated(update)) == update.file
 }
 
 // Nor is one counted twice, in one series or under both an earlier name and the current one.

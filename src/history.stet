@@ -261,8 +261,8 @@ pub fn History.earlier_names_of(self, name: Str) -> [Text] {
 }
 
 // The time for which one of `unwatched` blinds a series. An old year's path does so only until the
-// series has moved on to a later year.
-fn History.blinded_by(self, index: Int, name: Str, earlier: [Text]) -> Period? {
+// series has moved on to a later year. It's inlined because it runs for every path and series.
+inline fn History.blinded_by(self, index: Int, name: Str, earlier: [Text]) -> Period? {
   proved require earlier == @earlier_names_of(name)
   claim every at: Moment {
     (result is some(period) and period.from <= at <= period.to)

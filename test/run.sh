@@ -59,6 +59,11 @@ exec 3>&-
 wait_for has_updates slow 1
 "$PROGRAM" reject "$(printf 'odd\377\033name')" slow > /dev/null
 
+# A renamed series goes on collecting the updates of both its names.
+"$PROGRAM" rename appended slow > /dev/null
+echo new > office/appended
+wait_for has_updates slow 3
+
 # An extract that no report follows brings a warning, until staff reject the connection.
 echo new > office/enroll_2027-01-08.csv
 wait_for grep -q 'OVERDUE.*census.pdf' warnings

@@ -20,6 +20,7 @@ cases over three days to learn. The other commands work while it runs:
     upnext explain enroll_2027-01-08.csv census.pdf  # every case behind the counts
     upnext reject enroll_2027-01-08.csv census.pdf   # rule a connection out for good
     upnext confirm enroll_2027-01-08.csv weekly.pdf  # say that a flow is real; unconfirm withdraws it
+    upnext rename census.pdf census_report.pdf       # say for good that two names are one series
 
 Name a series as the map does, or by any of its files, relative to the watched folder. Everything is
 kept as JSON in `.upnext`, or in the folder that you give each command by `--state`.
@@ -59,6 +60,24 @@ ends it for good. A running watcher heeds all three.
   `-` for each number, and doesn't warn. And a refresh in blind time has to be found afterward to end
   the wait, so a report can be called overdue if its last refresh was on a damaged line, or was
   collected while the watcher was stopped.
+
+## Renaming a series
+When a script starts writing under a new name, the old one is called overdue, and the new one has no
+history. Once the new name has updated, say that they're the same:
+
+    upnext rename census.pdf census_report.pdf
+
+**A rename can't be withdrawn,** so check both names in `status` first. It works for sources as well as
+reports, and a running watcher heeds it.
+- **They're one series from then on,** shown under the new name, with the updates of both, past and
+  future. Its cases are counted from all of them. An earlier name, or any of its files, still names it in
+  every command, and goes with it if it's renamed again.
+- **It's blind whenever any of its names is,** so don't `--ignore` the old file.
+- **Rejections and confirmations go with it.** A connection that was rejected under either name is
+  rejected for both, even if it was confirmed under the other. If two confirmations become one, it has
+  the longer `--within`.
+- **It's refused** if either name hasn't been seen to update, or both already name the same series. It's
+  also refused between the two ends of a confirmed flow, until you unconfirm or reject that.
 
 ## How it decides
 - **An update** is a file that was written and closed, or renamed into place, and then left alone for
@@ -142,19 +161,25 @@ These are proved for any journal. The numbers are those of the rules in NOTES.md
   far the blindness around a damaged line reaches, and that the copies keep blind time blind, are only
   tested.
 - **Rejections (3).** No pair in rejected.json is on the map or behind a warning, and nor are today's
-  series of recorded files whose older names are there. That holds even if they were confirmed.
-  Rejecting a pair adds it, and drops no other. Guessing a new name when the journal has lost the files
-  is only tested.
+  series of recorded files whose older names are there. That holds even if they were confirmed, or
+  have since been renamed. Rejecting a pair adds it, and drops no other. Guessing a new name when the
+  journal has lost the files is only tested.
 - **The delay (4)** is the 90th percentile of the delays seen in full view, taking the shorter where it
   falls between two, plus half as much again, or plus `--settle` if that's more.
 - **No unfair warning (4).** A warning is given only if the records show that the source updated, that
   this delay then went by in full view, and no change to the target since. For a confirmed flow, they
   show that both series were then in view for that long in total, or for `--within` if it's longer.
-- **Confirmed flows (10, 11).** Confirming or unconfirming a pair changes no other in confirmed.json.
-  Each pair that's there and isn't rejected is on the map as confirmed, if its target has been seen to
-  follow, with exact counts for the longer of its learned delay and `--within`. Every other pair has
-  just the counts and verdict that it would with nothing confirmed. Listing a flow that the journal no
-  longer shows, and what `confirm` refuses, are only tested.
+- **Confirmed flows (10, 11).** Confirming or unconfirming a pair changes no other in confirmed.json,
+  and leaves nothing under its earlier names. Each pair that's there, is still two series and isn't
+  rejected is on the map as confirmed, under its current names, if its target has been seen to follow.
+  It has exact counts for the longer of its learned delay and the longest `--within` under any of its
+  names. Every other pair has just the counts and verdict that it would with nothing confirmed. Listing
+  a flow that the journal no longer shows, and what `confirm` refuses, are only tested.
+- **Renames (12).** Saving a rename takes all of one series' names to the other's current name, and
+  changes no others. A series has the recorded updates of all its names, with one for each batch, and
+  none twice. The other rules here hold for it as one series, so it's blind wherever any of its names
+  could be hidden. What `rename` refuses, and so that it never joins the ends of a confirmed flow, is
+  only tested. So is that nothing changes when nothing is renamed (13).
 - **Outages (9).** The misses from before the target last changed are weighed just as above. An outage
   that began while the pair was holding is one miss, and at most one at unusual times. Any other counts
   in full. "Misses" in the next rule are weighed that way.
@@ -187,4 +212,5 @@ hold it; noticing blindness; reading the journal's files into lines; saving, thr
 and failing disks; the time and order of each update; finding the series that you name; printing the map
 and the blind paths; and printing each warning once, as staff's rulings change. test/run.sh,
 test/saves.py and test/cluttered.py run the program against the real kernel, and test/large.py on a
-made-up year whose flows are known. slow/large_confirmed.py, which is run by hand, confirms those flows.
+made-up year whose flows are known. slow/large_confirmed.py and slow/large_renamed.py, which are run by
+hand, confirm those flows and rename their series.

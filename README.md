@@ -72,7 +72,9 @@ reports, and a running watcher heeds it.
 - **They're one series from then on,** shown under the new name, with the updates of both, past and
   future. Its cases are counted from all of them. An earlier name, or any of its files, still names it in
   every command, and goes with it if it's renamed again.
-- **It's blind whenever any of its names is,** so don't `--ignore` the old file.
+- **A path that hides any of its names blinds it,** so don't `--ignore` the old file. But an update from
+  a later year, under any name, ends that: once `census_2027-01-08.pdf` is joined to `2026-27/census.pdf`,
+  a refresh that goes unseen because `2026-27` is out of sight counts as a miss.
 - **Rejections and confirmations go with it.** A connection that was rejected under either name is
   rejected for both, even if it was confirmed under the other. If two confirmations become one, it has
   the longer `--within`.
@@ -149,54 +151,59 @@ Recorded updates count toward the series that their files belong to today. A rej
 under an older name, such as `aid_{date}-26.csv`, covers the series that its files belong to today.
 
 ## What's proved, and what's tested
-These are proved for any journal. The numbers are those of the rules in NOTES.md.
-- **Exact counts (1).** A series' updates are just those in the journal's records, with one for each
-  batch and none from the future. Each source update is a case, from the last one before the target's
-  first. Every connection has the exact numbers of its supporting and contradicting cases.
-- **Blind time (2).** A series is blind just when the records don't vouch for the time exactly once,
-  or say that it was unwatched or changed unseen, or around a damaged line. An unwatched path counts
-  just up to the series' first update from a later year, and the paths that blind some series at a given
-  moment are found exactly. A case is neither for nor against if either series was blind between the
-  source's update and the follow-up, or the deadline if none came in time. Reading a path's year, how
-  far the blindness around a damaged line reaches, and that the copies keep blind time blind, are only
-  tested.
-- **Rejections (3).** No pair in rejected.json is on the map or behind a warning, and nor are today's
-  series of recorded files whose older names are there. That holds even if they were confirmed, or
-  have since been renamed. Rejecting a pair adds it, and drops no other. Guessing a new name when the
-  journal has lost the files is only tested.
-- **The delay (4)** is the 90th percentile of the delays seen in full view, taking the shorter where it
-  falls between two, plus half as much again, or plus `--settle` if that's more.
-- **No unfair warning (4).** A warning is given only if the records show that the source updated, that
-  this delay then went by in full view, and no change to the target since. For a confirmed flow, they
-  show that both series were then in view for that long in total, or for `--within` if it's longer.
-- **Confirmed flows (10, 11).** Confirming or unconfirming a pair changes no other in confirmed.json,
-  and leaves nothing under its earlier names. Each pair that's there, is still two series and isn't
-  rejected is on the map as confirmed, under its current names, if its target has been seen to follow.
-  It has exact counts for the longer of its learned delay and the longest `--within` under any of its
-  names. Every other pair has just the counts and verdict that it would with nothing confirmed. Listing
-  a flow that the journal no longer shows, and what `confirm` refuses, are only tested.
-- **Renames (12).** Saving a rename takes all of one series' names to the other's current name, and
-  changes no others. A series has the recorded updates of all its names, with one for each batch, and
-  none twice. The other rules here hold for it as one series, so it's blind wherever any of its names
-  could be hidden. What `rename` refuses, and so that it never joins the ends of a confirmed flow, is
-  only tested. So is that nothing changes when nothing is renamed (13).
-- **Outages (9).** The misses from before the target last changed are weighed just as above. An outage
-  that began while the pair was holding is one miss, and at most one at unusual times. Any other counts
-  in full. "Misses" in the next rule are weighed that way.
-- **Likely flows (5)** have five supporting cases, and four for each miss from before the target last
-  changed. At unusual times, their target moved with the source on three days at three different times
-  of day, and more than twice as often as it didn't, going by the last save before each follow-up. A
-  source that keeps to one or two times of day, each within a minute (twice `--settle`, up to 30
-  minutes), starts no likely flow. Which other times are unusual is only tested.
-- **No flow is left out.** Each pair that meets those tests and isn't rejected is on the map, and so, as
-  discounted unless it's confirmed, is each that fails only the one on unusual times. A flow is called a
-  shortcut only if its source has a flow to or from another of its target's sources, and the target
-  always keeps a likely source, or one that was until it was confirmed. Which of those flows is the
-  shortcut is only tested.
-- **No miss is left out.** If a likely or confirmed flow has a miss that a warning could fairly be
-  about, however old, its target has exactly one warning, due no later than the first moment that's
-  fair. The same goes for a discounted pair on the terms in NOTES.md, where judging a steady delay and a
-  usual time is only tested.
+These are proved for any journal. They go by what it records, so a refresh that it never got, or has lost,
+can still be called a miss. The numbers are those of the rules in NOTES.md.
+- **Exact counts (1).** A series' updates are just those in the journal, apart from any that are dated in
+  the future. Those less than `--settle` apart count as one. Each update of a source is a case, starting
+  with the last one before the target's first. Every connection has the exact numbers of its supporting
+  and contradicting cases.
+- **Blind time (2).** A case is neither for nor against if either series was blind between the source's
+  update and the follow-up, or the deadline if none came in time. A series is blind at just these times:
+  - when nobody was watching, or the clock was set back and the time was watched twice
+  - when it changed unseen
+  - around a damaged line
+  - when a path that could hold it was out of sight, until its first update from a later year
+
+  The paths behind `Blind to PATH.` are found exactly. Reading a path's year, how far the blindness around
+  a damaged line reaches, and that the copies keep blind time blind, are only tested.
+- **Rejections (3).** No pair in rejected.json is on the map or behind a warning, even if it was confirmed,
+  has been renamed, or was saved under an older release's names. Rejecting a pair adds it, and drops no
+  other. If the journal has lost the files, an older name's series is guessed, which is only tested.
+- **The delay (4)** is the 90th percentile of the delays seen in full view, plus half as much again, or
+  plus `--settle` if that's more. Each is measured from the source's last update before the follow-up. A
+  percentile that falls between two delays is the shorter.
+- **No unfair warning (4).** A warning is given only if the journal shows that the source updated, that
+  this delay then went by in full view, and no change to the target since. For a confirmed flow, both
+  series have to have been in view for that long in total, or for `--within` if it's longer.
+- **Confirmed flows (10, 11).** A confirmed pair is on the map, under its current names, if its target has
+  been seen to follow, it isn't rejected and its ends are still two series. Its counts are exact for its
+  learned delay, or for the longest `--within` under any of its names if that's longer. Every other pair
+  has the counts and verdict that it would with nothing confirmed. Confirming or unconfirming a pair
+  replaces what was saved under any of its names, and changes no other. Listing a flow that the journal no
+  longer shows, and what `confirm` refuses, are only tested.
+- **Renames (12).** A rename takes all of one series' names to the other's current name, and changes no
+  others. The series then has the recorded updates of all its names, and none twice. The other rules here
+  hold for it as one series, so a later year under one name ends an old year's blindness under another.
+  What `rename` refuses, such as the two ends of a confirmed flow, is only tested. So is that nothing
+  changes when nothing is renamed (13).
+- **Outages (9).** An outage that began while the pair was holding weighs as one miss, and as at most one
+  at unusual times. Any other counts in full. Misses since the target last changed aren't weighed yet.
+- **Likely flows (5)** have five supporting cases, and four for each miss, with outages weighed that way.
+  So one can still show more cases against it than for it. At unusual times, its target moved with the
+  source on three days at three different times of day, and more than twice as often as it didn't. A
+  source that always updates at one or two times of day starts no likely flow, if neither time varies by
+  more than a minute (twice `--settle`, up to 30 minutes).
+- **No flow is left out.** Each pair that meets those tests and isn't rejected is on the map, though it
+  may be discounted as a shortcut. A pair that fails only the test of unusual times is there as
+  discounted, unless it's confirmed. A flow is called a shortcut only if its target has another source,
+  and there's a flow between the two sources. The target always keeps a likely or confirmed source.
+- **No miss is left out.** If a likely or confirmed flow meets the terms under "No unfair warning", however
+  long ago, its target has exactly one warning, due no later than when they were first met. The same goes
+  for a pair that may only share a schedule, on the terms in NOTES.md. A shortcut never warns.
+
+The last three rules rest on judgments that are only tested: which times are unusual, whether a delay is
+steady, and which of two flows is the shortcut. So it isn't proved that every real flow is called likely,
+or that every likely flow is real.
 
 These are proved of the watcher.
 - **One update for a save (6).** For any events in any order, a file becomes an update only if, since
@@ -207,10 +214,13 @@ These are proved of the watcher.
 - **It doesn't change what it watches (7).** Only the code that keeps the state folder can change a
   file. At run time, the program is refused any write outside that folder and `.upnext`.
 
-The rest is only tested: recognizing dates (8), and so which series a file is in and which folders may
-hold it; noticing blindness; reading the journal's files into lines; saving, through kills, power cuts
-and failing disks; the time and order of each update; finding the series that you name; printing the map
-and the blind paths; and printing each warning once, as staff's rulings change. test/run.sh,
-test/saves.py and test/cluttered.py run the program against the real kernel, and test/large.py on a
-made-up year whose flows are known. slow/large_confirmed.py and slow/large_renamed.py, which are run by
-hand, confirm those flows and rename their series.
+The rest is only tested:
+- recognizing dates (8), and so which series a file is in and which folders may hold it
+- noticing blindness, and the time and order of each update
+- reading the journal's files into lines, and saving through kills, power cuts and failing disks
+- finding the series that you name, what the commands print, and their exit codes
+- printing each warning once, as staff's rulings change
+
+test/run.sh, test/saves.py and test/cluttered.py run the program against the real kernel, and
+test/large.py on a made-up year whose flows are known. slow/large_confirmed.py and slow/large_renamed.py,
+which are run by hand, confirm those flows and rename their series.

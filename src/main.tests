@@ -1040,3 +1040,59 @@ test "a rename and a ruling that are made at the same time both count" with scen
     check_concurrent(first, second, reads: ["status", "map"])
   })
 }
+
+// When the extract came, on each day from 2 March 2026.
+fn march(index: Int) -> Moment {
+  clock = [900, 1335, 1102, 1558, 811, 1217, 1653, 1004, 1439, 730, 1526, 1140][index]
+  day(index - 308, 1h * (clock / 100) + 1m * (clock % 100))
+}
+
+// It was watched from 2 March 2026, for this many days.
+fn watched_office(days: Int) -> List<Record> {
+  [
+    :started(Started { at: day(-308), folder: "/office", settle: 30s, survey_every: 1m }),
+    :watched(Watched { from: day(-308), to: day(days - 308) }),
+  ]
+}
+
+// The report followed ten of twelve extracts, by way of a step that was seen on the first days.
+fn chain_office(days_seen: Int) -> List<Record> {
+  var records = watched_office(12)
+  for n in 0..12 {
+    records.push(update(march(n), "enroll.csv"))
+    if n < days_seen { records.push(update(march(n) + 5m, "work/clean.csv")) }
+    if n < 10 { records.push(update(march(n) + 10m, "census.pdf")) }
+  }
+
+  records
+}
+
+test "a stale report is flagged while its chain's middle step is ignored" with scenarios {
+  hidden = Record.unwatched(Unwatched { path: "work", from: day(-300), to: day(-296) })
+  with_records(chain_office(8) + [hidden], [], () => {
+    result = run_command("check")
+    expect result.exit_code == 1 and result.stdout.trim_end() == """
+      OVERDUE since 2026-03-12 15:41:00: census.pdf
+        It usually updates 10m after enroll.csv, which updated at 2026-03-12 15:26:00.
+        Cases: 10 supporting, 2 contradicting, 0 blind, 0 waiting.
+      The watcher has been blind since 2026-03-14 00:00:00.
+      Blind to work.
+      """
+    expect output("explain enroll.csv census.pdf").lines()[0].ends_with("explained by another flow")
+
+    _ = output("reject enroll.csv census.pdf")
+    expect overdue() == []
+  })
+}
+
+test "with every step in view, only the first missing one is flagged" with scenarios {
+  with_records(chain_office(10), [], () => {
+    result = run_command("check")
+    expect result.exit_code == 1 and result.stdout.trim_end() == """
+      OVERDUE since 2026-03-12 15:33:30: work/clean.csv
+        It usually updates 5m after enroll.csv, which updated at 2026-03-12 15:26:00.
+        Cases: 10 supporting, 2 contradicting, 0 blind, 0 waiting.
+      The watcher has been blind since 2026-03-14 00:00:00.
+      """
+  })
+}

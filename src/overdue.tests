@@ -1,4 +1,5 @@
 import time
+import ./confirmations { Confirmation }
 import ./flow_map
 import ./made_up { as_of, daily, day, irregular, later, watched }
 import ./rejections { Rejections }
@@ -73,4 +74,138 @@ test "however long an outage was, the next miss brings a warning" (days: Outage)
   timelines = [watched("extract", extracts), watched("report", later(followed, 10m))]
   missed = extracts[19 + days]
   expect due_times(timelines, missed + 1h) == [missed + 15m]
+}
+
+// The source and the target of each warning.
+fn warned(
+  timelines: [Timeline],
+  now: Moment,
+  confirmed: [(Text, Text)] = [],
+) -> List<(Text, Text)> {
+  ruled = Confirmations { pairs: Map.of(confirmed, pair => (pair, Confirmation { within: none })) }
+  learned = flow_map.build(timelines, Rejections.new(), as_of(now))
+  map = flow_map.find_confirmed(timelines, ruled, as_of(now))
+    + learned.filter(found => not ruled.pairs.has(found.pair.names()))
+  find(map, ruled, as_of(now)).map(warning => warning.connection.pair.names())
+}
+
+// A series that isn't seen from this moment on.
+fn hidden_from(start: Moment, name: Str, updates: [Moment]) -> Timeline {
+  watched(name, updates.filter(at => at < start), [Period { from: start, to: day(99) }])
+}
+
+type Minutes = Int where 2 <= it <= 20
+data Step { minutes: Minutes, is_blind: Bool }
+type Steps = List<Step> where 3 <= it.size <= 6
+
+test "a broken chain has one warning, for its first missing step in view, whichever are blind" (
+  steps: Steps,
+  first_missing: u8,
+  is_by_cron: Bool,
+) {
+  // It ran on twelve days, and broke on the last two.
+  broken = 1 + first_missing % (steps.size - 1)
+  names = List.filled_by(steps.size, index => "step{index}")
+  var timelines = List<Timeline>(), runs = if is_by_cron { daily(12, 2h) } else { irregular(12) }
+  for index, step in steps {
+    runs = later(if index == broken { runs[..10] } else { runs[..] }, 1m * step.minutes)
+    timelines.push(hidden_from(day(if step.is_blind { 8 } else { 99 }), names[index], runs))
+  }
+
+  links = List.filled_by(steps.size - 1, index => (names[index], names[index + 1]))
+  var expected = List<Text>()
+  if steps[..broken].any(step => not step.is_blind)
+      and steps[broken..].find_where(step => not step.is_blind) is some(offset) {
+    expected.push(names[broken + offset])
+  }
+
+  found = warned(timelines, day(12), if is_by_cron { links[..] } else { [] })
+  expect found.map(pair => pair.1) == expected
+}
+
+// Thirty extracts, and a step that takes a varying time after each of the first `days`.
+fn extracts() -> List<Moment> { irregular(30) }
+
+fn step_after(runs: [Moment], delay: Duration, seed: Int, days: Int = 30) -> List<Moment> {
+  later(runs[..days], delay, 3m, seed)
+}
+
+test "each branch after a blind step has its own warning, from the extract" {
+  cleaned = step_after(extracts(), 10m, 2)
+  is_quick_broken = each(true, false)
+  timelines = [
+    watched("extract", extracts()),
+    hidden_from(day(25), "clean", cleaned),
+    watched("quick", step_after(cleaned, 10m, 3, if is_quick_broken { 29 } else { 30 })),
+    watched("slow", step_after(cleaned, 20m, 4, 29)),
+  ]
+  both: List<(Text, Text)> = [("extract", "quick"), ("extract", "slow")]
+  expect warned(timelines, day(30)) == both[if is_quick_broken { 0 } else { 1 }..]
+}
+
+test "a blind series changes no warning unless a shortcut goes past it" {
+  // The cleaning is an hour late, so the report isn't due yet.
+  cleaned = step_after(extracts(), 10m, 2, 29) + [extracts()[29] + 1h]
+  others = each(
+    later(extracts(), -10m, 3m, 4),  // the extract's own source
+    step_after(extracts(), 2m, 4),   // another of its reports
+    step_after(extracts(), 50m, 4),  // and a later one
+  )
+  timelines = [
+    watched("extract", extracts()),
+    watched("clean", cleaned),
+    watched("report", step_after(cleaned, 20m, 3, 29)),
+    hidden_from(day(25), "other", others),
+  ]
+  expect warned(timelines, cleaned[29] + 1m) == []
+  expect warned(timelines, day(30)) == [("clean", "report")]
+}
+
+test "one report doesn't warn of another because their extract is blind" {
+  timelines = [
+    hidden_from(day(25), "extract", extracts()),
+    watched("quick", step_after(extracts(), 10m, 2)),
+    watched("slow", step_after(extracts(), 20m, 3, 29)),
+  ]
+  expect warned(timelines, day(30)) == []
+}
+
+test "a chain warns even if its blind start has taken the middle step's place on the map" {
+  // The report's one earlier miss counts only against the step that was in view.
+  cleaned = step_after(extracts(), 10m, 2)
+  timelines = [
+    hidden_from(day(20), "extract", extracts()),
+    watched("clean", cleaned),
+    watched("report", later(cleaned[..22] + cleaned[23..29], 20m)),
+  ]
+  map = flow_map.build(timelines, Rejections.new(), as_of(day(30)))
+  expect map.any(found => found.pair.names() == ("clean", "report") and found.verdict is :indirect)
+  expect warned(timelines, day(30)) == [("clean", "report")]
+}
+
+test "a step that comes late, and out of sight, doesn't leave its chain with no warning" {
+  late = extracts()[29] + 2h
+  cleaned = step_after(extracts(), 10m, 2, 29)
+  clean = if each(true, false) {
+    Timeline.new("clean", cleaned, [Period { from: late - 1m, to: late + 1m }], late)
+  } else {
+    hidden_from(late + 1m, "clean", cleaned + [late])
+  }
+
+  report = watched("report", step_after(cleaned, 20m, 3, 29))
+  expect warned([watched("extract", extracts()), clean, report], day(30)) == [("extract", "report")]
+}
+
+test "a blind step's old warning stands for its chain only until the report is refreshed" {
+  // The cleaning missed day 20, and was ignored from the next day.
+  cleaned = step_after(extracts(), 10m, 2)
+  is_refreshed = each(true, false)
+  reported = cleaned[..20] + cleaned[21..if is_refreshed { 29 } else { 21 }]
+  timelines = [
+    watched("extract", extracts()),
+    hidden_from(day(21), "clean", cleaned[..20]),
+    watched("report", later(reported, 20m)),
+  ]
+  both: List<(Text, Text)> = [("extract", "clean"), ("extract", "report")]
+  expect warned(timelines, day(30)) == both[..if is_refreshed { 2 } else { 1 }]
 }

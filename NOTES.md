@@ -7,6 +7,9 @@
 - **Should a rejection under one name end a confirmation under the other?** It does, by rule 3. So if we
   rejected a flow just to silence the old name's warning, the rename rules it out for the new name too,
   and neither can be withdrawn.
+- **Should one report warn of another while their extract is blind?** It doesn't, since the pair isn't a
+  shortcut past the extract. The exception is when the later report keeps a steadier delay from the
+  earlier one than from the extract, so that the three may well be a chain.
 
 ## What must always hold
 1. Every connection shows exactly how many cases support it and how many contradict it.
@@ -35,6 +38,8 @@
 11. Confirming one pair changes no other pair's counts or verdict.
 12. A renamed series has every recorded update from each of its names, and none twice.
 13. With nothing renamed, every answer is the one that the files' own names give.
+14. A blind step never leaves a broken chain without a warning, if the missing report and an earlier step
+    are in view. That takes a shortcut between those two on the map, so rule 3 comes first.
 
 ## Other rules
 - Settled by the owner: a pair that only ever runs like clockwork is discounted, unless staff confirm
@@ -100,7 +105,15 @@
   held 95% of the time with a steady delay, and the source ran at its usual time. That warning lasts a
   week. A confirmed source counts even if the journal no longer shows the target following it.
 - Each overdue target gets one warning, the earliest due, and a confirmed flow's if they tie. In a
-  broken chain, that's just the first missing step.
+  broken chain, that's just the first missing step that's in view.
+- A chain is made of likely and confirmed flows. A pair that may only share a schedule warns as a shortcut
+  too if it passes a blind step of one, and that warning doesn't lapse.
+- A step that comes late begins another wait, as long as the shortcut's. If it's blind in that one and
+  the report isn't, the shortcut warns too.
+- A shortcut doesn't wait for an earlier step that isn't due yet, as with a long `--within`. Its warning
+  gives way to that step's once it is.
+- A step that was overdue when it went blind keeps its warning. That's the chain's one warning until the
+  report is refreshed.
 - The watcher prints another warning for a target only after a refresh, a restart, a rejection of that
   connection, or a `confirm`, `unconfirm` or `rename` that ended that connection's warning.
 - A confirmed flow's warning is due even if its wait is completed just as a blind period begins.

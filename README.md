@@ -55,7 +55,7 @@ ends it for good. A running watcher heeds all three.
   Its cases are judged by the longer of the two times. Other pairs keep their counts and verdicts.
 - **Its warning never lapses, and blind time only postpones it.** It's due once both series have been
   in view for LATE AFTER in total, since the first case that the target hasn't changed after. Pairs that
-  may only share a schedule no longer warn of that target.
+  may only share a schedule no longer warn of that target, except as a shortcut past a blind step.
 - **There are two limits.** If the journal no longer shows the target following, the flow is listed with
   `-` for each number, and doesn't warn. And a refresh in blind time has to be found afterward to end
   the wait, so a report can be called overdue if its last refresh was on a damaged line, or was
@@ -96,6 +96,9 @@ reports, and a running watcher heeds it.
   target moved with it. Where several supporting cases share one follow-up, all count under FOR, but
   only the last is judged for that. Pairs that only ever run like clockwork are discounted, and so are
   shortcuts past a step in a chain. A calendar with three or more times can still look like a flow.
+- **A broken chain** gets one warning, for its first missing step that's in view. If a step was blind
+  during the wait, a shortcut past it warns as a likely flow does, by its own delay and counts. It can't
+  if it has been rejected, or doesn't itself follow reliably enough to be listed by `map --all`.
 - **Times of day count as the same** within a leeway of twice the delay's spread, up to 30 minutes. The
   spread is from its 10th percentile to its 90th, plus `--settle`.
 - **An outage** is all of a pair's misses with no update of the target between them. It weighs as one
@@ -199,11 +202,14 @@ can still be called a miss. The numbers are those of the rules in NOTES.md.
   and there's a flow between the two sources. The target always keeps a likely or confirmed source.
 - **No miss is left out.** If a likely or confirmed flow meets the terms under "No unfair warning", however
   long ago, its target has exactly one warning, due no later than when they were first met. The same goes
-  for a pair that may only share a schedule, on the terms in NOTES.md. A shortcut never warns.
+  for a pair that may only share a schedule, on the terms in NOTES.md.
+- **No blind step hides a miss (14).** If a shortcut on the map meets those terms, and a step that it
+  passes was blind during the wait, then its target or a step on the way has a warning. A shortcut warns
+  only if such a step has been blind since its source updated.
 
-The last three rules rest on judgments that are only tested: which times are unusual, whether a delay is
-steady, and which of two flows is the shortcut. So it isn't proved that every real flow is called likely,
-or that every likely flow is real.
+The last four rules rest on judgments that are only tested: which times are unusual, whether a delay is
+steady, which of two flows is the shortcut, and which steps it passes. So it isn't proved that every real
+flow is called likely, that every likely flow is real, or that a broken chain has only one warning.
 
 These are proved of the watcher.
 - **One update for a save (6).** For any events in any order, a file becomes an update only if, since

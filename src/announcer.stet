@@ -15,7 +15,7 @@ data Message {
   since: Moment,
   earlier_names: (List<Text>, List<Text>),
   confirmation: Confirmation?,
-  is_scheduled: Bool,
+  is_scheduled: Bool,  // It may only share a schedule, and its target had no confirmed source.
   text: Text,
 }
 
@@ -79,7 +79,8 @@ fn work_out_messages(known: Knowledge) -> List<Message>? {
     since: late.since,
     earlier_names: earlier_names(late.connection.pair.names(), known),
     confirmation: known.confirmed.pairs.get(late.connection.pair.names()),
-    is_scheduled: late.connection.verdict is :scheduled,
+    is_scheduled: late.connection.verdict is :scheduled
+      and not known.confirmed.targets().has(late.connection.pair.target.name),
     text: show.warning(late, known.context),
   }))
 }

@@ -196,3 +196,16 @@ test "a warning isn't repeated because its series is renamed, and can still be r
     expect watcher.stdout().count("OVERDUE") == 2 and watcher.stdout().count("after job1") == 1
   })
 }
+
+test "a confirmed chain's report is announced once while its middle step is ignored"
+    with scenarios {
+  with_stale_report([30, 60], () => {
+    journal = scenarios.read_file(".upnext/journal.jsonl") else panic("it was just written")
+    hidden = Record.unwatched(history.Unwatched { path: "job0", from: day(40), to: day(56, 9h) })
+    write_file(".upnext/journal.jsonl", journal + history.lines_of([hidden]))
+    write_file(".upnext/confirmed.json", `{"pairs":[[["job1","job0"],{}],[["job0","report"],{}]]}`)
+    watcher = start_command("watch office --ignore job0")
+    pass(4)
+    expect watcher.stdout().count("OVERDUE") == 1 and watcher.stdout().count("after job1") == 1
+  })
+}

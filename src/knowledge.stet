@@ -3,6 +3,7 @@ import error
 import system
 import zone
 import ./cases { Pair }
+import ./chains { Chains }
 import ./confirmations { Confirmations }
 import ./connection { Connection, Context }
 import ./flow_map
@@ -152,7 +153,9 @@ pub fn Knowledge.warnings(self) -> List<Warning> {
   claim every warning in result { warning.is_fair(@context.now) }
   claim every warning in result { warning.connection.is_exact(@context) }
   claim every warning in result {
-    @connections().has(warning.connection) and warning.is_owed(@connections(), @confirmed, @context)
+    @connections().has(warning.connection)
+      and (warning.is_owed(@connections(), @confirmed, @context)
+        or warning.passes_blind_step(Chains.of(@connections()), @context.now))
   }
 
   // No confirmation, however short its --within, brings a warning forward.
@@ -162,6 +165,7 @@ pub fn Knowledge.warnings(self) -> List<Warning> {
 
   claim every warning in result { @bears_out(warning) }
   claim overdue.is_complete(result, @connections(), @confirmed, @context)
+  claim overdue.covers_blind_steps(result, @connections(), Chains.of(@connections()), @context.now)
   claim result.all_distinct(warning => warning.connection.pair.target.name)
 
   warnings = overdue.find(@connections(), @confirmed, @context)

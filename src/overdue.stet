@@ -1,8 +1,10 @@
 // Finds the follow-ups that were expected and haven't come.
 import ./cases
+import ./chains { Chains }
 import ./confirmations { Confirmations }
 import ./connection { Connection, Context }
 import ./schedule
+import ./timeline { Timeline }
 
 // A pair that only shares a schedule has to be nearly perfect to warn, and doesn't warn for long.
 // Otherwise a retired job could be silenced only by rejecting its pair with every other job.
@@ -89,8 +91,60 @@ spec fn has_warning(warnings: [Warning], target: Str, due: Moment) -> Bool {
   }
 }
 
+// It's a discounted pair's miss, and a step that the pair passes was out of sight.
+pub spec fn Warning.passes_blind_step(self, chains: Chains, now: Moment) -> Bool {
+  @connection.verdict is :indirect | :scheduled
+    and @connection.pair.cases().has(@since)
+    and @is_fair(now)
+    and any step in chains.steps_passed(@connection) {
+      was_out_of_sight(step.timeline, @connection, @since)
+    }
+}
+
+// No blind step leaves a miss with no warning, either for its target or for a step on the way.
+pub spec fn covers_blind_steps(
+  warnings: [Warning],
+  map: [Connection],
+  chains: Chains,
+  now: Moment,
+) -> Bool {
+  every found in map {
+    every since in found.pair.cases() {
+      miss = Warning { connection: found, since, due: since + found.delay.allowed() }
+      if miss.passes_blind_step(chains, now) { is_covered(miss, warnings, chains) }
+    }
+  }
+}
+
+spec fn is_covered(miss: Warning, warnings: [Warning], chains: Chains) -> Bool {
+  has_warning(warnings, miss.connection.pair.target.name, miss.due) or any warning in warnings {
+    chains.is_between(warning.connection.pair.target.name, miss.connection)
+  }
+}
+
 // Returns one warning for each overdue target, longest overdue first.
 pub fn find(
+  take connections: List<Connection>,
+  confirmed: Confirmations,
+  context: Context,
+) -> List<Warning> {
+  spec chains = Chains.of(old connections)
+  claim every warning in result { warning.is_fair(context.now) }
+  claim every warning in result { (old connections).has(warning.connection) }
+  claim every warning in result {
+    warning.is_owed(old connections, confirmed, context)
+      or warning.passes_blind_step(chains, context.now)
+  }
+
+  claim is_complete(result, old connections, confirmed, context)
+  claim covers_blind_steps(result, old connections, chains, context.now)
+  claim result.all_distinct(warning => warning.connection.pair.target.name)
+
+  owed = find_owed(connections, confirmed, context)
+  earliest_for_each_target(with_shortcuts(owed, connections, context.now))
+}
+
+fn find_owed(
   take connections: List<Connection>,
   confirmed: Confirmations,
   context: Context,
@@ -99,7 +153,6 @@ pub fn find(
   claim every warning in result { (old connections).has(warning.connection) }
   claim every warning in result { warning.is_owed(old connections, confirmed, context) }
   claim is_complete(result, old connections, confirmed, context)
-  claim result.all_distinct(warning => warning.connection.pair.target.name)
 
   flows = connections.filter(found => found.verdict is :likely)
   fed = Set.of(flows.map(found => found.pair.target.name)).union(confirmed.targets())
@@ -125,7 +178,86 @@ pub fn find(
     prove has_warnings_of(warnings, found, connections, confirmed, context)
   }
 
-  earliest_for_each_target(warnings)
+  warnings
+}
+
+// A shortcut warns for a blind step, unless an earlier step of its chain already has the warning.
+fn with_shortcuts(
+  take owed: List<Warning>,
+  take map: List<Connection>,
+  now: Moment,
+) -> List<Warning> {
+  claim every warning in old owed { result.has(warning) }
+  claim every warning in result {
+    (old owed).has(warning)
+      or ((old map).has(warning.connection) and warning.passes_blind_step(Chains.of(old map), now))
+  }
+
+  claim covers_blind_steps(result, old map, Chains.of(old map), now)
+
+  chains = Chains.of(map)
+  misses = map.filter_map(found => first_miss_past_blind_step(found, chains, now))
+  in_order = misses.sorted_by(miss => chains.depth(miss.connection.pair.target.name))
+  var warnings = owed
+  for index, miss in in_order {
+    invariant every done in in_order[..index] { is_covered(done, warnings, chains) }
+
+    if not warnings.any(warning => warning.accounts_for(miss, chains)) { warnings.push(miss) }
+  }
+
+  warnings
+}
+
+// Nothing can end the warning of a step that has since gone blind, so that only counts until the
+// shortcut's target is refreshed.
+fn Warning.accounts_for(self, miss: Warning, chains: Chains) -> Bool {
+  chains.is_between(@connection.pair.target.name, miss.connection)
+    and not (@connection.pair.target.blind.overlaps(miss.since, miss.due)
+      and miss.connection.pair.target.has_changed_since(@since))
+}
+
+fn first_miss_past_blind_step(found: Connection, chains: Chains, now: Moment) -> Warning? {
+  from found
+  claim if result is some(warning) {
+    warning.connection == found and warning.passes_blind_step(chains, now)
+  }
+
+  claim every since in found.pair.cases() {
+    due = since + found.delay.allowed()
+    if Warning { connection: found, since, due }.passes_blind_step(chains, now) {
+      result is some(warning) and warning.due <= due
+    }
+  }
+
+  if found.verdict is not :indirect | :scheduled { return none }
+  unanswered = found.pair.unanswered()
+  if unanswered.is_empty() { return none }  // This only saves time.
+
+  steps = chains.steps_passed(found)
+  for at in unanswered {
+    if steps.any(step => was_out_of_sight(step.timeline, found, at))
+        and found.pair.judge(at, found.delay.allowed(), now) is :contradicting {
+      return Warning { connection: found, since: at, due: at + found.delay.allowed() }
+    }
+  }
+
+  none
+}
+
+// Whether the step was blind, and the target wasn't, in the wait that began at `since`. A step that
+// comes late begins another wait.
+fn was_out_of_sight(step: Timeline, shortcut: Connection, since: Moment) -> Bool {
+  spec due = since + shortcut.delay.allowed()
+  claim if step.blind.overlaps(since, due) and shortcut.pair.was_watched(since, due) { result }
+  claim if result {
+    any period in step.blind.periods { since <= period.to }
+  }
+
+  [some(since), step.first_after(since), step.changed_unseen].any(start => {
+    from = start else return false
+    to = from + shortcut.delay.allowed()
+    since <= from and step.blind.overlaps(from, to) and not shortcut.pair.was_blind(from, to)
+  })
 }
 
 fn earliest_for_each_target(take warnings: List<Warning>) -> List<Warning> {

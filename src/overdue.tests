@@ -155,7 +155,8 @@ test "a blind series changes no warning unless a shortcut goes past it" {
     watched("extract", extracts()),
     watched("clean", cleaned),
     watched("report", step_after(cleaned, 20m, 3, 29)),
-    hidden_from(day(25), "other", others),
+    // With no miss of its own, the map would take it for the cleaning's source.
+    hidden_from(day(25), "other", others + [day(12, 20h)]),
   ]
   expect warned(timelines, cleaned[29] + 1m) == []
   expect warned(timelines, day(30)) == [("clean", "report")]

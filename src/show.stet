@@ -182,7 +182,7 @@ fn blind_table(known: Knowledge) -> Text {
 pub fn warning(late: Warning, context: Context) -> Text {
   found = late.connection
   remark = match found.verdict {
-    :likely => ""
+    :likely | :indirect => ""
     :confirmed => "; {found.verdict.meaning}"
     else => "; the two {found.verdict.meaning}"
   }

@@ -1046,3 +1046,24 @@ test "a save is recorded or blind, whenever the watcher is held up and then kill
     expect report.updates.size == 2 or report.blind.overlaps(written, written + 1ms)
   })
 }
+
+// As `ln -sf` does it, by way of a name that isn't a scratch file's.
+fn replace_link(target: Path, at: Path) {
+  link(target, "office/CuXa3b9Z")
+  rename("office/CuXa3b9Z", at)
+}
+
+test "a report that's published by ln -sf updates each time, and stays in view" {
+  with_office(() => {
+    _ = start_watcher()
+    for _ in 0..4 {
+      write_file("office/census.pdf", "x")
+      main_host().pause(1s)
+      replace_link("census.pdf", "office/latest.pdf")
+      pass(3)
+    }
+
+    expect updates() == "census.pdf 4, latest.pdf 4"
+    expect not run_command("status").stdout.contains("BLIND")
+  })
+}

@@ -1067,3 +1067,47 @@ test "a report that's published by ln -sf updates each time, and stays in view" 
     expect not run_command("status").stdout.contains("BLIND")
   })
 }
+
+// Linux won't say whether a link or a private file is open.
+type Made =
+  | symbolic_link
+  | hard_link
+  | empty_hard_link
+  | private_hard_link
+  | file
+  | empty_file
+  | private_file
+
+fn make(made: Made, path: Path) {
+  if made is :symbolic_link { return link("old.csv", path) }
+
+  is_link = made is :hard_link | :empty_hard_link | :private_hard_link
+  first: Path = if is_link { "original" } else { path }
+  remove(first)
+  if made is :empty_hard_link | :empty_file { close(open(first)) } else { write_whole(first) }
+  if made is :private_hard_link | :private_file { chmod(first, 0o200) }
+  if is_link { hard_link(first, path) }
+}
+
+test "whatever replaces a report is one update, by any names, however late the watcher looks" {
+  with_office(() => {
+    _ = start_watcher("--settle 3s --survey-every 10s")
+    (made, is_late) = (each(Made.all), each(true, false))
+    names = each("report", "spare report", "spare.tmp report", "one two report").words().list()
+    for count in 1..=2 {
+      if is_late { main_host().pause(1s) }
+      remove("office/{names[0]}")
+      make(made, "office/{names[0]}")
+      for index in 1..names.size {
+        wait(100ms)
+        rename("office/{names[index - 1]}", "office/{names[index]}")
+      }
+
+      wait(5s)
+      expect updates() == "report {count}"
+      wait(25s)
+    }
+
+    expect updates() == "report 2" and not run_command("status").stdout.contains("BLIND")
+  })
+}

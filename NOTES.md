@@ -62,7 +62,7 @@
   is blind meanwhile, so no miss is found.
 - Settled by the owner: nothing behind a link is watched. A link in place of a known series' folder
   makes it blind, unless there's a date in the link's path. A link that's the report itself updates
-  only when it's replaced. In those two cases, a write through the link is missed, and the report can
+  only when it's replaced, as by `ln -sf`. In those two cases, a write through the link is missed, and the report can
   be called overdue.
 - Settled by the owner: `27/01/08` over folders and `8 January, 2027` are dates. `27/01` alone isn't.
 - Settled by the owner: the rule for overlaps holds even where it splits a script's files, so these

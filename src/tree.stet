@@ -81,7 +81,7 @@ pub fn Tree.event_of(self, change: unix.Change, name: Str) -> Event? {
     :removed => :removed
     _ if change.is_folder => none
     :created if collapse.is_scratch(name) => none
-    :created => if @is_complete(name) { :arrived } else { :writing }
+    :created => @first_event(name)
     // The watch makes up a write and a close for each file that it finds in a new folder.
     _ if change.was_listed => none
     :written => :writing
@@ -91,10 +91,11 @@ pub fn Tree.event_of(self, change: unix.Change, name: Str) -> Event? {
   }
 }
 
-// A new name gets no close if it's a link, or if it was closed before its folder was watched.
-fn Tree.is_complete(self, name: Str) -> Bool {
-  stat = (io.stat_no_follow(@path_of(name)) catch _ { none }) else return false
-  not (@has_writer(name) else (stat.size == 0))
+// A new name gets no close if it's a link, or if it was closed before its folder was watched. If
+// it has already gone, the events that follow say what became of it.
+pub fn Tree.first_event(self, name: Str) -> Event {
+  stat = (io.stat_no_follow(@path_of(name)) catch _ { return :writing }) else return :arrived
+  if @has_writer(name) else (stat.size == 0) { :writing } else { :arrived }
 }
 
 pub fn Tree.has(self, name: Str) -> Bool {

@@ -36,7 +36,9 @@ type Stretch {
   last_survey: Survey,
   heard: Heard = Heard {},  // since the last survey
   unwatched_since: Map<Text, Moment>,
-  open_move_id: Int? = none,  // the last rename of a file that was open
+  open_move_id: Int? = none,     // the last rename of a file that was open
+  new_files: Set<Text> = Set(),  // Nothing has been heard of these since they were made.
+  new_move_id: Int? = none,      // the last rename of one of those
   began: Moment,
   now: Moment,  // It never goes back.
   // When changes were read, from the last time that's at least `settle` ago.
@@ -207,6 +209,7 @@ fn Stretch.close_abandoned_files(edit self) {
 
 fn Stretch.look_for_writers(edit self, now: Moment) {
   for file in @collapser.quiet_files(now) {
+    _ = @new_files.swap_remove(file)
     has_writer = tasks.uncanceled(forever, () => @tree.has_writer(file))
     @collapser.notice(file, if has_writer == true { :found_open } else { :found_closed }, now)
   }
@@ -253,9 +256,23 @@ fn Stretch.notice(edit self, change: unix.Change, at: Moment) {
   event = @tree.event_of(change, name) else return
   if change.is_folder { return @collapser.notice_below(name, event, at) }
 
-  // A file that's renamed stays open, and Linux may not say so when it's asked.
-  if event is :moved_away and @collapser.is_open(name) { @open_move_id = change.move_id }
+  was_new = @new_files.swap_remove(name)
+  if change.kind is :created { @new_files.add(name) }
+  if event is :moved_away and was_new {
+    @new_move_id = change.move_id
+  } else if event is :moved_away and @collapser.is_open(name) {
+    @open_move_id = change.move_id
+  }
+
+  // A new file may be renamed before it's looked at, as by `ln -sf`, so it's judged where it lands.
+  if change.kind is :moved_here and @new_move_id == change.move_id {
+    @new_files.add(name)
+    return @collapser.notice(name, @tree.first_event(name), at)
+  }
+
   @collapser.notice(name, event, at)
+
+  // A file that's renamed stays open, and Linux may not say so when it's asked.
   if change.kind is :moved_here and @open_move_id == change.move_id {
     @collapser.notice(name, :found_open, at)
   }

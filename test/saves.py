@@ -49,6 +49,12 @@ try:
 
     pass_marker("after")
     assert updates() == sorted(["during", "after", *FALSE_ENDS]), updates()
+
+    # Each `ln -sf` is one update, though the link is made under another name.
+    for count in range(1, 5):
+        subprocess.run(["ln", "-sf", f"census_{count}.pdf", "office/latest.pdf"], check=True)
+        pass_marker(f"link{count}")
+        assert updates().count("latest.pdf") == count, updates()
 finally:
     watcher.kill()
     watcher.wait()

@@ -26,8 +26,8 @@
    exceptions:
    - Linux only tells root or a file's owner whether it's still open. For another user, a `touch` or a
      second program's close, in a pause longer than `--settle`, splits a save in two.
-   - A file that's closed by a second program or renamed into place, and then moved away while it's
-     still open, counts under the name that it left.
+   - A file that's closed by a second program, renamed or linked into place or found in a new folder,
+     and then moved away while it's still open, counts under the name that it left.
 7. The watcher never changes the files that it watches.
 8. A script's files are one series on every day of the year, in any of the forms in README.md. The
    rule on overlaps below has the exceptions.
@@ -40,6 +40,8 @@
 13. With nothing renamed, every answer is the one that the files' own names give.
 14. A blind step never leaves a broken chain without a warning, if the missing report and an earlier step
     are in view. That takes a shortcut between those two on the map, so rule 3 comes first.
+15. The watcher doesn't make a script that's busy with a file fail. README.md has the limit, for a file
+    that has been left alone, and for when the watcher stops or loses sight.
 
 ## Other rules
 - Settled by the owner: a pair that only ever runs like clockwork is discounted, unless staff confirm
@@ -84,6 +86,8 @@
   comes at about the same time.
 - An update dates from the file's first close after its last write, or from its rename into place if
   that came later. If Linux never reports the close, it dates from the file's last change.
+- A file isn't left alone while it's being opened for writing, touched or given a new mode. That puts
+  off recording its last save, and its series is blind until then.
 - If a file was closed or renamed into place and a survey finds it still open, its series is blind
   from then until it's written again or closed. That's taken back if it's closed with no more writes.
 - When the watcher stops or loses sight, it records the closed files that haven't yet settled. That

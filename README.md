@@ -86,6 +86,10 @@ reports, and a running watcher heeds it.
   30 seconds (`--settle`), and that no program still has open for writing. Linux only says that to
   root or the file's owner, on a local disk. For other files, a `touch` or a second program's close
   can split a slow save in two. Files whose names differ only in a date are one **series**.
+- **Asking Linux has a small risk.** For an instant, another program's `O_NONBLOCK` open of that file for
+  writing fails with "Resource temporarily unavailable". So the watcher only asks about a file that has
+  been left alone for `--settle`, and about those that haven't settled when it stops or loses sight. A
+  script can still fail if it comes back to a file just then, and opens it as `truncate` does.
 - **Each update of a source is one case.** It supports a connection if the target followed in time,
   and contradicts it if that time went by. It's neither if the watcher was blind meanwhile, or is
   still waiting.
@@ -217,6 +221,8 @@ These are proved of the watcher.
   didn't say that it's open. It can't be another update until it's written or arrives again. A watcher
   that stops or loses sight cuts the wait short. Turning Linux's reports and answers into events, and
   that each finished save does reach the journal, are only tested.
+- **It keeps out of a busy script's way (15).** Until it stops or loses sight, it asks Linux about a file
+  only straight after checking that the file has been left alone. That check itself is only tested.
 - **It doesn't change what it watches (7).** Only the code that keeps the state folder can change a
   file. At run time, the program is refused any write outside that folder and `.upnext`.
 
@@ -227,6 +233,6 @@ The rest is only tested:
 - finding the series that you name, what the commands print, and their exit codes
 - printing each warning once, as staff's rulings change
 
-test/run.sh, test/saves.py and test/cluttered.py run the program against the real kernel, and
-test/large.py on a made-up year whose flows are known. slow/large_confirmed.py and slow/large_renamed.py,
-which are run by hand, confirm those flows and rename their series.
+test/run.sh, test/saves.py, test/busy.py and test/cluttered.py run the program against the real kernel,
+and test/large.py on a made-up year whose flows are known. slow/large_confirmed.py and
+slow/large_renamed.py, which are run by hand, confirm those flows and rename their series.

@@ -117,6 +117,7 @@ fn Finished.next_stage(self, event: Event, now: Moment, settle: Duration) -> Sta
   match event {
     :found_open => :held
     :found_closed if @stage.has_settled(now, settle) => :cleared(now)
+    :closed if @stage is :settling(since) => :settling(max(now, since))
     :closed | :moved_away if @stage is :held => :settling(max(now, @at))
     else => @stage
   }

@@ -35,6 +35,14 @@ test "a write that's heard of just after its file was found closed is part of th
   expect collapser.settle_all(second(60)) == [Update { file: "report", at: second(30) }]
 }
 
+test "a file that's opened again isn't asked about until it has been left alone" {
+  var collapser = Collapser.new(30s)
+  collapser.notice("report", :arrived, second(0))
+  collapser.notice("report", :closed, second(20))
+  expect collapser.quiet_files(second(49)) == []
+  expect collapser.settle_all(second(50)) == [Update { file: "report", at: second(0) }]
+}
+
 test "a file that's still being written isn't an update" (earlier: List<Event>) {
   expect update_seconds(earlier + [:writing]) == []
 }

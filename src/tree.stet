@@ -81,7 +81,7 @@ pub fn Tree.event_of(self, change: unix.Change, name: Str) -> Event? {
     :removed => :removed
     _ if change.is_folder => none
     :created if collapse.is_scratch(name) => none
-    :created => @first_event(name)
+    :created => if change.was_listed { :arrived } else { @first_event(name) }
     // The watch makes up a write and a close for each file that it finds in a new folder.
     _ if change.was_listed => none
     :written => :writing
@@ -91,18 +91,26 @@ pub fn Tree.event_of(self, change: unix.Change, name: Str) -> Event? {
   }
 }
 
-// A new name gets no close if it's a link, or if it was closed before its folder was watched. If
+// A new name gets no close if it's a link, or if it was closed before its folder was watched. So
+// only an empty file is taken to be open, and `was_unfinished` has the last word on the others. If
 // it has already gone, the events that follow say what became of it.
 pub fn Tree.first_event(self, name: Str) -> Event {
-  stat = (io.stat_no_follow(@path_of(name)) catch _ { return :writing }) else return :arrived
-  if @has_writer(name) else (stat.size == 0) { :writing } else { :arrived }
+  found = file_details.metadata(@path_of(name), follow: false) catch _ { return :writing }
+  if found?.size == 0 and found?.links == 1 { :writing } else { :arrived }
+}
+
+// Whether a new file, of which nothing more has been heard, was still open when it `appeared`.
+pub fn Tree.was_unfinished(self, name: Str, appeared: Moment, has_writer: Bool?) -> Bool {
+  stat = (io.stat_no_follow(@path_of(name)) catch _ { return true }) else return false
+  (has_writer else return stat.size == 0) or stat.modified.moment() > appeared
 }
 
 pub fn Tree.has(self, name: Str) -> Bool {
   (io.stat_no_follow(@path_of(name)) catch _ { none }) is not none
 }
 
-// Linux only says for files that this user owns and can read, unless it's root.
+// Linux only says for files that this user owns and can read, unless it's root. Asking takes a
+// lease for a moment, in which another program's non-blocking open for writing fails.
 pub fn Tree.has_writer(self, name: Str) -> Bool? {
   io.is_open_for_writing(@path_of(name)) catch _ { none }
 }

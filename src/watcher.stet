@@ -36,9 +36,10 @@ type Stretch {
   last_survey: Survey,
   heard: Heard = Heard {},  // since the last survey
   unwatched_since: Map<Text, Moment>,
-  open_move_id: Int? = none,     // the last rename of a file that was open
-  new_files: Set<Text> = Set(),  // Nothing has been heard of these since they were made.
-  new_move_id: Int? = none,      // the last rename of one of those
+  open_move_id: Int? = none,  // the last rename of a file that was open
+  // When each file appeared, if nothing has been heard of it since.
+  new_files: Map<Text, Moment> = Map(),
+  new_move_id: Int? = none,  // the last rename of one of those
   began: Moment,
   now: Moment,  // It never goes back.
   // When changes were read, from the last time that's at least `settle` ago.
@@ -69,8 +70,9 @@ fn watch_one_stretch(state: State, tree: Tree, timing: Timing) {
   stretch.keep_watch() catch LostSight(lost) { Log.line("blind for a time: {lost.cause}") }
 
   // Nothing more will be heard of the files that haven't settled.
-  stretch.look_for_writers(stretch.now + timing.settle)
-  stretch.record_settled(stretch.now + timing.settle + catch_up)
+  end = stretch.now + timing.settle
+  for file in stretch.collapser.quiet_files(end) { stretch.look_for_writer(file, end) }
+  stretch.record_settled(end + catch_up)
 }
 
 fn Stretch.begin(state: State, tree: Tree, timing: Timing) -> Stretch {
@@ -126,6 +128,11 @@ fn Stretch.begin(state: State, tree: Tree, timing: Timing) -> Stretch {
 }
 
 fn Stretch.keep_watch(edit self) {
+  // Asking could make a script fail, so it's never done of a file that's in use.
+  claim before Tree.has_writer(_, asked) {
+    last Stretch.is_left_alone(_, file) returned true and file == asked
+  }
+
   loop {
     @listen(@timing.survey_every)
     survey = @tree.survey() catch io.Error { reason: :canceled, .. } { return }
@@ -199,7 +206,7 @@ fn Stretch.record_missed(self, survey: Survey, files: [Text], since: Moment) {
 // A file can be truncated or given a new time by its name, which is a write with no close.
 fn Stretch.close_abandoned_files(edit self) {
   for file in @collapser.open_files() {
-    if @tree.has_writer(file) != false { continue }
+    if not @is_left_alone(file) or @tree.has_writer(file) != false { continue }
 
     // It may have been closed long before this survey, and its follow-up may have come since.
     at = @tree.changed_at(file) catch _ { none }
@@ -207,12 +214,21 @@ fn Stretch.close_abandoned_files(edit self) {
   }
 }
 
-fn Stretch.look_for_writers(edit self, now: Moment) {
-  for file in @collapser.quiet_files(now) {
-    _ = @new_files.swap_remove(file)
-    has_writer = tasks.uncanceled(forever, () => @tree.has_writer(file))
-    @collapser.notice(file, if has_writer == true { :found_open } else { :found_closed }, now)
+// The disk knows of changes whose events haven't been read, or never come. A time that's far ahead
+// is from another clock.
+fn Stretch.is_left_alone(self, file: Str) -> Bool {
+  at = (@tree.changed_at(file) catch _ { none }) else return true
+  (Clock.now() - at).abs() >= @timing.settle
+}
+
+fn Stretch.look_for_writer(edit self, file: Str, now: Moment) {
+  has_writer = tasks.uncanceled(forever, () => @tree.has_writer(file))
+  if @new_files.swap_remove(file) is some(appeared)
+      and tasks.uncanceled(forever, () => @tree.was_unfinished(file, appeared, has_writer)) {
+    return @collapser.notice(file, :writing, now)
   }
+
+  @collapser.notice(file, if has_writer == true { :found_open } else { :found_closed }, now)
 }
 
 fn Stretch.listen(edit self, time: Duration) {
@@ -229,7 +245,9 @@ fn Stretch.listen(edit self, time: Duration) {
     @note_read()
     for index, rank in @tree.ranks(changes) { @notice(changes[index], first + 1us * rank) }
     @record_settled(@now)
-    @look_for_writers(@now)
+    for file in @collapser.quiet_files(@now) {
+      if @is_left_alone(file) { @look_for_writer(file, @now) }
+    }
   }
 }
 
@@ -256,8 +274,11 @@ fn Stretch.notice(edit self, change: unix.Change, at: Moment) {
   event = @tree.event_of(change, name) else return
   if change.is_folder { return @collapser.notice_below(name, event, at) }
 
-  was_new = @new_files.swap_remove(name)
-  if change.kind is :created { @new_files.add(name) }
+  was_new = @new_files.swap_remove(name) is not none
+  if change.kind is :created { @new_files[name] = at }
+
+  // It was still open when it appeared, so it dates from this close.
+  if event is :closed and was_new { @collapser.notice(name, :writing, at) }
   if event is :moved_away and was_new {
     @new_move_id = change.move_id
   } else if event is :moved_away and @collapser.is_open(name) {
@@ -266,7 +287,7 @@ fn Stretch.notice(edit self, change: unix.Change, at: Moment) {
 
   // A new file may be renamed before it's looked at, as by `ln -sf`, so it's judged where it lands.
   if change.kind is :moved_here and @new_move_id == change.move_id {
-    @new_files.add(name)
+    @new_files[name] = at
     return @collapser.notice(name, @tree.first_event(name), at)
   }
 

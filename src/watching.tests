@@ -1111,3 +1111,57 @@ test "whatever replaces a report is one update, by any names, however late the w
     expect updates() == "report 2" and not run_command("status").stdout.contains("BLIND")
   })
 }
+
+fn now() -> Moment { main_host().run_function(() => Clock.now()) }
+
+test "a file that's open when it appears dates from its close, or else from its last change" {
+  with_office(() => {
+    _ = start_watcher()
+    is_linked = each(true, false)
+    make_folder("new")
+    if is_linked { make_folder("office/out") }
+    wait(1s)
+    file = open("new/report")
+    write(file)
+    if is_linked {
+      hard_link("new/report", "office/out/report")
+    } else {
+      rename("new", "office/out")
+    }
+
+    wait(each(10s, 50s))
+    if is_linked { write(file) }
+    finished = now()
+    close(file)
+    pass(3)
+    [at] = timeline_of("out/report").updates else panic("it should have one update")
+    expect (at - finished).abs() < 1s
+  })
+}
+
+test "an empty file in a new folder is recorded as soon as it has settled" {
+  with_office(() => {
+    _ = start_watcher("--settle 3s")
+    main_host().pause(1s)
+    make_folder("office/out")
+    close(open("office/out/done"))
+    wait(5s)
+    expect updates() == "out/done 1"
+  })
+}
+
+test "a report that's been written but not yet closed at its deadline is late" {
+  with_office(() => {
+    write_history()
+    watcher = start_watcher()
+    write_file("office/extract", "x")
+    pass(4)
+    report = open("office/report")
+    write(report)
+    pass(6)
+    expect watcher.stdout().count("OVERDUE") == 1
+    close(report)
+    pass(1)
+    expect run_command("check").exit_code == 0
+  })
+}

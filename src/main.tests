@@ -1096,3 +1096,65 @@ test "with every step in view, only the first missing one is flagged" with scena
       """
   })
 }
+
+// Two files that were saved at random in office hours, in seconds from 2 March 2026.
+const often: [Int] = [
+  48540, 204790, 222589, 296416, 379916, 386433, 400365, 483618, 492303, 552039, 553910, 576527,
+  577296, 640572, 650976, 658308, 721528, 819102, 819151, 826265, 826689, 833045, 915505, 1073347,
+  1075709, 1078329, 1086010, 1087043, 1093003, 1156613, 1160512, 1174799, 1247375, 1249423,
+  1423604, 1434131, 1443231, 1500930, 1594960, 1678195, 1691984, 1696312, 1760419, 1771405,
+  1783095, 1871686, 1948103, 2021058, 2033720, 2042430, 2105123, 2120858, 2285465, 2364324,
+  2370649, 2374396, 2458658, 2473443, 2629073, 2716106, 2729242, 2729539, 2731289, 2811345,
+  2820059, 2889221, 2907710, 2985941, 2986064, 3075814, 3141092, 3225703, 3237971, 3336326,
+  3416683, 3425591, 3429226, 3506844, 3512563, 3590562, 3659434, 3659778, 3680196, 3746816,
+  3774184, 3775971, 3939108, 3945041, 4019302, 4111416, 4188421, 4192686, 4199249, 4206397,
+  4284301, 4287195, 4292154, 4356554, 4358713, 4366292, 4467370, 4613514, 4619066, 4712543,
+  4714647, 4724525, 4726724, 4877951, 4957551, 4965363, 5050919, 5056244, 5056515, 5057031,
+  5060964, 5145761, 5154057, 5222539, 5234757, 5315142, 5392941, 5397236, 5411148, 5482902,
+  5490580, 5495536, 5571573, 5577770, 5646377, 5740576, 5747008, 5828096, 5922502, 5924620,
+  5935797, 5991140, 5994580, 6081686, 6084275, 6169636, 6183132, 6251650, 6251838, 6337216,
+  6346644, 6346668, 6349380, 6367138, 6427398, 6522943, 6605731, 6611270, 6699497, 6701371,
+  6710032, 6780421, 6795546, 6855763, 6857835, 6865491, 6970249, 7045216, 7048230, 7053386,
+  7128204, 7129849, 7133137, 7139264, 7204845, 7224566, 7225493, 7291623, 7292796, 7300589,
+  7462413, 7474492, 7557147, 7568438, 7633855, 7729841,
+]
+
+const seldom: [Int] = [
+  1337508, 1501517, 2106740, 2385125, 3153906, 3249479, 3855797, 4798153, 5566757, 6003315,
+  6271353, 7727568,
+]
+
+test "a file that's saved often doesn't feed one that's saved seldom" with scenarios {
+  saves = often.map(seconds => update(day(-308, 1s * seconds), "a.csv"))
+    + seldom.map(seconds => update(day(-308, 1s * seconds), "b.pdf"))
+  with_records(watched_office(90) + saves, [], () => {
+    expect output("map") == """
+      No likely flows yet.
+
+      Discounted (may only share a schedule): 1, listed by --all
+      """
+  })
+}
+
+test "five follow-ups carry a flow through an outage, with two saves before each" with scenarios {
+  clocks = [
+    900, 1335, 1102, 1558, 811, 1217, 1653, 1004, 1439, 730, 1526, 1140, 917, 1352,
+    1119, 1615, 828, 1234, 1710, 1021, 1456, 747, 1543, 1157, 934, 1409, 1136,
+  ]
+  var records = watched_office(27)
+  for n, clock in clocks {
+    at = day(n - 308, 1h * (clock / 100) + 1m * (clock % 100))
+    records += [update(at - 2m, "enroll.csv"), update(at, "enroll.csv")]
+    if n < 5 or n >= 25 { records.push(update(at + 10m, "census.pdf")) }
+  }
+
+  with_records(records, [], () => {
+    expect output("map") == """
+      Likely flows:
+      SOURCE      TARGET      USUALLY  LATE AFTER  FOR  AGAINST  BLIND  WAITING
+      enroll.csv  census.pdf      10m         15m   13       40      0        0
+
+      Discounted (may only share a schedule): 1, listed by --all
+      """
+  })
+}

@@ -109,6 +109,7 @@ test "a nightly job that only runs after an upload is a flow" {
 type Followed = Int where 1 <= it <= 12
 type Missed = Int where 0 <= it <= 12
 type Stretches = List<(Followed, Missed)> where it.size <= 6
+type Saves = Int where 1 <= it <= 4
 
 test "an outage weighs as one miss just if its pair was holding, and each miss is counted" (
   stretches: Stretches,
@@ -130,6 +131,34 @@ test "an outage weighs as one miss just if its pair was holding, and each miss i
     == Counts { supporting: reports.size, contradicting: extracts.size - reports.size }
   expect found.past_misses == weight
   expect (found.verdict is :likely | :scheduled) == (reports.size >= max(5, 4 * weight))
+}
+
+test "saves that share a follow-up count as one toward holding, and all count for the flow" (
+  stretches: Stretches,
+  saves: Saves,
+) {
+  last_saves = irregular(stretches.sum(((followed, missed)) => followed + missed) + 1)
+  var extracts = copy last_saves, reports = List<Moment>(), days = 0, weight = 0
+  for (followed, missed) in stretches {
+    for at in last_saves[days..days + followed] {
+      reports.push(at + 10m)
+      if at > last_saves[0] {
+        extracts += List.filled_by(saves - 1, n => at - 1m * (n + 1))
+      }
+    }
+
+    days += followed + missed
+    was_holding = reports.size >= 5 and reports.size >= 4 * weight
+    weight += if was_holding { min(missed, 1) } else { missed }
+  }
+
+  source = watched("extract", extracts)
+  target = watched("report", reports + [last_saves[days] + 10m])
+  found = assess(Pair { source, target }, as_of(day(9999))) else panic("the target follows")
+  misses = stretches.sum(((_, missed)) => missed)
+  expect found.counts == Counts { supporting: extracts.size - misses, contradicting: misses }
+  expect found.past_misses == weight
+  expect (found.verdict is :likely | :scheduled) == (found.counts.supporting >= max(5, 4 * weight))
 }
 
 // Nightly jobs that have moved together on just three days can afford one miss at an unusual time.

@@ -49,11 +49,12 @@
 - Settled by the owner: a later year ends the blindness of a path even if it's still in use. Once
   `2027/census.pdf` has updated, a refresh of an ignored, unreadable or open `2026/census.pdf` goes
   unseen and can count as a miss. One stray file for a future year does the same to this year's folder.
-- Settled by the owner: a source's earlier saves are passed over only in the test of unusual times. One
-  that's more than the learned delay before the follow-up is still a miss, so a source that's always
-  saved 6 minutes early, with a report 10 minutes after its last save, has no likely flow. And a source
-  that's always saved four times within the leeway for a time of day seems to keep to one, so it's
-  discounted. The remedy is to confirm the flow, with `--within`.
+- Settled by the owner: a source's earlier saves are passed over only in the test of unusual times, and
+  in judging whether a pair was holding when an outage began. One that's more than the learned delay
+  before the follow-up is still a miss, so a source that's always saved 6 minutes early, with a report
+  10 minutes after its last save, has no likely flow. And a source that's always saved four times within
+  the leeway for a time of day seems to keep to one, so it's discounted. The remedy is to confirm the
+  flow, with `--within`.
 - Settled by the owner: a refresh that's lost in blind time, and never found, can't end a confirmed
   flow's warning. If it was on a damaged line, or the report was collected while the watcher was stopped,
   the report can be called overdue until its next refresh.

@@ -106,9 +106,9 @@ reports, and a running watcher heeds it.
 - **Times of day count as the same** within a leeway of twice the delay's spread, up to 30 minutes. The
   spread is from its 10th percentile to its 90th, plus `--settle`.
 - **An outage** is all of a pair's misses with no update of the target between them. It weighs as one
-  miss in every test if the pair was holding when it began, with five supporting cases so far and four
-  for each earlier miss, weighed in the same way. Any other outage counts in full. AGAINST and
-  `explain` show every miss.
+  miss in every test if the pair was holding when it began, with five follow-ups so far and four for each
+  earlier miss, weighed in the same way. For that, supporting cases that share one follow-up count as one.
+  Any other outage counts in full. AGAINST and `explain` show every miss.
 - **The watcher is blind** while it's stopped or suspended, when Linux drops events or the clock
   jumps, and to folders that it can't read or that have become links. Each minute it also lists the
   tree, to find changes that inotify didn't report. Those include all writes from other machines, so

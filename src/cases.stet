@@ -211,6 +211,13 @@ pub fn Pair.unanswered(self) -> [Moment] {
   cases[answered..]
 }
 
+// No later update of the source shares its follow-up.
+pub spec fn is_last_save(pair: Pair, at: Moment) -> Bool {
+  opaque
+  pair.target.first_after(at) is some(next)
+    and every later in pair.source.updates { not (at < later < next) }
+}
+
 pub spec fn Pair.has_counts(
   self,
   cases: [Moment],

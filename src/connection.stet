@@ -48,7 +48,7 @@ pub spec fn Connection.is_exact(self, context: Context) -> Bool {
 
 spec fn weighed_misses(pair: Pair, delay: Delay, now: Moment) -> Int {
   judged = pair.judge_all(pair.cases(), delay.allowed(), now)
-  outage.weight_of(outage.misses_by_outage(pair, judged), judged.supporting)
+  outage.weight_of(outage.misses_by_outage(pair, judged), outage.followed(pair, judged))
 }
 
 // Five supporting cases, and four for each past miss.

@@ -1,6 +1,6 @@
 // Weighs a pair's past misses. One broken script can miss for weeks, and that says no more against
 // an established flow than a single miss does.
-import ./cases { Judged, Pair }
+import ./cases { Judged, Pair, is_last_save }
 
 pub const min_supporting = 5
 const supporting_per_miss = 4
@@ -31,47 +31,63 @@ pub spec fn misses_by_outage(pair: Pair, judged: Judged) -> [[Moment]] {
     .chunks_by(at => pair.target.first_after(at))
 }
 
-// The pair had five supporting cases before the outage, and four for each earlier miss.
-spec fn began_holding(misses: [Moment], supporting: [Moment], earlier: Int) -> Bool {
+// One supporting case for each follow-up, however many share it.
+pub spec fn followed(pair: Pair, judged: Judged) -> [Moment] {
+  judged.supporting.filter(at => is_last_save(pair, at))
+}
+
+// The pair had five follow-ups before the outage, and four for each earlier miss.
+spec fn began_holding(misses: [Moment], follow_ups: [Moment], earlier: Int) -> Bool {
   first = misses.first() else return false
-  so_far = supporting.count(at => at < first)
+  so_far = follow_ups.count(at => at < first)
   so_far >= 5 and so_far >= 4 * earlier
 }
 
-pub spec fn weight_of(outages: [[Moment]], supporting: [Moment]) -> Int {
+pub spec fn weight_of(outages: [[Moment]], follow_ups: [Moment]) -> Int {
   claim result >= 0
 
   last = outages.last() else return 0
-  earlier = weight_of(outages[..outages.size - 1], supporting)
-  earlier + if began_holding(last, supporting, earlier) { 1 } else { last.size }
+  earlier = weight_of(outages[..outages.size - 1], follow_ups)
+  earlier + if began_holding(last, follow_ups, earlier) { 1 } else { last.size }
 }
 
 // The outages from before the target last changed.
 pub fn find(pair: Pair, judged: Judged) -> List<Outage> {
   spec expected = misses_by_outage(pair, judged)
+  spec follow_ups = followed(pair, judged)
   claim result.size == expected.size
   claim every index, each in result {
     each.misses == expected[index]
-      and each.was_holding == began_holding(
-        each.misses,
-        judged.supporting,
-        weight_of(expected[..index], judged.supporting),
-      )
+      and each.was_holding
+        == began_holding(each.misses, follow_ups, weight_of(expected[..index], follow_ups))
   }
 
-  claim result.sum(each => each.weigh(each.misses.size)) == weight_of(expected, judged.supporting)
+  claim result.sum(each => each.weigh(each.misses.size)) == weight_of(expected, follow_ups)
 
   past = judged.contradicting.filter(at => pair.target.has_changed_since(at))
   runs = past.chunks_by(at => pair.target.first_after(at))
   prove runs == expected
-  var outages = List<Outage>(), earlier = 0
+  var outages = List<Outage>(), earlier = 0, last_saves = List<Moment>(), tried = 0
   for done, misses in runs {
-    invariant earlier == weight_of(expected[..done], judged.supporting)
+    invariant earlier == weight_of(expected[..done], follow_ups)
     invariant earlier == outages.sum(each => each.weigh(each.misses.size))
+    invariant 0 <= tried <= judged.supporting.size
+    invariant last_saves == judged.supporting[..tried].filter(at => is_last_save(pair, at))
 
+    // Finding every follow-up would slow the map, and the first few usually settle it.
+    while tried < judged.supporting.size and not is_holding(last_saves.size, earlier) {
+      invariant 0 <= tried <= judged.supporting.size
+      invariant last_saves == judged.supporting[..tried].filter(at => is_last_save(pair, at))
+
+      at = judged.supporting[tried]
+      if has_own_follow_up(pair, at) { last_saves.push(at) }
+      tried += 1
+    }
+
+    proof first_few_settle_it(pair, judged, tried, misses[0])
     outage = Outage {
       misses,
-      was_holding: is_holding(count_before(judged.supporting, misses[0]), earlier),
+      was_holding: is_holding(count_before(last_saves, misses[0]), earlier),
     }
 
     earlier += outage.weigh(misses.size)
@@ -79,6 +95,32 @@ pub fn find(pair: Pair, judged: Judged) -> List<Outage> {
   }
 
   outages
+}
+
+// The first few have all the follow-ups before `end`, or else are all before it.
+proof fn first_few_settle_it(pair: Pair, judged: Judged, tried: Int, end: Moment) {
+  spec few = judged.supporting[..tried].filter(at => is_last_save(pair, at))
+  spec in_all = followed(pair, judged).count(at => at < end)
+
+  require 0 <= tried <= judged.supporting.size
+
+  claim few.count(at => at < end) == min(in_all, few.size)
+
+  spec rest = judged.supporting[tried..].filter(at => is_last_save(pair, at))
+  prove judged.supporting == judged.supporting[..tried] + judged.supporting[tried..]
+  prove followed(pair, judged) == few + rest
+  if judged.supporting.get(tried) is some(next) and next < end {
+    prove every at in few { at < end }
+  } else {
+    prove every at in rest { at >= end }
+  }
+}
+
+fn has_own_follow_up(pair: Pair, at: Moment) -> Bool {
+  claim result == is_last_save(pair, at)
+
+  next = pair.target.first_after(at) else return false
+  not (pair.source.first_after(at) is some(later) and later < next)
 }
 
 fn count_before(sorted: [Moment], end: Moment) -> Int {

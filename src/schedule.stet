@@ -3,7 +3,7 @@
 // Two nightly jobs follow each other perfectly, whether or not one feeds the other. The evidence of
 // a flow is a day when the source came at an odd time, and the target moved with it.
 import zone { LocalTime, Zone }
-import ./cases { Judged, Pair }
+import ./cases { Judged, Pair, is_last_save }
 import ./delay { Delay }
 import ./outage { Outage }
 import ./timeline { Timeline }
@@ -23,13 +23,6 @@ pub data OddCases { moved: List<Moment>, stayed: Int }
 // The target followed the source's update `at` about as quickly as it usually does.
 spec fn kept_delay(pair: Pair, at: Moment, delay: Delay) -> Bool {
   pair.target.first_after(at) is some(next) and (next - (at + delay.usual)).abs() <= delay.spread()
-}
-
-// No later update of the source shares its follow-up.
-spec fn is_last_save(pair: Pair, at: Moment) -> Bool {
-  opaque
-  pair.target.first_after(at) is some(next)
-    and every later in pair.source.updates { not (at < later < next) }
 }
 
 pub spec fn has_moved(pair: Pair, at: Moment, delay: Delay, local: Zone) -> Bool {

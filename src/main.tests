@@ -1158,3 +1158,35 @@ test "five follow-ups carry a flow through an outage, with two saves before each
       """
   })
 }
+
+test "a date is found after a small letter, and in folders that have other text" with scenarios {
+  var records = watched_office(12)
+  daily = ["%Y/%m/%d_enroll.csv", "aid_%Y/%m/%d.csv", "Enroll%b%d_%Y.csv", "%Y/%m/%d-%m-%Y.txt"]
+  for minute, style in daily {
+    for at in [day(-308, 9h + 1m * minute), day(-307, 9h + 1m * minute)] {
+      records.push(update(at, styled(style, at)))
+    }
+  }
+
+  others = [
+    "CensusFall2025.pdf", "CensusSpring2026.pdf", "2025FallFees.pdf", "2026SpringFees.pdf",
+    "shortfall2026.csv", "ENROLLMAR2026.csv",
+  ]
+  for hour, file in others { records.push(update(day(-306, 1h * hour), file)) }
+  with_records(records, [], () => {
+    expect output("status") == """
+      Folder: /office
+      The watcher has been blind since 2026-03-14 00:00:00.
+
+      SERIES                           UPDATES  LAST SEEN            LAST CHANGED UNSEEN
+      Census\{date}.pdf                       2  2026-03-04 01:00:00
+      ENROLLMAR\{date}.csv                    1  2026-03-04 05:00:00
+      Enroll\{date}.csv                       2  2026-03-03 09:02:00
+      aid_\{date}/\{date}/\{date}.csv           2  2026-03-03 09:01:00
+      shortfall\{date}.csv                    1  2026-03-04 04:00:00
+      \{date}/\{date}/\{date}.txt               2  2026-03-03 09:03:00
+      \{date}/\{date}/\{date}_enroll.csv        2  2026-03-03 09:00:00
+      \{date}Fees.pdf                         2  2026-03-04 03:00:00
+      """
+  })
+}

@@ -199,3 +199,88 @@ test "a path's year is that of its first date" {
   )
   expect year(path) == expected
 }
+
+test "a date may begin and end at a capital that follows a small letter" (seconds: Seconds) {
+  at = Moment.from_seconds(seconds)
+  style =
+    each(day_styles + ["%bYEAR", "YEAR%b", "YEAR~%B", "FallYEAR", "YEARSpring", "YEAR~winter"])
+  for year in ["%Y", "%y"] {
+    date = written(style, year, "_", at)
+    if name_of(date) != placeholder { continue }  // Only a whole day may have a two-digit year.
+    for word in ["Fees", "Enroll", "Chart", "Yield", "ID"] {
+      expect name_of("Aid{date}{word}.csv") == "Aid\{date}{word}.csv"
+      expect year_of("Aid{date}{word}.csv", "") == year_of(date, "")
+    }
+  }
+}
+
+test "a month's short name may be followed by a word that would complete it" {
+  word = each("JunEnroll", "JulYield", "MarChart", "AprIlliad")
+  expect name_of("2026{word}.csv") == "\{date}{word[3..]}.csv"
+}
+
+test "no other letters start or end a month's or a term's name" {
+  (file, name) = each(
+    ("shortfall2026.csv", `shortfall{date}.csv`),
+    ("ENROLLMAR2026.csv", `ENROLLMAR{date}.csv`),
+    ("IDMar2026.csv", `IDMar{date}.csv`),
+    ("2026FALLFees.csv", `{date}FALLFees.csv`),
+    ("2026Marching.csv", `{date}Marching.csv`),
+    ("CensusFall.pdf", "CensusFall.pdf"),
+    ("CensusJan27.pdf", "CensusJan27.pdf"),
+    ("SalesQ1_2026.csv", `SalesQ1_{date}.csv`),
+    ("08jAN2027_to_2026JunE.csv", `{date}_to_{date}.csv`),
+  )
+  expect name_of(file) == name
+}
+
+test "a day in folders may have text on both sides, if its year has four digits" (
+  seconds: Seconds,
+) {
+  style = each(
+    "%Y/%m/%d",
+    "%Y/%-m/%-d",
+    "%Y/%B/%d",
+    "%Y/%m%d",
+    "%Y/%m-%d",
+    "%Y%m/%d",
+    "%Y-%b/%d",
+    "%b%Y/%d",
+  )
+  date = zone.format(style, Moment.from_seconds(seconds))
+  for before in ["", "aid_", "Aid", "in/dept 21 "] {
+    for after in ["", ".csv", "_enroll.csv", "enroll", " notes/census.pdf"] {
+      path = before + date + after
+      name = before + date.split('/').map(_ => `{date}`).join("/") + after
+      expect name_of(path) == name
+      expect year(path) == time.date(Moment.from_seconds(seconds)).year
+      for at, byte in path.bytes {
+        if byte == '/' { expect Place.of(path[..at]).may_hold(name) }
+      }
+    }
+  }
+}
+
+test "nothing else in folders becomes a date" {
+  (file, name) = each(
+    ("2026/03/02-03-2026.txt", `{date}/{date}/{date}.txt`),
+    ("2026/03/02-03-26_a.txt", `{date}/{date}/{date}_a.txt`),
+    ("2026/03/02_a_2026-03-02.txt", `{date}/{date}/02_a_{date}.txt`),
+    ("aid_2026/03/02-03-2026.txt", `aid_{date}/03/{date}.txt`),
+    ("2026/03/03-02.txt", `{date}/{date}/{date}.txt`),
+    ("2026/03/02_0215.txt", `{date}/{date}/{date}_0215.txt`),
+    ("aid_2026/03/02/09.txt", `aid_{date}/{date}/{date}/09.txt`),
+    ("aid_2026/03.csv", `aid_{date}/03.csv`),
+    ("aid_2026/Fall/a.csv", `aid_{date}/Fall/a.csv`),
+    ("2026/03_enroll.csv", `{date}/03_enroll.csv`),
+    ("2026_aid/03/02.csv", `{date}_aid/03/02.csv`),
+    ("2026/03_aid/02.csv", `{date}/03_aid/02.csv`),
+    ("2026/03/021_a.csv", `{date}/{date}/021_a.csv`),
+    ("2026/03/32_a.csv", `{date}/{date}/32_a.csv`),
+    ("aid_12026/03/02.csv", "aid_12026/03/02.csv"),
+    ("aid_26/03/02.csv", "aid_26/03/02.csv"),
+    ("aid_2026-27/03/02.csv", `aid_{date}/03/02.csv`),
+    ("aid_01-08-2026/03/02.csv", `aid_{date}/03/02.csv`),
+  )
+  expect name_of(file) == name
+}

@@ -10,6 +10,8 @@
 - **Should one report warn of another while their extract is blind?** It doesn't, since the pair isn't a
   shortcut past the extract. The exception is when the later report keeps a steadier delay from the
   earlier one than from the extract, so that the three may well be a chain.
+- **Should a quarter begin at a capital, as in `SalesQ1_2026.csv`?** It doesn't, since the rule is for a
+  month's or a term's name, and nothing else was to become a date. `Sales_Q1_2026.csv` has one.
 
 ## What must always hold
 1. Every connection shows exactly how many cases support it and how many contradict it.
@@ -17,7 +19,7 @@
    one damaged line, within the limits in README.md. The rules on links and years below have the
    exceptions.
 3. A connection that we've rejected never comes back, on the map or in a warning, even if its series
-   has a new name, or it was confirmed.
+   has a new name, it was confirmed, or an earlier release saved the rejection.
 4. Nobody is warned before the learned delay has been watched, or a longer `--within`, or about a report
    that has been refreshed. The rules on lost refreshes, links and years have the exceptions.
 5. Two jobs aren't called a flow just because they run on the same schedule, unless we confirm it.
@@ -78,6 +80,10 @@
     `dept_01_Jan_28_27` is `dept_{date}_27`.
   - A second date straight after the first may read as its time of day. `2026-12-01_2026-12-31` is
     `{date}-31`.
+  - A term before an academic year takes its first year. `Fall2026-27` is `{date}-27`, and so
+    `CensusFall2026-27` is `Census{date}-27`.
+  - In a dated folder, a day and a number that end a name may read as a month and a day. `2027/01/08_01`
+    is all dates, but `2027/01/28_01` keeps its `_01`.
 - Settled by the owner: a percentile rounds down, so delays of 10, 10, 10, 10 and 40 minutes make a
   report late after 15.
 - Hidden names are ignored, and so are those like `a~`, `~$a`, `a.tmp`, `a.part` and `a.lock`.

@@ -150,7 +150,16 @@ with one need the same separator both times. Where two readings overlap, a whole
 year wins, and otherwise the one that starts first. That can split a script's files: the time in
 `r_01-08-27_2015.csv` is taken for a year. NOTES.md lists such cases.
 
-There are two limits:
+A capital after a small letter starts a new word, so a month's or a term's name can begin or end there:
+`CensusFall2026.pdf` is `Census{date}.pdf`, and `2026SpringFees.pdf` is `{date}Fees.pdf`. A day that's
+spread over folders may have other text before or after it, as in `aid_2027/01/08_enroll.csv`.
+
+There are four limits:
+- A name can't begin or end anywhere else in a word, so only the year is a date in `shortfall2026.csv`
+  and `ENROLLMAR2026.csv`. A quarter has no name, so the same goes for `SalesQ1_2026.csv`.
+- Text around a day's folders takes a four-digit year and a whole day, so the `08` stays in
+  `27/01/08_enroll.csv`, and the `01` in `aid_2027/01.csv`. Nor is a day read across folders if its last
+  part holds a whole day itself, as in `2026/03/02-03-2026.txt` or `2026/03/02_from_2026-03-01.txt`.
 - Nothing else is a date. `Jan27`, `FA26` and `FY27` stay as they are.
 - A name can't always settle it, so a code such as `110121` is taken for a date.
 

@@ -1,4 +1,4 @@
-// The names that the first release gave to series, which rejections may have been saved under.
+// The names that earlier releases gave to series, which staff's rulings may have been saved under.
 // What this module returns for a file must never change.
 import ./series { placeholder }
 
@@ -9,34 +9,50 @@ const layouts: [Str] = [
 
 const continuing_layouts: [Str] = ["M?D", "d", "N", "T"]
 
-pub fn name_of(path: Str) -> Text {
+// Only rejections were saved under the first release's names. The second's lasted until dates could
+// begin at a capital, or be wrapped in text.
+pub type Release = first | second
+
+pub fn Release.name_of(self, path: Str) -> Text {
+  match self {
+    :first => first_name_of(path)
+    :second => series.name_parts(path, :unbroken).join("/")
+  }
+}
+
+fn first_name_of(path: Str) -> Text {
   var parts = List<Text>()
   for part in path.split('/') {
     stem = part.cut('.').0
     if parts.last() == placeholder and series.first_fit(continuing_layouts, stem) == stem.size {
       parts.push(placeholder + part[stem.size..])
     } else {
-      parts.push(series.without_dates(part, layouts))
+      parts.push(series.without_dates(part, layouts, :unbroken))
     }
   }
 
   parts.join("/")
 }
 
-// The dates that may now take in what's beside them: a year, a day of six digits, and a folder's
-// day.
-const sample_dates: List<Text> = List.filled_by(100, n => "{2000 + n}") + ["270108", "01"]
+// The dates that may now take in what's beside them: a year, a month, a day of six digits, and a
+// folder's day.
+const sample_dates: List<Text> = List.filled_by(100, n => "{2000 + n}") + ["202701", "270108", "01"]
 
 // Makes up files that would have had this name, one for each series that they'd be in today.
-pub fn possible_files(name: Str) -> List<Text> {
+pub fn Release.possible_files(self, name: Str) -> List<Text> {
   pieces = name.split_text(placeholder)
   var starts: List<Text> = [pieces[0]]
   for count in 1..pieces.size {
     wanted = pieces[..count + 1].join(placeholder)
     longer = starts.flat_map(start => sample_dates.map(date => start + date + pieces[count]))
-    fitting = longer.filter(start => name_of(start) == wanted)
-    starts = Map.of(fitting, start => (series.name_of(start), start)).values()
+    fitting = longer.filter(start => @name_of(start) == wanted)
+    starts = Map.of(fitting, start => (outlook(start), start)).values()
   }
 
   starts
+}
+
+// Two starts of a path are alike if they're named alike today, even with a wrapped day to follow.
+fn outlook(start: Str) -> List<Text> {
+  ["", "01_", "01/01_"].map(rest => series.name_of(start + rest))
 }

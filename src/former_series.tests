@@ -8,7 +8,23 @@ test "former names stay as they were" {
     ("census January 8, 2027.pdf", `census January 8, {date}.pdf`),
     ("Fall_2026-01-08.csv", `{date}-01-08.csv`),
     ("2027/08.01.2027.csv", `{date}/{date}.01.2027.csv`),
+    ("CensusFall2026-27.pdf", `CensusFall{date}-27.pdf`),
+    ("2026SpringFees.pdf", `{date}SpringFees.pdf`),
     ("27/01/08.csv", "27/01/08.csv"),
   )
-  expect name_of(file) == name
+  expect Release.first.name_of(file) == name
+}
+
+// And these are the second's.
+test "the second release's names stay as they were" {
+  (file, name) = each(
+    ("aid_2025-26.csv", `aid_{date}.csv`),
+    ("27/01/08.csv", `{date}/{date}/{date}.csv`),
+    ("EnrollJan08_2027.csv", `EnrollJan08_{date}.csv`),
+    ("CensusFall2026-27.pdf", `CensusFall{date}.pdf`),
+    ("2026JunEnroll.pdf", `{date}JunEnroll.pdf`),
+    ("2027/01/08_enroll.csv", `{date}/{date}/08_enroll.csv`),
+    ("aid_2027/01/08.csv", `aid_{date}/01/08.csv`),
+  )
+  expect Release.second.name_of(file) == name
 }

@@ -251,6 +251,14 @@ const renamed_styles: [(Str, Str)] = [
   ("%Y/%d.%m.%Y.csv", `{date}/{date}.%m.%Y.csv`),
   ("%Y-NEXT/enroll_%y%m%d_02%M.csv", `{date}-NEXT/enroll_{date}_02%M.csv`),
   ("%y/%m/%d.csv", "%y/%m/%d.csv"),
+  ("Enroll%b%d_%Y.csv", `Enroll%b%d_{date}.csv`),
+  ("%Y%BFees.pdf", `{date}%BFees.pdf`),
+  ("%Y/%m/%d_enroll.csv", `{date}/{date}/%d_enroll.csv`),
+  ("%Y-%m/%d_enroll.csv", `{date}/%d_enroll.csv`),
+  ("aid_%Y/%m/%d.csv", `aid_{date}/%m/%d.csv`),
+  ("%y-%m-%d/Enroll%b%Y.csv", `{date}/Enroll%b{date}.csv`),
+  ("%y-%m-%d/Enroll%b%Y.csv", `%y-%m-%d/Enroll%b{date}.csv`),
+  ("%y/%m/%d/Enroll%b%Y.csv", `{date}/{date}/{date}/Enroll%b{date}.csv`),
 ]
 
 // From 2023 to 2036.

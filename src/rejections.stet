@@ -1,6 +1,6 @@
 // The connections that staff have ruled out, by the names of their source and target series.
 import json { Json }
-import ./former_series
+import ./former_series { Release }
 import ./renames { Renames }
 import ./series
 
@@ -21,8 +21,8 @@ pub fn Rejections.add(edit self, pair: (Text, Text)) {
   @pairs.add(pair)
 }
 
-// It has each saved pair, and today's series of any two files whose former names are a saved pair,
-// under the names that staff have since given them too.
+// It has each saved pair, and today's series of any two files whose names in an earlier release are
+// a saved pair, under the names that staff have since given them too.
 pub spec fn Rejections.carries_over(
   self,
   saved: Rejections,
@@ -32,11 +32,14 @@ pub spec fn Rejections.carries_over(
   (every pair in saved.pairs { @covers(pair, renames) })
     and every source, source_series in series_by_file {
       every target, target_series in series_by_file {
-        if saved.pairs.has((former_series.name_of(source), former_series.name_of(target))) {
-          @covers((source_series, target_series), renames)
-        }
+        if saved.had(source, target) { @covers((source_series, target_series), renames) }
       }
     }
+}
+
+spec fn Rejections.had(self, source: Str, target: Str) -> Bool {
+  @pairs.has((Release.first.name_of(source), Release.first.name_of(target)))
+    or @pairs.has((Release.second.name_of(source), Release.second.name_of(target)))
 }
 
 spec fn Rejections.covers(self, pair: (Text, Text), renames: Renames) -> Bool {
@@ -66,9 +69,7 @@ pub fn Rejections.renamed(self, series_by_file: Map<Text, Text>, renames: Rename
   prove every pair in @pairs { pairs.has(pair) }
   prove every source, source_series in series_by_file {
     every target, target_series in series_by_file {
-      if @pairs.has((former_series.name_of(source), former_series.name_of(target))) {
-        pairs.has((source_series, target_series))
-      }
+      if @had(source, target) { pairs.has((source_series, target_series)) }
     }
   }
 
@@ -102,13 +103,18 @@ fn add_every_pair(edit pairs: Set<(Text, Text)>, sources: Set<Text>, targets: Se
 // Today's series of the files, by each name that a rejection may have for them.
 fn recorded_names(series_by_file: Map<Text, Text>) -> Map<Text, Set<Text>> {
   claim every file, name in series_by_file {
-    result.get(former_series.name_of(file)) is some(names) and names.has(name)
+    result.get(Release.first.name_of(file)) is some(names) and names.has(name)
+  }
+
+  claim every file, name in series_by_file {
+    result.get(Release.second.name_of(file)) is some(names) and names.has(name)
   }
 
   var recorded = Map<Text, Set<Text>>()
   for file, name in series_by_file {
     recorded.get_or_insert(name, Set()).add(name)
-    recorded.get_or_insert(former_series.name_of(file), Set()).add(name)
+    recorded.get_or_insert(Release.first.name_of(file), Set()).add(name)
+    recorded.get_or_insert(Release.second.name_of(file), Set()).add(name)
   }
 
   recorded
@@ -120,6 +126,6 @@ fn names_today(name: Str, recorded: Map<Text, Set<Text>>) -> Set<Text> {
   claim if recorded.get(name) is some(names) { result == names }
 
   if recorded.get(name) is some(names) { return names }
-  guesses = former_series.possible_files(name) + [name]
+  guesses = Release.all.flat_map(release => release.possible_files(name)) + [name]
   Set.of(guesses.map(file => series.name_of(file)))
 }

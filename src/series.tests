@@ -248,7 +248,7 @@ test "a day in folders may have text on both sides, if its year has four digits"
     "%b%Y/%d",
   )
   date = zone.format(style, Moment.from_seconds(seconds))
-  for before in ["", "aid_", "Aid", "in/dept 21 "] {
+  for before in ["", "aid_", "Aid", "in/dept 45 "] {
     for after in ["", ".csv", "_enroll.csv", "enroll", " notes/census.pdf"] {
       path = before + date + after
       name = before + date.split('/').map(_ => `{date}`).join("/") + after

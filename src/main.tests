@@ -1198,3 +1198,30 @@ test "a date is found after a small letter, and in folders that have other text"
       """
   })
 }
+
+test "rulings that the last release saved apply to their files' series now" with scenarios {
+  var records = watched_office(12)
+  for n in 0..12 {
+    records += [
+      update(march(n), if n < 6 { "EnrollFeb2026.csv" } else { "EnrollMar2026.csv" }),
+      update(march(n) + 10m, if n < 6 { "CensusSpring2026.pdf" } else { "final.pdf" }),
+      update(march(n) + 3h, "backup.tar"),
+    ]
+  }
+
+  with_records(records, [(`EnrollFeb{date}.csv`, "backup.tar")], () => {
+    write_file(".upnext/confirmed.json", `{"pairs":[[["EnrollFeb{date}.csv","final.pdf"],{}]]}`)
+    write_file(".upnext/renamed.json", `{"current_names":{"CensusSpring{date}.pdf":"final.pdf"}}`)
+    expect output("map") == """
+      Confirmed flows:
+      SOURCE            TARGET     USUALLY  LATE AFTER  FOR  AGAINST  BLIND  WAITING
+      Enroll\{date}.csv  final.pdf      10m         15m   12        0      0        0
+
+      Likely flows:
+      SOURCE     TARGET      USUALLY  LATE AFTER  FOR  AGAINST  BLIND  WAITING
+      final.pdf  backup.tar   2h 50m      4h 15m   12        0      0        0
+
+      Discounted (may only share a schedule): 3, listed by --all
+      """
+  })
+}

@@ -6,6 +6,7 @@ import server/scenarios {
 }
 import ./history { Missed, Record, Started, Unwatched, Updated, Watched }
 import ./made_up { day }
+import ./series
 
 // A scene starts on day 56 at 09:00. The report has followed each extract by 10 minutes, except on
 // day 52, when the watcher was stopped, and today.
@@ -1223,5 +1224,123 @@ test "rulings that the last release saved apply to their files' series now" with
 
       Discounted (may only share a schedule): 3, listed by --all
       """
+  })
+}
+
+// Each of these was saved under the second release's name for its files.
+const second_styles: [(Str, Str)] = [
+  ("Enroll%b%d_%Y.csv", `Enroll%b%d_{date}.csv`),
+  ("%Y%BFees.pdf", `{date}%BFees.pdf`),
+  ("%Y/%m/%d_enroll.csv", `{date}/{date}/%d_enroll.csv`),
+  ("aid_%Y/%m/%d.csv", `aid_{date}/%m/%d.csv`),
+  ("enroll_%Y-%m-%d.csv", `enroll_{date}.csv`),
+]
+
+// Runs of a script on six days, and the name that an earlier file of its had.
+fn restyled_runs(style: (Str, Str), at: Moment, is_still_recorded: Bool) -> (List<Text>, Text) {
+  var files = List.filled_by(6, n => styled(style.0, at + 24h * (400 + n)))
+  if is_still_recorded { files[0] = styled(style.0, at) }
+  (files, styled(style.1, at))
+}
+
+test "a saved rename joins the series that its files now belong to, and keeps its rejections" (
+  seconds: Seconds,
+  is_earlier: Bool,
+  is_still_recorded: Bool,
+) with scenarios {
+  (files, saved) =
+    restyled_runs(each(second_styles), Moment.from_seconds(seconds), is_still_recorded)
+  runs: List<Run> = List.filled_by(6, n => (if n < 3 { files[n] } else { "in" }, some("out")))
+  (from, to): (Text, Text) = if is_earlier { (saved, "in") } else { ("in", saved) }
+  with_runs(runs, [("out", to)], () => {
+    write_file(".upnext/renamed.json", "\{\"current_names\":\{\"{from}\":\"{to}\"}}")
+    name: Text = if is_earlier { "in" } else { series.name_of(files[0]) }
+    expect first_row() == "{name} out 10m 15m 6 0 0 0"
+    expect output("explain out {files[1]}") == "out -> {name}: rejected by staff"
+
+    _ = output("rename out {files[1]}")
+    expect output("status").lines()[4].words().list()[..2].join(" ") == "{name} 12"
+  })
+}
+
+test "a saved confirmation is of the series that its files now belong to, until it's withdrawn" (
+  seconds: Seconds,
+  is_still_recorded: Bool,
+) with scenarios {
+  (files, saved) =
+    restyled_runs(each(second_styles), Moment.from_seconds(seconds), is_still_recorded)
+  with_runs(files.map(file => (file, some("out"))), [], () => {
+    write_file(
+      ".upnext/confirmed.json",
+      "\{\"pairs\":[[[\"{saved}\",\"out\"],\{\"within\":3600}]]}",
+    )
+    name = series.name_of(files[0])
+    expect first_row() == "{name} out 10m 1h 6 0 0 0" and output("map --dot").count("bold") == 1
+
+    if each(true, false) {
+      _ = output("confirm {files[1]} out")
+      expect first_row() == "{name} out 10m 15m 6 0 0 0"
+    }
+
+    expect output("unconfirm {files[1]} out") == "Unconfirmed: {name} -> out"
+    expect output("map").starts_with("Likely flows:")
+  })
+}
+
+// The second release took these for one series, whose name only the last still has.
+fn parted_runs() -> List<Run> {
+  ["InFall2026", "InFall2026", "InFall2026-01-08"].map(file => (file, some("out")))
+}
+
+test "a confirmed series that has come apart is confirmed in each part, by itself" with scenarios {
+  with_runs(parted_runs(), [], () => {
+    write_file(".upnext/confirmed.json", `{"pairs":[[["InFall{date}","out"],{}]]}`)
+    expect output("map --dot").count("bold") == 2
+    (withdrawn, kept) = each((`In{date}`, `InFall{date}`), (`InFall{date}`, `In{date}`))
+    _ = output("unconfirm {withdrawn} out")
+    expect first_row().starts_with("{kept} out") and output("map --dot").count("bold") == 1
+  })
+}
+
+test "a rename covers each part of such a series only if the last release saved it" with scenarios {
+  with_runs(parted_runs(), [], () => {
+    is_old = each(true, false)
+    if is_old {
+      write_file(".upnext/renamed.json", `{"current_names":{"InFall{date}":"out"}}`)
+    } else {
+      _ = output("rename InFall2026-01-08 out")
+    }
+
+    expect output("status").contains(`In{date}`) == not is_old
+  })
+}
+
+test "saved renames of series that are now one don't undo each other" with scenarios {
+  runs: List<Run> = [("InJan2026", some("a")), ("InFeb2026", some("b"))]
+  with_runs(runs, [], () => {
+    (saved, expected) = each(
+      (`"InJan{date}":"InFeb{date}"`, `In{date} 2, a 1, b 1`),
+      (`"InJan{date}":"a","InFeb{date}":"b"`, "b 4"),
+      (`"InJan{date}":"a","b":"InFeb{date}"`, "a 4"),
+      (`"a":"InJan{date}","b":"InFeb{date}"`, `In{date} 4`),
+    )
+    write_file(".upnext/renamed.json", "\{\"current_names\":\{{saved}}}")
+    rows = output("status").lines()[4..].map(row => row.words().list()[..2].join(" "))
+    expect rows.join(", ") == expected
+  })
+}
+
+test "saved confirmations that are now one keep the longest --within" with scenarios {
+  with_runs([("InJan2026", some("out")), ("InFeb2026", some("out"))], [], () => {
+    (first, second) = each((3600, 7200), (7200, 3600))
+    write_file(
+      ".upnext/confirmed.json",
+      `{"pairs":[[["InJan{date}","out"],{"within":`
+        + "{first}"
+        + `}],[["InFeb{date}","out"],{"within":`
+        + "{second}"
+        + `}],[["InJan{date}","InFeb{date}"],{}]]}`,
+    )
+    expect first_row() == `In{date} out 10m 2h 2 0 0 0` and output("map --dot").count("bold") == 1
   })
 }

@@ -142,6 +142,11 @@
 - If the journal has lost all of a rejected series' files, its new name is guessed from the saved one.
   That can't work where the saved name hides the start of a day, as `{date}-01-08` does for
   `Fall_2026-01-08`.
+- If an older series has come apart, as `CensusFall{date}` can, each part has its confirmations, and its
+  renames join all the parts. If several have become one, it has the longest `--within`, and a confirmed
+  flow between them is gone.
+- confirmed.json and renamed.json get today's names when they're next changed, and say so by `naming`.
+  An earlier release can't read them after that.
 - Time counts as watched only once a survey has checked it, so the last minute or so of a run is blind.
 - A change that's found after a blind period ends a warning, but isn't evidence of a flow. A `touch`
   or a `chmod` while the watcher was stopped counts as one.

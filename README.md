@@ -163,8 +163,9 @@ There are four limits:
 - Nothing else is a date. `Jan27`, `FA26` and `FY27` stay as they are.
 - A name can't always settle it, so a code such as `110121` is taken for a date.
 
-Recorded updates count toward the series that their files belong to today. A rejection that was saved
-under an older name, such as `aid_{date}-26.csv`, covers the series that its files belong to today.
+Recorded updates count toward the series that their files belong to today. So do rejections,
+confirmations and renames that were saved under an older name, such as `EnrollFeb{date}.csv`. Check `status`
+after an upgrade: if two series that are now one had been renamed to different ones, those are joined too.
 
 ## What's proved, and what's tested
 These are proved for any journal. They go by what it records, so a refresh that it never got, or has lost,
@@ -202,6 +203,11 @@ can still be called a miss. The numbers are those of the rules in NOTES.md.
   hold for it as one series, so a later year under one name ends an old year's blindness under another.
   What `rename` refuses, such as the two ends of a confirmed flow, is only tested. So is that nothing
   changes when nothing is renamed (13).
+- **Older names.** If the release before this one confirmed a flow between two files, it's confirmed
+  between their series today, with no less time, unless it's rejected or they're now one series. If it
+  renamed one file's series to another's, they're still one. That nothing more is confirmed or joined is
+  only tested, and so is the guess for files that the journal has lost. The two rules above go by the
+  confirmations and renames as they're carried over.
 - **Outages (9).** An outage that began while the pair was holding weighs as one miss, and as at most one
   at unusual times. Any other counts in full. Misses since the target last changed aren't weighed yet.
 - **Likely flows (5)** have five supporting cases, and four for each miss, with outages weighed that way.
@@ -236,7 +242,8 @@ These are proved of the watcher.
   file. At run time, the program is refused any write outside that folder and `.upnext`.
 
 The rest is only tested:
-- recognizing dates (8), and so which series a file is in and which folders may hold it
+- recognizing dates (8), and so which series a file is in, what it used to be called and which folders
+  may hold it
 - noticing blindness, and the time and order of each update
 - reading the journal's files into lines, and saving through kills, power cuts and failing disks
 - finding the series that you name, what the commands print, and their exit codes

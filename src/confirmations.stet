@@ -1,6 +1,7 @@
 // The flows that staff have confirmed, by the names of their source and target series.
 import json { Json }
 import time
+import ./former_series { Naming, Release, Successors, current_naming }
 import ./rejections { Rejections }
 import ./renames { Renames }
 
@@ -9,38 +10,120 @@ pub data Confirmation { within: time.Seconds? } where not (within is some(length
 
 fn Confirmation.least_time(self) -> Duration { @within else 0s }
 
-pub data Confirmations { pairs: Map<(Text, Text), Confirmation> }
+pub data Confirmations { pairs: Map<(Text, Text), Confirmation>, naming: Naming = 2 }
   where pairs.all((pair, _) => pair.0 != pair.1)
 
 pub Confirmations is Json { is_saved = true }
 
-pub fn Confirmations.new() -> Confirmations { Confirmations { pairs: Map() } }
+pub fn Confirmations.new() -> Confirmations {
+  Confirmations { pairs: Map(), naming: current_naming }
+}
 
-// Returns these confirmations under their series' current names. Where several become one, it has
-// the longest `within`, so that a rename never cuts short the time that staff allowed.
+// Returns these confirmations under the names that their files' series have today.
+pub fn Confirmations.updated(self, series_by_file: Map<Text, Text>) -> Confirmations {
+  claim result.naming == current_naming
+  claim result.follows_files(self, series_by_file)
+
+  if @naming == current_naming { return self }
+
+  successors = Successors.new(series_by_file)
+  var pairs = Map<(Text, Text), Confirmation>()
+  for saved, confirmation in @pairs {
+    invariant every done, given in @pairs {
+      if not _rest.has(done)
+          and successors.recorded.has(done.0)
+          and successors.recorded.has(done.1) {
+        every source in successors.recorded[done.0] {
+          every target in successors.recorded[done.1] { allows(pairs, (source, target), given) }
+        }
+      }
+    }
+
+    add_every_pair(edit pairs, successors.of(saved.0), successors.of(saved.1), confirmation)
+  }
+
+  Confirmations { pairs, naming: current_naming }
+}
+
+// It has each flow that the second release saved, between its files' series, with no less time.
+pub spec fn Confirmations.follows_files(
+  self,
+  saved: Confirmations,
+  series_by_file: Map<Text, Text>,
+) -> Bool {
+  if saved.naming == current_naming { return @pairs == saved.pairs }
+  every source, source_series in series_by_file {
+    every target, target_series in series_by_file {
+      if saved.pairs.get((Release.second.name_of(source), Release.second.name_of(target)))
+          is some(given) {
+        allows(@pairs, (source_series, target_series), given)
+      }
+    }
+  }
+}
+
+spec fn allows(
+  pairs: Map<(Text, Text), Confirmation>,
+  pair: (Text, Text),
+  given: Confirmation,
+) -> Bool {
+  pair.0 == pair.1
+    or (pairs.get(pair) is some(kept) and (kept.within else 0s) >= (given.within else 0s))
+}
+
+fn add_every_pair(
+  edit pairs: Map<(Text, Text), Confirmation>,
+  sources: Set<Text>,
+  targets: Set<Text>,
+  confirmation: Confirmation,
+) {
+  claim every pair, given in old pairs { allows(pairs, pair, given) }
+  claim every pair, _ in pairs { (old pairs).has(pair) or pair.0 != pair.1 }
+  claim every source in sources {
+    every target in targets { allows(pairs, (source, target), confirmation) }
+  }
+
+  for source in sources {
+    for target in targets { keep_longest(edit pairs, (source, target), confirmation) }
+  }
+}
+
+// Where several confirmations become one, it has the longest `within`, so that a new name never
+// cuts short the time that staff allowed.
+fn keep_longest(
+  edit pairs: Map<(Text, Text), Confirmation>,
+  pair: (Text, Text),
+  confirmation: Confirmation,
+) {
+  // A flow's two ends can be joined once it has been rejected, which leaves it in the list.
+  if pair.0 == pair.1 { return }
+  if pairs.get(pair) is some(kept) and kept.least_time() >= confirmation.least_time() { return }
+  pairs[pair] = confirmation
+}
+
+// Returns these confirmations under their series' current names.
 pub fn Confirmations.renamed(self, renames: Renames) -> Confirmations {
   claim result.carries_over(self, renames)
 
   var pairs = Map<(Text, Text), Confirmation>()
   for saved, confirmation in @pairs {
-    pair = renames.current_pair(saved)
+    invariant every done, given in @pairs {
+      _rest.has(done) or allows(pairs, renames.current_pair(done), given)
+    }
 
-    // A flow's two ends can be joined once it has been rejected, which leaves it in this list.
-    if pair.0 == pair.1 { continue }
-    if pairs.get(pair) is some(kept) and kept.least_time() >= confirmation.least_time() { continue }
-    pairs[pair] = confirmation
+    invariant every pair, kept in pairs {
+      any names, given in @pairs { renames.current_pair(names) == pair and given == kept }
+    }
+
+    keep_longest(edit pairs, renames.current_pair(saved), confirmation)
   }
 
-  Confirmations { pairs }
+  Confirmations { pairs, naming: @naming }
 }
 
 // It has each saved flow between two series, with no less time, and only on terms that were saved.
 pub spec fn Confirmations.carries_over(self, saved: Confirmations, renames: Renames) -> Bool {
-  (every names, given in saved.pairs {
-    pair = renames.current_pair(names)
-    pair.0 == pair.1
-      or (@pairs.get(pair) is some(kept) and (kept.within else 0s) >= (given.within else 0s))
-  })
+  (every names, given in saved.pairs { allows(@pairs, renames.current_pair(names), given) })
     and every pair, kept in @pairs {
       any names, given in saved.pairs { renames.current_pair(names) == pair and given == kept }
     }
@@ -52,7 +135,7 @@ pub fn Confirmations.without(self, rejected: Rejections) -> Confirmations {
 
   var pairs = copy @pairs
   pairs.retain((pair, _) => not rejected.pairs.has(pair))
-  Confirmations { pairs }
+  Confirmations { pairs, naming: @naming }
 }
 
 // It has each saved confirmation that hasn't been rejected, and no others.

@@ -56,3 +56,47 @@ pub fn Release.possible_files(self, name: Str) -> List<Text> {
 fn outlook(start: Str) -> List<Text> {
   ["", "01_", "01/01_"].map(rest => series.name_of(start + rest))
 }
+
+// Adds today's series of each file, under this release's name for it.
+pub fn Release.add_successors(
+  self,
+  edit recorded: Map<Text, Set<Text>>,
+  series_by_file: Map<Text, Text>,
+) {
+  claim every file, name in series_by_file {
+    recorded.get(@name_of(file)) is some(names) and names.has(name)
+  }
+
+  claim every former, had in old recorded {
+    recorded.get(former) is some(names) and every name in had { names.has(name) }
+  }
+
+  for file, name in series_by_file { recorded.get_or_insert(@name_of(file), Set()).add(name) }
+}
+
+// Which release's names a list of rulings has. One name can mean different files in each.
+pub type Naming = Int where 2 <= it <= 3
+
+pub const current_naming: Naming = 3
+
+// Today's series of the recorded files, by their names in the second release.
+pub type Successors { pub readonly recorded: Map<Text, Set<Text>> }
+
+pub fn Successors.new(series_by_file: Map<Text, Text>) -> Successors {
+  claim every file, name in series_by_file {
+    result.recorded.get(Release.second.name_of(file)) is some(names) and names.has(name)
+  }
+
+  var recorded = Map<Text, Set<Text>>()
+  Release.second.add_successors(edit recorded, series_by_file)
+  Successors { recorded }
+}
+
+// If the journal has lost a series' files, this makes one guess.
+pub fn Successors.of(self, name: Str) -> Set<Text> {
+  claim if @recorded.get(name) is some(names) { identical(result, names) }
+
+  if @recorded.get(name) is some(names) { return names }
+  guesses = Release.second.possible_files(name).map(file => series.name_of(file))
+  Set.of([guesses.first_where(guess => guess != name) else name])
+}

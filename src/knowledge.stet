@@ -40,7 +40,8 @@ pub fn Knowledge.load(state: State) -> Knowledge {
   }
 
   claim if succeeds {
-    last State.load_renames returned saved and result.history.renames == saved
+    last State.load_renames returned saved
+      and result.history.renames.carries_over(saved, result.history.series_by_file)
   }
 
   claim if succeeds {
@@ -54,12 +55,14 @@ pub fn Knowledge.load(state: State) -> Knowledge {
   }
 
   claim if succeeds {
+    (files, renames) = (result.history.series_by_file, result.history.renames)
     last State.load_confirmations returned saved
-      and saved.renamed(result.history.renames).carries_over(saved, result.history.renames)
-      and result.confirmed.are_in_force(saved.renamed(result.history.renames), result.rejected)
+      and saved.updated(files).follows_files(saved, files)
+      and saved.updated(files).renamed(renames).carries_over(saved.updated(files), renames)
+      and result.confirmed.are_in_force(saved.updated(files).renamed(renames), result.rejected)
   }
 
-  history = state.load_history(state.load_renames())
+  history = state.load_renamed_history()
   last_start = history.last_start else fail error.other(
     "nothing has been recorded in {state.folder.display()}: run `upnext watch`, or check --state"
   )
@@ -71,7 +74,10 @@ pub fn Knowledge.load(state: State) -> Knowledge {
 
   timelines = history.timelines(last_start.settle, context.now)
   rejected = state.load_rejections().renamed(history.series_by_file, history.renames)
-  confirmed = state.load_confirmations().renamed(history.renames).without(rejected)
+  confirmed = state.load_confirmations()
+    .updated(history.series_by_file)
+    .renamed(history.renames)
+    .without(rejected)
   Knowledge { history, last_start, timelines, rejected, confirmed, context }
 }
 

@@ -128,7 +128,7 @@ fn confirm(state: State, source: Str, target: Str, options: ConfirmOptions) {
     refuse(action, "the target has never been seen to follow that source")
   }
 
-  state.confirm(pair.names(), Confirmation { within: options.within }, known.history.renames)
+  state.confirm(pair.names(), Confirmation { within: options.within }, known.history)
   print("Confirmed: {title}\n")
 }
 
@@ -138,12 +138,13 @@ fn refuse(action: Str, reason: Str) {
 
 // This doesn't load the Knowledge, since it has to work even if the whole journal has gone.
 fn unconfirm(state: State, source: Str, target: Str) {
-  renames = state.load_renames()
-  rejected = state.load_rejections().renamed(state.load_history(renames).series_by_file, renames)
-  confirmed = state.load_confirmations().renamed(renames).without(rejected)
+  past = state.load_renamed_history()
+  (files, renames) = (past.series_by_file, past.renames)
+  rejected = state.load_rejections().renamed(files, renames)
+  confirmed = state.load_confirmations().updated(files).renamed(renames).without(rejected)
   names = confirmed.find(source, target, renames)
     else fail error.other("{system.unquoted_line(show.arrow((source, target)))} isn't confirmed")
-  state.unconfirm(names, renames)
+  state.unconfirm(names, past)
   print("Unconfirmed: {show.arrow(names)}\n")
 }
 
@@ -163,7 +164,7 @@ fn rename(state: State, from: Str, to: Str) {
     }
   }
 
-  state.rename(earlier, later)
+  state.rename(earlier, later, known.history)
   print("Renamed: {show.name(earlier)} is now {show.name(later)}\n")
 }
 

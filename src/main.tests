@@ -518,7 +518,7 @@ test "a flow is confirmed and withdrawn by the name of any file in its series" w
     expect output("confirm {each(names)} census.pdf --within 7d")
       == `Confirmed: enroll_{date}.csv -> census.pdf`
     expect read_file(".upnext/confirmed.json")
-      == `{"pairs":[[["enroll_{date}.csv","census.pdf"],{"within":604800}]]}` + "\n"
+      == `{"pairs":[[["enroll_{date}.csv","census.pdf"],{"within":604800}]],"naming":3}` + "\n"
     expect refusal("unconfirm census.pdf enroll_2027.csv")
       == "census.pdf -> enroll_2027.csv isn't confirmed"
     expect output("unconfirm {each(names)} census.pdf")

@@ -111,11 +111,9 @@ fn recorded_names(series_by_file: Map<Text, Text>) -> Map<Text, Set<Text>> {
   }
 
   var recorded = Map<Text, Set<Text>>()
-  for file, name in series_by_file {
-    recorded.get_or_insert(name, Set()).add(name)
-    recorded.get_or_insert(Release.first.name_of(file), Set()).add(name)
-    recorded.get_or_insert(Release.second.name_of(file), Set()).add(name)
-  }
+  for _, name in series_by_file { recorded.get_or_insert(name, Set()).add(name) }
+  Release.first.add_successors(edit recorded, series_by_file)
+  Release.second.add_successors(edit recorded, series_by_file)
 
   recorded
 }

@@ -1,9 +1,10 @@
 // The series that staff have said are one, though their files have different names.
 import json { Json }
+import ./former_series { Naming, Release, Successors, current_naming }
 import ./series
 
 // Each earlier name leads straight to the current one, so there can't be a chain or a loop.
-pub type Renames { pub readonly current_names: Map<Text, Text> }
+pub type Renames { pub readonly current_names: Map<Text, Text>, pub readonly naming: Naming = 2 }
   claim every _, name in @current_names { not @current_names.has(name) }
 
 pub Renames is Json { is_saved = true }
@@ -11,7 +12,70 @@ pub Renames is Json { is_saved = true }
 pub fn Renames.new() -> Renames {
   claim every name: Text { result.current(name) == name }
 
-  Renames { current_names: Map() }
+  Renames { current_names: Map(), naming: current_naming }
+}
+
+// Returns these renames under the names that their files' series have today.
+pub fn Renames.updated(self, series_by_file: Map<Text, Text>) -> Renames {
+  claim result.naming == current_naming
+  claim result.carries_over(self, series_by_file)
+
+  if @naming == current_naming { return self }
+
+  // Adding each rename again would be slow, and most names are as they were.
+  successors = Successors.new(series_by_file)
+  var unchanged = copy @current_names
+  unchanged.retain((earlier, later) => {
+    successors.of(earlier).all(name => name == earlier)
+      and successors.of(later).all(name => name == later)
+  })
+
+  var renames = Renames { current_names: unchanged, naming: current_naming }
+  for earlier, later in @current_names {
+    invariant renames.naming == current_naming
+    invariant every from, to in @current_names {
+      if (unchanged.has(from) or not _rest.has(from))
+          and successors.recorded.has(from)
+          and successors.recorded.has(to) {
+        every one in successors.recorded[from] {
+          every other in successors.recorded[to] { renames.current(one) == renames.current(other) }
+        }
+      }
+    }
+
+    if not unchanged.has(earlier) { renames.join(successors.of(earlier), successors.of(later)) }
+  }
+
+  renames
+}
+
+// Any two files that the second release had joined are still one series.
+pub spec fn Renames.carries_over(self, saved: Renames, series_by_file: Map<Text, Text>) -> Bool {
+  if saved.naming == current_naming { return @current_names == saved.current_names }
+  every one, one_series in series_by_file {
+    every other, other_series in series_by_file {
+      if saved.current_names.get(Release.second.name_of(one)) == Release.second.name_of(other) {
+        @current(one_series) == @current(other_series)
+      }
+    }
+  }
+}
+
+// Makes all of these one series, under the newest of the later names.
+fn Renames.join(edit self, earlier: Set<Text>, later: Set<Text>) {
+  claim @naming == old @naming
+  claim every one in earlier {
+    every other in later { @current(one) == @current(other) }
+  }
+
+  claim every one: Text {
+    every other: Text {
+      if (old self).current(one) == (old self).current(other) { @current(one) == @current(other) }
+    }
+  }
+
+  newest = later.keys().last() else return
+  for name in earlier.union(later) { @add(name, newest) }
 }
 
 // The name that a series is shown under.

@@ -272,7 +272,9 @@ fn separator(text: [u8]) -> Int? {
 
 // The E of JunEnroll belongs to the next word.
 fn month_name(text: [u8]) -> Int? {
+  initial = (try text.first()).lower_ascii()
   for month in time.month_names {
+    if month[0].lower_ascii() != initial { continue }  // This only saves time.
     short = word(text, [month.first_bytes(3)]) else continue
     is_whole = word(text, [month]) is some(size) and is_boundary(text, size, :split_at_capitals)
     return if is_whole { month.size } else { short }

@@ -39,6 +39,29 @@ pub fn State.load_history(self, renames: Renames) -> History {
   loaded
 }
 
+// The history under the saved renames. Those that an earlier release saved depend on the files in
+// the journal, so it's read again if they turn out to have new names.
+pub fn State.load_renamed_history(self) -> History {
+  claim if succeeds {
+    last State.load_history returned history
+      and result.records == history.records
+      and result.last_start == history.last_start
+  }
+
+  claim if succeeds {
+    last State.load_renames returned saved
+      and result.renames.carries_over(saved, result.series_by_file)
+  }
+
+  saved = @load_renames()
+  var renames = copy saved
+  loop {
+    loaded = @load_history(renames)
+    renames = saved.updated(loaded.series_by_file)
+    if renames.current_names == loaded.renames.current_names { return loaded }
+  }
+}
+
 // A record's spare copies would change nothing, but would take time and memory.
 fn add_unless_copy(edit loaded: History, line: [u8], edit previous: List<u8>?) {
   if previous is some(last) and last == line { return }
@@ -132,12 +155,12 @@ pub fn State.load_confirmations(self) -> Confirmations {
   decode_confirmations(read_if_present(@confirmed()))
 }
 
-pub fn State.confirm(self, pair: (Text, Text), confirmation: Confirmation, renames: Renames) {
-  io.update(@confirmed(), saved => with_confirmation(saved, pair, confirmation, renames))
+pub fn State.confirm(self, pair: (Text, Text), confirmation: Confirmation, past: History) {
+  io.update(@confirmed(), saved => with_confirmation(saved, pair, confirmation, past))
 }
 
-pub fn State.unconfirm(self, pair: (Text, Text), renames: Renames) {
-  io.update(@confirmed(), saved => with_confirmation(saved, pair, none, renames))
+pub fn State.unconfirm(self, pair: (Text, Text), past: History) {
+  io.update(@confirmed(), saved => with_confirmation(saved, pair, none, past))
 }
 
 // With none, it withdraws the pair's confirmation.
@@ -145,28 +168,31 @@ fn with_confirmation(
   saved: [u8]?,
   pair: (Text, Text),
   wanted: Confirmation?,
-  renames: Renames,
+  past: History,
 ) -> List<u8> {
   // What's saved is a line of JSON in which only this pair has changed, and its earlier names have
   // gone.
   claim if succeeds {
+    before = decode_confirmations(saved).updated(past.series_by_file)
     any kept: Confirmations {
-      result == json.encode(kept).bytes + ['\n'] and every each: (Text, Text) {
-        kept.pairs.get(each)
-          == if each == pair {
-            wanted
-          } else if renames.current_pair(each) == pair {
-            none
-          } else {
-            decode_confirmations(saved).pairs.get(each)
-          }
-      }
+      result == json.encode(kept).bytes + ['\n']
+        and kept.naming == before.naming
+        and every each: (Text, Text) {
+          kept.pairs.get(each)
+            == if each == pair {
+              wanted
+            } else if past.renames.current_pair(each) == pair {
+              none
+            } else {
+              before.pairs.get(each)
+            }
+        }
     }
   }
 
-  var confirmed = decode_confirmations(saved)
+  var confirmed = decode_confirmations(saved).updated(past.series_by_file)
   count = confirmed.pairs.size
-  confirmed.pairs.retain((each, _) => each == pair or renames.current_pair(each) != pair)
+  confirmed.pairs.retain((each, _) => each == pair or past.renames.current_pair(each) != pair)
   if wanted is some(confirmation) {
     confirmed.pairs[pair] = confirmation
   } else {
@@ -203,23 +229,25 @@ pub fn State.load_renames(self) -> Renames {
   decode_renames(read_if_present(@renamed()))
 }
 
-pub fn State.rename(self, from: Str, to: Str) {
-  io.update(@renamed(), saved => with_rename(saved, from, to))
+pub fn State.rename(self, from: Str, to: Str, past: History) {
+  io.update(@renamed(), saved => with_rename(saved, from, to, past))
 }
 
-fn with_rename(saved: [u8]?, from: Str, to: Str) -> List<u8> {
+fn with_rename(saved: [u8]?, from: Str, to: Str, past: History) -> List<u8> {
   // What's saved is a line of JSON in which only the first series' names have changed.
   claim if succeeds {
-    before = decode_renames(saved)
+    before = decode_renames(saved).updated(past.series_by_file)
     any kept: Renames {
-      result == json.encode(kept).bytes + ['\n'] and every name: Text {
-        was = before.current(name)
-        kept.current(name) == if was == before.current(from) { before.current(to) } else { was }
-      }
+      result == json.encode(kept).bytes + ['\n']
+        and kept.naming == before.naming
+        and every name: Text {
+          was = before.current(name)
+          kept.current(name) == if was == before.current(from) { before.current(to) } else { was }
+        }
     }
   }
 
-  var renames = decode_renames(saved)
+  var renames = decode_renames(saved).updated(past.series_by_file)
   renames.add(from, to)
   concat([json.encode(renames), "\n"])
 }

@@ -4,6 +4,8 @@ test "saved rejections read back, whatever their names" (pairs: List<(Text, Text
   expect decode_rejections(saved).pairs == Set.of(pairs)
 }
 
+fn no_history() -> History { History.new(Renames.new()) }
+
 type Name = Int where 0 <= it <= 2
 
 test "saved confirmations read back, with the last word on each pair" (
@@ -16,11 +18,11 @@ test "saved confirmations read back, with the last word on each pair" (
     if wanted is some(confirmation) {
       expected[pair] = confirmation
     } else if expected.swap_remove(pair) is none {
-      expect with_confirmation(saved, pair, none, Renames.new()) fails _
+      expect with_confirmation(saved, pair, none, no_history()) fails _
       continue
     }
 
-    saved = with_confirmation(saved, pair, wanted, Renames.new())
+    saved = with_confirmation(saved, pair, wanted, no_history())
   }
 
   expect decode_confirmations(saved).pairs == expected
@@ -35,7 +37,7 @@ test "saved renames read back, and each series takes all its names along" (
   names = List.filled_by(5, n => "{prefix} {n}")
   var saved: List<u8>? = none, expected = copy names
   for (from, to) in changes {
-    saved = with_rename(saved, names[from], names[to])
+    saved = with_rename(saved, names[from], names[to], no_history())
     expected = expected.map(name => if name == expected[from] { expected[to] } else { name })
   }
 

@@ -1,12 +1,6 @@
 # Notes
 
 ## Open questions
-- **Should `rename` join the two ends of a confirmed flow?** It refuses, though the ticket doesn't list
-  that. A series can't feed itself, so the flow would leave the map for good, against rule 10. It works
-  once the flow is unconfirmed or rejected.
-- **Should a rejection under one name end a confirmation under the other?** It does, by rule 3. So if we
-  rejected a flow just to silence the old name's warning, the rename rules it out for the new name too,
-  and neither can be withdrawn.
 - **Should one report warn of another while their extract is blind?** It doesn't, since the pair isn't a
   shortcut past the extract. The exception is when the later report keeps a steadier delay from the
   earlier one than from the extract, so that the three may well be a chain.
@@ -62,9 +56,14 @@
   the report can be called overdue until its next refresh.
 - Settled by the owner: a lone year is a date, so `cohort_2019` and `cohort_2020` are one series.
 - Settled by the owner: a rejection can't be withdrawn, and nor can a rename.
+- Settled by the owner: `rename` refuses to join a confirmed flow's two ends, until it's unconfirmed or
+  rejected.
+- Settled by the owner: a rejection under either name wins over a confirmation under the other, even if
+  it was only meant to silence the old name's warning.
 - Settled by the owner: each state folder has one tree, and flows between trees aren't found.
-- Settled by the owner: a report is incomplete while any program holds it open for writing. Its series
-  is blind meanwhile, so no miss is found.
+- Settled by the owner: a report is incomplete while any program holds it open for writing. One that's
+  been written but not yet closed at its deadline is late. If it was closed, and another program still
+  has it open, its series is blind meanwhile, so no miss is found.
 - Settled by the owner: nothing behind a link is watched. A link in place of a known series' folder
   makes it blind, unless there's a date in the link's path. A link that's the report itself updates
   only when it's replaced, as by `ln -sf`. In those two cases, a write through the link is missed, and the report can

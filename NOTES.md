@@ -4,6 +4,9 @@
 - **Should one report warn of another while their extract is blind?** It doesn't, since the pair isn't a
   shortcut past the extract. The exception is when the later report keeps a steadier delay from the
   earlier one than from the extract, so that the three may well be a chain.
+- **Should a new file that's moved away within `--settle` count, if it may still be open?** It does, if
+  it was linked into place or found in a new folder, which widens rule 6's second exception. Asking Linux
+  at once would break rule 15, and leaving it out would make a report that's collected at once overdue.
 - **Should a quarter begin at a capital, as in `SalesQ1_2026.csv`?** It doesn't, since the rule is for a
   month's or a term's name, and nothing else was to become a date. `Sales_Q1_2026.csv` has one.
 
@@ -66,8 +69,8 @@
   has it open, its series is blind meanwhile, so no miss is found.
 - Settled by the owner: nothing behind a link is watched. A link in place of a known series' folder
   makes it blind, unless there's a date in the link's path. A link that's the report itself updates
-  only when it's replaced, as by `ln -sf`. In those two cases, a write through the link is missed, and the report can
-  be called overdue.
+  only when it's replaced, as by `ln -sf`. In those two cases, a write through the link is missed, and
+  the report can be called overdue.
 - Settled by the owner: `27/01/08` over folders and `8 January, 2027` are dates. `27/01` alone isn't.
 - Settled by the owner: the rule for overlaps holds even where it splits a script's files, so these
   aren't one series on every day:

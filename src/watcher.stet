@@ -55,6 +55,9 @@ pub fn run(state: State, tree: Tree, timing: Timing) {
     }
   }
 
+  // Nothing else asks, since asking can get in a script's way.
+  claim never uses io.is_open_for_writing except [Tree.has_writer]
+
   _lock = state.lock()
   while not tasks.is_canceled() {
     watch_one_stretch(state, tree, timing) catch e {

@@ -145,6 +145,11 @@ pub fn assess(pair: Pair, context: Context) -> Connection? {
     unfold moves_with_source(pair, delay, context)
   }
 
+  // These keep the proof quick.
+  prove every at in pair.cases() { pair.source.updates.has(at) }
+  prove every at in judged.supporting { pair.cases().has(at) }
+  prove every at in odd.moved { judged.supporting.has(at) }
+
   spec narrowest = min(context.margin * 2, 30m)
   prove if schedule.keeps_to_two_times(pair.source, narrowest, context.local) {
     not moves_together

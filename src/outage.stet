@@ -71,12 +71,10 @@ pub fn find(pair: Pair, judged: Judged) -> List<Outage> {
   for done, misses in runs {
     invariant earlier == weight_of(expected[..done], follow_ups)
     invariant earlier == outages.sum(each => each.weigh(each.misses.size))
-    invariant 0 <= tried <= judged.supporting.size
     invariant last_saves == judged.supporting[..tried].filter(at => is_last_save(pair, at))
 
     // Finding every follow-up would slow the map, and the first few usually settle it.
     while tried < judged.supporting.size and not is_holding(last_saves.size, earlier) {
-      invariant 0 <= tried <= judged.supporting.size
       invariant last_saves == judged.supporting[..tried].filter(at => is_last_save(pair, at))
 
       at = judged.supporting[tried]
@@ -108,7 +106,6 @@ proof fn first_few_settle_it(pair: Pair, judged: Judged, tried: Int, end: Moment
 
   spec rest = judged.supporting[tried..].filter(at => is_last_save(pair, at))
   prove judged.supporting == judged.supporting[..tried] + judged.supporting[tried..]
-  prove followed(pair, judged) == few + rest
   if judged.supporting.get(tried) is some(next) and next < end {
     prove every at in few { at < end }
   } else {

@@ -1,15 +1,5 @@
 # Notes
 
-## Open questions
-- **Should one report warn of another while their extract is blind?** It doesn't, since the pair isn't a
-  shortcut past the extract. The exception is when the later report keeps a steadier delay from the
-  earlier one than from the extract, so that the three may well be a chain.
-- **Should a new file that's moved away within `--settle` count, if it may still be open?** It does, if
-  it was linked into place or found in a new folder, which widens rule 6's second exception. Asking Linux
-  at once would break rule 15, and leaving it out would make a report that's collected at once overdue.
-- **Should a quarter begin at a capital, as in `SalesQ1_2026.csv`?** It doesn't, since the rule is for a
-  month's or a term's name, and nothing else was to become a date. `Sales_Q1_2026.csv` has one.
-
 ## What must always hold
 1. Every connection shows exactly how many cases support it and how many contradict it.
 2. Time when the watcher was blind never counts for a connection or against it. That holds even with
@@ -121,6 +111,8 @@
   broken chain, that's just the first missing step that's in view.
 - A chain is made of likely and confirmed flows. A pair that may only share a schedule warns as a shortcut
   too if it passes a blind step of one, and that warning doesn't lapse.
+- One report doesn't warn of another just because their extract is blind. It does if it keeps a steadier
+  delay from the other than from the extract, since the three may then be a chain.
 - A step that comes late begins another wait, as long as the shortcut's. If it's blind in that one and
   the report isn't, the shortcut warns too.
 - A shortcut doesn't wait for an earlier step that isn't due yet, as with a long `--within`. Its warning

@@ -1,46 +1,19 @@
 // These tests run the commands on a simulated machine, with a history that's written for them.
 import time
-import zone
 import server/scenarios {
   CommandResult, check_all_or_nothing, check_concurrent, read_file, run_command, write_file,
 }
-import ./history { Missed, Record, Started, Unwatched, Updated, Watched }
+import ./history { Record }
 import ./made_up { day }
+import ./scenarios/offices {
+  Office, Run, aid_runs, changed_unseen, current_office, end_of_spring, enroll_runs, first_row,
+  march, march_times, office_of, output, overdue, records_of, refusal, run_times, spring_office,
+  spring_times, started, styled, styled_runs, unwatched, update, watched, with_office,
+}
 import ./series
 
-// A scene starts on day 56 at 09:00. The report has followed each extract by 10 minutes, except on
-// day 52, when the watcher was stopped, and today.
-fn journal() -> Text {
-  var records: List<Record> = [
-    :started(Started { at: day(49), folder: "/data", settle: 30s, survey_every: 1m }),
-    :watched(Watched { from: day(49), to: day(52, 15h + 5m) }),
-    :watched(Watched { from: day(52, 16h), to: day(56, 9h) }),
-  ]
-  for index, hour in [9, 13, 10, 15, 8, 16, 11, 7] {
-    at = day(49 + index, 1h * hour)
-    records.push(:updated(Updated { at: day(49 + index, 1h), file: "backup.tar" }))
-    records.push(:updated(Updated { at: day(49 + index, 2h), file: "usage.log" }))
-    records.push(:updated(Updated { at, file: "enroll_{time.date(at)}.csv" }))
-    if index is not 3 | 7 {
-      records.push(:updated(Updated { at: at + 10m, file: "census.pdf" }))
-    }
-  }
-
-  history.lines_of(records)
-}
-
-fn with_history(scene: fn()) {
-  scenarios.run(main, autostart: false, files: [(".upnext/journal.jsonl", journal())], scene)
-}
-
-fn output(arguments: Str) -> Text {
-  result = run_command(arguments)
-  expect result.exit_code == 0 and result.stderr == ""
-  result.stdout.trim_end()
-}
-
 test "the map shows each connection's counts" with scenarios {
-  with_history(() => {
+  with_office(current_office(), () => {
     // All four series update once a day, so each follows every other.
     expect output("map") == """
       Likely flows:
@@ -54,7 +27,7 @@ test "the map shows each connection's counts" with scenarios {
 }
 
 test "a connection can be rejected by the name of any file in its series" with scenarios {
-  with_history(() => {
+  with_office(current_office(), () => {
     source = each("enroll_2020-01-31.csv", `enroll_{date}.csv`)
     expect output("reject {source} census.pdf") == `Rejected: enroll_{date}.csv -> census.pdf`
     expect output("map").starts_with("No likely flows yet.")
@@ -65,7 +38,7 @@ test "a connection can be rejected by the name of any file in its series" with s
 }
 
 test "a rejection survives a crash, and another made at the same time" with scenarios {
-  with_history(() => {
+  with_office(current_office(), () => {
     reject = "reject enroll_2027.csv census.pdf"
     if each(true, false) {
       check_all_or_nothing(reject, reads: ["map"])
@@ -76,7 +49,7 @@ test "a rejection survives a crash, and another made at the same time" with scen
 }
 
 test "mistakes and damage are reported, and not passed over" with scenarios {
-  with_history(() => {
+  with_office(current_office(), () => {
     expect run_command("reject backup.tar censis.pdf") == CommandResult {
       exit_code: 2,
       stderr: "upnext: \"censis.pdf\" hasn't been seen to update (names are relative to the watched folder)\n",
@@ -91,7 +64,7 @@ test "mistakes and damage are reported, and not passed over" with scenarios {
 }
 
 test "check lists what's overdue" with scenarios {
-  with_history(() => {
+  with_office(current_office(), () => {
     result = run_command("check")
     expect result.exit_code == 1
     expect result.stdout.trim_end() == """
@@ -104,9 +77,8 @@ test "check lists what's overdue" with scenarios {
 }
 
 test "a warning says if the two may only share a schedule" with scenarios {
-  with_history(() => {
-    last_log = history.lines_of([:updated(Updated { at: day(56, 2h), file: "usage.log" })])
-    write_file(".upnext/journal.jsonl", journal().replace(last_log, ""))
+  with_office(current_office(), () => {
+    current_office().without(update(day(56, 2h), "usage.log")).write_journal()
     expect run_command("check").stdout.starts_with("""
       OVERDUE since 2027-03-01 02:30:00: usage.log
         It usually updates 1h after backup.tar, which updated at 2027-03-01 01:00:00.
@@ -116,8 +88,8 @@ test "a warning says if the two may only share a schedule" with scenarios {
 }
 
 test "a refresh whose line in the journal is damaged isn't taken for a miss" with scenarios {
-  with_history(() => {
-    write_file(".upnext/journal.jsonl", journal() + "\{\"type\":\"upda")
+  with_office(current_office(), () => {
+    write_file(".upnext/journal.jsonl", current_office().journal() + "\{\"type\":\"upda")
     expect output("check").starts_with("Nothing is known to be overdue.")
     expect output("explain enroll_2027.csv census.pdf")
       .contains("6 supporting, 0 contradicting, 2 blind")
@@ -126,7 +98,7 @@ test "a refresh whose line in the journal is damaged isn't taken for a miss" wit
 }
 
 test "check doesn't pass when nobody is watching" with scenarios {
-  with_history(() => {
+  with_office(current_office(), () => {
     _ = output("reject enroll_2027.csv census.pdf")
     scenarios.move_clock(10m)
     result = run_command("check")
@@ -135,7 +107,7 @@ test "check doesn't pass when nobody is watching" with scenarios {
 }
 
 test "explain lists the cases behind the counts" with scenarios {
-  with_history(() => {
+  with_office(current_office(), () => {
     expect output("explain enroll_2027.csv census.pdf") == """
       enroll_\{date}.csv -> census.pdf: a likely flow
       Cases: 6 supporting, 1 contradicting, 1 blind, 0 waiting.
@@ -156,7 +128,7 @@ test "explain lists the cases behind the counts" with scenarios {
 }
 
 test "status lists the series and the blind periods" with scenarios {
-  with_history(() => {
+  with_office(current_office(), () => {
     expect output("status") == """
       Folder: /data
       Watched until 2027-03-01 09:00:00.
@@ -174,7 +146,7 @@ test "status lists the series and the blind periods" with scenarios {
 }
 
 test "the map can be drawn by Graphviz" with scenarios {
-  with_history(() => {
+  with_office(current_office(), () => {
     expect output("map --dot") == """
       digraph flows \{
         rankdir=LR;
@@ -185,49 +157,8 @@ test "the map can be drawn by Graphviz" with scenarios {
   })
 }
 
-// An extract, and the report that followed it by ten minutes, if one did.
-type Run = (Text, Text?)
-
-// The runs are a day apart from 2 March 2026, each at a different time.
-fn run_time(index: Int) -> Moment {
-  day(index - 308, [9h + 10m, 14h + 25m, 10h + 50m, 16h + 5m, 8h + 30m, 12h + 45m][index])
-}
-
-fn with_runs(runs: [Run], rejected: [(Text, Text)], scene: fn()) {
-  var records: List<Record> = [
-    :started(Started { at: day(-309), folder: "/office", settle: 30s, survey_every: 1m }),
-    :watched(Watched { from: day(-309), to: day(-300) }),
-  ]
-  for index, (extract, report) in runs {
-    at = run_time(index)
-    records.push(:updated(Updated { at, file: extract }))
-    if report is some(file) { records.push(:updated(Updated { at: at + 10m, file })) }
-  }
-
-  with_records(records, rejected, scene)
-}
-
-fn with_records(records: [Record], rejected: [(Text, Text)], scene: fn()) {
-  pairs = rejected.map(((source, target)) => "[\"{source}\",\"{target}\"]").join(",")
-  scenarios.run(
-    main,
-    autostart: false,
-    files: [
-      (".upnext/journal.jsonl", history.lines_of(records)),
-      (".upnext/rejected.json", "\{\"pairs\":[{pairs}]}\n"),
-    ],
-    scene,
-  )
-}
-
-fn aid_runs() -> List<Run> {
-  ["2025-26", "2025-26", "2025-26", "2026-27", "2026-27"].map(
-    year => ("aid_{year}.csv", some("census.pdf"))
-  )
-}
-
 test "a flow carries on into the next academic year" with scenarios {
-  with_runs(aid_runs(), [], () => {
+  with_office(office_of(aid_runs()), () => {
     expect output("map") == """
       Likely flows:
       SOURCE          TARGET      USUALLY  LATE AFTER  FOR  AGAINST  BLIND  WAITING
@@ -237,7 +168,7 @@ test "a flow carries on into the next academic year" with scenarios {
 }
 
 test "a connection that was rejected under last year's name doesn't come back" with scenarios {
-  with_runs(aid_runs(), [(`aid_{date}-26.csv`, "census.pdf")], () => {
+  with_office(office_of(aid_runs()).rejecting([(`aid_{date}-26.csv`, "census.pdf")]), () => {
     expect output("map --all") == "No likely flows yet."
   })
 }
@@ -265,10 +196,6 @@ const renamed_styles: [(Str, Str)] = [
 // From 2023 to 2036.
 type Seconds = Int where 1_700_000_000 <= it <= 2_100_000_000
 
-fn styled(style: Str, at: Moment) -> Text {
-  zone.format(style.replace("NEXT", "{(time.date(at).year + 1) % 100}"), at)
-}
-
 test "a rejection covers the series that its files now belong to" (
   seconds: Seconds,
   is_source: Bool,
@@ -281,22 +208,15 @@ test "a rejection covers the series that its files now belong to" (
   if is_still_recorded { files[0] = styled(style, at) }
 
   runs: List<Run> = files.map(file => if is_source { (file, some("b")) } else { ("a", some(file)) })
-  with_runs(runs, [if is_source { (saved, "b") } else { ("a", saved) }], () => {
+  pair: (Text, Text) = if is_source { (saved, "b") } else { ("a", saved) }
+  with_office(office_of(runs).rejecting([pair]), () => {
     expect output("map").starts_with("No likely flows yet.")
     expect output("explain '{runs[1].0}' '{runs[1].1 else ""}'").ends_with("rejected by staff")
   })
 }
 
-// The report follows each extract, except on 5 March.
-fn enroll_runs() -> List<Run> {
-  List.filled_by(
-    6,
-    n => ("enroll_03-0{n + 2}-26.csv", if n == 3 { none } else { some("census.pdf") }),
-  )
-}
-
 test "a flow is found between files with two-digit years" with scenarios {
-  with_runs(enroll_runs(), [], () => {
+  with_office(office_of(enroll_runs()), () => {
     expect output("map") == """
       Likely flows:
       SOURCE             TARGET      USUALLY  LATE AFTER  FOR  AGAINST  BLIND  WAITING
@@ -305,12 +225,8 @@ test "a flow is found between files with two-digit years" with scenarios {
   })
 }
 
-fn styled_runs(extract: Str, report: Str) -> List<Run> {
-  List.filled_by(5, n => (styled(extract, run_time(n)), some(styled(report, run_time(n)))))
-}
-
 test "a flow is found between files with the month's name" with scenarios {
-  with_runs(styled_runs("enroll_%dMAR%y.csv", "census %B %-d, %Y.pdf"), [], () => {
+  with_office(office_of(styled_runs("enroll_%dMAR%y.csv", "census %B %-d, %Y.pdf")), () => {
     expect output("map") == """
       Likely flows:
       SOURCE             TARGET             USUALLY  LATE AFTER  FOR  AGAINST  BLIND  WAITING
@@ -320,7 +236,7 @@ test "a flow is found between files with the month's name" with scenarios {
 }
 
 test "a flow is found with a time of day, and a dated folder" with scenarios {
-  with_runs(styled_runs("enroll_%m%d%y_%H%M.csv", "%y-%m-%d/census.pdf"), [], () => {
+  with_office(office_of(styled_runs("enroll_%m%d%y_%H%M.csv", "%y-%m-%d/census.pdf")), () => {
     expect output("map") == """
       Likely flows:
       SOURCE             TARGET             USUALLY  LATE AFTER  FOR  AGAINST  BLIND  WAITING
@@ -332,7 +248,8 @@ test "a flow is found with a time of day, and a dated folder" with scenarios {
 test "a missed report is flagged whatever the style of its extract's date" with scenarios {
   style =
     each("enroll_%Y-%m-%d.csv", "enroll_%m-%d-%y.csv", "enroll_%m%d%y.csv", "enroll_%d%b%y.csv")
-  with_runs(styled_runs(style, "census.pdf") + [(styled(style, run_time(5)), none)], [], () => {
+  runs = styled_runs(style, "census.pdf") + [(styled(style, run_times[5]), none)]
+  with_office(office_of(runs), () => {
     result = run_command("check")
     expect result.exit_code == 1 and result.stdout.starts_with("""
       OVERDUE since 2026-03-07 13:00:00: census.pdf
@@ -342,7 +259,7 @@ test "a missed report is flagged whatever the style of its extract's date" with 
 }
 
 test "a rejection of one day's file covers its series" with scenarios {
-  with_runs(enroll_runs(), [("enroll_03-02-26.csv", "census.pdf")], () => {
+  with_office(office_of(enroll_runs()).rejecting([("enroll_03-02-26.csv", "census.pdf")]), () => {
     expect output("map --all") == "No likely flows yet."
   })
 }
@@ -356,48 +273,13 @@ test "numbers beside a date stay in the name" with scenarios {
       `cip_520201_13-13-26.csv -> plan_{date}-45.csv`,
     ),
   )
-  with_runs([(source, target)], [], () => {
+  with_office(office_of([(source, target)]), () => {
     expect output("reject {source} {target}") == "Rejected: {names}"
   })
 }
 
-// The spring of 2026 was watched in full, with the report's flow back to its extract rejected.
-fn with_spring(records: [Record], folder: Str, scene: fn()) {
-  start: List<Record> = [
-    :started(Started { at: day(-309), folder: "/office", settle: 30s, survey_every: 1m }),
-    :watched(Watched { from: day(-309), to: day(-219) }),
-  ]
-  with_records(start + records, [("{folder}census.pdf", "{folder}enroll.csv")], scene)
-}
-
-const arrivals: [Int] = [
-  910, 1425, 1147, 1603, 831, 1302, 1019, 1541, 1213, 1707, 752,
-  1456, 938, 1634, 1104, 806, 1329, 1051, 1512, 1244, 723,
-]
-
-// When the extract came, on each day from 2 March 2026.
-fn arrival(index: Int) -> Moment {
-  clock = arrivals[index % arrivals.size]
-  day(index - 308, 1h * (clock / 100) + 1m * (clock % 100))
-}
-
-fn update(at: Moment, file: Str) -> Record { :updated(Updated { at, file }) }
-
-// An extract for each character. The report follows each + by ten minutes.
-fn spring_days(outcomes: Str, folder: Str = "") -> List<Record> {
-  var records = List<Record>()
-  for index, outcome in outcomes.bytes {
-    records.push(update(arrival(index), "{folder}enroll.csv"))
-    if outcome == '+' {
-      records.push(update(arrival(index) + 10m, "{folder}census.pdf"))
-    }
-  }
-
-  records
-}
-
 test "a flow keeps its place after a long outage, and shows each miss" with scenarios {
-  with_spring(spring_days("++++++++++---------++"), "", () => {
+  with_office(spring_office("++++++++++---------++"), () => {
     expect output("map --all") == """
       Likely flows:
       SOURCE      TARGET      USUALLY  LATE AFTER  FOR  AGAINST  BLIND  WAITING
@@ -408,14 +290,14 @@ test "a flow keeps its place after a long outage, and shows each miss" with scen
 }
 
 test "the first miss after a long outage brings a warning" with scenarios {
-  with_spring(spring_days("+".repeat(29) + "-".repeat(9) + "+-"), "", () => {
+  with_office(spring_office("+".repeat(29) + "-".repeat(9) + "+-"), () => {
     result = run_command("check")
     expect result.exit_code == 1 and result.stdout.contains("30 supporting, 10 contradicting")
   })
 }
 
 test "an earlier outage is one miss when the next one begins" with scenarios {
-  with_spring(spring_days("+++++--+---++"), "", () => {
+  with_office(spring_office("+++++--+---++"), () => {
     expect output("map --all") == """
       Likely flows:
       SOURCE      TARGET      USUALLY  LATE AFTER  FOR  AGAINST  BLIND  WAITING
@@ -425,17 +307,15 @@ test "an earlier outage is one miss when the next one begins" with scenarios {
 }
 
 test "outages still count, and in full if the pair wasn't holding yet" with scenarios {
-  with_spring(spring_days(each("+++++--+---+", "++++---+++++")), "", () => {
+  with_office(spring_office(each("+++++--+---+", "++++---+++++")), () => {
     expect output("map --all") == "No likely flows yet."
   })
 }
 
-fn ignored(path: Str, to: Moment = day(-219)) -> Record {
-  :unwatched(Unwatched { path, from: day(-309), to })
-}
+fn ignored(path: Str, to: Moment = end_of_spring) -> Record { unwatched(path, march(1), to) }
 
 test "ignoring an old year doesn't hide this year's flow" with scenarios {
-  with_spring(spring_days("+++++++", "2026/") + [ignored("2019")], `{date}/`, () => {
+  with_office(spring_office("+++++++", "2026/").plus([ignored("2019")]), () => {
     expect output("map --all") == """
       Likely flows:
       SOURCE             TARGET             USUALLY  LATE AFTER  FOR  AGAINST  BLIND  WAITING
@@ -447,7 +327,7 @@ test "ignoring an old year doesn't hide this year's flow" with scenarios {
 
 test "ignoring this year or a later one does, and check says so" with scenarios {
   year = each("2026", "2027")
-  with_spring(spring_days("+++++++", "2026/") + [ignored(year)], `{date}/`, () => {
+  with_office(spring_office("+++++++", "2026/").plus([ignored(year)]), () => {
     expect output("map --all") == "No likely flows yet."
     result = run_command("check")
     expect result.exit_code == 3 and result.stdout.ends_with("00:00:00.\nBlind to {year}.\n")
@@ -456,33 +336,30 @@ test "ignoring this year or a later one does, and check says so" with scenarios 
 
 test "check ends with each path that still blinded a series when last watched" with scenarios {
   more = [
-    update(day(-300), "out/a\u{1b}"),
-    update(day(-300), "in/a"),
-    update(day(-300), "2019/old"),
-    update(day(-300), "mended/a"),
+    update(march(10), "out/a\u{1b}"),
+    update(march(10), "in/a"),
+    update(march(10), "2019/old"),
+    update(march(10), "mended/a"),
     ignored("out/a\u{1b}"),
     ignored("in"),
-    ignored("in", day(-218)),
+    ignored("in", end_of_spring + 24h),
     ignored("2019"),
-    ignored("mended", day(-220)),
+    ignored("mended", end_of_spring - 24h),
     ignored("unknown"),
   ]
   is_overdue = each(true, false)
-  with_spring(
-    spring_days(if is_overdue { "+++++++-" } else { "+" }, "2026/") + more,
-    `{date}/`,
-    () => {
-      result = run_command("check")
-      expect result.exit_code == if is_overdue { 1 } else { 3 }
-      expect result.stdout.cut_text("2026-05-30 00:00:00.\n").1
-        == "Blind to 2019.\nBlind to in.\nBlind to out/a\u{fffd}.\n"
-    },
-  )
+  office = spring_office(if is_overdue { "+++++++-" } else { "+" }, "2026/")
+  with_office(office.plus(more), () => {
+    result = run_command("check")
+    expect result.exit_code == if is_overdue { 1 } else { 3 }
+    expect result.stdout.cut_text("2026-05-30 00:00:00.\n").1
+      == "Blind to 2019.\nBlind to in.\nBlind to out/a\u{fffd}.\n"
+  })
 }
 
 test "a source that's saved twice for each report is a flow" with scenarios {
-  first_saves = List.filled_by(6, n => update(arrival(n) - 4m, "enroll.csv"))
-  with_spring(first_saves + spring_days("++++++"), "", () => {
+  first_saves = List.filled_by(6, n => update(spring_times[n] - 4m, "enroll.csv"))
+  with_office(spring_office("++++++").plus(first_saves), () => {
     expect output("map --all") == """
       Likely flows:
       SOURCE      TARGET      USUALLY  LATE AFTER  FOR  AGAINST  BLIND  WAITING
@@ -492,10 +369,10 @@ test "a source that's saved twice for each report is a flow" with scenarios {
 }
 
 test "jobs that run at two times on a fortnightly calendar aren't a flow" with scenarios {
-  mondays = List.filled_by(6, n => day(14 * n - 308))
+  mondays = List.filled_by(6, n => march(2 + 14 * n))
   runs = mondays.flat_map(monday => [monday + 8h, monday + 24h * 3 + 14h][..])
   records = runs.flat_map(at => [update(at, "enroll.csv"), update(at + 10m, "census.pdf")][..])
-  with_spring(records, "", () => {
+  with_office(spring_office("").plus(records), () => {
     expect output("map --all") == """
       No likely flows yet.
 
@@ -506,14 +383,8 @@ test "jobs that run at two times on a fortnightly calendar aren't a flow" with s
   })
 }
 
-fn refusal(arguments: Str) -> Text {
-  result = run_command(arguments)
-  expect result.exit_code == 2 and result.stdout == ""
-  result.stderr.trim_prefix("upnext: ").trim_end()
-}
-
 test "a flow is confirmed and withdrawn by the name of any file in its series" with scenarios {
-  with_history(() => {
+  with_office(current_office(), () => {
     names = ["enroll_2020-01-31.csv", `enroll_{date}.csv`]
     expect output("confirm {each(names)} census.pdf --within 7d")
       == `Confirmed: enroll_{date}.csv -> census.pdf`
@@ -528,7 +399,8 @@ test "a flow is confirmed and withdrawn by the name of any file in its series" w
 }
 
 test "confirm says why it refuses a pair, and saves nothing" with scenarios {
-  with_runs([("a_2026", "b"), ("late", none), ("c", "d")], [("c", "d"), ("d", "b")], () => {
+  office = office_of([("a_2026", "b"), ("late", none), ("c", "d")])
+  with_office(office.rejecting([("c", "d"), ("d", "b")]), () => {
     (arguments, reason) = each(
       ("a_2026 e", `"e" hasn't been seen to update`),
       ("e b", `"e" hasn't been seen to update`),
@@ -545,7 +417,7 @@ test "confirm says why it refuses a pair, and saves nothing" with scenarios {
 }
 
 test "a flow can be unconfirmed when the journal has lost everything" with scenarios {
-  with_history(() => {
+  with_office(current_office(), () => {
     _ = output("confirm enroll_2027.csv census.pdf")
     write_file(".upnext/journal.jsonl", "")
     expect output("unconfirm enroll_2027.csv census.pdf").starts_with("Unconfirmed")
@@ -553,7 +425,7 @@ test "a flow can be unconfirmed when the journal has lost everything" with scena
 }
 
 test "damage to the confirmations is an error, and isn't saved over" with scenarios {
-  with_history(() => {
+  with_office(current_office(), () => {
     damaged = each(
       "",
       `{}`,
@@ -572,7 +444,7 @@ test "damage to the confirmations is an error, and isn't saved over" with scenar
 }
 
 test "a confirmed flow comes first on the map, and is drawn in bold" with scenarios {
-  with_history(() => {
+  with_office(current_office(), () => {
     _ = output("confirm usage.log backup.tar")
     _ = output("confirm backup.tar usage.log")
     expect output("map") == """
@@ -601,8 +473,8 @@ test "a confirmed flow comes first on the map, and is drawn in bold" with scenar
 }
 
 test "--within is the remedy for a source that's saved well before its last save" with scenarios {
-  first_saves = List.filled_by(6, n => update(arrival(n) - 6m, "enroll.csv"))
-  with_spring(first_saves + spring_days("++++++"), "", () => {
+  first_saves = List.filled_by(6, n => update(spring_times[n] - 6m, "enroll.csv"))
+  with_office(spring_office("++++++").plus(first_saves), () => {
     expect output("map --all") == "No likely flows yet."
 
     // Each confirmation replaces the one before.
@@ -613,13 +485,13 @@ test "--within is the remedy for a source that's saved well before its last save
       ("--within 1m", "10m 15m 6 5 0 0"),
     ] {
       _ = output("confirm enroll.csv census.pdf {within}")
-      expect output("map").lines()[2].words().list()[2..].join(" ") == numbers
+      expect first_row() == "enroll.csv census.pdf {numbers}"
     }
   })
 }
 
 test "explain judges a confirmed flow's cases by its own deadline" with scenarios {
-  with_spring(spring_days("+-+-"), "", () => {
+  with_office(spring_office("+-+-"), () => {
     _ = output("confirm enroll.csv census.pdf --within 1d")
     expect output("explain enroll.csv census.pdf") == """
       enroll.csv -> census.pdf: confirmed by staff
@@ -636,8 +508,8 @@ test "explain judges a confirmed flow's cases by its own deadline" with scenario
 }
 
 test "confirming a step in a chain, or its shortcut, changes no other pair" with scenarios {
-  summaries = List.filled_by(8, n => update(arrival(n) + 30m + 20s * n, "summary.pdf"))
-  with_spring(spring_days("++++++++") + summaries, "", () => {
+  summaries = List.filled_by(8, n => update(spring_times[n] + 30m + 20s * n, "summary.pdf"))
+  with_office(spring_office("++++++++").plus(summaries), () => {
     before = output("map --all --dot").lines()
     expect output("map").contains("explained by another flow")
 
@@ -656,12 +528,10 @@ test "confirming a step in a chain, or its shortcut, changes no other pair" with
 }
 
 test "a confirmed flow is still listed when the journal no longer shows it" with scenarios {
-  with_history(() => {
+  with_office(current_office(), () => {
     _ = output("confirm enroll_2027.csv census.pdf --within 1h")
-    start = Record.started(Started { at: day(49), folder: "/data", settle: 30s, survey_every: 1m })
     left = [update(day(50), "census.pdf"), update(day(51), "enroll_2027.csv")]
-    watched = Record.watched(Watched { from: day(49), to: day(56, 9h) })
-    write_file(".upnext/journal.jsonl", history.lines_of([start, watched] + left[..each(0..=2)]))
+    Office.watched(day(49), day(56, 9h)).plus(left[..each(0..=2)]).write_journal()
     expect output("map") == """
       Confirmed flows:
       SOURCE             TARGET      USUALLY  LATE AFTER  FOR  AGAINST  BLIND  WAITING
@@ -680,7 +550,7 @@ test "a confirmed flow is still listed when the journal no longer shows it" with
 }
 
 test "a rejection ends a confirmation for good" with scenarios {
-  with_runs(aid_runs(), [], () => {
+  with_office(office_of(aid_runs()), () => {
     _ = output("confirm aid_2027.csv census.pdf")
     if each(true, false) {
       _ = output("reject aid_2027.csv census.pdf")
@@ -703,7 +573,7 @@ const rulings: [Str] = [
 ]
 
 fn with_confirmed_flow(scene: fn()) {
-  with_runs(styled_runs("enroll.csv", "census.pdf"), [], () => {
+  with_office(office_of(styled_runs("enroll.csv", "census.pdf")), () => {
     _ = output("confirm enroll.csv census.pdf")
     scene()
   })
@@ -720,24 +590,20 @@ test "rulings that are made at the same time all count" with scenarios {
 
 // The extract is nightly, and the weekly report follows Monday's. The census stopped on 22 March,
 // and the watcher was restarted on the 27th.
-fn cron_office() -> List<Record> {
-  var records: List<Record> = [
-    :started(Started { at: day(-309), folder: "/office", settle: 30s, survey_every: 1m }),
-    :watched(Watched { from: day(-309), to: day(-283, 12h) }),
-    :watched(Watched { from: day(-283, 14h), to: day(-273) }),
-  ]
+fn cron_office() -> Office {
+  var records: List<Record> = [watched(march(27, 14h), march(37))]
   for n in 0..35 {
-    midnight = day(n - 308)
+    midnight = march(2 + n)
     records.push(update(midnight + 2h, "enroll_{time.date(midnight)}.csv"))
     if n % 7 == 0 and n < 28 { records.push(update(midnight + 3h, "weekly.pdf")) }
     if n < 20 { records.push(update(midnight + 6h, "census.pdf")) }
   }
 
-  records
+  Office.watched(march(1), march(27, 12h)).plus(records)
 }
 
 test "flows that run by cron are mapped and flagged while they're confirmed" with scenarios {
-  with_records(cron_office(), [], () => {
+  with_office(cron_office(), () => {
     expect output("confirm enroll_2026-03-02.csv census.pdf --within 1h")
       == `Confirmed: enroll_{date}.csv -> census.pdf`
     expect output(`confirm enroll_{date}.csv weekly.pdf --within 7d`)
@@ -778,30 +644,25 @@ test "flows that run by cron are mapped and flagged while they're confirmed" wit
   })
 }
 
-// The first line of each warning, without its first words.
-fn overdue() -> List<Text> {
-  run_command("check").stdout.lines().filter_map(line => line.strip_prefix("OVERDUE since "))
-}
-
 test "each kind of blind time postpones a confirmed flow's warning, and only once" with scenarios {
   // These overlap each other, and the restart from 12:00 to 14:00.
   hidden: List<Record> = [
-    :unwatched(Unwatched { path: "weekly.pdf", from: day(-283, 11h), to: day(-283, 13h) }),
-    :unwatched(Unwatched { path: "enroll_2026.csv", from: day(-283, 10h), to: day(-283, 15h) }),
+    unwatched("weekly.pdf", march(27, 11h), march(27, 13h)),
+    unwatched("enroll_2026.csv", march(27, 10h), march(27, 15h)),
   ]
-  with_records(cron_office() + hidden, [], () => {
+  with_office(cron_office().plus(hidden), () => {
     _ = output("confirm enroll_2026.csv weekly.pdf --within 7d")
     expect overdue() == ["2026-03-31 07:00:00: weekly.pdf"]
 
     // A damaged line blinds the day between two extracts.
-    line = history.lines_of([update(day(-280, 2h), "enroll_2026-03-30.csv")])
-    write_file(".upnext/journal.jsonl", history.lines_of(cron_office()).replace(line, "?\n" + line))
+    line = history.lines_of([update(march(30, 2h), "enroll_2026-03-30.csv")])
+    write_file(".upnext/journal.jsonl", cron_office().journal().replace(line, "?\n" + line))
     expect overdue() == ["2026-04-01 04:00:00: weekly.pdf"]
   })
 }
 
 test "a confirmed flow doesn't warn until its wait has been watched" with scenarios {
-  with_records(cron_office(), [], () => {
+  with_office(cron_office(), () => {
     // Months have gone by, but only 12 days and 20 hours of them were in view.
     _ = output("confirm enroll_2026.csv weekly.pdf --within 12d20h1s")
     expect overdue() == []
@@ -811,9 +672,9 @@ test "a confirmed flow doesn't warn until its wait has been watched" with scenar
 }
 
 test "a change that's found after a blind period starts the wait again" with scenarios {
-  (from, to) = (day(-283, 12h), day(-283, 14h))
-  found = Record.missed(Missed { at: from + 1h, file: "weekly.pdf", from, to })
-  with_records(cron_office() + [found], [], () => {
+  (from, to) = (march(27, 12h), march(27, 14h))
+  found = changed_unseen(from + 1h, "weekly.pdf", from, to)
+  with_office(cron_office().plus([found]), () => {
     _ = output("confirm enroll_2026.csv weekly.pdf --within 10d")
     expect overdue() == []
     _ = output("confirm enroll_2026.csv weekly.pdf --within 7d")
@@ -822,7 +683,7 @@ test "a change that's found after a blind period starts the wait again" with sce
 }
 
 test "a likely flow that's confirmed waits for --within too" with scenarios {
-  with_history(() => {
+  with_office(current_office(), () => {
     _ = output("confirm enroll_2027.csv census.pdf --within 3h")
     expect overdue() == []
     _ = output("confirm enroll_2027.csv census.pdf --within 1h")
@@ -833,8 +694,8 @@ test "a likely flow that's confirmed waits for --within too" with scenarios {
 }
 
 test "a target with a likely and a confirmed source gets the earlier warning" with scenarios {
-  more = [update(arrival(0) + 5m, "grades.csv"), update(arrival(7) - 1h, "grades.csv")]
-  with_spring(spring_days("+++++++-") + more, "", () => {
+  more = [update(spring_times[0] + 5m, "grades.csv"), update(spring_times[7] - 1h, "grades.csv")]
+  with_office(spring_office("+++++++-").plus(more), () => {
     _ = output("confirm grades.csv census.pdf --within 2h")
     expect overdue() == ["2026-03-09 15:56:00: census.pdf"]
     _ = output("confirm grades.csv census.pdf --within 1h")
@@ -843,9 +704,8 @@ test "a target with a likely and a confirmed source gets the earlier warning" wi
 }
 
 test "a shared schedule doesn't warn of a target that has a confirmed source" with scenarios {
-  with_history(() => {
-    last_log = history.lines_of([update(day(56, 2h), "usage.log")])
-    write_file(".upnext/journal.jsonl", journal().replace(last_log, ""))
+  with_office(current_office(), () => {
+    current_office().without(update(day(56, 2h), "usage.log")).write_journal()
     expect overdue().size == 2
     _ = output("confirm census.pdf usage.log --within 7d")
     expect overdue() == ["2027-03-01 07:15:00: census.pdf"]
@@ -853,9 +713,12 @@ test "a shared schedule doesn't warn of a target that has a confirmed source" wi
 }
 
 test "a renamed series is shown under its current name, and found by any" with scenarios {
-  with_history(() => {
+  with_office(current_office(), () => {
     (map, cases) = (output("map --all"), output("explain enroll_2027.csv census.pdf"))
-    write_file(".upnext/journal.jsonl", journal().replace("enroll_2027-02", "early_2027-02"))
+    write_file(
+      ".upnext/journal.jsonl",
+      current_office().journal().replace("enroll_2027-02", "early_2027-02"),
+    )
     write_file(".upnext/renamed.json", `{"current_names":{"early_{date}.csv":"enroll_{date}.csv"}}`)
     source = each(`early_{date}.csv`, "early_2020.csv", `enroll_{date}.csv`, "enroll_2020.csv")
     expect output("map --all") == map and output("explain {source} census.pdf") == cases
@@ -863,7 +726,7 @@ test "a renamed series is shown under its current name, and found by any" with s
 }
 
 test "damage to the renames is an error, and isn't saved over" with scenarios {
-  with_history(() => {
+  with_office(current_office(), () => {
     damaged = each(
       "",
       `{}`,
@@ -894,7 +757,7 @@ fn rename_both() {
 test "a rejection goes with a renamed series, and ends its other names' confirmation"
     with scenarios {
   saved = (each(`aid_{date}`, `aid_{date}-26`, "in"), each("old", "new"))
-  with_runs(renamed_runs(), [saved, ("old", "in")], () => {
+  with_office(office_of(renamed_runs()).rejecting([saved, ("old", "in")]), () => {
     if each(true, false) {
       _ = output(if saved.1 == "old" { "confirm in new" } else { "confirm aid_2027 old" })
     }
@@ -907,10 +770,8 @@ test "a rejection goes with a renamed series, and ends its other names' confirma
   })
 }
 
-fn first_row() -> Text { output("map").lines()[2].words().list().join(" ") }
-
 test "a confirmation goes with a renamed series, and keeps the longest --within" with scenarios {
-  with_runs(renamed_runs(), [], () => {
+  with_office(office_of(renamed_runs()), () => {
     _ = output("confirm aid_2027 old {each("", "--within 1h", "--within 2h")}")
     _ = output("confirm aid_2027 new --within 2h")
     if each(true, false) { _ = output("confirm in new {each("", "--within 1h")}") }
@@ -921,7 +782,7 @@ test "a confirmation goes with a renamed series, and keeps the longest --within"
 }
 
 test "confirm and unconfirm replace what was saved under any of a flow's names" with scenarios {
-  with_runs(renamed_runs(), [], () => {
+  with_office(office_of(renamed_runs()), () => {
     _ = output("confirm aid_2027 old --within 2h")
     if each(true, false) { _ = output("confirm in new --within 3h") }
     rename_both()
@@ -936,11 +797,10 @@ test "confirm and unconfirm replace what was saved under any of a flow's names" 
 }
 
 test "a renamed flow that the journal has lost still goes by its earlier names" with scenarios {
-  with_runs(renamed_runs(), [], () => {
+  with_office(office_of(renamed_runs()), () => {
     _ = output("confirm aid_2027 old")
     rename_both()
-    start = Record.started(Started { at: day(49), folder: "/data", settle: 30s, survey_every: 1m })
-    write_file(".upnext/journal.jsonl", history.lines_of([start]))
+    Office { records: [started(day(49))] }.write_journal()
     expect first_row() == "in new - - - - - -"
     expect output("explain aid_2027 old") == "in -> new: confirmed by staff"
     expect output("{each("unconfirm", "reject")} aid_2027 old").ends_with("in -> new")
@@ -949,24 +809,19 @@ test "a renamed flow that the journal has lost still goes by its earlier names" 
 }
 
 // The report had three names in March 2026, and its extract had two.
-fn changing_office() -> List<Record> {
-  var records: List<Record> = [
-    :started(Started { at: day(-308), folder: "/office", settle: 30s, survey_every: 1m }),
-    :watched(Watched { from: day(-308), to: day(-295) }),
-  ]
-  for n, clock in [900, 1335, 1102, 1558, 811, 1217, 1653, 1004, 1439, 730, 1526, 1140, 929] {
-    at = day(n - 308, 1h * (clock / 100) + 1m * (clock % 100))
+fn changing_office() -> Office {
+  times = march_times[..12] + [march(14, 9h + 29m)]
+  runs: List<Run> = List.filled_by(13, n => {
     extract = if n < 9 { "enroll" } else { "students" }
     report = if n < 7 { "census" } else if n < 11 { "census_report" } else { "final/census" }
-    records.push(update(at, "{extract}_{time.date(at)}.csv"))
-    records.push(update(at + 10m, "{report}.pdf"))
-  }
+    ("{extract}_{time.date(times[n])}.csv", some("{report}.pdf"))
+  })
 
-  records
+  Office.watched(march(2), march(15)).plus(records_of(runs, times))
 }
 
 test "a renamed report and its renamed extract keep their history" with scenarios {
-  with_records(changing_office(), [], () => {
+  with_office(changing_office(), () => {
     blind = "The watcher has been blind since 2026-03-15 00:00:00.\n"
     expect run_command("check") == CommandResult {
       exit_code: 1,
@@ -1005,8 +860,8 @@ test "a renamed report and its renamed extract keep their history" with scenario
 }
 
 test "rename says why it refuses, and saves nothing" with scenarios {
-  found = Record.missed(Missed { at: day(-299), file: "found", from: day(-299), to: day(-298) })
-  with_records(changing_office() + [found], [], () => {
+  found = changed_unseen(march(11), "found", march(11), march(12))
+  with_office(changing_office().plus([found]), () => {
     _ = output("confirm enroll_2026.csv census.pdf")
     (arguments, reason) = each(
       ("census.pdf other", `"other" hasn't been seen to update`),
@@ -1023,7 +878,7 @@ test "rename says why it refuses, and saves nothing" with scenarios {
 }
 
 test "a confirmed flow's ends can be joined once it's unconfirmed or rejected" with scenarios {
-  with_runs(renamed_runs(), [], () => {
+  with_office(office_of(renamed_runs()), () => {
     _ = output("confirm old new")
     _ = output("rename new in")
     expect refusal("rename old new")
@@ -1035,7 +890,7 @@ test "a confirmed flow's ends can be joined once it's unconfirmed or rejected" w
 }
 
 test "a rename survives a crash" with scenarios {
-  with_runs(renamed_runs(), [], () => {
+  with_office(office_of(renamed_runs()), () => {
     if each(true, false) { _ = output("rename aid_2027 old") }
     check_all_or_nothing("rename old new", reads: ["status"])
   })
@@ -1043,42 +898,28 @@ test "a rename survives a crash" with scenarios {
 
 test "a rename and a ruling that are made at the same time both count" with scenarios {
   set_time_limit(120s)
-  with_runs(renamed_runs(), [], () => {
+  with_office(office_of(renamed_runs()), () => {
     other = each("rename new old", "rename new in", "confirm old new", "confirm aid_2027 old")
     (first, second) = each(("rename old new", other), (other, "rename old new"))
     check_concurrent(first, second, reads: ["status", "map"])
   })
 }
 
-// When the extract came, on each day from 2 March 2026.
-fn march(index: Int) -> Moment {
-  clock = [900, 1335, 1102, 1558, 811, 1217, 1653, 1004, 1439, 730, 1526, 1140][index]
-  day(index - 308, 1h * (clock / 100) + 1m * (clock % 100))
-}
-
-// It was watched from 2 March 2026, for this many days.
-fn watched_office(days: Int) -> List<Record> {
-  [
-    :started(Started { at: day(-308), folder: "/office", settle: 30s, survey_every: 1m }),
-    :watched(Watched { from: day(-308), to: day(days - 308) }),
-  ]
-}
-
 // The report followed ten of twelve extracts, by way of a step that was seen on the first days.
-fn chain_office(days_seen: Int) -> List<Record> {
-  var records = watched_office(12)
+fn chain_office(days_seen: Int) -> Office {
+  var records = List<Record>()
   for n in 0..12 {
-    records.push(update(march(n), "enroll.csv"))
-    if n < days_seen { records.push(update(march(n) + 5m, "work/clean.csv")) }
-    if n < 10 { records.push(update(march(n) + 10m, "census.pdf")) }
+    records.push(update(march_times[n], "enroll.csv"))
+    if n < days_seen { records.push(update(march_times[n] + 5m, "work/clean.csv")) }
+    if n < 10 { records.push(update(march_times[n] + 10m, "census.pdf")) }
   }
 
-  records
+  Office.watched(march(2), march(14)).plus(records)
 }
 
 test "a stale report is flagged while its chain's middle step is ignored" with scenarios {
-  hidden = Record.unwatched(Unwatched { path: "work", from: day(-300), to: day(-296) })
-  with_records(chain_office(8) + [hidden], [], () => {
+  hidden = unwatched("work", march(10), march(14))
+  with_office(chain_office(8).plus([hidden]), () => {
     result = run_command("check")
     expect result.exit_code == 1 and result.stdout.trim_end() == """
       OVERDUE since 2026-03-12 15:41:00: census.pdf
@@ -1095,7 +936,7 @@ test "a stale report is flagged while its chain's middle step is ignored" with s
 }
 
 test "with every step in view, only the first missing one is flagged" with scenarios {
-  with_records(chain_office(10), [], () => {
+  with_office(chain_office(10), () => {
     result = run_command("check")
     expect result.exit_code == 1 and result.stdout.trim_end() == """
       OVERDUE since 2026-03-12 15:33:30: work/clean.csv
@@ -1134,9 +975,9 @@ const seldom: [Int] = [
 ]
 
 test "a file that's saved often doesn't feed one that's saved seldom" with scenarios {
-  saves = often.map(seconds => update(day(-308, 1s * seconds), "a.csv"))
-    + seldom.map(seconds => update(day(-308, 1s * seconds), "b.pdf"))
-  with_records(watched_office(90) + saves, [], () => {
+  saves = often.map(seconds => update(march(2, 1s * seconds), "a.csv"))
+    + seldom.map(seconds => update(march(2, 1s * seconds), "b.pdf"))
+  with_office(Office.watched(march(2), march(92)).plus(saves), () => {
     expect output("map") == """
       No likely flows yet.
 
@@ -1146,18 +987,13 @@ test "a file that's saved often doesn't feed one that's saved seldom" with scena
 }
 
 test "five follow-ups carry a flow through an outage, with two saves before each" with scenarios {
-  clocks = [
-    900, 1335, 1102, 1558, 811, 1217, 1653, 1004, 1439, 730, 1526, 1140, 917, 1352,
-    1119, 1615, 828, 1234, 1710, 1021, 1456, 747, 1543, 1157, 934, 1409, 1136,
-  ]
-  var records = watched_office(27)
-  for n, clock in clocks {
-    at = day(n - 308, 1h * (clock / 100) + 1m * (clock % 100))
+  var records = List<Record>()
+  for n, at in march_times {
     records += [update(at - 2m, "enroll.csv"), update(at, "enroll.csv")]
     if n < 5 or n >= 25 { records.push(update(at + 10m, "census.pdf")) }
   }
 
-  with_records(records, [], () => {
+  with_office(Office.watched(march(2), march(29)).plus(records), () => {
     expect output("map") == """
       Likely flows:
       SOURCE      TARGET      USUALLY  LATE AFTER  FOR  AGAINST  BLIND  WAITING
@@ -1169,10 +1005,10 @@ test "five follow-ups carry a flow through an outage, with two saves before each
 }
 
 test "a date is found after a small letter, and in folders that have other text" with scenarios {
-  var records = watched_office(12)
+  var records = List<Record>()
   daily = ["%Y/%m/%d_enroll.csv", "aid_%Y/%m/%d.csv", "Enroll%b%d_%Y.csv", "%Y/%m/%d-%m-%Y.txt"]
   for minute, style in daily {
-    for at in [day(-308, 9h + 1m * minute), day(-307, 9h + 1m * minute)] {
+    for at in [march(2, 9h + 1m * minute), march(3, 9h + 1m * minute)] {
       records.push(update(at, styled(style, at)))
     }
   }
@@ -1181,8 +1017,8 @@ test "a date is found after a small letter, and in folders that have other text"
     "CensusFall2025.pdf", "CensusSpring2026.pdf", "2025FallFees.pdf", "2026SpringFees.pdf",
     "shortfall2026.csv", "ENROLLMAR2026.csv",
   ]
-  for hour, file in others { records.push(update(day(-306, 1h * hour), file)) }
-  with_records(records, [], () => {
+  for hour, file in others { records.push(update(march(4, 1h * hour), file)) }
+  with_office(Office.watched(march(2), march(14)).plus(records), () => {
     expect output("status") == """
       Folder: /office
       The watcher has been blind since 2026-03-14 00:00:00.
@@ -1201,16 +1037,17 @@ test "a date is found after a small letter, and in folders that have other text"
 }
 
 test "rulings that the last release saved apply to their files' series now" with scenarios {
-  var records = watched_office(12)
+  var records = List<Record>()
   for n in 0..12 {
     records += [
-      update(march(n), if n < 6 { "EnrollFeb2026.csv" } else { "EnrollMar2026.csv" }),
-      update(march(n) + 10m, if n < 6 { "CensusSpring2026.pdf" } else { "final.pdf" }),
-      update(march(n) + 3h, "backup.tar"),
+      update(march_times[n], if n < 6 { "EnrollFeb2026.csv" } else { "EnrollMar2026.csv" }),
+      update(march_times[n] + 10m, if n < 6 { "CensusSpring2026.pdf" } else { "final.pdf" }),
+      update(march_times[n] + 3h, "backup.tar"),
     ]
   }
 
-  with_records(records, [(`EnrollFeb{date}.csv`, "backup.tar")], () => {
+  office = Office.watched(march(2), march(14)).plus(records)
+  with_office(office.rejecting([(`EnrollFeb{date}.csv`, "backup.tar")]), () => {
     write_file(".upnext/confirmed.json", `{"pairs":[[["EnrollFeb{date}.csv","final.pdf"],{}]]}`)
     write_file(".upnext/renamed.json", `{"current_names":{"CensusSpring{date}.pdf":"final.pdf"}}`)
     expect output("map") == """
@@ -1252,7 +1089,7 @@ test "a saved rename joins the series that its files now belong to, and keeps it
     restyled_runs(each(second_styles), Moment.from_seconds(seconds), is_still_recorded)
   runs: List<Run> = List.filled_by(6, n => (if n < 3 { files[n] } else { "in" }, some("out")))
   (from, to): (Text, Text) = if is_earlier { (saved, "in") } else { ("in", saved) }
-  with_runs(runs, [("out", to)], () => {
+  with_office(office_of(runs).rejecting([("out", to)]), () => {
     write_file(".upnext/renamed.json", "\{\"current_names\":\{\"{from}\":\"{to}\"}}")
     name: Text = if is_earlier { "in" } else { series.name_of(files[0]) }
     expect first_row() == "{name} out 10m 15m 6 0 0 0"
@@ -1269,7 +1106,7 @@ test "a saved confirmation is of the series that its files now belong to, until 
 ) with scenarios {
   (files, saved) =
     restyled_runs(each(second_styles), Moment.from_seconds(seconds), is_still_recorded)
-  with_runs(files.map(file => (file, some("out"))), [], () => {
+  with_office(office_of(files.map(file => (file, some("out")))), () => {
     write_file(
       ".upnext/confirmed.json",
       "\{\"pairs\":[[[\"{saved}\",\"out\"],\{\"within\":3600}]]}",
@@ -1293,7 +1130,7 @@ fn parted_runs() -> List<Run> {
 }
 
 test "a confirmed series that has come apart is confirmed in each part, by itself" with scenarios {
-  with_runs(parted_runs(), [], () => {
+  with_office(office_of(parted_runs()), () => {
     write_file(".upnext/confirmed.json", `{"pairs":[[["InFall{date}","out"],{}]]}`)
     expect output("map --dot").count("bold") == 2
     (withdrawn, kept) = each((`In{date}`, `InFall{date}`), (`InFall{date}`, `In{date}`))
@@ -1303,7 +1140,7 @@ test "a confirmed series that has come apart is confirmed in each part, by itsel
 }
 
 test "a rename covers each part of such a series only if the last release saved it" with scenarios {
-  with_runs(parted_runs(), [], () => {
+  with_office(office_of(parted_runs()), () => {
     is_old = each(true, false)
     if is_old {
       write_file(".upnext/renamed.json", `{"current_names":{"InFall{date}":"out"}}`)
@@ -1317,7 +1154,7 @@ test "a rename covers each part of such a series only if the last release saved 
 
 test "saved renames of series that are now one don't undo each other" with scenarios {
   runs: List<Run> = [("InJan2026", some("a")), ("InFeb2026", some("b"))]
-  with_runs(runs, [], () => {
+  with_office(office_of(runs), () => {
     (saved, expected) = each(
       (`"InJan{date}":"InFeb{date}"`, `In{date} 2, a 1, b 1`),
       (`"InJan{date}":"a","InFeb{date}":"b"`, "b 4"),
@@ -1331,7 +1168,7 @@ test "saved renames of series that are now one don't undo each other" with scena
 }
 
 test "saved confirmations that are now one keep the longest --within" with scenarios {
-  with_runs([("InJan2026", some("out")), ("InFeb2026", some("out"))], [], () => {
+  with_office(office_of([("InJan2026", some("out")), ("InFeb2026", some("out"))]), () => {
     (first, second) = each((3600, 7200), (7200, 3600))
     write_file(
       ".upnext/confirmed.json",

@@ -1,4 +1,5 @@
 // Rulings that an earlier release saved, under the names that it gave to series.
+// former_series.stet says how the releases are numbered.
 import server/scenarios { write_file }
 import ../history { Record }
 import ../series
@@ -9,7 +10,7 @@ import ./offices {
 
 with scenarios
 
-test "rulings that the last release saved apply to their files' series now" {
+test "rulings that the second release saved apply to their files' series now" {
   var records = List<Record>()
   for n in 0..12 {
     records += [
@@ -52,8 +53,8 @@ test "a rejection of one day's file covers its series" {
 // From 2023 to 2036.
 type Seconds = Int where 1_700_000_000 <= it <= 2_100_000_000
 
-// Each of these was saved under the second release's name for its files.
-const second_styles: [(Str, Str)] = [
+// A style of file, and the second release's name for its series.
+const second_release_names: [(Str, Str)] = [
   ("Enroll%b%d_%Y.csv", `Enroll%b%d_{date}.csv`),
   ("%Y%BFees.pdf", `{date}%BFees.pdf`),
   ("%Y/%m/%d_enroll.csv", `{date}/{date}/%d_enroll.csv`),
@@ -61,8 +62,8 @@ const second_styles: [(Str, Str)] = [
   ("enroll_%Y-%m-%d.csv", `enroll_{date}.csv`),
 ]
 
-// Files whose series have been renamed, each with the name that its rejections were saved under.
-const renamed_styles: [(Str, Str)] = [
+// Rejections may have the first release's names too.
+const earlier_release_names: [(Str, Str)] = second_release_names + [
   ("aid_%Y-NEXT.csv", `aid_{date}-NEXT.csv`),
   ("%Y_NEXT/Fall/aid_%Y%m%d.csv", `{date}_NEXT/Fall/aid_{date}.csv`),
   ("enroll_%m-%d-%y.csv", "enroll_%m-%d-%y.csv"),
@@ -71,21 +72,23 @@ const renamed_styles: [(Str, Str)] = [
   ("%Y/%d.%m.%Y.csv", `{date}/{date}.%m.%Y.csv`),
   ("%Y-NEXT/enroll_%y%m%d_02%M.csv", `{date}-NEXT/enroll_{date}_02%M.csv`),
   ("%y/%m/%d.csv", "%y/%m/%d.csv"),
-  ("Enroll%b%d_%Y.csv", `Enroll%b%d_{date}.csv`),
-  ("%Y%BFees.pdf", `{date}%BFees.pdf`),
-  ("%Y/%m/%d_enroll.csv", `{date}/{date}/%d_enroll.csv`),
   ("%Y-%m/%d_enroll.csv", `{date}/%d_enroll.csv`),
-  ("aid_%Y/%m/%d.csv", `aid_{date}/%m/%d.csv`),
   ("%y-%m-%d/Enroll%b%Y.csv", `{date}/Enroll%b{date}.csv`),
   ("%y-%m-%d/Enroll%b%Y.csv", `%y-%m-%d/Enroll%b{date}.csv`),
   ("%y/%m/%d/Enroll%b%Y.csv", `{date}/{date}/{date}/Enroll%b{date}.csv`),
 ]
 
-// Runs of a script on six days, and the name that an earlier file of its had.
-fn restyled_runs(style: (Str, Str), at: Moment, is_still_recorded: Bool) -> (List<Text>, Text) {
-  var files = List.filled_by(6, n => styled(style.0, at + 24h * (400 + n)))
-  if is_still_recorded { files[0] = styled(style.0, at) }
-  (files, styled(style.1, at))
+// Six files in one style from over a year after `at`, and the name that was saved at that time. The
+// journal may still have that day's file, in place of the first.
+fn files_and_saved_name(
+  styles: (Str, Str),
+  at: Moment,
+  is_still_recorded: Bool,
+) -> (List<Text>, Text) {
+  (style, saved_style) = styles
+  var files = List.filled_by(6, n => styled(style, at + 24h * (400 + n)))
+  if is_still_recorded { files[0] = styled(style, at) }
+  (files, styled(saved_style, at))
 }
 
 test "a rejection covers the series that its files now belong to" (
@@ -93,12 +96,11 @@ test "a rejection covers the series that its files now belong to" (
   is_source: Bool,
   is_still_recorded: Bool,
 ) {
-  (style, saved_style) = each(renamed_styles)
-  at = Moment.from_seconds(seconds)
-  saved = styled(saved_style, at)
-  var files = List.filled_by(6, n => styled(style, at + 24h * (400 + n)))
-  if is_still_recorded { files[0] = styled(style, at) }
-
+  (files, saved) = files_and_saved_name(
+    each(earlier_release_names),
+    Moment.from_seconds(seconds),
+    is_still_recorded,
+  )
   runs: List<Run> = files.map(file => if is_source { (file, some("b")) } else { ("a", some(file)) })
   pair: (Text, Text) = if is_source { (saved, "b") } else { ("a", saved) }
   with_office(office_of(runs).rejecting([pair]), () => {
@@ -112,8 +114,11 @@ test "a saved rename joins the series that its files now belong to, and keeps it
   is_earlier: Bool,
   is_still_recorded: Bool,
 ) {
-  (files, saved) =
-    restyled_runs(each(second_styles), Moment.from_seconds(seconds), is_still_recorded)
+  (files, saved) = files_and_saved_name(
+    each(second_release_names),
+    Moment.from_seconds(seconds),
+    is_still_recorded,
+  )
   runs: List<Run> = List.filled_by(6, n => (if n < 3 { files[n] } else { "in" }, some("out")))
   (from, to): (Text, Text) = if is_earlier { (saved, "in") } else { ("in", saved) }
   with_office(office_of(runs).rejecting([("out", to)]), () => {
@@ -131,8 +136,11 @@ test "a saved confirmation is of the series that its files now belong to, until 
   seconds: Seconds,
   is_still_recorded: Bool,
 ) {
-  (files, saved) =
-    restyled_runs(each(second_styles), Moment.from_seconds(seconds), is_still_recorded)
+  (files, saved) = files_and_saved_name(
+    each(second_release_names),
+    Moment.from_seconds(seconds),
+    is_still_recorded,
+  )
   with_office(office_of(files.map(file => (file, some("out")))), () => {
     write_file(
       ".upnext/confirmed.json",
@@ -166,7 +174,7 @@ test "a confirmed series that has come apart is confirmed in each part, by itsel
   })
 }
 
-test "a rename covers each part of such a series only if the last release saved it" {
+test "a rename covers each part of such a series only if the second release saved it" {
   with_office(office_of(parted_runs()), () => {
     is_old = each(true, false)
     if is_old {

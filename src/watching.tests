@@ -5,46 +5,16 @@ import system
 import server/scenarios {
   HostProcess, main_host, read_file, run_command, start_command, wait, write_file,
 }
-import ./history { Record, Updated, Watched }
-import ./knowledge { Knowledge }
-import ./made_up { day, irregular }
-import ./main
-import ./state { State }
-import ./timeline { Timeline }
+import ./scenarios/machine {
+  Hiding, blind_periods, chmod, close, hard_link, link, make_folder, now, open, pass, remove,
+  rename, restart, sight_of, start_watcher, start_with_warning, swap_files, timeline_of, updates,
+  with_folder, write, write_history, write_unseen, write_whole,
+}
 
 with scenarios
 
-fn with_office(scene: fn()) {
-  scenarios.run(main.main, autostart: false, files: [("office/old.csv", "x")], scene)
-}
-
-fn start_watcher(options: Str = "") -> HostProcess {
-  watcher = start_command("watch office {options}")
-  wait(1s)
-  watcher
-}
-
-// A single long wait would make the clock jump.
-fn pass(minutes: Int) {
-  for _ in 0..minutes { wait(1m) }
-}
-
-// Each series, with its number of updates.
-fn updates(options: Str = "") -> Text {
-  status = run_command("status {options}").stdout
-  rows = (status.split_text("\n\n").get(1) else panic("status has a table of series")).lines()
-  rows[1..].map(row => row.words().list()[..2].join(" ")).join(", ")
-}
-
-fn blind_periods() -> Int { run_command("status").stdout.count("everything") }
-
-// A durable rename would open and close the file, to sync it.
-fn rename(from: Path, to: Path) {
-  main_host().run_function(() => io.rename(from, to, durable: false) catch e { panic("{e}") })
-}
-
 test "each save is one update, however it's made" {
-  with_office(() => {
+  with_folder(() => {
     _ = start_watcher()
     for date in ["2027-03-01", "2027-03-02"] {
       for _ in 0..3 { write_file("office/enroll_{date}.csv", "x") }
@@ -56,23 +26,6 @@ test "each save is one update, however it's made" {
     }
 
     expect updates() == `census.pdf 2, enroll_{date}.csv 2`
-  })
-}
-
-fn open(path: Path) -> io.File {
-  main_host().run_function(() => io.open_to_write(path) catch e { panic("{e}") })
-}
-
-fn write(file: io.File) {
-  main_host().run_function(() => file.add("x") catch e { panic("{e}") })
-}
-
-fn close(take file: io.File) {
-  var held = some(file)
-  main_host().run_function(() => {
-    if held.take() is some(last) {
-      last.close() catch e { panic("{e}") }
-    }
   })
 }
 
@@ -99,7 +52,7 @@ fn begin_save(false_end: FalseEnd) -> io.File {
 }
 
 test "a file isn't an update while its writer pauses, whatever else happens to it" {
-  with_office(() => {
+  with_folder(() => {
     _ = start_watcher("--settle 1s --survey-every {each("2s", "1m")}")
     file = begin_save(each(FalseEnd.all))
     wait(10s)
@@ -113,7 +66,7 @@ test "a file isn't an update while its writer pauses, whatever else happens to i
 }
 
 test "an open file that's renamed isn't complete, even if Linux won't say that it's open" {
-  with_office(() => {
+  with_folder(() => {
     _ = start_watcher("--settle 1s --survey-every 2s")
     first_name: Path = "office/{each("report.tmp", ".report.Xa3b", "report.new")}"
     file = open(first_name)
@@ -140,7 +93,7 @@ type Steps = List<Step> where it.size <= 16
 test "programs that share a file make one update each time that they've all left it alone" (
   steps: Steps,
 ) {
-  with_office(() => {
+  with_folder(() => {
     _ = start_watcher("--settle 1s --survey-every 2s")
     var files: [io.File?; 3] = [none, none, none], is_saving = false, saves = 0
     for step in steps + [:close_all, :pause] {
@@ -177,13 +130,8 @@ test "programs that share a file make one update each time that they've all left
   })
 }
 
-fn swap_files(one: Path, other: Path) {
-  expect main_host()
-    .run_function(() => io.swap(one, other, durable: false) catch e { panic("{e}") })
-}
-
 test "a report that's swapped into place is an update" {
-  with_office(() => {
+  with_folder(() => {
     _ = start_watcher()
     write_file("office/new.tmp", "y")
     swap_files("office/new.tmp", "office/old.csv")
@@ -201,21 +149,6 @@ type Way =
   | linked_while_open
   | in_new_folder
   | in_renamed_folder
-
-fn hard_link(target: Path, at: Path) {
-  main_host().run_function(() => file_details.make_hard_link(target, at) catch e { panic("{e}") })
-}
-
-// Unlike with `write_file`, its events keep their order while the machine is paused.
-fn write_whole(path: Path) {
-  file = open(path)
-  write(file)
-  close(file)
-}
-
-fn make_folder(path: Path) {
-  main_host().run_function(() => io.make_folders(path, durable: false) catch e { panic("{e}") })
-}
 
 // Saves office/FOLDER/data, with ./FOLDER as a place to work outside the tree.
 fn save(folder: Str, way: Way, spare_name: Str = "spare.tmp") {
@@ -263,7 +196,7 @@ fn prepare(folder: Str, way: Way) {
 }
 
 test "each way of saving a file is one update, of that file alone" {
-  with_office(() => {
+  with_folder(() => {
     way = each(Way.all)
     prepare("out", way)
     _ = start_watcher()
@@ -280,7 +213,7 @@ fn is_recorded_in_order(first: Str, second: Str) -> Bool {
 }
 
 test "a report in a new folder isn't dated before its extract, when the watcher is busy" {
-  with_office(() => {
+  with_folder(() => {
     _ = start_watcher()
     main_host().pause(3s)
     write_file("office/out/log", "x")
@@ -293,7 +226,7 @@ test "a report in a new folder isn't dated before its extract, when the watcher 
 }
 
 test "an extract that's linked in while it's open isn't dated after its report" {
-  with_office(() => {
+  with_folder(() => {
     prepare("in", :linked_while_open)
     _ = start_watcher()
     save("in", :linked_while_open)
@@ -305,7 +238,7 @@ test "an extract that's linked in while it's open isn't dated after its report" 
 }
 
 test "two saves are recorded in the order that they were made, however they were made" {
-  with_office(() => {
+  with_folder(() => {
     (first, second) = each(("in", "out"), ("out", "in"))
     (first_way, second_way) = (each(Way.all), each(Way.all))
     prepare(first, first_way)
@@ -322,7 +255,7 @@ test "two saves are recorded in the order that they were made, however they were
 }
 
 test "a change to the top folder may be read along with a new folder's files" {
-  with_office(() => {
+  with_folder(() => {
     watcher = start_watcher()
     main_host().pause(2s)
     save("out", :in_new_folder)
@@ -333,7 +266,7 @@ test "a change to the top folder may be read along with a new folder's files" {
 }
 
 test "a link to an open file is one update, though its close is never reported" {
-  with_office(() => {
+  with_folder(() => {
     _ = start_watcher()
     file = open("elsewhere")
     write(file)
@@ -347,7 +280,7 @@ test "a link to an open file is one update, though its close is never reported" 
 }
 
 test "stopping the watcher doesn't complete a file that's open" {
-  with_office(() => {
+  with_folder(() => {
     watcher = start_watcher()
     file = begin_save(each(FalseEnd.all))
     wait(1s)
@@ -357,12 +290,8 @@ test "stopping the watcher doesn't complete a file that's open" {
   })
 }
 
-fn remove(path: Path) {
-  main_host().run_function(() => io.remove(path) catch e { panic("{e}") })
-}
-
 test "a report counts if it's removed soon after it has settled" {
-  with_office(() => {
+  with_folder(() => {
     _ = start_watcher("--settle 1s")
     write_file("office/report", "x")
     wait(3s)
@@ -381,7 +310,7 @@ test "a save that's left alone for a second more than --settle is an update, wha
   other_file_after: Tenths,
   next: Next,
 ) {
-  with_office(() => {
+  with_folder(() => {
     _ = start_watcher("--settle {settle}s")
     write_file("office/report", "x")
     pause = min(100ms * other_file_after, 1s * settle)
@@ -401,7 +330,7 @@ test "a save that's left alone for a second more than --settle is an update, wha
 }
 
 test "a known report counts even if it's collected at once" {
-  with_office(() => {
+  with_folder(() => {
     _ = start_watcher()
     write_file("office/report", "x")
     pass(1)
@@ -414,7 +343,7 @@ test "a known report counts even if it's collected at once" {
 }
 
 test "a collected report counts even if its folder is then removed" {
-  with_office(() => {
+  with_folder(() => {
     _ = start_watcher()
     write_file("office/out/report", "x")
     pass(1)
@@ -428,7 +357,7 @@ test "a collected report counts even if its folder is then removed" {
 }
 
 test "the watcher doesn't watch its own records" {
-  with_office(() => {
+  with_folder(() => {
     _ = start_watcher("--state office/state")
     write_file("office/report", "x")
     pass(3)
@@ -444,7 +373,7 @@ fn office_listing() -> List<(Text, io.Stat)> {
 }
 
 test "the watcher leaves its folder as it found it" {
-  with_office(() => {
+  with_folder(() => {
     watcher = start_watcher()
     write_file("office/out/report", "x")
     before = office_listing()
@@ -458,7 +387,7 @@ test "the watcher leaves its folder as it found it" {
 }
 
 test "a signal stops the watcher, which saves what it has heard" {
-  with_office(() => {
+  with_folder(() => {
     watcher = start_watcher()
     write_file("office/report", "x")
     wait(1s)
@@ -468,7 +397,7 @@ test "a signal stops the watcher, which saves what it has heard" {
 }
 
 test "a state folder has one watcher, and one tree" {
-  with_office(() => {
+  with_folder(() => {
     watcher = start_watcher()
     expect run_command("watch office").stderr.contains("another watcher is using")
     watcher.signal(:kill)
@@ -480,7 +409,7 @@ test "a state folder has one watcher, and one tree" {
 type Mishap = kill | power_loss | pause | clock_forward | clock_back
 
 test "whatever interrupts the watcher leaves a blind period, and it carries on" {
-  with_office(() => {
+  with_folder(() => {
     watcher = start_watcher()
     write_file("office/report", "x")
     pass(10)
@@ -504,7 +433,7 @@ test "whatever interrupts the watcher leaves a blind period, and it carries on" 
 }
 
 test "a watcher that can't save an update stops, and doesn't vouch for that time" {
-  with_office(() => {
+  with_folder(() => {
     watcher = start_watcher()
     pass(2)
     write_file("office/report", "x")
@@ -514,26 +443,8 @@ test "a watcher that can't save an update stops, and doesn't vouch for that time
   })
 }
 
-fn timeline_of(name: Str) -> Timeline {
-  main_host().run_function(() => {
-    known = Knowledge.load(State { folder: ".upnext" }) catch e { panic("{e}") }
-    copy (known.timelines.first_where(each => each.name == name) else panic("it's known"))
-  })
-}
-
-// Whether the series was blind that long ago, and whether it has ever changed unseen.
-fn sight_of(name: Str, ago: Duration) -> (Bool, Bool) {
-  found = timeline_of(name)
-  at = main_host().run_function(() => Clock.now()) - ago
-  (found.blind.overlaps(at, at), found.changed_unseen is not none)
-}
-
-fn chmod(path: Path, mode: Int) {
-  main_host().run_function(() => file_details.chmod(path, mode) catch e { panic("{e}") })
-}
-
 test "a change while the watcher is stopped is noticed, but isn't an update" {
-  with_office(() => {
+  with_folder(() => {
     watcher = start_watcher()
     write_file("office/report", "x")
     pass(2)
@@ -545,11 +456,11 @@ test "a change while the watcher is stopped is noticed, but isn't an update" {
 }
 
 test "a change with no event, as on a network share, blinds just that series" {
-  with_office(() => {
+  with_folder(() => {
     _ = start_watcher()
     write_file("office/extract", "x")
     pass(2)
-    main_host().edit_disk(disk => { disk.files["office/report"] = copy "y".bytes })
+    write_unseen("office/report", "y")
     pass(4)
     expect sight_of("report", 4m) == (true, true) and sight_of("report", 2m) == (false, true)
     expect sight_of("extract", 4m) == (false, false)
@@ -557,11 +468,11 @@ test "a change with no event, as on a network share, blinds just that series" {
 }
 
 test "a chmod doesn't hide a change that had no event" {
-  with_office(() => {
+  with_folder(() => {
     _ = start_watcher()
     write_file("office/report", "x")
     pass(3)
-    main_host().edit_disk(disk => { disk.files["office/report"] = copy "longer".bytes })
+    write_unseen("office/report", "longer")
     chmod("office/report", 0o664)
     pass(4)
     expect sight_of("report", 4m) == (true, true)
@@ -587,14 +498,12 @@ test "a file has changed unseen just if it was written, whatever else is done to
   is_written: Bool,
   after: Handlings,
 ) {
-  with_office(() => {
+  with_folder(() => {
     _ = start_watcher("--settle 1s --survey-every 2s")
     write_file("office/report", "x")
     wait(7s)
     for how in before { handle("office/report", how) }
-    if is_written {
-      main_host().edit_disk(disk => { disk.files["office/report"] = copy "longer".bytes })
-    }
+    if is_written { write_unseen("office/report", "longer") }
 
     for how in after { handle("office/report", how) }
     wait(5s)
@@ -603,7 +512,7 @@ test "a file has changed unseen just if it was written, whatever else is done to
 }
 
 test "a tree that's swapped from above is blind for a time, and then watched" {
-  with_office(() => {
+  with_folder(() => {
     write_file("share/office/old.csv", "x")
     watcher = start_command("watch share/office")
     pass(2)
@@ -618,7 +527,7 @@ test "a tree that's swapped from above is blind for a time, and then watched" {
 }
 
 test "a folder is blind while it's ignored or unreadable" {
-  with_office(() => {
+  with_folder(() => {
     watcher = start_watcher()
     write_file("office/out/report", "x")
     pass(2)
@@ -638,7 +547,7 @@ test "a folder is blind while it's ignored or unreadable" {
 }
 
 test "an old year blinds this year only until it updates, however it's out of sight" {
-  with_office(() => {
+  with_folder(() => {
     write_file("office/2019/report", "x")
     hiding = each(Hiding.ignored, Hiding.unreadable, Hiding.held_open)
     if hiding is :unreadable { chmod("office/2019", 0) }
@@ -659,19 +568,8 @@ test "an old year blinds this year only until it updates, however it's out of si
   })
 }
 
-// Ten earlier days, on which the report followed the extract by 4 minutes. So it's late after 6.
-fn write_history(report: Str = "report") {
-  var records: List<Record> = [:watched(Watched { from: day(0), to: day(10) })]
-  for at in irregular(10) {
-    records.push(:updated(Updated { at, file: "extract" }))
-    records.push(:updated(Updated { at: at + 4m, file: report }))
-  }
-
-  write_file(".upnext/journal.jsonl", history.lines_of(records))
-}
-
 test "the watcher warns once, when the learned delay has passed" {
-  with_office(() => {
+  with_folder(() => {
     write_history()
     watcher = start_watcher()
     write_file("office/extract", "x")
@@ -687,7 +585,7 @@ test "the watcher warns once, when the learned delay has passed" {
 }
 
 test "a running watcher heeds a rename, and warns under the new name" {
-  with_office(() => {
+  with_folder(() => {
     write_history()
     watcher = start_watcher()
     write_file("office/extract", "x")
@@ -711,7 +609,7 @@ test "a running watcher heeds a rename, and warns under the new name" {
 }
 
 test "the watcher goes on recording while the renames are damaged" {
-  with_office(() => {
+  with_folder(() => {
     write_file(".upnext/renamed.json", "")
     watcher = start_watcher()
     write_file("office/report", "x")
@@ -724,7 +622,7 @@ test "the watcher goes on recording while the renames are damaged" {
 }
 
 test "a report that's refreshed and then misses again is announced again" {
-  with_office(() => {
+  with_folder(() => {
     watcher = start_with_warning()
     write_file("office/out/report", "y")
     write_file("office/extract", "y")
@@ -734,7 +632,7 @@ test "a report that's refreshed and then misses again is announced again" {
 }
 
 test "a warning from when the clock was ahead doesn't silence a later one" {
-  with_office(() => {
+  with_folder(() => {
     write_history()
     watcher = start_watcher()
     for jump in [24h, -24h] {
@@ -749,7 +647,7 @@ test "a warning from when the clock was ahead doesn't silence a later one" {
 }
 
 test "the time that a folder was ignored stays blind, whichever line is cut short" {
-  with_office(() => {
+  with_folder(() => {
     write_history("out/report")
     ignoring = start_watcher("--ignore out")
     for _ in 0..3 {
@@ -772,7 +670,7 @@ test "the time that a folder was ignored stays blind, whichever line is cut shor
 }
 
 test "a refreshed report isn't overdue because another program keeps it open" {
-  with_office(() => {
+  with_folder(() => {
     write_history()
     write_file("office/report", "x")
     viewer = open("office/report")
@@ -791,7 +689,7 @@ test "a refreshed report isn't overdue because another program keeps it open" {
 }
 
 test "nor is a report overdue if it's kept open through several refreshes" {
-  with_office(() => {
+  with_folder(() => {
     write_history()
     write_file("office/report", "x")
     viewer = open("office/report")
@@ -810,25 +708,8 @@ test "nor is a report overdue if it's kept open through several refreshes" {
   })
 }
 
-// Starts a watcher, and lets out/report miss its refresh.
-fn start_with_warning() -> HostProcess {
-  write_history("out/report")
-  write_file("office/out/report", "x")
-  wait(1s)
-  watcher = start_watcher()
-  write_file("office/extract", "x")
-  pass(10)
-  expect run_command("check").exit_code == 1
-  watcher
-}
-
-fn restart(watcher: HostProcess, options: Str = "") -> HostProcess {
-  watcher.signal(:kill)
-  start_watcher(options)
-}
-
 test "a report that was refreshed while it was ignored isn't overdue once it's watched again" {
-  with_office(() => {
+  with_folder(() => {
     ignoring = restart(start_with_warning(), "--ignore out")
     write_file("office/out/report", "y")
     pass(5)
@@ -837,8 +718,6 @@ test "a report that was refreshed while it was ignored isn't overdue once it's w
     expect run_command("check").exit_code == 0
   })
 }
-
-type Hiding = stopped | ignored | unreadable | linked | held_open
 
 // Keeps out/report out of sight for five minutes or more, and then starts a watcher that can see
 // it.
@@ -882,7 +761,7 @@ fn hide_for_a_time(
 }
 
 test "once a report is back in sight, it's overdue just if it wasn't refreshed meanwhile" {
-  with_office(() => {
+  with_folder(() => {
     is_refreshed = each(true, false)
     _ = hide_for_a_time(start_with_warning(), each(Hiding.all), is_refreshed, each(0..=2))
     pass(2)
@@ -891,7 +770,7 @@ test "once a report is back in sight, it's overdue just if it wasn't refreshed m
 }
 
 test "a confirmed flow's wait goes on after a blind period, unless the report was refreshed" {
-  with_office(() => {
+  with_folder(() => {
     first = start_with_warning()
     expect run_command("confirm extract out/report --within 20m").exit_code == 0
 
@@ -909,7 +788,7 @@ test "a confirmed flow's wait goes on after a blind period, unless the report wa
 }
 
 test "it doesn't warn after a rejection, or after a restart during the delay" {
-  with_office(() => {
+  with_folder(() => {
     write_history()
     var watcher = start_watcher()
     write_file("office/extract", "x")
@@ -926,12 +805,8 @@ test "it doesn't warn after a rejection, or after a restart during the delay" {
   })
 }
 
-fn link(target: Path, at: Path) {
-  main_host().run_function(() => file_details.make_symlink(target, at) catch e { panic("{e}") })
-}
-
 test "a report isn't overdue because its folder is now a link to another disk" {
-  with_office(() => {
+  with_folder(() => {
     write_history("out/report")
     write_file("big/report", "x")
     link("../big", "office/out")
@@ -946,7 +821,7 @@ test "a report isn't overdue because its folder is now a link to another disk" {
 }
 
 test "a report that's refreshed on time is never a miss, wherever its folders have gone" {
-  with_office(() => {
+  with_folder(() => {
     write_history("out/pdf/report")
     write_file("office/out/pdf/report", "x")
     var watcher = start_watcher()
@@ -976,7 +851,7 @@ test "a report that's refreshed on time is never a miss, wherever its folders ha
 }
 
 test "a link blinds nothing if it's to an old year, or is itself what's updated" {
-  with_office(() => {
+  with_folder(() => {
     _ = start_watcher()
     write_file("office/2027/report", "x")
     link("../archive/2019", "office/2019")
@@ -988,7 +863,7 @@ test "a link blinds nothing if it's to an old year, or is itself what's updated"
 }
 
 test "a first subfolder isn't taken for a mounted disk" {
-  with_office(() => {
+  with_folder(() => {
     _ = start_watcher()
     pass(2)
     write_file("office/out/report", "x")
@@ -998,11 +873,11 @@ test "a first subfolder isn't taken for a mounted disk" {
 }
 
 test "whatever fails, an update is either recorded or in a blind period" {
-  with_office(() => {
+  with_folder(() => {
     _ = start_watcher("--settle 1s --survey-every 2s")
     write_file("office/report", "x")
     wait(5s)
-    written = main_host().run_function(() => Clock.now())
+    written = now()
     write_file("office/report", "y")
     simulate(() => wait(6s))
     scenarios.power_loss()
@@ -1013,12 +888,12 @@ test "whatever fails, an update is either recorded or in a blind period" {
 }
 
 test "a refresh isn't lost if the watcher reads it late, and is killed before it settles" {
-  with_office(() => {
+  with_folder(() => {
     watcher = start_watcher("--settle 1s --survey-every 2s")
     write_file("office/report", "x")
     wait(5s)
     main_host().pause(2200ms)
-    written = main_host().run_function(() => Clock.now())
+    written = now()
     write_whole("office/report")
     wait(2900ms)
     watcher.signal(:kill)
@@ -1032,12 +907,12 @@ test "a save is recorded or blind, whenever the watcher is held up and then kill
   before_pause: Tenths,
   pause: Tenths,
 ) {
-  with_office(() => {
+  with_folder(() => {
     watcher = start_watcher("--settle 1s --survey-every 2s")
     write_file("office/report", "x")
     wait(3s + 100ms * before_pause)
     main_host().pause(100ms * pause)
-    written = main_host().run_function(() => Clock.now())
+    written = now()
     write_whole("office/report")
     wait(100ms * pause + each(300ms, 900ms, 3s))
     watcher.signal(:kill)
@@ -1054,7 +929,7 @@ fn replace_link(target: Path, at: Path) {
 }
 
 test "a report that's published by ln -sf updates each time, and stays in view" {
-  with_office(() => {
+  with_folder(() => {
     _ = start_watcher()
     for _ in 0..4 {
       write_file("office/census.pdf", "x")
@@ -1090,7 +965,7 @@ fn make(made: Made, path: Path) {
 }
 
 test "whatever replaces a report is one update, by any names, however late the watcher looks" {
-  with_office(() => {
+  with_folder(() => {
     _ = start_watcher("--settle 3s --survey-every 10s")
     (made, is_late) = (each(Made.all), each(true, false))
     names = each("report", "spare report", "spare.tmp report", "one two report").words().list()
@@ -1112,10 +987,8 @@ test "whatever replaces a report is one update, by any names, however late the w
   })
 }
 
-fn now() -> Moment { main_host().run_function(() => Clock.now()) }
-
 test "a file that's open when it appears dates from its close, or else from its last change" {
-  with_office(() => {
+  with_folder(() => {
     _ = start_watcher()
     is_linked = each(true, false)
     make_folder("new")
@@ -1140,7 +1013,7 @@ test "a file that's open when it appears dates from its close, or else from its 
 }
 
 test "an empty file in a new folder is recorded as soon as it has settled" {
-  with_office(() => {
+  with_folder(() => {
     _ = start_watcher("--settle 3s")
     main_host().pause(1s)
     make_folder("office/out")
@@ -1151,7 +1024,7 @@ test "an empty file in a new folder is recorded as soon as it has settled" {
 }
 
 test "a report that's been written but not yet closed at its deadline is late" {
-  with_office(() => {
+  with_folder(() => {
     write_history()
     watcher = start_watcher()
     write_file("office/extract", "x")

@@ -6,7 +6,7 @@ import time
 import zone
 import server/scenarios { run_command, write_file }
 import ../history { Missed, Record, Started, Unwatched, Updated, Watched }
-import ../made_up { day }
+import ../made_up { daily, day }
 import ../main
 import ../series
 
@@ -62,15 +62,15 @@ pub fn changed_unseen(at: Moment, file: Str, from: Moment, to: Moment) -> Record
   :missed(Missed { at, file, from, to })
 }
 
-// An extract, and the report that followed it by ten minutes, if one did.
+// An extract, and the report that followed it, if one did.
 pub type Run = (Text, Text?)
 
 // Each run is at the next of these times.
-pub fn records_of(runs: [Run], times: [Moment]) -> List<Record> {
+pub fn records_of(runs: [Run], times: [Moment], delay: Duration = 10m) -> List<Record> {
   var records = List<Record>()
   for index, (extract, report) in runs {
     records.push(update(times[index], extract))
-    if report is some(file) { records.push(update(times[index] + 10m, file)) }
+    if report is some(file) { records.push(update(times[index] + delay, file)) }
   }
 
   records
@@ -170,6 +170,19 @@ pub fn spring_office(outcomes: Str, folder: Str = "") -> Office {
   Office.watched(march(1), end_of_spring)
     .plus(records_of(runs, spring_times))
     .rejecting([(series.name_of(report), series.name_of(extract))])
+}
+
+// The report last came at 08:55 on day 48, and each job still runs the given number of minutes
+// before that. So when a scene starts, its week of warnings is about to end.
+pub fn stale_office(leads: [Int]) -> Office {
+  due = 8h + 55m
+  var records: List<Record> = [watched(day(0), day(56, 9h))]
+  for at in daily(49, due) { records.push(update(at, "report")) }
+  for job, lead in leads {
+    for at in daily(57, due - 1m * lead) { records.push(update(at, "job{job}")) }
+  }
+
+  Office { records }
 }
 
 // Commands

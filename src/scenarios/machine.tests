@@ -32,6 +32,9 @@ pub fn pass(minutes: Int) {
   for _ in 0..minutes { wait(1m) }
 }
 
+// A time in tenths of a second, for a test to draw.
+pub type Tenths = Int where 0 <= it <= 60
+
 pub fn now() -> Moment { main_host().run_function(() => Clock.now()) }
 
 // What the office's scripts do to files

@@ -1,8 +1,10 @@
 // What blind time in the journal does to the counts and the warnings.
-import server/scenarios { run_command, write_file }
+import json
+import server/scenarios { CommandResult, run_command, write_file }
 import ../history { Record }
 import ./offices {
-  current_office, end_of_spring, march, output, spring_office, unwatched, update, with_office,
+  Office, Run, current_office, end_of_spring, march, march_times, output, records_of, spring_office,
+  unwatched, update, with_office,
 }
 
 with scenarios
@@ -14,6 +16,20 @@ test "a refresh whose line in the journal is damaged isn't taken for a miss" {
     expect output("explain enroll_2027.csv census.pdf")
       .contains("6 supporting, 0 contradicting, 2 blind")
     expect output("status").ends_with("everything (the journal is damaged)")
+  })
+}
+
+test "nor is one whose line was cut short in an older journal, which has no spare copies" {
+  runs: List<Run> = List.filled_by(12, _ => ("enroll.csv", some("census.pdf")))
+  office = Office.watched(march(2), march(14)).plus(records_of(runs, march_times))
+  with_office(office, () => {
+    lines = office.records.map(record => json.encode(record)).join("\n")
+    cut = lines.find_last('T') else panic("the last line has a time")
+    write_file(".upnext/journal.jsonl", lines[..cut + 5] + "\n")
+    expect run_command("check") == CommandResult {
+      exit_code: 3,
+      stdout: "Nothing is known to be overdue.\nThe watcher has been blind since 2026-03-14 00:00:00.\n",
+    }
   })
 }
 

@@ -1,7 +1,10 @@
 // What `map`, `check`, `explain` and `status` print, and their exit codes.
 import server/scenarios { CommandResult, run_command, write_file }
 import ../made_up { day }
-import ./offices { current_office, output, update, with_office }
+import ./offices {
+  Office, Run, changed_unseen, current_office, march, march_times, output, records_of, styled,
+  unwatched, update, watched, with_office,
+}
 
 with scenarios
 
@@ -85,6 +88,41 @@ test "explain lists the cases behind the counts" {
   })
 }
 
+// The watcher was stopped for the fourth of eight runs, and the last had no report.
+fn interrupted_office() -> Office {
+  runs: List<Run> = List.filled_by(8, n => {
+    (
+      styled("enroll_%Y-%m-%d.csv", march_times[n]),
+      if n is 3 | 7 { none } else { some("census.pdf") },
+    )
+  })
+
+  Office.watched(march(2), march(5, 16h + 3m))
+    .plus([watched(march(5, 16h + 58m), march(14))])
+    .plus(records_of(runs, march_times))
+}
+
+test "explain lists the same cases after the watcher has stopped" {
+  with_office(interrupted_office(), () => {
+    expect output("explain enroll_2026-03-02.csv census.pdf") == """
+      enroll_\{date}.csv -> census.pdf: a likely flow
+      Cases: 6 supporting, 1 contradicting, 1 blind, 0 waiting.
+      Usually takes 10m, and is late after 15m.
+      Moved together, off any schedule, on 6 days.
+
+      SOURCE UPDATED       CASE           FOLLOWED AFTER
+      2026-03-02 09:00:00  supporting     10m
+      2026-03-03 13:35:00  supporting     10m
+      2026-03-04 11:02:00  supporting     10m
+      2026-03-05 15:58:00  blind
+      2026-03-06 08:11:00  supporting     10m
+      2026-03-07 12:17:00  supporting     10m
+      2026-03-08 16:53:00  supporting     10m
+      2026-03-09 10:04:00  contradicting
+      """
+  })
+}
+
 test "status lists the series and the blind periods" {
   with_office(current_office(), () => {
     expect output("status") == """
@@ -99,6 +137,32 @@ test "status lists the series and the blind periods" {
 
       BLIND FROM           UNTIL                TO
       2027-02-25 15:05:00  2027-02-25 16:00:00  everything
+      """
+  })
+}
+
+test "status shows unseen changes and hidden paths, and finds no quarter at a capital" {
+  more = [
+    update(march(2, 1h), "SalesQ1_2026.csv"),
+    update(march(2, 2h), "Sales_Q1_2026.csv"),
+    update(march(2, 3h), "Sales_Q2_2026.csv"),
+    changed_unseen(march(5, 16h + 8m), "census.pdf", march(5, 16h + 3m), march(5, 16h + 58m)),
+    unwatched("private", march(11), march(12)),
+  ]
+  with_office(interrupted_office().plus(more), () => {
+    expect output("status") == """
+      Folder: /office
+      The watcher has been blind since 2026-03-14 00:00:00.
+
+      SERIES              UPDATES  LAST SEEN            LAST CHANGED UNSEEN
+      SalesQ1_\{date}.csv        1  2026-03-02 01:00:00
+      Sales_\{date}.csv          2  2026-03-02 03:00:00
+      census.pdf                6  2026-03-08 17:03:00  2026-03-05 16:08:00
+      enroll_\{date}.csv         8  2026-03-09 10:04:00
+
+      BLIND FROM           UNTIL                TO
+      2026-03-05 16:03:00  2026-03-05 16:58:00  everything
+      2026-03-11 00:00:00  2026-03-12 00:00:00  private
       """
   })
 }

@@ -1,6 +1,6 @@
 // `reject`. The tests of `confirm`, `rename` and upgrading show that it outlasts those.
-import server/scenarios { check_all_or_nothing, check_concurrent }
-import ./offices { current_office, output, with_office }
+import server/scenarios { check_all_or_nothing, check_concurrent, write_file }
+import ./offices { current_office, output, refusal, with_office }
 
 with scenarios
 
@@ -23,5 +23,12 @@ test "a rejection survives a crash, and another made at the same time" {
     } else {
       check_concurrent(reject, "reject backup.tar usage.log", reads: ["map --all"])
     }
+  })
+}
+
+test "a list of rejections that's cut short is an error" {
+  with_office(current_office(), () => {
+    write_file(".upnext/rejected.json", `{"pairs":[["enroll_{date}.csv","cen`)
+    expect refusal("map").starts_with("rejected.json is damaged")
   })
 }

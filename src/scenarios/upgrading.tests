@@ -3,6 +3,7 @@
 import server/scenarios { write_file }
 import ../history { Record }
 import ../series
+import ./machine { with_folder }
 import ./offices {
   Office, Run, aid_runs, enroll_runs, first_row, march, march_times, office_of, output, styled,
   update, with_office,
@@ -156,6 +157,14 @@ test "a saved confirmation is of the series that its files now belong to, until 
 
     expect output("unconfirm {files[1]} out") == "Unconfirmed: {name} -> out"
     expect output("map").starts_with("Likely flows:")
+  })
+}
+
+test "a saved confirmation can be withdrawn by a later file's name, with no journal" {
+  with_folder(() => {
+    write_file(".upnext/confirmed.json", `{"pairs":[[["EnrollFeb{date}.csv","final.pdf"],{}]]}`)
+    expect output("unconfirm EnrollMar2026.csv final.pdf")
+      == `Unconfirmed: Enroll{date}.csv -> final.pdf`
   })
 }
 

@@ -1,7 +1,7 @@
 // The flows that staff have confirmed, by the names of their source and target series.
 import json { Json }
 import time
-import ./former_series { Naming, Release, Successors, current_naming }
+import ./former_series { Naming, Successors, current_release, name_in, second_release }
 import ./rejections { Rejections }
 import ./renames { Renames }
 
@@ -16,17 +16,17 @@ pub data Confirmations { pairs: Map<(Text, Text), Confirmation>, naming: Naming 
 pub Confirmations is Json { is_saved = true }
 
 pub fn Confirmations.new() -> Confirmations {
-  Confirmations { pairs: Map(), naming: current_naming }
+  Confirmations { pairs: Map(), naming: current_release }
 }
 
 // Returns these confirmations under the names that their files' series have today.
-pub fn Confirmations.updated(self, series_by_file: Map<Text, Text>) -> Confirmations {
-  claim result.naming == current_naming
-  claim result.follows_files(self, series_by_file)
+pub fn Confirmations.carried_over(self, series_by_file: Map<Text, Text>) -> Confirmations {
+  claim result.naming == current_release
+  claim result.carries_over(self, series_by_file)
 
-  if @naming == current_naming { return self }
+  if @naming == current_release { return self }
 
-  successors = Successors.new(series_by_file)
+  successors = Successors.new([@naming], series_by_file, :one_series)
   var pairs = Map<(Text, Text), Confirmation>()
   for saved, confirmation in @pairs {
     invariant every done, given in @pairs {
@@ -39,22 +39,22 @@ pub fn Confirmations.updated(self, series_by_file: Map<Text, Text>) -> Confirmat
       }
     }
 
-    add_every_pair(edit pairs, successors.of(saved.0), successors.of(saved.1), confirmation)
+    confirm_each(edit pairs, successors.of_pair(saved), confirmation)
   }
 
-  Confirmations { pairs, naming: current_naming }
+  Confirmations { pairs, naming: current_release }
 }
 
 // It has each flow that the second release saved, between its files' series, with no less time.
-pub spec fn Confirmations.follows_files(
+pub spec fn Confirmations.carries_over(
   self,
   saved: Confirmations,
   series_by_file: Map<Text, Text>,
 ) -> Bool {
-  if saved.naming == current_naming { return @pairs == saved.pairs }
+  if saved.naming == current_release { return @pairs == saved.pairs }
   every source, source_series in series_by_file {
     every target, target_series in series_by_file {
-      if saved.pairs.get((Release.second.name_of(source), Release.second.name_of(target)))
+      if saved.pairs.get((name_in(second_release, source), name_in(second_release, target)))
           is some(given) {
         allows(@pairs, (source_series, target_series), given)
       }
@@ -71,21 +71,16 @@ spec fn allows(
     or (pairs.get(pair) is some(kept) and (kept.within else 0s) >= (given.within else 0s))
 }
 
-fn add_every_pair(
+fn confirm_each(
   edit pairs: Map<(Text, Text), Confirmation>,
-  sources: Set<Text>,
-  targets: Set<Text>,
+  added: [(Text, Text)],
   confirmation: Confirmation,
 ) {
   claim every pair, given in old pairs { allows(pairs, pair, given) }
   claim every pair, _ in pairs { (old pairs).has(pair) or pair.0 != pair.1 }
-  claim every source in sources {
-    every target in targets { allows(pairs, (source, target), confirmation) }
-  }
+  claim every pair in added { allows(pairs, pair, confirmation) }
 
-  for source in sources {
-    for target in targets { keep_longest(edit pairs, (source, target), confirmation) }
-  }
+  for pair in added { keep_longest(edit pairs, pair, confirmation) }
 }
 
 // Where several confirmations become one, it has the longest `within`, so that a new name never
@@ -103,7 +98,7 @@ fn keep_longest(
 
 // Returns these confirmations under their series' current names.
 pub fn Confirmations.renamed(self, renames: Renames) -> Confirmations {
-  claim result.carries_over(self, renames)
+  claim result.follows_renames(self, renames)
 
   var pairs = Map<(Text, Text), Confirmation>()
   for saved, confirmation in @pairs {
@@ -122,7 +117,7 @@ pub fn Confirmations.renamed(self, renames: Renames) -> Confirmations {
 }
 
 // It has each saved flow between two series, with no less time, and only on terms that were saved.
-pub spec fn Confirmations.carries_over(self, saved: Confirmations, renames: Renames) -> Bool {
+pub spec fn Confirmations.follows_renames(self, saved: Confirmations, renames: Renames) -> Bool {
   (every names, given in saved.pairs { allows(@pairs, renames.current_pair(names), given) })
     and every pair, kept in @pairs {
       any names, given in saved.pairs { renames.current_pair(names) == pair and given == kept }

@@ -12,7 +12,7 @@ test "former names stay as they were" {
     ("2026SpringFees.pdf", `{date}SpringFees.pdf`),
     ("27/01/08.csv", "27/01/08.csv"),
   )
-  expect Release.first.name_of(file) == name
+  expect name_in(first_release, file) == name
 }
 
 // And these are the second's.
@@ -26,5 +26,5 @@ test "the second release's names stay as they were" {
     ("2027/01/08_enroll.csv", `{date}/{date}/08_enroll.csv`),
     ("aid_2027/01/08.csv", `aid_{date}/01/08.csv`),
   )
-  expect Release.second.name_of(file) == name
+  expect name_in(second_release, file) == name
 }

@@ -50,16 +50,20 @@ pub fn Knowledge.load(state: State) -> Knowledge {
 
   // Each saved rejection is in force, under its own names and under its files' names today.
   claim if succeeds {
+    (files, renames) = (result.history.series_by_file, result.history.renames)
     last State.load_rejections returned saved
-      and result.rejected.carries_over(saved, result.history.series_by_file, result.history.renames)
+      and saved.carried_over(files).carries_over(saved, files)
+      and result.rejected.follows_renames(saved.carried_over(files), renames)
   }
 
   claim if succeeds {
     (files, renames) = (result.history.series_by_file, result.history.renames)
     last State.load_confirmations returned saved
-      and saved.updated(files).follows_files(saved, files)
-      and saved.updated(files).renamed(renames).carries_over(saved.updated(files), renames)
-      and result.confirmed.are_in_force(saved.updated(files).renamed(renames), result.rejected)
+      and saved.carried_over(files).carries_over(saved, files)
+      and saved.carried_over(files)
+        .renamed(renames)
+        .follows_renames(saved.carried_over(files), renames)
+      and result.confirmed.are_in_force(saved.carried_over(files).renamed(renames), result.rejected)
   }
 
   history = state.load_renamed_history()
@@ -73,9 +77,9 @@ pub fn Knowledge.load(state: State) -> Knowledge {
   }
 
   timelines = history.timelines(last_start.settle, context.now)
-  rejected = state.load_rejections().renamed(history.series_by_file, history.renames)
+  rejected = state.load_rejections().carried_over(history.series_by_file).renamed(history.renames)
   confirmed = state.load_confirmations()
-    .updated(history.series_by_file)
+    .carried_over(history.series_by_file)
     .renamed(history.renames)
     .without(rejected)
   Knowledge { history, last_start, timelines, rejected, confirmed, context }

@@ -140,8 +140,8 @@ fn refuse(action: Str, reason: Str) {
 fn unconfirm(state: State, source: Str, target: Str) {
   past = state.load_renamed_history()
   (files, renames) = (past.series_by_file, past.renames)
-  rejected = state.load_rejections().renamed(files, renames)
-  confirmed = state.load_confirmations().updated(files).renamed(renames).without(rejected)
+  rejected = state.load_rejections().carried_over(files).renamed(renames)
+  confirmed = state.load_confirmations().carried_over(files).renamed(renames).without(rejected)
   names = confirmed.find(source, target, renames)
     else fail error.other("{system.unquoted_line(show.arrow((source, target)))} isn't confirmed")
   state.unconfirm(names, past)

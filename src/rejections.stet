@@ -1,8 +1,7 @@
 // The connections that staff have ruled out, by the names of their source and target series.
 import json { Json }
-import ./former_series { Release }
+import ./former_series { Successors, current_release, first_release, name_in, second_release }
 import ./renames { Renames }
-import ./series
 
 pub type Rejections { pub readonly pairs: Set<(Text, Text)> }
   // Nothing withdraws a rejection.
@@ -21,109 +20,66 @@ pub fn Rejections.add(edit self, pair: (Text, Text)) {
   @pairs.add(pair)
 }
 
+// Returns these rejections, along with each under the names that its files' series have today.
+pub fn Rejections.carried_over(self, series_by_file: Map<Text, Text>) -> Rejections {
+  claim result.carries_over(self, series_by_file)
+
+  if @pairs.is_empty() { return self }  // This only saves time.
+
+  // The list doesn't say which release saved each pair.
+  releases = [first_release, second_release, current_release]
+  successors = Successors.new(releases, series_by_file, :every_series)
+  var pairs = copy @pairs
+  for saved in @pairs {
+    invariant every done in @pairs {
+      if not _rest.has(done)
+          and successors.recorded.has(done.0)
+          and successors.recorded.has(done.1) {
+        every source in successors.recorded[done.0] {
+          every target in successors.recorded[done.1] { pairs.has((source, target)) }
+        }
+      }
+    }
+
+    pairs.extend(successors.of_pair(saved))
+  }
+
+  Rejections { pairs }
+}
+
 // It has each saved pair, and today's series of any two files whose names in an earlier release are
-// a saved pair, under the names that staff have since given them too.
+// a saved pair.
 pub spec fn Rejections.carries_over(
   self,
   saved: Rejections,
   series_by_file: Map<Text, Text>,
-  renames: Renames,
 ) -> Bool {
-  (every pair in saved.pairs { @covers(pair, renames) })
+  (every pair in saved.pairs { @pairs.has(pair) })
     and every source, source_series in series_by_file {
       every target, target_series in series_by_file {
-        if saved.had(source, target) { @covers((source_series, target_series), renames) }
+        if saved.had(source, target) { @pairs.has((source_series, target_series)) }
       }
     }
 }
 
 spec fn Rejections.had(self, source: Str, target: Str) -> Bool {
-  @pairs.has((Release.first.name_of(source), Release.first.name_of(target)))
-    or @pairs.has((Release.second.name_of(source), Release.second.name_of(target)))
+  @pairs.has((name_in(first_release, source), name_in(first_release, target)))
+    or @pairs.has((name_in(second_release, source), name_in(second_release, target)))
 }
 
-spec fn Rejections.covers(self, pair: (Text, Text), renames: Renames) -> Bool {
-  @pairs.has(pair) and @pairs.has(renames.current_pair(pair))
-}
+// Returns these rejections, along with each under the names that staff have since given its series.
+pub fn Rejections.renamed(self, renames: Renames) -> Rejections {
+  claim result.follows_renames(self, renames)
 
-// Returns these rejections, along with each under the names that its files' series have today.
-pub fn Rejections.renamed(self, series_by_file: Map<Text, Text>, renames: Renames) -> Rejections {
-  claim result.carries_over(self, series_by_file, renames)
-
-  if @pairs.is_empty() { return self }  // This only saves time.
-
-  recorded = recorded_names(series_by_file)
   var pairs = copy @pairs
-  for pair in @pairs {
-    invariant every done in @pairs {
-      if not _rest.has(done) and recorded.has(done.0) and recorded.has(done.1) {
-        every source in recorded[done.0] {
-          every target in recorded[done.1] { pairs.has((source, target)) }
-        }
-      }
+  for pair in @pairs { pairs.add(renames.current_pair(pair)) }
+  Rejections { pairs }
+}
+
+// It has each earlier pair under both its names, and a rename rules out no other connection.
+pub spec fn Rejections.follows_renames(self, before: Rejections, renames: Renames) -> Bool {
+  (every pair in before.pairs { @pairs.has(pair) and @pairs.has(renames.current_pair(pair)) })
+    and every found in @pairs {
+      any pair in before.pairs { found == pair or found == renames.current_pair(pair) }
     }
-
-    add_every_pair(edit pairs, names_today(pair.0, recorded), names_today(pair.1, recorded))
-  }
-
-  prove every pair in @pairs { pairs.has(pair) }
-  prove every source, source_series in series_by_file {
-    every target, target_series in series_by_file {
-      if @had(source, target) { pairs.has((source_series, target_series)) }
-    }
-  }
-
-  Rejections { pairs: with_current_names(pairs, renames) }
-}
-
-fn with_current_names(pairs: Set<(Text, Text)>, renames: Renames) -> Set<(Text, Text)> {
-  claim every pair in pairs { result.has(pair) and result.has(renames.current_pair(pair)) }
-
-  // A rename rules out no connection but those that were rejected under another name.
-  claim every found in result {
-    any pair in pairs { found == pair or found == renames.current_pair(pair) }
-  }
-
-  var all = copy pairs
-  for pair in pairs { all.add(renames.current_pair(pair)) }
-  all
-}
-
-fn add_every_pair(edit pairs: Set<(Text, Text)>, sources: Set<Text>, targets: Set<Text>) {
-  claim every pair in old pairs { pairs.has(pair) }
-  claim every source in sources {
-    every target in targets { pairs.has((source, target)) }
-  }
-
-  for source in sources {
-    for target in targets { pairs.add((source, target)) }
-  }
-}
-
-// Today's series of the files, by each name that a rejection may have for them.
-fn recorded_names(series_by_file: Map<Text, Text>) -> Map<Text, Set<Text>> {
-  claim every file, name in series_by_file {
-    result.get(Release.first.name_of(file)) is some(names) and names.has(name)
-  }
-
-  claim every file, name in series_by_file {
-    result.get(Release.second.name_of(file)) is some(names) and names.has(name)
-  }
-
-  var recorded = Map<Text, Set<Text>>()
-  for _, name in series_by_file { recorded.get_or_insert(name, Set()).add(name) }
-  Release.first.add_successors(edit recorded, series_by_file)
-  Release.second.add_successors(edit recorded, series_by_file)
-
-  recorded
-}
-
-// A name alone doesn't say whether plan_{date}-45 was for 2026 or for 2044-45, so that's guessed
-// only if the journal has lost its files.
-fn names_today(name: Str, recorded: Map<Text, Set<Text>>) -> Set<Text> {
-  claim if recorded.get(name) is some(names) { result == names }
-
-  if recorded.get(name) is some(names) { return names }
-  guesses = Release.all.flat_map(release => release.possible_files(name)) + [name]
-  Set.of(guesses.map(file => series.name_of(file)))
 }

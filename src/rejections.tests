@@ -1,9 +1,11 @@
-// The sources that are rejected for census.pdf, once `saved` has been renamed.
+import ./series
+
+// The sources that are rejected for census.pdf, once `saved` has been carried over.
 fn covered(saved: Str, files: [Text]) -> List<Text> {
   var rejected = Rejections.new()
   rejected.add((saved, "census.pdf"))
   series_by_file = Map.of(files + ["census.pdf"], file => (file, series.name_of(file)))
-  pairs = rejected.renamed(series_by_file, Renames.new()).pairs.keys()
+  pairs = rejected.carried_over(series_by_file).pairs.keys()
   expect pairs.all(pair => pair.1 == "census.pdf")
   pairs.map(pair => pair.0).sorted()
 }

@@ -1,6 +1,6 @@
 // The series that staff have said are one, though their files have different names.
 import json { Json }
-import ./former_series { Naming, Release, Successors, current_naming }
+import ./former_series { Naming, Successors, current_release, name_in, second_release }
 import ./series
 
 // Each earlier name leads straight to the current one, so there can't be a chain or a loop.
@@ -12,27 +12,27 @@ pub Renames is Json { is_saved = true }
 pub fn Renames.new() -> Renames {
   claim every name: Text { result.current(name) == name }
 
-  Renames { current_names: Map(), naming: current_naming }
+  Renames { current_names: Map(), naming: current_release }
 }
 
 // Returns these renames under the names that their files' series have today.
-pub fn Renames.updated(self, series_by_file: Map<Text, Text>) -> Renames {
-  claim result.naming == current_naming
+pub fn Renames.carried_over(self, series_by_file: Map<Text, Text>) -> Renames {
+  claim result.naming == current_release
   claim result.carries_over(self, series_by_file)
 
-  if @naming == current_naming { return self }
+  if @naming == current_release { return self }
 
   // Adding each rename again would be slow, and most names are as they were.
-  successors = Successors.new(series_by_file)
+  successors = Successors.new([@naming], series_by_file, :one_series)
   var unchanged = copy @current_names
   unchanged.retain((earlier, later) => {
     successors.of(earlier).all(name => name == earlier)
       and successors.of(later).all(name => name == later)
   })
 
-  var renames = Renames { current_names: unchanged, naming: current_naming }
+  var renames = Renames { current_names: unchanged, naming: current_release }
   for earlier, later in @current_names {
-    invariant renames.naming == current_naming
+    invariant renames.naming == current_release
     invariant every from, to in @current_names {
       if (unchanged.has(from) or not _rest.has(from))
           and successors.recorded.has(from)
@@ -51,10 +51,10 @@ pub fn Renames.updated(self, series_by_file: Map<Text, Text>) -> Renames {
 
 // Any two files that the second release had joined are still one series.
 pub spec fn Renames.carries_over(self, saved: Renames, series_by_file: Map<Text, Text>) -> Bool {
-  if saved.naming == current_naming { return @current_names == saved.current_names }
+  if saved.naming == current_release { return @current_names == saved.current_names }
   every one, one_series in series_by_file {
     every other, other_series in series_by_file {
-      if saved.current_names.get(Release.second.name_of(one)) == Release.second.name_of(other) {
+      if saved.current_names.get(name_in(second_release, one)) == name_in(second_release, other) {
         @current(one_series) == @current(other_series)
       }
     }

@@ -57,7 +57,7 @@ pub fn State.load_renamed_history(self) -> History {
   var renames = copy saved
   loop {
     loaded = @load_history(renames)
-    renames = saved.updated(loaded.series_by_file)
+    renames = saved.carried_over(loaded.series_by_file)
     if renames.current_names == loaded.renames.current_names { return loaded }
   }
 }
@@ -173,7 +173,7 @@ fn with_confirmation(
   // What's saved is a line of JSON in which only this pair has changed, and its earlier names have
   // gone.
   claim if succeeds {
-    before = decode_confirmations(saved).updated(past.series_by_file)
+    before = decode_confirmations(saved).carried_over(past.series_by_file)
     any kept: Confirmations {
       result == json.encode(kept).bytes + ['\n']
         and kept.naming == before.naming
@@ -190,7 +190,7 @@ fn with_confirmation(
     }
   }
 
-  var confirmed = decode_confirmations(saved).updated(past.series_by_file)
+  var confirmed = decode_confirmations(saved).carried_over(past.series_by_file)
   count = confirmed.pairs.size
   confirmed.pairs.retain((each, _) => each == pair or past.renames.current_pair(each) != pair)
   if wanted is some(confirmation) {
@@ -236,7 +236,7 @@ pub fn State.rename(self, from: Str, to: Str, past: History) {
 fn with_rename(saved: [u8]?, from: Str, to: Str, past: History) -> List<u8> {
   // What's saved is a line of JSON in which only the first series' names have changed.
   claim if succeeds {
-    before = decode_renames(saved).updated(past.series_by_file)
+    before = decode_renames(saved).carried_over(past.series_by_file)
     any kept: Renames {
       result == json.encode(kept).bytes + ['\n']
         and kept.naming == before.naming
@@ -247,7 +247,7 @@ fn with_rename(saved: [u8]?, from: Str, to: Str, past: History) -> List<u8> {
     }
   }
 
-  var renames = decode_renames(saved).updated(past.series_by_file)
+  var renames = decode_renames(saved).carried_over(past.series_by_file)
   renames.add(from, to)
   concat([json.encode(renames), "\n"])
 }

@@ -77,11 +77,7 @@ pub fn Knowledge.load(state: State) -> Knowledge {
   }
 
   timelines = history.timelines(last_start.settle, context.now)
-  rejected = state.load_rejections().carried_over(history.series_by_file).renamed(history.renames)
-  confirmed = state.load_confirmations()
-    .carried_over(history.series_by_file)
-    .renamed(history.renames)
-    .without(rejected)
+  (rejected, confirmed) = state.load_rulings(history)
   Knowledge { history, last_start, timelines, rejected, confirmed, context }
 }
 

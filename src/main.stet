@@ -139,10 +139,8 @@ fn refuse(action: Str, reason: Str) {
 // This doesn't load the Knowledge, since it has to work even if the whole journal has gone.
 fn unconfirm(state: State, source: Str, target: Str) {
   past = state.load_renamed_history()
-  (files, renames) = (past.series_by_file, past.renames)
-  rejected = state.load_rejections().carried_over(files).renamed(renames)
-  confirmed = state.load_confirmations().carried_over(files).renamed(renames).without(rejected)
-  names = confirmed.find(source, target, renames)
+  (_, confirmed) = state.load_rulings(past)
+  names = confirmed.find(source, target, past.renames)
     else fail error.other("{system.unquoted_line(show.arrow((source, target)))} isn't confirmed")
   state.unconfirm(names, past)
   print("Unconfirmed: {show.arrow(names)}\n")

@@ -62,6 +62,15 @@ pub fn State.load_renamed_history(self) -> History {
   }
 }
 
+// The rejections, and the confirmations that they leave in force, under the names that this history
+// gives their series.
+pub fn State.load_rulings(self, past: History) -> (Rejections, Confirmations) {
+  (files, renames) = (past.series_by_file, past.renames)
+  rejected = @load_rejections().carried_over(files).renamed(renames)
+  confirmed = @load_confirmations().carried_over(files).renamed(renames)
+  (rejected, confirmed.without(rejected))
+}
+
 // A record's spare copies would change nothing, but would take time and memory.
 fn add_unless_copy(edit loaded: History, line: [u8], edit previous: List<u8>?) {
   if previous is some(last) and last == line { return }

@@ -1,13 +1,15 @@
 // Collapses the many events of writing a file into one completed update.
 
 pub type Event =
-  | writing  // The file is open, and not yet complete.
-  | closed   // Someone who had it open for writing has closed it.
-  | arrived  // It appeared by a rename or a link.
+  | writing       // The file is open, and not yet complete.
+  | closed        // Someone who had it open for writing has closed it.
+  | arrived       // It appeared by a rename or a link, or it's new and has been closed.
+  | arrived_open  // It was renamed into place while it was open.
   | moved_away
   | removed
-  | found_open    // Some program still has it open for writing.
-  | found_closed  // Linux was asked, and didn't say that any has.
+  | found_open        // Some program still has it open for writing.
+  | found_closed      // Linux was asked, and didn't say that any has.
+  | found_unfinished  // It seemed to have arrived, but it was still being written.
 
 // `was_moved_away` is true of a script's temporary file, but also of a report that another job
 // collects as soon as it's written.
@@ -34,8 +36,8 @@ pub spec fn finished_at(heard: [Notice], file: Str) -> Moment? {
   earlier = finished_at(heard[..heard.size - 1], file)
   if last.file != file { return earlier }
   match last.event {
-    :writing => none
-    :arrived => last.at
+    :writing | :found_unfinished => none
+    :arrived | :arrived_open => last.at
     :closed => earlier else last.at
     else => earlier
   }
@@ -44,7 +46,8 @@ pub spec fn finished_at(heard: [Notice], file: Str) -> Moment? {
 // Whether the file has been found closed since it was last written, arrived or was found open.
 pub spec fn was_found_closed(heard: [Notice], file: Str) -> Bool {
   last = heard.last() else return false
-  if last.file == file and last.event is :writing | :arrived | :found_open { return false }
+  is_reset = last.event is :writing | :arrived | :arrived_open | :found_open | :found_unfinished
+  if last.file == file and is_reset { return false }
   (last.file == file and last.event is :found_closed)
     or was_found_closed(heard[..heard.size - 1], file)
 }
@@ -76,7 +79,7 @@ pub fn Collapser.notice(edit self, file: Str, event: Event, now: Moment) {
   // Only a write or an arrival begins a save, so no close can repeat an update.
   claim every name: Text {
     if @is_pending(name) and not (old self).is_pending(name) {
-      name == file and event is :writing | :arrived
+      name == file and event is :writing | :arrived | :arrived_open
     }
   }
 
@@ -99,7 +102,9 @@ fn advance(progress: Progress?, event: Event, now: Moment, settle: Duration) -> 
   just_finished = Progress.finished(Finished { at: now, stage: :settling(now) })
   if event is :writing { return Progress.open }
   if event is :arrived { return just_finished }
+  if event is :arrived_open { return Progress.finished(Finished { at: now, stage: :held }) }
   match try progress {
+    _ if event is :found_unfinished => Progress.open
     :open if event is :closed => just_finished
     :open if event is :moved_away | :removed => none
     :open => Progress.open

@@ -23,6 +23,10 @@ expect update_seconds([:writing, :closed, :moved_away, :removed]) == [1]
 expect update_seconds([:arrived, :found_open]) == []
 expect update_seconds([:arrived, :found_open, :closed]) == [0]
 expect update_seconds([:arrived, :found_open, :writing, :closed]) == [3]
+expect update_seconds([:arrived_open]) == []
+expect update_seconds([:arrived_open, :closed]) == [0]
+expect update_seconds([:arrived, :found_unfinished]) == []
+expect update_seconds([:arrived, :found_unfinished, :closed]) == [2]
 
 test "a write that's heard of just after its file was found closed is part of the same save" {
   var collapser = Collapser.new(30s)

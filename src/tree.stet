@@ -1,11 +1,11 @@
-// The watched folder, and what Linux's reports about it mean.
+// The watched folder: Linux's reports about it, and what the disk shows of its files.
 import error
 import file_details
 import file_watch { TreeWatch }
 import io
 import system
 import unix
-import ./collapse { Event }
+import ./collapse
 import ./series
 import ./state { State }
 import ./survey { Survey }
@@ -74,39 +74,15 @@ pub fn Tree.ranks(self, changes: [unix.Change]) -> List<Int> {
   ranks
 }
 
-// Returns none for a change that leaves every file's contents as they were.
-pub fn Tree.event_of(self, change: unix.Change, name: Str) -> Event? {
-  match change.kind {
-    :moved_away => :moved_away
-    :removed => :removed
-    _ if change.is_folder => none
-    :created if collapse.is_scratch(name) => none
-    :created => if change.was_listed { :arrived } else { @first_event(name) }
-    // The watch makes up a write and a close for each file that it finds in a new folder.
-    _ if change.was_listed => none
-    :written => :writing
-    :closed_after_write => :closed
-    :moved_here => :arrived
-    :metadata_changed | :unreadable | :events_lost | :watch_ended => none
-  }
-}
+// Neither of these follows a link. They return none if the file has gone.
+pub fn Tree.stat(self, name: Str) -> io.Stat? { io.stat_no_follow(@path_of(name)) }
 
-// A new name gets no close if it's a link, or if it was closed before its folder was watched. So
-// only an empty file is taken to be open, and `was_unfinished` has the last word on the others. If
-// it has already gone, the events that follow say what became of it.
-pub fn Tree.first_event(self, name: Str) -> Event {
-  found = file_details.metadata(@path_of(name), follow: false) catch _ { return :writing }
-  if found?.size == 0 and found?.links == 1 { :writing } else { :arrived }
-}
-
-// Whether a new file, of which nothing more has been heard, was still open when it `appeared`.
-pub fn Tree.was_unfinished(self, name: Str, appeared: Moment, has_writer: Bool?) -> Bool {
-  stat = (io.stat_no_follow(@path_of(name)) catch _ { return true }) else return false
-  (has_writer else return stat.size == 0) or stat.modified.moment() > appeared
+pub fn Tree.metadata(self, name: Str) -> unix.Metadata? {
+  file_details.metadata(@path_of(name), follow: false)
 }
 
 pub fn Tree.has(self, name: Str) -> Bool {
-  (io.stat_no_follow(@path_of(name)) catch _ { none }) is not none
+  (@stat(name) catch _ { none }) is not none
 }
 
 // Linux only says for files that this user owns and can read, unless it's root. Asking takes a
@@ -141,9 +117,7 @@ pub fn Tree.survey(self) -> Survey {
 
 // The kernel's own time of a file's last change, which `cp -p` and rsync can't set back. Returns
 // none if the file has gone.
-pub fn Tree.changed_at(self, name: Str) -> Moment? {
-  file_details.metadata(@path_of(name), follow: false)?.changed.moment()
-}
+pub fn Tree.changed_at(self, name: Str) -> Moment? { @metadata(name)?.changed.moment() }
 
 // A file can be listed and yet be out of reach by its path, as when that's too long.
 pub fn Tree.surveyed_change(self, survey: Survey, name: Str) -> Moment? {

@@ -8,6 +8,7 @@ import unix
 import ./collapse { Collapser, catch_up }
 import ./history { Missed, Record, Started, Unwatched, Updated, Watched }
 import ./renames { Renames }
+import ./saves { Saves }
 import ./series
 import ./state { State }
 import ./survey { Heard, Survey }
@@ -31,15 +32,11 @@ type Stretch {
   tree: Tree,
   timing: Timing,
   watch: TreeWatch,
-  collapser: Collapser,
+  saves: Saves,
   known_series: Set<Text>,
   last_survey: Survey,
   heard: Heard = Heard {},  // since the last survey
   unwatched_since: Map<Text, Moment>,
-  open_move_id: Int? = none,  // the last rename of a file that was open
-  // When each file appeared, if nothing has been heard of it since.
-  new_files: Map<Text, Moment> = Map(),
-  new_move_id: Int? = none,  // the last rename of one of those
   began: Moment,
   now: Moment,  // It never goes back.
   // When changes were read, from the last time that's at least `settle` ago.
@@ -72,10 +69,8 @@ fn watch_one_stretch(state: State, tree: Tree, timing: Timing) {
   Log.line("watching {tree.full_name}")
   stretch.keep_watch() catch LostSight(lost) { Log.line("blind for a time: {lost.cause}") }
 
-  // Nothing more will be heard of the files that haven't settled.
-  end = stretch.now + timing.settle
-  for file in stretch.collapser.quiet_files(end) { stretch.look_for_writer(file, end) }
-  stretch.record_settled(end + catch_up)
+  end = stretch.saves.stop_waiting(stretch.now)
+  stretch.record_settled(end)
 }
 
 fn Stretch.begin(state: State, tree: Tree, timing: Timing) -> Stretch {
@@ -104,7 +99,7 @@ fn Stretch.begin(state: State, tree: Tree, timing: Timing) -> Stretch {
     tree,
     timing,
     watch: take watch,
-    collapser: Collapser.new(timing.settle),
+    saves: Saves.new(tree, timing.settle),
     known_series: Set.of(past.series_names()),
     unwatched_since: Map.of(first_survey.unwatched.keys(), path => (path, now)),
     last_survey: first_survey,
@@ -133,7 +128,7 @@ fn Stretch.begin(state: State, tree: Tree, timing: Timing) -> Stretch {
 fn Stretch.keep_watch(edit self) {
   // Asking could make a script fail, so it's never done of a file that's in use.
   claim before Tree.has_writer(_, asked) {
-    last Stretch.is_left_alone(_, file) returned true and file == asked
+    last Saves.is_left_alone(_, file) returned true and file == asked
   }
 
   loop {
@@ -150,10 +145,10 @@ fn Stretch.keep_watch(edit self) {
 
     unheard = survey.unexplained_since(@last_survey, heard_before, @heard)
     @record_missed(survey, unheard, min(@last_survey.at, @now))
-    @close_abandoned_files()
+    @saves.close_abandoned_files(@now)
 
     // A save is dated when it's read, so one that's settling may be as old as the read before.
-    if not @collapser.is_idle() { until = min(until, read_before) }
+    if not @saves.collapser.is_idle() { until = min(until, read_before) }
     @vouch(until, survey.unwatched.union(survey.links_above(@known_series)))
     @last_survey = survey
   }
@@ -173,7 +168,7 @@ fn Stretch.vouch(edit self, until: Moment, take unwatched: Set<Text>) {
   }
 
   // A file that's held open may have been complete all along, so nobody can vouch for it.
-  for update in @collapser.undecided(until) {
+  for update in @saves.collapser.undecided(until) {
     if collapse.is_scratch(update.file) { continue }
     unwatched.add(update.file)
     _ = @unwatched_since.get_or_insert(update.file, update.at)
@@ -206,39 +201,11 @@ fn Stretch.record_missed(self, survey: Survey, files: [Text], since: Moment) {
   @state.append(latest.map((_, change) => :missed(change)))
 }
 
-// A file can be truncated or given a new time by its name, which is a write with no close.
-fn Stretch.close_abandoned_files(edit self) {
-  for file in @collapser.open_files() {
-    if not @is_left_alone(file) or @tree.has_writer(file) != false { continue }
-
-    // It may have been closed long before this survey, and its follow-up may have come since.
-    at = @tree.changed_at(file) catch _ { none }
-    @collapser.notice(file, :closed, min(at else @now, @now))
-  }
-}
-
-// The disk knows of changes whose events haven't been read, or never come. A time that's far ahead
-// is from another clock.
-fn Stretch.is_left_alone(self, file: Str) -> Bool {
-  at = (@tree.changed_at(file) catch _ { none }) else return true
-  (Clock.now() - at).abs() >= @timing.settle
-}
-
-fn Stretch.look_for_writer(edit self, file: Str, now: Moment) {
-  has_writer = tasks.uncanceled(forever, () => @tree.has_writer(file))
-  if @new_files.swap_remove(file) is some(appeared)
-      and tasks.uncanceled(forever, () => @tree.was_unfinished(file, appeared, has_writer)) {
-    return @collapser.notice(file, :writing, now)
-  }
-
-  @collapser.notice(file, if has_writer == true { :found_open } else { :found_closed }, now)
-}
-
 fn Stretch.listen(edit self, time: Duration) {
   end = @now + time
   while @now < end and not tasks.is_canceled() {
     // A file has to be recorded as soon as it has settled, since it may then be removed.
-    longest = if @collapser.is_idle() { tick } else { catch_up }
+    longest = if @saves.collapser.is_idle() { tick } else { catch_up }
     changes = tasks.limit_waits(min(end - @now, longest), () => @tree.next_changes(edit @watch))
     @read_clock()
 
@@ -248,9 +215,7 @@ fn Stretch.listen(edit self, time: Duration) {
     @note_read()
     for index, rank in @tree.ranks(changes) { @notice(changes[index], first + 1us * rank) }
     @record_settled(@now)
-    for file in @collapser.quiet_files(@now) {
-      if @is_left_alone(file) { @look_for_writer(file, @now) }
-    }
+    @saves.check_quiet_files(@now)
   }
 }
 
@@ -274,37 +239,12 @@ fn Stretch.notice(edit self, change: unix.Change, at: Moment) {
   if change.was_listed and @unwatched_since.any((path, _) => series.is_in(name, path)) { return }
 
   @heard.add(name, change.kind)
-  event = @tree.event_of(change, name) else return
-  if change.is_folder { return @collapser.notice_below(name, event, at) }
-
-  was_new = @new_files.swap_remove(name) is not none
-  if change.kind is :created { @new_files[name] = at }
-
-  // It was still open when it appeared, so it dates from this close.
-  if event is :closed and was_new { @collapser.notice(name, :writing, at) }
-  if event is :moved_away and was_new {
-    @new_move_id = change.move_id
-  } else if event is :moved_away and @collapser.is_open(name) {
-    @open_move_id = change.move_id
-  }
-
-  // A new file may be renamed before it's looked at, as by `ln -sf`, so it's judged where it lands.
-  if change.kind is :moved_here and @new_move_id == change.move_id {
-    @new_files[name] = at
-    return @collapser.notice(name, @tree.first_event(name), at)
-  }
-
-  @collapser.notice(name, event, at)
-
-  // A file that's renamed stays open, and Linux may not say so when it's asked.
-  if change.kind is :moved_here and @open_move_id == change.move_id {
-    @collapser.notice(name, :found_open, at)
-  }
+  @saves.notice(change, name, at)
 }
 
 fn Stretch.record_settled(edit self, now: Moment) {
   var records = List<Record>()
-  for update in @collapser.take_settled(now) {
+  for update in @saves.take_settled(now) {
     if collapse.is_scratch(update.file) { continue }
     name = series.name_of(update.file)
 

@@ -61,11 +61,8 @@ fn measure(pair: Pair) -> List<Duration> {
   for index, at in cases {
     invariant delays == range_list(0, index).filter_map(each => delay_after(pair, each))
 
-    next = pair.target.first_after(at) else continue
-
-    // A follow-up belongs to the source's last update before it.
-    is_last = not (cases.get(index + 1) is some(later) and later < next)
-    if is_last and not pair.was_blind(at, next) { delays.push(next - at) }
+    next = pair.own_follow_up_given(at, cases.get(index + 1)) else continue
+    if not pair.was_blind(at, next) { delays.push(next - at) }
   }
 
   delays

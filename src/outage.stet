@@ -78,7 +78,7 @@ pub fn find(pair: Pair, judged: Judged) -> List<Outage> {
       invariant last_saves == judged.supporting[..tried].filter(at => is_last_save(pair, at))
 
       at = judged.supporting[tried]
-      if has_own_follow_up(pair, at) { last_saves.push(at) }
+      if pair.own_follow_up(at) is not none { last_saves.push(at) }
       tried += 1
     }
 
@@ -111,13 +111,6 @@ proof fn first_few_settle_it(pair: Pair, judged: Judged, tried: Int, end: Moment
   } else {
     prove every at in rest { at >= end }
   }
-}
-
-fn has_own_follow_up(pair: Pair, at: Moment) -> Bool {
-  claim result == is_last_save(pair, at)
-
-  next = pair.target.first_after(at) else return false
-  not (pair.source.first_after(at) is some(later) and later < next)
 }
 
 fn count_before(sorted: [Moment], end: Moment) -> Int {

@@ -64,10 +64,7 @@ pub fn odd_cases(pair: Pair, judged: Judged, delay: Delay, local: Zone) -> OddCa
     invariant strayed
       == judged.supporting[..index].count(each => has_strayed(pair, each, delay, local))
 
-    // A follow-up keeps its delay from the source's last save before it.
-    next = pair.target.first_after(at) else panic("a supporting case has a follow-up")
-    if pair.source.first_after(at) is some(later) and later < next { continue }
-
+    next = pair.own_follow_up(at) else continue
     expected = at + delay.usual
     if (next - expected).abs() <= delay.spread() {
       if is_odd(pair, at, next, delay, local) { moved.push(at) }

@@ -14,9 +14,7 @@ pub data Source { timeline: read Timeline }
 
 pub fn Chains.of(map: [Connection]) -> Chains {
   stand_ins = find_stand_ins(map)
-  links = map.filter(found => {
-    found.verdict is :confirmed | :likely or stand_ins.has(found.pair.names())
-  })
+  links = map.filter(found => { found.verdict.is_flow or stand_ins.has(found.pair.names()) })
 
   by_target = links.map(link => link.pair.names()).group_by(names => names.1)
   Chains {
@@ -30,7 +28,7 @@ pub fn Chains.of(map: [Connection]) -> Chains {
 // B -> C is still a link of the chain if its delay is the steadier.
 fn find_stand_ins(map: [Connection]) -> Map<(Text, Text), List<Text>> {
   flows = Set.of(map.filter_map(found => {
-    if found.verdict is :confirmed | :likely | :indirect { found.pair.names() } else { none }
+    if found.verdict.is_flow or found.verdict is :indirect { found.pair.names() } else { none }
   }))
 
   likely = map.filter(found => found.verdict is :likely).group_by(found => found.pair.target.name)

@@ -5,13 +5,15 @@ import ./delay { Delay }
 import ./outage { min_supporting }
 import ./schedule
 
-pub table Verdict | meaning: Str {
-  confirmed       | "confirmed by staff"
-  likely          | "a likely flow"
-  indirect        | "explained by another flow"
-  scheduled       | "may only share a schedule"
-  unreliable      | "doesn't follow reliably"
-  too_few         | "too few cases so far"
+// A flow is relied on to warn of its target. A discounted pair follows reliably too, but has
+// another explanation. The specs spell out these groups, so that they check the table.
+pub table Verdict | is_flow: Bool | is_discounted: Bool | meaning: Str {
+  confirmed       | true          | false               | "confirmed by staff"
+  likely          | true          | false               | "a likely flow"
+  indirect        | false         | true                | "explained by another flow"
+  scheduled       | false         | true                | "may only share a schedule"
+  unreliable      | false         | false               | "doesn't follow reliably"
+  too_few         | false         | false               | "too few cases so far"
 }
 
 // When and where a history is judged. Times that differ by less than `margin` count as the same.

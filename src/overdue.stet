@@ -169,7 +169,7 @@ fn find_owed(
     }
 
     prove fed.has(found.pair.target.name) == is_fed(found.pair.target.name, connections, confirmed)
-    is_flow = found.verdict is :confirmed | :likely
+    is_flow = found.verdict.is_flow
     if not is_flow and fed.has(found.pair.target.name) { continue }
     warning = first_miss(found, context) else continue
     if is_flow or context.now - warning.due <= scheduled_warning_lasts { warnings.push(warning) }
@@ -202,62 +202,19 @@ fn with_shortcuts(
   for index, miss in in_order {
     invariant every done in in_order[..index] { is_covered(done, warnings, chains) }
 
-    if not warnings.any(warning => warning.accounts_for(miss, chains)) { warnings.push(miss) }
+    if not warnings.any(warning => warning.speaks_for(miss, chains)) { warnings.push(miss) }
   }
 
   warnings
 }
 
-// Nothing can end the warning of a step that has since gone blind, so that only counts until the
-// shortcut's target is refreshed.
-fn Warning.accounts_for(self, miss: Warning, chains: Chains) -> Bool {
+// Whether this is the warning of a step that the shortcut's `miss` passes, and so makes another
+// needless. Nothing can end the warning of a step that has since gone blind, so that only counts
+// until the shortcut's target is refreshed.
+fn Warning.speaks_for(self, miss: Warning, chains: Chains) -> Bool {
   chains.is_between(@connection.pair.target.name, miss.connection)
     and not (@connection.pair.target.blind.overlaps(miss.since, miss.due)
       and miss.connection.pair.target.has_changed_since(@since))
-}
-
-fn first_miss_past_blind_step(found: Connection, chains: Chains, now: Moment) -> Warning? {
-  from found
-  claim if result is some(warning) {
-    warning.connection == found and warning.passes_blind_step(chains, now)
-  }
-
-  claim every since in found.pair.cases() {
-    due = since + found.delay.allowed()
-    if Warning { connection: found, since, due }.passes_blind_step(chains, now) {
-      result is some(warning) and warning.due <= due
-    }
-  }
-
-  if found.verdict is not :indirect | :scheduled { return none }
-  unanswered = found.pair.unanswered()
-  if unanswered.is_empty() { return none }  // This only saves time.
-
-  steps = chains.steps_passed(found)
-  for at in unanswered {
-    if steps.any(step => was_out_of_sight(step.timeline, found, at))
-        and found.pair.judge(at, found.delay.allowed(), now) is :contradicting {
-      return Warning { connection: found, since: at, due: at + found.delay.allowed() }
-    }
-  }
-
-  none
-}
-
-// Whether the step was blind, and the target wasn't, in the wait that began at `since`. A step that
-// comes late begins another wait.
-fn was_out_of_sight(step: Timeline, shortcut: Connection, since: Moment) -> Bool {
-  spec due = since + shortcut.delay.allowed()
-  claim if step.blind.overlaps(since, due) and shortcut.pair.was_watched(since, due) { result }
-  claim if result {
-    any period in step.blind.periods { since <= period.to }
-  }
-
-  [some(since), step.first_after(since), step.changed_unseen].any(start => {
-    from = start else return false
-    to = from + shortcut.delay.allowed()
-    since <= from and step.blind.overlaps(from, to) and not shortcut.pair.was_blind(from, to)
-  })
 }
 
 fn earliest_for_each_target(take warnings: List<Warning>) -> List<Warning> {
@@ -322,10 +279,42 @@ fn first_miss(found: Connection, context: Context) -> Warning? {
     return Warning { connection: found, since, due }
   }
 
+  first_miss_where(
+    found,
+    context.now,
+    at => found.verdict is :likely or was_due_by_the_clock(found, at, context),
+  )
+}
+
+fn first_miss_past_blind_step(found: Connection, chains: Chains, now: Moment) -> Warning? {
+  from found
+  claim if result is some(warning) {
+    warning.connection == found and warning.passes_blind_step(chains, now)
+  }
+
+  claim every since in found.pair.cases() {
+    due = since + found.delay.allowed()
+    if Warning { connection: found, since, due }.passes_blind_step(chains, now) {
+      result is some(warning) and warning.due <= due
+    }
+  }
+
+  if not found.verdict.is_discounted { return none }
+  if found.pair.unanswered().is_empty() { return none }  // This only saves time.
+
+  steps = chains.steps_passed(found)
+  if steps.is_empty() { return none }  // So does this.
+  first_miss_where(found, now, at => steps.any(step => was_out_of_sight(step.timeline, found, at)))
+}
+
+// The warning for the first case that's still unanswered, was missed in full view, and `counts`.
+fn first_miss_where(found: Connection, now: Moment, counts: fn(Moment) -> Bool) -> Warning? {
+  from found
+
+  allowed = found.delay.allowed()
   for at in found.pair.unanswered() {
-    if found.pair.judge(at, found.delay.allowed(), context.now) is not :contradicting { continue }
-    if found.verdict is :likely or was_due_by_the_clock(found, at, context) {
-      return Warning { connection: found, since: at, due: at + found.delay.allowed() }
+    if found.pair.judge(at, allowed, now) is :contradicting and counts(at) {
+      return Warning { connection: found, since: at, due: at + allowed }
     }
   }
 
@@ -341,4 +330,20 @@ fn was_due_by_the_clock(found: Connection, at: Moment, context: Context) -> Bool
   is_steady
     and found.follows_at_least(scheduled_min_percent)
     and schedule.is_routine(found.pair, at, at + found.delay.usual, found.delay, context.local)
+}
+
+// Whether the step was blind, and the target wasn't, in the wait that began at `since`. A step that
+// comes late begins another wait.
+fn was_out_of_sight(step: Timeline, shortcut: Connection, since: Moment) -> Bool {
+  spec due = since + shortcut.delay.allowed()
+  claim if step.blind.overlaps(since, due) and shortcut.pair.was_watched(since, due) { result }
+  claim if result {
+    any period in step.blind.periods { since <= period.to }
+  }
+
+  [some(since), step.first_after(since), step.changed_unseen].any(start => {
+    from = start else return false
+    to = from + shortcut.delay.allowed()
+    since <= from and step.blind.overlaps(from, to) and not shortcut.pair.was_blind(from, to)
+  })
 }

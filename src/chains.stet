@@ -5,45 +5,53 @@ import ./timeline { Timeline }
 pub type Chains {
   // For each target, the series that lead to it, however far back.
   earlier: Map<Text, Set<Text>>,
-  // For a link that's discounted, the sources that the map has in its place.
-  stand_ins: Map<(Text, Text), List<Text>>,
-  sources: Map<Text, Source>,
+  // For each displaced link, the earlier steps that the map gives as its target's source instead.
+  displaced_by: Map<(Text, Text), List<Text>>,
+  // Each step that leads to another, by its name.
+  steps: Map<Text, Step>,
 }
 
-pub data Source { timeline: read Timeline }
+pub data Step { timeline: read Timeline }
 
+// A chain's links are the map's flows, and the links that have been displaced from it.
 pub fn Chains.of(map: [Connection]) -> Chains {
-  stand_ins = find_stand_ins(map)
-  links = map.filter(found => { found.verdict.is_flow or stand_ins.has(found.pair.names()) })
-
+  displaced_by = find_displaced(map)
+  links = map.filter(found => found.verdict.is_flow or displaced_by.has(found.pair.names()))
   by_target = links.map(link => link.pair.names()).group_by(names => names.1)
   Chains {
     earlier: Map.of(by_target.keys(), target => (target, leading_to(target, by_target))),
-    stand_ins,
-    sources: Map.of(links, link => (link.pair.source.name, Source { timeline: link.pair.source })),
+    displaced_by,
+    steps: Map.of(links, link => (link.pair.source.name, Step { timeline: link.pair.source })),
   }
 }
 
-// A blind series has no misses, so in time the map takes A -> B -> C for two reports of a blind A.
-// B -> C is still a link of the chain if its delay is the steadier.
-fn find_stand_ins(map: [Connection]) -> Map<(Text, Text), List<Text>> {
-  flows = Set.of(map.filter_map(found => {
+// In a chain A -> B -> C, a blind A has no misses, while B goes on collecting them. So in time the
+// map calls A -> C likely and B -> C indirect, as it would for two reports of one extract. The link
+// B -> C has then been displaced by A.
+fn find_displaced(map: [Connection]) -> Map<(Text, Text), List<Text>> {
+  may_feed = Set.of(map.filter_map(found => {
     if found.verdict.is_flow or found.verdict is :indirect { found.pair.names() } else { none }
   }))
 
   likely = map.filter(found => found.verdict is :likely).group_by(found => found.pair.target.name)
-  var stand_ins = Map<(Text, Text), List<Text>>()
-  for found in map {
-    if found.verdict is not :indirect { continue }
-    for rival in likely.get(found.pair.target.name) else continue {
-      if found.delay.spread() <= rival.delay.spread()
-          and flows.has((rival.pair.source.name, found.pair.source.name)) {
-        stand_ins.get_or_insert(found.pair.names(), []).push(rival.pair.source.name)
+  var displaced_by = Map<(Text, Text), List<Text>>()
+  for link in map {
+    if link.verdict is not :indirect { continue }
+    for rival in likely.get(link.pair.target.name) else continue {
+      if has_displaced(rival, link, may_feed) {
+        displaced_by.get_or_insert(link.pair.names(), []).push(rival.pair.source.name)
       }
     }
   }
 
-  stand_ins
+  displaced_by
+}
+
+// With A -> C as the rival and B -> C as the link, the three are taken for a chain if A may feed B,
+// and C's delay from B is at least as steady as its delay from A.
+fn has_displaced(rival: Connection, link: Connection, may_feed: Set<(Text, Text)>) -> Bool {
+  link.delay.spread() <= rival.delay.spread()
+    and may_feed.has((rival.pair.source.name, link.pair.source.name))
 }
 
 fn leading_to(target: Str, by_target: Map<Text, List<(Text, Text)>>) -> Set<Text> {
@@ -69,12 +77,12 @@ pub fn Chains.is_between(self, step: Str, found: Connection) -> Bool {
 }
 
 // The series that the map relies on to warn of this pair's target, in the pair's place.
-pub fn Chains.steps_passed(self, found: Connection) -> List<Source> {
+pub fn Chains.steps_passed(self, found: Connection) -> List<Step> {
   var names = List<Text>()
   if @earlier.get(found.pair.target.name) is some(earlier) {
     names = earlier.filter_map(name => if @is_between(name, found) { name } else { none })
   }
 
-  if @stand_ins.get(found.pair.names()) is some(sources) { names.extend(sources) }
-  names.map(name => @sources[name])
+  if @displaced_by.get(found.pair.names()) is some(rivals) { names.extend(rivals) }
+  names.map(name => @steps[name])
 }

@@ -3,7 +3,7 @@
 import json { Json }
 import time
 import ./coverage { dawn, end_of_time }
-import ./recorded
+import ./recorded { Journal }
 import ./renames { Renames }
 import ./series { Place }
 import ./timeline { Period, Timeline, covers }
@@ -61,8 +61,8 @@ pub type History {
   latest: Moment = dawn,
 }
   claim every from, to in @watched { from <= to }
-  claim recorded.has_watched_periods(@watched, @records)
-  claim @unwatched == recorded.unwatched(@records)
+  claim @journal().has_watched_periods(@watched)
+  claim @unwatched == @journal().unwatched()
   claim @renames.are_earlier_names(@earlier_names)
   claim @places.size == @unwatched.size
   claim every index, span in @unwatched { place_of(span.path) == @places.get(index) }
@@ -74,20 +74,20 @@ pub type History {
   }
   claim every name: Text {
     if @by_series.get(name) is some(seen) {
-      seen.updates == recorded.update_times(@records, @renames, name)
-        and seen.missed == recorded.misses(@records, @renames, name)
+      seen.updates == @journal().update_times(name) and seen.missed == @journal().misses(name)
     } else {
-      recorded.update_times(@records, @renames, name) == []
-        and recorded.misses(@records, @renames, name) == []
+      @journal().update_times(name) == [] and @journal().misses(name) == []
     }
   }
   claim every name: Text {
     if @by_series.get(name) is some(seen) {
-      seen.dated == recorded.dated_updates(@records, @renames, name)
+      seen.dated == @journal().dated_updates(name)
     } else {
-      recorded.dated_updates(@records, @renames, name) == []
+      @journal().dated_updates(name) == []
     }
   }
+
+pub spec fn History.journal(self) -> Journal { Journal { records: @records, renames: @renames } }
 
 // These are never none. They're optional so that proofs needn't show that naming a file always
 // ends.
@@ -192,15 +192,9 @@ pub fn History.gaps(self) -> List<Period> { coverage.gaps(@watched) }
 // out, or a clock that was briefly years ahead would keep a report fresh for years.
 pub fn History.timelines(self, settle: Duration, now: Moment) -> List<Timeline> {
   require settle > 0s
-  claim every timeline in result {
-    recorded.has_changes(timeline, @records, @renames, settle, now)
-  }
-
-  claim every timeline in result {
-    recorded.has_blindness(timeline, @records, @renames, @damaged)
-  }
-
-  claim recorded.has_each_series(result, @records, @renames)
+  claim every timeline in result { @journal().has_changes(timeline, settle, now) }
+  claim every timeline in result { @journal().has_blindness(timeline, @damaged) }
+  claim @journal().has_each_series(result)
 
   blind_to_all = @blind_to_all()
   names = @series_names().sorted()
@@ -218,7 +212,7 @@ pub fn History.timelines(self, settle: Duration, now: Moment) -> List<Timeline> 
 spec fn History.is_blind_to_all(self, periods: [Period]) -> Bool {
   every at: Moment {
     if dawn <= at <= end_of_time {
-      covers(periods, at) == (not recorded.was_vouched_for(@records, at) or covers(@damaged, at))
+      covers(periods, at) == (not @journal().was_vouched_for(at) or covers(@damaged, at))
     }
   }
 }
@@ -227,16 +221,14 @@ fn History.blind_to_all(self) -> List<Period> {
   claim @is_blind_to_all(result)
 
   prove every at: Moment {
-    coverage.is_watched_once(@watched, at) == recorded.was_vouched_for(@records, at)
+    coverage.is_watched_once(@watched, at) == @journal().was_vouched_for(at)
   }
 
   coverage.blind_periods(@watched) + @damaged
 }
 
 fn History.blind_to(self, name: Str) -> List<Period> {
-  claim every at: Moment {
-    covers(result, at) == recorded.was_hidden(@records, @renames, name, at)
-  }
+  claim every at: Moment { covers(result, at) == @journal().was_hidden(name, at) }
 
   earlier = @earlier_names_of(name)
   var blind = @by_series[name].missed.map(change => Period { from: change.from, to: change.to })
@@ -244,10 +236,8 @@ fn History.blind_to(self, name: Str) -> List<Period> {
     // This keeps the proof quick.
     invariant every at: Moment {
       covers(blind, at)
-        == ((any change in recorded.misses(@records, @renames, name) {
-          change.from <= at <= change.to
-        })
-          or any span in @unwatched[..index] { recorded.hides(@records, @renames, span, name, at) })
+        == ((any change in @journal().misses(name) { change.from <= at <= change.to })
+          or any span in @unwatched[..index] { @journal().hides(span, name, at) })
     }
 
     if @blinded_by(index, name, earlier) is some(period) { blind.push(period) }
@@ -266,7 +256,7 @@ inline fn History.blinded_by(self, index: Int, name: Str, earlier: [Text]) -> Pe
   proved require earlier == @earlier_names_of(name)
   claim every at: Moment {
     (result is some(period) and period.from <= at <= period.to)
-      == recorded.hides(@records, @renames, @unwatched[index], name, at)
+      == @journal().hides(@unwatched[index], name, at)
   }
 
   (span, place) = (@unwatched[index], @places[index])
@@ -289,7 +279,7 @@ inline fn History.blinded_by(self, index: Int, name: Str, earlier: [Text]) -> Pe
 }
 
 spec fn History.is_blinding(self, span: Unwatched, at: Moment) -> Bool {
-  any name, _ in @by_series { recorded.hides(@records, @renames, span, name, at) }
+  any name, _ in @by_series { @journal().hides(span, name, at) }
 }
 
 // The paths that blinded a recorded series at this moment, in order of name.
@@ -341,12 +331,12 @@ fn History.timeline(
 ) -> Timeline {
   require settle > 0s
   proved require @is_blind_to_all(blind_to_all)
-  claim result.name == name and recorded.has_changes(result, @records, @renames, settle, now)
-  claim recorded.has_blindness(result, @records, @renames, @damaged)
+  claim result.name == name and @journal().has_changes(result, settle, now)
+  claim @journal().has_blindness(result, @damaged)
 
   seen = @by_series[name]
-  prove seen.updates == recorded.update_times(@records, @renames, name)
-  prove seen.missed == recorded.misses(@records, @renames, name)
+  prove seen.updates == @journal().update_times(name)
+  prove seen.missed == @journal().misses(name)
   updates = last_of_each_batch(seen.updates.filter(at => at <= now), settle)
   changed_unseen = last_change(seen.missed, now)
   hidden = @blind_to(name)

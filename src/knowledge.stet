@@ -23,11 +23,10 @@ pub type Knowledge {
   pub readonly context: Context,
 }
   // The timelines say what the journal's records do.
-  claim recorded.has_each_series(@timelines, @history.records, @history.renames)
+  claim @history.journal().has_each_series(@timelines)
   claim every timeline in @timelines {
-    recorded.has_changes(
-      timeline, @history.records, @history.renames, @last_start.settle, @context.now,
-    ) and recorded.has_blindness(timeline, @history.records, @history.renames, @history.damaged)
+    @history.journal().has_changes(timeline, @last_start.settle, @context.now)
+      and @history.journal().has_blindness(timeline, @history.damaged)
   }
   claim @context.margin == @last_start.settle
   claim every pair, _ in @confirmed.pairs { not @rejected.pairs.has(pair) }
@@ -84,15 +83,14 @@ pub fn Knowledge.load(state: State) -> Knowledge {
 // No recorded update is lost to a rename. It's in the series that its file's name now leads to,
 // unless that series has another within `settle`, which counts for both.
 pub proof fn no_update_is_lost(known: Knowledge, update: Updated) {
-  spec (records, renames) = (known.history.records, known.history.renames)
+  spec journal = known.history.journal()
 
-  require records.has(:updated(update)), update.at <= known.context.now
+  require journal.records.has(:updated(update)), update.at <= known.context.now
 
-  claim any timeline in known.timelines { recorded.is_member(update.file, renames, timeline.name) }
+  claim any timeline in known.timelines { journal.is_member(update.file, timeline.name) }
   claim every timeline in known.timelines {
-    if recorded.is_member(update.file, renames, timeline.name) {
-      past =
-        recorded.update_times(records, renames, timeline.name).filter(at => at <= known.context.now)
+    if journal.is_member(update.file, timeline.name) {
+      past = journal.update_times(timeline.name).filter(at => at <= known.context.now)
       timeline.updates.has(update.at)
         or not recorded.ends_batch(update.at, past, known.last_start.settle)
     }
@@ -107,7 +105,7 @@ pub proof fn no_update_is_doubled(known: Knowledge) {
       any record in known.history.records {
         record is :updated(update)
           and update.at == at
-          and recorded.is_member(update.file, known.history.renames, timeline.name)
+          and known.history.journal().is_member(update.file, timeline.name)
       }
     }
   }
@@ -187,16 +185,14 @@ pub fn Knowledge.warnings(self) -> List<Warning> {
 pub spec fn Knowledge.bears_out(self, warning: Warning) -> Bool {
   opaque
   (source, target) = (warning.connection.pair.source.name, warning.connection.pair.target.name)
-  recorded.is_stale(@history.records, @history.renames, source, target, warning.since, @context.now)
+  journal = @history.journal()
+  journal.is_stale(source, target, warning.since, @context.now)
     and if warning.connection.verdict is :confirmed {
-      recorded.time_in_view(
-        @history.records, @history.renames, source, target, warning.since, warning.due,
-      ) >= warning.connection.late_after().micros()
+      journal.time_in_view(source, target, warning.since, warning.due)
+        >= warning.connection.late_after().micros()
     } else {
-      recorded.was_in_view(@history.records, @history.renames, source, warning.since, warning.due)
-        and recorded.was_in_view(
-          @history.records, @history.renames, target, warning.since, warning.due,
-        )
+      journal.was_in_view(source, warning.since, warning.due)
+        and journal.was_in_view(target, warning.since, warning.due)
     }
 }
 
@@ -214,9 +210,8 @@ proof fn fair_warnings_are_borne_out(known: Knowledge, warning: Warning) {
 proof fn time_in_view_is_recorded(known: Knowledge, pair: Pair, from: Moment, to: Moment) {
   require known.timelines.has(pair.source), known.timelines.has(pair.target)
   decreases max(to.micros() - from.micros(), 0)
-  claim pair.time_in_view(from, to) <= recorded.time_in_view(
-    known.history.records, known.history.renames, pair.source.name, pair.target.name, from, to,
-  )
+  claim pair.time_in_view(from, to)
+    <= known.history.journal().time_in_view(pair.source.name, pair.target.name, from, to)
 
   if from < to { time_in_view_is_recorded(known, pair, from, to - 1us) }
 }

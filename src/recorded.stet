@@ -6,6 +6,9 @@ import ./renames { Renames }
 import ./series
 import ./timeline { Period, Timeline, covers }
 
+// The records, and the renames that say which series each of their files is in.
+pub spec data Journal { records: [Record], renames: Renames }
+
 pub spec fn changed_file(record: Record) -> Text? {
   match record {
     :updated(update) => update.file
@@ -15,24 +18,20 @@ pub spec fn changed_file(record: Record) -> Text? {
 }
 
 // The file is in the series that's now called `name`, under that name or an earlier one.
-pub spec fn is_member(file: Str, renames: Renames, name: Str) -> Bool {
-  series_of(file) is some(own) and renames.current(own) == name
+pub spec fn Journal.is_member(self, file: Str, name: Str) -> Bool {
+  series_of(file) is some(own) and @renames.current(own) == name
 }
 
-pub spec fn update_times(records: [Record], renames: Renames, name: Str) -> [Moment] {
-  records.filter_map(record => {
-    if record is :updated(update) and is_member(update.file, renames, name) {
-      update.at
-    } else {
-      none
-    }
+pub spec fn Journal.update_times(self, name: Str) -> [Moment] {
+  @records.filter_map(record => {
+    if record is :updated(update) and @is_member(update.file, name) { update.at } else { none }
   })
 }
 
-pub spec fn dated_updates(records: [Record], renames: Renames, name: Str) -> [Dated] {
-  records.filter_map(record => {
+pub spec fn Journal.dated_updates(self, name: Str) -> [Dated] {
+  @records.filter_map(record => {
     if record is :updated(update)
-        and is_member(update.file, renames, name)
+        and @is_member(update.file, name)
         and series_of(update.file) is some(own)
         and series.year_of(update.file, own) is some(year) {
       Dated { at: update.at, year }
@@ -42,26 +41,26 @@ pub spec fn dated_updates(records: [Record], renames: Renames, name: Str) -> [Da
   })
 }
 
-pub spec fn misses(records: [Record], renames: Renames, name: Str) -> [Missed] {
-  records.filter_map(record => {
-    if record is :missed(change) and is_member(change.file, renames, name) { change } else { none }
+pub spec fn Journal.misses(self, name: Str) -> [Missed] {
+  @records.filter_map(record => {
+    if record is :missed(change) and @is_member(change.file, name) { change } else { none }
   })
 }
 
-pub spec fn unwatched(records: [Record]) -> [Unwatched] {
-  records.filter_map(record => if record is :unwatched(span) { span } else { none })
+pub spec fn Journal.unwatched(self) -> [Unwatched] {
+  @records.filter_map(record => if record is :unwatched(span) { span } else { none })
 }
 
-spec fn watched_spans(records: [Record]) -> [Watched] {
-  records.filter_map(record => if record is :watched(span) and span.is_intact() {
+spec fn Journal.watched_spans(self) -> [Watched] {
+  @records.filter_map(record => if record is :watched(span) and span.is_intact() {
     span
   } else {
     none
   })
 }
 
-pub spec fn has_watched_periods(watched: Map<Moment, Moment>, records: [Record]) -> Bool {
-  spans = watched_spans(records)
+pub spec fn Journal.has_watched_periods(self, watched: Map<Moment, Moment>) -> Bool {
+  spans = @watched_spans()
   (every span in spans { watched.get(span.from) is some(to) and span.to <= to })
     and every from, to in watched {
       any span in spans { span.from == from and span.to == to }
@@ -69,9 +68,9 @@ pub spec fn has_watched_periods(watched: Map<Moment, Moment>, records: [Record])
 }
 
 // The watcher vouched for this moment, and only in one stretch of watching.
-pub spec fn was_vouched_for(records: [Record], at: Moment) -> Bool {
+pub spec fn Journal.was_vouched_for(self, at: Moment) -> Bool {
   opaque
-  spans = watched_spans(records)
+  spans = @watched_spans()
   any span in spans {
     span.from < at < span.to
       and every other in spans { other.from == span.from or other.to < at or at < other.from }
@@ -80,61 +79,42 @@ pub spec fn was_vouched_for(records: [Record], at: Moment) -> Bool {
 
 // The unwatched path could hold the series under any of its names, and the series hadn't yet had an
 // update from a later year.
-pub spec fn hides(
-  records: [Record],
-  renames: Renames,
-  span: Unwatched,
-  name: Str,
-  at: Moment,
-) -> Bool {
+pub spec fn Journal.hides(self, span: Unwatched, name: Str, at: Moment) -> Bool {
   span.from <= at <= span.to
     and place_of(span.path) is some(place)
-    and (place.may_hold(name) or any earlier, current in renames.current_names {
+    and (place.may_hold(name) or any earlier, current in @renames.current_names {
       current == name and place.may_hold(earlier)
     })
-    and every update in dated_updates(records, renames, name) {
+    and every update in @dated_updates(name) {
       not (update.at < at and place.year is some(year) and year < update.year)
     }
 }
 
 // The series was in an unwatched path, or changed with no event.
-pub spec fn was_hidden(records: [Record], renames: Renames, name: Str, at: Moment) -> Bool {
+pub spec fn Journal.was_hidden(self, name: Str, at: Moment) -> Bool {
   opaque
-  (any span in unwatched(records) { hides(records, renames, span, name, at) })
-    or any change in misses(records, renames, name) { change.from <= at <= change.to }
+  (any span in @unwatched() { @hides(span, name, at) })
+    or any change in @misses(name) { change.from <= at <= change.to }
 }
 
 // The timeline is blind at just the times that the records and the damaged lines call for.
-pub spec fn has_blindness(
-  timeline: Timeline,
-  records: [Record],
-  renames: Renames,
-  damaged: [Period],
-) -> Bool {
+pub spec fn Journal.has_blindness(self, timeline: Timeline, damaged: [Period]) -> Bool {
   opaque
   every at: Moment {
     if dawn <= at <= end_of_time {
       covers(timeline.blind.periods, at)
-        == (not was_vouched_for(records, at)
-          or covers(damaged, at)
-          or was_hidden(records, renames, timeline.name, at))
+        == (not @was_vouched_for(at) or covers(damaged, at) or @was_hidden(timeline.name, at))
     }
   }
 }
 
 // The timeline has each recorded update of its series once, and no others, apart from those that
 // are after `now` or that another followed within `settle`. It has the last unseen change too.
-pub spec fn has_changes(
-  timeline: Timeline,
-  records: [Record],
-  renames: Renames,
-  settle: Duration,
-  now: Moment,
-) -> Bool {
+pub spec fn Journal.has_changes(self, timeline: Timeline, settle: Duration, now: Moment) -> Bool {
   opaque
-  past = update_times(records, renames, timeline.name).filter(at => at <= now)
+  past = @update_times(timeline.name).filter(at => at <= now)
   are_batch_ends(timeline.updates, past, settle)
-    and is_last_change(timeline.changed_unseen, misses(records, renames, timeline.name), now)
+    and is_last_change(timeline.changed_unseen, @misses(timeline.name), now)
 }
 
 pub spec fn is_last_change(last: Moment?, changes: [Missed], now: Moment) -> Bool {
@@ -156,66 +136,39 @@ pub spec fn ends_batch(at: Moment, updates: [Moment], settle: Duration) -> Bool 
 }
 
 // There's just one timeline for the series of each file that has changed.
-pub spec fn has_each_series(timelines: [Timeline], records: [Record], renames: Renames) -> Bool {
-  timelines.all_distinct(timeline => timeline.name) and every record in records {
+pub spec fn Journal.has_each_series(self, timelines: [Timeline]) -> Bool {
+  timelines.all_distinct(timeline => timeline.name) and every record in @records {
     if changed_file(record) is some(file) {
-      any timeline in timelines { is_member(file, renames, timeline.name) }
+      any timeline in timelines { @is_member(file, timeline.name) }
     }
   }
 }
 
 // The records say that the source updated at `since`, and have no change to the target after that.
-pub spec fn is_stale(
-  records: [Record],
-  renames: Renames,
-  source: Str,
-  target: Str,
-  since: Moment,
-  now: Moment,
-) -> Bool {
-  update_times(records, renames, source).has(since)
-    and (every at in update_times(records, renames, target) { not (since < at <= now) })
-    and every change in misses(records, renames, target) { not (since < change.at <= now) }
+pub spec fn Journal.is_stale(self, source: Str, target: Str, since: Moment, now: Moment) -> Bool {
+  @update_times(source).has(since)
+    and (every at in @update_times(target) { not (since < at <= now) })
+    and every change in @misses(target) { not (since < change.at <= now) }
 }
 
 // The microseconds in which the records say that both series were in view.
-pub spec fn time_in_view(
-  records: [Record],
-  renames: Renames,
-  source: Str,
-  target: Str,
-  from: Moment,
-  to: Moment,
-) -> Int {
+pub spec fn Journal.time_in_view(self, source: Str, target: Str, from: Moment, to: Moment) -> Int {
   decreases max(to.micros() - from.micros(), 0)
 
   if to <= from { return 0 }
-  is_seen = were_in_view(records, renames, source, target, to - 1us)
-    or were_in_view(records, renames, source, target, to)
-  time_in_view(records, renames, source, target, from, to - 1us) + if is_seen { 1 } else { 0 }
+  is_seen = @were_in_view(source, target, to - 1us) or @were_in_view(source, target, to)
+  @time_in_view(source, target, from, to - 1us) + if is_seen { 1 } else { 0 }
 }
 
-spec fn were_in_view(
-  records: [Record],
-  renames: Renames,
-  source: Str,
-  target: Str,
-  at: Moment,
-) -> Bool {
-  was_in_view(records, renames, source, at, at) and was_in_view(records, renames, target, at, at)
+spec fn Journal.were_in_view(self, source: Str, target: Str, at: Moment) -> Bool {
+  @was_in_view(source, at, at) and @was_in_view(target, at, at)
 }
 
 // The records say that the series was in view for all of this time.
-pub spec fn was_in_view(
-  records: [Record],
-  renames: Renames,
-  name: Str,
-  from: Moment,
-  to: Moment,
-) -> Bool {
+pub spec fn Journal.was_in_view(self, name: Str, from: Moment, to: Moment) -> Bool {
   every at: Moment {
     if from <= at <= to and dawn <= at <= end_of_time {
-      was_vouched_for(records, at) and not was_hidden(records, renames, name, at)
+      @was_vouched_for(at) and not @was_hidden(name, at)
     }
   }
 }

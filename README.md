@@ -1,136 +1,92 @@
 # upnext
 
-upnext watches a folder on Linux, learns which files usually update after which, and warns when an
-expected update doesn't come. It's for scheduled scripts that nobody has documented. It never reads
-what's in a file.
+upnext is for an office whose scheduled scripts nobody has documented. It watches a folder on Linux,
+learns which files usually update after which, and warns you when an expected update doesn't come. It
+never reads what's in a file.
 
-## Running it
-`stet release -o out/upnext` builds it. With out/ on your PATH, leave this running, as a service or
-in a terminal:
+## Try it
+Build it with `stet release -o out/upnext`. The folder example/ holds a made-up record of eight days,
+so you can see the results at once. Run these from the top of the project:
+
+    $ TZ=UTC out/upnext map --state example
+    Likely flows:
+    SOURCE             TARGET      USUALLY  LATE AFTER  FOR  AGAINST  BLIND  WAITING
+    enroll_{date}.csv  census.pdf      10m         15m    6        1      1        0
+
+    Discounted (may only share a schedule): 1, listed by --all
+
+    $ TZ=UTC out/upnext check --state example
+    OVERDUE since 2026-03-09 10:19:00: census.pdf
+      It usually updates 10m after enroll_{date}.csv, which updated at 2026-03-09 10:04:00.
+      Cases: 6 supporting, 1 contradicting, 1 blind, 0 waiting.
+    The watcher has been blind since 2026-03-14 00:00:00.
+
+The map says that census.pdf followed six of the daily extracts, by about ten minutes. On one day the
+watcher was stopped, which counts neither way. On the last day the report didn't come, so it's overdue.
+
+## Watching your own folder
+With out/ on your PATH, leave this running, as a service or in a terminal:
 
     upnext watch office
 
-It records the updates below `office`, and prints each warning once. A flow takes at least five
-cases over three days to learn. The other commands work while it runs:
+It records the updates below `office`, and prints each warning once. It needs at least five cases over
+three days to learn a flow. `upnext watch --help` lists its options. Everything is kept as JSON in
+`.upnext`, or in the folder that you give each command by `--state`. The other commands work while it runs:
 
     upnext map                                       # the likely flows; --all adds discounted pairs
     upnext map --dot                                 # the same, for Graphviz to draw
     upnext check                                     # what's overdue now
     upnext status                                    # the series, and when the watcher was blind
     upnext explain enroll_2027-01-08.csv census.pdf  # every case behind the counts
-    upnext reject enroll_2027-01-08.csv census.pdf   # rule a connection out for good
-    upnext confirm enroll_2027-01-08.csv weekly.pdf  # say that a flow is real; unconfirm withdraws it
-    upnext rename census.pdf census_report.pdf       # say for good that two names are one series
 
-Name a series as the map does, or by any of its files, relative to the watched folder. Everything is
-kept as JSON in `.upnext`, or in the folder that you give each command by `--state`.
-`upnext watch --help` lists the other options. After a week, `map` and `check` might print:
+You can name a series as the map does, or by any of its files, relative to the watched folder.
 
-    Likely flows:
-    SOURCE             TARGET      USUALLY  LATE AFTER  FOR  AGAINST  BLIND  WAITING
-    enroll_{date}.csv  census.pdf      10m         15m    6        1      1        0
+`check` exits with 1 if something is overdue, or else with 3 if the watcher has stopped. It ends with
+`Blind to PATH.` for each path that still hides a series, which doesn't change its exit code. Every
+command exits with 2 for an error.
 
-    OVERDUE since 2027-03-01 07:15:00: census.pdf
-      It usually updates 10m after enroll_{date}.csv, which updated at 2027-03-01 07:00:00.
-      Cases: 6 supporting, 1 contradicting, 1 blind, 0 waiting.
+## Correcting the map
+There are three ways to tell upnext what you know, and a running watcher heeds them all.
 
-`check` exits with 1 if something is overdue, or else with 3 if the watcher has stopped. Every
-command exits with 2 for an error. If a path still blinded a recorded series when last watched,
-`check` ends with `Blind to PATH.`, one line for each. That doesn't change its exit code.
-
-## Confirming a flow
-Scripts that run by cron look like any two jobs on one schedule, so their flows don't reach the map. If
-you've read a script and know what it feeds, confirm it. The target has to have been seen to follow the
-source once, and the pair can't have been rejected.
-
-`--within` gives the target longer than its learned delay. It's the remedy for a source that's saved
-several times before one run, whose earlier saves would otherwise be misses. Give it the time from the
-first save to the report, with some to spare. For a weekly report that's made from a daily extract:
-
+    upnext reject enroll_2027-01-08.csv census.pdf
     upnext confirm enroll_2027-01-08.csv weekly.pdf --within 7d
-
-Confirming again replaces `--within`, or drops it. `unconfirm` withdraws a confirmation, and `reject`
-ends it for good. A running watcher heeds all three.
-- **It's first on the map,** under `Confirmed flows:`, whatever its counts, and `--dot` draws it in bold.
-  Its cases are judged by the longer of the two times. Other pairs keep their counts and verdicts.
-- **Its warning never lapses, and blind time only postpones it.** It's due once both series have been
-  in view for LATE AFTER in total, since the first case that the target hasn't changed after. Pairs that
-  may only share a schedule no longer warn of that target, except as a shortcut past a blind step.
-- **There are two limits.** If the journal no longer shows the target following, the flow is listed with
-  `-` for each number, and doesn't warn. And a refresh in blind time has to be found afterward to end
-  the wait, so a report can be called overdue if its last refresh was on a damaged line, or was
-  collected while the watcher was stopped.
-
-## Renaming a series
-When a script starts writing under a new name, the old one is called overdue, and the new one has no
-history. Once the new name has updated, say that they're the same:
-
     upnext rename census.pdf census_report.pdf
 
-**A rename can't be withdrawn,** so check both names in `status` first. It works for sources as well as
-reports, and a running watcher heeds it.
-- **They're one series from then on,** shown under the new name, with the updates of both, past and
-  future. Its cases are counted from all of them. An earlier name, or any of its files, still names it in
-  every command, and goes with it if it's renamed again.
-- **A path that hides any of its names blinds it,** so don't `--ignore` the old file. But an update from
-  a later year, under any name, ends that: once `census_2027-01-08.pdf` is joined to `2026-27/census.pdf`,
-  a refresh that goes unseen because `2026-27` is out of sight counts as a miss.
-- **Rejections and confirmations go with it.** A connection that was rejected under either name is
-  rejected for both, even if it was confirmed under the other. If two confirmations become one, it has
-  the longer `--within`.
-- **It's refused** if either name hasn't been seen to update, or both already name the same series. It's
-  also refused between the two ends of a confirmed flow, until you unconfirm or reject that.
+**Reject a connection that isn't real.** It never comes back, and you can't withdraw the rejection.
+
+**Confirm a flow that you know is real.** Scripts that run by cron look like any two jobs on one schedule,
+so their flows don't reach the map otherwise. A confirmed flow is listed first, whatever its counts, and
+its warning never lapses. `--within` gives the target longer than its learned delay, as a weekly report
+needs if its extract is daily. Give it the time from the source's first save to the report, with some to
+spare. Confirming again replaces `--within` or drops it, and `unconfirm` withdraws the confirmation.
+
+**Rename a series when its script starts to use a new name.** Otherwise the old name is called overdue, and
+the new one has no history. The two become one series under the new name, which keeps the rejections and
+confirmations of both. You can't withdraw a rename, so check both names in `status` first.
 
 ## How it decides
-- **An update** is a file that was written and closed, or renamed into place, and then left alone for
-  30 seconds (`--settle`), and that no program still has open for writing. Linux only says that to
-  root or the file's owner, on a local disk. For other files, a `touch` or a second program's close
-  can split a slow save in two. Files whose names differ only in a date are one **series**.
-- **Asking Linux has a small risk.** For an instant, another program's `O_NONBLOCK` open of that file for
-  writing fails with "Resource temporarily unavailable". So the watcher only asks about a file that has
-  been left alone for `--settle`, and about those that haven't settled when it stops or loses sight. A
-  script can still fail if it comes back to a file just then, and opens it as `truncate` does.
-- **Each update of a source is one case.** It supports a connection if the target followed in time,
-  and contradicts it if that time went by. It's neither if the watcher was blind meanwhile, or is
-  still waiting.
-- **The learned delay** (LATE AFTER, unless `--within` is longer) is the 90th percentile of the delays
-  seen, plus half as much again, or plus `--settle` if that's more.
-- **A likely flow** has five supporting cases, holds four times in five, and isn't explained by a
-  schedule: on three days, at three different times of day, the source came at an unusual time and the
-  target moved with it. Where several supporting cases share one follow-up, all count under FOR, but
-  only the last is judged for that. Pairs that only ever run like clockwork are discounted, and so are
-  shortcuts past a step in a chain. A calendar with three or more times can still look like a flow.
-- **A broken chain** gets one warning, for its first missing step that's in view. If a step was blind
-  during the wait, a shortcut past it warns as a likely flow does, by its own delay and counts. It can't
-  if it has been rejected, or doesn't itself follow reliably enough to be listed by `map --all`.
-- **Times of day count as the same** within a leeway of twice the delay's spread, up to 30 minutes. The
-  spread is from its 10th percentile to its 90th, plus `--settle`.
-- **An outage** is all of a pair's misses with no update of the target between them. It weighs as one
-  miss in every test if the pair was holding when it began, with five follow-ups so far and four for each
-  earlier miss, weighed in the same way. For that, supporting cases that share one follow-up count as one.
-  Any other outage counts in full. AGAINST and `explain` show every miss.
-- **The watcher is blind** while it's stopped or suspended, when Linux drops events or the clock
-  jumps, and to folders that it can't read or that have become links. Each minute it also lists the
-  tree, to find changes that inotify didn't report. Those include all writes from other machines, so
-  run it on the file server.
-- **A path that's out of sight** blinds each series that could have a file there. It stops just after
-  the series' first recorded update with a later year in its path, so `--ignore 2019` doesn't hide
-  `2027/census.pdf`. That compares the first date in each path, and only if both have four-digit years.
-  Otherwise it goes on blinding, as `--ignore 26-12-31` does for good, and `--ignore 2027/01` for all of
-  2027.
-- **A damaged line** that can't be read makes the time between the updates on each side of it blind.
-  Every record but an update is written three times, so blind time stays blind if any one line is cut,
-  lost or changed. There are two limits. What an older release recorded has just one line, even in a
-  journal that has grown since, so damage there can turn a blind period into misses. And an update
-  with a wrong digit is believed, even if that ends an old year's blindness early.
+A file has **updated** once it has been written and closed, or renamed into place, and then left alone
+for 30 seconds (`--settle`), with no program holding it open for writing. Files whose names differ only
+in a date are one **series**.
 
-A year of 200 daily series takes 2 seconds to map. That grows with the square of the series, so 1,000
-take about a minute. Files that were only saved a few times add little. Watching 200,000 files takes
-about 85 MB, and several times that if the journal has a series for each.
+Each update of a source is one **case**. It supports a connection if the target followed in time, and
+contradicts it if that time went by. The time allowed (LATE AFTER) is learned from the delays so far.
 
-## What counts as a date
-These count, in the names of both files and folders. A separator is `-`, `_`, `.` or a space, and a
-month's name is in English, in full or as three letters, in any case.
+A pair is a **likely flow** if its target follows four times in five, and has moved with the source when
+that came at unusual times. An outage, which is a run of misses with no update of the target between
+them, weighs as one miss against an established flow. A pair is **discounted** if it only ever runs like
+clockwork, or is a shortcut past a step in a chain. A pair that runs like clockwork may still warn, and
+says that the two may only share a schedule. A broken chain gets one warning, for its first missing step
+that's in view.
+
+The watcher is **blind** while it's stopped or suspended, and when Linux drops events or the clock jumps.
+It's also blind to paths that you `--ignore`, that it can't read or that have become links. Blind time
+counts neither for a connection nor against it. NOTES.md has the finer rules.
+
+### What counts as a date
+These forms count, in the names of both files and folders. A separator is `-`, `_`, `.` or a space, and a
+month's name is in English, in full or as three letters, in any case. A four-digit year is from 1990 to
+2099, and a two-digit year is from 20 to 39.
 
 | Kind | Examples |
 |-|-|
@@ -139,116 +95,146 @@ month's name is in English, in full or as three letters, in any case.
 | A day, with the month's name | `08JAN2027`, `Jan 8 2027`, `2027-Jan-08`, `08JAN27`, `Jan 8 27`, `27-Jan-08` |
 | The same, with a comma | `January 8, 2027`, `Jan 8, 27`, `8 January, 2027` |
 | Any of those, with a time | `270108_0215`, `20270108021530`, `2027-01-08T02:15:30` |
-| A day, spread over folders | `2027/01/08`, `2027/Jan/08`, `27/01/08`, `27/Jan/08` |
+| A day, spread over folders | `2027/01/08`, `2027/Jan/08`, `27/01/08`, `27/Jan/08`, `aid_2027/01/08_enroll.csv` |
 | A month or a week | `2027-01`, `202701`, `Jan2027`, `2027_January`, `2027/01`, `2027-W05` |
-| A term or a quarter | `Fall2026`, `2027_spring`, `2027Q1`, `2026/Fall` |
+| A term or a quarter | `Fall2026`, `2027_spring`, `2027Q1`, `2026/Fall`, `CensusFall2026.pdf` |
 | A year or an academic year | `2027`, `2026-27` (but `plan_2026-45` is `plan_{date}-45`) |
 | Seconds since 1970 | `1799373600` |
 
-A four-digit year is from 1990 to 2099. A two-digit year is from 20 to 39, and three separated numbers
-with one need the same separator both times. Where two readings overlap, a whole day with a four-digit
-year wins, and otherwise the one that starts first. That can split a script's files: the time in
-`r_01-08-27_2015.csv` is taken for a year. NOTES.md lists such cases.
+## Limits
+**The map can be wrong, since it goes by times alone.**
+- Unrelated jobs can look like a flow if their calendar has three or more times of day, or if they share
+  a random start, as anacron's daily jobs do.
+- A source that's saved well before its last save has no likely flow, since each early save is a miss.
+  Confirm the flow, with `--within`.
+- An outage in a flow's first few days counts in full, so it can silence that flow for months.
+- A weekday report from a daily extract is called overdue at the weekend. If watching began on a Thursday
+  or a Friday, it may not become a flow at all.
 
-A capital after a small letter starts a new word, so a month's or a term's name can begin or end there:
-`CensusFall2026.pdf` is `Census{date}.pdf`, and `2026SpringFees.pdf` is `{date}Fees.pdf`. A day that's
-spread over folders may have other text before or after it, as in `aid_2027/01/08_enroll.csv`.
+**A warning can be missing, or end too soon.**
+- One report doesn't warn of another just because their extract is blind. A real chain can look like that
+  while its first step is blind, and confirming the step between the two brings the warning back.
+- A shortcut can't warn for a blind step if it has been rejected, or isn't reliable enough for `map --all`.
+- The warning for a broken cron job goes away after a week, unless you've confirmed its flow.
+- A confirmed flow doesn't warn if the journal no longer shows its target following.
+- Moving the old report away and back ends a true warning. So does a `touch` or a `chmod` while the
+  watcher is stopped, even of the file that the report was before a rename.
 
-There are four limits:
-- A name can't begin or end anywhere else in a word, so only the year is a date in `shortfall2026.csv`
-  and `ENROLLMAR2026.csv`. A quarter has no name, so the same goes for `SalesQ1_2026.csv`.
-- Text around a day's folders takes a four-digit year and a whole day, so the `08` stays in
-  `27/01/08_enroll.csv`, and the `01` in `aid_2027/01.csv`. Nor is a day read across folders if its last
-  part holds a whole day itself, as in `2026/03/02-03-2026.txt` or `2026/03/02_from_2026-03-01.txt`.
-- Nothing else is a date. `Jan27`, `FA26` and `FY27` stay as they are.
-- A name can't always settle it, so a code such as `110121` is taken for a date.
+**A warning can be false.**
+- Moving one nightly job to a later time can make the jobs that used to follow it overdue for some weeks.
+- A report that's written in time, but not closed by its deadline, is late.
+- A confirmed flow's report is overdue until its next refresh if the last one left no trace, because it
+  was on a damaged line or was collected while the watcher was stopped.
+- A hidden path for one year stops counting as blind once the series has updated in a later year. So after
+  one stray file for next year, a refresh in this year's hidden folder can count as a miss.
+- Nothing behind a link is watched. If the report is itself a link, or is behind one with a date in its
+  path, a write through that link is missed and the report can be called overdue.
 
-Recorded updates count toward the series that their files belong to today. So do rejections,
-confirmations and renames that were saved under an older name, such as `EnrollFeb{date}.csv`. Check `status`
-after an upgrade: if two series that are now one had been renamed to different ones, those are joined too.
+**A rename can have side effects, and it doesn't mention them.**
+- The series is blind while any of its names is hidden. So don't `--ignore` the old file, and don't leave
+  a link in place of its old folder, or the report is silenced.
+- A later year under one name ends the blindness of another. Once `census_2027-01-08.pdf` is joined to
+  `2026-27/census.pdf`, the refreshes that a hidden `2026-27` kept out of sight become misses.
+- A rejection under either name ends a confirmed flow under the other, for good.
+
+**A name doesn't always show its date.**
+- Only the forms above are dates, so `Jan27`, `FA26`, `FY27` and `27/01` aren't. A code such as `110121` is
+  taken for one, and `cohort_2019` and `cohort_2020` are one series.
+- Only the year is a date in `shortfall2026.csv`, `ENROLLMAR2026.csv` and `SalesQ1_2026.csv`.
+- Overlapping dates can split a script's files into two series, and one may then be called overdue. For
+  example, the time in `r_01-08-27_2015.csv` is taken for a year. NOTES.md lists such cases.
+- Names that aren't UTF-8 can look alike on the map, and `--dot` draws those as one. You have to name such
+  a series by a file's own bytes.
+
+**Linux doesn't tell the watcher everything.**
+- Writes from other machines are only found afterward, as blind time, so run it on the file server.
+- Linux only says whether a file is open to root or the file's owner, on a local disk. For other files, a
+  `touch` or a second program's close can split a slow save in two.
+- For the instant of that question, another program's `O_NONBLOCK` open of the file for writing fails. The
+  watcher only asks about a file that has been left alone, or when it stops or loses sight. A script can
+  still fail if it comes back to a file just then, and opens it as `truncate` does.
+
+**The state folder needs some care.**
+- It holds one tree, so flows between trees aren't found. If the watched folder is a link that you change,
+  the running watcher mixes the two trees, and then refuses to start again.
+- Some damage isn't noticed. If the journal loses an update's whole line, the report can be called overdue.
+  An update with a wrong digit is believed, even if that ends an old year's blindness. A wrong letter in
+  a saved name can undo a rename or a rejection.
+- Older releases wrote no spare copies of their records, so damage to those can turn blind time into misses.
+- Check `status` after an upgrade that finds more dates. If two series that are now one had been renamed
+  to different ones, those are joined too.
+
+**Large offices take time and memory.**
+- A year of 200 daily series in short chains takes a few seconds to map. That grows with the square of the
+  series, so 1,000 take about a minute. Files that were only saved a few times add little.
+- A year of 200 reports that share one extract took about 25 seconds to map, and 1,000 took over 15
+  minutes. The watcher's warnings wait for the same map.
+- Watching 200,000 files takes about 85 MB. Memory grows with the series times the restarts, so with
+  200,000 series and a year of daily restarts, `check` took 1.8 GB. The watcher needs as much.
 
 ## What's proved, and what's tested
-These are proved for any journal. They go by what it records, so a refresh that it never got, or has lost,
-can still be called a miss. The numbers are those of the rules in NOTES.md.
-- **Exact counts (1).** A series' updates are just those in the journal, apart from any that are dated in
-  the future. Those less than `--settle` apart count as one. Each update of a source is a case, starting
-  with the last one before the target's first. Every connection has the exact numbers of its supporting
-  and contradicting cases.
-- **Blind time (2).** A case is neither for nor against if either series was blind between the source's
-  update and the follow-up, or the deadline if none came in time. A series is blind at just these times:
-  - when nobody was watching, or the clock was set back and the time was watched twice
-  - when it changed unseen
-  - around a damaged line
-  - when a path that could hold it was out of sight, until its first update from a later year
+The following is proved for any journal. It goes by what the journal records, so a refresh that it never
+got, or has lost, can still be called a miss. The numbers are those of the rules in NOTES.md.
+- **The counts are exact (1).** A series has just the updates in the journal, apart from any that are dated
+  in the future, and those less than `--settle` apart count as one. Each update of a source is a case,
+  starting with the last one before the target's first.
+- **Blind time counts neither way (2).** That holds if either series was blind between the source's update
+  and the follow-up, or the deadline if none came in time. A series is blind at just the times that the
+  journal calls for, and the paths behind `Blind to PATH.` are found exactly. Reading a path's year, how far
+  blindness reaches around a damaged line, and that the spare copies keep blind time blind are only tested.
+- **A rejected pair is never on the map or behind a warning (3),** even if it was confirmed, has been
+  renamed, or was saved under an older release's names. Rejecting one pair drops no other.
+- **The learned delay (4)** is the 90th percentile of the delays seen in full view, plus half as much again,
+  or plus `--settle` if that's more. Each is measured from the source's last update before the follow-up.
+- **No warning is unfair (4).** The source has updated, that delay has gone by in full view, and the target
+  hasn't changed since. For a confirmed flow, both series have been in view for that long in total, or for
+  `--within` if it's longer.
+- **A likely flow has the evidence for it (5, 9).** It has five supporting cases, and four for each miss,
+  with outages weighed as NOTES.md says. At unusual times, its target moved with the source on three days at
+  three different times of day, and more than twice as often as it didn't. A source that keeps to one or two
+  times of day, within twice `--settle` (up to 30 minutes), starts no likely flow.
+- **A confirmed flow is on the map (10, 11),** if its target has been seen to follow, it isn't rejected and
+  its ends are still two series. It has the longest `--within` under any of its names. Every other pair has
+  the counts and verdict that it would with nothing confirmed. Confirming or unconfirming a pair replaces
+  what was saved under any of its names, and changes no other.
+- **A renamed series has the updates of all its names, and none twice (12).** A rename changes no other
+  series' name, and the rules above hold for the two as one series.
+- **An upgrade keeps confirmations and renames.** A flow that an older release confirmed between two files
+  is confirmed between their series today, with no less time, unless it's rejected or they're now one
+  series. Files that it had joined are still one series. The two rules above go by what's carried over, and
+  that nothing more is confirmed or joined is only tested.
+- **No flow is left out.** Each pair that has the evidence and isn't rejected is on the map, and so is one
+  that lacks only the unusual times, as discounted. A flow is called a shortcut only if its target has
+  another source and there's a flow between the two. The target always keeps a likely or confirmed source.
+- **No miss is left out.** If a likely or confirmed flow could fairly warn, its target has exactly one
+  warning, which is due no later. The same goes for a pair that runs like clockwork, on the terms in NOTES.md.
+- **No blind step hides a miss (13).** If a shortcut on the map could fairly warn, and a step that it passes
+  was blind during the wait, then its target or a step on the way has a warning. A shortcut warns only if
+  such a step has been blind since its source updated.
 
-  The paths behind `Blind to PATH.` are found exactly. Reading a path's year, how far the blindness around
-  a damaged line reaches, and that the copies keep blind time blind, are only tested.
-- **Rejections (3).** No pair in rejected.json is on the map or behind a warning, even if it was confirmed,
-  has been renamed, or was saved under an older release's names. Rejecting a pair adds it, and drops no
-  other. If the journal has lost the files, an older name's series is guessed, which is only tested.
-- **The delay (4)** is the 90th percentile of the delays seen in full view, plus half as much again, or
-  plus `--settle` if that's more. Each is measured from the source's last update before the follow-up. A
-  percentile that falls between two delays is the shorter.
-- **No unfair warning (4).** A warning is given only if the journal shows that the source updated, that
-  this delay then went by in full view, and no change to the target since. For a confirmed flow, both
-  series have to have been in view for that long in total, or for `--within` if it's longer.
-- **Confirmed flows (10, 11).** A confirmed pair is on the map, under its current names, if its target has
-  been seen to follow, it isn't rejected and its ends are still two series. Its counts are exact for its
-  learned delay, or for the longest `--within` under any of its names if that's longer. Every other pair
-  has the counts and verdict that it would with nothing confirmed. Confirming or unconfirming a pair
-  replaces what was saved under any of its names, and changes no other. Listing a flow that the journal no
-  longer shows, and what `confirm` refuses, are only tested.
-- **Renames (12).** A rename takes all of one series' names to the other's current name, and changes no
-  others. The series then has the recorded updates of all its names, and none twice. The other rules here
-  hold for it as one series, so a later year under one name ends an old year's blindness under another.
-  What `rename` refuses, such as the two ends of a confirmed flow, is only tested. So is that nothing
-  changes when nothing is renamed (13).
-- **Older names.** If the release before this one confirmed a flow between two files, it's confirmed
-  between their series today, with no less time, unless it's rejected or they're now one series. If it
-  renamed one file's series to another's, they're still one. That nothing more is confirmed or joined is
-  only tested, and so is the guess for files that the journal has lost. The two rules above go by the
-  confirmations and renames as they're carried over.
-- **Outages (9).** An outage that began while the pair was holding weighs as one miss, and as at most one
-  at unusual times. Any other counts in full. Misses since the target last changed aren't weighed yet.
-- **Likely flows (5)** have five supporting cases, and four for each miss, with outages weighed that way.
-  So one can still show more cases against it than for it. At unusual times, its target moved with the
-  source on three days at three different times of day, and more than twice as often as it didn't. A
-  source that always updates at one or two times of day starts no likely flow, if neither time varies by
-  more than a minute (twice `--settle`, up to 30 minutes).
-- **No flow is left out.** Each pair that meets those tests and isn't rejected is on the map, though it
-  may be discounted as a shortcut. A pair that fails only the test of unusual times is there as
-  discounted, unless it's confirmed. A flow is called a shortcut only if its target has another source,
-  and there's a flow between the two sources. The target always keeps a likely or confirmed source.
-- **No miss is left out.** If a likely or confirmed flow meets the terms under "No unfair warning", however
-  long ago, its target has exactly one warning, due no later than when they were first met. The same goes
-  for a pair that may only share a schedule, on the terms in NOTES.md.
-- **No blind step hides a miss (14).** If a shortcut on the map meets those terms, and a step that it
-  passes was blind during the wait, then its target or a step on the way has a warning. A shortcut warns
-  only if such a step has been blind since its source updated.
+Some of that rests on judgments that are only tested: which times are unusual, whether a delay is steady,
+which of two flows is the shortcut, and which steps it passes. So it isn't proved that every real flow is
+called likely, that every likely flow is real, or that a broken chain has only one warning.
 
-The last four rules rest on judgments that are only tested: which times are unusual, whether a delay is
-steady, which of two flows is the shortcut, and which steps it passes. So it isn't proved that every real
-flow is called likely, that every likely flow is real, or that a broken chain has only one warning.
-
-These are proved of the watcher.
-- **One update for a save (6).** For any events in any order, a file becomes an update only if, since
-  its last write, it was closed or renamed into place, `--settle` went by, and Linux was asked and
-  didn't say that it's open. It can't be another update until it's written or arrives again. A watcher
-  that stops or loses sight cuts the wait short. Turning Linux's reports and answers into events, and
-  that each finished save does reach the journal, are only tested.
-- **It keeps out of a busy script's way (15).** Until it stops or loses sight, it asks Linux about a file
+The following is proved of the watcher.
+- **One save is one update (6).** For any events in any order, a file becomes an update only if, since its
+  last write, it was closed or renamed into place, `--settle` went by, and Linux was asked and didn't say
+  that it's open. It can't be another update until it's written or arrives again. A watcher that stops or
+  loses sight cuts the wait short.
+- **It doesn't change what it watches (7).** Only the code that keeps the state folder can change a file.
+  At run time, the program is also refused any write outside that folder and `.upnext`.
+- **It keeps out of a busy script's way (14).** Until it stops or loses sight, it asks Linux about a file
   only straight after checking that the file has been left alone. That check itself is only tested.
-- **It doesn't change what it watches (7).** Only the code that keeps the state folder can change a
-  file. At run time, the program is refused any write outside that folder and `.upnext`.
 
-The rest is only tested:
-- recognizing dates (8), and so which series a file is in, what it used to be called and which folders
-  may hold it
-- noticing blindness, and the time and order of each update
+Everything else is only tested, including:
+- recognizing dates (8), and so which series a file is in, what it used to be called and which folders may
+  hold it, and guessing an older name's series when the journal has lost its files
+- turning Linux's reports and answers into events, getting each finished save into the journal at the
+  right time and in order, and noticing blindness
 - reading the journal's files into lines, and saving through kills, power cuts and failing disks
-- finding the series that you name, what the commands print, and their exit codes
+- finding the series that you name, what the commands print or refuse, and their exit codes
 - printing each warning once, as staff's rulings change
 
-test/run.sh, test/saves.py, test/busy.py and test/cluttered.py run the program against the real kernel,
-and test/large.py on a made-up year whose flows are known. slow/large_confirmed.py and
-slow/large_renamed.py, which are run by hand, confirm those flows and rename their series.
+`stet prove` checks the claims, and `stet test --scripts` runs the tests. src/scenarios/ has a file of tests
+for each topic, which run the whole program on a simulated machine. The scripts in test/ run it on the real
+kernel, on a made-up year whose flows are known, and on the example above. Those in slow/ are run by hand.

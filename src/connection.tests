@@ -175,7 +175,7 @@ test "the reruns in one outage are one miss at an unusual time, even across a bl
 }
 
 // Seconds before the last save. With the usual ten minutes, the report is still on time. Saves
-// within the leeway of a minute can pass for a fixed time of day, which NOTES.md asks about.
+// within the leeway of a minute can pass for a fixed time of day, as NOTES.md says.
 type Lead = Int where 61 <= it <= 300
 type Leads = List<Lead> where it.size <= 6
 type Drafts = List<Leads> where it.size == 8

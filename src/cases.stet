@@ -222,14 +222,14 @@ pub spec fn is_last_save(pair: Pair, at: Moment) -> Bool {
 pub fn Pair.own_follow_up(self, at: Moment) -> Moment? {
   claim result == if is_last_save(self, at) { @target.first_after(at) } else { none }
 
-  @own_follow_up_given(at, @source.first_after(at))
+  @own_follow_up_given(at, () => @source.first_after(at))
 }
 
 // A follow-up belongs to the source's last save before it. A caller that's going through the saves
 // in order can give the next one, and so save a search.
-pub fn Pair.own_follow_up_given(self, at: Moment, next_save: Moment?) -> Moment? {
+pub fn Pair.own_follow_up_given(self, at: Moment, next_save: fn() -> Moment?) -> Moment? {
   follow_up = try @target.first_after(at)
-  if next_save is some(later) and later < follow_up { none } else { follow_up }
+  if next_save() is some(later) and later < follow_up { none } else { follow_up }
 }
 
 pub spec fn Pair.has_counts(

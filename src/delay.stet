@@ -61,7 +61,7 @@ fn measure(pair: Pair) -> List<Duration> {
   for index, at in cases {
     invariant delays == range_list(0, index).filter_map(each => delay_after(pair, each))
 
-    next = pair.own_follow_up_given(at, cases.get(index + 1)) else continue
+    next = pair.own_follow_up_given(at, () => cases.get(index + 1)) else continue
     if not pair.was_blind(at, next) { delays.push(next - at) }
   }
 

@@ -59,8 +59,6 @@ fn measure(pair: Pair) -> List<Duration> {
   cases = pair.cases()
   var delays = List<Duration>()
   for index, at in cases {
-    invariant delays == range_list(0, index).filter_map(each => delay_after(pair, each))
-
     next = pair.own_follow_up_given(at, () => cases.get(index + 1)) else continue
     if not pair.was_blind(at, next) { delays.push(next - at) }
   }

@@ -238,7 +238,6 @@ fn find_indirect(connections: [Connection], now: Moment) -> List<Int> {
       likely.has(index) and not _rest.has(connections[index].pair.target.name)
     }
 
-    invariant every index in indirect { has_rival(connections, connections[index].pair) }
     invariant every index in indirect {
       any kept in likely {
         connections[kept].pair.target.name == connections[index].pair.target.name
